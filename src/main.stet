@@ -1,0 +1,61 @@
+// A service that books volunteers to try rival reconstructions of an ancient board game. NOTES.md
+// lists the rules that must always hold.
+
+import cores
+import settings
+import system
+import server/auth
+import server/config
+import server/http
+import server/members
+import server/saved_state
+import ./access
+import ./routes/accounts
+import ./routes/versions
+import ./state { database }
+
+const max_members = 10_000
+
+fn add_routes(edit router: http.Router<Text>) {
+  accounts.add_routes(edit router)
+  versions.add_routes(edit router)
+  router.health("/healthz", () => true)
+}
+
+fn sign_in(request: http.SignInRequest) -> auth.SignIn<Text> {
+  members.identify_caller(request, database.members())
+}
+
+fn main() {
+  system.private_file_modes()  // so that this machine's other users can't read what it saves
+  host = settings.host("HOST") else "127.0.0.1"
+  port = settings.port("PORT") else 8080
+  http_config = http.Config {
+    max_body: 320_000,
+    staff_role: access.assistant_role,
+    logged_params: ["id"],
+  }
+
+  // Check the settings first, since opening the data may upgrade it, and that can't be undone.
+  http_config.validate(host)
+  options = saved_state.Options { members: members.Options { max_members } }
+  with saved_state.Store = database.open(options) {
+    members.add_admin_from_env(
+      "HISTORIAN_NAME",
+      "HISTORIAN_PASSWORD",
+      database,
+      access.historian_role,
+    )
+    cores.each(config.core_count(port), _ => {
+      http.serve(
+        host,
+        port,
+        http_config,
+        sign_in,
+        http.coded_errors,
+        add_routes,
+        store: database.upkeep(),
+      )
+    })
+  }
+}

@@ -1,0 +1,40 @@
+// The rival rule sets, which the historian adds.
+import error
+import json { Json }
+import unicode
+import server/http { Created, Reply, Request, Response }
+import server/verbs { Verbs }
+import /src/access { Historian }
+import /src/state { database, Version, VersionId }
+
+const max_versions = 24
+
+pub fn add_routes(edit router: http.Router<Text>) { router.write("POST /versions", add) }
+
+type Name = Text where not it.is_blank() and it.char_count() <= 200, "must have 1 to 200 characters"
+type Rules = Text where it.size <= 50_000
+
+data NewVersion is Json { name: Name, rules: Rules = "" }
+data VersionView is Json { id: VersionId, name: Text, rules: Text }
+
+fn view(id: VersionId, version: Version) -> VersionView {
+  VersionView { id, name: version.name, rules: version.rules }
+}
+
+fn add(historian: Historian, request: Request, new: NewVersion) -> Response {
+  database.write(request, historian.caller, (state, _) => {
+    if state.versions.size() >= max_versions {
+      fail error.conflict("The study has too many versions.", code: "too_many_versions")
+    }
+
+    name_key = unicode.name_key(new.name)
+    if state.versions.all().any(row => unicode.name_key(row.value().name) == name_key) {
+      fail error.conflict("Another version has that name.", code: "name_taken")
+    }
+
+    id = state.versions.size() + 1
+    version = Version { name: new.name, rules: new.rules }
+    state.versions.insert(id, version)
+    Created(view(id, version)).respond()
+  })
+}
