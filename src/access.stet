@@ -1,4 +1,7 @@
 // Who may do what. Handlers don't test a caller's role or identity themselves.
+import error
+import server/members
+import server/saved_state { Tx }
 import server/verbs
 
 // A higher role includes the lower ones. Whoever signs up is a volunteer.
@@ -7,3 +10,14 @@ pub const assistant_role = 1
 pub const historian_role = 2
 
 pub type Historian = verbs.HasRole<Text, historian_role>
+
+pub fn role_name(role: Int) -> Str { ["volunteer", "assistant", "historian"][role] }
+
+// A historian may manage anyone's account but a historian's.
+pub fn permission_over(_: Historian, tx: Tx, id: Str) -> members.Permission {
+  if error.found(tx.members.get(id)).role >= historian_role {
+    fail error.forbidden("That person is a historian.", code: "outranked")
+  }
+
+  members.allowed_by_app()
+}

@@ -11,6 +11,7 @@ import server/members
 import server/saved_state
 import ./access
 import ./routes/accounts
+import ./routes/people
 import ./routes/versions
 import ./state { database }
 
@@ -19,6 +20,7 @@ const max_members = 10_000
 fn add_routes(edit router: http.Router<Text>) {
   accounts.add_routes(edit router)
   versions.add_routes(edit router)
+  people.add_routes(edit router)
   router.health("/healthz", () => true)
 }
 

@@ -23,6 +23,14 @@ fn log_in(name: Str) -> TestClient {
     .with_login(anonymous().post("/login", "name={name}&password={name}+password", :form))
 }
 
+fn id_of(client: TestClient) -> Text { client.get("/me").text_at("id") }
+
+fn appoint(hilda: TestClient, name: Str) -> TestClient {
+  assistant = sign_up(name)
+  expect hilda.put("/assistants/{id_of(assistant)}", "").status() == 204
+  assistant
+}
+
 fn add_version(client: TestClient, name: Str) -> Reply {
   client.post(
     "/versions",
@@ -45,10 +53,37 @@ test "only the historian adds versions, and their names differ" {
   })
 }
 
+test "only the historian appoints assistants" {
+  with_server(() => {
+    (hilda, asa, ann) = (log_in("hilda"), sign_up("asa"), sign_up("ann"))
+    expect asa.put("/assistants/{id_of(asa)}", "").status() == 403
+    expect hilda.put("/assistants/{id_of(asa)}", "").status() == 204
+    expect asa.get("/me").text_at("role") == "assistant"
+    expect asa.put("/assistants/{id_of(ann)}", "").status() == 403
+    expect hilda.put("/assistants/{id_of(hilda)}", "").status() == 403
+    expect hilda.put("/assistants/nobody", "").status() == 404
+
+    page = hilda.get("/people?limit=2")
+    expect page.int_at("items.size") == 2
+    expect hilda.get("/people?from={page.text_at("next")}").int_at("items.size") == 1
+  })
+}
+
 // Makes one volunteer, and sends each route a request that works, for the next two tests to copy.
 fn set_up_customer(name: Str) -> Customer {
-  (volunteer, hilda) = (sign_up(name), log_in("hilda"))
-  Customer { people: [volunteer], staff: [hilda], staff_only: ["/versions/*"] }
+  (volunteer, spare, hilda) = (sign_up(name), log_in(name), log_in("hilda"))
+  assistant = appoint(hilda, "{name}_assistant")
+  Customer {
+    people: [volunteer],
+    staff: [hilda, assistant],
+    staff_only: ["/versions/*", "/people/*", "/assistants/*"],
+    refused: [
+      (assistant, "POST /versions/*"),
+      (assistant, "/people/*"),
+      (assistant, "/assistants/*"),
+    ],
+    leavers: [(spare, spare.new_request("POST", "/logout", ""))],
+  }
 }
 
 test "each route keeps volunteers apart" {
