@@ -21,3 +21,11 @@ pub fn permission_over(_: Historian, tx: Tx, id: Str) -> members.Permission {
 
   members.allowed_by_app()
 }
+
+// Staff can read every version's rules, so they never play. This reads the role inside the change,
+// in case the caller has just been appointed.
+pub fn permit_play(tx: Tx) {
+  if tx.members.get(tx.user_id)?.role != volunteer_role {
+    fail error.forbidden("Staff can't play.", code: "staff_cannot_play")
+  }
+}

@@ -12,6 +12,7 @@ import server/saved_state
 import ./access
 import ./routes/accounts
 import ./routes/people
+import ./routes/times
 import ./routes/versions
 import ./state { database }
 
@@ -21,6 +22,7 @@ fn add_routes(edit router: http.Router<Text>) {
   accounts.add_routes(edit router)
   versions.add_routes(edit router)
   people.add_routes(edit router)
+  times.add_routes(edit router)
   router.health("/healthz", () => true)
 }
 

@@ -3,6 +3,7 @@ import json
 import server/access_test { Customer }
 import server/request_search
 import server/scenarios { Reply, TestClient, anonymous, as_user, kill, start }
+import ./spans { Span }
 
 with scenarios
 
@@ -38,6 +39,17 @@ fn add_version(client: TestClient, name: Str) -> Reply {
   )
 }
 
+// Two hours on a day that's counted from the one on which every scene begins, just after 09:00.
+fn slot(day: Int, hour: Int = 10) -> Span {
+  first_midnight = Moment.from_seconds(1_803_859_200)  // 2027-03-01
+  starts = first_midnight + 24h * day + 1h * hour
+  Span { starts, ends: starts + 2h }
+}
+
+fn offer_times(client: TestClient, times: List<Span>) -> Reply {
+  client.put("/me/times", json.object().put("times", times).finish())
+}
+
 test "only the historian adds versions, and their names differ" {
   with_server(() => {
     hilda = log_in("hilda")
@@ -69,10 +81,27 @@ test "only the historian appoints assistants" {
   })
 }
 
+test "a volunteer's times are merged, and replace their earlier ones" {
+  with_server(() => {
+    ann = sign_up("ann")
+    expect ann.get("/me/times").int_at("times.size") == 0
+    expect offer_times(ann, [slot(9)]).status() == 200
+    expect offer_times(ann, [slot(3), slot(2, 12), slot(2, 10)]).status() == 200
+    joined = Span { starts: slot(2, 10).starts, ends: slot(2, 12).ends }
+    expect ann.get("/me/times").json_at("times") == json.encode([joined, slot(3)])
+
+    empty = `{"times":[{"starts":"2027-03-05T10:00:00Z","ends":"2027-03-05T12:00:00+02:00"}]}`
+    expect ann.put("/me/times", empty).status() == 400
+    expect offer_times(ann, List.filled_by(201, day => slot(day))).status() == 400
+    expect offer_times(appoint(log_in("hilda"), "asa"), [slot(2)]).status() == 403
+  })
+}
+
 // Makes one volunteer, and sends each route a request that works, for the next two tests to copy.
 fn set_up_customer(name: Str) -> Customer {
   (volunteer, spare, hilda) = (sign_up(name), log_in(name), log_in("hilda"))
   assistant = appoint(hilda, "{name}_assistant")
+  _ = offer_times(volunteer, [slot(2)])
   Customer {
     people: [volunteer],
     staff: [hilda, assistant],

@@ -1,0 +1,24 @@
+// Stretches of time, such as those that a volunteer offers.
+import json { Json }
+
+// A span includes its start and not its end, so one may begin as another ends.
+pub data Span { starts: Moment, ends: Moment } where starts < ends, "must end after it starts"
+pub Span is Json
+
+pub fn Span.covers(self, other: Span) -> Bool { @starts <= other.starts and other.ends <= @ends }
+
+pub fn Span.overlaps(self, other: Span) -> Bool { @starts < other.ends and other.starts < @ends }
+
+// Returns the same times in order, with spans that overlap or touch joined into one.
+pub fn merged(spans: [Span]) -> List<Span> {
+  var joined = List<Span>()
+  for span in spans.sorted_by(span => span.starts) {
+    if joined.last() is some(last) and span.starts <= last.ends {
+      joined[joined.size - 1] = Span { starts: last.starts, ends: max(last.ends, span.ends) }
+    } else {
+      joined.push(span)
+    }
+  }
+
+  joined
+}
