@@ -13,6 +13,7 @@ import ./access
 import ./routes/accounts
 import ./routes/people
 import ./routes/times
+import ./routes/tables
 import ./routes/versions
 import ./state { database }
 
@@ -23,6 +24,7 @@ fn add_routes(edit router: http.Router<Text>) {
   versions.add_routes(edit router)
   people.add_routes(edit router)
   times.add_routes(edit router)
+  tables.add_routes(edit router)
   router.health("/healthz", () => true)
 }
 

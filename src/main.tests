@@ -50,6 +50,10 @@ fn offer_times(client: TestClient, times: List<Span>) -> Reply {
   client.put("/me/times", json.object().put("times", times).finish())
 }
 
+fn offer_table(client: TestClient, time: Span) -> Reply {
+  client.post("/tables", json.object().put("place", "Library").put("time", time).finish())
+}
+
 test "only the historian adds versions, and their names differ" {
   with_server(() => {
     hilda = log_in("hilda")
@@ -97,15 +101,33 @@ test "a volunteer's times are merged, and replace their earlier ones" {
   })
 }
 
+test "an assistant offers one table at a time" {
+  with_server(() => {
+    hilda = log_in("hilda")
+    (asa, abe) = (appoint(hilda, "asa"), appoint(hilda, "abe"))
+    expect offer_table(sign_up("ann"), slot(2)).status() == 403
+    expect offer_table(asa, slot(0, 8)).contains("too_soon")
+    expect offer_table(asa, slot(2, 10)).status() == 201
+    for hour in 9..=11 { expect offer_table(asa, slot(2, hour)).contains("overlap") }
+    for hour in [12, 8] { expect offer_table(asa, slot(2, hour)).status() == 201 }
+    expect offer_table(abe, slot(2, 10)).status() == 201
+
+    listed = abe.get("/tables")
+    expect listed.int_at("items.size") == 4
+    expect listed.json_at("items.0.time") == json.encode(slot(2, 8))
+  })
+}
+
 // Makes one volunteer, and sends each route a request that works, for the next two tests to copy.
 fn set_up_customer(name: Str) -> Customer {
   (volunteer, spare, hilda) = (sign_up(name), log_in(name), log_in("hilda"))
   assistant = appoint(hilda, "{name}_assistant")
   _ = offer_times(volunteer, [slot(2)])
+  _ = offer_table(assistant, slot(2))
   Customer {
     people: [volunteer],
     staff: [hilda, assistant],
-    staff_only: ["/versions/*", "/people/*", "/assistants/*"],
+    staff_only: ["/tables/*", "/versions/*", "/people/*", "/assistants/*"],
     refused: [
       (assistant, "POST /versions/*"),
       (assistant, "/people/*"),

@@ -1,0 +1,57 @@
+// The supervised tables that assistants offer.
+import error
+import json { Json }
+import server/http { Created, Reply, Request, Response, Staff }
+import server/verbs { Verbs }
+import /src/spans { Span }
+import /src/state { database, Table }
+import ./pages { Page, PageSize }
+
+const max_upcoming_tables = 5_000
+
+pub fn add_routes(edit router: http.Router<Text>) {
+  router.read("GET /tables", list)
+  router.write("POST /tables", offer)
+}
+
+type Place = Text
+  where not it.is_blank() and it.char_count() <= 200, "must have 1 to 200 characters"
+
+data NewTable is Json { place: Place, time: Span }
+data TableView is Json { id: Text, assistant: Text, place: Text, time: Span }
+
+fn view(id: Str, table: Table) -> TableView {
+  TableView { id, assistant: table.assistant, place: table.place, time: table.time }
+}
+
+data Wanted is http.Query { from: Text = "", limit: PageSize = 50 }
+
+fn list(_: Staff<Text>, request: Request, wanted: Wanted) -> Page<TableView> {
+  now = Clock.now()
+  database.read(request, state => {
+    upcoming = state.tables.all_by(it => it.starts).after(now)
+    page = upcoming.page(wanted.from, wanted.limit, (id, table) => view(id, table))
+    Page { items: page.items, next: page.next }
+  })
+}
+
+fn offer(caller: Staff<Text>, request: Request, new: NewTable) -> Response {
+  database.write(request, caller, (state, tx) => {
+    error.check(new.time.starts > tx.now, "That time has already begun.", code: "too_soon")
+    if state.tables.all_by(it => it.starts).after(tx.now).count() >= max_upcoming_tables {
+      fail error.conflict("The study has too many upcoming tables.", code: "too_many_tables")
+    }
+
+    // An assistant's tables don't overlap, so only the last to start before this one ends could.
+    own = state.tables.all_by(it => it.assistant).under(tx.user_id)
+    latest = own.before((tx.user_id, new.time.ends)).reversed().limit(1).values()
+    if latest.any(other => other.time.overlaps(new.time)) {
+      fail error.conflict("You already have a table then.", code: "overlap")
+    }
+
+    id = tx.new_id()
+    table = Table { assistant: tx.user_id, place: new.place, time: new.time }
+    state.tables.insert(id, table)
+    Created(view(id, table)).respond()
+  })
+}
