@@ -1,11 +1,9 @@
 // The stored data, and the rules that every change to it has to pass.
 import server/saved_state { Tx }
 import server/store
+import ./diary { VersionId }
 import ./spans { Span }
 import ./volunteer { Volunteer }
-
-// Versions are numbered from 1, in the order that they were added.
-pub type VersionId = Int
 
 // One reconstruction of the game.
 pub data Version { name: Text, rules: Text }

@@ -5,7 +5,8 @@ import unicode
 import server/http { Created, Reply, Request, Response }
 import server/verbs { Verbs }
 import /src/access { Historian }
-import /src/state { database, Version, VersionId }
+import /src/diary { VersionId }
+import /src/state { database, Version }
 
 const max_versions = 24
 
