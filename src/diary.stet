@@ -15,6 +15,7 @@ pub data Game { session: Text, version: VersionId, opponent: Text, side: Side, t
 // what they'll have played when they sit down, whichever sessions are missed.
 pub type Diary { pub readonly played: List<Game> = [], pub readonly booked: Game? = none }
   // Nobody plays a version twice, or is booked for one that they've played.
+  // allow(slow-guard): A diary has one game for each of a study's few versions.
   claim every i in 0..@played.size {
     every j in 0..i { @played[j].version != @played[i].version }
   }
