@@ -7,9 +7,11 @@ import system
 import server/auth
 import server/config
 import server/http
+import server/jobs
 import server/members
 import server/saved_state
 import ./access
+import ./booking
 import ./routes/accounts
 import ./routes/people
 import ./routes/times
@@ -25,6 +27,9 @@ fn add_routes(edit router: http.Router<Text>) {
   people.add_routes(edit router)
   times.add_routes(edit router)
   tables.add_routes(edit router)
+  router.background(
+    () => jobs.when_due(database, state => state.tables.times(it => it.next_try), booking.try_table)
+  )
   router.health("/healthz", () => true)
 }
 

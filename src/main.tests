@@ -2,7 +2,7 @@
 import json
 import server/access_test { Customer }
 import server/request_search
-import server/scenarios { Reply, TestClient, anonymous, as_user, kill, start }
+import server/scenarios { Reply, TestClient, anonymous, as_user, kill, start, wait }
 import ./spans { Span }
 
 with scenarios
@@ -52,6 +52,28 @@ fn offer_times(client: TestClient, times: List<Span>) -> Reply {
 
 fn offer_table(client: TestClient, time: Span) -> Reply {
   client.post("/tables", json.object().put("place", "Library").put("time", time).finish())
+}
+
+// Returns the historian and an assistant of a study that has two versions.
+fn open_study() -> (TestClient, TestClient) {
+  hilda = log_in("hilda")
+  for name in ["Race", "Siege"] { expect add_version(hilda, name).status() == 201 }
+  (hilda, appoint(hilda, "asa"))
+}
+
+fn whole_month() -> Span { Span { starts: slot(0).starts, ends: slot(30).ends } }
+
+fn enroll(name: Str, times: List<Span> = [whole_month()]) -> TestClient {
+  client = sign_up(name)
+  expect offer_times(client, times).status() == 200
+  client
+}
+
+// Gives the booking job time to run first.
+fn booked_tables(staff: TestClient) -> List<Bool> {
+  wait(2s)
+  listed = staff.get("/tables")
+  List.filled_by(listed.int_at("items.size"), i => listed.json_at("items.{i}.session") != "null")
 }
 
 test "only the historian adds versions, and their names differ" {
@@ -107,6 +129,7 @@ test "an assistant offers one table at a time" {
     (asa, abe) = (appoint(hilda, "asa"), appoint(hilda, "abe"))
     expect offer_table(sign_up("ann"), slot(2)).status() == 403
     expect offer_table(asa, slot(0, 8)).contains("too_soon")
+    expect offer_table(asa, slot(1, 9)).contains("too_soon")
     expect offer_table(asa, slot(2, 10)).status() == 201
     for hour in 9..=11 { expect offer_table(asa, slot(2, hour)).contains("overlap") }
     for hour in [12, 8] { expect offer_table(asa, slot(2, hour)).status() == 201 }
@@ -115,6 +138,29 @@ test "an assistant offers one table at a time" {
     listed = abe.get("/tables")
     expect listed.int_at("items.size") == 4
     expect listed.json_at("items.0.time") == json.encode(slot(2, 8))
+  })
+}
+
+test "two volunteers get the earliest table that both have offered the whole of" {
+  with_server(() => {
+    (_, asa) = open_study()
+    for day in [5, 4, 3, 2] { _ = offer_table(asa, slot(day)) }
+    _ = enroll("ann")
+    expect booked_tables(asa) == [false, false, false, false]
+    _ = enroll("bo", [slot(2, 11), slot(3), slot(4), slot(5)])
+    expect booked_tables(asa) == [false, true, false, false]
+  })
+}
+
+test "a new version fills the tables that still give enough notice" {
+  with_server(() => {
+    hilda = log_in("hilda")
+    for day in [2, 3] { _ = offer_table(hilda, slot(day)) }
+    for name in ["ann", "bo"] { _ = enroll(name) }
+    wait(26h)
+    expect booked_tables(hilda) == [false, false]
+    _ = add_version(hilda, "Race")
+    expect booked_tables(hilda) == [false, true]
   })
 }
 
@@ -139,7 +185,7 @@ fn set_up_customer(name: Str) -> Customer {
 
 test "each route keeps volunteers apart" {
   set_time_limit(5m)
-  access_test.run(with_server, set_up_customer)
+  access_test.run(with_server, set_up_customer, [:shared_table("tables")])
 }
 
 test "no sequence of requests breaks a rule" (seed: request_search.Seed) {

@@ -1,41 +1,87 @@
 // The stored data, and the rules that every change to it has to pass.
 import server/saved_state { Tx }
 import server/store
+import ./balance { Tally }
 import ./diary { VersionId }
+import ./session { Session, SessionIndexes }
 import ./spans { Span }
-import ./volunteer { Volunteer }
+import ./volunteer { Volunteer, VolunteerIndexes }
 
 // One reconstruction of the game.
 pub data Version { name: Text, rules: Text }
 
 // An assistant's offer to supervise one session.
-pub data Table { assistant: Text, place: Text, time: Span }
+pub data Table {
+  assistant: Text,
+  place: Text,
+  time: Span,
+  session: Text? = none,
+  next_try: Moment? = none,  // when the booking job should next try to fill it
+}
 
-pub data TableIndexes { starts: store.Index<Moment>, assistant: store.Index<(Text, Moment)> }
+pub data TableIndexes {
+  starts: store.Index<Moment>,
+  assistant: store.Index<(Text, Moment)>,
+  next_try: store.Due,
+}
 
 pub TableIndexes is store.Indexes<Text, Table> {
   fn add_keys(edit self, _id: Text, table: Table) {
     @starts.add(table.time.starts)
     @assistant.add((table.assistant, table.time.starts))
+    @next_try.add(table.next_try)
   }
 }
 
+const hours_in_year = 8_760
+
+pub type GapHours = Int where 1 <= it <= hours_in_year
+pub type NoticeHours = Int where 0 <= it <= hours_in_year
+
+// The gap is between a player's games, and the notice between a booking and its session.
+pub data Terms { gap_hours: GapHours = 48, notice_hours: NoticeHours = 24 }
+
+pub fn Terms.gap(self) -> Duration { 1h * @gap_hours }
+
+pub fn Terms.booking_closes(self, time: Span) -> Moment { time.starts - 1h * @notice_hours }
+
+// A volunteer's key is their member id.
 pub type State {
+  pub terms: Terms = Terms {},
   pub versions: store.Table<VersionId, Version> = store.Table(),
-  pub volunteers: store.Table<Text, Volunteer> = store.Table(),  // by member id
+  pub volunteers: store.Table<Text, Volunteer, store.InMemory, VolunteerIndexes> = store.Table(),
   pub tables: store.Table<Text, Table, store.InMemory, TableIndexes> = store.Table(),
+  pub sessions: store.Table<Text, Session, store.InMemory, SessionIndexes> = store.Table(),
 }
 
 pub State is store.Tables
 
 pub const database = saved_state.Database<State>.new()
 
+// These two are for ids that come from other rows, and not from a request.
+pub fn State.volunteer(self, id: Str) -> Volunteer {
+  @volunteers.get(id) else panic("a volunteer's row is never removed")
+}
+
+pub fn State.table(self, id: Str) -> Table {
+  @tables.get(id) else panic("a table is kept while it's in use")
+}
+
+// The versions that may be booked.
+pub fn State.open_versions(self) -> List<VersionId> { @versions.all().keys() }
+
+pub fn State.tally(self) -> Tally {
+  var tally = Tally(@open_versions())
+  for row in @volunteers.all() { tally.add(row.value()) }
+  tally
+}
+
 pub State is saved_state.Stored {
   keeps_members = true
 
   fn rules(before: State, after: State, edit tx: Tx) {
     // A new table won't compile until it's listed here.
-    State { versions, volunteers: _, tables: _ } = after
+    State { terms: _, versions, volunteers: _, tables: _, sessions: _ } = after
 
     tx.guard_rule(
       "a version's rules never change",

@@ -18,10 +18,17 @@ type Place = Text
   where not it.is_blank() and it.char_count() <= 200, "must have 1 to 200 characters"
 
 data NewTable is Json { place: Place, time: Span }
-data TableView is Json { id: Text, assistant: Text, place: Text, time: Span }
+data TableView { id: Text, assistant: Text, place: Text, time: Span, session: Text? }
+TableView is Json { writes_null = true }
 
 fn view(id: Str, table: Table) -> TableView {
-  TableView { id, assistant: table.assistant, place: table.place, time: table.time }
+  TableView {
+    id,
+    assistant: table.assistant,
+    place: table.place,
+    time: table.time,
+    session: table.session,
+  }
 }
 
 data Wanted is http.Query { from: Text = "", limit: PageSize = 50 }
@@ -37,7 +44,8 @@ fn list(_: Staff<Text>, request: Request, wanted: Wanted) -> Page<TableView> {
 
 fn offer(caller: Staff<Text>, request: Request, new: NewTable) -> Response {
   database.write(request, caller, (state, tx) => {
-    error.check(new.time.starts > tx.now, "That time has already begun.", code: "too_soon")
+    is_in_time = tx.now < state.terms.booking_closes(new.time)
+    error.check(is_in_time, "Players would get too little notice.", code: "too_soon")
     if state.tables.all_by(it => it.starts).after(tx.now).count() >= max_upcoming_tables {
       fail error.conflict("The study has too many upcoming tables.", code: "too_many_tables")
     }
@@ -50,7 +58,7 @@ fn offer(caller: Staff<Text>, request: Request, new: NewTable) -> Response {
     }
 
     id = tx.new_id()
-    table = Table { assistant: tx.user_id, place: new.place, time: new.time }
+    table = Table { assistant: tx.user_id, place: new.place, time: new.time, next_try: tx.now }
     state.tables.insert(id, table)
     Created(view(id, table)).respond()
   })

@@ -3,6 +3,7 @@ import json { Json }
 import server/http { Request, Response, SignedIn }
 import server/verbs { Verbs }
 import /src/access
+import /src/booking
 import /src/spans { Span }
 import /src/state { database }
 import /src/volunteer { Volunteer }
@@ -27,6 +28,7 @@ fn offer(caller: SignedIn<Text>, request: Request, offered: Offer) -> Response {
     var volunteer = state.volunteers.get(tx.user_id) else Volunteer { waiting_since: tx.now }
     volunteer.times = spans.merged(offered.times)
     state.volunteers.put(tx.user_id, volunteer)
+    booking.review_tables(edit state, tx.now, time => volunteer.offers(time))
     http.json_of(200, TimesView { times: volunteer.times })
   })
 }

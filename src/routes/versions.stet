@@ -5,6 +5,7 @@ import unicode
 import server/http { Created, Reply, Request, Response }
 import server/verbs { Verbs }
 import /src/access { Historian }
+import /src/booking
 import /src/diary { VersionId }
 import /src/state { database, Version }
 
@@ -23,7 +24,7 @@ fn view(id: VersionId, version: Version) -> VersionView {
 }
 
 fn add(historian: Historian, request: Request, new: NewVersion) -> Response {
-  database.write(request, historian.caller, (state, _) => {
+  database.write(request, historian.caller, (state, tx) => {
     if state.versions.size() >= max_versions {
       fail error.conflict("The study has too many versions.", code: "too_many_versions")
     }
@@ -36,6 +37,7 @@ fn add(historian: Historian, request: Request, new: NewVersion) -> Response {
     id = state.versions.size() + 1
     version = Version { name: new.name, rules: new.rules }
     state.versions.insert(id, version)
+    booking.review_tables(edit state, tx.now, _ => true)
     Created(view(id, version)).respond()
   })
 }

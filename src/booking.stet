@@ -1,0 +1,90 @@
+// Fills free tables. A change that may make a booking possible only marks tables for review, and a
+// background job then tries each in a change of its own, so no request waits for the whole study.
+import server/saved_state { Tx }
+import ./diary { VersionId }
+import ./pairing { Candidate }
+import ./session { Session }
+import ./spans { Span }
+import ./state { State }
+
+// For this long before a table's booking closes, a compromise is better than leaving it empty.
+const last_call = 24h
+
+// Has the job try each free table whose time `is_affected`.
+pub fn review_tables(edit state: State, now: Moment, is_affected: fn(Span) -> Bool) {
+  for place, id in state.tables.all_by(it => it.starts).after(now).keys() {
+    table = state.table(id)
+    is_due = table.next_try is some(due) and due <= now
+    if table.session is none and not is_due and is_affected(table.time) {
+      // The job goes by these times, so they're staggered to fill the earliest table first.
+      _ = state.tables.update(id, row => { row.next_try = now + 1us * place })
+    }
+  }
+}
+
+// The job's step, for a table whose `next_try` has come.
+pub fn try_table(edit state: State, edit tx: Tx, table_id: Str) {
+  table = state.table(table_id)
+  closes = state.terms.booking_closes(table.time)
+  is_last_call = tx.now >= closes - last_call
+  if table.session is none
+      and tx.now < closes
+      and propose(state, table.time, is_last_call) is some(seating) {
+    book(edit state, tx.new_id(), table_id, seating)
+  } else {
+    next_try = if is_last_call { none } else { some(closes - last_call) }
+    _ = state.tables.update(table_id, row => { row.next_try = next_try })
+  }
+}
+
+data Seating { first: Text, second: Text, version: VersionId }
+
+fn propose(state: State, time: Span, is_last_call: Bool) -> Seating? {
+  waiting = state.volunteers.all_by(it => it.waiting_since)
+  free = waiting.filter_map(row => if row.value().is_free(time, state.terms.gap()) {
+    some(row.key())
+  } else {
+    none
+  })
+
+  if free.size < 2 { return none }
+
+  tally = state.tally()
+  queue = free.map(id => {
+    diary = state.volunteer(id).diary
+    Candidate { id, diary, supply: tally.supply_after(diary.order()) }
+  })
+
+  pair = try pairing.choose(queue, state.open_versions(), is_last_call)
+  (lead, partner) = (queue[pair.lead], queue[pair.partner])
+  sessions_of_version = state.sessions.count_by(it => it.played_or_booked, pair.version)
+  if pairing.lead_starts(lead.diary, partner.diary, sessions_of_version) {
+    Seating { first: lead.id, second: partner.id, version: pair.version }
+  } else {
+    Seating { first: partner.id, second: lead.id, version: pair.version }
+  }
+}
+
+fn book(edit state: State, id: Str, table_id: Str, seating: Seating) {
+  var table = state.table(table_id)
+  var first = state.volunteer(seating.first), second = state.volunteer(seating.second)
+  session = Session {
+    table: table_id,
+    assistant: table.assistant,
+    place: table.place,
+    time: table.time,
+    version: seating.version,
+    first: seating.first,
+    second: seating.second,
+    is_for_newcomers: first.diary.is_newcomer(),
+  }
+
+  first.diary.book(session.game(id, :first))
+  second.diary.book(session.game(id, :second))
+  table.session = id
+  table.next_try = none
+  state.volunteers.put(seating.first, first)
+  state.volunteers.put(seating.second, second)
+  state.tables.put(table_id, table)
+  state.sessions.insert(id, session)
+}
