@@ -3,6 +3,8 @@ import error
 import server/members
 import server/saved_state { Tx }
 import server/verbs
+import ./diary { Side }
+import ./session { Session }
 
 // A higher role includes the lower ones. Whoever signs up is a volunteer.
 pub const volunteer_role = 0
@@ -28,4 +30,9 @@ pub fn permit_play(tx: Tx) {
   if tx.members.get(tx.user_id)?.role != volunteer_role {
     fail error.forbidden("Staff can't play.", code: "staff_cannot_play")
   }
+}
+
+// Someone else's session gets 404, as if it didn't exist.
+pub fn own_side(session: Session, member_id: Str) -> Side {
+  error.found(Side.all.first_where(side => session.player(side) == member_id))
 }

@@ -16,6 +16,7 @@ import ./routes/accounts
 import ./routes/people
 import ./routes/times
 import ./routes/tables
+import ./routes/sessions
 import ./routes/versions
 import ./state { database }
 
@@ -30,6 +31,7 @@ fn add_routes(edit router: http.Router<Text>) {
   router.background(
     () => jobs.when_due(database, state => state.tables.times(it => it.next_try), booking.try_table)
   )
+  sessions.add_routes(edit router)
   router.health("/healthz", () => true)
 }
 

@@ -76,6 +76,23 @@ fn booked_tables(staff: TestClient) -> List<Bool> {
   List.filled_by(listed.int_at("items.size"), i => listed.json_at("items.{i}.session") != "null")
 }
 
+// A player's sessions from first to last, each as its status and version, as in "played 2".
+fn history(player: TestClient) -> List<Text> {
+  wait(2s)
+  own = player.get("/me/sessions")
+  List
+    .filled_by(own.int_at("items.size"), i => {
+      "{own.text_at("items.{i}.status")} {own.int_at("items.{i}.version")}"
+    })
+    .reversed()
+}
+
+// A field of the player's latest session.
+fn latest(player: TestClient, field: Str) -> Text {
+  wait(2s)
+  player.get("/me/sessions").text_at("items.0.{field}")
+}
+
 test "only the historian adds versions, and their names differ" {
   with_server(() => {
     hilda = log_in("hilda")
@@ -164,16 +181,38 @@ test "a new version fills the tables that still give enough notice" {
   })
 }
 
+test "newcomers are spread over the versions, and see only their own sessions" {
+  with_server(() => {
+    (_, asa) = open_study()
+    players = ["ann", "bo", "cy", "di", "ed"].map(name => enroll(name))
+    for day in [2, 3, 4] { _ = offer_table(asa, slot(day)) }
+    expect players.map(player => history(player).join(","))
+      == ["booked 1", "booked 1", "booked 2", "booked 2", ""]
+    expect latest(players[0], "side") == "first" and latest(players[1], "side") == "second"
+    expect latest(players[0], "for_newcomers") == "true"
+    expect not players[0].get("/me/sessions").contains(id_of(players[1]))
+
+    listed = asa.get("/sessions")
+    expect listed.text_at("items.0.first.name") == "ann"
+      and listed.text_at("items.1.second.name") == "di"
+    expect asa.get("/sessions?status=booked").int_at("items.size") == 2
+    expect asa.get("/sessions?status=played").int_at("items.size") == 0
+  })
+}
+
 // Makes one volunteer, and sends each route a request that works, for the next two tests to copy.
 fn set_up_customer(name: Str) -> Customer {
   (volunteer, spare, hilda) = (sign_up(name), log_in(name), log_in("hilda"))
   assistant = appoint(hilda, "{name}_assistant")
   _ = offer_times(volunteer, [slot(2)])
   _ = offer_table(assistant, slot(2))
+  _ = enroll("{name}_opponent", [slot(2)])
+  for version in ["Race", "Siege"] { _ = add_version(hilda, "{name} {version}") }
+  wait(2s)
   Customer {
     people: [volunteer],
     staff: [hilda, assistant],
-    staff_only: ["/tables/*", "/versions/*", "/people/*", "/assistants/*"],
+    staff_only: ["/sessions/*", "/tables/*", "/versions/*", "/people/*", "/assistants/*"],
     refused: [
       (assistant, "POST /versions/*"),
       (assistant, "/people/*"),

@@ -6,6 +6,9 @@ import ./spans { Span }
 pub type Outcome = first_won | second_won | draw | unfinished
 pub type Status = booked | played(Outcome) | missed | canceled
 
+// A status without its outcome.
+pub type Stage = booked | played | missed | canceled
+
 // It has its own copy of the table's details, since it's kept if the table is withdrawn.
 pub data Session {
   table: Text,
@@ -18,6 +21,15 @@ pub data Session {
   is_for_newcomers: Bool,
   status: Status = :booked,
 } where first != second
+
+pub fn Session.stage(self) -> Stage {
+  match @status {
+    :booked => :booked
+    :played(_) => :played
+    :missed => :missed
+    :canceled => :canceled
+  }
+}
 
 pub fn Session.player(self, side: Side) -> Str {
   match side {
@@ -32,10 +44,20 @@ pub fn Session.game(self, id: Str, side: Side) -> Game {
   Game { session: id, version: @version, opponent, side, time: @time }
 }
 
-pub data SessionIndexes { played_or_booked: store.Index<VersionId> }
+pub const every_stage = "all"
+
+pub data SessionIndexes {
+  player: store.Index<Text>,
+  schedule: store.Index<(Text, Moment)>,  // under its stage's name, and under `every_stage`
+  played_or_booked: store.Index<VersionId>,
+}
 
 pub SessionIndexes is store.Indexes<Text, Session> {
   fn add_keys(edit self, _id: Text, session: Session) {
+    @player.add(session.first)
+    @player.add(session.second)
+    @schedule.add((session.stage().name, session.time.starts))
+    @schedule.add((every_stage, session.time.starts))
     if session.status is :booked | :played(_) { @played_or_booked.add(session.version) }
   }
 }

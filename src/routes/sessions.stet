@@ -1,0 +1,86 @@
+// The sessions that have been booked.
+import json { Json }
+import server/http { Request, Response, SignedIn, Staff }
+import server/members { Members }
+import server/verbs { Verbs }
+import /src/access
+import /src/diary { Side, VersionId }
+import /src/session { every_stage, Stage }
+import /src/spans { Span }
+import /src/state { database, State }
+import ./pages { Page, PageSize }
+
+pub fn add_routes(edit router: http.Router<Text>) {
+  router.read("GET /me/sessions", list_own)
+  router.read("GET /sessions", list)
+}
+
+// A player isn't told who anyone else is, or shown a version's rules.
+data PlayerView is Json {
+  id: Text,
+  status: Stage,
+  place: Text,
+  time: Span,
+  version: VersionId,
+  side: Side,
+  for_newcomers: Bool,
+}
+
+data OwnWanted is http.Query { from: Text = "", limit: PageSize = 50 }
+
+fn list_own(caller: SignedIn<Text>, request: Request, wanted: OwnWanted) -> Page<PlayerView> {
+  database.read(request, state => {
+    own = state.sessions.all_with_key(it => it.player, caller.id).reversed()
+    page = own.page(wanted.from, wanted.limit, (id, session) => PlayerView {
+      id,
+      status: session.stage(),
+      place: session.place,
+      time: session.time,
+      version: session.version,
+      side: access.own_side(session, caller.id),
+      for_newcomers: session.is_for_newcomers,
+    })
+
+    Page { items: page.items, next: page.next }
+  })
+}
+
+// The name is null once the account is gone.
+data Person { id: Text, name: Text? }
+Person is Json { writes_null = true }
+
+fn person(people: Members, id: Str) -> Person { Person { id, name: people.get(id)?.name } }
+
+data StaffView is Json {
+  id: Text,
+  status: Stage,
+  place: Text,
+  time: Span,
+  version: VersionId,
+  assistant: Person,
+  first: Person,
+  second: Person,
+  for_newcomers: Bool,
+}
+
+data Wanted is http.Query { status: Stage? = none, from: Text = "", limit: PageSize = 50 }
+
+fn list(_: Staff<Text>, request: Request, wanted: Wanted) -> Page<StaffView> {
+  people = database.members()
+  database.read(request, state => {
+    listed = state.sessions.all_by(it => it.schedule).under(wanted.status?.name else every_stage)
+    page = listed.page(wanted.from, wanted.limit, (id, session) => StaffView {
+      id,
+      status: session.stage(),
+      place: session.place,
+      time: session.time,
+      version: session.version,
+      assistant: person(people, session.assistant),
+      first: person(people, session.first),
+      second: person(people, session.second),
+      for_newcomers: session.is_for_newcomers,
+    })
+
+    Page { items: page.items, next: page.next }
+  })
+}
