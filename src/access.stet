@@ -36,3 +36,10 @@ pub fn permit_play(tx: Tx) {
 pub fn own_side(session: Session, member_id: Str) -> Side {
   error.found(Side.all.first_where(side => session.player(side) == member_id))
 }
+
+// A table and its session are managed by the assistant who offered it, or by a historian.
+pub fn permit_managing(tx: Tx, assistant_id: Str) {
+  if tx.user_id != assistant_id and tx.role < historian_role {
+    fail error.forbidden("That's another assistant's table.", code: "not_your_table")
+  }
+}

@@ -93,6 +93,13 @@ fn latest(player: TestClient, field: Str) -> Text {
   player.get("/me/sessions").text_at("items.0.{field}")
 }
 
+fn wait_until(time: Moment) { wait(time - Clock.now()) }
+
+fn report_played(staff: TestClient, id: Str, outcome: Str = "draw") -> Reply {
+  report = json.object().put("outcome", outcome).put("notes", "A slow opening.")
+  staff.post("/sessions/{id}/played", report.finish())
+}
+
 test "only the historian adds versions, and their names differ" {
   with_server(() => {
     hilda = log_in("hilda")
@@ -197,6 +204,62 @@ test "newcomers are spread over the versions, and see only their own sessions" {
       and listed.text_at("items.1.second.name") == "di"
     expect asa.get("/sessions?status=booked").int_at("items.size") == 2
     expect asa.get("/sessions?status=played").int_at("items.size") == 0
+  })
+}
+
+test "a session is reported once, after it begins, by its assistant or the historian" {
+  with_server(() => {
+    (hilda, asa) = open_study()
+    (ann, _) = (enroll("ann"), enroll("bo"))
+    _ = offer_table(asa, slot(2))
+    id = latest(ann, "id")
+    expect report_played(asa, id).contains("not_begun")
+
+    wait_until(slot(2).ends)
+    for other in [ann, appoint(hilda, "abe")] {
+      expect report_played(other, id).status() == 403
+      expect other.post("/sessions/{id}/missed", `{"absent":[]}`).status() == 403
+    }
+
+    expect report_played(each(asa, hilda), id).status() == 204
+    expect asa.post("/sessions/{id}/missed", `{"absent":[]}`).contains("closed")
+    listed = asa.get("/sessions?status=played")
+    expect listed.text_at("items.0.outcome") == "draw"
+    expect listed.text_at("items.0.notes") == "A slow opening."
+  })
+}
+
+test "after the gap, a pair with only a newcomer to meet gets a rematch at the last call" {
+  with_server(() => {
+    (_, asa) = open_study()
+    (ann, bo, cy) = (enroll("ann"), enroll("bo"), enroll("cy"))
+    for time in [slot(2), slot(4, 10), slot(4, 12), slot(9)] { _ = offer_table(asa, time) }
+    wait_until(slot(2).starts + 1h)
+    _ = report_played(asa, latest(ann, "id"))
+    expect history(ann) == ["played 1"]
+
+    wait(1h)
+    expect history(ann) == ["played 1", "booked 2"]
+    expect booked_tables(asa) == [false, true, false]
+    expect latest(bo, "side") == "first" and latest(bo, "for_newcomers") == "false"
+
+    wait_until(slot(4, 12).ends)
+    _ = report_played(asa, latest(ann, "id"))
+    wait_until(slot(9).ends)
+    expect history(bo) == ["played 1", "played 2"] and history(cy).is_empty()
+  })
+}
+
+test "a missed session leaves both players newcomers, and the absent one has to offer again" {
+  with_server(() => {
+    (_, asa) = open_study()
+    (ann, bo, cy) = (enroll("ann"), enroll("bo"), enroll("cy"))
+    for time in [slot(2), slot(3, 14)] { _ = offer_table(asa, time) }
+    wait_until(slot(2).ends)
+    expect asa.post("/sessions/{latest(ann, "id")}/missed", `{"absent":["first"]}`).status() == 204
+    expect history(ann) == ["missed 1"] and ann.get("/me/times").int_at("times.size") == 0
+    expect history(bo) == ["missed 1", "booked 1"] and history(cy) == ["booked 1"]
+    expect latest(bo, "for_newcomers") == "true"
   })
 }
 

@@ -20,6 +20,7 @@ pub data Session {
   second: Text,
   is_for_newcomers: Bool,
   status: Status = :booked,
+  notes: Text = "",
 } where first != second
 
 pub fn Session.stage(self) -> Stage {
@@ -29,6 +30,10 @@ pub fn Session.stage(self) -> Stage {
     :missed => :missed
     :canceled => :canceled
   }
+}
+
+pub fn Session.outcome(self) -> Outcome? {
+  if @status is :played(outcome) { outcome } else { none }
 }
 
 pub fn Session.player(self, side: Side) -> Str {

@@ -1,11 +1,13 @@
 // The sessions that have been booked.
+import error
 import json { Json }
 import server/http { Request, Response, SignedIn, Staff }
 import server/members { Members }
 import server/verbs { Verbs }
 import /src/access
+import /src/closing
 import /src/diary { Side, VersionId }
-import /src/session { every_stage, Stage }
+import /src/session { every_stage, Outcome, Stage }
 import /src/spans { Span }
 import /src/state { database, State }
 import ./pages { Page, PageSize }
@@ -13,6 +15,8 @@ import ./pages { Page, PageSize }
 pub fn add_routes(edit router: http.Router<Text>) {
   router.read("GET /me/sessions", list_own)
   router.read("GET /sessions", list)
+  router.write("POST /sessions/:id/played", report_played)
+  router.write("POST /sessions/:id/missed", report_missed)
 }
 
 // A player isn't told who anyone else is, or shown a version's rules.
@@ -61,6 +65,8 @@ data StaffView is Json {
   first: Person,
   second: Person,
   for_newcomers: Bool,
+  outcome: Outcome?,
+  notes: Text,
 }
 
 data Wanted is http.Query { status: Stage? = none, from: Text = "", limit: PageSize = 50 }
@@ -79,8 +85,32 @@ fn list(_: Staff<Text>, request: Request, wanted: Wanted) -> Page<StaffView> {
       first: person(people, session.first),
       second: person(people, session.second),
       for_newcomers: session.is_for_newcomers,
+      outcome: session.outcome(),
+      notes: session.notes,
     })
 
     Page { items: page.items, next: page.next }
+  })
+}
+
+type Notes = Text where it.size <= 10_000
+type Sides = List<Side> where it.size <= 2
+
+data Played is Json { outcome: Outcome, notes: Notes = "" }
+data Missed is Json { absent: Sides, notes: Notes = "" }
+
+fn report_played(caller: Staff<Text>, request: Request, id: Str, report: Played) -> Response {
+  database.write(request, caller, (state, tx) => {
+    access.permit_managing(tx, error.found(state.sessions.get(id)).assistant)
+    closing.record_played(edit state, tx.now, id, report.outcome, report.notes)
+    http.empty(204)
+  })
+}
+
+fn report_missed(caller: Staff<Text>, request: Request, id: Str, report: Missed) -> Response {
+  database.write(request, caller, (state, tx) => {
+    access.permit_managing(tx, error.found(state.sessions.get(id)).assistant)
+    closing.record_missed(edit state, tx.now, id, report.absent, report.notes)
+    http.empty(204)
   })
 }

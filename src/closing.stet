@@ -1,0 +1,62 @@
+// The ways in which a booked session ends.
+import error
+import ./booking
+import ./diary { Side }
+import ./session { Outcome, Session, Status }
+import ./state { State }
+
+pub fn record_played(edit state: State, now: Moment, id: Str, outcome: Outcome, notes: Str) {
+  session = reportable(state, now, id)
+  close(edit state, id, session, :played(outcome), notes)
+  for side in Side.all {
+    _ = state.volunteers.update(session.player(side), player => { player.waiting_since = now })
+  }
+
+  review_for_players(edit state, now, session)
+}
+
+// An absent player's times are cleared, so that nobody else is left waiting for them.
+pub fn record_missed(edit state: State, now: Moment, id: Str, absent: [Side], notes: Str) {
+  session = reportable(state, now, id)
+  close(edit state, id, session, :missed, notes)
+  for side in absent {
+    _ = state.volunteers.update(session.player(side), player => { player.times = [] })
+  }
+
+  review_for_players(edit state, now, session)
+}
+
+fn still_booked(state: State, id: Str) -> Session {
+  session = error.found(state.sessions.get(id))
+  if session.status is not :booked {
+    fail error.conflict("That session was already reported or canceled.", code: "closed")
+  }
+
+  session
+}
+
+fn reportable(state: State, now: Moment, id: Str) -> Session {
+  session = still_booked(state, id)
+  if now < session.time.starts {
+    fail error.conflict("That session hasn't begun.", code: "not_begun")
+  }
+
+  session
+}
+
+fn close(edit state: State, id: Str, session: Session, status: Status, notes: Str) {
+  state.sessions.put(id, Session { ..session, status, notes })
+  close_in_diary(edit state, session.first, status)
+  close_in_diary(edit state, session.second, status)
+}
+
+fn close_in_diary(edit state: State, player_id: Str, status: Status) {
+  var player = state.volunteer(player_id)
+  if status is :played(_) { player.diary.finish() } else { player.diary.release() }
+  state.volunteers.put(player_id, player)
+}
+
+fn review_for_players(edit state: State, now: Moment, session: Session) {
+  (first, second) = (state.volunteer(session.first), state.volunteer(session.second))
+  booking.review_tables(edit state, now, time => first.offers(time) or second.offers(time))
+}
