@@ -3,6 +3,7 @@ import error
 import ./booking
 import ./diary { Side }
 import ./session { Outcome, Session, Status }
+import ./spans
 import ./state { State }
 
 pub fn record_played(edit state: State, now: Moment, id: Str, outcome: Outcome, notes: Str) {
@@ -26,6 +27,47 @@ pub fn record_missed(edit state: State, now: Moment, id: Str, absent: [Side], no
   review_for_players(edit state, now, session)
 }
 
+// The session's time is cut out of the player's own, or they would be booked for it again.
+pub fn drop_out(edit state: State, now: Moment, id: Str, side: Side) {
+  session = still_booked(state, id)
+  if now >= session.time.starts { fail already_begun() }
+
+  cancel(edit state, id)
+  _ = state.volunteers.update(session.player(side), player => {
+    player.times = spans.without(player.times, session.time)
+  })
+
+  review_for_players(edit state, now, session)
+}
+
+pub fn withdraw_table(edit state: State, now: Moment, table_id: Str) {
+  table = state.table(table_id)
+  if now >= table.time.starts { fail already_begun() }
+
+  remove_table(edit state, table_id)
+  if table.session is some(id) { review_for_players(edit state, now, state.session(id)) }
+}
+
+// The players may have learned the version by now, and only the assistant's report can say.
+fn already_begun() -> error.Error {
+  error.conflict("That time has already begun.", code: "begun")
+}
+
+fn remove_table(edit state: State, table_id: Str) {
+  if state.table(table_id).session is some(id) { cancel(edit state, id) }
+  state.tables.remove(table_id)
+}
+
+fn cancel(edit state: State, id: Str) {
+  session = state.session(id)
+
+  // A session that's been reported can seem to be in the future, if the clock is set back.
+  if session.status is not :booked { return }
+
+  close(edit state, id, session, :canceled)
+  _ = state.tables.update(session.table, table => { table.session = none })
+}
+
 fn still_booked(state: State, id: Str) -> Session {
   session = error.found(state.sessions.get(id))
   if session.status is not :booked {
@@ -44,7 +86,7 @@ fn reportable(state: State, now: Moment, id: Str) -> Session {
   session
 }
 
-fn close(edit state: State, id: Str, session: Session, status: Status, notes: Str) {
+fn close(edit state: State, id: Str, session: Session, status: Status, notes: Str = "") {
   state.sessions.put(id, Session { ..session, status, notes })
   close_in_diary(edit state, session.first, status)
   close_in_diary(edit state, session.second, status)
@@ -58,5 +100,9 @@ fn close_in_diary(edit state: State, player_id: Str, status: Status) {
 
 fn review_for_players(edit state: State, now: Moment, session: Session) {
   (first, second) = (state.volunteer(session.first), state.volunteer(session.second))
-  booking.review_tables(edit state, now, time => first.offers(time) or second.offers(time))
+  booking.review_tables(
+    edit state,
+    now,
+    time => time == session.time or first.offers(time) or second.offers(time),
+  )
 }

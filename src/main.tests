@@ -93,7 +93,10 @@ fn latest(player: TestClient, field: Str) -> Text {
   player.get("/me/sessions").text_at("items.0.{field}")
 }
 
-fn wait_until(time: Moment) { wait(time - Clock.now()) }
+// A long wait can end a moment early.
+fn wait_until(time: Moment) {
+  while Clock.now() < time { wait(time - Clock.now()) }
+}
 
 fn report_played(staff: TestClient, id: Str, outcome: Str = "draw") -> Reply {
   report = json.object().put("outcome", outcome).put("notes", "A slow opening.")
@@ -260,6 +263,41 @@ test "a missed session leaves both players newcomers, and the absent one has to 
     expect history(ann) == ["missed 1"] and ann.get("/me/times").int_at("times.size") == 0
     expect history(bo) == ["missed 1", "booked 1"] and history(cy) == ["booked 1"]
     expect latest(bo, "for_newcomers") == "true"
+  })
+}
+
+test "a player who drops out is replaced, and moves to another time" {
+  with_server(() => {
+    (_, asa) = open_study()
+    (ann, bo, cy) = (enroll("ann"), enroll("bo"), enroll("cy"))
+    for day in [2, 3] { _ = offer_table(asa, slot(day)) }
+    path = "/me/sessions/{latest(ann, "id")}/drop-out"
+    expect offer_times(ann, [slot(3)]).status() == 409
+    expect cy.post(path, "").status() == 404
+    expect ann.post(path, "").status() == 204
+    expect bo.post(path, "").contains("closed")
+    expect history(bo) == ["canceled 1", "booked 1"] and history(cy) == ["booked 1"]
+    expect booked_tables(asa) == [true, false]
+
+    _ = enroll("di")
+    expect history(ann) == ["canceled 1", "booked 2"]
+    wait_until(slot(2).starts)
+    expect bo.post("/me/sessions/{latest(bo, "id")}/drop-out", "").contains("begun")
+  })
+}
+
+test "withdrawing a table moves its players, unless it has begun" {
+  with_server(() => {
+    (hilda, asa) = open_study()
+    (ann, _) = (enroll("ann"), enroll("bo"))
+    paths = [2, 3].map(day => "/tables/{offer_table(asa, slot(day)).text_at("id")}")
+    expect history(ann) == ["booked 1"]
+    expect appoint(hilda, "abe").delete(paths[0]).status() == 403
+    expect asa.delete(paths[0]).status() == 204
+    expect history(ann) == ["canceled 1", "booked 1"] and booked_tables(asa) == [true]
+
+    wait_until(slot(3).starts)
+    expect asa.delete(paths[1]).contains("begun")
   })
 }
 

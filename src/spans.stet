@@ -22,3 +22,18 @@ pub fn merged(spans: [Span]) -> List<Span> {
 
   joined
 }
+
+pub fn without(spans: [Span], hole: Span) -> List<Span> {
+  var rest = List<Span>()
+  for span in spans {
+    if span.starts < hole.starts {
+      rest.push(Span { ..span, ends: min(span.ends, hole.starts) })
+    }
+
+    if hole.ends < span.ends {
+      rest.push(Span { ..span, starts: max(span.starts, hole.ends) })
+    }
+  }
+
+  rest
+}

@@ -58,13 +58,17 @@ pub State is store.Tables
 
 pub const database = saved_state.Database<State>.new()
 
-// These two are for ids that come from other rows, and not from a request.
+// These three are for ids that come from other rows, and not from a request.
 pub fn State.volunteer(self, id: Str) -> Volunteer {
   @volunteers.get(id) else panic("a volunteer's row is never removed")
 }
 
 pub fn State.table(self, id: Str) -> Table {
   @tables.get(id) else panic("a table is kept while it's in use")
+}
+
+pub fn State.session(self, id: Str) -> Session {
+  @sessions.get(id) else panic("a session is never removed")
 }
 
 // The versions that may be booked.

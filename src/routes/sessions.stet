@@ -14,6 +14,7 @@ import ./pages { Page, PageSize }
 
 pub fn add_routes(edit router: http.Router<Text>) {
   router.read("GET /me/sessions", list_own)
+  router.write("POST /me/sessions/:id/drop-out", drop_out)
   router.read("GET /sessions", list)
   router.write("POST /sessions/:id/played", report_played)
   router.write("POST /sessions/:id/missed", report_missed)
@@ -46,6 +47,14 @@ fn list_own(caller: SignedIn<Text>, request: Request, wanted: OwnWanted) -> Page
     })
 
     Page { items: page.items, next: page.next }
+  })
+}
+
+fn drop_out(caller: SignedIn<Text>, request: Request, id: Str) -> Response {
+  database.write(request, caller, (state, tx) => {
+    side = access.own_side(error.found(state.sessions.get(id)), tx.user_id)
+    closing.drop_out(edit state, tx.now, id, side)
+    http.empty(204)
   })
 }
 

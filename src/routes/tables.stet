@@ -3,6 +3,8 @@ import error
 import json { Json }
 import server/http { Created, Reply, Request, Response, Staff }
 import server/verbs { Verbs }
+import /src/access
+import /src/closing
 import /src/spans { Span }
 import /src/state { database, Table }
 import ./pages { Page, PageSize }
@@ -12,6 +14,7 @@ const max_upcoming_tables = 5_000
 pub fn add_routes(edit router: http.Router<Text>) {
   router.read("GET /tables", list)
   router.write("POST /tables", offer)
+  router.write("DELETE /tables/:id", withdraw)
 }
 
 type Place = Text
@@ -61,5 +64,13 @@ fn offer(caller: Staff<Text>, request: Request, new: NewTable) -> Response {
     table = Table { assistant: tx.user_id, place: new.place, time: new.time, next_try: tx.now }
     state.tables.insert(id, table)
     Created(view(id, table)).respond()
+  })
+}
+
+fn withdraw(caller: Staff<Text>, request: Request, id: Str) -> Response {
+  database.write(request, caller, (state, tx) => {
+    access.permit_managing(tx, error.found(state.tables.get(id)).assistant)
+    closing.withdraw_table(edit state, tx.now, id)
+    http.empty(204)
   })
 }

@@ -1,4 +1,5 @@
 // The times that a volunteer offers.
+import error
 import json { Json }
 import server/http { Request, Response, SignedIn }
 import server/verbs { Verbs }
@@ -7,6 +8,9 @@ import /src/booking
 import /src/spans { Span }
 import /src/state { database }
 import /src/volunteer { Volunteer }
+
+// Otherwise one person could fill the store, by dropping out and offering the same time again.
+const max_sessions_each = 1_000
 
 pub fn add_routes(edit router: http.Router<Text>) {
   router.read("GET /me/times", show)
@@ -25,8 +29,19 @@ fn show(caller: SignedIn<Text>) -> TimesView {
 fn offer(caller: SignedIn<Text>, request: Request, offered: Offer) -> Response {
   database.write(request, caller, (state, tx) => {
     access.permit_play(tx)
+    if state.sessions.count_by(it => it.player, tx.user_id) >= max_sessions_each
+        and not offered.times.is_empty() {
+      fail error.conflict("You've been booked too many times.", code: "too_many_sessions")
+    }
+
     var volunteer = state.volunteers.get(tx.user_id) else Volunteer { waiting_since: tx.now }
     volunteer.times = spans.merged(offered.times)
+    if volunteer.diary.booked is some(game)
+        and tx.now < game.time.starts
+        and not volunteer.offers(game.time) {
+      fail error.conflict("Keep your booked time, or drop out of it first.", code: "booked")
+    }
+
     state.volunteers.put(tx.user_id, volunteer)
     booking.review_tables(edit state, tx.now, time => volunteer.offers(time))
     http.json_of(200, TimesView { times: volunteer.times })
