@@ -25,9 +25,13 @@ pub fn permission_over(_: Historian, tx: Tx, id: Str) -> members.Permission {
 }
 
 // Staff can read every version's rules, so they never play. This reads the role inside the change,
-// in case the caller has just been appointed.
+// in case the member has just been appointed.
+pub fn may_play(tx: Tx, member_id: Str) -> Bool {
+  tx.members.get(member_id)?.role == volunteer_role
+}
+
 pub fn permit_play(tx: Tx) {
-  if tx.members.get(tx.user_id)?.role != volunteer_role {
+  if not may_play(tx, tx.user_id) {
     fail error.forbidden("Staff can't play.", code: "staff_cannot_play")
   }
 }

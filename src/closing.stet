@@ -48,6 +48,25 @@ pub fn withdraw_table(edit state: State, now: Moment, table_id: Str) {
   if table.session is some(id) { review_for_players(edit state, now, state.session(id)) }
 }
 
+// Takes someone out of play for good, and withdraws any tables of theirs. Their games stay, and a
+// session that has begun is left for its report.
+pub fn leave(edit state: State, now: Moment, member_id: Str) {
+  if state.volunteers.get(member_id) is some(volunteer) {
+    if volunteer.diary.booked is some(game) and now < game.time.starts {
+      cancel(edit state, game.session)
+    }
+
+    _ = state.volunteers.update(member_id, leaver => {
+      leaver.has_left = true
+      leaver.times = []
+    })
+  }
+
+  own_tables = state.tables.all_by(it => it.assistant).under(member_id)
+  for table_id in own_tables.after((member_id, now)).keys() { remove_table(edit state, table_id) }
+  booking.review_tables(edit state, now, _ => true)
+}
+
 // The players may have learned the version by now, and only the assistant's report can say.
 fn already_begun() -> error.Error {
   error.conflict("That time has already begun.", code: "begun")

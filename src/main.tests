@@ -301,6 +301,41 @@ test "withdrawing a table moves its players, unless it has begun" {
   })
 }
 
+test "a volunteer who leaves, is removed or joins the staff gives up their seat" {
+  with_server(() => {
+    (hilda, asa) = open_study()
+    (ann, bo, cy) = (enroll("ann"), enroll("bo"), enroll("cy"))
+    _ = offer_table(asa, slot(2))
+    expect history(ann) == ["booked 1"]
+    reply = match each(0..3) {
+      0 => ann.delete("/me")
+      1 => hilda.delete("/people/{id_of(ann)}")
+      else => hilda.put("/assistants/{id_of(ann)}", "")
+    }
+
+    expect reply.status() == 204
+    expect history(bo) == ["canceled 1", "booked 1"] and history(cy) == ["booked 1"]
+  })
+}
+
+test "a session that has begun can be reported after its assistant and a player have left" {
+  with_server(() => {
+    (hilda, asa) = open_study()
+    (ann, bo, cy, _) = (enroll("ann"), enroll("bo"), enroll("cy"), enroll("di"))
+    for day in [2, 3] { _ = offer_table(asa, slot(day)) }
+    expect hilda.put("/assistants/{id_of(asa)}", "").status() == 204
+    expect booked_tables(hilda) == [true, true]
+
+    wait_until(slot(2).ends)
+    expect ann.delete("/me").status() == 403
+    expect ann.call("DELETE", "/me", `{"password":"ann password"}`).status() == 204
+    expect hilda.delete("/people/{id_of(asa)}").status() == 204
+    expect history(cy) == ["canceled 2"] and booked_tables(hilda).is_empty()
+    expect report_played(hilda, latest(bo, "id")).status() == 204
+    expect hilda.get("/sessions?status=played").json_at("items.0.first.name") == "null"
+  })
+}
+
 // Makes one volunteer, and sends each route a request that works, for the next two tests to copy.
 fn set_up_customer(name: Str) -> Customer {
   (volunteer, spare, hilda) = (sign_up(name), log_in(name), log_in("hilda"))

@@ -1,17 +1,23 @@
 // Who takes part in the study, and in which role.
 import error
 import json { Json }
+import server/account
 import server/http { Request, Response, SignedIn }
 import server/members
+import server/saved_state { Tx }
 import server/verbs { Verbs }
 import /src/access { Historian }
-import /src/state { database }
+import /src/closing
+import /src/state { database, State }
 import ./pages { Page, PageSize }
 
 pub fn add_routes(edit router: http.Router<Text>) {
   router.read("GET /me", show_self)
   router.read("GET /people", list)
   router.write("PUT /assistants/:id", appoint)
+  router.write("DELETE /people/:id", remove)
+  router.with(members.slow, group => group.write("DELETE /me", leave))
+  members.on_removed(edit router, database, clean_up)
 }
 
 data PersonView is Json { id: Text, name: Text, role: Text }
@@ -32,9 +38,28 @@ fn list(_: Historian, wanted: Wanted) -> Page<PersonView> {
 }
 
 fn appoint(historian: Historian, request: Request, id: Str) -> Response {
-  database.write(request, historian.caller, (_, tx) => {
+  database.write(request, historian.caller, (state, tx) => {
     permission = access.permission_over(historian, tx, id)
+    if access.may_play(tx, id) { closing.leave(edit state, tx.now, id) }
     members.set_role(edit tx, id, access.assistant_role, permission, database)
     http.empty(204)
   })
+}
+
+fn remove(historian: Historian, request: Request, id: Str) -> Response {
+  database.write(request, historian.caller, (_, tx) => {
+    permission = access.permission_over(historian, tx, id)
+    members.remove_account(edit tx, id, permission, database)
+    http.empty(204)
+  })
+}
+
+// Ten minutes after logging in, a member has to send their password to do this.
+fn leave(caller: SignedIn<Text>, request: Request) -> Response {
+  password = account.password_if_sent(request)
+  members.delete_account(request, caller, password, database, password_grace: 10m)
+}
+
+fn clean_up(edit state: State, edit tx: Tx, member_id: Str) {
+  closing.leave(edit state, tx.now, member_id)
 }
