@@ -17,6 +17,7 @@ import ./routes/people
 import ./routes/times
 import ./routes/tables
 import ./routes/sessions
+import ./routes/terms
 import ./routes/versions
 import ./state { database }
 
@@ -32,6 +33,7 @@ fn add_routes(edit router: http.Router<Text>) {
     () => jobs.when_due(database, state => state.tables.times(it => it.next_try), booking.try_table)
   )
   sessions.add_routes(edit router)
+  terms.add_routes(edit router)
   router.health("/healthz", () => true)
 }
 

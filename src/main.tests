@@ -336,6 +336,22 @@ test "a session that has begun can be reported after its assistant and a player 
   })
 }
 
+test "the historian sets the terms, and the gap is fixed by the first booking" {
+  with_server(() => {
+    (hilda, asa) = open_study()
+    (ann, _) = (enroll("ann"), enroll("bo"))
+    expect ann.get("/terms").body == `{"gap_hours":48,"notice_hours":24}`
+    expect hilda.put("/terms", `{"gap_hours":0,"notice_hours":0}`).status() == 400
+    expect hilda.put("/terms", `{"gap_hours":2,"notice_hours":0}`).status() == 200
+    for hour in [10, 12, 14] { _ = offer_table(asa, slot(0, hour)) }
+    wait_until(slot(0).starts)
+    _ = report_played(asa, latest(ann, "id"))
+    expect booked_tables(asa) == [false, true]
+    expect hilda.put("/terms", `{"gap_hours":3,"notice_hours":0}`).contains("gap_is_fixed")
+    expect hilda.put("/terms", `{"gap_hours":2,"notice_hours":6}`).status() == 200
+  })
+}
+
 // Makes one volunteer, and sends each route a request that works, for the next two tests to copy.
 fn set_up_customer(name: Str) -> Customer {
   (volunteer, spare, hilda) = (sign_up(name), log_in(name), log_in("hilda"))
@@ -348,8 +364,11 @@ fn set_up_customer(name: Str) -> Customer {
   Customer {
     people: [volunteer],
     staff: [hilda, assistant],
-    staff_only: ["/sessions/*", "/tables/*", "/versions/*", "/people/*", "/assistants/*"],
+    staff_only: [
+      "PUT /terms", "/sessions/*", "/tables/*", "/versions/*", "/people/*", "/assistants/*",
+    ],
     refused: [
+      (assistant, "PUT /terms"),
       (assistant, "POST /versions/*"),
       (assistant, "/people/*"),
       (assistant, "/assistants/*"),

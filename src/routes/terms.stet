@@ -1,0 +1,33 @@
+// The study's gap and notice.
+import error
+import json { Json }
+import server/http { Request, Response, SignedIn }
+import server/verbs { Verbs }
+import /src/access { Historian }
+import /src/booking
+import /src/state { database, GapHours, NoticeHours, Terms }
+
+pub fn add_routes(edit router: http.Router<Text>) {
+  router.read("GET /terms", show)
+  router.write("PUT /terms", set)
+}
+
+// Unlike Terms, this has no defaults, so a request can't reset a field by leaving it out.
+data TermsBody is Json { gap_hours: GapHours, notice_hours: NoticeHours }
+
+fn show(_: SignedIn<Text>) -> TermsBody {
+  Terms { gap_hours, notice_hours } = database.state().terms
+  TermsBody { gap_hours, notice_hours }
+}
+
+fn set(historian: Historian, request: Request, new: TermsBody) -> Response {
+  database.write(request, historian.caller, (state, tx) => {
+    if state.sessions.size() > 0 and new.gap_hours != state.terms.gap_hours {
+      fail error.conflict("The gap is fixed once a session is booked.", code: "gap_is_fixed")
+    }
+
+    state.terms = Terms { gap_hours: new.gap_hours, notice_hours: new.notice_hours }
+    booking.review_tables(edit state, tx.now, _ => true)
+    http.json_of(200, new)
+  })
+}
