@@ -352,6 +352,19 @@ test "the historian sets the terms, and the gap is fixed by the first booking" {
   })
 }
 
+test "a retired version isn't booked, and staff can still read it" {
+  with_server(() => {
+    (hilda, asa) = open_study()
+    expect hilda.post("/versions/1/retire", "").status() == 204
+    expect hilda.post("/versions/3/retire", "").status() == 404
+    (ann, _) = (enroll("ann"), enroll("bo"))
+    _ = offer_table(asa, slot(2))
+    expect history(ann) == ["booked 2"]
+    expect asa.get("/versions").json_at("items.0")
+      == `{"id":1,"name":"Race","rules":"Throw four sticks.","retired":true}`
+  })
+}
+
 // Makes one volunteer, and sends each route a request that works, for the next two tests to copy.
 fn set_up_customer(name: Str) -> Customer {
   (volunteer, spare, hilda) = (sign_up(name), log_in(name), log_in("hilda"))

@@ -8,7 +8,7 @@ import ./spans { Span }
 import ./volunteer { Volunteer, VolunteerIndexes }
 
 // One reconstruction of the game.
-pub data Version { name: Text, rules: Text }
+pub data Version { name: Text, rules: Text, is_retired: Bool = false }
 
 // An assistant's offer to supervise one session.
 pub data Table {
@@ -72,7 +72,9 @@ pub fn State.session(self, id: Str) -> Session {
 }
 
 // The versions that may be booked.
-pub fn State.open_versions(self) -> List<VersionId> { @versions.all().keys() }
+pub fn State.open_versions(self) -> List<VersionId> {
+  @versions.all().filter_map(row => if row.value().is_retired { none } else { some(row.key()) })
+}
 
 pub fn State.tally(self) -> Tally {
   var tally = Tally(@open_versions())
@@ -89,7 +91,10 @@ pub State is saved_state.Stored {
 
     tx.guard_rule(
       "a version's rules never change",
-      versions.all_old_rows(before.versions, _ => false),
+      versions.all_changes(
+        before.versions,
+        (_, was, now) => was is none or was?.rules == now?.rules,
+      ),
     )
   }
 }

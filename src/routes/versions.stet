@@ -2,7 +2,7 @@
 import error
 import json { Json }
 import unicode
-import server/http { Created, Reply, Request, Response }
+import server/http { Created, Reply, Request, Response, Staff }
 import server/verbs { Verbs }
 import /src/access { Historian }
 import /src/booking
@@ -11,16 +11,27 @@ import /src/state { database, Version }
 
 const max_versions = 24
 
-pub fn add_routes(edit router: http.Router<Text>) { router.write("POST /versions", add) }
+pub fn add_routes(edit router: http.Router<Text>) {
+  router.read("GET /versions", list)
+  router.write("POST /versions", add)
+  router.write("POST /versions/:id/retire", retire)
+}
 
 type Name = Text where not it.is_blank() and it.char_count() <= 200, "must have 1 to 200 characters"
 type Rules = Text where it.size <= 50_000
 
 data NewVersion is Json { name: Name, rules: Rules = "" }
-data VersionView is Json { id: VersionId, name: Text, rules: Text }
+data VersionView is Json { id: VersionId, name: Text, rules: Text, retired: Bool }
+data VersionsView is Json { items: List<VersionView> }
 
 fn view(id: VersionId, version: Version) -> VersionView {
-  VersionView { id, name: version.name, rules: version.rules }
+  VersionView { id, name: version.name, rules: version.rules, retired: version.is_retired }
+}
+
+fn list(_: Staff<Text>, request: Request) -> VersionsView {
+  database.read(request, state => VersionsView {
+    items: state.versions.all().map(row => view(row.key(), row.value())),
+  })
 }
 
 fn add(historian: Historian, request: Request, new: NewVersion) -> Response {
@@ -39,5 +50,15 @@ fn add(historian: Historian, request: Request, new: NewVersion) -> Response {
     state.versions.insert(id, version)
     booking.review_tables(edit state, tx.now, _ => true)
     Created(view(id, version)).respond()
+  })
+}
+
+// Stops new bookings for a version. Those already made go ahead.
+fn retire(historian: Historian, request: Request, id: VersionId) -> Response {
+  database.write(request, historian.caller, (state, tx) => {
+    version = error.found(state.versions.get(id))
+    state.versions.put(id, Version { ..version, is_retired: true })
+    booking.review_tables(edit state, tx.now, _ => true)
+    http.empty(204)
   })
 }
