@@ -18,6 +18,7 @@ import ./routes/times
 import ./routes/tables
 import ./routes/sessions
 import ./routes/terms
+import ./routes/progress
 import ./routes/versions
 import ./state { database }
 
@@ -34,6 +35,7 @@ fn add_routes(edit router: http.Router<Text>) {
   )
   sessions.add_routes(edit router)
   terms.add_routes(edit router)
+  progress.add_routes(edit router)
   router.health("/healthz", () => true)
 }
 

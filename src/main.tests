@@ -365,6 +365,33 @@ test "a retired version isn't booked, and staff can still read it" {
   })
 }
 
+test "the totals count only games played, and newcomers replace those who left" {
+  with_server(() => {
+    (hilda, asa) = open_study()
+    players = ["ann", "bo", "cy", "di", "ed", "flo"].map(name => enroll(name))
+    for day in [2, 3, 4] { _ = offer_table(asa, slot(day)) }
+    wait_until(slot(4).ends)
+    _ = report_played(asa, latest(players[0], "id"), "first_won")
+    _ = report_played(asa, latest(players[2], "id"), "unfinished")
+    _ = asa.post("/sessions/{latest(players[4], "id")}/missed", `{"absent":[]}`)
+    progress = hilda.get("/progress")
+    expect progress.json_at("totals.0")
+      == `{"version":1,"played":1,"first_won":1,"second_won":0,"draw":0,"unfinished":0}`
+    expect progress.json_at("totals.1")
+      == `{"version":2,"played":1,"first_won":0,"second_won":0,"draw":0,"unfinished":1}`
+    expect progress.json_at("orders.0") == `{"order":[],"active":2,"left":0,"lacking_next":[1,2]}`
+
+    for player in players[2..4] { _ = hilda.delete("/people/{id_of(player)}") }
+    wait(1m)
+    later = hilda.get("/progress")
+    expect later.json_at("totals") == progress.json_at("totals")
+    expect later.json_at("orders.0.lacking_next") == "[2]"
+    expect later.json_at("orders.2") == `{"order":[2],"active":0,"left":2,"lacking_next":[1]}`
+    _ = offer_table(asa, slot(7))
+    expect history(players[4]) == ["missed 1", "booked 2"]
+  })
+}
+
 // Makes one volunteer, and sends each route a request that works, for the next two tests to copy.
 fn set_up_customer(name: Str) -> Customer {
   (volunteer, spare, hilda) = (sign_up(name), log_in(name), log_in("hilda"))
@@ -378,7 +405,8 @@ fn set_up_customer(name: Str) -> Customer {
     people: [volunteer],
     staff: [hilda, assistant],
     staff_only: [
-      "PUT /terms", "/sessions/*", "/tables/*", "/versions/*", "/people/*", "/assistants/*",
+      "/progress", "PUT /terms", "/sessions/*", "/tables/*", "/versions/*", "/people/*",
+      "/assistants/*",
     ],
     refused: [
       (assistant, "PUT /terms"),

@@ -55,6 +55,7 @@ pub data SessionIndexes {
   player: store.Index<Text>,
   schedule: store.Index<(Text, Moment)>,  // under its stage's name, and under `every_stage`
   played_or_booked: store.Index<VersionId>,
+  outcome: store.Index<(VersionId, Text)>,
 }
 
 pub SessionIndexes is store.Indexes<Text, Session> {
@@ -64,5 +65,6 @@ pub SessionIndexes is store.Indexes<Text, Session> {
     @schedule.add((session.stage().name, session.time.starts))
     @schedule.add((every_stage, session.time.starts))
     if session.status is :booked | :played(_) { @played_or_booked.add(session.version) }
+    if session.status is :played(outcome) { @outcome.add((session.version, outcome.name)) }
   }
 }
