@@ -3,6 +3,7 @@ import server/saved_state { Tx }
 import server/store
 import ./balance { Tally }
 import ./diary { VersionId }
+import ./rules
 import ./session { Session, SessionIndexes }
 import ./spans { Span }
 import ./volunteer { Volunteer, VolunteerIndexes }
@@ -87,14 +88,18 @@ pub State is saved_state.Stored {
 
   fn rules(before: State, after: State, edit tx: Tx) {
     // A new table won't compile until it's listed here.
-    State { terms: _, versions, volunteers: _, tables: _, sessions: _ } = after
+    State { terms: _, versions: _, volunteers: _, tables: _, sessions: _ } = after
 
-    tx.guard_rule(
-      "a version's rules never change",
-      versions.all_changes(
-        before.versions,
-        (_, was, now) => was is none or was?.rules == now?.rules,
-      ),
-    )
+    tx.guard_rule("newcomers are kept apart", rules.newcomers_are_kept_apart(before, after))
+    tx.guard_rule("experience is similar", rules.experience_is_similar(before, after))
+    tx.guard_rule("nobody repeats", rules.nobody_repeats(before, after))
+    tx.guard_rule("gap is left", rules.gap_is_left(before, after))
+    tx.guard_rule("gap is fixed", rules.gap_is_fixed(before, after))
+    tx.guard_rule("players are free", rules.players_are_free(before, after))
+    tx.guard_rule("table is free", rules.table_is_free(before, after))
+    tx.guard_rule("sessions close once", rules.sessions_close_once(before, after))
+    tx.guard_rule("sessions reach diaries", rules.sessions_reach_diaries(before, after))
+    tx.guard_rule("only play is experience", rules.only_play_is_experience(before, after))
+    tx.guard_rule("versions are fixed", rules.versions_are_fixed(before, after))
   }
 }

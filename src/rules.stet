@@ -1,0 +1,136 @@
+// The rules that every change to the stored data has to pass. They read the rows' fields, and don't
+// call the helpers that booking uses, so that a slip in one of those can't hide here too.
+import ./diary { Game, Side }
+import ./session { Session }
+import ./state { State }
+import ./volunteer { Volunteer }
+
+// Tests each new session, with its two players as they were before it was booked.
+inline fn all_bookings(
+  before: State,
+  after: State,
+  rule: fn(Session, Volunteer, Volunteer) -> Bool,
+) -> Bool {
+  after.sessions.all_changes(before.sessions, (_, was, now) => {
+    (none, some(new)) = (was, now) else return true
+    before.volunteers.get(new.first) is some(first)
+      and before.volunteers.get(new.second) is some(second)
+      and rule(new, first, second)
+      and rule(new, second, first)
+  })
+}
+
+pub fn newcomers_are_kept_apart(before: State, after: State) -> Bool {
+  all_bookings(
+    before,
+    after,
+    (new, player, _) => new.is_for_newcomers == (player.diary.played.size == 0),
+  )
+}
+
+pub fn experience_is_similar(before: State, after: State) -> Bool {
+  all_bookings(
+    before,
+    after,
+    (_, player, opponent) => player.diary.played.size <= opponent.diary.played.size + 1,
+  )
+}
+
+pub fn nobody_repeats(before: State, after: State) -> Bool {
+  all_bookings(
+    before,
+    after,
+    (new, player, _) => player.diary.played.all(game => game.version != new.version),
+  )
+}
+
+pub fn gap_is_left(before: State, after: State) -> Bool {
+  all_bookings(before, after, (new, player, _) => {
+    player.diary.played.all(game => new.time.starts - game.time.ends >= 1h * before.terms.gap_hours)
+  })
+}
+
+pub fn gap_is_fixed(before: State, after: State) -> Bool {
+  after.terms.gap_hours == before.terms.gap_hours or after.sessions.size() == 0
+}
+
+pub fn players_are_free(before: State, after: State) -> Bool {
+  all_bookings(before, after, (new, player, _) => {
+    not player.has_left
+      and player.diary.booked is none
+      and player.times.any(time => time.starts <= new.time.starts and new.time.ends <= time.ends)
+  })
+}
+
+pub fn table_is_free(before: State, after: State) -> Bool {
+  after.sessions.all_changes(before.sessions, (id, was, now) => {
+    (none, some(new)) = (was, now) else return true
+    before.tables.get(new.table) is some(free)
+      and free.session is none
+      and free.time == new.time
+      and after.tables.get(new.table) is some(taken)
+      and taken.session == some(id)
+  })
+}
+
+// A session begins as booked and is closed once. Nothing else about it changes.
+pub fn sessions_close_once(before: State, after: State) -> Bool {
+  after.sessions.all_changes(before.sessions, (_, was, now) => {
+    new = now else return false
+    earlier = was else return new.status is :booked
+    earlier.status is :booked and new == Session { ..earlier, status: new.status, notes: new.notes }
+  })
+}
+
+// Whether this is the diary's entry for that player's part in that session.
+pub fn is_entry(game: Game, player_id: Str, session_id: Str, session: Session) -> Bool {
+  is_seated = match game.side {
+    :first => player_id == session.first and game.opponent == session.second
+    :second => player_id == session.second and game.opponent == session.first
+  }
+
+  is_seated
+    and game.session == session_id
+    and game.version == session.version
+    and game.time == session.time
+}
+
+pub fn diary_shows(player: Volunteer, player_id: Str, id: Str, session: Session) -> Bool {
+  is_booked = player.diary.booked is some(game) and is_entry(game, player_id, id, session)
+  match session.status {
+    :booked => is_booked
+    :played(_) =>
+      not is_booked and player.diary.played.any(played => is_entry(played, player_id, id, session))
+    :missed | :canceled => not is_booked
+  }
+}
+
+pub fn sessions_reach_diaries(before: State, after: State) -> Bool {
+  after.sessions.all_changes(before.sessions, (id, _, now) => {
+    new = now else return true
+    after.volunteers.get(new.first) is some(first)
+      and after.volunteers.get(new.second) is some(second)
+      and diary_shows(first, new.first, id, new)
+      and diary_shows(second, new.second, id, new)
+  })
+}
+
+// Experience is never lost, and grows only by a booked session that has now been played.
+pub fn only_play_is_experience(before: State, after: State) -> Bool {
+  after.volunteers.all_changes(before.volunteers, (_, was, now) => {
+    player = now else return false
+    earlier = was else return player.diary.played.size == 0
+    if player.diary.played == earlier.diary.played { return true }
+
+    earlier.diary.booked is some(game)
+      and player.diary.played == earlier.diary.played + [game]
+      and after.sessions.get(game.session)?.status is some(:played(_))
+  })
+}
+
+pub fn versions_are_fixed(before: State, after: State) -> Bool {
+  after.versions.all_changes(
+    before.versions,
+    (_, was, now) => was is none or was?.rules == now?.rules,
+  )
+}

@@ -1,0 +1,132 @@
+// These tests break each rule on purpose. The routes never do, so nothing else would notice if one
+// were weakened.
+import server/saved_state
+import ./samples { diary_of, game_of, morning }
+import ./session { Status }
+import ./spans { Span }
+import ./state { Table, Version }
+
+fn broken_rule(before: State, make_edit: fn(edit State)) -> Text {
+  var after = copy before, tx = saved_state.fake_tx("", Moment.epoch())
+  make_edit(edit after)
+  saved_state.run_rules(before, after, edit tx)
+  if tx.broken_rule is some(rule) { "{rule.text()}" } else { "" }
+}
+
+fn player_of(games: [Game]) -> Volunteer {
+  times: List<Span> = [morning(3)]
+  Volunteer { diary: diary_of(games), times, waiting_since: Moment.epoch() }
+}
+
+// Ann and Bo have played version 1, and may be booked for version 2.
+fn ready() -> State {
+  var study = State {}
+  study.versions.insert(2, Version { name: "Siege", rules: "Surround the king." })
+  study.tables.insert("t", Table { assistant: "asa", place: "Library", time: morning(3) })
+  for id in ["ann", "bo"] { study.volunteers.insert(id, player_of([game_of(1)])) }
+  study
+}
+
+fn fair_session() -> Session {
+  Session {
+    table: "t",
+    assistant: "asa",
+    place: "Library",
+    time: morning(3),
+    version: 2,
+    first: "ann",
+    second: "bo",
+    is_for_newcomers: false,
+  }
+}
+
+fn book_fairly(edit study: State) {
+  fair = fair_session()
+  study.sessions.insert("s", fair)
+  _ = study.tables.update("t", table => { table.session = "s" })
+  for side in Side.all {
+    _ = study.volunteers.update(
+      fair.player(side),
+      player => player.diary.book(fair.game("s", side)),
+    )
+  }
+}
+
+fn booked() -> State {
+  var study = ready()
+  book_fairly(edit study)
+  study
+}
+
+fn close_as(edit study: State, status: Status, counts: Bool) {
+  study.sessions.put("s", Session { ..fair_session(), status })
+  for id in ["ann", "bo"] {
+    _ = study.volunteers.update(id, player => if counts {
+      player.diary.finish()
+    } else {
+      player.diary.release()
+    })
+  }
+}
+
+fn rule_against(new: Session, before: State) -> Text {
+  broken_rule(before, study => study.sessions.put("s", new))
+}
+
+fn rule_against_seating(player: Volunteer) -> Text {
+  var before = ready()
+  before.volunteers.put(each("ann", "bo"), player)
+  rule_against(fair_session(), before)
+}
+
+test "fair changes pass" {
+  expect broken_rule(ready(), book_fairly) == ""
+  expect broken_rule(booked(), study => close_as(edit study, :played(:draw), true)) == ""
+  expect broken_rule(booked(), study => close_as(edit study, :missed, false)) == ""
+}
+
+test "an unfair session is refused" {
+  fair = fair_session()
+  expect rule_against(Session { ..fair, is_for_newcomers: true }, ready())
+    == "newcomers are kept apart"
+  expect rule_against(Session { ..fair, time: morning(2) }, ready()) == "gap is left"
+  expect rule_against(Session { ..fair, time: morning(4) }, ready()) == "players are free"
+
+  var taken = ready()
+  _ = taken.tables.update("t", table => { table.session = "other" })
+  expect broken_rule(taken, book_fairly) == "table is free"
+}
+
+test "an unfit player is refused on either side" {
+  var busy = player_of([game_of(1)])
+  busy.diary.book(game_of(3))
+  (player, rule) = each(
+    (player_of([]), "newcomers are kept apart"),
+    (player_of([game_of(1), game_of(3), game_of(4)]), "experience is similar"),
+    (player_of([game_of(2)]), "nobody repeats"),
+    (Volunteer { ..player_of([game_of(1)]), has_left: true }, "players are free"),
+    (busy, "players are free"),
+  )
+  expect rule_against_seating(player) == rule
+}
+
+test "a session counts just if it was played" {
+  expect broken_rule(booked(), study => close_as(edit study, :played(:draw), false))
+    == "sessions reach diaries"
+  status: Status = each(:missed, :canceled)
+  expect broken_rule(booked(), study => close_as(edit study, status, true))
+    == "only play is experience"
+}
+
+test "what's settled stays so" {
+  expect broken_rule(booked(), study => { study.terms.gap_hours = 1 }) == "gap is fixed"
+  expect broken_rule(booked(), study => study.versions.remove(2)) == "versions are fixed"
+  expect broken_rule(booked(), study => study.sessions.remove("s")) == "sessions close once"
+  expect broken_rule(ready(), study => study.volunteers.put("ann", player_of([])))
+    == "only play is experience"
+  expect rule_against(Session { ..fair_session(), version: 3 }, booked()) == "sessions close once"
+
+  var missed = booked()
+  close_as(edit missed, :missed, false)
+  expect rule_against(fair_session(), missed) == "sessions close once"
+}
