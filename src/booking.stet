@@ -6,8 +6,9 @@ import ./pairing { Candidate }
 import ./session { Session }
 import ./spans { Span }
 import ./state { State }
+import ./volunteer { Volunteer }
 
-// For this long before a table's booking closes, a compromise is better than leaving it empty.
+// A compromise is only booked this close to the end of a table's booking.
 const last_call = 24h
 
 // Has the job try each free table whose time `is_affected`.
@@ -51,11 +52,12 @@ fn propose(state: State, time: Span, is_last_call: Bool) -> Seating? {
 
   tally = state.tally()
   queue = free.map(id => {
-    diary = state.volunteer(id).diary
-    Candidate { id, diary, supply: tally.supply_after(diary.order()) }
+    Volunteer { diary, waiting_since, .. } = state.volunteer(id)
+    may_compromise = is_last_call and time.starts - waiting_since >= state.terms.patience()
+    Candidate { id, diary, supply: tally.supply_after(diary.order()), may_compromise }
   })
 
-  pair = try pairing.choose(queue, state.open_versions(), is_last_call)
+  pair = try pairing.choose(queue, state.open_versions())
   (lead, partner) = (queue[pair.lead], queue[pair.partner])
   sessions_of_version = state.sessions.count_by(it => it.played_or_booked, pair.version)
   if pairing.lead_starts(lead.diary, partner.diary, sessions_of_version) {

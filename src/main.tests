@@ -93,6 +93,12 @@ fn latest(player: TestClient, field: Str) -> Text {
   player.get("/me/sessions").text_at("items.0.{field}")
 }
 
+fn set_terms(client: TestClient, gap: Int, notice: Int, patience: Int) -> Reply {
+  body =
+    json.object().put("gap_hours", gap).put("notice_hours", notice).put("patience_hours", patience)
+  client.put("/terms", body.finish())
+}
+
 // A long wait can end a moment early.
 fn wait_until(time: Moment) {
   while Clock.now() < time { wait(time - Clock.now()) }
@@ -234,7 +240,8 @@ test "a session is reported once, after it begins, by its assistant or the histo
 
 test "after the gap, a pair with only a newcomer to meet gets a rematch at the last call" {
   with_server(() => {
-    (_, asa) = open_study()
+    (hilda, asa) = open_study()
+    _ = set_terms(hilda, gap: 48, notice: 24, patience: 0)
     (ann, bo, cy) = (enroll("ann"), enroll("bo"), enroll("cy"))
     for time in [slot(2), slot(4, 10), slot(4, 12), slot(9)] { _ = offer_table(asa, time) }
     wait_until(slot(2).starts + 1h)
@@ -250,6 +257,20 @@ test "after the gap, a pair with only a newcomer to meet gets a rematch at the l
     _ = report_played(asa, latest(ann, "id"))
     wait_until(slot(9).ends)
     expect history(bo) == ["played 1", "played 2"] and history(cy).is_empty()
+  })
+}
+
+test "a rematch waits until the study's patience has run out" {
+  with_server(() => {
+    (_, asa) = open_study()
+    (ann, _) = (enroll("ann"), enroll("bo"))
+    for day in [2, 7, 8] { _ = offer_table(asa, slot(day)) }
+    wait_until(slot(2).ends)
+    _ = report_played(asa, latest(ann, "id"))
+    wait_until(slot(6, 9).starts)
+    expect booked_tables(asa) == [false, false]
+    wait(1h)
+    expect booked_tables(asa) == [false, true]
   })
 }
 
@@ -340,15 +361,15 @@ test "the historian sets the terms, and the gap is fixed by the first booking" {
   with_server(() => {
     (hilda, asa) = open_study()
     (ann, _) = (enroll("ann"), enroll("bo"))
-    expect ann.get("/terms").body == `{"gap_hours":48,"notice_hours":24}`
-    expect hilda.put("/terms", `{"gap_hours":0,"notice_hours":0}`).status() == 400
-    expect hilda.put("/terms", `{"gap_hours":2,"notice_hours":0}`).status() == 200
+    expect ann.get("/terms").body == `{"gap_hours":48,"notice_hours":24,"patience_hours":120}`
+    expect set_terms(hilda, gap: 0, notice: 0, patience: 0).status() == 400
+    expect set_terms(hilda, gap: 2, notice: 0, patience: 0).status() == 200
     for hour in [10, 12, 14] { _ = offer_table(asa, slot(0, hour)) }
     wait_until(slot(0).starts)
     _ = report_played(asa, latest(ann, "id"))
     expect booked_tables(asa) == [false, true]
-    expect hilda.put("/terms", `{"gap_hours":3,"notice_hours":0}`).contains("gap_is_fixed")
-    expect hilda.put("/terms", `{"gap_hours":2,"notice_hours":6}`).status() == 200
+    expect set_terms(hilda, gap: 3, notice: 0, patience: 0).contains("gap_is_fixed")
+    expect set_terms(hilda, gap: 2, notice: 6, patience: 0).status() == 200
   })
 }
 

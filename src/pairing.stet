@@ -3,7 +3,7 @@ import ./balance { Supply }
 import ./diary { Diary, VersionId }
 
 // A volunteer who is free for the table.
-pub data Candidate { id: Text, diary: Diary, supply: Map<VersionId, Supply> }
+pub data Candidate { id: Text, diary: Diary, supply: Map<VersionId, Supply>, may_compromise: Bool }
 
 // `lead` and `partner` are places in the queue of candidates.
 pub data Pair { lead: Size, partner: Size, version: VersionId }
@@ -17,7 +17,7 @@ fn are_similar(a: Diary, b: Diary) -> Bool {
 }
 
 // Returns none if these two can't be booked for this version, or not yet.
-fn cost_of(a: Candidate, b: Candidate, version: VersionId, is_last_call: Bool) -> Cost? {
+fn cost_of(a: Candidate, b: Candidate, version: VersionId) -> Cost? {
   if not are_similar(a.diary, b.diary) or a.id == b.id { return none }
   (for_a, for_b) = (try a.supply.get(version), try b.supply.get(version))
   if a.diary.has_played(version) or b.diary.has_played(version) { return none }
@@ -25,27 +25,22 @@ fn cost_of(a: Candidate, b: Candidate, version: VersionId, is_last_call: Bool) -
   surplus = for_a.surplus + for_b.surplus
   meetings = a.diary.played.count(game => game.opponent == b.id)
 
-  // A compromise waits for the last call. Opponents become free at the same moment, so they would
-  // otherwise be booked together again nearly every time.
-  if (surplus > 0 or meetings > 0) and not is_last_call { return none }
+  // A compromise has to wait. Opponents become free at the same moment, so they would otherwise be
+  // booked together again nearly every time.
+  if (surplus > 0 or meetings > 0) and not a.may_compromise { return none }
 
   experience_apart = (a.diary.experience() - b.diary.experience()).abs()
   Cost { surplus, meetings, experience_apart, at_position: for_a.at_position + for_b.at_position }
 }
 
 // A tie goes to the earlier partner, and then to the earlier version.
-fn best_pair_for(
-  lead: Size,
-  queue: [Candidate],
-  versions: [VersionId],
-  is_last_call: Bool,
-) -> Pair? {
+fn best_pair_for(lead: Size, queue: [Candidate], versions: [VersionId]) -> Pair? {
   require lead < queue.size
 
   var best: (Pair, Cost)? = none
   for partner in 0..queue.size {
     for version in versions {
-      cost = cost_of(queue[lead], queue[partner], version, is_last_call) else continue
+      cost = cost_of(queue[lead], queue[partner], version) else continue
       if best is some((_, lowest)) and lowest <= cost { continue }
       best = (Pair { lead, partner, version }, cost)
     }
@@ -56,9 +51,9 @@ fn best_pair_for(
 
 // The table goes to the first in the queue who can be paired, so that nobody is passed over for
 // being less useful to the study.
-pub fn choose(queue: [Candidate], versions: [VersionId], is_last_call: Bool) -> Pair? {
+pub fn choose(queue: [Candidate], versions: [VersionId]) -> Pair? {
   for lead in 0..queue.size {
-    if best_pair_for(lead, queue, versions, is_last_call) is some(pair) { return pair }
+    if best_pair_for(lead, queue, versions) is some(pair) { return pair }
   }
 
   none

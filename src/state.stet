@@ -37,12 +37,15 @@ pub TableIndexes is store.Indexes<Text, Table> {
 const hours_in_year = 8_760
 
 pub type GapHours = Int where 1 <= it <= hours_in_year
-pub type NoticeHours = Int where 0 <= it <= hours_in_year
+pub type Hours = Int where 0 <= it <= hours_in_year
 
-// The gap is between a player's games, and the notice between a booking and its session.
-pub data Terms { gap_hours: GapHours = 48, notice_hours: NoticeHours = 24 }
+// The gap is between a player's games, and the notice between a booking and its session. Patience
+// is how long a player waits for a better pairing before a compromise will do.
+pub data Terms { gap_hours: GapHours = 48, notice_hours: Hours = 24, patience_hours: Hours = 120 }
 
 pub fn Terms.gap(self) -> Duration { 1h * @gap_hours }
+
+pub fn Terms.patience(self) -> Duration { 1h * @patience_hours }
 
 pub fn Terms.booking_closes(self, time: Span) -> Moment { time.starts - 1h * @notice_hours }
 

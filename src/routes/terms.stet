@@ -1,11 +1,11 @@
-// The study's gap and notice.
+// The study's gap, notice and patience.
 import error
 import json { Json }
 import server/http { Request, Response, SignedIn }
 import server/verbs { Verbs }
 import /src/access { Historian }
 import /src/booking
-import /src/state { database, GapHours, NoticeHours, Terms }
+import /src/state { database, GapHours, Hours, Terms }
 
 pub fn add_routes(edit router: http.Router<Text>) {
   router.read("GET /terms", show)
@@ -13,11 +13,11 @@ pub fn add_routes(edit router: http.Router<Text>) {
 }
 
 // Unlike Terms, this has no defaults, so a request can't reset a field by leaving it out.
-data TermsBody is Json { gap_hours: GapHours, notice_hours: NoticeHours }
+data TermsBody is Json { gap_hours: GapHours, notice_hours: Hours, patience_hours: Hours }
 
 fn show(_: SignedIn<Text>) -> TermsBody {
-  Terms { gap_hours, notice_hours } = database.state().terms
-  TermsBody { gap_hours, notice_hours }
+  Terms { gap_hours, notice_hours, patience_hours } = database.state().terms
+  TermsBody { gap_hours, notice_hours, patience_hours }
 }
 
 fn set(historian: Historian, request: Request, new: TermsBody) -> Response {
@@ -26,7 +26,12 @@ fn set(historian: Historian, request: Request, new: TermsBody) -> Response {
       fail error.conflict("The gap is fixed once a session is booked.", code: "gap_is_fixed")
     }
 
-    state.terms = Terms { gap_hours: new.gap_hours, notice_hours: new.notice_hours }
+    state.terms = Terms {
+      gap_hours: new.gap_hours,
+      notice_hours: new.notice_hours,
+      patience_hours: new.patience_hours,
+    }
+
     booking.review_tables(edit state, tx.now, _ => true)
     http.json_of(200, new)
   })
