@@ -1,5 +1,6 @@
 // These tests run the real server on a simulated network, disk and clock.
 import json
+import tasks
 import server/access_test { Customer }
 import server/request_search
 import server/scenarios { Reply, TestClient, anonymous, as_user, kill, start, wait }
@@ -446,4 +447,146 @@ test "each route keeps volunteers apart" {
 
 test "no sequence of requests breaks a rule" (seed: request_search.Seed) {
   request_search.run(with_server, seed, set_up_customer)
+}
+
+test "when two tables and three volunteers arrive at once, one pair is booked" {
+  with_server(() => {
+    (_, asa) = open_study()
+    players = ["ann", "bo", "cy"].map(name => sign_up(name))
+    _ = simulate(only: [], () => tasks.map_index(5, i => {
+      if i < 3 { offer_times(players[i], [whole_month()]) } else { offer_table(asa, slot(i)) }
+    }))
+
+    expect players.map(player => history(player).size).sorted() == [0, 1, 1]
+    expect booked_tables(asa).sorted() == [false, true]
+  })
+}
+
+test "of two reports that disagree, just one counts" {
+  with_server(() => {
+    (hilda, asa) = open_study()
+    (ann, _) = (enroll("ann"), enroll("bo"))
+    _ = offer_table(asa, slot(2))
+    wait_until(slot(2).ends)
+    id = latest(ann, "id")
+    statuses = simulate(only: [], () => tasks.map_index(2, i => {
+      reply = if i == 0 {
+        report_played(asa, id)
+      } else {
+        hilda.post("/sessions/{id}/missed", `{"absent":[]}`)
+      }
+
+      reply.status()
+    }))
+
+    expect statuses.sorted() == [204, 409]
+    expect asa.get("/progress").int_at("totals.0.played") == if statuses[0] == 204 { 1 } else { 0 }
+  })
+}
+
+test "whatever fails, a table that's offered again is saved once and booked once" {
+  set_time_limit(120s)
+  with_server(() => {
+    (_, asa) = open_study()
+    (ann, bo) = (enroll("ann"), enroll("bo"))
+    retrying = asa.with_header("idempotency-key", "table")
+    first_try = simulate(() => {
+      reply = offer_table(retrying, slot(2))
+      wait(2s)
+      reply
+    })
+
+    if first_try.end is :status(201) { expect asa.get("/tables").contains(first_try.text_at("id")) }
+    expect offer_table(retrying, slot(2)).status() == 201
+    wait(2m)  // A step that failed is tried again within a minute.
+    expect booked_tables(asa) == [true]
+    expect history(ann) == ["booked 1"] and history(bo) == ["booked 1"]
+  })
+}
+
+type Player = Int where 0 <= it < 5
+type Ending = missed | dropped
+type Round = List<(Player, Ending)> where it.size <= 3
+type Rounds = List<Round> where it.size <= 5
+
+// What the test itself knows of a volunteer.
+data Known { versions: List<Int> = [], last_round: Int = -2, dropped_round: Int = -1 }
+
+fn could_meet(a: Known, b: Known, version: Int, round: Int) -> Bool {
+  [a, b].all(
+    one => not one.versions.has(version)
+      and round - one.last_round >= 2
+      and one.dropped_round != round
+  )
+    and a.versions.is_empty() == b.versions.is_empty()
+    and (a.versions.size - b.versions.size).abs() <= 1
+}
+
+// The players who are booked now, each with the version that they were told.
+fn seated(players: [TestClient]) -> List<(Int, Int)> {
+  var found = List<(Int, Int)>()
+  for i, player in players {
+    version = history(player).last()?.strip_prefix("booked ")?.to_int() else continue
+    found.push((i, version))
+  }
+
+  found
+}
+
+// Each round has one table, which is played unless the round says otherwise for one of its players.
+// The rounds are three hours apart, so a gap of two hours makes players sit one out.
+test "a table is booked just when a fair pair exists, and only play is counted" (rounds: Rounds) {
+  set_time_limit(120s)
+  with_server(() => {
+    (hilda, asa) = open_study()
+    _ = add_version(hilda, "Hunt")
+    _ = set_terms(hilda, gap: 2, notice: 0, patience: 0)
+    players = List.filled_by(5, i => enroll("player{i}"))
+    var known = List.filled(5, Known {})
+    for round in 0..rounds.size + 2 {
+      endings = rounds.get(round - 1) else []
+      time = slot(0, 10 + 3 * round)
+      _ = offer_table(asa, time)
+      for (i, _) in seated(players) {
+        if endings.any(((who, ending)) => who == i and ending is :dropped) {
+          expect players[i].post("/me/sessions/{latest(players[i], "id")}/drop-out", "").status()
+            == 204
+          known[i].dropped_round = round
+          break
+        }
+      }
+
+      pair = seated(players)
+      wait_until(time.ends)
+      [(a, version), (b, other_version)] = pair else {
+        expect pair.is_empty()
+        for i in 0..5 {
+          for j in 0..i {
+            expect not [1, 2, 3].any(v => could_meet(known[i], known[j], v, round))
+          }
+        }
+
+        continue
+      }
+
+      expect version == other_version and could_meet(known[a], known[b], version, round)
+      expect latest(players[a], "for_newcomers") == "{known[a].versions.is_empty()}"
+      id = latest(players[a], "id")
+      if endings.any(((who, ending)) => (who == a or who == b) and ending is :missed) {
+        expect asa.post("/sessions/{id}/missed", `{"absent":[]}`).status() == 204
+        continue
+      }
+
+      expect report_played(asa, id).status() == 204
+      for i in [a, b] {
+        known[i].versions.push(version)
+        known[i].last_round = round
+      }
+    }
+
+    totals = asa.get("/progress")
+    for i in 0..3 {
+      expect 2 * totals.int_at("totals.{i}.played") == known.count(one => one.versions.has(i + 1))
+    }
+  })
 }
