@@ -40,23 +40,27 @@ pub fn try_table(edit state: State, edit tx: Tx, table_id: Str) {
 
 data Seating { first: Text, second: Text, version: VersionId }
 
-fn propose(state: State, time: Span, is_last_call: Bool) -> Seating? {
-  waiting = state.volunteers.all_by(it => it.waiting_since)
-  free = waiting.filter_map(row => if row.value().is_free(time, state.terms.gap()) {
-    some(row.key())
-  } else {
-    none
-  })
-
-  if free.size < 2 { return none }
-
+// Those who could play at this time, with whoever has waited longest first.
+fn queue_for(state: State, time: Span, is_last_call: Bool) -> List<Candidate> {
   tally = state.tally()
-  queue = free.map(id => {
-    Volunteer { diary, waiting_since, .. } = state.volunteer(id)
-    may_compromise = is_last_call and time.starts - waiting_since >= state.terms.patience()
-    Candidate { id, diary, supply: tally.supply_after(diary.order()), may_compromise }
-  })
+  var queue = List<Candidate>()
+  for row in state.volunteers.all_by(it => it.waiting_since) {
+    player = row.value()
+    if not player.is_free(time, state.terms.gap()) { continue }
 
+    // Those who have played every version pile up, and each would be tried with everyone else.
+    supply = tally.supply_after(player.diary.order())
+    if supply.is_empty() { continue }
+
+    may_compromise = is_last_call and time.starts - player.waiting_since >= state.terms.patience()
+    queue.push(Candidate { id: row.key(), diary: player.diary, supply, may_compromise })
+  }
+
+  queue
+}
+
+fn propose(state: State, time: Span, is_last_call: Bool) -> Seating? {
+  queue = queue_for(state, time, is_last_call)
   pair = try pairing.choose(queue, state.open_versions())
   (lead, partner) = (queue[pair.lead], queue[pair.partner])
   sessions_of_version = state.sessions.count_by(it => it.played_or_booked, pair.version)

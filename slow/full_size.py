@@ -1,0 +1,87 @@
+#!/usr/bin/env python3
+"""Fills the built server to its quotas, and times it. Usage: slow/full_size.py PROGRAM"""
+import http.client
+import json
+import os
+import subprocess
+import sys
+import tempfile
+import time
+from concurrent.futures import ThreadPoolExecutor
+from datetime import datetime, timedelta, timezone
+
+PORT = int(os.environ.get("PORT", 8391))
+VOLUNTEERS, TABLES, VERSIONS, TIMES = 9_998, 5_000, 24, 200
+FIRST_HOUR = datetime.now(timezone.utc) + timedelta(days=3)
+
+
+def call(token, method, path, body=None, source="127.0.0.1"):
+    connection = http.client.HTTPConnection("127.0.0.1", PORT, 60, (source, 0))
+    headers = {"content-type": "application/json"}
+    if token:
+        headers["authorization"] = f"Bearer {token}"
+    connection.request(method, path, body and json.dumps(body), headers)
+    reply = connection.getresponse()
+    text = reply.read()
+    connection.close()
+    assert reply.status < 300, (method, path, reply.status, text)
+    return json.loads(text or "null")
+
+
+def timed(label, work):
+    began = time.monotonic()
+    result = work()
+    print(f"{time.monotonic() - began:8.3f} s  {label}", flush=True)
+    return result
+
+
+def hours(first, count):
+    starts = FIRST_HOUR + timedelta(hours=first)
+    return {"starts": starts.isoformat(), "ends": (starts + timedelta(hours=count)).isoformat()}
+
+
+def enroll(number):
+    # Sign-ups are limited by address, so they come from several on the loopback network.
+    login = {"name": f"player{number}", "password": "a long password"}
+    token = call(None, "POST", "/join", login, f"127.0.0.{2 + number // 400}")["token"]
+    call(token, "PUT", "/me/times", {"times": [hours(25 * i, 24.5) for i in range(TIMES)]})
+    return token
+
+
+def wait_for_booking(player):
+    for _ in range(900):
+        if call(player, "GET", "/me/sessions")["items"]:
+            return
+        time.sleep(1)
+    raise TimeoutError("the last volunteer wasn't booked")
+
+
+def run():
+    historian = call(None, "POST", "/login", {"name": "hilda", "password": "a long password"})["token"]
+    assistant = call(None, "POST", "/join", {"name": "asa", "password": "a long password"})
+    call(historian, "PUT", f"/assistants/{assistant['id']}")
+
+    # The versions come last, so that everyone is waiting for every table at once.
+    with ThreadPoolExecutor(4) as pool:
+        players = timed("enroll", lambda: list(pool.map(enroll, range(VOLUNTEERS))))
+    tables = [{"place": "x" * 200, "time": hours(hour, 0.5)} for hour in range(TABLES)]
+    timed("offer tables", lambda: [call(assistant["token"], "POST", "/tables", t) for t in tables])
+    versions = [{"name": f"v{number}", "rules": "x" * 50_000} for number in range(VERSIONS)]
+    timed("add versions", lambda: [call(historian, "POST", "/versions", v) for v in versions])
+    timed("book everyone", lambda: wait_for_booking(players[-1]))
+    for path in ["/progress", "/versions", "/sessions?limit=200", "/tables?limit=200", "/people?limit=200"]:
+        timed(path, lambda: call(historian, "GET", path))
+    call(historian, "DELETE", f"/people/{assistant['id']}")
+    time.sleep(5)
+    assert not call(historian, "GET", "/sessions?status=booked")["items"]
+
+
+with tempfile.TemporaryDirectory() as data:
+    settings = {"PORT": str(PORT), "DATA": data, "HISTORIAN_NAME": "hilda", "HISTORIAN_PASSWORD": "a long password"}
+    server = subprocess.Popen([sys.argv[1]], env=os.environ | settings, stdout=subprocess.PIPE)
+    try:
+        server.stdout.readline()
+        timed("in all", run)
+    finally:
+        server.terminate()
+        server.wait()
