@@ -40,8 +40,16 @@ pub fn try_table(edit state: State, edit tx: Tx, table_id: Str) {
 
 data Seating { first: Text, second: Text, version: VersionId }
 
+spec fn may_sit(state: State, id: Str, time: Span) -> Bool {
+  state.volunteers.row(id) is some(player) and player.is_free(time, state.terms.gap())
+}
+
 // Those who could play at this time, with whoever has waited longest first.
 fn queue_for(state: State, time: Span, is_last_call: Bool) -> List<Candidate> {
+  claim every one in result {
+    may_sit(state, one.id, time) and state.volunteers.row(one.id)?.diary == some(one.diary)
+  }
+
   tally = state.tally()
   var queue = List<Candidate>()
   for row in state.volunteers.all_by(it => it.waiting_since) {
@@ -60,6 +68,14 @@ fn queue_for(state: State, time: Span, is_last_call: Bool) -> List<Candidate> {
 }
 
 fn propose(state: State, time: Span, is_last_call: Bool) -> Seating? {
+  claim if result is some(seating) {
+    may_sit(state, seating.first, time)
+      and may_sit(state, seating.second, time)
+      and state.volunteers.row(seating.first) is some(first)
+      and state.volunteers.row(seating.second) is some(second)
+      and pairing.is_fair(first.diary, second.diary, seating.version)
+  }
+
   queue = queue_for(state, time, is_last_call)
   pair = try pairing.choose(queue, state.open_versions())
   (lead, partner) = (queue[pair.lead], queue[pair.partner])

@@ -2,6 +2,7 @@
 import error
 import ./booking
 import ./diary { Side }
+import ./rules
 import ./session { Outcome, Session, Status }
 import ./spans
 import ./state { State }
@@ -48,6 +49,27 @@ pub fn withdraw_table(edit state: State, now: Moment, table_id: Str) {
   if table.session is some(id) { review_for_players(edit state, now, state.session(id)) }
 }
 
+spec fn is_released(state: State, player_id: Str) -> Bool {
+  state.volunteers.row(player_id) is some(player) and player.diary.booked is none
+}
+
+// Any session that has changed was canceled and its players released, and all experience is as it
+// was.
+spec fn only_canceled(before: State, after: State) -> Bool {
+  every id: Text {
+    if after.sessions.row(id) != before.sessions.row(id) {
+      before.sessions.row(id) is some(was)
+        and was.status is :booked
+        and after.sessions.row(id) == some(Session { ..was, status: :canceled, notes: "" })
+        and is_released(after, was.first)
+        and is_released(after, was.second)
+    }
+  }
+    and every id: Text {
+      after.volunteers.row(id)?.diary.played == before.volunteers.row(id)?.diary.played
+    }
+}
+
 // Takes someone out of play for good, and withdraws any tables of theirs. Their games stay, and a
 // session that has begun is left for its report.
 pub fn leave(edit state: State, now: Moment, member_id: Str) {
@@ -63,7 +85,13 @@ pub fn leave(edit state: State, now: Moment, member_id: Str) {
   }
 
   own_tables = state.tables.all_by(it => it.assistant).under(member_id)
-  for table_id in own_tables.after((member_id, now)).keys() { remove_table(edit state, table_id) }
+  for table_id in own_tables.after((member_id, now)).keys() {
+    invariant only_canceled(old state, state)
+    invariant if rules.seats_are_held(old state) { rules.seats_are_held(state) }
+
+    remove_table(edit state, table_id)
+  }
+
   booking.review_tables(edit state, now, _ => true)
 }
 

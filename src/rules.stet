@@ -134,3 +134,23 @@ pub fn versions_are_fixed(before: State, after: State) -> Bool {
     (_, was, now) => was is none or was?.rules == now?.rules,
   )
 }
+
+spec fn holds_seat(state: State, player_id: Str, id: Str, session: Session) -> Bool {
+  state.volunteers.row(player_id) is some(player)
+    and player.diary.booked is some(game)
+    and is_entry(game, player_id, id, session)
+    and session.is_for_newcomers == (player.diary.played.size == 0)
+}
+
+// For as long as a session is booked, it's the next game of both its players, and it's for
+// newcomers just if they still are. Every change is proved to keep this true.
+pub spec fn seats_are_held(state: State) -> Bool {
+  every id: Text {
+    if state.sessions.row(id) is some(session) and session.status is :booked {
+      holds_seat(state, session.first, id, session)
+        and holds_seat(state, session.second, id, session)
+    }
+  }
+}
+
+pub proof fn seats_are_held_at_first() { claim seats_are_held(State {}) }

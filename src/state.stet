@@ -93,16 +93,47 @@ pub State is saved_state.Stored {
     // A new table won't compile until it's listed here.
     State { terms: _, versions: _, volunteers: _, tables: _, sessions: _ } = after
 
-    tx.guard_rule("newcomers are kept apart", rules.newcomers_are_kept_apart(before, after))
-    tx.guard_rule("experience is similar", rules.experience_is_similar(before, after))
-    tx.guard_rule("nobody repeats", rules.nobody_repeats(before, after))
-    tx.guard_rule("gap is left", rules.gap_is_left(before, after))
-    tx.guard_rule("gap is fixed", rules.gap_is_fixed(before, after))
-    tx.guard_rule("players are free", rules.players_are_free(before, after))
-    tx.guard_rule("table is free", rules.table_is_free(before, after))
-    tx.guard_rule("sessions close once", rules.sessions_close_once(before, after))
-    tx.guard_rule("sessions reach diaries", rules.sessions_reach_diaries(before, after))
-    tx.guard_rule("only play is experience", rules.only_play_is_experience(before, after))
-    tx.guard_rule("versions are fixed", rules.versions_are_fixed(before, after))
+    newcomers_are_kept_apart =
+      tx.keeps_rule("newcomers are kept apart", rules.newcomers_are_kept_apart(before, after))
+    proved require newcomers_are_kept_apart
+
+    experience_is_similar =
+      tx.keeps_rule("experience is similar", rules.experience_is_similar(before, after))
+    proved require experience_is_similar
+
+    nobody_repeats = tx.keeps_rule("nobody repeats", rules.nobody_repeats(before, after))
+    proved require nobody_repeats
+
+    gap_is_left = tx.keeps_rule("gap is left", rules.gap_is_left(before, after))
+    proved require gap_is_left
+
+    gap_is_fixed = tx.keeps_rule("gap is fixed", rules.gap_is_fixed(before, after))
+    proved require gap_is_fixed
+
+    players_are_free = tx.keeps_rule("players are free", rules.players_are_free(before, after))
+    proved require players_are_free
+
+    table_is_free = tx.keeps_rule("table is free", rules.table_is_free(before, after))
+    proved require table_is_free
+
+    sessions_close_once =
+      tx.keeps_rule("sessions close once", rules.sessions_close_once(before, after))
+    proved require sessions_close_once
+
+    sessions_reach_diaries = rules.sessions_reach_diaries(before, after)
+    tx.guard_rule("sessions reach diaries", sessions_reach_diaries)
+
+    only_play_is_experience = rules.only_play_is_experience(before, after)
+    tx.guard_rule("only play is experience", only_play_is_experience)
+
+    versions_are_fixed =
+      tx.keeps_rule("versions are fixed", rules.versions_are_fixed(before, after))
+    proved require versions_are_fixed
+
+    if not tx.skips_proof {
+      proved require if rules.seats_are_held(before) { rules.seats_are_held(after) }
+      proved require if rules.seats_are_held(before) { sessions_reach_diaries }
+      proved require if rules.seats_are_held(before) { only_play_is_experience }
+    }
   }
 }
