@@ -15,7 +15,7 @@ VOLUNTEERS, TABLES, VERSIONS, TIMES = 9_998, 5_000, 24, 200
 FIRST_HOUR = datetime.now(timezone.utc) + timedelta(days=3)
 
 
-def call(token, method, path, body=None, source="127.0.0.1"):
+def call(token, method, path, body=None, source="127.0.0.1", statuses=range(200, 300)):
     connection = http.client.HTTPConnection("127.0.0.1", PORT, 60, (source, 0))
     headers = {"content-type": "application/json"}
     if token:
@@ -24,7 +24,7 @@ def call(token, method, path, body=None, source="127.0.0.1"):
     reply = connection.getresponse()
     text = reply.read()
     connection.close()
-    assert reply.status < 300, (method, path, reply.status, text)
+    assert reply.status in statuses, (method, path, reply.status, text)
     return json.loads(text or "null")
 
 
@@ -66,6 +66,7 @@ def run():
         players = timed("enroll", lambda: list(pool.map(enroll, range(VOLUNTEERS))))
     tables = [{"place": "x" * 200, "time": hours(hour, 0.5)} for hour in range(TABLES)]
     timed("offer tables", lambda: [call(assistant["token"], "POST", "/tables", t) for t in tables])
+    assert call(historian, "POST", "/tables", tables[0], statuses=[409])["error"] == "too_many_tables"
     versions = [{"name": f"v{number}", "rules": "x" * 50_000} for number in range(VERSIONS)]
     timed("add versions", lambda: [call(historian, "POST", "/versions", v) for v in versions])
     timed("book everyone", lambda: wait_for_booking(players[-1]))

@@ -36,6 +36,7 @@ pub fn drop_out(edit state: State, now: Moment, id: Str, side: Side) {
   cancel(edit state, id)
   _ = state.volunteers.update(session.player(side), player => {
     player.times = spans.without(player.times, session.time)
+    player.drop_outs += 1
   })
 
   review_for_players(edit state, now, session)

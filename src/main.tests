@@ -414,6 +414,23 @@ test "the totals count only games played, and newcomers replace those who left" 
   })
 }
 
+test "nobody can fill the store by dropping out and offering again" {
+  set_time_limit(120s)
+  with_server(() => {
+    (_, asa) = open_study()
+    (ann, _) = (sign_up("ann"), enroll("bo"))
+    _ = offer_table(asa, slot(2))
+    for _ in 0..1_000 {
+      expect offer_times(ann, [slot(2)]).status() == 200
+      expect ann.post("/me/sessions/{latest(ann, "id")}/drop-out", "").status() == 204
+    }
+
+    expect offer_times(ann, [slot(2)]).contains("too_many_drop_outs")
+    expect offer_times(ann, []).status() == 200
+    expect offer_times(log_in("bo"), [slot(2)]).status() == 200
+  })
+}
+
 // Makes one volunteer, and sends each route a request that works, for the next two tests to copy.
 fn set_up_customer(name: Str) -> Customer {
   (volunteer, spare, hilda) = (sign_up(name), log_in(name), log_in("hilda"))

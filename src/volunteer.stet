@@ -8,6 +8,7 @@ pub data Volunteer {
   times: List<Span> = [],  // merged, so that a table can't fall across two of them
   waiting_since: Moment,
   has_left: Bool = false,
+  drop_outs: Int = 0,
 }
 
 pub fn Volunteer.offers(self, time: Span) -> Bool { @times.any(offered => offered.covers(time)) }

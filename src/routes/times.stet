@@ -10,7 +10,7 @@ import /src/state { database }
 import /src/volunteer { Volunteer }
 
 // Otherwise one person could fill the store, by dropping out and offering the same time again.
-const max_sessions_each = 1_000
+const max_drop_outs = 1_000
 
 pub fn add_routes(edit router: http.Router<Text>) {
   router.read("GET /me/times", show)
@@ -29,12 +29,11 @@ fn show(caller: SignedIn<Text>) -> TimesView {
 fn offer(caller: SignedIn<Text>, request: Request, offered: Offer) -> Response {
   database.write(request, caller, (state, tx) => {
     access.permit_play(tx)
-    if state.sessions.count_by(it => it.player, tx.user_id) >= max_sessions_each
-        and not offered.times.is_empty() {
-      fail error.conflict("You've been booked too many times.", code: "too_many_sessions")
+    var volunteer = state.volunteers.get(tx.user_id) else Volunteer { waiting_since: tx.now }
+    if volunteer.drop_outs >= max_drop_outs and not offered.times.is_empty() {
+      fail error.conflict("You've dropped out too many times.", code: "too_many_drop_outs")
     }
 
-    var volunteer = state.volunteers.get(tx.user_id) else Volunteer { waiting_since: tx.now }
     volunteer.times = spans.merged(offered.times)
     if volunteer.diary.booked is some(game)
         and tx.now < game.time.starts
