@@ -1,3 +1,79 @@
 # Ancient Game Playtest Diary
 
-An HTTP service that books volunteers to try rival reconstructions of an ancient board game.
+An HTTP service that books volunteers to try rival reconstructions of an ancient board game. Volunteers offer times, and assistants offer supervised tables. The service pairs people of similar experience, chooses the version and who moves first, and steers toward the orders of play that the study still lacks. One server runs one study.
+
+## Running it
+
+    stet build
+    HISTORIAN_NAME=hilda HISTORIAN_PASSWORD='a long password' tmp/main
+
+It listens on `HOST` and `PORT` (127.0.0.1:8080), and keeps its data in the folder `DATA` (data/). Starting it with a new `HISTORIAN_NAME` adds another historian.
+
+This books a first session. **Add every version and set the terms before the first table,** since booking starts at once.
+
+```sh
+api=127.0.0.1:8080
+token() { curl -s $api/$1 --json '{"name":"'$2'","password":"a long password"}' | sed 's/.*"token":"\([^"]*\)".*/\1/'; }
+send() { curl -s -w '\n' -H "Authorization: Bearer $1" -X $2 $api$3 ${4:+--json} ${4:+"$4"}; }
+time='{"starts":"2030-05-04T10:00:00Z","ends":"2030-05-04T12:00:00Z"}'
+
+hilda=$(token login hilda); ann=$(token join ann); bo=$(token join bo)
+send $hilda POST /versions '{"name":"Race","rules":"Throw four sticks."}'
+send $hilda POST /versions '{"name":"Siege","rules":"Surround the king."}'
+send $ann PUT /me/times '{"times":['$time']}'
+send $bo PUT /me/times '{"times":['$time']}'
+send $hilda POST /tables '{"place":"Library","time":'$time'}'
+sleep 2
+send $ann GET /me/sessions
+```
+
+## Routes
+
+| Who | Route | What it does |
+|-|-|-|
+| Anyone | `POST /join`, `POST /login` | Takes `name` and `password`, and returns a bearer `token` |
+| | `GET /healthz` | Says whether the server is up |
+| Signed in | `GET /me`, `GET /terms`, `POST /logout` | |
+| | `DELETE /me` | Leaves the study. It needs `password`, unless you've just logged in |
+| Volunteer | `GET`, `PUT /me/times` | Shows or replaces your `times`, each with `starts` and `ends` |
+| | `GET /me/sessions` | Lists your sessions, latest booked first |
+| | `POST /me/sessions/:id/drop-out` | Cancels a session that hasn't begun |
+| Assistant or historian | `GET`, `POST /tables` | Lists upcoming tables, or offers one for one session, with `place` and `time` |
+| | `DELETE /tables/:id` | Withdraws a table that hasn't begun, and cancels its session |
+| | `GET /sessions` | Lists sessions by time. `?status=` is `booked`, `played`, `missed` or `canceled` |
+| | `POST /sessions/:id/played` | Takes `outcome` (`first_won`, `second_won`, `draw` or `unfinished`) and any `notes` |
+| | `POST /sessions/:id/missed` | Takes `absent` (a list of `first` and `second`, which may be empty) and any `notes` |
+| | `GET /versions` | Shows the versions and their rules |
+| | `GET /progress` | Gives each version's totals, and for each order so far, its players and the versions it lacks next |
+| Historian | `POST /versions`, `POST /versions/:id/retire` | Adds a version with `name` and `rules`, or stops booking one |
+| | `PUT /terms` | Sets `gap_hours` (at first 48), `notice_hours` (24) and `patience_hours` (120) |
+| | `GET /people`, `PUT /assistants/:id`, `DELETE /people/:id` | Lists people, makes one an assistant, or removes one |
+
+Lists of people, tables and sessions take `?limit=` and `?from=`, and return `items` and the `next` value for `from`. A refusal has an `error` code and a `message`. No mail is sent, so volunteers have to look at their sessions.
+
+## How a table is filled
+
+A table goes to the longest-waiting volunteer who can be paired at it, until `notice_hours` before it starts. Both players must have offered its whole time, have no other booking, and have rested for `gap_hours`. The partner and version are chosen by these, in order:
+
+1. The orders of play that the study most lacks. After each history, such as "nothing yet" or "Race, then Siege", that's the version that the fewest people have played or been booked for next.
+2. An opponent whom they've met least.
+3. Equal experience.
+4. The version that's rarest at that position in anyone's order.
+
+A rematch, or a version that isn't among the most lacking for both, is a compromise. It's only booked in the last 24 hours of a table's booking, for someone who will have waited `patience_hours` by its start. Whoever has had less of their share of first moves starts. Tables are filled one at a time, so the balance is steered and not guaranteed.
+
+## What's checked
+
+**Proved for every route and job,** taking the store's library on trust, and checked again at each change (src/rules.stet):
+- A session for newcomers never includes someone who has played any version.
+- Both players are booked for the same version, and neither has played it before.
+- A player's experience grows just when a session of theirs is recorded as played, and never by a missed or canceled one.
+- A new session starts at least the gap after the scheduled end of each game that its players have played.
+- A booking is only made at a free table, for players who have no other booking, haven't left, and whose saved times cover it.
+- Opponents are at most one game apart in experience.
+
+**Proved of the pairing,** for any queue of candidates and any counts of what's lacking (src/pairing.stet): the first in the queue who can be paired is, with the partner and version that are most lacking. Building that queue and those counts is only tested.
+
+**Only tested:** the study's totals, including that they leave out missed sessions; preferences 2 to 4; the starting side; notice and patience; merging and cutting offered times; trying a table again when it might be filled; who may use each route, and what replies show; and surviving races and crashes.
+
+slow/full_size.py fills a server to its quotas, which are in NOTES.md. With 10,000 people waiting at once, a table took about 25 ms to fill.
