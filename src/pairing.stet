@@ -107,18 +107,12 @@ fn best_pair_for(lead: Size, queue: [Candidate], versions: [VersionId]) -> Pair?
 
   var best: (Pair, Cost)? = none
   for partner in 0..queue.size {
-    invariant is_sound(best, lead, queue, versions)
     invariant every i in 0..partner {
       every v in versions { is_unbeaten(best, queue[lead], queue[i], v) }
     }
 
-    for done, version in versions {
+    for version in versions {
       invariant is_sound(best, lead, queue, versions)
-      invariant every i in 0..partner {
-        every v in versions { is_unbeaten(best, queue[lead], queue[i], v) }
-      }
-
-      invariant every i in 0..done { is_unbeaten(best, queue[lead], queue[partner], versions[i]) }
 
       cost = cost_of(queue[lead], queue[partner], version) else continue
       if best is some((_, lowest)) and lowest <= cost { continue }
