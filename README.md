@@ -67,7 +67,7 @@ A rematch, or a version that isn't among the most lacking for both, is a comprom
 **Proved for every route and job,** taking the store's library on trust, and checked again at each change (src/rules.stet):
 - A session for newcomers never includes someone who has played any version.
 - Both players are booked for the same version, and neither has played it before.
-- A player's experience grows just when a session of theirs is recorded as played, and never by a missed or canceled one.
+- A played session is added to both players' experience, and a missed or canceled one never is.
 - A new session starts at least the gap after the scheduled end of each game that its players have played.
 - A booking is only made at a free table, for players who have no other booking, haven't left, and whose saved times cover it.
 - Opponents are at most one game apart in experience.

@@ -67,14 +67,16 @@ fn queue_for(state: State, time: Span, is_last_call: Bool) -> List<Candidate> {
   queue
 }
 
+spec fn is_fair_seating(state: State, seating: Seating, time: Span) -> Bool {
+  may_sit(state, seating.first, time)
+    and may_sit(state, seating.second, time)
+    and state.volunteers.row(seating.first) is some(first)
+    and state.volunteers.row(seating.second) is some(second)
+    and pairing.is_fair(first.diary, second.diary, seating.version)
+}
+
 fn propose(state: State, time: Span, is_last_call: Bool) -> Seating? {
-  claim if result is some(seating) {
-    may_sit(state, seating.first, time)
-      and may_sit(state, seating.second, time)
-      and state.volunteers.row(seating.first) is some(first)
-      and state.volunteers.row(seating.second) is some(second)
-      and pairing.is_fair(first.diary, second.diary, seating.version)
-  }
+  claim if result is some(seating) { is_fair_seating(state, seating, time) }
 
   queue = queue_for(state, time, is_last_call)
   pair = try pairing.choose(queue, state.open_versions())
@@ -88,6 +90,9 @@ fn propose(state: State, time: Span, is_last_call: Bool) -> Seating? {
 }
 
 fn book(edit state: State, id: Str, table_id: Str, seating: Seating) {
+  proved require state.tables.row(table_id) is some(free)
+    and is_fair_seating(state, seating, free.time)
+
   var table = state.table(table_id)
   var first = state.volunteer(seating.first), second = state.volunteer(seating.second)
   session = Session {

@@ -45,7 +45,7 @@ pub fn Diary.is_rested(self, at: Moment, gap: Duration) -> Bool {
 }
 
 pub fn Diary.book(edit self, take game: Game) {
-  require @booked is none and not @has_played(game.version)
+  proved require @booked is none and not @has_played(game.version)
   claim @booked == some(old game) and @played == old @played
 
   @booked = game
