@@ -5,36 +5,45 @@ import ./diary { VersionId }
 import ./pairing { Candidate }
 import ./session { Session }
 import ./spans { Span }
-import ./state { State }
+import ./state { State, Table }
 import ./volunteer { Volunteer }
 
 // A compromise is only booked this close to the end of a table's booking.
 const last_call = 24h
 
-// Has the job try each free table whose time `is_affected`.
-pub fn review_tables(edit state: State, now: Moment, is_affected: fn(Span) -> Bool) {
-  for place, id in state.tables.all_by(it => it.starts).after(now).keys() {
-    table = state.table(id)
+// Has the job try each free table that `is_affected`.
+pub fn review_tables(edit state: State, now: Moment, is_affected: fn(Table) -> Bool) {
+  affected = state.tables.all_by(it => it.starts).after(now).filter_map(row => {
+    table = row.value()
     is_due = table.next_try is some(due) and due <= now
-    if table.session is none and not is_due and is_affected(table.time) {
-      // The job goes by these times, so they're staggered to fill the earliest table first.
-      _ = state.tables.update(id, row => { row.next_try = now + 1us * place })
-    }
+    if table.session is none and not is_due and is_affected(table) { some(row.key()) } else { none }
+  })
+
+  // The job goes by these times, so they're staggered to fill the earliest table first.
+  for place, id in affected {
+    _ = state.tables.update(id, row => { row.next_try = now + 1us * place })
   }
 }
+
+// Each booking that's made or given up changes which orders the study lacks. That can make a pair
+// of two people who had nothing to do with it, at any table where they're waiting.
+pub fn depends_on_balance(table: Table) -> Bool { not table.lacked_players }
 
 // The job's step, for a table whose `next_try` has come.
 pub fn try_table(edit state: State, edit tx: Tx, table_id: Str) {
   table = state.table(table_id)
   closes = state.terms.booking_closes(table.time)
   is_last_call = tx.now >= closes - last_call
-  if table.session is none
-      and tx.now < closes
-      and propose(state, table.time, is_last_call) is some(seating) {
+  is_open = table.session is none and tx.now < closes
+  queue = if is_open { queue_for(state, table.time, is_last_call) } else { [] }
+  if propose(state, queue) is some(seating) {
     book(edit state, tx.new_id(), table_id, seating)
+    review_tables(edit state, tx.now, depends_on_balance)
   } else {
-    next_try = if is_last_call { none } else { some(closes - last_call) }
-    _ = state.tables.update(table_id, row => { row.next_try = next_try })
+    _ = state.tables.update(table_id, row => {
+      row.next_try = if is_last_call { none } else { some(closes - last_call) }
+      row.lacked_players = queue.size < 2
+    })
   }
 }
 
@@ -75,10 +84,7 @@ spec fn is_fair_seating(state: State, seating: Seating, time: Span) -> Bool {
     and pairing.is_fair(first.diary, second.diary, seating.version)
 }
 
-fn propose(state: State, time: Span, is_last_call: Bool) -> Seating? {
-  claim if result is some(seating) { is_fair_seating(state, seating, time) }
-
-  queue = queue_for(state, time, is_last_call)
+fn propose(state: State, queue: [Candidate]) -> Seating? {
   pair = try pairing.choose(queue, state.open_versions())
   (lead, partner) = (queue[pair.lead], queue[pair.partner])
   sessions_of_version = state.sessions.count_by(it => it.played_or_booked, pair.version)

@@ -1,8 +1,11 @@
 // Whole studies, run without a server.
+import random
 import ./closing
-import ./diary { Diary }
+import ./diary { Diary, Side }
+import ./model { Model }
+import ./routes/times { replace_times }
 import ./samples { morning }
-import ./state { Table, Version }
+import ./state { Version }
 import ./volunteer { Volunteer }
 
 const days = 90
@@ -53,4 +56,195 @@ test "eight volunteers fill both orders of two versions, and never meet twice" {
   diaries = run_study(2, 8)
   for order in [[1, 2], [2, 1]] { expect diaries.count(own => own.order() == order) == 4 }
   for own in diaries { expect own.played[0].opponent != own.played[1].opponent }
+}
+
+// A study with a clock. Each change goes through the rules, and each booking is compared with the
+// model's.
+type Run { study: State = State {}, now: Moment = Moment.epoch() }
+
+fn Run.new(version_count: Int) -> Run {
+  var run = Run {}
+  for id in 1..=version_count {
+    run.study.versions.insert(id, Version { name: "{id}", rules: "" })
+  }
+
+  run
+}
+
+fn Run.change<E>(edit self, make_edit: fn(edit State, edit Tx) fails E) {
+  @now += 1ms
+  before = copy @study
+  var tx = saved_state.fake_tx("", @now)
+  make_edit(edit @study, edit tx)
+  saved_state.run_rules(before, @study, edit tx)
+  expect tx.broken_rule?.text() is none
+}
+
+fn Run.offer_times(edit self, id: Str, offered: [Span]) {
+  @change((study, tx) => { _ = replace_times(edit study, tx.now, id, offered) })
+}
+
+fn Run.offer_table(edit self, id: Str, time: Span) {
+  @change((study, tx) => {
+    study.tables.insert(id, Table {
+      assistant: "for {id}",
+      place: "Library",
+      time,
+      next_try: tx.now,
+    })
+  })
+}
+
+fn Run.session_at(self, table_id: Str) -> Session? {
+  @study.session(try @study.table(table_id).session)
+}
+
+fn Run.first_due(self) -> Text? {
+  @study.tables.all_by(it => it.next_try.index).through(@now + 1ms).limit(1).keys().first()
+}
+
+// Runs the booking job until it has nothing left to do.
+fn Run.settle(edit self) {
+  while @first_due() is some(id) {
+    wanted = Model(@study).choice(@study.table(id).time, @now + 1ms)
+    @change((study, tx) => try_table(edit study, edit tx, id))
+    booked = @session_at(id).map(new => ([new.first, new.second].sorted(), new.version))
+    expect booked == wanted.map(choice => ([choice.lead, choice.partner].sorted(), choice.version))
+  }
+
+  plain = Model(@study)
+  for table in @study.tables.all().values() {
+    if table.session is none { expect plain.choice(table.time, @now) is none }
+  }
+}
+
+fn Run.sessions_booked(self) -> List<(Text, Session)> {
+  @study.sessions.all().to_list().filter(((_, session)) => session.status is :booked)
+}
+
+// Most sessions that have begun are played. Now and then, one that hasn't is given up.
+fn Run.draw_ending(edit self, edit rng: random.Rng, id: Str, session: Session) {
+  (roll, side) = (rng.below(40), Side.all[rng.below(2)])
+  @change((study, tx) => match (session.time.starts <= tx.now, roll) {
+    (true, 0..=3) => closing.record_missed(edit study, tx.now, id, [], "")
+    (true, 4..=5) => closing.record_missed(edit study, tx.now, id, [side], "")
+    (true, 6) => closing.leave(edit study, tx.now, session.player(side))
+    (true, _) => closing.record_played(edit study, tx.now, id, :draw, "")
+    (false, 0..=3) => closing.drop_out(edit study, tx.now, id, side)
+    (false, 4) => closing.withdraw_table(edit study, tx.now, session.table)
+    (false, 5) => closing.leave(edit study, tx.now, session.player(side))
+    (false, _) => {}
+  })
+}
+
+// 18 volunteers arrive over six days, and each can come on about two thirds of the study's days.
+// Two tables a day are offered, up to a week ahead, on the default terms.
+fn run_drawn_study(seed: u64) {
+  var rng = random.new(seed), run = Run(3)
+  for day in 0..28 {
+    run.now = morning(day).ends
+    for number in 3 * day..min(3 * day + 3, 18) {
+      free_days = List.filled_by(36, morning).filter(_ => rng.below(3) > 0)
+      run.offer_times("player {number}", free_days)
+      run.settle()
+    }
+
+    for number in 0..2 {
+      run.offer_table("table {day} {number}", morning(day + 2 + rng.below(6)))
+      run.settle()
+    }
+
+    for (id, session) in run.sessions_booked() {
+      run.draw_ending(edit rng, id, session)
+      run.settle()
+    }
+  }
+}
+
+test "each table gets the model's choice, and none is left free that has one" (seed: u64) {
+  set_time_limit(120s)
+  run_drawn_study(seed)
+}
+
+test "the drawn study that once left a table empty" { run_drawn_study(14) }
+
+// Adds a game from before the run began.
+fn Run.add_game(edit self, first: Str, second: Str, version: VersionId) {
+  id = "{first} and {second}"
+  session = Session {
+    table: id,
+    assistant: "asa",
+    place: "Library",
+    time: morning(@study.sessions.size() - 99),
+    version,
+    first,
+    second,
+    is_for_newcomers: not @study.volunteers.has(first),
+    status: :played(:draw),
+  }
+
+  @study.sessions.insert(id, session)
+  for side in Side.all {
+    var player = @study.volunteers.get(session.player(side)) else Volunteer { waiting_since: @now }
+    player.diary.book(session.game(id, side))
+    player.diary.finish()
+    @study.volunteers.put(session.player(side), player)
+  }
+}
+
+// Ann and Bo can only meet at version 3, on day 3. That's too soon for either to compromise.
+fn ann_and_bo_wait() -> Run {
+  var run = Run(3)
+  for version, (first, second) in [("ann", "cy"), ("bo", "di"), ("ed", "flo")] {
+    run.add_game(first, second, version + 1)
+  }
+
+  for id in ["ann", "bo"] { run.offer_times(id, [morning(3)]) }
+  run
+}
+
+fn Run.book_elsewhere(edit self, players: [Str], time: Span) {
+  for id in players { @offer_times(id, [time]) }
+  @offer_table("elsewhere", time)
+  @settle()
+}
+
+// Their table is in its last 24 hours of booking, so it has no later try of its own.
+fn Run.offer_last_call(edit self) {
+  @now = morning(1).ends
+  @offer_table("theirs", morning(3))
+  @settle()
+  expect @session_at("theirs") is none
+}
+
+test "a table is tried again when a booking elsewhere evens out the orders" {
+  var run = ann_and_bo_wait()
+
+  // Version 3 has followed version 1 once, and version 2 hasn't until Cy and Ed are booked for it.
+  run.add_game("gus", "hal", 1)
+  run.add_game("ivy", "jo", 2)
+  run.add_game("gus", "ivy", 3)
+  run.add_game("flo", "jo", 1)
+  run.offer_last_call()
+  run.book_elsewhere(["cy", "ed"], morning(9))
+  expect run.session_at("theirs")?.version == 3
+}
+
+test "a table is tried again when a booking elsewhere is given up or missed" {
+  var run = ann_and_bo_wait()
+  elsewhere = Span { starts: morning(2).starts - 1h, ends: morning(2).starts }
+  run.book_elsewhere(["cy", "di"], elsewhere)
+  run.offer_last_call()
+  [(id, _)] = run.sessions_booked() else panic("Cy and Di are booked")
+  ending = each(0..4)
+  if ending == 3 { run.now = elsewhere.starts }
+  run.change((study, tx) => match ending {
+    0 => closing.drop_out(edit study, tx.now, id, :first)
+    1 => closing.withdraw_table(edit study, tx.now, "elsewhere")
+    2 => closing.leave(edit study, tx.now, "cy")
+    else => closing.record_missed(edit study, tx.now, id, [:first], "")
+  })
+
+  run.settle()
+  expect run.session_at("theirs")?.version == 3
 }

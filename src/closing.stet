@@ -14,7 +14,7 @@ pub fn record_played(edit state: State, now: Moment, id: Str, outcome: Outcome, 
     _ = state.volunteers.update(session.player(side), player => { player.waiting_since = now })
   }
 
-  review_for_players(edit state, now, session)
+  review_after_closing(edit state, now, id)
 }
 
 // An absent player's times are cleared, so that nobody else is left waiting for them.
@@ -25,7 +25,7 @@ pub fn record_missed(edit state: State, now: Moment, id: Str, absent: [Side], no
     _ = state.volunteers.update(session.player(side), player => { player.times = [] })
   }
 
-  review_for_players(edit state, now, session)
+  review_after_closing(edit state, now, id)
 }
 
 // The session's time is cut out of the player's own, or they would be booked for it again.
@@ -39,7 +39,7 @@ pub fn drop_out(edit state: State, now: Moment, id: Str, side: Side) {
     player.drop_outs += 1
   })
 
-  review_for_players(edit state, now, session)
+  review_after_closing(edit state, now, id)
 }
 
 pub fn withdraw_table(edit state: State, now: Moment, table_id: Str) {
@@ -47,7 +47,7 @@ pub fn withdraw_table(edit state: State, now: Moment, table_id: Str) {
   if now >= table.time.starts { fail already_begun() }
 
   remove_table(edit state, table_id)
-  if table.session is some(id) { review_for_players(edit state, now, state.session(id)) }
+  if table.session is some(id) { review_after_closing(edit state, now, id) }
 }
 
 spec fn is_released(state: State, player_id: Str) -> Bool {
@@ -146,11 +146,14 @@ fn close_in_diary(edit state: State, player_id: Str, status: Status) {
   state.volunteers.put(player_id, player)
 }
 
-fn review_for_players(edit state: State, now: Moment, session: Session) {
+fn review_after_closing(edit state: State, now: Moment, id: Str) {
+  session = state.session(id)
   (first, second) = (state.volunteer(session.first), state.volunteer(session.second))
-  booking.review_tables(
-    edit state,
-    now,
-    time => time == session.time or first.offers(time) or second.offers(time),
-  )
+  is_given_up = session.status is not :played(_)
+  booking.review_tables(edit state, now, table => {
+    (is_given_up and booking.depends_on_balance(table))
+      or table.time == session.time
+      or first.offers(table.time)
+      or second.offers(table.time)
+  })
 }

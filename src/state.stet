@@ -17,7 +17,8 @@ pub data Table {
   place: Text,
   time: Span,
   session: Text? = none,
-  next_try: Moment? = none,  // when the booking job should next try to fill it
+  next_try: Moment? = none,      // when the booking job should next try to fill it
+  lacked_players: Bool = false,  // At its last try, fewer than two people could have played at it.
 }
 
 pub data TableIndexes {

@@ -6,7 +6,7 @@ import server/verbs { Verbs }
 import /src/access
 import /src/booking
 import /src/spans { Span }
-import /src/state { database }
+import /src/state { database, State }
 import /src/volunteer { Volunteer }
 
 // Otherwise one person could fill the store, by dropping out and offering the same time again.
@@ -20,7 +20,7 @@ pub fn add_routes(edit router: http.Router<Text>) {
 type OfferedTimes = List<Span> where it.size <= 200
 
 data Offer is Json { times: OfferedTimes }
-data TimesView is Json { times: List<Span> }
+pub data TimesView is Json { times: List<Span> }
 
 fn show(caller: SignedIn<Text>) -> TimesView {
   TimesView { times: database.state().volunteers.get(caller.id)?.times else [] }
@@ -29,20 +29,24 @@ fn show(caller: SignedIn<Text>) -> TimesView {
 fn offer(caller: SignedIn<Text>, request: Request, offered: Offer) -> Response {
   database.write(request, caller, (state, tx) => {
     access.permit_play(tx)
-    var volunteer = state.volunteers.get(tx.user_id) else Volunteer { waiting_since: tx.now }
-    if volunteer.drop_outs >= max_drop_outs and not offered.times.is_empty() {
-      fail error.conflict("You've dropped out too many times.", code: "too_many_drop_outs")
-    }
-
-    volunteer.times = spans.merged(offered.times)
-    if volunteer.diary.booked is some(game)
-        and tx.now < game.time.starts
-        and not volunteer.offers(game.time) {
-      fail error.conflict("Keep your booked time, or drop out of it first.", code: "booked")
-    }
-
-    state.volunteers.put(tx.user_id, volunteer)
-    booking.review_tables(edit state, tx.now, time => volunteer.offers(time))
-    http.json_of(200, TimesView { times: volunteer.times })
+    http.json_of(200, replace_times(edit state, tx.now, tx.user_id, offered.times))
   })
+}
+
+pub fn replace_times(edit state: State, now: Moment, member_id: Str, times: [Span]) -> TimesView {
+  var volunteer = state.volunteers.get(member_id) else Volunteer { waiting_since: now }
+  if volunteer.drop_outs >= max_drop_outs and not times.is_empty() {
+    fail error.conflict("You've dropped out too many times.", code: "too_many_drop_outs")
+  }
+
+  volunteer.times = spans.merged(times)
+  if volunteer.diary.booked is some(game)
+      and now < game.time.starts
+      and not volunteer.offers(game.time) {
+    fail error.conflict("Keep your booked time, or drop out of it first.", code: "booked")
+  }
+
+  state.volunteers.put(member_id, volunteer)
+  booking.review_tables(edit state, now, table => volunteer.offers(table.time))
+  TimesView { times: volunteer.times }
 }
