@@ -13,7 +13,7 @@
 4. Nobody learns another version until the study's gap has passed since their last game.
 5. Nobody is double-booked, or booked for a time that they didn't offer, and no table has two sessions.
 6. Opponents have similar experience: both are newcomers, or neither is and they're at most one game apart.
-7. A pair is given the version that the study's orders of play most lack, of those that both can play.
+7. A pair is given the version that the study's orders of play most lack, of those that both can play. It exists, and isn't retired.
 
 ## Other rules
 - A session stays booked until it's reported, and its players get no other booking until then. It can be reported once it has begun, by its assistant or a historian.

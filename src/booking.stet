@@ -81,6 +81,7 @@ spec fn is_fair_seating(state: State, seating: Seating, time: Span) -> Bool {
     and may_sit(state, seating.second, time)
     and state.volunteers.row(seating.first) is some(first)
     and state.volunteers.row(seating.second) is some(second)
+    and state.is_open(seating.version)
     and pairing.is_fair(first.diary, second.diary, seating.version)
 }
 

@@ -44,6 +44,10 @@ pub fn nobody_repeats(before: State, after: State) -> Bool {
   )
 }
 
+pub fn version_is_open(before: State, after: State) -> Bool {
+  all_bookings(before, after, (new, _, _) => after.versions.get(new.version)?.is_retired == false)
+}
+
 pub fn gap_is_left(before: State, after: State) -> Bool {
   all_bookings(before, after, (new, player, _) => {
     player.diary.played.all(game => new.time.starts - game.time.ends >= 1h * before.terms.gap_hours)

@@ -89,8 +89,13 @@ test "an unfair session is refused" {
   fair = fair_session()
   expect rule_against(Session { ..fair, is_for_newcomers: true }, ready())
     == "newcomers are kept apart"
+  expect rule_against(Session { ..fair, version: 3 }, ready()) == "version is open"
   expect rule_against(Session { ..fair, time: morning(2) }, ready()) == "gap is left"
   expect rule_against(Session { ..fair, time: morning(4) }, ready()) == "players are free"
+
+  var retired = ready()
+  _ = retired.versions.update(2, version => { version.is_retired = true })
+  expect broken_rule(retired, book_fairly) == "version is open"
 
   var taken = ready()
   _ = taken.tables.update("t", table => { table.session = "other" })

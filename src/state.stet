@@ -76,8 +76,14 @@ pub fn State.session(self, id: Str) -> Session {
   @sessions.get(id) else panic("a session is never removed")
 }
 
+pub spec fn State.is_open(self, version: VersionId) -> Bool {
+  @versions.row(version) is some(row) and not row.is_retired
+}
+
 // The versions that may be booked.
 pub fn State.open_versions(self) -> List<VersionId> {
+  claim every version: VersionId { result.has(version) == @is_open(version) }
+
   @versions.all().filter_map(row => if row.value().is_retired { none } else { some(row.key()) })
 }
 
@@ -104,6 +110,9 @@ pub State is saved_state.Stored {
 
     nobody_repeats = tx.keeps_rule("nobody repeats", rules.nobody_repeats(before, after))
     proved require nobody_repeats
+
+    version_is_open = tx.keeps_rule("version is open", rules.version_is_open(before, after))
+    proved require version_is_open
 
     gap_is_left = tx.keeps_rule("gap is left", rules.gap_is_left(before, after))
     proved require gap_is_left
