@@ -1,4 +1,5 @@
 // Whole studies, run without a server.
+import error
 import random
 import ./closing
 import ./diary { Diary, Side }
@@ -247,4 +248,18 @@ test "a table is tried again when a booking elsewhere is given up or missed" {
 
   run.settle()
   expect run.session_at("theirs")?.version == 3
+}
+
+test "a reported session keeps its table when the clock is set back" {
+  var run = ann_and_bo_wait()
+  run.book_elsewhere(["cy", "di"], morning(2))
+  [(id, session)] = run.sessions_booked() else panic("Cy and Di are booked")
+  closing.record_played(edit run.study, session.time.starts, id, :draw, "")
+  expect closing.withdraw_table(edit run.study, run.now, "elsewhere") fails error.Error {
+    status: 409,
+    ..,
+  }
+
+  run.change((study, tx) => closing.leave(edit study, tx.now, session.assistant))
+  expect run.session_at("elsewhere")?.status is some(:played(_))
 }

@@ -2,10 +2,10 @@
 import error
 import ./booking
 import ./diary { Side }
-import ./rules
+import ./invariants
 import ./session { Outcome, Session, Status }
 import ./spans
-import ./state { State }
+import ./state { State, Table }
 
 pub fn record_played(edit state: State, now: Moment, id: Str, outcome: Outcome, notes: Str) {
   session = reportable(state, now, id)
@@ -44,7 +44,7 @@ pub fn drop_out(edit state: State, now: Moment, id: Str, side: Side) {
 
 pub fn withdraw_table(edit state: State, now: Moment, table_id: Str) {
   table = state.table(table_id)
-  if now >= table.time.starts { fail already_begun() }
+  if now >= table.time.starts or is_reported(state, table) { fail already_begun() }
 
   remove_table(edit state, table_id)
   if table.session is some(id) { review_after_closing(edit state, now, id) }
@@ -71,6 +71,16 @@ spec fn only_canceled(before: State, after: State) -> Bool {
     }
 }
 
+// Any table that was taken is as it was, or else its session is canceled.
+spec fn only_withdrawn(before: State, after: State) -> Bool {
+  every table_id: Text {
+    if before.tables.row(table_id)?.session is some(id) {
+      after.tables.row(table_id) == before.tables.row(table_id)
+        or after.sessions.row(id)?.status is some(:canceled)
+    }
+  }
+}
+
 // Takes someone out of play for good, and withdraws any tables of theirs. Their games stay, and a
 // session that has begun is left for its report.
 pub fn leave(edit state: State, now: Moment, member_id: Str) {
@@ -88,9 +98,10 @@ pub fn leave(edit state: State, now: Moment, member_id: Str) {
   own_tables = state.tables.all_by(it => it.assistant).under(member_id)
   for table_id in own_tables.after((member_id, now)).keys() {
     invariant only_canceled(old state, state)
-    invariant if rules.seats_are_held(old state) { rules.seats_are_held(state) }
+    invariant if invariants.all_hold(old state) { invariants.all_hold(state) }
+    invariant if invariants.all_hold(old state) { only_withdrawn(old state, state) }
 
-    remove_table(edit state, table_id)
+    if not is_reported(state, state.table(table_id)) { remove_table(edit state, table_id) }
   }
 
   booking.review_tables(edit state, now, _ => true)
@@ -101,6 +112,11 @@ fn already_begun() -> error.Error {
   error.conflict("That time has already begun.", code: "begun")
 }
 
+// A session that's been reported can seem to be in the future, if the clock is set back.
+fn is_reported(state: State, table: Table) -> Bool {
+  table.session is some(id) and state.session(id).status is :played(_) | :missed
+}
+
 fn remove_table(edit state: State, table_id: Str) {
   if state.table(table_id).session is some(id) { cancel(edit state, id) }
   state.tables.remove(table_id)
@@ -108,8 +124,6 @@ fn remove_table(edit state: State, table_id: Str) {
 
 fn cancel(edit state: State, id: Str) {
   session = state.session(id)
-
-  // A session that's been reported can seem to be in the future, if the clock is set back.
   if session.status is not :booked { return }
 
   close(edit state, id, session, :canceled)

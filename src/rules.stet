@@ -77,6 +77,16 @@ pub fn table_is_free(before: State, after: State) -> Bool {
   })
 }
 
+// Only a canceled session gives its table back. Until then the table isn't moved or removed.
+pub fn tables_stay_taken(before: State, after: State) -> Bool {
+  after.tables.all_changes(before.tables, (_, was, now) => {
+    earlier = was else return true
+    id = earlier.session else return true
+    after.sessions.get(id)?.status is some(:canceled)
+      or (now is some(table) and table.session == earlier.session and table.time == earlier.time)
+  })
+}
+
 // A session begins as booked and is closed once. Nothing else about it changes.
 pub fn sessions_close_once(before: State, after: State) -> Bool {
   after.sessions.all_changes(before.sessions, (_, was, now) => {
@@ -138,23 +148,3 @@ pub fn versions_are_fixed(before: State, after: State) -> Bool {
     (_, was, now) => was is none or was?.rules == now?.rules,
   )
 }
-
-spec fn holds_seat(state: State, player_id: Str, id: Str, session: Session) -> Bool {
-  state.volunteers.row(player_id) is some(player)
-    and player.diary.booked is some(game)
-    and is_entry(game, player_id, id, session)
-    and session.is_for_newcomers == (player.diary.played.size == 0)
-}
-
-// For as long as a session is booked, it's the next game of both its players, and it's for
-// newcomers just if they still are. Every change is proved to keep this true.
-pub spec fn seats_are_held(state: State) -> Bool {
-  every id: Text {
-    if state.sessions.row(id) is some(session) and session.status is :booked {
-      holds_seat(state, session.first, id, session)
-        and holds_seat(state, session.second, id, session)
-    }
-  }
-}
-
-pub proof fn seats_are_held_at_first() { claim seats_are_held(State {}) }

@@ -123,6 +123,30 @@ test "a session counts just if it was played" {
     == "only play is experience"
 }
 
+type TableEdit = freed | reassigned | moved | removed
+
+fn edit_table(edit study: State, how: TableEdit) {
+  match how {
+    :freed => _ = study.tables.update("t", table => { table.session = none })
+    :reassigned => _ = study.tables.update("t", table => { table.session = "other" })
+    :moved => _ = study.tables.update("t", table => { table.time = morning(4) })
+    :removed => study.tables.remove("t")
+  }
+}
+
+test "a table is only given up when its session is canceled" {
+  how = each(TableEdit.all)
+  expect broken_rule(booked(), study => edit_table(edit study, how)) == "tables stay taken"
+
+  status: Status = each(:played(:draw), :missed, :canceled)
+  rule = broken_rule(booked(), study => {
+    close_as(edit study, status, status is :played(_))
+    edit_table(edit study, how)
+  })
+
+  expect rule == if status is :canceled { "" } else { "tables stay taken" }
+}
+
 test "what's settled stays so" {
   expect broken_rule(booked(), study => { study.terms.gap_hours = 1 }) == "gap is fixed"
   expect broken_rule(booked(), study => study.versions.remove(2)) == "versions are fixed"

@@ -3,6 +3,7 @@ import server/saved_state { Tx }
 import server/store
 import ./balance { Tally }
 import ./diary { VersionId }
+import ./invariants
 import ./rules
 import ./session { Session, SessionIndexes }
 import ./spans { Span }
@@ -126,6 +127,9 @@ pub State is saved_state.Stored {
     table_is_free = tx.keeps_rule("table is free", rules.table_is_free(before, after))
     proved require table_is_free
 
+    tables_stay_taken = rules.tables_stay_taken(before, after)
+    tx.guard_rule("tables stay taken", tables_stay_taken)
+
     sessions_close_once =
       tx.keeps_rule("sessions close once", rules.sessions_close_once(before, after))
     proved require sessions_close_once
@@ -141,9 +145,12 @@ pub State is saved_state.Stored {
     proved require versions_are_fixed
 
     if not tx.skips_proof {
-      proved require if rules.seats_are_held(before) { rules.seats_are_held(after) }
-      proved require if rules.seats_are_held(before) { sessions_reach_diaries }
-      proved require if rules.seats_are_held(before) { only_play_is_experience }
+      spec was_sound = invariants.all_hold(before)
+      proved require if was_sound { invariants.seats_are_held(after) }
+      proved require if was_sound { invariants.tables_are_held(after) }
+      proved require if was_sound { tables_stay_taken }
+      proved require if was_sound { sessions_reach_diaries }
+      proved require if was_sound { only_play_is_experience }
     }
   }
 }

@@ -1,0 +1,52 @@
+// What's true of the stored data as a whole. A new study starts out this way, and every change is
+// proved to keep it so (src/state.stet). None of this runs.
+import ./rules { is_entry }
+import ./session { Session }
+import ./state { State }
+
+spec fn holds_seat(state: State, player_id: Str, id: Str, session: Session) -> Bool {
+  state.volunteers.row(player_id) is some(player)
+    and player.diary.booked is some(game)
+    and is_entry(game, player_id, id, session)
+    and session.is_for_newcomers == (player.diary.played.size == 0)
+}
+
+// For as long as a session is booked, it's the next game of both its players, and it's for
+// newcomers just if they still are.
+pub spec fn seats_are_held(state: State) -> Bool {
+  every id: Text {
+    if state.sessions.row(id) is some(session) and session.status is :booked {
+      holds_seat(state, session.first, id, session)
+        and holds_seat(state, session.second, id, session)
+    }
+  }
+}
+
+// A session has its table for good, unless it's canceled.
+pub spec fn tables_are_held(state: State) -> Bool {
+  every id: Text {
+    if state.sessions.row(id) is some(session) and session.status is not :canceled {
+      state.tables.row(session.table) is some(table)
+        and table.session == some(id)
+        and table.time == session.time
+    }
+  }
+}
+
+pub spec fn all_hold(state: State) -> Bool { seats_are_held(state) and tables_are_held(state) }
+
+pub proof fn all_hold_at_first() { claim all_hold(State {}) }
+
+// Nobody turns up to find their table in use, or is expected at two tables.
+pub proof fn nothing_is_double_booked(state: State, id: Text, other_id: Text) {
+  require all_hold(state) and id != other_id
+  claim if state.sessions.row(id) is some(one) and state.sessions.row(other_id) is some(other) {
+    one.table != other.table or one.status is :canceled or other.status is :canceled
+  }
+
+  claim if state.sessions.row(id) is some(one) and state.sessions.row(other_id) is some(other) {
+    if one.status is :booked and other.status is :booked {
+      one.first != other.first and one.first != other.second and one.second != other.second
+    }
+  }
+}
