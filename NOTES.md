@@ -11,7 +11,7 @@
 2. Both players are booked for the same version, and neither has played it before.
 3. A missed or canceled session counts toward neither the study's totals nor a player's experience.
 4. Nobody learns another version until the study's gap has passed since their last game.
-5. Nobody is double-booked, or booked for a time that they didn't offer, and no table has two sessions. A table stays taken unless its session is canceled.
+5. Nobody is double-booked, or booked for a time that they didn't offer, and no table has two sessions. A table stays taken unless its session is canceled, and a player's times cover their booking until it begins.
 6. Opponents have similar experience: both are newcomers, or neither is and they're at most one game apart.
 7. A pair is given the version that the study's orders of play most lack, of those that both can play. It exists, and isn't retired.
 

@@ -33,7 +33,20 @@ pub spec fn tables_are_held(state: State) -> Bool {
   }
 }
 
-pub spec fn all_hold(state: State) -> Bool { seats_are_held(state) and tables_are_held(state) }
+// A booking in a diary is that player's seat in a session that's still booked.
+pub spec fn bookings_are_real(state: State) -> Bool {
+  every id: Text {
+    if state.volunteers.row(id)?.diary.booked is some(game) {
+      state.sessions.row(game.session) is some(session)
+        and session.status is :booked
+        and is_entry(game, id, game.session, session)
+    }
+  }
+}
+
+pub spec fn all_hold(state: State) -> Bool {
+  seats_are_held(state) and tables_are_held(state) and bookings_are_real(state)
+}
 
 pub proof fn all_hold_at_first() { claim all_hold(State {}) }
 

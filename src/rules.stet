@@ -66,6 +66,16 @@ pub fn players_are_free(before: State, after: State) -> Bool {
   })
 }
 
+// Until a booking begins, its player's times go on covering it.
+pub fn booked_times_stay_offered(before: State, after: State, now: Moment) -> Bool {
+  after.volunteers.all_changes(before.volunteers, (_, _, row) => {
+    player = row else return true
+    game = player.diary.booked else return true
+    game.time.starts <= now
+      or player.times.any(time => time.starts <= game.time.starts and game.time.ends <= time.ends)
+  })
+}
+
 pub fn table_is_free(before: State, after: State) -> Bool {
   after.sessions.all_changes(before.sessions, (id, was, now) => {
     (none, some(new)) = (was, now) else return true

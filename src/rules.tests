@@ -6,8 +6,8 @@ import ./session { Status }
 import ./spans { Span }
 import ./state { Table, Version }
 
-fn broken_rule(before: State, make_edit: fn(edit State)) -> Text {
-  var after = copy before, tx = saved_state.fake_tx("", Moment.epoch())
+fn broken_rule(before: State, make_edit: fn(edit State), now: Moment = Moment.epoch()) -> Text {
+  var after = copy before, tx = saved_state.fake_tx("", now)
   make_edit(edit after)
   saved_state.run_rules(before, after, edit tx)
   if tx.broken_rule is some(rule) { "{rule.text()}" } else { "" }
@@ -121,6 +121,22 @@ test "a session counts just if it was played" {
   status: Status = each(:missed, :canceled)
   expect broken_rule(booked(), study => close_as(edit study, status, true))
     == "only play is experience"
+}
+
+fn rule_against_offer(times: [Span], now: Moment) -> Text {
+  id = each("ann", "bo")
+  broken_rule(booked(), study => {
+    _ = study.volunteers.update(id, row => { row.times = times })
+  }, now)
+}
+
+test "a player's times cover their booking until it begins" {
+  Span { starts, ends } = morning(3)
+  times: List<Span> =
+    each([], [Span { starts: starts + 1us, ends }], [Span { starts, ends: ends - 1us }])
+  expect rule_against_offer(times, starts - 1ms) == "booked times stay offered"
+  expect rule_against_offer(times, starts) == ""
+  expect rule_against_offer(times + [morning(3)], starts - 1ms) == ""
 }
 
 type TableEdit = freed | reassigned | moved | removed

@@ -124,6 +124,9 @@ pub State is saved_state.Stored {
     players_are_free = tx.keeps_rule("players are free", rules.players_are_free(before, after))
     proved require players_are_free
 
+    booked_times_stay_offered = rules.booked_times_stay_offered(before, after, tx.now)
+    tx.guard_rule("booked times stay offered", booked_times_stay_offered)
+
     table_is_free = tx.keeps_rule("table is free", rules.table_is_free(before, after))
     proved require table_is_free
 
@@ -148,6 +151,8 @@ pub State is saved_state.Stored {
       spec was_sound = invariants.all_hold(before)
       proved require if was_sound { invariants.seats_are_held(after) }
       proved require if was_sound { invariants.tables_are_held(after) }
+      proved require if was_sound { invariants.bookings_are_real(after) }
+      proved require if was_sound { booked_times_stay_offered }
       proved require if was_sound { tables_stay_taken }
       proved require if was_sound { sessions_reach_diaries }
       proved require if was_sound { only_play_is_experience }
