@@ -17,17 +17,39 @@ data Totals is Json {
   unfinished: Int,
 }
 
-fn totals(state: State, version: VersionId) -> Totals {
-  counts =
-    Outcome.all.map(outcome => state.sessions.count_by(it => it.outcome, (version, outcome.name)))
-  Totals {
-    version,
-    played: counts.sum(),
-    first_won: counts[Int(Outcome.first_won)],
-    second_won: counts[Int(Outcome.second_won)],
-    draw: counts[Int(Outcome.draw)],
-    unfinished: counts[Int(Outcome.unfinished)],
-  }
+// How many sessions of this version were played to this outcome. The store counts no higher than
+// 2^50.
+spec fn games(state: State, version: VersionId, outcome: Outcome) -> Int {
+  played = state.sessions.contents().filter((_, session) => {
+    session.version == version and session.status == :played(outcome)
+  })
+
+  min(played.size(), 1 << 50)
+}
+
+fn count_games(state: State, version: VersionId, outcome: Outcome) -> Int {
+  claim result == games(state, version, outcome)
+
+  state.sessions.count_by(it => it.outcome, (version, outcome.name))
+}
+
+spec fn is_true(totals: Totals, state: State) -> Bool {
+  totals.first_won == games(state, totals.version, :first_won)
+    and totals.second_won == games(state, totals.version, :second_won)
+    and totals.draw == games(state, totals.version, :draw)
+    and totals.unfinished == games(state, totals.version, :unfinished)
+    and totals.played == totals.first_won + totals.second_won + totals.draw + totals.unfinished
+}
+
+fn totals_of(state: State, version: VersionId) -> Totals {
+  claim result.version == version and is_true(result, state)
+
+  first_won = count_games(state, version, :first_won)
+  second_won = count_games(state, version, :second_won)
+  draw = count_games(state, version, :draw)
+  unfinished = count_games(state, version, :unfinished)
+  played = first_won + second_won + draw + unfinished
+  Totals { version, played, first_won, second_won, draw, unfinished }
 }
 
 // The volunteers who have played just these versions, in this order.
@@ -59,9 +81,15 @@ fn cohorts(state: State) -> List<Cohort> {
 
 data Progress is Json { totals: List<Totals>, orders: List<Cohort> }
 
-fn show(_: Staff<Text>, request: Request) -> Progress {
-  database.read(request, state => Progress {
-    totals: state.versions.all().map(row => totals(state, row.key())),
+fn progress(state: State) -> Progress {
+  // Each version has its totals, which count every session that was played and no other.
+  claim result.totals.map(totals => totals.version) == state.versions.entries().map(row => row.0)
+  claim every totals in result.totals { is_true(totals, state) }
+
+  Progress {
+    totals: state.versions.all().keys().map(version => totals_of(state, version)),
     orders: cohorts(state),
-  })
+  }
 }
+
+fn show(_: Staff<Text>, request: Request) -> Progress { database.read(request, progress) }
