@@ -1,5 +1,7 @@
 // Works out which orders of play the study still lacks.
 import ./diary { VersionId }
+import ./orders
+import ./state { State }
 import ./volunteer { Volunteer }
 
 // How well the study is supplied with one version as someone's next. Lower means more lacking.
@@ -19,29 +21,100 @@ pub type Tally {
   positions: Map<(Int, VersionId), Int> = Map(),
 }
 
-pub fn Tally.new(versions: [VersionId]) -> Tally { Tally { versions } }
+fn Tally.new(versions: [VersionId]) -> Tally { Tally { versions } }
 
-pub fn Tally.add(edit self, volunteer: Volunteer) {
+spec fn Tally.count(self, beginning: [VersionId]) -> Int { @beginnings.get(beginning) else 0 }
+
+// Whether it has the study's open versions, and its true count of each beginning of an order.
+pub spec fn Tally.is_of(self, state: State) -> Bool {
+  @versions == orders.open_versions(state) and every beginning: List<VersionId> {
+    if beginning.size > 0 {
+      @count(beginning)
+        == state.volunteers.entries().count(row => orders.follows(row.1, beginning, @versions))
+    }
+  }
+}
+
+pub fn Tally.of(state: State) -> Tally {
+  claim result.is_of(state)
+
+  // This goes by the keys, since a proof can't count the rows that a `for` has walked.
+  var tally = Tally(state.open_versions())
+  spec people = state.volunteers.entries()
+  for done, id in state.volunteers.all().keys() {
+    invariant tally.versions == orders.open_versions(state)
+    invariant every beginning: List<VersionId> {
+      if beginning.size > 0 {
+        tally.count(beginning)
+          == people[..done].count(row => orders.follows(row.1, beginning, tally.versions))
+      }
+    }
+
+    prove people[done].0 == id
+    _ = state.volunteers.read(id, person => tally.add(person))
+  }
+
+  tally
+}
+
+fn Tally.add(edit self, volunteer: Volunteer) {
+  claim @versions == old @versions
+  claim every beginning: List<VersionId> {
+    if beginning.size > 0 and (old self).count(beginning) < Int.max_value() {
+      @count(beginning)
+        == (old self).count(beginning) + Int(orders.follows(volunteer, beginning, @versions))
+    }
+  }
+
   var order = volunteer.diary.order()
   if volunteer.diary.booked is some(game) { order.push(game.version) }
 
   // Someone who left partway will never complete their order, so the study still lacks it.
   is_abandoned = volunteer.has_left and not @versions.all(version => order.has(version))
+  prove order == orders.order_of(volunteer)
   for position, version in order {
+    invariant @versions == old @versions
+    invariant every beginning: List<VersionId> {
+      if beginning.size > 0 and (old self).count(beginning) < Int.max_value() {
+        @count(beginning)
+          == (old self).count(beginning)
+            + Int(beginning.size <= position and not is_abandoned and beginning.is_prefix_of(order))
+      }
+    }
+
     @positions.increment((position, version))
     if not is_abandoned { @beginnings.increment(order[..position + 1]) }
   }
 }
 
+spec fn Tally.surplus(self, history: [VersionId], next: VersionId) -> Int {
+  remaining = @versions.filter(version => not history.has(version))
+  fewest = remaining.map(version => @count(history + [version])).min() else 0
+  @count(history + [next]) - fewest
+}
+
 // Has an entry for each version that someone with this history has yet to play.
 pub fn Tally.supply_after(self, history: [VersionId]) -> Map<VersionId, Supply> {
+  claim every version: VersionId {
+    result.has(version) == (@versions.has(version) and not history.has(version))
+  }
+
+  claim every version, supply in result { supply.surplus == @surplus(history, version) }
+
   remaining = @versions.filter(version => not history.has(version))
-  counts = remaining.map(version => (version, @beginnings.get(history + [version]) else 0))
-  fewest = counts.map(((_, count)) => count).min() else return Map()
-  Map.of(counts, ((version, count)) => {
+  counts = remaining.map(version => @beginnings.get(history + [version]) else 0)
+  prove counts == remaining.map(version => @count(history + [version]))
+  fewest = counts.min() else 0
+  var supply = Map<VersionId, Supply>()
+  for i, version in remaining {
+    invariant every one: VersionId { supply.has(one) == remaining[..i].has(one) }
+    invariant every one, own in supply { own.surplus == @count(history + [one]) - fewest }
+
     at_position = @positions.get((history.size, version)) else 0
-    (version, Supply { surplus: count - fewest, at_position })
-  })
+    supply[version] = Supply { surplus: counts[i] - fewest, at_position }
+  }
+
+  supply
 }
 
 // The versions that the study most lacks after this history.

@@ -1,6 +1,7 @@
 // Fills free tables. A change that may make a booking possible only marks tables for review, and a
 // background job then tries each in a change of its own, so no request waits for the whole study.
 import server/saved_state { Tx }
+import ./balance { Tally }
 import ./diary { VersionId }
 import ./pairing { Candidate }
 import ./session { Session }
@@ -59,7 +60,7 @@ fn queue_for(state: State, time: Span, is_last_call: Bool) -> List<Candidate> {
     may_sit(state, one.id, time) and state.volunteers.row(one.id)?.diary == some(one.diary)
   }
 
-  tally = state.tally()
+  tally = Tally.of(state)
   var queue = List<Candidate>()
   for row in state.volunteers.all_by(it => it.waiting_since) {
     player = row.value()

@@ -1,5 +1,6 @@
 // What's true of the stored data as a whole. A new study starts out this way, and every change is
 // proved to keep it so (src/state.stet). None of this runs.
+import ./orders
 import ./rules { is_entry }
 import ./session { Session }
 import ./state { State }
@@ -44,8 +45,24 @@ pub spec fn bookings_are_real(state: State) -> Bool {
   }
 }
 
+// So is each game in a diary, in a session that was played.
+pub spec fn games_are_real(state: State) -> Bool {
+  every id: Text {
+    if state.volunteers.row(id) is some(player) {
+      every game in player.diary.played {
+        state.sessions.row(game.session) is some(session)
+          and session.status is :played(_)
+          and is_entry(game, id, game.session, session)
+      }
+    }
+  }
+}
+
 pub spec fn all_hold(state: State) -> Bool {
-  seats_are_held(state) and tables_are_held(state) and bookings_are_real(state)
+  seats_are_held(state)
+    and tables_are_held(state)
+    and bookings_are_real(state)
+    and games_are_real(state)
 }
 
 pub proof fn all_hold_at_first() { claim all_hold(State {}) }
@@ -60,6 +77,19 @@ pub proof fn nothing_is_double_booked(state: State, id: Text, other_id: Text) {
   claim if state.sessions.row(id) is some(one) and state.sessions.row(other_id) is some(other) {
     if one.status is :booked and other.status is :booked {
       one.first != other.first and one.first != other.second and one.second != other.second
+    }
+  }
+}
+
+// The orders that steer new bookings never count a missed or canceled session.
+pub proof fn orders_count_only_sessions_that_stand(state: State, id: Text, place: Size) {
+  require all_hold(state)
+  claim if state.volunteers.row(id) is some(player) and place < orders.order_of(player).size {
+    any session_id: Text {
+      state.sessions.row(session_id) is some(session)
+        and session.status is :booked | :played(_)
+        and session.version == orders.order_of(player)[place]
+        and (session.first == id or session.second == id)
     }
   }
 }

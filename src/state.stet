@@ -1,9 +1,9 @@
 // The stored data, and the rules that every change to it has to pass.
 import server/saved_state { Tx }
 import server/store
-import ./balance { Tally }
 import ./diary { VersionId }
 import ./invariants
+import ./orders
 import ./rules
 import ./session { Session, SessionIndexes }
 import ./spans { Span }
@@ -84,14 +84,9 @@ pub spec fn State.is_open(self, version: VersionId) -> Bool {
 // The versions that may be booked.
 pub fn State.open_versions(self) -> List<VersionId> {
   claim every version: VersionId { result.has(version) == @is_open(version) }
+  claim result == orders.open_versions(self)
 
-  @versions.all().filter_map(row => if row.value().is_retired { none } else { some(row.key()) })
-}
-
-pub fn State.tally(self) -> Tally {
-  var tally = Tally(@open_versions())
-  for row in @volunteers.all() { tally.add(row.value()) }
-  tally
+  @versions.all().keys().filter(id => @versions.read(id, version => version.is_retired) == false)
 }
 
 pub State is saved_state.Stored {
@@ -152,6 +147,7 @@ pub State is saved_state.Stored {
       proved require if was_sound { invariants.seats_are_held(after) }
       proved require if was_sound { invariants.tables_are_held(after) }
       proved require if was_sound { invariants.bookings_are_real(after) }
+      proved require if was_sound { invariants.games_are_real(after) }
       proved require if was_sound { booked_times_stay_offered }
       proved require if was_sound { tables_stay_taken }
       proved require if was_sound { sessions_reach_diaries }

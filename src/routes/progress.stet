@@ -2,6 +2,7 @@
 import json { Json }
 import server/http { Request, Staff }
 import server/verbs { Verbs }
+import /src/balance { Tally }
 import /src/diary { VersionId }
 import /src/session { Outcome }
 import /src/state { database, State }
@@ -61,7 +62,7 @@ data Cohort is Json {
 }
 
 fn cohorts(state: State) -> List<Cohort> {
-  tally = state.tally()
+  tally = Tally.of(state)
   var by_order = Map<List<VersionId>, Cohort>()
 
   // Newcomers are always listed, to show what the next to join would be given.
