@@ -14,6 +14,7 @@
 5. Nobody is double-booked, or booked for a time that they didn't offer, and no table has two sessions. A table stays taken unless its session is canceled, and a player's times cover their booking until it begins.
 6. Opponents have similar experience: both are newcomers, or neither is and they're at most one game apart.
 7. A pair is given the version that the study's orders of play most lack, of those that both can play. It exists, and isn't retired.
+8. A table goes to the longest-waiting volunteer who can be paired at it, and isn't left free while someone can be.
 
 ## Other rules
 - A session stays booked until it's reported, and its players get no other booking until then. It can be reported once it has begun, by its assistant or a historian.

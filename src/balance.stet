@@ -87,10 +87,29 @@ fn Tally.add(edit self, volunteer: Volunteer) {
   }
 }
 
+const max_list_size = 1 << 48  // A tally has no count for an order that's too long to be a key.
+
 spec fn Tally.surplus(self, history: [VersionId], next: VersionId) -> Int {
   remaining = @versions.filter(version => not history.has(version))
-  fewest = remaining.map(version => @count(history + [version])).min() else 0
-  @count(history + [next]) - fewest
+  @count(history + [next]) - orders.least(remaining.map(version => @count(history + [version])))
+}
+
+pub proof fn surplus_is_true(
+  tally: Tally,
+  state: State,
+  history: List<VersionId>,
+  next: VersionId,
+) {
+  require tally.is_of(state) and history.size < max_list_size
+  claim tally.surplus(history, next) == orders.surplus(state, history, next)
+
+  prove every version: VersionId {
+    tally.count(history + [version]) == orders.followers(state, history, version)
+  }
+
+  remaining = orders.open_versions(state).filter(version => not history.has(version))
+  prove remaining.map(version => tally.count(history + [version]))
+    == remaining.map(version => orders.followers(state, history, version))
 }
 
 // Has an entry for each version that someone with this history has yet to play.
@@ -100,11 +119,13 @@ pub fn Tally.supply_after(self, history: [VersionId]) -> Map<VersionId, Supply> 
   }
 
   claim every version, supply in result { supply.surplus == @surplus(history, version) }
+  claim result.is_empty() or history.size < max_list_size
 
   remaining = @versions.filter(version => not history.has(version))
   counts = remaining.map(version => @beginnings.get(history + [version]) else 0)
   prove counts == remaining.map(version => @count(history + [version]))
   fewest = counts.min() else 0
+  prove fewest == orders.least(counts)
   var supply = Map<VersionId, Supply>()
   for i, version in remaining {
     invariant every one: VersionId { supply.has(one) == remaining[..i].has(one) }

@@ -1,16 +1,13 @@
 // Fills free tables. A change that may make a booking possible only marks tables for review, and a
 // background job then tries each in a change of its own, so no request waits for the whole study.
 import server/saved_state { Tx }
-import ./balance { Tally }
+import ./candidates
+import ./choice
 import ./diary { VersionId }
-import ./pairing { Candidate }
+import ./pairing
 import ./session { Session }
 import ./spans { Span }
 import ./state { State, Table }
-import ./volunteer { Volunteer }
-
-// A compromise is only booked this close to the end of a table's booking.
-const last_call = 24h
 
 // Has the job try each free table that `is_affected`.
 pub fn review_tables(edit state: State, now: Moment, is_affected: fn(Table) -> Bool) {
@@ -32,74 +29,62 @@ pub fn depends_on_balance(table: Table) -> Bool { not table.lacked_players }
 
 // The job's step, for a table whose `next_try` has come.
 pub fn try_table(edit state: State, edit tx: Tx, table_id: Str) {
+  claim choice.bookings_are_right(old state, state, old tx.now)
+
+  // A table that's open for booking is only left free if nobody can be paired at it.
+  claim if (old state).tables.row(table_id) is some(was)
+      and old tx.now < was.time.starts - 1h * (old state).terms.notice_hours
+      and state.tables.row(table_id)?.session is none {
+    choice.nobody_can_be_paired(old state, was.time, old tx.now)
+  }
+
   table = state.table(table_id)
-  closes = state.terms.booking_closes(table.time)
-  is_last_call = tx.now >= closes - last_call
-  is_open = table.session is none and tx.now < closes
-  queue = if is_open { queue_for(state, table.time, is_last_call) } else { [] }
-  if propose(state, queue) is some(seating) {
+  is_open = table.session is none and tx.now < state.terms.booking_closes(table.time)
+  proposal = if is_open { propose(state, table.time, tx.now) } else { :no_pair }
+  if proposal is :seated(seating) {
     book(edit state, tx.new_id(), table_id, seating)
     review_tables(edit state, tx.now, depends_on_balance)
   } else {
+    last_try = state.terms.last_call(table.time)
     _ = state.tables.update(table_id, row => {
-      row.next_try = if is_last_call { none } else { some(closes - last_call) }
-      row.lacked_players = queue.size < 2
+      row.next_try = if tx.now < last_try { some(last_try) } else { none }
+      row.lacked_players = proposal is :too_few_players
     })
   }
 }
 
 data Seating { first: Text, second: Text, version: VersionId }
+type Proposal = seated(Seating) | no_pair | too_few_players
 
-spec fn may_sit(state: State, id: Str, time: Span) -> Bool {
-  state.volunteers.row(id) is some(player) and player.is_free(time, state.terms.gap())
-}
-
-// Those who could play at this time, with whoever has waited longest first.
-fn queue_for(state: State, time: Span, is_last_call: Bool) -> List<Candidate> {
-  claim every one in result {
-    may_sit(state, one.id, time) and state.volunteers.row(one.id)?.diary == some(one.diary)
+fn propose(state: State, time: Span, now: Moment) -> Proposal {
+  claim if result is :seated(Seating { first, second, version }) {
+    choice.is_best_pair(state, first, second, version, time, now)
+  } else {
+    choice.nobody_can_be_paired(state, time, now)
   }
 
-  tally = Tally.of(state)
-  var queue = List<Candidate>()
-  for row in state.volunteers.all_by(it => it.waiting_since) {
-    player = row.value()
-    if not player.is_free(time, state.terms.gap()) { continue }
+  (queue, versions) = (candidates.queue_for(state, time, now), state.open_versions())
+  pair = pairing.choose(queue, versions) else {
+    prove every lead: Text { not choice.can_be_paired(state, lead, time, now) } by {
+      candidates.pairable_is_found(queue, versions, state, lead, time, now)
+    }
 
-    // Those who have played every version pile up, and each would be tried with everyone else.
-    supply = tally.supply_after(player.diary.order())
-    if supply.is_empty() { continue }
-
-    may_compromise = is_last_call and time.starts - player.waiting_since >= state.terms.patience()
-    queue.push(Candidate { id: row.key(), diary: player.diary, supply, may_compromise })
+    return if queue.size < 2 { :too_few_players } else { :no_pair }
   }
 
-  queue
-}
-
-spec fn is_fair_seating(state: State, seating: Seating, time: Span) -> Bool {
-  may_sit(state, seating.first, time)
-    and may_sit(state, seating.second, time)
-    and state.volunteers.row(seating.first) is some(first)
-    and state.volunteers.row(seating.second) is some(second)
-    and state.is_open(seating.version)
-    and pairing.is_fair(first.diary, second.diary, seating.version)
-}
-
-fn propose(state: State, queue: [Candidate]) -> Seating? {
-  pair = try pairing.choose(queue, state.open_versions())
+  proof candidates.best_is_true(queue, versions, pair, state, time, now)
   (lead, partner) = (queue[pair.lead], queue[pair.partner])
   sessions_of_version = state.sessions.count_by(it => it.played_or_booked, pair.version)
   if pairing.lead_starts(lead.diary, partner.diary, sessions_of_version) {
-    Seating { first: lead.id, second: partner.id, version: pair.version }
+    :seated(Seating { first: lead.id, second: partner.id, version: pair.version })
   } else {
-    Seating { first: partner.id, second: lead.id, version: pair.version }
+    :seated(Seating { first: partner.id, second: lead.id, version: pair.version })
   }
 }
 
 fn book(edit state: State, id: Str, table_id: Str, seating: Seating) {
   proved require state.tables.row(table_id) is some(free)
-    and is_fair_seating(state, seating, free.time)
+    and choice.can_meet(state, seating.first, seating.second, seating.version, free.time)
 
   var table = state.table(table_id)
   var first = state.volunteer(seating.first), second = state.volunteer(seating.second)

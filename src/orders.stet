@@ -5,6 +5,8 @@ import ./state { State }
 import ./volunteer { Volunteer }
 
 pub spec fn open_versions(state: State) -> [VersionId] {
+  claim every version: VersionId { result.has(version) == state.is_open(version) }
+
   state.versions.entries().map(row => row.0).filter(version => state.is_open(version))
 }
 
@@ -30,9 +32,21 @@ pub spec fn followers(state: State, history: [VersionId], next: VersionId) -> In
   state.volunteers.entries().count(row => follows(row.1, history + [next], open_versions(state)))
 }
 
+pub spec fn least(counts: [Int]) -> Int {
+  claim every count in counts { result <= count }
+  claim counts.size == 0 or any count in counts { count == result }
+
+  last = counts.last() else return 0
+  if counts.size == 1 { last } else { min(least(counts[..counts.size - 1]), last) }
+}
+
 // How many more have taken it than have taken the rarest version that they could have.
 pub spec fn surplus(state: State, history: [VersionId], next: VersionId) -> Int {
+  opaque
+
+  claim if state.is_open(next) and not history.has(next) { result >= 0 }
+
   remaining = open_versions(state).filter(version => not history.has(version))
-  fewest = remaining.map(version => followers(state, history, version)).min() else 0
-  followers(state, history, next) - fewest
+  followers(state, history, next)
+    - least(remaining.map(version => followers(state, history, version)))
 }

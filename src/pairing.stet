@@ -20,11 +20,11 @@ pub spec fn is_fair(a: Diary, b: Diary, version: VersionId) -> Bool {
     and every game in b.played { game.version != version }
 }
 
-spec fn surplus_of(a: Candidate, b: Candidate, version: VersionId) -> Int {
+pub spec fn surplus_of(a: Candidate, b: Candidate, version: VersionId) -> Int {
   (a.supply.get(version)?.surplus else 0) + (b.supply.get(version)?.surplus else 0)
 }
 
-spec fn is_bookable(a: Candidate, b: Candidate, version: VersionId) -> Bool {
+pub spec fn is_bookable(a: Candidate, b: Candidate, version: VersionId) -> Bool {
   is_ideal = surplus_of(a, b, version) <= 0
     and every game in a.diary.played { game.opponent != b.id }
   a.id != b.id
@@ -58,14 +58,14 @@ fn cost_of(a: Candidate, b: Candidate, version: VersionId) -> Cost? {
   Cost { surplus, meetings, experience_apart, at_position: for_a.at_position + for_b.at_position }
 }
 
-spec fn can_be_paired(lead: Candidate, queue: [Candidate], versions: [VersionId]) -> Bool {
+pub spec fn can_be_paired(lead: Candidate, queue: [Candidate], versions: [VersionId]) -> Bool {
   any partner in queue {
     any version in versions { is_bookable(lead, partner, version) }
   }
 }
 
 // No other partner or version for this lead would fill orders that the study lacks more.
-spec fn is_best(pair: Pair, queue: [Candidate], versions: [VersionId]) -> Bool {
+pub spec fn is_best(pair: Pair, queue: [Candidate], versions: [VersionId]) -> Bool {
   if pair.lead >= queue.size or pair.partner >= queue.size { return false }
 
   (lead, partner) = (queue[pair.lead], queue[pair.partner])

@@ -1,6 +1,7 @@
 // The stored data, and the rules that every change to it has to pass.
 import server/saved_state { Tx }
 import server/store
+import ./choice
 import ./diary { VersionId }
 import ./invariants
 import ./orders
@@ -50,6 +51,9 @@ pub fn Terms.gap(self) -> Duration { 1h * @gap_hours }
 pub fn Terms.patience(self) -> Duration { 1h * @patience_hours }
 
 pub fn Terms.booking_closes(self, time: Span) -> Moment { time.starts - 1h * @notice_hours }
+
+// A compromise is only booked from this time.
+pub fn Terms.last_call(self, time: Span) -> Moment { @booking_closes(time) - 24h }
 
 // A volunteer's key is their member id.
 pub type State {
@@ -143,6 +147,8 @@ pub State is saved_state.Stored {
     proved require versions_are_fixed
 
     if not tx.skips_proof {
+      proved require choice.bookings_are_right(before, after, tx.now)
+
       spec was_sound = invariants.all_hold(before)
       proved require if was_sound { invariants.seats_are_held(after) }
       proved require if was_sound { invariants.tables_are_held(after) }
