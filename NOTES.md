@@ -15,6 +15,7 @@
 6. Opponents have similar experience: both are newcomers, or neither is and they're at most one game apart.
 7. A pair is given the version that the study's orders of play most lack, of those that both can play. It exists, and isn't retired.
 8. A table goes to the longest-waiting volunteer who can be paired at it, and isn't left free while someone can be.
+9. A volunteer sees their version's number, but never a version's name or rules, or who their opponent is.
 
 ## Other rules
 - A session stays booked until it's reported, and its players get no other booking until then. It can be reported once it has begun, by its assistant or a historian.
@@ -27,7 +28,6 @@
 - Leaving, being removed or becoming an assistant cancels a person's upcoming booking. An assistant who leaves or is removed also loses their upcoming tables. A session that has begun waits for its report.
 - Someone who has left stays in past sessions by their id, without their name. An assistant's notes are kept as written.
 - Staff never play, and an assistant can't go back to being a volunteer, since they can read every version's rules.
-- A player sees their version's number, but not its name, its rules or who their opponent is.
 - Between players who have started equally often, the first move alternates over each version's sessions.
 - The gap can't change once any session has been booked, and a version's rules never can. A retired version's bookings go ahead.
 - Quotas: 10,000 accounts, 24 versions, 5,000 upcoming tables, 200 times in an offer, and no new offers after 1,000 drop-outs. A version's name or a place has up to 200 characters, rules 50,000 bytes and notes 10,000. Each term is at most a year, and the gap at least an hour.

@@ -4,6 +4,7 @@ import tasks
 import server/access_test { Customer }
 import server/request_search
 import server/scenarios { Reply, TestClient, anonymous, as_user, kill, start, wait }
+import server/two_worlds
 import ./spans { Span }
 
 with scenarios
@@ -606,5 +607,64 @@ test "a table is booked just when a fair pair exists, and only play is counted" 
     for i in 0..3 {
       expect 2 * totals.int_at("totals.{i}.played") == known.count(one => one.versions.has(i + 1))
     }
+  })
+}
+
+// Takes Ann through each of her routes, and through a session that's canceled, one that's played
+// and one that's still to come.
+fn take_part(ann: TestClient, staff: TestClient) {
+  _ = ann.get("/me/sessions")
+  expect offer_times(ann, []).contains("booked")
+  expect ann.post("/me/sessions/{latest(ann, "id")}/drop-out", "").status() == 204
+  expect history(ann) == ["canceled 1", "booked 1"]
+
+  id = latest(ann, "id")
+  wait_until(slot(3).ends)
+  expect ann.post("/me/sessions/{id}/drop-out", "").contains("begun")
+  expect ann.post("/sessions/{id}/missed", `{"absent":[]}`).status() == 403
+  expect report_played(staff, id).status() == 204
+  expect ann.post("/me/sessions/{id}/drop-out", "").contains("closed")
+  wait(1h)
+  expect history(ann) == ["canceled 1", "played 1", "booked 2"]
+}
+
+fn offer_three_tables(hilda: TestClient) {
+  _ = set_terms(hilda, gap: 48, notice: 24, patience: 0)
+  for time in [slot(2), slot(3), slot(5, 12)] { _ = offer_table(hilda, time) }
+}
+
+test "a volunteer can't tell what a version is called, or what its rules are" {
+  set_time_limit(120s)
+  two_worlds.run(with_server, worlds => {
+    (hilda, ann, bo) = (log_in("hilda"), enroll("ann"), enroll("bo"))
+    _ = add_version(hilda, "Race")
+    _ = worlds.secretly_either(
+      owner: hilda,
+      outsiders: [ann, bo, anonymous()],
+      () => hilda.post("/versions", `{"name":"Siege","rules":"Surround the king."}`),
+      () => hilda.post("/versions", `{"name":"Hunt","rules":"Five hounds chase one hare."}`),
+    )
+
+    offer_three_tables(hilda)
+    take_part(ann, hilda)
+    worlds.also_get(["/me/sessions?limit=1"])
+  })
+}
+
+test "a volunteer can't tell who their opponent is" {
+  set_time_limit(120s)
+  two_worlds.run(with_server, worlds => {
+    (hilda, _) = open_study()
+    (ann, bo, cyril) = (enroll("ann"), sign_up("bo"), sign_up("cyril"))
+    _ = worlds.secretly_either(
+      owner: hilda,
+      outsiders: [ann, anonymous()],
+      () => offer_times(bo, [whole_month()]),
+      () => offer_times(cyril, [slot(2), slot(3), slot(5, 12)]),
+    )
+
+    offer_three_tables(hilda)
+    take_part(ann, hilda)
+    worlds.also_get(["/me/sessions?limit=1"])
   })
 }
