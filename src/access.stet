@@ -36,9 +36,9 @@ pub fn permit_play(tx: Tx) {
   }
 }
 
-// Someone else's session gets 404, as if it didn't exist.
-pub fn own_side(session: Session, member_id: Str) -> Side {
-  error.found(Side.all.first_where(side => session.player(side) == member_id))
+// This is none for someone else's session.
+pub fn own_side(session: Session, member_id: Str) -> Side? {
+  Side.all.first_where(side => session.player(side) == member_id)
 }
 
 // A table and its session are managed by the assistant who offered it, or by a historian.

@@ -12,6 +12,7 @@ import server/members
 import server/saved_state
 import ./access
 import ./booking
+import ./privacy
 import ./routes/accounts
 import ./routes/people
 import ./routes/times

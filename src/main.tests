@@ -647,6 +647,7 @@ test "a volunteer can't tell what a version is called, or what its rules are" {
 
     offer_three_tables(hilda)
     take_part(ann, hilda)
+    expect bo.post("/sessions/{latest(bo, "id")}/missed", `{"absent":[]}`).status() == 403
     worlds.also_get(["/me/sessions?limit=1"])
   })
 }

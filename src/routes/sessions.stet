@@ -21,7 +21,7 @@ pub fn add_routes(edit router: http.Router<Text>) {
 }
 
 // A player isn't told who anyone else is, or shown a version's rules.
-data PlayerView is Json {
+pub data PlayerView is Json {
   id: Text,
   status: Stage,
   place: Text,
@@ -31,31 +31,38 @@ data PlayerView is Json {
   for_newcomers: Bool,
 }
 
-data OwnWanted is http.Query { from: Text = "", limit: PageSize = 50 }
+pub data OwnWanted is http.Query { from: Text = "", limit: PageSize = 50 }
 
 fn list_own(caller: SignedIn<Text>, request: Request, wanted: OwnWanted) -> Page<PlayerView> {
-  database.read(request, state => {
-    own = state.sessions.all_with_key(it => it.player, caller.id).reversed()
-    page = own.page(wanted.from, wanted.limit, (id, session) => PlayerView {
-      id,
-      status: session.stage(),
-      place: session.place,
-      time: session.time,
-      version: session.version,
-      side: access.own_side(session, caller.id),
-      for_newcomers: session.is_for_newcomers,
-    })
+  database.read(request, state => own_sessions(state, caller.id, wanted))
+}
 
-    Page { items: page.items, next: page.next }
+pub fn own_sessions(state: State, member_id: Str, wanted: OwnWanted) -> Page<PlayerView> {
+  own = state.sessions.all_with_key(it => it.player, member_id).reversed()
+  page = own.page(wanted.from, wanted.limit, (id, session) => PlayerView {
+    id,
+    status: session.stage(),
+    place: session.place,
+    time: session.time,
+    version: session.version,
+    side: access.own_side(session, member_id) else panic("a session is listed under its players"),
+    for_newcomers: session.is_for_newcomers,
   })
+
+  Page { items: page.items, next: page.next }
 }
 
 fn drop_out(caller: SignedIn<Text>, request: Request, id: Str) -> Response {
   database.write(request, caller, (state, tx) => {
-    side = access.own_side(error.found(state.sessions.get(id)), tx.user_id)
-    closing.drop_out(edit state, tx.now, id, side)
+    drop_out_of_own(edit state, tx.now, tx.user_id, id)
     http.empty(204)
   })
+}
+
+pub fn drop_out_of_own(edit state: State, now: Moment, member_id: Str, id: Str) {
+  // Someone else's session gets 404, as if it didn't exist.
+  side = error.found(access.own_side(error.found(state.sessions.get(id)), member_id))
+  closing.drop_out(edit state, now, id, side)
 }
 
 // The name is null once the account is gone.

@@ -5,7 +5,7 @@ import server/http { Request, Response, SignedIn }
 import server/verbs { Verbs }
 import /src/access { Historian }
 import /src/booking
-import /src/state { database, GapHours, Hours, Terms }
+import /src/state { database, GapHours, Hours, State, Terms }
 
 pub fn add_routes(edit router: http.Router<Text>) {
   router.read("GET /terms", show)
@@ -13,10 +13,12 @@ pub fn add_routes(edit router: http.Router<Text>) {
 }
 
 // Unlike Terms, this has no defaults, so a request can't reset a field by leaving it out.
-data TermsBody is Json { gap_hours: GapHours, notice_hours: Hours, patience_hours: Hours }
+pub data TermsBody is Json { gap_hours: GapHours, notice_hours: Hours, patience_hours: Hours }
 
-fn show(_: SignedIn<Text>) -> TermsBody {
-  Terms { gap_hours, notice_hours, patience_hours } = database.state().terms
+fn show(_: SignedIn<Text>) -> TermsBody { view(database.state()) }
+
+pub fn view(state: State) -> TermsBody {
+  Terms { gap_hours, notice_hours, patience_hours } = state.terms
   TermsBody { gap_hours, notice_hours, patience_hours }
 }
 

@@ -22,8 +22,10 @@ type OfferedTimes = List<Span> where it.size <= 200
 data Offer is Json { times: OfferedTimes }
 pub data TimesView is Json { times: List<Span> }
 
-fn show(caller: SignedIn<Text>) -> TimesView {
-  TimesView { times: database.state().volunteers.get(caller.id)?.times else [] }
+fn show(caller: SignedIn<Text>) -> TimesView { own_times(database.state(), caller.id) }
+
+pub fn own_times(state: State, member_id: Str) -> TimesView {
+  TimesView { times: state.volunteers.get(member_id)?.times else [] }
 }
 
 fn offer(caller: SignedIn<Text>, request: Request, offered: Offer) -> Response {
