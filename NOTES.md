@@ -14,7 +14,7 @@
 5. Nobody is double-booked, or booked for a time that they didn't offer, and no table has two sessions. A table stays taken unless its session is canceled, and a player's times cover their booking until it begins.
 6. Opponents have similar experience: both are newcomers, or neither is and they're at most one game apart.
 7. A pair is given the version that the study's orders of play most lack, of those that both can play. It exists, and isn't retired.
-8. A table goes to the longest-waiting volunteer who can be paired at it, and isn't left free while someone can be.
+8. A table goes to the longest-waiting volunteer who can be paired at it, and isn't left free while someone can be. A wait runs from their first offer, or from the report of their last game. A missed or canceled session doesn't restart it.
 9. A volunteer sees their version's number, but never a version's name or rules, or who their opponent is.
 
 ## Other rules
@@ -22,7 +22,6 @@
 - Only a table's own assistant, or a historian, can withdraw it. An assistant supervises one table at a time.
 - A table that starts within the notice is refused, and a seat that's given up within the notice isn't refilled.
 - A free table is tried when it's offered, at the start of its last 24 hours of booking, when someone offers its time or becomes free for it, when a booking elsewhere is made, canceled or missed, when someone leaves, and when the versions or terms change. Earlier tables are usually tried first.
-- A volunteer's wait runs from their first offer, or from the report of their last game. A missed or canceled session doesn't restart it.
 - Offered times that touch or overlap are joined. New times that leave out an upcoming booking are refused.
 - Dropping out of a session cuts its time out of that player's times. Being reported absent clears all of them.
 - Leaving, being removed or becoming an assistant cancels a person's upcoming booking. An assistant who leaves or is removed also loses their upcoming tables. A session that has begun waits for its report.

@@ -139,6 +139,22 @@ test "a player's times cover their booking until it begins" {
   expect rule_against_offer(times + [morning(3)], starts - 1ms) == ""
 }
 
+test "a wait starts with the first offer, and only a game restarts it" {
+  (now, rule) = (morning(3).ends, "places in queue are kept")
+  expect broken_rule(ready(), study => study.volunteers.insert("cy", player_of([])), now) == rule
+  expect broken_rule(booked(), study => close_as(edit study, :played(:draw), true), now) == rule
+
+  status: Status = each(:played(:draw), :missed, :canceled)
+  against_restart = broken_rule(booked(), study => {
+    close_as(edit study, status, status is :played(_))
+    for id in ["ann", "bo"] {
+      _ = study.volunteers.update(id, row => { row.waiting_since = now })
+    }
+  }, now)
+
+  expect against_restart == if status is :played(_) { "" } else { rule }
+}
+
 type TableEdit = freed | reassigned | moved | removed
 
 fn edit_table(edit study: State, how: TableEdit) {

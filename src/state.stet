@@ -142,6 +142,12 @@ pub State is saved_state.Stored {
     only_play_is_experience = rules.only_play_is_experience(before, after)
     tx.guard_rule("only play is experience", only_play_is_experience)
 
+    places_in_queue_are_kept = tx.keeps_rule(
+      "places in queue are kept",
+      rules.places_in_queue_are_kept(before, after, tx.now),
+    )
+    proved require places_in_queue_are_kept
+
     versions_are_fixed =
       tx.keeps_rule("versions are fixed", rules.versions_are_fixed(before, after))
     proved require versions_are_fixed
