@@ -3,7 +3,7 @@ import error
 import random
 import ./closing
 import ./diary { Diary, Side }
-import ./model { Model }
+import ./model { Choice, Model }
 import ./routes/times { replace_times }
 import ./samples { morning }
 import ./state { Version }
@@ -109,8 +109,9 @@ fn Run.settle(edit self) {
   while @first_due() is some(id) {
     wanted = Model(@study).choice(@study.table(id).time, @now + 1ms)
     @change((study, tx) => try_table(edit study, edit tx, id))
-    booked = @session_at(id).map(new => ([new.first, new.second].sorted(), new.version))
-    expect booked == wanted.map(choice => ([choice.lead, choice.partner].sorted(), choice.version))
+    booked = @session_at(id)
+      .map(new => Choice { first: new.first, second: new.second, version: new.version })
+    expect booked == wanted
   }
 
   plain = Model(@study)

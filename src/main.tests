@@ -276,6 +276,37 @@ test "a rematch waits until the study's patience has run out" {
   })
 }
 
+test "a table is tried again when the historian shortens the study's patience" {
+  with_server(() => {
+    (hilda, asa) = open_study()
+    (ann, _) = (enroll("ann"), enroll("bo"))
+    for day in [2, 5] { _ = offer_table(asa, slot(day)) }
+    wait_until(slot(2).ends)
+    _ = report_played(asa, latest(ann, "id"))
+    wait_until(slot(3).ends)
+    expect booked_tables(asa) == [false]
+    _ = set_terms(hilda, gap: 48, notice: 24, patience: 0)
+    expect booked_tables(asa) == [true]
+  })
+}
+
+test "a table is tried again when the versions that its players lacked are retired" {
+  with_server(() => {
+    (hilda, asa) = open_study()
+    _ = add_version(hilda, "Hunt")
+    players = ["ann", "bo", "cy", "di"].map(name => enroll(name))
+    for day in [2, 3] { _ = offer_table(asa, slot(day)) }
+    wait_until(slot(3).ends)
+    for i in [0, 2] { _ = report_played(asa, latest(players[i], "id")) }
+
+    // Once Ann and Cy have version 3, the study has enough of it for Bo and Di to wait.
+    for day in [8, 9] { _ = offer_table(asa, slot(day)) }
+    expect booked_tables(asa) == [true, false]
+    for id in [1, 2] { _ = hilda.post("/versions/{id}/retire", "") }
+    expect booked_tables(asa) == [true, true]
+  })
+}
+
 test "a missed session leaves both players newcomers, and the absent one has to offer again" {
   with_server(() => {
     (_, asa) = open_study()

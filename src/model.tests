@@ -14,7 +14,12 @@ data Person {
   order: List<VersionId>,  // the history, and then any booking
 }
 
-pub type Model { terms: Terms, versions: List<VersionId>, people: List<Person> }
+pub type Model {
+  terms: Terms,
+  versions: List<VersionId>,
+  people: List<Person>,
+  sessions: List<Session>,
+}
 
 pub fn Model.new(study: State) -> Model {
   sessions = study.sessions.all().values().sorted_by(session => session.time.starts)
@@ -30,6 +35,7 @@ pub fn Model.new(study: State) -> Model {
     terms: study.terms,
     versions: study.versions.all().keys().filter(id => study.versions.get(id)?.is_retired == false),
     people: people.sorted_by(person => person.row.waiting_since),
+    sessions,
   }
 }
 
@@ -68,7 +74,21 @@ fn Model.cost(self, a: Person, b: Person, version: VersionId) -> [Int; 4]? {
   [@surplus(a, version) + @surplus(b, version), meetings, apart, at_position]
 }
 
-pub data Choice { lead: Text, partner: Text, version: VersionId }
+pub data Choice { first: Text, second: Text, version: VersionId }
+
+fn extra_starts(person: Person) -> Int {
+  person.played.sum(session => if session.first == person.id { 1 } else { -1 })
+}
+
+fn Model.seat(self, lead: Person, partner: Person, version: VersionId) -> Choice {
+  (for_lead, for_partner) = (extra_starts(lead), extra_starts(partner))
+  earlier = @sessions.count(one => one.version == version and one.status is :booked | :played(_))
+  if for_lead < for_partner or (for_lead == for_partner and earlier % 2 == 0) {
+    Choice { first: lead.id, second: partner.id, version }
+  } else {
+    Choice { first: partner.id, second: lead.id, version }
+  }
+}
 
 // Who should be booked now at a free table for this time, if anyone.
 pub fn Model.choice(self, time: Span, now: Moment) -> Choice? {
@@ -83,7 +103,7 @@ pub fn Model.choice(self, time: Span, now: Moment) -> Choice? {
       for version in @versions {
         cost = @cost(lead, partner, version) else continue
         if (cost[0] == 0 and cost[1] == 0) or (has_waited and closes - now <= 24h) {
-          options.push((cost, Choice { lead: lead.id, partner: partner.id, version }))
+          options.push((cost, @seat(lead, partner, version)))
         }
       }
     }
