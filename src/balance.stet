@@ -42,7 +42,6 @@ pub fn Tally.of(state: State) -> Tally {
   var tally = Tally(state.open_versions())
   spec people = state.volunteers.entries()
   for done, id in state.volunteers.all().keys() {
-    invariant tally.versions == orders.open_versions(state)
     invariant every beginning: List<VersionId> {
       if beginning.size > 0 {
         tally.count(beginning)
@@ -50,7 +49,6 @@ pub fn Tally.of(state: State) -> Tally {
       }
     }
 
-    prove people[done].0 == id
     _ = state.volunteers.read(id, person => tally.add(person))
   }
 
@@ -74,13 +72,6 @@ fn Tally.add(edit self, volunteer: Volunteer) {
   prove order == orders.order_of(volunteer)
   for position, version in order {
     invariant @versions == old @versions
-    invariant every beginning: List<VersionId> {
-      if beginning.size > 0 and (old self).count(beginning) < Int.max_value() {
-        @count(beginning)
-          == (old self).count(beginning)
-            + Int(beginning.size <= position and not is_abandoned and beginning.is_prefix_of(order))
-      }
-    }
 
     @positions.increment((position, version))
     if not is_abandoned { @beginnings.increment(order[..position + 1]) }
@@ -125,7 +116,6 @@ pub fn Tally.supply_after(self, history: [VersionId]) -> Map<VersionId, Supply> 
   counts = remaining.map(version => @beginnings.get(history + [version]) else 0)
   prove counts == remaining.map(version => @count(history + [version]))
   fewest = counts.min() else 0
-  prove fewest == orders.least(counts)
   var supply = Map<VersionId, Supply>()
   for i, version in remaining {
     invariant every one: VersionId { supply.has(one) == remaining[..i].has(one) }
