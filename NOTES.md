@@ -19,7 +19,7 @@
 
 ## Other rules
 - A session stays booked until it's reported, and its players get no other booking until then. It can be reported once it has begun, by its assistant or a historian.
-- Only a table's own assistant, or a historian, can withdraw it. An assistant supervises one table at a time.
+- Only a table's own assistant, or a historian, can withdraw it, and not once it has begun or its session has been reported. An assistant supervises one table at a time.
 - A table that starts within the notice is refused, and a seat that's given up within the notice isn't refilled.
 - A free table is tried when it's offered, at the start of its last 24 hours of booking, when someone offers its time or becomes free for it, when a booking elsewhere is made, canceled or missed, when someone leaves, and when the versions or terms change. Earlier tables are usually tried first.
 - Offered times that touch or overlap are joined. New times that leave out an upcoming booking are refused.

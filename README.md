@@ -64,16 +64,32 @@ A rematch, or a version that isn't among the most lacking for both, is a comprom
 
 ## What's checked
 
-**Proved for every route and job,** taking the store's library on trust, and checked again at each change (src/rules.stet):
+The proofs take the store's library on trust. Those about the stored data follow a study from its empty start, so they don't cover rows that were saved before a rule was added.
+
+**Proved for every route and job, and checked again at each change** (src/rules.stet):
 - A session for newcomers never includes someone who has played any version.
-- Both players are booked for the same version, and neither has played it before.
+- Both players are booked for the same version, and neither has played it before. It exists, and isn't retired.
 - A played session is added to both players' experience, and a missed or canceled one never is.
 - A new session starts at least the gap after the scheduled end of each game that its players have played.
 - A booking is only made at a free table, for players who have no other booking, haven't left, and whose saved times cover it.
+- The table then stays taken, at the same time, unless the session is canceled. No change leaves a player's times short of a booking that hasn't begun.
 - Opponents are at most one game apart in experience.
+- A volunteer's wait starts with their first offer, and only the report of a played game restarts it.
 
-**Proved of the pairing,** for any queue of candidates and any counts of what's lacking (src/pairing.stet): the first in the queue who can be paired is, with the partner and version that are most lacking. Building that queue and those counts is only tested.
+**Proved for every route and job, and not checked as it runs** (src/invariants.stet, src/choice.stet):
+- No two sessions share a table unless one was canceled, and nobody is in two booked sessions.
+- The counts of orders that steer new bookings are true counts of what volunteers have played or are booked for. They never include a missed or canceled session.
+- Each session that's saved has the longest-waiting volunteer who could be paired at its table. No other free partner or open version would have filled orders that the study lacked more. Preferences 2 to 4, ties and the starting side are only tested.
+- A session is only booked before its notice begins. A compromise is only booked in the last 24 hours of that time, and for someone who is out of patience.
 
-**Only tested:** the study's totals, including that they leave out missed sessions; preferences 2 to 4; the starting side; notice and patience; merging and cutting offered times; trying a table again when it might be filled; who may use each route, and what replies show; and surviving races and crashes.
+**Proved of single functions:**
+- When a table is tried before its notice, it's only left free if nobody can be paired at it (src/booking.stet). That it's tried again whenever it might be filled is only tested.
+- Each version's totals count every session of it that was played, by outcome, and no other (src/routes/progress.stet). The list of orders beside them is only tested.
+- A volunteer's replies and refusals from `/terms`, `/me/times`, `/me/sessions` and dropping out don't depend on any version's name or rules (src/privacy.stet). Each session in their list is their own, and shows only its id, status, place, time and version number, their side, and whether it's for newcomers. The other routes depend on nothing but the terms and the volunteer's own part in the study, so not on who their opponent is. These proofs trust each handler to pass the real caller and to send the result. They leave out timing, and whether the list's order or pages depend on an opponent. A volunteer's version and side are chosen partly from their opponent's history.
+
+**Only tested:**
+- Retries, all four preferences and the starting side, by comparing drawn studies of 18 volunteers and 56 tables with a plain model (src/model.tests). Each try has to book what the model would, and no table may be left free that it would fill.
+- That the whole server sends a volunteer the same bytes when a version's name and rules differ, or their opponent does.
+- Who may use each route, and what staff are shown; merging and cutting offered times; that an assistant has one table at a time; the quotas; and surviving races and crashes.
 
 slow/full_size.py fills a server to its quotas, which are in NOTES.md. With 10,000 people waiting at once, a table took about 25 ms to fill.
