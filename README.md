@@ -78,7 +78,7 @@ The proofs take the store's library on trust. Those about the stored data follow
 
 **Proved for every route and job, and not checked as it runs** (src/invariants.stet, src/choice.stet):
 - No two sessions share a table unless one was canceled, and nobody is in two booked sessions.
-- The counts of orders that steer new bookings are true counts of what volunteers have played or are booked for. They never include a missed or canceled session.
+- The counts behind preference 1 are true counts of what volunteers have played or are booked for, leaving out anyone who left partway. They never include a missed or canceled session.
 - Each session that's saved has the longest-waiting volunteer who could be paired at its table. No other free partner or open version would have filled orders that the study lacked more. Preferences 2 to 4, ties and the starting side are only tested.
 - A session is only booked before its notice begins. A compromise is only booked in the last 24 hours of that time, and for someone who is out of patience.
 
