@@ -92,4 +92,4 @@ The proofs take the store's library on trust. Those about the stored data follow
 - That the whole server sends a volunteer the same bytes when a version's name and rules differ, or their opponent does.
 - Who may use each route, and what staff are shown; merging and cutting offered times; that an assistant has one table at a time; the quotas; and surviving races and crashes.
 
-slow/full_size.py fills a server to its quotas, which are in NOTES.md. With 10,000 people waiting at once, a table took about 25 ms to fill.
+slow/full_size.py fills a server to its quotas, which are in NOTES.md. With 10,000 people waiting at once, a table took about 30 ms to fill.
