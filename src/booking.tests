@@ -104,15 +104,18 @@ fn Run.first_due(self) -> Text? {
   @study.tables.all_by(it => it.next_try.index).through(@now + 1ms).limit(1).keys().first()
 }
 
+// Takes one step of the booking job.
+fn Run.try_one(edit self, id: Str) {
+  wanted = Model(@study).choice(@study.table(id).time, @now + 1ms)
+  @change((study, tx) => try_table(edit study, edit tx, id))
+  booked = @session_at(id)
+    .map(new => Choice { first: new.first, second: new.second, version: new.version })
+  expect booked == wanted
+}
+
 // Runs the booking job until it has nothing left to do.
 fn Run.settle(edit self) {
-  while @first_due() is some(id) {
-    wanted = Model(@study).choice(@study.table(id).time, @now + 1ms)
-    @change((study, tx) => try_table(edit study, edit tx, id))
-    booked = @session_at(id)
-      .map(new => Choice { first: new.first, second: new.second, version: new.version })
-    expect booked == wanted
-  }
+  while @first_due() is some(id) { @try_one(id) }
 
   plain = Model(@study)
   for table in @study.tables.all().values() {
@@ -263,4 +266,15 @@ test "a reported session keeps its table when the clock is set back" {
 
   run.change((study, tx) => closing.leave(edit study, tx.now, session.assistant))
   expect run.session_at("elsewhere")?.status is some(:played(_))
+}
+
+test "a pair gets the earliest table, though the job had passed it when the second one offered" {
+  var run = Run(1)
+  dates = [3, 100, 200]
+  for day in dates { run.offer_table("day {day}", morning(day)) }
+  run.offer_times("ann", dates.map(morning))
+  run.try_one("day 3")
+  run.offer_times("bo", dates.map(morning))
+  run.settle()
+  expect run.sessions_booked().map(((_, session)) => session.table) == ["day 3"]
 }

@@ -512,6 +512,20 @@ test "when two tables and three volunteers arrive at once, one pair is booked" {
   })
 }
 
+test "volunteers who offer one straight after another get the earliest tables" {
+  with_server(() => {
+    (_, asa) = open_study()
+    players = List.filled_by(6, i => sign_up("player{i}"))
+    for day in 2..30 { _ = offer_table(asa, slot(day)) }
+    wait(2s)
+    simulate(only: [], () => {
+      for player in players { expect offer_times(player, [whole_month()]).status() == 200 }
+    })
+
+    expect booked_tables(asa) == List.filled_by(28, i => i < 3)
+  })
+}
+
 test "of two reports that disagree, just one counts" {
   with_server(() => {
     (hilda, asa) = open_study()
