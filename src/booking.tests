@@ -100,22 +100,37 @@ fn Run.session_at(self, table_id: Str) -> Session? {
   @study.session(try @study.table(table_id).session)
 }
 
-fn Run.first_due(self) -> Text? {
-  @study.tables.all_by(it => it.next_try.index).through(@now + 1ms).limit(1).keys().first()
+fn Run.due(self) -> List<Text> {
+  @study.tables.all_by(it => it.next_try.index).through(@now + 1ms).keys()
 }
 
 // Takes one step of the booking job.
 fn Run.try_one(edit self, id: Str) {
-  wanted = Model(@study).choice(@study.table(id).time, @now + 1ms)
+  (plain, time) = (Model(@study), @study.table(id).time)
+  earlier = @study.tables.all()
+    .values()
+    .filter(one => one.session is none and one.time.starts < time.starts)
   @change((study, tx) => try_table(edit study, edit tx, id))
   booked = @session_at(id)
     .map(new => Choice { first: new.first, second: new.second, version: new.version })
-  expect booked == wanted
+  expect booked == plain.choice(time, @now)
+
+  // Neither player is kept from an earlier table that they'd have been given.
+  new = booked else return
+  for table in earlier {
+    sooner = plain.choice(table.time, @now) else continue
+    expect not [sooner.first, sooner.second].any(one => one == new.first or one == new.second)
+  }
+}
+
+// Takes a few steps of the job, in any order, and leaves the rest to do.
+fn Run.try_a_few(edit self, edit rng: random.Rng) {
+  for _ in 0..rng.below(4) { @try_one(rng.choice(@due()) else return) }
 }
 
 // Runs the booking job until it has nothing left to do.
 fn Run.settle(edit self) {
-  while @first_due() is some(id) { @try_one(id) }
+  while @due().first() is some(id) { @try_one(id) }
 
   plain = Model(@study)
   for table in @study.tables.all().values() {
@@ -142,33 +157,45 @@ fn Run.draw_ending(edit self, edit rng: random.Rng, id: Str, session: Session) {
   })
 }
 
+fn Run.work(edit self, edit rng: random.Rng, is_behind: Bool) {
+  if is_behind { @try_a_few(edit rng) } else { @settle() }
+}
+
 // 18 volunteers arrive over six days, and each can come on about two thirds of the study's days.
-// Two tables a day are offered, up to a week ahead, on the default terms.
-fn run_drawn_study(seed: u64) {
+// Two tables a day are offered, up to a week ahead, on the default terms. A job that `is_behind`
+// only catches up at the end of each day.
+fn run_drawn_study(seed: u64, is_behind: Bool = false) {
   var rng = random.new(seed), run = Run(3)
   for day in 0..28 {
     run.now = morning(day).ends
     for number in 3 * day..min(3 * day + 3, 18) {
       free_days = List.filled_by(36, morning).filter(_ => rng.below(3) > 0)
       run.offer_times("player {number}", free_days)
-      run.settle()
+      run.work(edit rng, is_behind)
     }
 
     for number in 0..2 {
       run.offer_table("table {day} {number}", morning(day + 2 + rng.below(6)))
-      run.settle()
+      run.work(edit rng, is_behind)
     }
 
     for (id, session) in run.sessions_booked() {
       run.draw_ending(edit rng, id, session)
-      run.settle()
+      run.work(edit rng, is_behind)
     }
+
+    run.settle()
   }
 }
 
 test "each table gets the model's choice, and none is left free that has one" (seed: u64) {
   set_time_limit(120s)
   run_drawn_study(seed)
+}
+
+test "nobody is booked later than they could be, however far behind the job is" (seed: u64) {
+  set_time_limit(120s)
+  run_drawn_study(seed, is_behind: true)
 }
 
 test "the drawn study that once left a table empty" { run_drawn_study(14) }

@@ -108,11 +108,27 @@ pub spec fn is_best_pair(
   is_best(state, a, b, version, time, now) or is_best(state, b, a, version, time, now)
 }
 
+// Whether they're free for an earlier table that's due to be tried, and so might yet be theirs. In
+// the last hour of booking for this time, there's too little to gain by waiting for one.
+pub spec fn has_earlier_chance(state: State, id: Str, time: Span, now: Moment) -> Bool {
+  person = state.volunteers.row(id) else return false
+  now < time.starts - 1h * state.terms.notice_hours - 1h and any table_id: Text {
+    state.tables.row(table_id) is some(table)
+      and table.session is none
+      and now < table.time.starts < time.starts
+      and table.next_try is some(due)
+      and due <= now
+      and is_free(state, person, table.time)
+  }
+}
+
 // Whether this is a session that the study should book now.
 pub spec fn is_right(state: State, session: Session, now: Moment) -> Bool {
   opaque
   now < session.time.starts - 1h * state.terms.notice_hours
     and is_best_pair(state, session.first, session.second, session.version, session.time, now)
+    and not has_earlier_chance(state, session.first, session.time, now)
+    and not has_earlier_chance(state, session.second, session.time, now)
 }
 
 // Any new session is the right one for the study as it was.
