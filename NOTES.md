@@ -21,7 +21,7 @@
 - A session stays booked until it's reported, and its players get no other booking until then. It can be reported once it has begun, by its assistant or a historian.
 - Only a table's own assistant, or a historian, can withdraw it, and not once it has begun or its session has been reported. An assistant supervises one table at a time.
 - A table that starts within the notice is refused, and a seat that's given up within the notice isn't refilled.
-- A free table is tried when it's offered, at the start of its last 24 hours of booking, when someone offers its time or becomes free for it, when a booking elsewhere is made, canceled or missed, when someone leaves, and when the versions or terms change. Earlier tables are usually tried first.
+- A free table is tried when it's offered, at the start of its last 24 hours of booking, when someone offers its time or becomes free for it, when a booking elsewhere is made, canceled or missed, when someone leaves, and when the versions or terms change. It waits while either of its players is free for an earlier table that's due to be tried, except in its last hour of booking.
 - Offered times that touch or overlap are joined. New times that leave out an upcoming booking are refused.
 - Dropping out of a session cuts its time out of that player's times. Being reported absent clears all of them.
 - Leaving, being removed or becoming an assistant cancels a person's upcoming booking. An assistant who leaves or is removed also loses their upcoming tables. A session that has begun waits for its report.

@@ -11,15 +11,21 @@ import ./state { State, Table }
 
 // Has the job try each free table that `is_affected`.
 pub fn review_tables(edit state: State, now: Moment, is_affected: fn(Table) -> Bool) {
+  claim every id: Text {
+    state.tables.has(id) == (old state).tables.has(id)
+      and state.tables.row(id)?.session == (old state).tables.row(id)?.session
+  }
+
   affected = state.tables.all_by(it => it.starts).after(now).filter_map(row => {
     table = row.value()
-    is_due = table.next_try is some(due) and due <= now
-    if table.session is none and not is_due and is_affected(table) { some(row.key()) } else { none }
+    is_idle = table.session is none and not table.is_due(now)
+    if is_idle and is_affected(table) { some(row.key()) } else { none }
   })
 
-  // The job goes by these times, so they're staggered to fill the earliest table first.
+  // They're all due at once. The job goes by these times, so they're staggered, earliest table
+  // first.
   for place, id in affected {
-    _ = state.tables.update(id, row => { row.next_try = now + 1us * place })
+    _ = state.tables.update(id, row => { row.next_try = now - 1us * (affected.size - place) })
   }
 }
 
@@ -27,25 +33,70 @@ pub fn review_tables(edit state: State, now: Moment, is_affected: fn(Table) -> B
 // of two people who had nothing to do with it, at any table where they're waiting.
 pub fn depends_on_balance(table: Table) -> Bool { not table.lacked_players }
 
-// The job's step, for a table whose `next_try` has come.
+// The job's step, for a table whose `next_try` has come. If it has to wait for an earlier table,
+// its turn goes to the earliest that's due. So each step settles one, in whatever order the job
+// runs.
 pub fn try_table(edit state: State, edit tx: Tx, table_id: Str) {
   claim choice.bookings_are_right(old state, state, old tx.now)
 
-  // A table that's open for booking is only left free if nobody can be paired at it.
+  // A table that's open for booking is only left free if nobody can be paired at it, or if it stays
+  // due while it waits for an earlier table that someone might get.
   claim if (old state).tables.row(table_id) is some(was)
       and old tx.now < was.time.starts - 1h * (old state).terms.notice_hours
       and state.tables.row(table_id)?.session is none {
     choice.nobody_can_be_paired(old state, was.time, old tx.now)
+      or (state.tables.row(table_id)?.next_try is some(due)
+        and due <= max(was.next_try else old tx.now, old tx.now) + 1us
+        and any id: Text {
+          choice.has_earlier_chance(old state, id, was.time, old tx.now)
+        })
   }
 
   table = state.table(table_id)
-  is_open = table.session is none and tx.now < state.terms.booking_closes(table.time)
-  proposal = if is_open { propose(state, table.time, tx.now) } else { :no_pair }
+  proposal = proposal_for(state, table, tx.now)
+  if proposal is :seated(seating) and has_earlier_chance(state, seating, table.time, tx.now) {
+    prove any id: Text { choice.has_earlier_chance(state, id, table.time, tx.now) }
+    (earliest_id, earliest) = earliest_due(state, tx.now)
+    settle(edit state, edit tx, earliest_id, proposal_for(state, earliest, tx.now))
+
+    // It takes that table's turn, if it's later. The job only saves a step that changes this time.
+    turn = max((table.next_try else tx.now) + 1us, earliest.next_try else tx.now)
+    prove state.tables.has(table_id)
+      and turn <= max(table.next_try else old tx.now, old tx.now) + 1us
+    _ = state.tables.update(table_id, row => { row.next_try = turn })
+  } else {
+    settle(edit state, edit tx, table_id, proposal)
+  }
+}
+
+fn earliest_due(state: State, now: Moment) -> (Text, Table) {
+  claim state.tables.row(result.0) == some(result.1) and result.1.is_due(now)
+  claim every id: Text {
+    if state.tables.row(id) is some(table) and table.is_due(now) {
+      result.1.time.starts <= table.time.starts
+    }
+  }
+
+  due = state.tables.all_by(it => it.next_try.index).through(now).to_list()
+  prove every id: Text {
+    if state.tables.row(id) is some(table) and table.is_due(now) { due.has((id, table)) }
+  }
+
+  due.min_by(((_, table)) => table.time.starts) else panic("a table only waits for one that's due")
+}
+
+fn proposal_for(state: State, table: Table, now: Moment) -> Proposal {
+  is_open = table.session is none and now < state.terms.booking_closes(table.time)
+  if is_open { propose(state, table.time, now) } else { :no_pair }
+}
+
+// Books the table, or else says when to try it again.
+inline fn settle(edit state: State, edit tx: Tx, table_id: Str, proposal: Proposal) {
   if proposal is :seated(seating) {
     book(edit state, tx.new_id(), table_id, seating)
     review_tables(edit state, tx.now, depends_on_balance)
   } else {
-    last_try = state.terms.last_call(table.time)
+    last_try = state.terms.last_call(state.table(table_id).time)
     _ = state.tables.update(table_id, row => {
       row.next_try = if tx.now < last_try { some(last_try) } else { none }
       row.lacked_players = proposal is :too_few_players
@@ -80,6 +131,40 @@ fn propose(state: State, time: Span, now: Moment) -> Proposal {
   } else {
     :seated(Seating { first: partner.id, second: lead.id, version: pair.version })
   }
+}
+
+// Whether either player is free for an earlier table that's due to be tried, as when a change has
+// arrived since the job passed it. A table in its last hour of booking waits for no other, so that
+// a busy job can't keep it empty.
+fn has_earlier_chance(state: State, seating: Seating, time: Span, now: Moment) -> Bool {
+  proved require state.volunteers.has(seating.first) and state.volunteers.has(seating.second)
+  claim result
+    == (choice.has_earlier_chance(state, seating.first, time, now)
+      or choice.has_earlier_chance(state, seating.second, time, now))
+
+  if now >= state.terms.booking_closes(time) - 1h { return false }
+
+  (first, second) = (state.volunteer(seating.first), state.volunteer(seating.second))
+  gap = state.terms.gap()
+  earlier = state.tables.all_by(it => it.starts).after(now).before(time.starts).keys()
+  for done, id in earlier {
+    invariant every i in 0..done {
+      not choice.might_get(state, seating.first, earlier[i], now)
+        and not choice.might_get(state, seating.second, earlier[i], now)
+    }
+
+    table = state.table(id)
+    if table.session is not none or not table.is_due(now) { continue }
+
+    if first.is_free(table.time, gap) or second.is_free(table.time, gap) {
+      prove choice.might_get(state, seating.first, id, now)
+        or choice.might_get(state, seating.second, id, now)
+      prove now < table.time.starts < time.starts
+      return true
+    }
+  }
+
+  false
 }
 
 fn book(edit state: State, id: Str, table_id: Str, seating: Seating) {

@@ -104,20 +104,25 @@ fn Run.due(self) -> List<Text> {
   @study.tables.all_by(it => it.next_try.index).through(@now + 1ms).keys()
 }
 
-// Takes one step of the booking job.
+// Takes one step of the booking job, which has to settle this table or else an earlier one.
 fn Run.try_one(edit self, id: Str) {
-  (plain, time) = (Model(@study), @study.table(id).time)
-  earlier = @study.tables.all()
-    .values()
-    .filter(one => one.session is none and one.time.starts < time.starts)
+  (before, plain) = (copy @study, Model(@study))
+  due = before.tables.all().keys().filter(one => before.table(one).is_due(@now + 1ms))
   @change((study, tx) => try_table(edit study, edit tx, id))
-  booked = @session_at(id)
+  [settled] =
+    due.filter(one => not @study.table(one).is_due(@now + 1us)) else panic("just one is settled")
+  time = before.table(settled).time
+  expect settled == id or time.starts < before.table(id).time.starts
+
+  booked = @session_at(settled)
     .map(new => Choice { first: new.first, second: new.second, version: new.version })
   expect booked == plain.choice(time, @now)
 
   // Neither player is kept from an earlier table that they'd have been given.
   new = booked else return
-  for table in earlier {
+  for table in before.tables.all().values() {
+    if table.session is not none or table.time.starts >= time.starts { continue }
+
     sooner = plain.choice(table.time, @now) else continue
     expect not [sooner.first, sooner.second].any(one => one == new.first or one == new.second)
   }
@@ -304,4 +309,20 @@ test "a pair gets the earliest table, though the job had passed it when the seco
   run.offer_times("bo", dates.map(morning))
   run.settle()
   expect run.sessions_booked().map(((_, session)) => session.table) == ["day 3"]
+}
+
+test "a table in its last hour of booking doesn't wait for an earlier one" {
+  var run = Run(1)
+  (earlier, later) = (morning(3), Span { starts: morning(3).starts + 30m, ends: morning(3).ends })
+  (time_left, is_filled) = each((61m, false), (59m, true))
+  run.now = later.starts - 24h - time_left
+  run.offer_table("earlier", earlier)
+  run.offer_table("later", later)
+  run.offer_times("ann", [earlier])
+  run.offer_times("bo", [later])
+  run.try_one("later")
+  expect (run.session_at("later") is not none) == is_filled
+
+  run.settle()
+  expect run.session_at("later") is not none
 }

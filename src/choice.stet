@@ -108,17 +108,22 @@ pub spec fn is_best_pair(
   is_best(state, a, b, version, time, now) or is_best(state, b, a, version, time, now)
 }
 
-// Whether they're free for an earlier table that's due to be tried, and so might yet be theirs. In
-// the last hour of booking for this time, there's too little to gain by waiting for one.
+// Whether they're free for a table that's due to be tried, and so might yet be theirs.
+pub spec fn might_get(state: State, id: Str, table_id: Str, now: Moment) -> Bool {
+  state.volunteers.row(id) is some(person)
+    and state.tables.row(table_id) is some(table)
+    and table.session is none
+    and table.next_try is some(due)
+    and due <= now
+    and is_free(state, person, table.time)
+}
+
+// In the last hour of booking for this time, there's too little to gain by waiting for another.
 pub spec fn has_earlier_chance(state: State, id: Str, time: Span, now: Moment) -> Bool {
-  person = state.volunteers.row(id) else return false
   now < time.starts - 1h * state.terms.notice_hours - 1h and any table_id: Text {
     state.tables.row(table_id) is some(table)
-      and table.session is none
       and now < table.time.starts < time.starts
-      and table.next_try is some(due)
-      and due <= now
-      and is_free(state, person, table.time)
+      and might_get(state, id, table_id, now)
   }
 }
 

@@ -23,6 +23,8 @@ pub data Table {
   lacked_players: Bool = false,  // At its last try, fewer than two people could have played at it.
 }
 
+pub fn Table.is_due(self, now: Moment) -> Bool { @next_try is some(due) and due <= now }
+
 pub data TableIndexes {
   starts: store.Index<Moment>,
   assistant: store.Index<(Text, Moment)>,
