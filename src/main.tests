@@ -372,6 +372,23 @@ test "a volunteer who leaves, is removed or joins the staff gives up their seat"
   })
 }
 
+test "once someone has left or been removed, no session is booked with them" {
+  with_server(() => {
+    (hilda, asa) = open_study()
+    (ann, bo) = (enroll("ann"), sign_up("bo"))
+    _ = offer_table(asa, slot(2))
+    (leaver, is_removed) = (each(ann, asa), each(false, true))
+    path = if is_removed { "/people/{id_of(leaver)}" } else { "/me" }
+    wait(2s)
+    simulate(only: [], () => {
+      expect (if is_removed { hilda } else { leaver }).delete(path).status() == 204
+      expect offer_times(bo, [slot(2)]).status() == 200
+    })
+
+    expect history(bo).is_empty()
+  })
+}
+
 test "a session that has begun can be reported after its assistant and a player have left" {
   with_server(() => {
     (hilda, asa) = open_study()
