@@ -12,6 +12,7 @@ import server/members
 import server/saved_state
 import ./access
 import ./booking
+import ./closing
 import ./privacy
 import ./routes/accounts
 import ./routes/people
@@ -24,6 +25,15 @@ import ./routes/versions
 import ./state { database }
 
 const max_members = 10_000
+
+// An account is only removed by a change that has taken its owner out of the study, so booking
+// never finds someone who has gone. `delete_account` makes a change of its own, which can't do
+// that.
+claim before members.remove_account(_, id, _, _) inside saved_state.Database.write {
+  closing.leave(member_id: id) returned _
+}
+
+claim never uses members.delete_account
 
 fn add_routes(edit router: http.Router<Text>) {
   accounts.add_routes(edit router)
