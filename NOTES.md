@@ -24,7 +24,7 @@
 - A free table is tried when it's offered, at the start of its last 24 hours of booking, when someone offers its time or becomes free for it, when a booking elsewhere is made, canceled or missed, when someone leaves, and when the versions or terms change. It waits while either of its players is free for an earlier table that's due to be tried, except in its last hour of booking.
 - Offered times that touch or overlap are joined. New times that leave out an upcoming booking are refused.
 - Dropping out of a session cuts its time out of that player's times. Being reported absent clears all of them.
-- Leaving, being removed or becoming an assistant cancels a person's upcoming booking. An assistant who leaves or is removed also loses their upcoming tables. A session that has begun waits for its report.
+- Leaving, being removed or becoming an assistant takes effect at once, and cancels a person's upcoming booking. An assistant who leaves or is removed also loses their upcoming tables. A session that has begun waits for its report.
 - Someone who has left stays in past sessions by their id, without their name. An assistant's notes are kept as written.
 - Staff never play, and an assistant can't go back to being a volunteer, since they can read every version's rules.
 - Between players who have started equally often, the first move alternates over each version's sessions.

@@ -78,7 +78,8 @@ The proofs take the store's library on trust. Those about the stored data follow
 - Opponents are at most one game apart in experience.
 - A volunteer's wait starts with their first offer, and only the report of a played game restarts it.
 
-**Proved for every route and job, and not checked as it runs** (src/invariants.stet, src/choice.stet):
+**Proved for every route and job, and not checked as it runs** (src/invariants.stet, src/choice.stet, src/main.stet):
+- An account is only removed by a change that first calls the code for leaving the study. That this marks a volunteer as having left, cancels their booking and withdraws an assistant's tables is only tested.
 - No two sessions share a table unless one was canceled, and nobody is in two booked sessions.
 - The counts behind preference 1 are true counts of what volunteers have played or are booked for, leaving out anyone who left partway. They never include a missed or canceled session.
 - Each session that's saved has the longest-waiting volunteer who could be paired at its table. No other free partner or open version would have filled orders that the study lacked more. Preferences 2 to 4, ties and the starting side are only tested.

@@ -47,8 +47,9 @@ fn appoint(historian: Historian, request: Request, id: Str) -> Response {
 }
 
 fn remove(historian: Historian, request: Request, id: Str) -> Response {
-  database.write(request, historian.caller, (_, tx) => {
+  database.write(request, historian.caller, (state, tx) => {
     permission = access.permission_over(historian, tx, id)
+    closing.leave(edit state, tx.now, id)
     members.remove_account(edit tx, id, permission, database)
     http.empty(204)
   })
@@ -57,9 +58,16 @@ fn remove(historian: Historian, request: Request, id: Str) -> Response {
 // Ten minutes after logging in, a member has to send their password to do this.
 fn leave(caller: SignedIn<Text>, request: Request) -> Response {
   password = account.password_if_sent(request)
-  members.delete_account(request, caller, password, database, password_grace: 10m)
+  members.confirm_caller(request, caller, password, database, grace: 10m)
+  database.write(request, caller, (state, tx) => {
+    id = copy tx.user_id
+    closing.leave(edit state, tx.now, id)
+    members.remove_account(edit tx, id, members.as_self(), database)
+    http.empty(204)
+  })
 }
 
+// This only has work to do for an account that an earlier release removed.
 fn clean_up(edit state: State, edit tx: Tx, member_id: Str) {
   closing.leave(edit state, tx.now, member_id)
 }
