@@ -158,6 +158,19 @@ test "a volunteer's times are merged, and replace their earlier ones" {
   })
 }
 
+test "saving an empty list of times doesn't start a volunteer's wait" {
+  with_server(() => {
+    (_, asa) = open_study()
+    cy = enroll("cy", [])
+    expect asa.get("/progress").int_at("orders.0.active") == 0
+
+    (ann, bo) = (enroll("ann"), enroll("bo"))
+    expect offer_times(cy, [whole_month()]).status() == 200
+    _ = offer_table(asa, slot(2))
+    expect [ann, bo, cy].map(player => history(player).size) == [1, 1, 0]
+  })
+}
+
 test "an assistant offers one table at a time" {
   with_server(() => {
     hilda = log_in("hilda")
