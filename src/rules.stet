@@ -152,11 +152,11 @@ pub fn only_play_is_experience(before: State, after: State) -> Bool {
   })
 }
 
-// A volunteer's wait starts with their first offer, and again with each game that they play.
+// A volunteer's wait starts when they first offer a time, and again with each game that they play.
 pub fn places_in_queue_are_kept(before: State, after: State, now: Moment) -> Bool {
   after.volunteers.all_changes(before.volunteers, (_, was, row) => {
     player = row else return true
-    earlier = was else return player.waiting_since == now
+    earlier = was else return player.waiting_since == now and player.times.size > 0
     has_played = player.diary.played.size != earlier.diary.played.size
     player.waiting_since == if has_played { now } else { earlier.waiting_since }
   })

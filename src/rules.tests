@@ -142,6 +142,8 @@ test "a player's times cover their booking until it begins" {
 test "a wait starts with the first offer, and only a game restarts it" {
   (now, rule) = (morning(3).ends, "places in queue are kept")
   expect broken_rule(ready(), study => study.volunteers.insert("cy", player_of([])), now) == rule
+  no_offer = Volunteer { waiting_since: now }
+  expect broken_rule(ready(), study => study.volunteers.insert("cy", no_offer), now) == rule
   expect broken_rule(booked(), study => close_as(edit study, :played(:draw), true), now) == rule
 
   status: Status = each(:played(:draw), :missed, :canceled)
