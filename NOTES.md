@@ -14,7 +14,7 @@
 5. Nobody is double-booked, or booked for a time that they didn't offer, and no table has two sessions. A table stays taken unless its session is canceled, and a player's times cover their booking until it begins.
 6. Opponents have similar experience: both are newcomers, or neither is and they're at most one game apart.
 7. A pair is given the version that the study's orders of play most lack, of those that both can play. It exists, and isn't retired.
-8. A table goes to the longest-waiting volunteer who can be paired at it, and until its notice begins, it isn't left free while someone can be. A wait runs from their first offer, or from the report of their last game. A missed or canceled session doesn't restart it.
+8. A table goes to the longest-waiting volunteer who can be paired at it, and until its notice begins, it isn't left free while someone can be. A wait runs from when they first offer a time, or from the report of their last game. A missed or canceled session doesn't restart it.
 9. A volunteer sees their version's number, but never a version's name or rules, or who their opponent is.
 
 ## Other rules

@@ -76,7 +76,7 @@ The proofs take the store's library on trust. Those about the stored data follow
 - A booking is only made at a free table, for players who have no other booking, haven't left, and whose saved times cover it.
 - The table then stays taken, at the same time, unless the session is canceled. No change leaves a player's times short of a booking that hasn't begun.
 - Opponents are at most one game apart in experience.
-- A volunteer's wait starts with their first offer, and only the report of a played game restarts it.
+- A volunteer's wait starts when they first offer a time, and only the report of a played game restarts it.
 
 **Proved for every route and job, and not checked as it runs** (src/invariants.stet, src/choice.stet, src/main.stet):
 - An account is only removed by a change that first calls the code for leaving the study. That this marks a volunteer as having left, cancels their booking and withdraws an assistant's tables is only tested.

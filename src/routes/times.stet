@@ -48,7 +48,11 @@ pub fn replace_times(edit state: State, now: Moment, member_id: Str, times: [Spa
     fail error.conflict("Keep your booked time, or drop out of it first.", code: "booked")
   }
 
-  state.volunteers.put(member_id, volunteer)
-  booking.review_tables(edit state, now, table => volunteer.offers(table.time))
+  // A row holds a place in the queue, so nobody gets one until they offer a time.
+  if state.volunteers.has(member_id) or not volunteer.times.is_empty() {
+    state.volunteers.put(member_id, volunteer)
+    booking.review_tables(edit state, now, table => volunteer.offers(table.time))
+  }
+
   TimesView { times: volunteer.times }
 }
