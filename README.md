@@ -66,7 +66,7 @@ Tables are filled one at a time, so the balance is steered and not guaranteed. O
 
 ## What's checked
 
-The proofs take the store's library on trust. Those about the stored data follow a study from its empty start, so they don't cover rows that were saved before a rule was added.
+The proofs know a person only by their account, and take the store's library on trust. Those about the stored data follow a study from its empty start, so they don't cover rows that were saved before a rule was added.
 
 **Proved for every route and job, and checked again at each change** (src/rules.stet):
 - A session for newcomers never includes someone who has played any version.
@@ -81,7 +81,7 @@ The proofs take the store's library on trust. Those about the stored data follow
 **Proved for every route and job, and not checked as it runs** (src/invariants.stet, src/choice.stet, src/main.stet):
 - An account is only removed by a change that first calls the code for leaving the study. That this marks a volunteer as having left, cancels their booking and withdraws an assistant's tables is only tested.
 - No two sessions share a table unless one was canceled, and nobody is in two booked sessions.
-- The counts behind preference 1 are true counts of what volunteers have played or are booked for, leaving out anyone who left partway. They never include a missed or canceled session.
+- The counts behind preference 1 are true counts of what volunteers have played or are booked for, leaving out anyone who has left without playing every version that's now open. They never include a missed or canceled session.
 - Each session that's saved has the longest-waiting volunteer who could be paired at its table. No other free partner or open version would have filled orders that the study lacked more. Preferences 2 to 4, ties and the starting side are only tested.
 - Nobody is booked while they're free for an earlier table that's due to be tried, unless the later one is in its last hour of booking.
 - A session is only booked before its notice begins. A compromise is only booked in the last 24 hours of that time, and for someone who is out of patience.
@@ -94,6 +94,7 @@ The proofs take the store's library on trust. Those about the stored data follow
 **Only tested:**
 - Retries, all four preferences and the starting side, by comparing drawn studies of 18 volunteers and 56 tables with a plain model (src/model.tests). Each try has to book what the model would, no table may be left free that it would fill, and nobody may be booked later than it would book them, even when the job lags or runs out of order.
 - That the whole server sends a volunteer the same bytes when a version's name and rules differ, or their opponent does.
+- That a session can't be canceled once it has begun, or reported before then, and that a volunteer's list has all of their sessions.
 - Who may use each route, and what staff are shown; merging and cutting offered times; that an assistant has one table at a time; the quotas; and surviving races and crashes.
 
-slow/full_size.py fills a server to its quotas, which are in NOTES.md. With 10,000 people waiting at once, a table took about 30 ms to fill.
+slow/full_size.py fills a server to its quotas, which are in NOTES.md. With 10,000 people waiting at once, a table took about 60 ms to fill. Trying 5,000 free tables again, as after a booking or a wide offer, took up to 80 s in the background, and a write was meanwhile answered within 50 ms. With 300 people and 300 tables, it took too little time to notice.
