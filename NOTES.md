@@ -1,16 +1,8 @@
 # Notes
 
 ## Open questions
-- **Does experience mean anything from outside the study?** Here it's the number of versions that a person has played in this study, under one account. Someone who learned a version elsewhere, or who signs up again, is taken for a newcomer, and can be given a version that they've played. That includes anyone who forgets their password, since there's no reset. The alternative is for the historian to admit each volunteer.
-- **Should a report be correctable?** Here it's final, because the next bookings are made from it at once. A session that's wrongly reported as missed lets its players meet that version again.
-- **Does a game that was begun and not finished count?** Here it counts as played, since both players have learned the version. So an assistant shouldn't teach the rules until both have arrived.
-- **Should someone who leaves partway be replaced?** Here they are. Their games stay in the totals, but the order that they began counts as lacking again. If a version is added later, that also goes for those who had played all the others before they left.
-- **Should a booking move up when an earlier table is offered?** Here it stays. So a pair who are booked for a table in June can't have one that's offered afterward for next week.
 - **Should a late report of an absence clear times that were offered since?** Here it does, and the volunteer isn't told why. The alternative is to keep an offer that's made after the session began.
 - **Should a free table that has begun be withdrawable?** Here it isn't, and it's no longer listed. So if its end is a year late by mistake, and nobody notices in time, its assistant can offer no table for that year.
-- **Should dropping out cost a volunteer their place?** Here it doesn't, so one who keeps dropping out within the notice stays first in the queue, and empties a table each time, until the historian removes them.
-- **May a volunteer infer anything about their opponent?** Here their version and side are chosen partly from the opponent's history. So they can tell a version that the opponent hasn't played, and sometimes how often they've moved first.
-- **Are the quotas larger than the study needs?** Near them, one booking or one wide offer can keep the booking job busy for over a minute, and any volunteer can repeat an offer. Lower quotas would shorten that.
 
 ## Rules that must always hold
 1. A session for newcomers never includes someone who has played any version.
@@ -24,6 +16,12 @@
 9. A volunteer sees their version's number, but never a version's name or rules, or who their opponent is.
 
 ## Other rules
+- Experience is the games that a person has played in this study, under one account.
+- A report is final. A game that was begun and not finished counts as played, so an assistant shouldn't teach the rules until both players have arrived.
+- Someone who leaves partway is replaced: their games stay in the totals, and the order that they began counts as lacking again. Once a version is added, that also goes for those who had played all the others before they left.
+- A booking doesn't move up when an earlier table is offered.
+- Dropping out doesn't cost a volunteer their place in the queue. The historian can remove someone who keeps doing it.
+- A volunteer's version and side are chosen partly from their opponent's history, and what they can infer from that is acceptable.
 - A session stays booked until it's reported, and its players get no other booking until then. It can be reported once it has begun, by its assistant or a historian.
 - Only a table's own assistant, or a historian, can withdraw it, and not once it has begun or its session has been reported. An assistant supervises one table at a time.
 - A table that starts within the notice is refused, and a seat that's given up within the notice isn't refilled.
