@@ -101,6 +101,13 @@ fn set_terms(client: TestClient, gap: Int, notice: Int, patience: Int) -> Reply 
   client.put("/terms", body.finish())
 }
 
+// Opens a study with a gap of an hour, and no notice or patience.
+fn open_short_study() -> (TestClient, TestClient) {
+  (hilda, asa) = open_study()
+  expect set_terms(hilda, gap: 1, notice: 0, patience: 0).status() == 200
+  (hilda, asa)
+}
+
 // A long wait can end a moment early.
 fn wait_until(time: Moment) {
   while Clock.now() < time { wait(time - Clock.now()) }
@@ -553,6 +560,53 @@ test "volunteers who offer one straight after another get the earliest tables" {
     })
 
     expect booked_tables(asa) == List.filled_by(28, i => i < 3)
+  })
+}
+
+// Half an hour, of a series that are an hour apart from three days ahead.
+fn hourly(number: Int) -> Span {
+  starts = slot(3).starts + 1h * number
+  Span { starts, ends: starts + 30m }
+}
+
+fn first_hourly(count: Int) -> List<Span> {
+  if count == 0 { [] } else { [Span { ..hourly(0), ends: hourly(count - 1).ends }] }
+}
+
+test "a pair is booked while someone else saves times without a pause" {
+  set_time_limit(5m)
+  with_server(() => {
+    (hilda, asa) = open_short_study()
+    (cy, _) = (enroll("cy", [slot(0)]), enroll("di", [slot(0)]))
+    _ = offer_table(asa, slot(0))
+    wait_until(slot(0).ends)
+    expect report_played(asa, latest(cy, "id")).status() == 204
+    for number in 0..301 { expect offer_table(hilda, hourly(number)).status() == 201 }
+    (ann, bo) = (enroll("ann", first_hourly(301)), sign_up("bo"))
+    wait(1m)
+
+    // Cy alternates between the first 300 tables and this many.
+    other_count = each(300, 299, 0)
+    deadline = Clock.now() + 10s
+    _ = tasks.map_index(2, task => {
+      if task == 0 {
+        while Clock.now() < deadline and bo.get("/me/sessions").int_at("items.size") == 0 {
+          for count in [300, other_count] {
+            expect offer_times(cy, first_hourly(count)).status() == 200
+          }
+        }
+      } else {
+        wait(100ms)
+        expect offer_times(bo, [hourly(300)]).status() == 200
+      }
+    })
+
+    expect Clock.now() < deadline
+    for player in [ann, bo] {
+      expect player.get("/me/sessions").json_at("items.0.time") == json.encode(hourly(300))
+    }
+
+    expect history(cy) == ["played 1"]
   })
 }
 
