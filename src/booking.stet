@@ -16,15 +16,32 @@ pub fn review_tables(edit state: State, now: Moment, is_affected: fn(Table) -> B
       and state.tables.row(id)?.session == (old state).tables.row(id)?.session
   }
 
+  // However often it's marked, a table that's due isn't sent back in the line.
+  claim every id: Text {
+    if (old state).tables.row(id) is some(was) and was.is_due(now) {
+      state.tables.row(id) == some(was)
+    }
+  }
+
   affected = state.tables.all_by(it => it.starts).after(now).filter_map(row => {
     table = row.value()
     is_idle = table.session is none and not table.is_due(now)
     if is_idle and is_affected(table) { some(row.key()) } else { none }
   })
 
+  prove every id in affected {
+    state.tables.row(id) is some(table) and not table.is_due(now)
+  }
+
   // They're all due at once. The job goes by these times, so they're staggered, earliest table
   // first.
   for place, id in affected {
+    invariant every other: Text {
+      if (old state).tables.row(other) is some(was) and was.is_due(now) {
+        state.tables.row(other) == some(was)
+      }
+    }
+
     _ = state.tables.update(id, row => { row.next_try = now - 1us * (affected.size - place) })
   }
 }
@@ -39,17 +56,18 @@ pub fn depends_on_balance(table: Table) -> Bool { not table.lacked_players }
 pub fn try_table(edit state: State, edit tx: Tx, table_id: Str) {
   claim choice.bookings_are_right(old state, state, old tx.now)
 
-  // A table that's open for booking is only left free if nobody can be paired at it, or if it stays
-  // due while it waits for an earlier table that someone might get.
-  claim if (old state).tables.row(table_id) is some(was)
-      and old tx.now < was.time.starts - 1h * (old state).terms.notice_hours
-      and state.tables.row(table_id)?.session is none {
-    choice.nobody_can_be_paired(old state, was.time, old tx.now)
-      or (state.tables.row(table_id)?.next_try is some(due)
-        and due <= max(was.next_try else old tx.now, old tx.now) + 1us
-        and any id: Text {
-          choice.has_earlier_chance(old state, id, was.time, old tx.now)
-        })
+  // The job gets on. A table that can be filled is filled, unless this step fills an earlier one
+  // in its place. It's then still due, and no further back in the line.
+  claim if choice.can_be_filled(old state, table_id, old tx.now) {
+    choice.is_filled(old state, state, table_id)
+      or (choice.keeps_its_turn(old state, state, table_id, old tx.now) and any id: Text {
+        choice.is_earlier(old state, id, table_id) and choice.is_filled(old state, state, id)
+      })
+  }
+
+  // Any other table leaves the line, so it holds up those behind it for just one step.
+  claim if not choice.can_be_filled(old state, table_id, old tx.now) {
+    state.tables.row(table_id) is some(table) and not table.is_due(old tx.now)
   }
 
   table = state.table(table_id)

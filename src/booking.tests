@@ -326,3 +326,47 @@ test "a table in its last hour of booking doesn't wait for an earlier one" {
   run.settle()
   expect run.session_at("later") is not none
 }
+
+// Each day is offered with this chance in ten.
+fn draw_days(edit rng: random.Rng, dates: [Int], chance: Int) -> List<Span> {
+  dates.filter(_ => rng.below(10) < chance).map(morning)
+}
+
+// Before each step of the job, Cy saves times, and now and then so does someone else. Cy may be a
+// newcomer, and so be the very partner that a table lacks.
+fn run_with_offers_arriving(seed: u64) {
+  var rng = random.new(seed), run = Run(3)
+  (dates, others) = (List.filled_by(10, i => i + 3), ["ann", "bo", "di", "ed", "flo", "gus"])
+  if rng.below(3) > 0 { run.add_game("cy", "di", 1) }
+  if rng.below(2) > 0 { run.add_game("ed", "flo", 2) }
+  for day in dates { run.offer_table("day {day}", morning(day)) }
+
+  var steps_waited = List.filled(dates.size, 0)
+  for _ in 0..150 {
+    savers: List<Str> = if rng.below(12) == 0 { ["cy", others[rng.below(6)]] } else { ["cy"] }
+    for id in savers {
+      if run.study.volunteers.get(id)?.diary.booked is not none { continue }
+
+      chances = if id == "cy" { [0, 5, 10] } else { [1, 2, 10] }
+      run.offer_times(id, draw_days(edit rng, dates, chances[rng.below(3)]))
+    }
+
+    if run.due().first() is some(id) { run.try_one(id) }
+    plain = Model(run.study)
+    for i, day in dates {
+      is_waiting =
+        run.session_at("day {day}") is none and plain.choice(morning(day), run.now) is not none
+      steps_waited[i] = if is_waiting { steps_waited[i] + 1 } else { 0 }
+
+      // That's time enough to try each other table once, and to fill it too.
+      expect steps_waited[i] < 2 * dates.size
+    }
+  }
+
+  run.settle()
+}
+
+test "a table that can be filled soon is, though offers never stop arriving" (seed: u64) {
+  set_time_limit(120s)
+  run_with_offers_arriving(seed)
+}

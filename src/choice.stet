@@ -108,6 +108,32 @@ pub spec fn is_best_pair(
   is_best(state, a, b, version, time, now) or is_best(state, b, a, version, time, now)
 }
 
+// Whether the table is free and open for booking, and someone can be paired at it.
+pub spec fn can_be_filled(state: State, table_id: Str, now: Moment) -> Bool {
+  state.tables.row(table_id) is some(table)
+    and table.session is none
+    and now < table.time.starts - 1h * state.terms.notice_hours
+    and not nobody_can_be_paired(state, table.time, now)
+}
+
+pub spec fn is_filled(before: State, after: State, table_id: Str) -> Bool {
+  before.tables.row(table_id) is some(was)
+    and was.session is none
+    and after.tables.row(table_id)?.session is not none
+}
+
+pub spec fn is_earlier(state: State, table_id: Str, other_id: Str) -> Bool {
+  state.tables.row(table_id) is some(table)
+    and state.tables.row(other_id) is some(other)
+    and table.time.starts < other.time.starts
+}
+
+// The job takes tables in the order of their `next_try`.
+pub spec fn keeps_its_turn(before: State, after: State, table_id: Str, now: Moment) -> Bool {
+  after.tables.row(table_id)?.next_try is some(due)
+    and due <= (before.tables.row(table_id)?.next_try else now)
+}
+
 // Whether they're free for a table that's due to be tried, and so might yet be theirs.
 pub spec fn might_get(state: State, id: Str, table_id: Str, now: Moment) -> Bool {
   state.volunteers.row(id) is some(person)
