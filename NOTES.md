@@ -14,6 +14,7 @@
 7. A pair is given the version that the study's orders of play most lack, of those that both can play. It exists, and isn't retired.
 8. A table goes to the longest-waiting volunteer who can be paired at it, and until its notice begins, it isn't left free while someone can be. A wait runs from when they first offer a time, or from the report of their last game. A missed or canceled session doesn't restart it.
 9. A volunteer sees their version's number, but never a version's name or rules, or who their opponent is.
+10. One volunteer's saving of times can't keep other people from being booked.
 
 ## Other rules
 - Experience is the games that a person has played in this study, under one account.
@@ -25,7 +26,7 @@
 - A session stays booked until it's reported, and its players get no other booking until then. It can be reported once it has begun, by its assistant or a historian.
 - Only a table's own assistant, or a historian, can withdraw it, and not once it has begun or its session has been reported. An assistant supervises one table at a time.
 - A table that starts within the notice is refused, and a seat that's given up within the notice isn't refilled.
-- A free table is tried when it's offered, at the start of its last 24 hours of booking, when someone offers its time or becomes free for it, when a booking elsewhere is made, canceled or missed, when someone leaves, and when the versions or terms change. It waits while either of its players is free for an earlier table that's due to be tried, except in its last hour of booking.
+- A free table is tried when it's offered, at the start of its last 24 hours of booking, when someone offers its time or becomes free for it, when a booking elsewhere is made, canceled or missed, when someone leaves, and when the versions or terms change. If either of its players is free for an earlier table that's due to be tried, the earlier ones that can be filled are filled first, except in its last hour of booking.
 - Offered times that touch or overlap are joined. New times that leave out an upcoming booking are refused.
 - Dropping out of a session cuts its time out of that player's times, which can leave them more than an offer may have. Being reported absent clears all of them.
 - Leaving, being removed or becoming an assistant takes effect at once, and cancels a person's upcoming booking. An assistant who leaves or is removed also loses their upcoming tables. A session that has begun waits for its report.

@@ -83,16 +83,17 @@ The proofs know a person only by their account, and take the store's library on 
 - No two sessions share a table unless one was canceled, and nobody is in two booked sessions.
 - The counts behind preference 1 are true counts of what volunteers have played or are booked for, leaving out anyone who has left without playing every version that's now open. They never include a missed or canceled session.
 - Each session that's saved has the longest-waiting volunteer who could be paired at its table. No other free partner or open version would have filled orders that the study lacked more. Preferences 2 to 4, ties and the starting side are only tested.
-- Nobody is booked while they're free for an earlier table that's due to be tried, unless the later one is in its last hour of booking.
+- Nobody is booked while they're free for an earlier table that's due to be tried and can be filled, unless the later one is in its last hour of booking.
 - A session is only booked before its notice begins. A compromise is only booked in the last 24 hours of that time, and for someone who is out of patience.
 
 **Proved of single functions:**
-- When a table is tried before its notice, it's only left free if nobody can be paired at it, or while it waits for an earlier table (src/booking.stet). That the wait ends, and that a table is tried again whenever it might be filled, are only tested.
+- The booking job gets on (src/booking.stet). When it tries a table that can be filled, it fills that table or an earlier one in the same change, and a table that gave way keeps its turn. So a table gives way at most once for each earlier booking, and never to a mere offer. A table that can't be filled leaves the line, and marking tables to be tried again doesn't put back one that's already due. That a table is marked whenever it might be filled, and that its turn then comes, are only tested.
 - Each version's totals count every session of it that was played, by outcome, and no other (src/routes/progress.stet). The list of orders beside them is only tested.
 - A volunteer's replies and refusals from `/terms`, `/me/times`, `/me/sessions` and dropping out don't depend on any version's name or rules (src/privacy.stet). Each session in their list is their own, and shows only its id, status, place, time and version number, their side, and whether it's for newcomers. The other routes depend on nothing but the terms and the volunteer's own part in the study, so not on who their opponent is. These proofs trust each handler to pass the real caller and to send the result. They leave out timing, and whether the list's order or pages depend on an opponent. A volunteer's version and side are chosen partly from their opponent's history.
 
 **Only tested:**
 - Retries, all four preferences and the starting side, by comparing drawn studies of 18 volunteers and 56 tables with a plain model (src/model.tests). Each try has to book what the model would, no table may be left free that it would fill, and nobody may be booked later than it would book them, even when the job lags or runs out of order.
+- That a table's turn comes while offers keep arriving. In drawn studies of 10 tables, with times saved before every step of the job, none that the model would fill stays free for 20 steps. With 301 tables, the whole server books a pair within 10 seconds while someone else saves without a pause.
 - That the whole server sends a volunteer the same bytes when a version's name and rules differ, or their opponent does.
 - That a session can't be canceled once it has begun, or reported before then, and that a volunteer's list has all of their sessions.
 - Who may use each route, and what staff are shown; merging and cutting offered times; that an assistant has one table at a time; the quotas; and surviving races and crashes.

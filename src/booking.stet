@@ -50,9 +50,8 @@ pub fn review_tables(edit state: State, now: Moment, is_affected: fn(Table) -> B
 // of two people who had nothing to do with it, at any table where they're waiting.
 pub fn depends_on_balance(table: Table) -> Bool { not table.lacked_players }
 
-// The job's step, for a table whose `next_try` has come. If it has to wait for an earlier table,
-// its turn goes to the earliest that's due. So each step settles one, in whatever order the job
-// runs.
+// The job's step, for a table whose `next_try` has come. It only gives way to an earlier table that
+// can be filled, and fills that one in this change, before anyone can save other times.
 pub fn try_table(edit state: State, edit tx: Tx, table_id: Str) {
   claim choice.bookings_are_right(old state, state, old tx.now)
 
@@ -72,40 +71,82 @@ pub fn try_table(edit state: State, edit tx: Tx, table_id: Str) {
 
   table = state.table(table_id)
   proposal = proposal_for(state, table, tx.now)
-  if proposal is :seated(seating) and has_earlier_chance(state, seating, table.time, tx.now) {
-    prove any id: Text { choice.has_earlier_chance(state, id, table.time, tx.now) }
-    (earliest_id, earliest) = earliest_due(state, tx.now)
-    settle(edit state, edit tx, earliest_id, proposal_for(state, earliest, tx.now))
+  if proposal is :seated(seating)
+      and is_free_earlier(state, seating, table.time, tx.now)
+      and earliest_to_fill(state, table.time, tx.now) is some(earlier_id) {
+    settle(edit state, edit tx, earlier_id, proposal_for(state, state.table(earlier_id), tx.now))
 
-    // It takes that table's turn, if it's later. The job only saves a step that changes this time.
-    turn = max((table.next_try else tx.now) + 1us, earliest.next_try else tx.now)
-    prove state.tables.has(table_id)
-      and turn <= max(table.next_try else old tx.now, old tx.now) + 1us
+    // The job only saves a step that changes this time.
+    turn = (table.next_try else tx.now) - 1us
     _ = state.tables.update(table_id, row => { row.next_try = turn })
   } else {
     settle(edit state, edit tx, table_id, proposal)
   }
 }
 
-fn earliest_due(state: State, now: Moment) -> (Text, Table) {
-  claim state.tables.row(result.0) == some(result.1) and result.1.is_due(now)
+// The earliest table before this time that's due to be tried, and can be filled.
+fn earliest_to_fill(state: State, time: Span, now: Moment) -> Text? {
+  claim if result is some(id) {
+    choice.can_be_filled(state, id, now)
+      and state.tables.row(id) is some(table)
+      and table.time.starts < time.starts
+  }
+
   claim every id: Text {
-    if state.tables.row(id) is some(table) and table.is_due(now) {
-      result.1.time.starts <= table.time.starts
+    if choice.is_about_to_be_filled(state, id, now)
+        and state.tables.row(id) is some(table)
+        and table.time.starts < time.starts {
+      result is some(found) and not choice.is_earlier(state, id, found)
     }
   }
 
-  due = state.tables.all_by(it => it.next_try.index).through(now).to_list()
-  prove every id: Text {
-    if state.tables.row(id) is some(table) and table.is_due(now) { due.has((id, table)) }
+  earlier = state.tables.all_by(it => it.starts).after(now).before(time.starts).keys()
+  prove every j in 0..earlier.size {
+    every i in 0..j { not choice.is_earlier(state, earlier[j], earlier[i]) }
   }
 
-  due.min_by(((_, table)) => table.time.starts) else panic("a table only waits for one that's due")
+  var due = List<Text>(), times = List<Span>()
+  for done, id in earlier {
+    invariant due.size == times.size and spans.are_in_order(times)
+    invariant every i in 0..due.size {
+      state.tables.row(due[i]) is some(table)
+        and table.time == times[i]
+        and table.time.starts < time.starts
+        and is_open(state, table, now)
+    }
+
+    invariant every one in due {
+      every j in done..earlier.size { not choice.is_earlier(state, earlier[j], one) }
+    }
+
+    invariant every i in 0..done {
+      if choice.is_about_to_be_filled(state, earlier[i], now) { due.has(earlier[i]) }
+    }
+
+    table = state.table(id)
+    if table.is_due(now) and is_open(state, table, now) {
+      due.push(id)
+      times.push(table.time)
+    }
+  }
+
+  prove every id: Text {
+    if choice.is_about_to_be_filled(state, id, now)
+        and state.tables.row(id) is some(table)
+        and table.time.starts < time.starts {
+      earlier.has(id) and due.has(id)
+    }
+  }
+
+  due[try candidates.first_with_a_pair(state, times, now)]
+}
+
+fn is_open(state: State, table: Table, now: Moment) -> Bool {
+  table.session is none and now < state.terms.booking_closes(table.time)
 }
 
 fn proposal_for(state: State, table: Table, now: Moment) -> Proposal {
-  is_open = table.session is none and now < state.terms.booking_closes(table.time)
-  if is_open { propose(state, table.time, now) } else { :no_pair }
+  if is_open(state, table, now) { propose(state, table.time, now) } else { :no_pair }
 }
 
 // Books the table, or else says when to try it again.
@@ -154,11 +195,12 @@ fn propose(state: State, time: Span, now: Moment) -> Proposal {
 // Whether either player is free for an earlier table that's due to be tried, as when a change has
 // arrived since the job passed it. A table in its last hour of booking waits for no other, so that
 // a busy job can't keep it empty.
-fn has_earlier_chance(state: State, seating: Seating, time: Span, now: Moment) -> Bool {
+fn is_free_earlier(state: State, seating: Seating, time: Span, now: Moment) -> Bool {
   proved require state.volunteers.has(seating.first) and state.volunteers.has(seating.second)
-  claim result
-    == (choice.has_earlier_chance(state, seating.first, time, now)
-      or choice.has_earlier_chance(state, seating.second, time, now))
+  claim if not result {
+    not choice.has_earlier_chance(state, seating.first, time, now)
+      and not choice.has_earlier_chance(state, seating.second, time, now)
+  }
 
   if now >= state.terms.booking_closes(time) - 1h { return false }
 
@@ -174,12 +216,7 @@ fn has_earlier_chance(state: State, seating: Seating, time: Span, now: Moment) -
     table = state.table(id)
     if table.session is not none or not table.is_due(now) { continue }
 
-    if first.is_free(table.time, gap) or second.is_free(table.time, gap) {
-      prove choice.might_get(state, seating.first, id, now)
-        or choice.might_get(state, seating.second, id, now)
-      prove now < table.time.starts < time.starts
-      return true
-    }
+    if first.is_free(table.time, gap) or second.is_free(table.time, gap) { return true }
   }
 
   false

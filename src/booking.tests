@@ -311,14 +311,25 @@ test "a pair gets the earliest table, though the job had passed it when the seco
   expect run.sessions_booked().map(((_, session)) => session.table) == ["day 3"]
 }
 
+test "a table doesn't wait for an earlier one at which nobody can be paired" {
+  var run = Run(1)
+  for day in [3, 4] { run.offer_table("day {day}", morning(day)) }
+  run.offer_times("ann", [morning(3), morning(4)])
+  run.offer_times("bo", [morning(4)])
+  run.try_one("day 4")
+  expect run.session_at("day 4") is not none
+}
+
 test "a table in its last hour of booking doesn't wait for an earlier one" {
   var run = Run(1)
-  (earlier, later) = (morning(3), Span { starts: morning(3).starts + 30m, ends: morning(3).ends })
+  Span { starts, ends } = morning(3)
+  (earlier, later) = (Span { starts, ends: ends - 30m }, Span { starts: starts + 30m, ends })
   (time_left, is_filled) = each((61m, false), (59m, true))
   run.now = later.starts - 24h - time_left
   run.offer_table("earlier", earlier)
   run.offer_table("later", later)
-  run.offer_times("ann", [earlier])
+  for id in ["cy", "di"] { run.offer_times(id, [earlier]) }
+  run.offer_times("ann", [earlier, later])
   run.offer_times("bo", [later])
   run.try_one("later")
   expect (run.session_at("later") is not none) == is_filled

@@ -134,13 +134,18 @@ pub spec fn keeps_its_turn(before: State, after: State, table_id: Str, now: Mome
     and due <= (before.tables.row(table_id)?.next_try else now)
 }
 
-// Whether they're free for a table that's due to be tried, and so might yet be theirs.
+// Whether the job has yet to try the table, and would fill it.
+pub spec fn is_about_to_be_filled(state: State, table_id: Str, now: Moment) -> Bool {
+  state.tables.row(table_id)?.next_try is some(due)
+    and due <= now
+    and can_be_filled(state, table_id, now)
+}
+
+// Whether they're free for such a table, which so might yet be theirs.
 pub spec fn might_get(state: State, id: Str, table_id: Str, now: Moment) -> Bool {
   state.volunteers.row(id) is some(person)
     and state.tables.row(table_id) is some(table)
-    and table.session is none
-    and table.next_try is some(due)
-    and due <= now
+    and is_about_to_be_filled(state, table_id, now)
     and is_free(state, person, table.time)
 }
 

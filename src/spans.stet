@@ -37,3 +37,37 @@ pub fn without(spans: [Span], hole: Span) -> List<Span> {
 
   rest
 }
+
+pub spec fn are_in_order(spans: [Span]) -> Bool {
+  every j in 0..spans.size {
+    every i in 0..j { spans[i].starts <= spans[j].starts }
+  }
+}
+
+// For each of `times`, whether one of `offers` covers it.
+pub fn which_are_covered(times: [Span], offers: [Span]) -> List<Bool> {
+  proved require are_in_order(times)
+  claim result.size == times.size
+  claim every i in 0..times.size { result[i] == offers.any(offer => offer.covers(times[i])) }
+
+  var covered = List.filled(times.size, false)
+  for done, offer in offers {
+    invariant covered.size == times.size
+    invariant every i in 0..times.size {
+      covered[i] == any j in 0..done { offers[j].covers(times[i]) }
+    }
+
+    spec earlier = covered
+    for at in times.partition_point(time => time.starts < offer.starts)..times.size {
+      invariant covered.size == times.size
+      invariant every i in 0..times.size {
+        covered[i] == (earlier[i] or (i < at and offer.covers(times[i])))
+      }
+
+      if times[at].starts >= offer.ends { break }
+      if offer.covers(times[at]) { covered[at] = true }
+    }
+  }
+
+  covered
+}

@@ -30,7 +30,7 @@ pub proof fn pairable_is_found(
   time: Span,
   now: Moment,
 ) {
-  require is_queue(queue, state, time, now)
+  require has_everyone(queue, state, time, now)
   require every version: VersionId { versions.has(version) == state.is_open(version) }
   claim if choice.can_be_paired(state, lead, time, now) {
     any one in queue {
