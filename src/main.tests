@@ -340,6 +340,55 @@ test "a missed session leaves both players newcomers, and the absent one has to 
   })
 }
 
+// Books Ann and Bo for 10:00 on the first Monday. Returns them after the assistant.
+fn book_monday() -> (TestClient, TestClient, TestClient) {
+  (_, asa) = open_short_study()
+  (ann, bo) = (enroll("ann", [slot(0)]), enroll("bo", [slot(0)]))
+  _ = offer_table(asa, slot(0))
+  expect history(ann) == ["booked 1"]
+  (asa, ann, bo)
+}
+
+fn report_both_absent(staff: TestClient, id: Str) -> Reply {
+  staff.post("/sessions/{id}/missed", `{"absent":["first","second"]}`)
+}
+
+fn has_times(player: TestClient, times: List<Span>) -> Bool {
+  player.get("/me/times").json_at("times") == json.encode(times)
+}
+
+test "a late report of absence leaves the times that were saved since, even after a restart" {
+  with_server(() => {
+    (asa, ann, bo) = book_monday()
+    wait_until(slot(0, 13).starts)
+    expect offer_times(ann, [slot(4)]).status() == 200
+
+    kill()
+    start([])
+    wait_until(slot(0, 14).starts)
+    expect report_both_absent(asa, latest(ann, "id")).status() == 204
+    expect has_times(ann, [slot(4)]) and has_times(bo, [])
+  })
+}
+
+test "only a save that succeeds once the session has begun outlasts a report of absence" {
+  with_server(() => {
+    (asa, ann, bo) = book_monday()
+    times: List<Span> = [slot(0), slot(4)]
+    wait_until(slot(0).starts - 1m)
+    expect offer_times(ann, times).status() == 200
+    if each(false, true) { expect offer_times(bo, times).status() == 200 }
+
+    wait_until(slot(0).starts)
+    expect offer_times(bo, times).status() == 200
+    wait_until(slot(0, 11).starts)
+    backward = `{"times":[{"starts":"2027-03-05T12:00:00Z","ends":"2027-03-05T10:00:00Z"}]}`
+    expect ann.put("/me/times", backward).status() == 400
+    expect report_both_absent(asa, latest(ann, "id")).status() == 204
+    expect has_times(ann, []) and has_times(bo, times)
+  })
+}
+
 test "a player who drops out is replaced, and moves to another time" {
   with_server(() => {
     (_, asa) = open_study()
