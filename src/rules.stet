@@ -76,6 +76,22 @@ pub fn booked_times_stay_offered(before: State, after: State, now: Moment) -> Bo
   })
 }
 
+// Reporting a session as missed doesn't touch times that were saved once it had begun.
+pub fn newer_times_are_kept(before: State, after: State) -> Bool {
+  after.sessions.all_changes(before.sessions, (_, _, now) => {
+    new = now else return true
+    new.status is not :missed
+      or (keeps_times_since(before, after, new.first, new.time.starts)
+        and keeps_times_since(before, after, new.second, new.time.starts))
+  })
+}
+
+fn keeps_times_since(before: State, after: State, player_id: Str, since: Moment) -> Bool {
+  player = before.volunteers.get(player_id) else return true
+  saved_at = player.times_saved_at else return true
+  saved_at < since or after.volunteers.get(player_id)?.times == player.times
+}
+
 pub fn table_is_free(before: State, after: State) -> Bool {
   after.sessions.all_changes(before.sessions, (id, was, now) => {
     (none, some(new)) = (was, now) else return true

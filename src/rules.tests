@@ -139,6 +139,20 @@ test "a player's times cover their booking until it begins" {
   expect rule_against_offer(times + [morning(3)], starts - 1ms) == ""
 }
 
+test "a missed session leaves the times that were saved from its start on" {
+  (id, starts) = (each("ann", "bo"), morning(3).starts)
+  (saved_at, rule): (Moment?, Str) =
+    each((none, ""), (some(starts - 1us), ""), (some(starts), "newer times are kept"))
+  var before = booked()
+  _ = before.volunteers.update(id, row => { row.times_saved_at = saved_at })
+  against_clearing = broken_rule(before, study => {
+    close_as(edit study, :missed, false)
+    _ = study.volunteers.update(id, row => { row.times = [] })
+  })
+
+  expect against_clearing == rule
+}
+
 test "a wait starts with the first offer, and only a game restarts it" {
   (now, rule) = (morning(3).ends, "places in queue are kept")
   expect broken_rule(ready(), study => study.volunteers.insert("cy", player_of([])), now) == rule

@@ -128,6 +128,10 @@ pub State is saved_state.Stored {
     booked_times_stay_offered = rules.booked_times_stay_offered(before, after, tx.now)
     tx.guard_rule("booked times stay offered", booked_times_stay_offered)
 
+    newer_times_are_kept =
+      tx.keeps_rule("newer times are kept", rules.newer_times_are_kept(before, after))
+    proved require newer_times_are_kept
+
     table_is_free = tx.keeps_rule("table is free", rules.table_is_free(before, after))
     proved require table_is_free
 

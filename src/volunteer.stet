@@ -9,6 +9,7 @@ pub data Volunteer {
   waiting_since: Moment,
   has_left: Bool = false,
   drop_outs: Int = 0,
+  times_saved_at: Moment? = none,  // It's none if an earlier release saved them.
 }
 
 pub fn Volunteer.offers(self, time: Span) -> Bool { @times.any(offered => offered.covers(time)) }

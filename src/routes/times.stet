@@ -36,12 +36,19 @@ fn offer(caller: SignedIn<Text>, request: Request, offered: Offer) -> Response {
 }
 
 pub fn replace_times(edit state: State, now: Moment, member_id: Str, times: [Span]) -> TimesView {
+  // Each save is dated, even of the same times. A clock that's set back doesn't hide an earlier
+  // one.
+  claim if succeeds and state.volunteers.row(member_id) is some(saved) {
+    saved.times_saved_at == max(now, (old state).volunteers.row(member_id)?.times_saved_at else now)
+  }
+
   var volunteer = state.volunteers.get(member_id) else Volunteer { waiting_since: now }
   if volunteer.drop_outs >= max_drop_outs and not times.is_empty() {
     fail error.conflict("You've dropped out too many times.", code: "too_many_drop_outs")
   }
 
   volunteer.times = spans.merged(times)
+  volunteer.times_saved_at = max(now, volunteer.times_saved_at else now)
   if volunteer.diary.booked is some(game)
       and now < game.time.starts
       and not volunteer.offers(game.time) {
