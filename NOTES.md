@@ -1,7 +1,6 @@
 # Notes
 
 ## Open questions
-- **Should a late report of an absence clear times that were offered since?** Here it does, and the volunteer isn't told why. The alternative is to keep an offer that's made after the session began.
 - **Should a free table that has begun be withdrawable?** Here it isn't, and it's no longer listed. So if its end is a year late by mistake, and nobody notices in time, its assistant can offer no table for that year.
 
 ## Rules that must always hold
@@ -15,6 +14,7 @@
 8. A table goes to the longest-waiting volunteer who can be paired at it, and until its notice begins, it isn't left free while someone can be. A wait runs from when they first offer a time, or from the report of their last game. A missed or canceled session doesn't restart it.
 9. A volunteer sees their version's number, but never a version's name or rules, or who their opponent is.
 10. One volunteer's saving of times can't keep other people from being booked.
+11. A report of absence never clears times that were saved once the session had begun.
 
 ## Other rules
 - Experience is the games that a person has played in this study, under one account.
@@ -28,7 +28,7 @@
 - A table that starts within the notice is refused, and a seat that's given up within the notice isn't refilled.
 - A free table is tried when it's offered, at the start of its last 24 hours of booking, when someone offers its time or becomes free for it, when a booking elsewhere is made, canceled or missed, when someone leaves, and when the versions or terms change. If either of its players is free for an earlier table that's due to be tried, the earlier ones that can be filled are filled first, except in its last hour of booking.
 - Offered times that touch or overlap are joined. New times that leave out an upcoming booking are refused.
-- Dropping out of a session cuts its time out of that player's times, which can leave them more than an offer may have. Being reported absent clears all of them.
+- Dropping out of a session cuts its time out of that player's times, which can leave them more than an offer may have. Being reported absent clears all of them, unless they've saved times, even the same ones, at or after the session's start. Times that were stored before saves were dated count as saved before it.
 - Leaving, being removed or becoming an assistant takes effect at once, and cancels a person's upcoming booking. An assistant who leaves or is removed also loses their upcoming tables. A session that has begun waits for its report.
 - Even the last historian may leave. It then takes a restart with a new `HISTORIAN_NAME` to have one.
 - Someone who has left stays in past sessions by their id, without their name. An assistant's notes are kept as written.

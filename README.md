@@ -75,6 +75,7 @@ The proofs know a person only by their account, and take the store's library on 
 - A new session starts at least the gap after the scheduled end of each game that its players have played.
 - A booking is only made at a free table, for players who have no other booking, haven't left, and whose saved times cover it.
 - The table then stays taken, at the same time, unless the session is canceled. No change leaves a player's times short of a booking that hasn't begun.
+- A report that a session was missed never changes times whose save is dated at or after its start. `PUT /me/times` is proved to date each save (src/routes/times.stet). That an absent player's older times are cleared is only tested.
 - Opponents are at most one game apart in experience.
 - A volunteer's wait starts when they first offer a time, and only the report of a played game restarts it.
 

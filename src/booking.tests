@@ -286,6 +286,30 @@ test "a table is tried again when a booking elsewhere is given up or missed" {
   expect run.session_at("theirs")?.version == 3
 }
 
+test "an absent player keeps their times just if they saved any from the session's start on" {
+  var run = Run(1)
+  run.book_elsewhere(["cy", "di"], morning(2))
+  [(id, session)] = run.sessions_booked() else panic("Cy and Di are booked")
+  (side, starts) = (each(Side.all), session.time.starts)
+  (saves, is_kept): (List<Moment>, Bool) = each(
+    ([], false),
+    ([starts - 1us], false),
+    ([starts], true),
+    ([starts + 1h, starts - 1h], true),  // The clock is set back.
+  )
+
+  // This is how an earlier release left the row.
+  player = session.player(side)
+  _ = run.study.volunteers.update(player, row => { row.times_saved_at = none })
+  for now in saves { _ = replace_times(edit run.study, now, player, [morning(2)]) }
+
+  run.now = session.time.ends
+  run.change((study, tx) => closing.record_missed(edit study, tx.now, id, [side], ""))
+  for one in ["cy", "di"] {
+    expect run.study.volunteer(one).times.size == if is_kept or one != player { 1 } else { 0 }
+  }
+}
+
 test "a reported session keeps its table when the clock is set back" {
   var run = ann_and_bo_wait()
   run.book_elsewhere(["cy", "di"], morning(2))

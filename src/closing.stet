@@ -17,12 +17,15 @@ pub fn record_played(edit state: State, now: Moment, id: Str, outcome: Outcome, 
   review_after_closing(edit state, now, id)
 }
 
-// An absent player's times are cleared, so that nobody else is left waiting for them.
+// An absent player's times are cleared, so that nobody else is left waiting for them. That isn't
+// done if they've saved times since the session began.
 pub fn record_missed(edit state: State, now: Moment, id: Str, absent: [Side], notes: Str) {
   session = reportable(state, now, id)
   close(edit state, id, session, :missed, notes)
   for side in absent {
-    _ = state.volunteers.update(session.player(side), player => { player.times = [] })
+    _ = state.volunteers.update(session.player(side), player => {
+      if not player.has_saved_since(session.time.starts) { player.times = [] }
+    })
   }
 
   review_after_closing(edit state, now, id)

@@ -14,6 +14,10 @@ pub data Volunteer {
 
 pub fn Volunteer.offers(self, time: Span) -> Bool { @times.any(offered => offered.covers(time)) }
 
+pub fn Volunteer.has_saved_since(self, time: Moment) -> Bool {
+  @times_saved_at is some(saved_at) and saved_at >= time
+}
+
 fn Volunteer.is_waiting(self) -> Bool { not @has_left and @diary.booked is none }
 
 pub fn Volunteer.is_free(self, time: Span, gap: Duration) -> Bool {
