@@ -196,6 +196,42 @@ test "an assistant offers one table at a time" {
   })
 }
 
+// From 08:00 to 20:00.
+fn long_day(day: Int) -> Span {
+  Span { starts: slot(day, 8).starts, ends: slot(day, 20).starts }
+}
+
+test "a table lasts at most 12 hours" {
+  with_server(() => {
+    (_, asa) = open_short_study()
+    expect offer_table(asa, long_day(1)).status() == 201
+    for day in [1, 2] {
+      refusal = offer_table(asa, Span { ..long_day(day), ends: long_day(day).ends + 1s })
+      expect refusal.status() == 400 and refusal.text_at("error") == "too_long"
+    }
+
+    begun = Span { ..long_day(0), ends: long_day(365).ends }
+    expect offer_table(asa, begun).text_at("error") == "too_soon"
+    expect booked_tables(asa) == [false]
+  })
+}
+
+test "a table that has begun only blocks another if it has a session" {
+  with_server(() => {
+    (_, asa) = open_short_study()
+    is_booked = each(false, true)
+    if is_booked {
+      for name in ["ann", "bo"] { _ = enroll(name) }
+    }
+
+    _ = offer_table(asa, long_day(1))
+    wait_until(slot(1, 9).starts)
+    reply = offer_table(asa, slot(1, 14))
+    expect reply.status() == if is_booked { 409 } else { 201 }
+    expect reply.contains("overlap") == is_booked
+  })
+}
+
 test "two volunteers get the earliest table that both have offered the whole of" {
   with_server(() => {
     (_, asa) = open_study()
