@@ -1,5 +1,6 @@
 // These tests run the real server on a simulated network, disk and clock.
 import json
+import random
 import tasks
 import server/access_test { Customer }
 import server/request_search
@@ -229,6 +230,46 @@ test "a table that has begun only blocks another if it has a session" {
     reply = offer_table(asa, slot(1, 14))
     expect reply.status() == if is_booked { 409 } else { 201 }
     expect reply.contains("overlap") == is_booked
+  })
+}
+
+// The times of the tables that an assistant has to be at, or may yet: those that are listed as
+// upcoming, and those of the sessions that weren't canceled.
+fn commitments(staff: TestClient) -> List<Span> {
+  wait(2s)
+  [
+    "/tables?", "/sessions?status=booked&", "/sessions?status=played&", "/sessions?status=missed&",
+  ].flat_map(path => {
+    listed = staff.get("{path}limit=200")
+    List.filled_by(listed.int_at("items.size"), i => {
+      json.try_decode<Span>(listed.json_at("items.{i}.time")) else panic("it has a time")
+    })
+  })
+}
+
+test "a table is refused as an overlap just if its assistant is needed at another" (seed: u64) {
+  set_time_limit(120s)
+  with_server(() => {
+    (_, asa) = open_short_study()
+    var rng = random.new(seed), hour = 9, ids = List<Text>()
+    for step in 0..40 {
+      match rng.below(10) {
+        0..=2 => {
+          hour += 1 + rng.below(4)
+          wait_until(slot(0, hour).starts)
+        }
+        3 => for name in ["ann{step}", "bo{step}"] { _ = enroll(name) }
+        4 => if rng.choice(ids) is some(id) { _ = asa.delete("/tables/{id}") }
+        else => {
+          starts = slot(0, hour + 1 + rng.below(8)).starts
+          time = Span { starts, ends: starts + 1h * (1 + rng.below(12)) }
+          is_needed = commitments(asa).any(own => own.starts < time.ends and starts < own.ends)
+          reply = offer_table(asa, time)
+          expect reply.status() == if is_needed { 409 } else { 201 }
+          if not is_needed { ids.push(reply.text_at("id")) }
+        }
+      }
+    }
   })
 }
 

@@ -113,6 +113,14 @@ pub fn tables_stay_taken(before: State, after: State) -> Bool {
   })
 }
 
+// A table that was stored with a longer time may keep it.
+pub fn tables_are_short(before: State, after: State) -> Bool {
+  after.tables.all_changes(before.tables, (_, was, now) => {
+    table = now else return true
+    was?.time == table.time or table.time.ends - table.time.starts <= 12h
+  })
+}
+
 // A session begins as booked and is closed once. Nothing else about it changes.
 pub fn sessions_close_once(before: State, after: State) -> Bool {
   after.sessions.all_changes(before.sessions, (_, was, now) => {

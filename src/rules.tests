@@ -195,6 +195,18 @@ test "a table is only given up when its session is canceled" {
   expect rule == if status is :canceled { "" } else { "tables stay taken" }
 }
 
+test "no table is given more than 12 hours, and a longer one that's stored can still be booked" {
+  starts = morning(3).starts
+  (length, rule) = each((12h, ""), (12h + 1us, "tables are short"))
+  table = Table { assistant: "asa", place: "Library", time: Span { starts, ends: starts + length } }
+  id = each("t", "new")
+  expect broken_rule(ready(), study => study.tables.put(id, table)) == rule
+
+  var stored = ready()
+  stored.tables.put(id, table)
+  expect broken_rule(stored, study => study.tables.put(id, Table { ..table, session: "s" })) == ""
+}
+
 test "what's settled stays so" {
   expect broken_rule(booked(), study => { study.terms.gap_hours = 1 }) == "gap is fixed"
   expect broken_rule(booked(), study => study.versions.remove(2)) == "versions are fixed"

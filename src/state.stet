@@ -138,6 +138,9 @@ pub State is saved_state.Stored {
     tables_stay_taken = rules.tables_stay_taken(before, after)
     tx.guard_rule("tables stay taken", tables_stay_taken)
 
+    tables_are_short = tx.keeps_rule("tables are short", rules.tables_are_short(before, after))
+    proved require tables_are_short
+
     sessions_close_once =
       tx.keeps_rule("sessions close once", rules.sessions_close_once(before, after))
     proved require sessions_close_once
