@@ -1,7 +1,7 @@
 # Notes
 
 ## Open questions
-- **Should a free table that has begun be withdrawable?** Here it isn't, and it's no longer listed. So if its end is a year late by mistake, and nobody notices in time, its assistant can offer no table for that year.
+- **Should a table stop blocking its assistant once its session is reported?** Here it blocks until its end. So a year-long table that was stored before the 12-hour limit, and that was booked, still locks its assistant out, and its players' gap runs from that end. It can be withdrawn until it begins.
 
 ## Rules that must always hold
 1. A session for newcomers never includes someone who has played any version.
@@ -24,8 +24,9 @@
 - Dropping out doesn't cost a volunteer their place in the queue. The historian can remove someone who keeps doing it.
 - A volunteer's version and side are chosen partly from their opponent's history, and what they can infer from that is acceptable.
 - A session stays booked until it's reported, and its players get no other booking until then. It can be reported once it has begun, by its assistant or a historian.
-- Only a table's own assistant, or a historian, can withdraw it, and not once it has begun or its session has been reported. An assistant supervises one table at a time.
+- Only a table's own assistant, or a historian, can withdraw it, and not once it has begun or its session has been reported. An assistant supervises one table at a time, but a table that has begun without a session blocks no other.
 - A table that starts within the notice is refused, and a seat that's given up within the notice isn't refilled.
+- A new table that's longer than 12 hours gets 400 `too_long`, which is checked after `too_soon`. Longer ones that are already stored stay.
 - A free table is tried when it's offered, at the start of its last 24 hours of booking, when someone offers its time or becomes free for it, when a booking elsewhere is made, canceled or missed, when someone leaves, and when the versions or terms change. If either of its players is free for an earlier table that's due to be tried, the earlier ones that can be filled are filled first, except in its last hour of booking.
 - Offered times that touch or overlap are joined. New times that leave out an upcoming booking are refused.
 - Dropping out of a session cuts its time out of that player's times, which can leave them more than an offer may have. Being reported absent clears all of them, unless they've saved times, even the same ones, at or after the session's start. Times that were stored before saves were dated count as saved before it.

@@ -38,7 +38,7 @@ send $ann GET /me/sessions
 | Volunteer | `GET`, `PUT /me/times` | Shows or replaces your `times`, each with `starts` and `ends` |
 | | `GET /me/sessions` | Lists your sessions, latest booked first |
 | | `POST /me/sessions/:id/drop-out` | Cancels a session that hasn't begun |
-| Assistant or historian | `GET`, `POST /tables` | Lists upcoming tables, or offers one for one session, with `place` and `time` |
+| Assistant or historian | `GET`, `POST /tables` | Lists upcoming tables, or offers one for one session, with `place` and a `time` of up to 12 hours |
 | | `DELETE /tables/:id` | Withdraws a table that hasn't begun, and cancels its session |
 | | `GET /sessions` | Lists sessions by time. `?status=` is `booked`, `played`, `missed` or `canceled` |
 | | `POST /sessions/:id/played` | Takes `outcome` (`first_won`, `second_won`, `draw` or `unfinished`) and any `notes` |
@@ -76,6 +76,7 @@ The proofs know a person only by their account, and take the store's library on 
 - A booking is only made at a free table, for players who have no other booking, haven't left, and whose saved times cover it.
 - The table then stays taken, at the same time, unless the session is canceled. No change leaves a player's times short of a booking that hasn't begun.
 - A report that a session was missed never changes times whose save is dated at or after its start. `PUT /me/times` is proved to date each save (src/routes/times.stet). That an absent player's older times are cleared is only tested.
+- No new table is longer than 12 hours.
 - Opponents are at most one game apart in experience.
 - A volunteer's wait starts when they first offer a time, and only the report of a played game restarts it.
 
@@ -97,6 +98,6 @@ The proofs know a person only by their account, and take the store's library on 
 - That a table's turn comes while offers keep arriving. In drawn studies of 10 tables, with times saved before every step of the job, none that the model would fill stays free for 20 steps. With 301 tables, the whole server books a pair within 10 seconds while someone else saves without a pause.
 - That the whole server sends a volunteer the same bytes when a version's name and rules differ, or their opponent does.
 - That a session can't be canceled once it has begun, or reported before then, and that a volunteer's list has all of their sessions.
-- Who may use each route, and what staff are shown; merging and cutting offered times; that an assistant has one table at a time; the quotas; and surviving races and crashes.
+- Who may use each route, and what staff are shown; merging and cutting offered times; that an assistant has one table at a time, and isn't blocked by one that began without a session; the quotas; and surviving races and crashes.
 
 slow/full_size.py fills a server to its quotas, which are in NOTES.md. With 10,000 people waiting at once, a table took about 60 ms to fill. Trying 5,000 free tables again, as after a booking or a wide offer, took up to 80 s in the background, and a write was meanwhile answered within 50 ms. With 300 people and 300 tables, it took too little time to notice.

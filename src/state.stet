@@ -25,6 +25,9 @@ pub data Table {
 
 pub fn Table.is_due(self, now: Moment) -> Bool { @next_try is some(due) and due <= now }
 
+// It has begun with nobody booked, so its assistant isn't needed there.
+pub fn Table.has_lapsed(self, now: Moment) -> Bool { @session is none and @time.starts <= now }
+
 pub data TableIndexes {
   starts: store.Index<Moment>,
   assistant: store.Index<(Text, Moment)>,

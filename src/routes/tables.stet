@@ -10,6 +10,7 @@ import /src/state { database, Table }
 import ./pages { Page, PageSize }
 
 const max_upcoming_tables = 5_000
+const max_length = 12h
 
 pub fn add_routes(edit router: http.Router<Text>) {
   router.read("GET /tables", list)
@@ -49,14 +50,17 @@ fn offer(caller: Staff<Text>, request: Request, new: NewTable) -> Response {
   database.write(request, caller, (state, tx) => {
     is_in_time = tx.now < state.terms.booking_closes(new.time)
     error.check(is_in_time, "Players would get too little notice.", code: "too_soon")
+    is_short = new.time.ends - new.time.starts <= max_length
+    error.check(is_short, "A table can last at most 12 hours.", code: "too_long")
     if state.tables.all_by(it => it.starts).after(tx.now).count() >= max_upcoming_tables {
       fail error.conflict("The study has too many upcoming tables.", code: "too_many_tables")
     }
 
-    // An assistant's tables don't overlap, so only the last to start before this one ends could.
+    // An assistant's table never starts during one that blocks it, so only the last to start before
+    // this one ends could be in its way.
     own = state.tables.all_by(it => it.assistant).under(tx.user_id)
     latest = own.before((tx.user_id, new.time.ends)).reversed().limit(1).values()
-    if latest.any(other => other.time.overlaps(new.time)) {
+    if latest.any(other => other.time.overlaps(new.time) and not other.has_lapsed(tx.now)) {
       fail error.conflict("You already have a table then.", code: "overlap")
     }
 
