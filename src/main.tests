@@ -867,7 +867,12 @@ test "a table is booked just when a fair pair exists, and only play is counted" 
 
 // Takes Ann through each of her routes, and through a session that's canceled, one that's played
 // and one that's still to come.
-fn take_part(ann: TestClient, staff: TestClient) {
+fn take_part(
+  edit worlds: two_worlds.Worlds,
+  ann: TestClient,
+  staff: TestClient,
+  outsiders: [TestClient],
+) {
   _ = ann.get("/me/sessions")
   expect offer_times(ann, []).contains("booked")
   expect ann.post("/me/sessions/{latest(ann, "id")}/drop-out", "").status() == 204
@@ -877,6 +882,10 @@ fn take_part(ann: TestClient, staff: TestClient) {
   wait_until(slot(3).ends)
   expect ann.post("/me/sessions/{id}/drop-out", "").contains("begun")
   expect ann.post("/sessions/{id}/missed", `{"absent":[]}`).status() == 403
+
+  // This step hides nothing, but starts both worlds' random numbers again. By now they may have
+  // drifted apart, even in two runs of one world, and the next session's id would differ by chance.
+  _ = worlds.secretly(owner: staff, outsiders, () => staff.get("/me"))
   expect report_played(staff, id).status() == 204
   expect ann.post("/me/sessions/{id}/drop-out", "").contains("closed")
   wait(1h)
@@ -901,7 +910,7 @@ test "a volunteer can't tell what a version is called, or what its rules are" {
     )
 
     offer_three_tables(hilda)
-    take_part(ann, hilda)
+    take_part(edit worlds, ann, hilda, [ann, bo, anonymous()])
     expect bo.post("/sessions/{latest(bo, "id")}/missed", `{"absent":[]}`).status() == 403
     worlds.also_get(["/me/sessions?limit=1"])
   })
@@ -920,7 +929,7 @@ test "a volunteer can't tell who their opponent is" {
     )
 
     offer_three_tables(hilda)
-    take_part(ann, hilda)
+    take_part(edit worlds, ann, hilda, [ann, anonymous()])
     worlds.also_get(["/me/sessions?limit=1"])
   })
 }
