@@ -553,6 +553,105 @@ test "a session that has begun can be reported after its assistant and a player 
   })
 }
 
+fn set_password(caller: TestClient, id: Str, password: Str = "another long one") -> Reply {
+  caller.put("/people/{id}/password", json.object().put("password", password).finish())
+}
+
+fn try_login(name: Str, password: Str) -> Reply {
+  anonymous().post("/login", json.object().put("name", name).put("password", password).finish())
+}
+
+test "a new password ends the old one and its tokens, and changes nothing else" {
+  with_server(() => {
+    (asa, ann, bo) = book_monday()
+    hilda = log_in("hilda")
+    for player in [ann, bo] { _ = offer_times(player, [whole_month()]) }
+    _ = offer_table(asa, slot(1))
+    wait_until(slot(0).ends)
+    _ = report_played(asa, latest(ann, "id"))
+    expect history(ann) == ["played 1", "booked 2"]
+
+    (name, person) = each(("ann", ann), ("asa", asa))
+    (own_paths, study_paths) = (["/me", "/me/times", "/me/sessions"], ["/progress", "/sessions"])
+    own = own_paths.map(path => person.get(path).body)
+    study = study_paths.map(path => hilda.get(path).body)
+    tokens = [person, log_in(name)]
+    expect set_password(hilda, id_of(person)).status() == 204
+
+    for _ in 0..2 {
+      for token in tokens { expect token.get("/me").status() == 401 }
+      expect try_login(name, "{name} password").status() == 401
+      again = as_user(name).with_login(try_login(name, "another long one"))
+      expect own_paths.map(path => again.get(path).body) == own
+      expect study_paths.map(path => hilda.get(path).body) == study
+
+      kill()
+      start([])
+    }
+  })
+}
+
+test "a new password keeps a volunteer's place in the queue" {
+  with_server(() => {
+    (hilda, asa) = open_study()
+    (ann, bo, cy) = (enroll("ann"), enroll("bo"), enroll("cy"))
+    expect set_password(hilda, id_of(ann)).status() == 204
+    _ = offer_table(asa, slot(2))
+    expect history(bo) == ["booked 1"] and history(cy).is_empty()
+  })
+}
+
+test "only the historian sets a password, and only for a volunteer or an assistant" {
+  with_server(() => {
+    (hilda, asa) = open_study()
+    (ann, bo) = (sign_up("ann"), sign_up("bo"))
+    (id, removed_id) = (id_of(ann), id_of(sign_up("cy")))
+    expect hilda.delete("/people/{removed_id}").status() == 204
+
+    short = set_password(hilda, id, "short")
+    expect short.status() == 400 and short.text_at("error") == "bad_password"
+    own = set_password(hilda, id_of(hilda))
+    expect own.status() == 403 and own.text_at("error") == "outranked"
+    for unknown in ["nobody", removed_id] { expect set_password(hilda, unknown).status() == 404 }
+    for other in [asa, bo, ann] { expect set_password(other, id).status() == 403 }
+    expect set_password(anonymous(), id).status() == 401
+    expect ann.get("/me").status() == 200 and try_login("ann", "ann password").status() == 200
+  })
+}
+
+test "a password is refused just as joining would refuse it" {
+  with_server(() => {
+    (hilda, id) = (log_in("hilda"), id_of(sign_up("ann")))
+    texts: List<Text> = [
+      "",
+      "7 chars",
+      "8 chars.",
+      "ééééééé",
+      "password",
+      "12345678",
+      "        ",
+      "player one",
+      "a long\u{0}one",
+      "a\u{0}",
+      "ab3".repeat(1_365) + "x",
+      "ab3".repeat(1_365) + "xy",
+      "éa".repeat(1_400),
+    ]
+
+    for i, value in texts.map(text => json.quote(text)) + ["null", "12345678901", "[]"] {
+      joined = anonymous().post("/join", "\{\"name\":\"player {i}\",\"password\":{value}}")
+      reply = hilda.put("/people/{id}/password", "\{\"password\":{value}}")
+      if joined.status() < 300 {
+        expect reply.status() == 204
+        expect anonymous().post("/login", "\{\"name\":\"ann\",\"password\":{value}}").status()
+          == 200
+      } else {
+        expect (reply.status(), reply.body) == (joined.status(), joined.body)
+      }
+    }
+  })
+}
+
 test "the historian sets the terms, and the gap is fixed by the first booking" {
   with_server(() => {
     (hilda, asa) = open_study()
