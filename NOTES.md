@@ -15,6 +15,7 @@
 9. A volunteer sees their version's number, but never a version's name or rules, or who their opponent is.
 10. One volunteer's saving of times can't keep other people from being booked.
 11. A report of absence never clears times that were saved once the session had begun.
+12. A new password changes nothing about a person's part in the study, and only a historian can set one.
 
 ## Other rules
 - Experience is the games that a person has played in this study, under one account.
@@ -31,6 +32,7 @@
 - Offered times that touch or overlap are joined. New times that leave out an upcoming booking are refused.
 - Dropping out of a session cuts its time out of that player's times, which can leave them more than an offer may have. Being reported absent clears all of them, unless they've saved times, even the same ones, at or after the session's start. Times that were stored before saves were dated count as saved before it.
 - Leaving, being removed or becoming an assistant takes effect at once, and cancels a person's upcoming booking. An assistant who leaves or is removed also loses their upcoming tables. A session that has begun waits for its report.
+- A password that joining would refuse is refused in the same way when a historian sets it, before the id is looked at. A historian's id gets 403 `outranked`, and an unknown or removed one 404.
 - Even the last historian may leave. It then takes a restart with a new `HISTORIAN_NAME` to have one.
 - Someone who has left stays in past sessions by their id, without their name. An assistant's notes are kept as written.
 - Staff never play, and an assistant can't go back to being a volunteer, since they can read every version's rules.

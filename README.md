@@ -48,8 +48,11 @@ send $ann GET /me/sessions
 | Historian | `POST /versions`, `POST /versions/:id/retire` | Adds a version with `name` and `rules`, or stops booking one |
 | | `PUT /terms` | Sets `gap_hours` (at first 48), `notice_hours` (24) and `patience_hours` (120) |
 | | `GET /people`, `PUT /assistants/:id`, `DELETE /people/:id` | Lists people, makes one an assistant, or removes one |
+| | `PUT /people/:id/password` | Gives a volunteer or an assistant a new `password`, and ends all their tokens |
 
 Lists of people, tables and sessions take `?limit=` and `?from=`, and return `items` and the `next` value for `from`. A refusal has an `error` code and a `message`. No mail is sent, so volunteers have to look at their sessions.
+
+**If someone forgets their password, the historian should set a new one,** and not let them join again. They keep their role, games, times, booking and place in the queue. A second account can't be recognized, so its owner would be taken for a newcomer, and could be given a version that they know. Whoever sets a password could log in with it, so hand it over privately.
 
 ## How a table is filled
 
@@ -82,6 +85,7 @@ The proofs know a person only by their account, and take the store's library on 
 
 **Proved for every route and job, and not checked as it runs** (src/invariants.stet, src/choice.stet, src/main.stet):
 - An account is only removed by a change that first calls the code for leaving the study. That this marks a volunteer as having left, cancels their booking and withdraws an assistant's tables is only tested.
+- A password is only replaced by a change that has first had a historian's permission over that person. That the permission is refused for a historian's account, that old tokens end, and that the person's part in the study stays as it was are only tested.
 - No two sessions share a table unless one was canceled, and nobody is in two booked sessions.
 - The counts behind preference 1 are true counts of what volunteers have played or are booked for, leaving out anyone who has left without playing every version that's now open. They never include a missed or canceled session.
 - Each session that's saved has the longest-waiting volunteer who could be paired at its table. No other free partner or open version would have filled orders that the study lacked more. Preferences 2 to 4, ties and the starting side are only tested.

@@ -35,6 +35,13 @@ claim before members.remove_account(_, id, _, _) inside saved_state.Database.wri
 
 claim never uses members.delete_account
 
+// Only a historian can replace a password, since `permission_over` takes one as its caller.
+claim before members.set_password(_, id, _, _, _) inside saved_state.Database.write {
+  access.permission_over(id: id) returned _
+}
+
+claim never uses members.new_password
+
 fn add_routes(edit router: http.Router<Text>) {
   accounts.add_routes(edit router)
   versions.add_routes(edit router)

@@ -733,6 +733,7 @@ fn set_up_customer(name: Str) -> Customer {
   _ = offer_table(assistant, slot(2))
   _ = enroll("{name}_opponent", [slot(2)])
   for version in ["Race", "Siege"] { _ = add_version(hilda, "{name} {version}") }
+  _ = set_password(hilda, id_of(sign_up("{name}_forgetful")))
   wait(2s)
   Customer {
     people: [volunteer],

@@ -32,11 +32,15 @@ fn call(client: web.Client, method: Literal, path: Url, body: Text) -> Text {
   client.request(path, web.Request { method, body: :json(body) }).body.utf8_lossy()
 }
 
-fn signed_in(path: Url, name: Str) -> web.Client {
+fn signed_in(path: Url, name: Str, own_password: Str = password) -> web.Client {
   url = settings.url("URL") else panic("URL isn't set")
   guest = web.Client { site: web.site(url) }
-  reply =
-    call(guest, "POST", path, json.object().put("name", name).put("password", password).finish())
+  reply = call(
+    guest,
+    "POST",
+    path,
+    json.object().put("name", name).put("password", own_password).finish(),
+  )
   web.Client { ..guest, auth: web.bearer_from_secret(json.parse(reply).at("token").text(), url) }
 }
 
@@ -68,6 +72,12 @@ fn main() {
     json.object().put("place", "é".repeat(200)).put("time", time).finish(),
   )
   _ = tasks.sleep(11s)
+
+  // The historian sets the longest password that joining takes.
+  longest = "ab3d".repeat(1_024)
+  ann = json.parse(signed_in("/login", "ann").get("/me").body).at("id").text()
+  _ = call(hilda, "PUT", "/people/{ann}/password", json.object().put("password", longest).finish())
+  _ = signed_in("/login", "ann", longest)
 
   // The booking is really on the disk.
   _ = exec.stop(server, :kill, 0s)

@@ -16,7 +16,11 @@ pub fn add_routes(edit router: http.Router<Text>) {
   router.read("GET /people", list)
   router.write("PUT /assistants/:id", appoint)
   router.write("DELETE /people/:id", remove)
-  router.with(members.slow, group => group.write("DELETE /me", leave))
+  router.with(members.slow, group => {
+    group.write("PUT /people/:id/password", set_password)
+    group.write("DELETE /me", leave)
+  })
+
   members.on_removed(edit router, database, clean_up)
 }
 
@@ -51,6 +55,24 @@ fn remove(historian: Historian, request: Request, id: Str) -> Response {
     permission = access.permission_over(historian, tx, id)
     closing.leave(edit state, tx.now, id)
     members.remove_account(edit tx, id, permission, database)
+    http.empty(204)
+  })
+}
+
+data NewPassword is Json { password: Text }
+
+// This also logs that person out everywhere.
+fn set_password(
+  historian: Historian,
+  request: Request,
+  id: Str,
+  new: http.Later<NewPassword>,
+) -> Response {
+  _ = account.password_in(request)  // so that a missing one is refused as it is on joining
+  hash = members.hash_password(new.read().password, database)
+  database.write(request, historian.caller, (_, tx) => {
+    permission = access.permission_over(historian, tx, id)
+    members.set_password(edit tx, id, hash, permission, database)
     http.empty(204)
   })
 }
