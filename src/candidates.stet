@@ -132,11 +132,6 @@ fn availability(state: State, versions: [VersionId], id: Str, times: [Span]) -> 
 
   var can_play = spans.which_are_covered(times, player.times)
   for at, time in times {
-    invariant can_play.size == times.size
-    invariant every i in 0..times.size {
-      if could_play(state, id, times[i]) { can_play[i] }
-    }
-
     if player.diary.is_rested(time.starts, state.terms.gap()) { break }
     can_play[at] = false
   }

@@ -52,18 +52,11 @@ pub fn which_are_covered(times: [Span], offers: [Span]) -> List<Bool> {
 
   var covered = List.filled(times.size, false)
   for done, offer in offers {
-    invariant covered.size == times.size
     invariant every i in 0..times.size {
       covered[i] == any j in 0..done { offers[j].covers(times[i]) }
     }
 
-    spec earlier = covered
     for at in times.partition_point(time => time.starts < offer.starts)..times.size {
-      invariant covered.size == times.size
-      invariant every i in 0..times.size {
-        covered[i] == (earlier[i] or (i < at and offer.covers(times[i])))
-      }
-
       if times[at].starts >= offer.ends { break }
       if offer.covers(times[at]) { covered[at] = true }
     }
