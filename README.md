@@ -93,13 +93,13 @@ The proofs know a person only by their account, and take the store's library on 
 - A session is only booked before its notice begins. A compromise is only booked in the last 24 hours of that time, and for someone who is out of patience.
 
 **Proved of single functions:**
-- The booking job gets on (src/booking.stet). When it tries a table that can be filled, it fills that table or an earlier one in the same change, and a table that gave way keeps its turn. So a table gives way at most once for each earlier booking, and never to a mere offer. A table that can't be filled leaves the line, and marking tables to be tried again doesn't put back one that's already due. That a table is marked whenever it might be filled, and that its turn then comes, are only tested.
+- The booking job gets on (src/booking.stet). When it tries a table that can be filled, it fills that table or an earlier one in the same change, and a table that gave way stays due. So each wait is for a booking that has been made, and never for a mere offer. A table that can't be filled leaves the line, and marking tables to be tried again doesn't put back one that's already due. That a table is marked whenever it might be filled, and that its turn then comes, are only tested.
 - Each version's totals count every session of it that was played, by outcome, and no other (src/routes/progress.stet). The list of orders beside them is only tested.
 - A volunteer's replies and refusals from `/terms`, `/me/times`, `/me/sessions` and dropping out don't depend on any version's name or rules (src/privacy.stet). Each session in their list is their own, and shows only its id, status, place, time and version number, their side, and whether it's for newcomers. The other routes depend on nothing but the terms and the volunteer's own part in the study, so not on who their opponent is. These proofs trust each handler to pass the real caller and to send the result. They leave out timing, and whether the list's order or pages depend on an opponent. A volunteer's version and side are chosen partly from their opponent's history.
 
 **Only tested:**
 - Retries, all four preferences and the starting side, by comparing drawn studies of 18 volunteers and 56 tables with a plain model (src/model.tests). Each try has to book what the model would, no table may be left free that it would fill, and nobody may be booked later than it would book them, even when the job lags or runs out of order.
-- That a table's turn comes while offers keep arriving. In drawn studies of 10 tables, with times saved before every step of the job, none that the model would fill stays free for 20 steps. With 301 tables, the whole server books a pair within 10 seconds while someone else saves without a pause.
+- That a table's turn comes while offers keep arriving. In drawn studies of 10 tables, with times saved before every step of the job, a table that the model would fill, or an earlier one, is filled by the time that each has had a turn. With 301 tables, the whole server books a pair within 10 seconds while someone else saves without a pause.
 - That the whole server sends a volunteer the same bytes when a version's name and rules differ, or their opponent does.
 - That a session can't be canceled once it has begun, or reported before then, and that a volunteer's list has all of their sessions.
 - Who may use each route, and what staff are shown; merging and cutting offered times; that an assistant has one table at a time, and isn't blocked by one that began without a session; the quotas; and surviving races and crashes.

@@ -56,10 +56,10 @@ pub fn try_table(edit state: State, edit tx: Tx, table_id: Str) {
   claim choice.bookings_are_right(old state, state, old tx.now)
 
   // The job gets on. A table that can be filled is filled, unless this step fills an earlier one
-  // in its place. It's then still due, and no further back in the line.
+  // in its place. It's then still due.
   claim if choice.can_be_filled(old state, table_id, old tx.now) {
     choice.is_filled(old state, state, table_id)
-      or (choice.keeps_its_turn(old state, state, table_id, old tx.now) and any id: Text {
+      or (choice.is_due(state, table_id, old tx.now) and any id: Text {
         choice.is_earlier(old state, id, table_id) and choice.is_filled(old state, state, id)
       })
   }
@@ -76,8 +76,9 @@ pub fn try_table(edit state: State, edit tx: Tx, table_id: Str) {
       and earliest_to_fill(state, table.time, tx.now) is some(earlier_id) {
     settle(edit state, edit tx, earlier_id, proposal_for(state, state.table(earlier_id), tx.now))
 
-    // The job only saves a step that changes this time.
-    turn = (table.next_try else tx.now) - 1us
+    // It goes to the back of the line, so that any other earlier tables are filled in their own
+    // turns, which needs no search. The job only saves a step that changes this time.
+    turn: Moment = if table.next_try == some(tx.now) { tx.now - 1us } else { tx.now }
     _ = state.tables.update(table_id, row => { row.next_try = turn })
   } else {
     settle(edit state, edit tx, table_id, proposal)
@@ -138,7 +139,15 @@ fn earliest_to_fill(state: State, time: Span, now: Moment) -> Text? {
     }
   }
 
-  due[try candidates.first_with_a_pair(state, times, now)]
+  // It's usually one of the first few, and to look at them all is slow if many people are free.
+  var count = min(16, times.size)
+  loop {
+    invariant 0 <= count <= times.size
+
+    if candidates.first_with_a_pair(state, times[..count], now) is some(place) { return due[place] }
+    if count == times.size { return none }
+    count = min(16 * count, times.size)
+  }
 }
 
 fn is_open(state: State, table: Table, now: Moment) -> Bool {

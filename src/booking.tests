@@ -386,15 +386,18 @@ fn run_with_offers_arriving(seed: u64) {
       run.offer_times(id, draw_days(edit rng, dates, chances[rng.below(3)]))
     }
 
+    before = copy run.study
     if run.due().first() is some(id) { run.try_one(id) }
     plain = Model(run.study)
+    var has_got_on = false  // whether this step filled this table or an earlier one
     for i, day in dates {
-      is_waiting =
-        run.session_at("day {day}") is none and plain.choice(morning(day), run.now) is not none
-      steps_waited[i] = if is_waiting { steps_waited[i] + 1 } else { 0 }
+      id = "day {day}"
+      if run.study.table(id).session != before.table(id).session { has_got_on = true }
+      can_be_filled = run.session_at(id) is none and plain.choice(morning(day), run.now) is not none
+      steps_waited[i] = if can_be_filled and not has_got_on { steps_waited[i] + 1 } else { 0 }
 
-      // That's time enough to try each other table once, and to fill it too.
-      expect steps_waited[i] < 2 * dates.size
+      // Each other table may have one turn first.
+      expect steps_waited[i] <= dates.size
     }
   }
 
@@ -404,4 +407,15 @@ fn run_with_offers_arriving(seed: u64) {
 test "a table that can be filled soon is, though offers never stop arriving" (seed: u64) {
   set_time_limit(120s)
   run_with_offers_arriving(seed)
+}
+
+test "a pair's earlier table is found behind hundreds that can't be filled" {
+  set_time_limit(120s)
+  var run = Run(1)
+  for day in 3..300 { run.offer_table("day {day}", morning(day)) }
+  theirs = each(3, 18, 19, 258, 259, 298)
+  run.offer_times("ann", [Span { starts: morning(3).starts, ends: morning(299).ends }])
+  run.offer_times("bo", [morning(theirs), morning(299)])
+  run.try_one("day 299")
+  expect run.sessions_booked().map(((_, session)) => session.table) == ["day {theirs}"]
 }

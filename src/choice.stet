@@ -128,17 +128,13 @@ pub spec fn is_earlier(state: State, table_id: Str, other_id: Str) -> Bool {
     and table.time.starts < other.time.starts
 }
 
-// The job takes tables in the order of their `next_try`.
-pub spec fn keeps_its_turn(before: State, after: State, table_id: Str, now: Moment) -> Bool {
-  after.tables.row(table_id)?.next_try is some(due)
-    and due <= (before.tables.row(table_id)?.next_try else now)
+pub spec fn is_due(state: State, table_id: Str, now: Moment) -> Bool {
+  state.tables.row(table_id)?.next_try is some(due) and due <= now
 }
 
 // Whether the job has yet to try the table, and would fill it.
 pub spec fn is_about_to_be_filled(state: State, table_id: Str, now: Moment) -> Bool {
-  state.tables.row(table_id)?.next_try is some(due)
-    and due <= now
-    and can_be_filled(state, table_id, now)
+  is_due(state, table_id, now) and can_be_filled(state, table_id, now)
 }
 
 // Whether they're free for such a table, which so might yet be theirs.
