@@ -104,4 +104,4 @@ The proofs know a person only by their account, and take the store's library on 
 - That a session can't be canceled once it has begun, or reported before then, and that a volunteer's list has all of their sessions.
 - Who may use each route, and what staff are shown; merging and cutting offered times; that an assistant has one table at a time, and isn't blocked by one that began without a session; the quotas; and surviving races and crashes.
 
-slow/full_size.py fills a server to its quotas, which are in NOTES.md. With 10,000 people waiting at once, a table took about 60 ms to fill. Trying 5,000 free tables again, as after a booking or a wide offer, took up to 80 s in the background, and a write was meanwhile answered within 50 ms. With 300 people and 300 tables, it took too little time to notice.
+slow/full_size.py fills a server to its quotas, which are in NOTES.md. With 10,000 people waiting at once, a table took about 60 ms to fill. Trying 5,000 free tables again, as after a booking or a wide offer, took up to 80 s in the background, and a write was meanwhile answered within 50 ms. While one volunteer kept making all 5,000 due again, a pair waited for one pass over them, which took about two minutes, and the slowest write took 0.35 s. With 301 tables and a few people, that pair was booked within 0.1 s. Saves have no rate limit.

@@ -40,11 +40,11 @@ def hours(first, count):
     return {"starts": starts.isoformat(), "ends": (starts + timedelta(hours=count)).isoformat()}
 
 
-def enroll(number):
+def enroll(number, times):
     # Sign-ups are limited by address, so they come from several on the loopback network.
     login = {"name": f"player{number}", "password": "a long password"}
     token = call(None, "POST", "/join", login, f"127.0.0.{2 + number // 400}")["token"]
-    call(token, "PUT", "/me/times", {"times": [hours(25 * i, 24.5) for i in range(TIMES)]})
+    call(token, "PUT", "/me/times", {"times": times})
     return token
 
 
@@ -62,8 +62,9 @@ def run():
     call(historian, "PUT", f"/assistants/{assistant['id']}")
 
     # The versions come last, so that everyone is waiting for every table at once.
+    times = [hours(25 * i, 24.5) for i in range(TIMES)]
     with ThreadPoolExecutor(4) as pool:
-        players = timed("enroll", lambda: list(pool.map(enroll, range(VOLUNTEERS))))
+        players = timed("enroll", lambda: list(pool.map(lambda number: enroll(number, times), range(VOLUNTEERS))))
     tables = [{"place": "x" * 200, "time": hours(hour, 0.5)} for hour in range(TABLES)]
     timed("offer tables", lambda: [call(assistant["token"], "POST", "/tables", t) for t in tables])
     assert call(historian, "POST", "/tables", tables[0], statuses=[409])["error"] == "too_many_tables"
@@ -77,12 +78,47 @@ def run():
     assert not call(historian, "GET", "/sessions?status=booked")["items"]
 
 
-with tempfile.TemporaryDirectory() as data:
-    settings = {"PORT": str(PORT), "DATA": data, "HISTORIAN_NAME": "hilda", "HISTORIAN_PASSWORD": "a long password"}
-    server = subprocess.Popen([sys.argv[1]], env=os.environ | settings, stdout=subprocess.PIPE)
-    try:
-        server.stdout.readline()
-        timed("in all", run)
-    finally:
-        server.terminate()
-        server.wait()
+def run_with_saves():
+    """Only the last table can be filled, and a volunteer keeps making all the others due."""
+    historian = call(None, "POST", "/login", {"name": "hilda", "password": "a long password"})["token"]
+    call(historian, "PUT", "/terms", {"gap_hours": 1, "notice_hours": 0, "patience_hours": 0})
+    for number in range(VERSIONS):
+        call(historian, "POST", "/versions", {"name": f"v{number}"})
+
+    # Cy plays a game, and so can't be paired with a newcomer.
+    soon = datetime.now(timezone.utc) + timedelta(seconds=3)
+    game = {"starts": soon.isoformat(), "ends": (soon + timedelta(seconds=1)).isoformat()}
+    cy, _ = enroll(0, [game]), enroll(1, [game])
+    call(historian, "POST", "/tables", {"place": "x", "time": game})
+    time.sleep(4)
+    session = call(cy, "GET", "/me/sessions")["items"][0]["id"]
+    call(historian, "POST", f"/sessions/{session}/played", {"outcome": "draw"})
+
+    for hour in range(TABLES):
+        call(historian, "POST", "/tables", {"place": "x", "time": hours(hour, 0.5)})
+    near_misses = [hours(25 * i + 0.25, 0.5) for i in range(TIMES)]
+    with ThreadPoolExecutor(4) as pool:
+        list(pool.map(lambda number: enroll(number, near_misses), range(4, VOLUNTEERS)))
+    enroll(2, [hours(0, TABLES)])
+    bo = enroll(3, [hours(TABLES - 1, 0.5)])
+
+    began, slowest = time.monotonic(), 0
+    while not call(bo, "GET", "/me/sessions")["items"]:
+        assert time.monotonic() - began < 900, "the pair wasn't booked"
+        for times in [[hours(0, TABLES - 1)], []]:
+            sent = time.monotonic()
+            call(cy, "PUT", "/me/times", {"times": times})
+            slowest = max(slowest, time.monotonic() - sent)
+    print(f"{time.monotonic() - began:8.3f} s  book the pair\n{slowest:8.3f} s  the slowest save")
+
+
+for scene in [run, run_with_saves]:
+    with tempfile.TemporaryDirectory() as data:
+        settings = {"PORT": str(PORT), "DATA": data, "HISTORIAN_NAME": "hilda", "HISTORIAN_PASSWORD": "a long password"}
+        server = subprocess.Popen([sys.argv[1]], env=os.environ | settings, stdout=subprocess.PIPE)
+        try:
+            server.stdout.readline()
+            timed("in all", scene)
+        finally:
+            server.terminate()
+            server.wait()
