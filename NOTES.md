@@ -1,7 +1,7 @@
 # Notes
 
 ## Open questions
-- **Should a table stop blocking its assistant once its session is reported?** Here it blocks until its end. So a year-long table that was stored before the 12-hour limit, and that was booked, still locks its assistant out, and its players' gap runs from that end. It can be withdrawn until it begins.
+- **Should a volunteer who becomes an assistant lose their comments?** The ticket erases them when someone leaves or is removed, and erasing can't be undone. So here they're kept until that person does leave or is removed.
 
 ## Rules that must always hold
 1. A session for newcomers never includes someone who has played any version.
@@ -16,6 +16,9 @@
 10. One volunteer's saving of times can't keep other people from being booked.
 11. A report of absence never clears times that were saved once the session had begun.
 12. A new password changes nothing about a person's part in the study, and only a historian can set one.
+13. Nobody gives or changes a rating once they may have learned a later version.
+14. Only its player and historians can see a rating, or anything worked out from it.
+15. The comparison and the export count each player of each played session once, and nothing from any other session.
 
 ## Other rules
 - Experience is the games that a person has played in this study, under one account.
@@ -25,7 +28,7 @@
 - Dropping out doesn't cost a volunteer their place in the queue. The historian can remove someone who keeps doing it.
 - A volunteer's version and side are chosen partly from their opponent's history, and what they can infer from that is acceptable.
 - A session stays booked until it's reported, and its players get no other booking until then. It can be reported once it has begun, by its assistant or a historian.
-- Only a table's own assistant, or a historian, can withdraw it, and not once it has begun or its session has been reported. An assistant supervises one table at a time, but a table that has begun without a session blocks no other.
+- Only a table's own assistant, or a historian, can withdraw it, and not once it has begun or its session has been reported. An assistant supervises one table at a time. A table with a session blocks them until its end, even once it's reported, but one that has begun without a session blocks no other.
 - A table that starts within the notice is refused, and a seat that's given up within the notice isn't refilled.
 - A new table that's longer than 12 hours gets 400 `too_long`, which is checked after `too_soon`. Longer ones that are already stored stay.
 - A free table is tried when it's offered, at the start of its last 24 hours of booking, when someone offers its time or becomes free for it, when a booking elsewhere is made, canceled or missed, when someone leaves, and when the versions or terms change. If either of its players is free for an earlier table that's due to be tried, the earlier ones that can be filled are filled first, except in its last hour of booking.
@@ -35,7 +38,13 @@
 - A password that joining would refuse is refused in the same way when a historian sets it, before the id is looked at. A historian's id gets 403 `outranked`, and an unknown or removed one 404.
 - Even the last historian may leave. It then takes a restart with a new `HISTORIAN_NAME` to have one.
 - Someone who has left stays in past sessions by their id, without their name. An assistant's notes are kept as written.
+- A rating is refused for bad values first, then for a caller who is staff, then for someone else's session, and then with `not_played`, `not_begun` or `rating_closed`. A `comment` may be left out, but not null.
+- Rating is optional, and affects no booking, times or place in the queue. Games that were played before there were ratings follow the same rules.
+- Reporting a session missed deletes its ratings. Leaving or being removed erases a person's comments in the same change, and their scores stay.
+- A volunteer who becomes an assistant still sees their own ratings in `/me/sessions`, and `can_rate` is false.
+- `?versions=` takes numbers as `/versions` writes them, so an empty list, a space or `01` is malformed. A study with no versions has no shared positions.
+- The export's lines end in LF.
 - Staff never play, and an assistant can't go back to being a volunteer, since they can read every version's rules.
 - Between players who have started equally often, the first move alternates over each version's sessions.
 - The gap can't change once any session has been booked, and a version's rules never can. A retired version's bookings go ahead.
-- Quotas: 10,000 accounts, 24 versions, 5,000 upcoming tables, 200 times in an offer, and no new offers after 1,000 drop-outs. A version's name or a place has up to 200 characters, rules 50,000 bytes and notes 10,000. Each term is at most a year, and the gap at least an hour.
+- Quotas: 10,000 accounts, 24 versions, 5,000 upcoming tables, 200 times in an offer, and no new offers after 1,000 drop-outs. A version's name or a place has up to 200 characters, rules 50,000 bytes, notes 10,000 and a rating's comment 2,000. Each term is at most a year, and the gap at least an hour.
