@@ -233,6 +233,20 @@ test "a table that has begun only blocks another if it has a session" {
   })
 }
 
+test "a table blocks its assistant until its end, even once its session is reported" {
+  with_server(() => {
+    (_, asa) = open_short_study()
+    (ann, _) = (enroll("ann"), enroll("bo"))
+    _ = offer_table(asa, long_day(1))
+    wait_until(slot(1, 9).starts)
+    id = latest(ann, "id")
+    report = if each(false, true) { report_played(asa, id) } else { report_both_absent(asa, id) }
+    expect report.status() == 204
+    expect offer_table(asa, slot(1, 19)).text_at("error") == "overlap"
+    expect offer_table(asa, slot(1, 20)).status() == 201
+  })
+}
+
 // The times of the tables that an assistant has to be at, or may yet: those that are listed as
 // upcoming, and those of the sessions that weren't canceled.
 fn commitments(staff: TestClient) -> List<Span> {
