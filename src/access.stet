@@ -24,10 +24,12 @@ pub fn permission_over(_: Historian, tx: Tx, id: Str) -> members.Permission {
   members.allowed_by_app()
 }
 
-// Staff can read every version's rules, so they never play. This reads the role inside the change,
-// in case the member has just been appointed.
+// Staff can read every version's rules, so they never play, or rate a game that they once played.
+pub fn plays(role: Int) -> Bool { role == volunteer_role }
+
+// This reads the role inside the change, in case the member has just been appointed.
 pub fn may_play(tx: Tx, member_id: Str) -> Bool {
-  tx.members.get(member_id)?.role == volunteer_role
+  tx.members.get(member_id) is some(member) and plays(member.role)
 }
 
 pub fn permit_play(tx: Tx) {

@@ -22,6 +22,8 @@ pub fn record_played(edit state: State, now: Moment, id: Str, outcome: Outcome, 
 pub fn record_missed(edit state: State, now: Moment, id: Str, absent: [Side], notes: Str) {
   session = reportable(state, now, id)
   close(edit state, id, session, :missed, notes)
+  state.ratings.remove((session.first, id))
+  state.ratings.remove((session.second, id))
   for side in absent {
     _ = state.volunteers.update(session.player(side), player => {
       if not player.has_saved_since(session.time.starts) { player.times = [] }

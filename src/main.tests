@@ -567,6 +567,161 @@ test "a session that has begun can be reported after its assistant and a player 
   })
 }
 
+fn rate(player: TestClient, id: Str, score: Int, comment: Str = "") -> Reply {
+  body = json.object().put("score", score)
+  player.put(
+    "/me/sessions/{id}/rating",
+    (if comment == "" { body } else { body.put("comment", comment) }).finish(),
+  )
+}
+
+fn refusal_of(reply: Reply) -> Text { "{reply.status()} {reply.text_at("error")}" }
+
+// A field of one of the player's sessions, as JSON.
+fn own_field(player: TestClient, id: Str, field: Str) -> Text {
+  own = player.get("/me/sessions")
+  ids = List.filled_by(own.int_at("items.size"), i => own.text_at("items.{i}.id"))
+  own.json_at("items.{ids.find(id) else panic("it's their session")}.{field}")
+}
+
+test "a player rates a session once it has begun, and a new rating replaces all of the old" {
+  with_server(() => {
+    (_, ann, bo) = book_monday()
+    id = latest(ann, "id")
+    wait_until(slot(0).starts - 1m)
+    expect own_field(ann, id, "can_rate") == "false"
+    expect refusal_of(rate(ann, id, 4)) == "409 not_begun"
+
+    wait_until(slot(0).starts)
+    expect own_field(ann, id, "can_rate") == "true"
+    expect rate(ann, id, 4, "Too long").status() == 204
+    expect own_field(ann, id, "rating") == `{"score":4,"comment":"Too long"}`
+    expect rate(ann, id, 2).status() == 204
+    for _ in 0..2 {
+      expect own_field(ann, id, "rating") == `{"score":2,"comment":""}`
+      expect own_field(bo, id, "rating") == "null"
+      kill()
+      start([])
+    }
+  })
+}
+
+test "a rating with bad values, or from anyone but a player, changes nothing" {
+  with_server(() => {
+    (asa, ann, _) = book_monday()
+    id = latest(ann, "id")
+    wait_until(slot(0).starts)
+    expect rate(ann, id, 3, "é".repeat(1_000)).status() == 204
+    before = ann.get("/me/sessions").body
+
+    for body in [
+      `{"score":0}`,
+      `{"score":6}`,
+      `{"score":2.5}`,
+      `{"score":"2"}`,
+      `{"comment":"Hm"}`,
+    ] {
+      expect ann.put("/me/sessions/{id}/rating", body).status() == 400
+    }
+
+    expect rate(ann, id, 4, "é".repeat(1_000) + "x").status() == 400
+    expect rate(enroll("cy"), id, 4).status() == 404 and rate(ann, "unknown", 4).status() == 404
+    for staff in [asa, log_in("hilda")] {
+      expect refusal_of(rate(staff, id, 4)) == "403 staff_cannot_play"
+    }
+
+    expect rate(anonymous(), id, 4).status() == 401
+    expect ann.get("/me/sessions").body == before
+  })
+}
+
+test "a missed session loses its ratings, and neither it nor a canceled one can be rated" {
+  with_server(() => {
+    (asa, ann, bo) = book_monday()
+    id = latest(ann, "id")
+    if each(false, true) {
+      expect bo.post("/me/sessions/{id}/drop-out", "").status() == 204
+    } else {
+      wait_until(slot(0).starts)
+      for player in [ann, bo] { expect rate(player, id, 5).status() == 204 }
+      expect asa.post("/sessions/{id}/missed", `{"absent":[]}`).status() == 204
+    }
+
+    for player in [ann, bo] {
+      expect refusal_of(rate(player, id, 5)) == "409 not_played"
+      expect own_field(player, id, "rating") == "null"
+        and own_field(player, id, "can_rate") == "false"
+    }
+  })
+}
+
+// Ann has played on Monday, and is booked for Friday. Returns the assistant, Ann and those two ids.
+fn book_friday_too() -> (TestClient, TestClient, Text, Text) {
+  (asa, ann, bo) = book_monday()
+  monday = latest(ann, "id")
+  wait_until(slot(0).ends)
+  expect report_played(asa, monday).status() == 204
+  for player in [ann, bo] { _ = offer_times(player, [slot(4)]) }
+  _ = offer_table(asa, slot(4))
+  wait_until(slot(3, 11).starts)
+  expect history(ann) == ["played 1", "booked 2"]
+  (asa, ann, monday, latest(ann, "id"))
+}
+
+test "rating closes when the player's next session begins, and reopens if that was missed" {
+  with_server(() => {
+    (asa, ann, monday, friday) = book_friday_too()
+    wait_until(slot(4).starts - 1m)
+    expect rate(ann, monday, 2).status() == 204
+
+    wait_until(slot(4).starts)
+    expect own_field(ann, monday, "can_rate") == "false"
+    expect refusal_of(rate(ann, monday, 3)) == "409 rating_closed"
+    expect rate(ann, friday, 5).status() == 204
+
+    if each(false, true) {
+      expect report_both_absent(asa, friday).status() == 204
+      expect own_field(ann, monday, "rating.score") == "2"
+      expect rate(ann, monday, 3).status() == 204
+    } else {
+      expect report_played(asa, friday).status() == 204
+      expect refusal_of(rate(ann, monday, 3)) == "409 rating_closed"
+      expect [monday, friday].map(id => own_field(ann, id, "rating.score")).join(" ") == "2 5"
+    }
+  })
+}
+
+test "a later session that was canceled doesn't close rating" {
+  with_server(() => {
+    (_, ann, monday, friday) = book_friday_too()
+    expect ann.post("/me/sessions/{friday}/drop-out", "").status() == 204
+    wait_until(slot(4).starts)
+    expect rate(ann, monday, 3).status() == 204
+  })
+}
+
+test "a player who has become an assistant can't rate" {
+  with_server(() => {
+    (_, ann, monday, _) = book_friday_too()
+    expect log_in("hilda").put("/assistants/{id_of(ann)}", "").status() == 204
+    expect own_field(ann, monday, "can_rate") == "false"
+    expect refusal_of(rate(ann, monday, 3)) == "403 staff_cannot_play"
+  })
+}
+
+test "no rating outlasts a report of absence that arrives at the same time" {
+  with_server(() => {
+    (asa, ann, bo) = book_monday()
+    (players, id) = ([ann, bo], latest(ann, "id"))
+    wait_until(slot(0).starts)
+    _ = simulate(only: [], () => tasks.map_index(3, i => {
+      if i < 2 { rate(players[i], id, 5) } else { report_both_absent(asa, id) }
+    }))
+
+    for player in players { expect own_field(player, id, "rating") == "null" }
+  })
+}
+
 fn set_password(caller: TestClient, id: Str, password: Str = "another long one") -> Reply {
   caller.put("/people/{id}/password", json.object().put("password", password).finish())
 }
@@ -739,7 +894,19 @@ test "nobody can fill the store by dropping out and offering again" {
   })
 }
 
-// Makes one volunteer, and sends each route a request that works, for the next two tests to copy.
+// Returns a new volunteer who has rated a session that has just begun.
+fn enroll_rater(name: Str, hilda: TestClient, assistant: TestClient) -> TestClient {
+  time = Span { starts: Clock.now() + 1m, ends: Clock.now() + 2m }
+  (rater, _) = (enroll(name, [time]), enroll("{name}_opponent", [time]))
+  _ = set_terms(hilda, gap: 48, notice: 0, patience: 120)
+  _ = offer_table(assistant, time)
+  wait_until(time.starts)
+  _ = set_terms(hilda, gap: 48, notice: 24, patience: 120)
+  _ = rate(rater, latest(rater, "id"), 4, "{name} liked it")
+  rater
+}
+
+// Makes one customer, and sends each route a request that works, for the next two tests to copy.
 fn set_up_customer(name: Str) -> Customer {
   (volunteer, spare, hilda) = (sign_up(name), log_in(name), log_in("hilda"))
   assistant = appoint(hilda, "{name}_assistant")
@@ -748,9 +915,11 @@ fn set_up_customer(name: Str) -> Customer {
   _ = enroll("{name}_opponent", [slot(2)])
   for version in ["Race", "Siege"] { _ = add_version(hilda, "{name} {version}") }
   _ = set_password(hilda, id_of(sign_up("{name}_forgetful")))
-  wait(2s)
+  _ = volunteer.post("/me/sessions/{latest(volunteer, "id")}/drop-out", "")
+  _ = offer_times(volunteer, [slot(2)])
+  rater = enroll_rater("{name}_rater", hilda, assistant)
   Customer {
-    people: [volunteer],
+    people: [volunteer, rater],
     staff: [hilda, assistant],
     staff_only: [
       "/progress", "PUT /terms", "/sessions/*", "/tables/*", "/versions/*", "/people/*",
@@ -993,7 +1162,9 @@ fn take_part(
   expect history(ann) == ["canceled 1", "booked 1"]
 
   id = latest(ann, "id")
+  expect rate(ann, id, 4).contains("not_begun")
   wait_until(slot(3).ends)
+  expect rate(ann, id, 4).status() == 204
   expect ann.post("/me/sessions/{id}/drop-out", "").contains("begun")
   expect ann.post("/sessions/{id}/missed", `{"absent":[]}`).status() == 403
 
@@ -1026,6 +1197,7 @@ test "a volunteer can't tell what a version is called, or what its rules are" {
     offer_three_tables(hilda)
     take_part(edit worlds, ann, hilda, [ann, bo, anonymous()])
     expect bo.post("/sessions/{latest(bo, "id")}/missed", `{"absent":[]}`).status() == 403
+    expect rate(bo, latest(bo, "id"), 4).contains("not_begun")
     worlds.also_get(["/me/sessions?limit=1"])
   })
 }

@@ -2,7 +2,9 @@
 // opponent is. Nothing calls this code.
 import error
 import server/store
+import ./access { volunteer_role }
 import ./diary { VersionId }
+import ./ratings { Rating }
 import ./routes/pages { Page }
 import ./routes/sessions { OwnWanted, PlayerView }
 import ./routes/terms { TermsBody }
@@ -11,7 +13,13 @@ import ./spans { Span }
 import ./state { State, Version }
 
 // Every route that answers a volunteer from the study's tables. Add a case for each new one.
-pub type Asked = terms | times | sessions(OwnWanted) | offer(List<Span>) | drop_out(id: Text)
+pub type Asked =
+  | terms
+  | times
+  | sessions(OwnWanted)
+  | offer(List<Span>)
+  | drop_out(id: Text)
+  | rate(id: Text, rating: Rating)
 
 type Outcome =
   | terms(TermsBody)
@@ -24,10 +32,15 @@ fn reply_to(edit state: State, viewer: Str, now: Moment, asked: Asked) -> Outcom
   match asked {
     :terms => :terms(terms.view(state))
     :times => :times(times.own_times(state, viewer))
-    :sessions(wanted) => :sessions(sessions.own_sessions(state, viewer, wanted))
+    :sessions(wanted) =>
+      :sessions(sessions.own_sessions(state, now, viewer, volunteer_role, wanted))
     :offer(offered) => :times(times.replace_times(edit state, now, viewer, offered))
     :drop_out(id) => {
       sessions.drop_out_of_own(edit state, now, viewer, id)
+      :done
+    }
+    :rate(id, rating) => {
+      sessions.rate_own(edit state, now, viewer, id, rating)
       :done
     }
   }
@@ -58,8 +71,9 @@ pub fn versions_change_no_reply(
   proof_only(identical(one, another))
 }
 
-// All that a player may know of a session, which leaves out the opponent and the assistant's notes.
-spec fn seat_in(state: State, id: Str, viewer: Str) -> PlayerView? {
+// All that a player may know of a session, which leaves out the opponent, their rating and the
+// assistant's notes.
+spec fn seat_in(state: State, now: Moment, id: Str, viewer: Str) -> PlayerView? {
   session = try state.sessions.row(id)
   if session.first != viewer and session.second != viewer { return none }
 
@@ -71,27 +85,33 @@ spec fn seat_in(state: State, id: Str, viewer: Str) -> PlayerView? {
     version: session.version,
     side: if session.first == viewer { :first } else { :second },
     for_newcomers: session.is_for_newcomers,
+    can_rate: ratings.refusal(state, now, viewer, session) is none,
+    rating: state.ratings.row((viewer, id)),
   }
 }
 
 // A volunteer's list has only their own sessions, and only that much of each. This says nothing of
 // their order, or of where a page ends.
-pub fn list_shows_only_own_seats(state: State, viewer: Str, wanted: OwnWanted) -> ProofOnly<Bool>
-    fails nothing {
+pub fn list_shows_only_own_seats(
+  state: State,
+  viewer: Str,
+  now: Moment,
+  wanted: OwnWanted,
+) -> ProofOnly<Bool> fails nothing {
   claim result
 
-  page = sessions.own_sessions(state, viewer, wanted)
-  proof_only(every item in page.items { seat_in(state, item.id, viewer) == some(item) })
+  page = sessions.own_sessions(state, now, viewer, volunteer_role, wanted)
+  proof_only(every item in page.items { seat_in(state, now, item.id, viewer) == some(item) })
 }
 
 // Two studies that may differ in everything but the terms and the viewer's own part.
-spec fn look_alike(a: State, b: State, viewer: Str) -> Bool {
+spec fn look_alike(a: State, b: State, viewer: Str, now: Moment) -> Bool {
   (own, same) = (a.volunteers.row(viewer), b.volunteers.row(viewer))
   a.terms == b.terms
     and own?.times == same?.times
     and own?.drop_outs == same?.drop_outs
     and own?.diary.booked?.time == same?.diary.booked?.time
-    and every id: Text { seat_in(a, id, viewer) == seat_in(b, id, viewer) }
+    and every id: Text { seat_in(a, now, id, viewer) == seat_in(b, now, id, viewer) }
 }
 
 // Every other route gives the same reply or refusal in both, whoever the viewer's opponents are.
@@ -106,13 +126,13 @@ pub fn opponents_change_no_reply(
 
   if asked is :sessions(_) { return proof_only(true) }
   (one, another) = (outcome_of(a, viewer, now, asked), outcome_of(b, viewer, now, asked))
-  prove if look_alike(a, b, viewer) and asked is :terms { identical(one, another) }
-  prove if look_alike(a, b, viewer) and asked is :times { identical(one, another) }
-  prove if look_alike(a, b, viewer) and asked is :offer(_) { identical(one, another) }
-  prove if look_alike(a, b, viewer) and asked is :drop_out(id) {
-    seat_in(a, id, viewer) == seat_in(b, id, viewer)
+  prove if look_alike(a, b, viewer, now) and asked is :terms { identical(one, another) }
+  prove if look_alike(a, b, viewer, now) and asked is :times { identical(one, another) }
+  prove if look_alike(a, b, viewer, now) and asked is :offer(_) { identical(one, another) }
+  prove if look_alike(a, b, viewer, now) and asked is :drop_out(id) {
+    seat_in(a, now, id, viewer) == seat_in(b, now, id, viewer)
   }
 
-  prove if look_alike(a, b, viewer) and asked is :drop_out(_) { identical(one, another) }
-  proof_only(not look_alike(a, b, viewer) or identical(one, another))
+  prove if look_alike(a, b, viewer, now) and asked is :drop_out(_) { identical(one, another) }
+  proof_only(not look_alike(a, b, viewer, now) or identical(one, another))
 }

@@ -5,6 +5,7 @@ import ./choice
 import ./diary { VersionId }
 import ./invariants
 import ./orders
+import ./ratings { Rating }
 import ./rules
 import ./session { Session, SessionIndexes }
 import ./spans { Span }
@@ -60,13 +61,14 @@ pub fn Terms.booking_closes(self, time: Span) -> Moment { time.starts - 1h * @no
 // A compromise is only booked from this time.
 pub fn Terms.last_call(self, time: Span) -> Moment { @booking_closes(time) - 24h }
 
-// A volunteer's key is their member id.
+// A volunteer's key is their member id, and a rating's is that and its session's id.
 pub type State {
   pub terms: Terms = Terms {},
   pub versions: store.Table<VersionId, Version> = store.Table(),
   pub volunteers: store.Table<Text, Volunteer, store.InMemory, VolunteerIndexes> = store.Table(),
   pub tables: store.Table<Text, Table, store.InMemory, TableIndexes> = store.Table(),
   pub sessions: store.Table<Text, Session, store.InMemory, SessionIndexes> = store.Table(),
+  pub ratings: store.Table<(Text, Text), Rating> = store.Table(),
 }
 
 pub State is store.Tables
@@ -103,7 +105,7 @@ pub State is saved_state.Stored {
 
   fn rules(before: State, after: State, edit tx: Tx) {
     // A new table won't compile until it's listed here.
-    State { terms: _, versions: _, volunteers: _, tables: _, sessions: _ } = after
+    State { terms: _, versions: _, volunteers: _, tables: _, sessions: _, ratings: _ } = after
 
     newcomers_are_kept_apart =
       tx.keeps_rule("newcomers are kept apart", rules.newcomers_are_kept_apart(before, after))

@@ -7,6 +7,7 @@ import server/verbs { Verbs }
 import /src/access
 import /src/closing
 import /src/diary { Side, VersionId }
+import /src/ratings { Rating }
 import /src/session { every_stage, Outcome, Stage }
 import /src/spans { Span }
 import /src/state { database, State }
@@ -15,13 +16,16 @@ import ./pages { Page, PageSize }
 pub fn add_routes(edit router: http.Router<Text>) {
   router.read("GET /me/sessions", list_own)
   router.write("POST /me/sessions/:id/drop-out", drop_out)
+
+  // allow(mass-assignment): A rating has only what its player sends.
+  router.write("PUT /me/sessions/:id/rating", rate)
   router.read("GET /sessions", list)
   router.write("POST /sessions/:id/played", report_played)
   router.write("POST /sessions/:id/missed", report_missed)
 }
 
 // A player isn't told who anyone else is, or shown a version's rules.
-pub data PlayerView is Json {
+pub data PlayerView {
   id: Text,
   status: Stage,
   place: Text,
@@ -29,15 +33,26 @@ pub data PlayerView is Json {
   version: VersionId,
   side: Side,
   for_newcomers: Bool,
+  can_rate: Bool,
+  rating: Rating?,
 }
+
+pub PlayerView is Json { writes_null = true }
 
 pub data OwnWanted is http.Query { from: Text = "", limit: PageSize = 50 }
 
 fn list_own(caller: SignedIn<Text>, request: Request, wanted: OwnWanted) -> Page<PlayerView> {
-  database.read(request, state => own_sessions(state, caller.id, wanted))
+  now = Clock.now()
+  database.read(request, state => own_sessions(state, now, caller.id, caller.role, wanted))
 }
 
-pub fn own_sessions(state: State, member_id: Str, wanted: OwnWanted) -> Page<PlayerView> {
+pub fn own_sessions(
+  state: State,
+  now: Moment,
+  member_id: Str,
+  role: Int,
+  wanted: OwnWanted,
+) -> Page<PlayerView> {
   own = state.sessions.all_with_key(it => it.player, member_id).reversed()
   page = own.page(wanted.from, wanted.limit, (id, session) => PlayerView {
     id,
@@ -47,6 +62,8 @@ pub fn own_sessions(state: State, member_id: Str, wanted: OwnWanted) -> Page<Pla
     version: session.version,
     side: access.own_side(session, member_id) else panic("a session is listed under its players"),
     for_newcomers: session.is_for_newcomers,
+    can_rate: access.plays(role) and ratings.refusal(state, now, member_id, session) is none,
+    rating: state.ratings.get((member_id, id)),
   })
 
   Page { items: page.items, next: page.next }
@@ -60,9 +77,24 @@ fn drop_out(caller: SignedIn<Text>, request: Request, id: Str) -> Response {
 }
 
 pub fn drop_out_of_own(edit state: State, now: Moment, member_id: Str, id: Str) {
-  // Someone else's session gets 404, as if it didn't exist.
-  side = error.found(access.own_side(error.found(state.sessions.get(id)), member_id))
-  closing.drop_out(edit state, now, id, side)
+  closing.drop_out(edit state, now, id, side_in(state, member_id, id))
+}
+
+// Someone else's session gets 404, as if it didn't exist.
+fn side_in(state: State, member_id: Str, id: Str) -> Side {
+  error.found(access.own_side(error.found(state.sessions.get(id)), member_id))
+}
+
+fn rate(caller: SignedIn<Text>, request: Request, id: Str, rating: Rating) -> Response {
+  database.write(request, caller, (state, tx) => {
+    access.permit_play(tx)
+    rate_own(edit state, tx.now, tx.user_id, id, rating)
+    http.empty(204)
+  })
+}
+
+pub fn rate_own(edit state: State, now: Moment, member_id: Str, id: Str, rating: Rating) {
+  ratings.give(edit state, now, id, side_in(state, member_id, id), rating)
 }
 
 // The name is null once the account is gone.
