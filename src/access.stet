@@ -38,6 +38,9 @@ pub fn permit_play(tx: Tx) {
   }
 }
 
+// Assistants teach the rules, so they aren't told what players think of them.
+pub fn sees_all_ratings(role: Int) -> Bool { role >= historian_role }
+
 // This is none for someone else's session.
 pub fn own_side(session: Session, member_id: Str) -> Side? {
   Side.all.first_where(side => session.player(side) == member_id)

@@ -606,6 +606,22 @@ test "a player rates a session once it has begun, and a new rating replaces all 
   })
 }
 
+test "the historian sees each side's rating, and an assistant's list has neither field" {
+  with_server(() => {
+    (asa, ann, bo) = book_monday()
+    (id, before) = (latest(ann, "id"), asa.get("/sessions").body)
+    wait_until(slot(0).starts)
+    (player, side, other_side) = each((ann, "first", "second"), (bo, "second", "first"))
+    expect rate(player, id, 2).status() == 204
+
+    listed = log_in("hilda").get("/sessions")
+    expect listed.text_at("items.0.{side}.id") == id_of(player)
+    expect listed.json_at("items.0.{side}_rating") == `{"score":2,"comment":""}`
+    expect listed.json_at("items.0.{other_side}_rating") == "null"
+    expect asa.get("/sessions").body == before and not before.contains("rating")
+  })
+}
+
 test "a rating with bad values, or from anyone but a player, changes nothing" {
   with_server(() => {
     (asa, ann, _) = book_monday()
@@ -1217,5 +1233,26 @@ test "a volunteer can't tell who their opponent is" {
     offer_three_tables(hilda)
     take_part(edit worlds, ann, hilda, [ann, anonymous()])
     worlds.also_get(["/me/sessions?limit=1"])
+  })
+}
+
+test "neither an assistant nor an opponent can tell whether a player has rated, or how" {
+  set_time_limit(120s)
+  two_worlds.run(with_server, worlds => {
+    (asa, ann, bo) = book_monday()
+    (id, table_id) = (latest(ann, "id"), asa.get("/tables").text_at("items.0.id"))
+    wait_until(slot(0).ends)
+    _ = worlds.secretly(
+      owner: ann,
+      outsiders: [asa, bo, anonymous()],
+      () => rate(ann, id, 1, "Too long"),
+    )
+
+    expect rate(bo, id, 4).status() == 204 and rate(asa, id, 4).status() == 403
+    expect bo.post("/me/sessions/{id}/drop-out", "").contains("begun")
+    expect asa.delete("/tables/{table_id}").contains("begun")
+    expect report_played(asa, id).status() == 204
+    expect report_both_absent(asa, id).contains("closed")
+    worlds.also_get(["/sessions?status=played"])
   })
 }

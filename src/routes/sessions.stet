@@ -98,12 +98,13 @@ pub fn rate_own(edit state: State, now: Moment, member_id: Str, id: Str, rating:
 }
 
 // The name is null once the account is gone.
-data Person { id: Text, name: Text? }
+pub data Person { id: Text, name: Text? }
 Person is Json { writes_null = true }
 
 fn person(people: Members, id: Str) -> Person { Person { id, name: people.get(id)?.name } }
 
-data StaffView is Json {
+// The ratings are left out for an assistant. For a historian, one that wasn't given is null.
+pub data StaffView is Json {
   id: Text,
   status: Stage,
   place: Text,
@@ -115,30 +116,40 @@ data StaffView is Json {
   for_newcomers: Bool,
   outcome: Outcome?,
   notes: Text,
+  first_rating: Rating??,
+  second_rating: Rating??,
 }
 
-data Wanted is http.Query { status: Stage? = none, from: Text = "", limit: PageSize = 50 }
+pub data Wanted is http.Query { status: Stage? = none, from: Text = "", limit: PageSize = 50 }
 
-fn list(_: Staff<Text>, request: Request, wanted: Wanted) -> Page<StaffView> {
+fn list(caller: Staff<Text>, request: Request, wanted: Wanted) -> Page<StaffView> {
   people = database.members()
-  database.read(request, state => {
-    listed = state.sessions.all_by(it => it.schedule).under(wanted.status?.name else every_stage)
-    page = listed.page(wanted.from, wanted.limit, (id, session) => StaffView {
-      id,
-      status: session.stage(),
-      place: session.place,
-      time: session.time,
-      version: session.version,
-      assistant: person(people, session.assistant),
-      first: person(people, session.first),
-      second: person(people, session.second),
-      for_newcomers: session.is_for_newcomers,
-      outcome: session.outcome(),
-      notes: session.notes,
-    })
+  database.read(request, state => all_sessions(state, people, caller.role, wanted))
+}
 
-    Page { items: page.items, next: page.next }
+pub fn all_sessions(state: State, people: Members, role: Int, wanted: Wanted) -> Page<StaffView> {
+  listed = state.sessions.all_by(it => it.schedule).under(wanted.status?.name else every_stage)
+  page = listed.page(wanted.from, wanted.limit, (id, session) => StaffView {
+    id,
+    status: session.stage(),
+    place: session.place,
+    time: session.time,
+    version: session.version,
+    assistant: person(people, session.assistant),
+    first: person(people, session.first),
+    second: person(people, session.second),
+    for_newcomers: session.is_for_newcomers,
+    outcome: session.outcome(),
+    notes: session.notes,
+    first_rating: rating_shown(state, role, session.first, id),
+    second_rating: rating_shown(state, role, session.second, id),
   })
+
+  Page { items: page.items, next: page.next }
+}
+
+fn rating_shown(state: State, role: Int, player_id: Str, id: Str) -> Rating?? {
+  if access.sees_all_ratings(role) { some(state.ratings.get((player_id, id))) } else { none }
 }
 
 type Notes = Text where it.size <= 10_000
