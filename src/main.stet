@@ -14,6 +14,7 @@ import ./access
 import ./booking
 import ./closing
 import ./privacy
+import ./ratings
 import ./routes/accounts
 import ./routes/people
 import ./routes/times
@@ -31,6 +32,11 @@ const max_members = 10_000
 // that.
 claim before members.remove_account(_, id, _, _) inside saved_state.Database.write {
   closing.leave(member_id: id) returned _
+}
+
+// Nobody's comments outlast their account.
+claim before members.remove_account(_, id, _, _) inside saved_state.Database.write {
+  ratings.erase_comments(player_id: id) returned _
 }
 
 claim never uses members.delete_account

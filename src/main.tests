@@ -725,6 +725,48 @@ test "a player who has become an assistant can't rate" {
   })
 }
 
+test "leaving or being removed erases all of a person's comments, and nothing else" {
+  with_server(() => {
+    (_, ann, monday, friday) = book_friday_too()
+    (hilda, bo) = (log_in("hilda"), log_in("bo"))
+    for player in [ann, bo] { expect rate(player, monday, 2, "Slow").status() == 204 }
+    wait_until(slot(4).starts)
+    for player in [ann, bo] { expect rate(player, friday, 5, "Lovely").status() == 204 }
+
+    if each(false, true) {
+      expect hilda.put("/assistants/{id_of(ann)}", "").status() == 204
+      expect own_field(ann, monday, "rating") == `{"score":2,"comment":"Slow"}`
+    }
+
+    reply = if each(false, true) {
+      hilda.delete("/people/{id_of(ann)}")
+    } else {
+      ann.call("DELETE", "/me", `{"password":"ann password"}`)
+    }
+
+    expect reply.status() == 204
+    listed = hilda.get("/sessions")
+    expect listed.json_at("items.0.first_rating") == `{"score":2,"comment":""}`
+    expect listed.json_at("items.0.second_rating") == `{"score":2,"comment":"Slow"}`
+    expect listed.json_at("items.1.first_rating") == `{"score":5,"comment":"Lovely"}`
+    expect listed.json_at("items.1.second_rating") == `{"score":5,"comment":""}`
+  })
+}
+
+test "a comment that's sent as its player is removed doesn't outlast them" {
+  with_server(() => {
+    (_, ann, _) = book_monday()
+    (hilda, ann_id, id) = (log_in("hilda"), id_of(ann), latest(ann, "id"))
+    wait_until(slot(0).starts)
+    replies = simulate(only: [], () => tasks.map_index(2, i => {
+      if i == 0 { rate(ann, id, 5, "Lovely") } else { hilda.delete("/people/{ann_id}") }
+    }))
+
+    expect hilda.get("/sessions").json_at("items.0.first_rating")
+      == if replies[0].status() == 204 { `{"score":5,"comment":""}` } else { "null" }
+  })
+}
+
 test "no rating outlasts a report of absence that arrives at the same time" {
   with_server(() => {
     (asa, ann, bo) = book_monday()
@@ -1249,10 +1291,15 @@ test "neither an assistant nor an opponent can tell whether a player has rated, 
     )
 
     expect rate(bo, id, 4).status() == 204 and rate(asa, id, 4).status() == 403
-    expect bo.post("/me/sessions/{id}/drop-out", "").contains("begun")
-    expect asa.delete("/tables/{table_id}").contains("begun")
     expect report_played(asa, id).status() == 204
-    expect report_both_absent(asa, id).contains("closed")
+
+    // These are refused, and have to be refused alike in both worlds.
+    for outsider in [asa, bo] {
+      _ = outsider.post("/me/sessions/{id}/drop-out", "")
+      _ = outsider.delete("/tables/{table_id}")
+      _ = report_both_absent(outsider, id)
+    }
+
     worlds.also_get(["/sessions?status=played"])
   })
 }

@@ -48,3 +48,9 @@ pub fn give(edit state: State, now: Moment, id: Str, side: Side, rating: Rating)
 
   state.ratings.put((session.player(side), id), rating)
 }
+
+pub fn erase_comments(edit state: State, player_id: Str) {
+  for key in state.ratings.all().under(player_id).keys() {
+    _ = state.ratings.update(key, rating => { rating.comment = "" })
+  }
+}

@@ -8,6 +8,7 @@ import server/saved_state { Tx }
 import server/verbs { Verbs }
 import /src/access { Historian }
 import /src/closing
+import /src/ratings
 import /src/state { database, State }
 import ./pages { Page, PageSize }
 
@@ -54,6 +55,7 @@ fn remove(historian: Historian, request: Request, id: Str) -> Response {
   database.write(request, historian.caller, (state, tx) => {
     permission = access.permission_over(historian, tx, id)
     closing.leave(edit state, tx.now, id)
+    ratings.erase_comments(edit state, id)
     members.remove_account(edit tx, id, permission, database)
     http.empty(204)
   })
@@ -84,6 +86,7 @@ fn leave(caller: SignedIn<Text>, request: Request) -> Response {
   database.write(request, caller, (state, tx) => {
     id = copy tx.user_id
     closing.leave(edit state, tx.now, id)
+    ratings.erase_comments(edit state, id)
     members.remove_account(edit tx, id, members.as_self(), database)
     http.empty(204)
   })
