@@ -48,6 +48,11 @@ claim before members.set_password(_, id, _, _, _) inside saved_state.Database.wr
 
 claim never uses members.new_password
 
+// Staff can read every version's rules, so it's too late for them to rate one.
+claim before ratings.give(_, _, _, _, _) inside saved_state.Database.write {
+  access.permit_play returned _
+}
+
 fn add_routes(edit router: http.Router<Text>) {
   accounts.add_routes(edit router)
   versions.add_routes(edit router)

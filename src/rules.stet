@@ -192,3 +192,38 @@ pub fn versions_are_fixed(before: State, after: State) -> Bool {
     (_, was, now) => was is none or was?.rules == now?.rules,
   )
 }
+
+// Whether this player has begun this session, and nothing in their diary has begun since.
+fn is_latest_game(state: State, player_id: Str, id: Str, now: Moment) -> Bool {
+  session = state.sessions.get(id) else return false
+  diary = state.volunteers.get(player_id)?.diary else return false
+  starts = session.time.starts
+  (session.first == player_id or session.second == player_id)
+    and (session.status is :played(_) or (session.status is :booked and starts <= now))
+    and diary.played.all(game => game.time.starts <= starts)
+    and not (diary.booked is some(next) and starts < next.time.starts <= now)
+}
+
+// A rating is only given or changed by its player, before they may have learned a later version.
+// After that, it can only lose its comment, once they've left.
+pub fn ratings_are_in_time(before: State, after: State, user_id: Str, now: Moment) -> Bool {
+  after.ratings.all_changes(before.ratings, ((player_id, id), was, row) => {
+    new = row else return true
+    is_erased = was?.score == new.score
+      and new.comment == ""
+      and after.volunteers.get(player_id)?.has_left != false
+    is_erased or (player_id == user_id and is_latest_game(before, player_id, id, now))
+  })
+}
+
+// A session loses its ratings when it's reported missed, and at no other time.
+pub fn missed_sessions_lose_ratings(before: State, after: State) -> Bool {
+  after.ratings.all_changes(before.ratings, ((_, id), _, now) => {
+    now is not none or after.sessions.get(id)?.status is some(:missed)
+  })
+    and after.sessions.all_changes(before.sessions, (id, _, now) => {
+      new = now else return true
+      new.status is not :missed
+        or not (after.ratings.has((new.first, id)) or after.ratings.has((new.second, id)))
+    })
+}

@@ -1,13 +1,19 @@
 // These tests break each rule on purpose. The routes never do, so nothing else would notice if one
 // were weakened.
 import server/saved_state
+import ./ratings { Rating }
 import ./samples { diary_of, game_of, morning }
 import ./session { Status }
 import ./spans { Span }
 import ./state { Table, Version }
 
-fn broken_rule(before: State, make_edit: fn(edit State), now: Moment = Moment.epoch()) -> Text {
-  var after = copy before, tx = saved_state.fake_tx("", now)
+fn broken_rule(
+  before: State,
+  make_edit: fn(edit State),
+  now: Moment = Moment.epoch(),
+  user_id: Str = "",
+) -> Text {
+  var after = copy before, tx = saved_state.fake_tx(user_id, now)
   make_edit(edit after)
   saved_state.run_rules(before, after, edit tx)
   if tx.broken_rule is some(rule) { "{rule.text()}" } else { "" }
@@ -218,4 +224,65 @@ test "what's settled stays so" {
   var missed = booked()
   close_as(edit missed, :missed, false)
   expect rule_against(fair_session(), missed) == "sessions close once"
+}
+
+fn rule_against_rating(
+  before: State,
+  now: Moment,
+  rating: Rating = Rating { score: 5 },
+  player_id: Str = "ann",
+  user_id: Str = "ann",
+) -> Text {
+  broken_rule(before, study => study.ratings.put((player_id, "s"), rating), now, user_id)
+}
+
+// Ann has given the session a 2, with a comment.
+fn rated() -> State {
+  var study = booked()
+  study.ratings.insert(("ann", "s"), Rating { score: 2, comment: "Slow" })
+  study
+}
+
+test "a rating is given by its own player, for a session that has begun and stands" {
+  (starts, rule) = (morning(3).starts, "ratings are in time")
+  var study = each(booked(), rated())
+  expect rule_against_rating(study, starts) == ""
+  expect rule_against_rating(study, starts - 1us) == rule
+  expect rule_against_rating(study, starts, user_id: each("bo", "")) == rule
+
+  study.volunteers.insert("cy", player_of([]))
+  expect rule_against_rating(study, starts, player_id: "cy", user_id: "cy") == rule
+
+  close_as(edit study, each(:missed, :canceled), false)
+  expect rule_against_rating(study, starts) == rule
+}
+
+test "once a later game has begun, a rating can only lose its comment, as its player leaves" {
+  (starts, rule) = (morning(6).starts, "ratings are in time")
+  var study = rated()
+  close_as(edit study, :played(:draw), true)
+  _ = study.volunteers.update("ann", ann => ann.diary.book(Game { ..game_of(3), time: morning(6) }))
+  expect rule_against_rating(study, starts - 1us) == ""
+  expect rule_against_rating(study, starts) == rule
+
+  _ = study.volunteers.update("ann", ann => ann.diary.finish())
+  expect rule_against_rating(study, starts - 1us) == rule
+  expect rule_against_rating(study, starts, Rating { score: 2 }) == rule
+
+  _ = study.volunteers.update("ann", ann => { ann.has_left = true })
+  expect rule_against_rating(study, starts, Rating { score: 2 }, user_id: "hilda") == ""
+  changed = each(Rating { score: 3 }, Rating { score: 2, comment: "Quick" })
+  expect rule_against_rating(study, starts, changed) == rule
+}
+
+test "a rating is deleted just when its session is missed" {
+  rule = "missed sessions lose ratings"
+  expect broken_rule(rated(), study => study.ratings.remove(("ann", "s"))) == rule
+  expect broken_rule(rated(), study => close_as(edit study, :missed, false)) == rule
+  against_both = broken_rule(rated(), study => {
+    close_as(edit study, :missed, false)
+    study.ratings.remove(("ann", "s"))
+  })
+
+  expect against_both == ""
 }

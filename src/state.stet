@@ -166,6 +166,15 @@ pub State is saved_state.Stored {
       tx.keeps_rule("versions are fixed", rules.versions_are_fixed(before, after))
     proved require versions_are_fixed
 
+    ratings_are_in_time = rules.ratings_are_in_time(before, after, tx.user_id, tx.now)
+    tx.guard_rule("ratings are in time", ratings_are_in_time)
+
+    missed_sessions_lose_ratings = tx.keeps_rule(
+      "missed sessions lose ratings",
+      rules.missed_sessions_lose_ratings(before, after),
+    )
+    proved require missed_sessions_lose_ratings
+
     if not tx.skips_proof {
       proved require choice.bookings_are_right(before, after, tx.now)
 
@@ -178,6 +187,7 @@ pub State is saved_state.Stored {
       proved require if was_sound { tables_stay_taken }
       proved require if was_sound { sessions_reach_diaries }
       proved require if was_sound { only_play_is_experience }
+      proved require if was_sound { ratings_are_in_time }
     }
   }
 }
