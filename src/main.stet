@@ -22,6 +22,7 @@ import ./routes/tables
 import ./routes/sessions
 import ./routes/terms
 import ./routes/progress
+import ./routes/results
 import ./routes/versions
 import ./state { database }
 
@@ -65,6 +66,7 @@ fn add_routes(edit router: http.Router<Text>) {
   sessions.add_routes(edit router)
   terms.add_routes(edit router)
   progress.add_routes(edit router)
+  results.add_routes(edit router)
   router.health("/healthz", () => true)
 }
 

@@ -780,6 +780,107 @@ test "no rating outlasts a report of absence that arrives at the same time" {
   })
 }
 
+// Has these two play each other, and returns the session's id once it's reported.
+fn play(staff: TestClient, pair: [TestClient], time: Span, outcome: Str = "draw") -> Text {
+  for player in pair { expect offer_times(player, [time]).status() == 200 }
+  expect offer_table(staff, time).status() == 201
+  wait_until(time.starts)
+  id = latest(pair[0], "id")
+  expect report_played(staff, id, outcome).status() == 204
+  id
+}
+
+// Ann and Bo play version 1 and then 2, Cy and Di play 2 and then 1, and Eve and Flo play only 1.
+// Returns the historian, and the players' ids in that order.
+fn run_rated_study() -> (TestClient, List<Text>) {
+  (hilda, asa) = open_short_study()
+  players = ["ann", "bo", "cy", "di", "eve", "flo"].map(name => sign_up(name))
+  games: List<(Int, Str, List<Int>)> = [
+    (0, "first_won", [2, 3]),
+    (2, "second_won", [4, 2]),
+    (4, "draw", [2]),
+    (0, "unfinished", [5, 3]),
+    (2, "draw", [5]),
+  ]
+
+  for day, (lead, outcome, scores) in games {
+    id = play(asa, players[lead..lead + 2], slot(day), outcome)
+    for i, score in scores {
+      expect rate(players[lead + i], id, score, "Lovely").status() == 204
+    }
+  }
+
+  (hilda, List.filled_by(6, i => id_of(players[i])))
+}
+
+const export_header = "session,starts,player,version,position,previous_version,side,result,score\n"
+
+test "the export has a row for each player of each played session" {
+  with_server(() => {
+    (hilda, ids) = run_rated_study()
+    rows = [
+      (0, "1,1,,first,won,2"),
+      (1, "1,1,,second,lost,3"),
+      (2, "2,1,,first,lost,4"),
+      (3, "2,1,,second,won,2"),
+      (5, "1,1,,first,draw,"),
+      (4, "1,1,,second,draw,2"),
+      (1, "2,2,1,first,unfinished,3"),
+      (0, "2,2,1,second,unfinished,5"),
+      (3, "1,2,2,first,draw,"),
+      (2, "1,2,2,second,draw,5"),
+    ]
+
+    listed = hilda.get("/sessions")
+    var expected = copy export_header
+    for i, (player, rest) in rows {
+      (id, starts) =
+        (listed.text_at("items.{i / 2}.id"), listed.text_at("items.{i / 2}.time.starts"))
+      expected.add("{id},{starts},{ids[player]},{rest}\n")
+    }
+
+    export = hilda.get("/results.csv")
+    expect export.header("content-type") == "text/csv" and export.body == expected
+  })
+}
+
+test "the export goes by start and then by id, and writes a start as the other routes do" {
+  with_server(() => {
+    (hilda, asa) = open_short_study()
+    for number in 0..6 { _ = enroll("player{number}") }
+    later = Span { ..slot(2), starts: slot(2).starts + each(0us, 500ms, 1us) }
+    for (staff, time) in [(asa, later), (hilda, later), (asa, slot(1))] {
+      _ = offer_table(staff, time)
+      wait(2s)
+    }
+
+    wait_until(later.ends)
+    listed = hilda.get("/sessions")
+    ids = List.filled_by(3, i => listed.text_at("items.{i}.id"))
+    expect ids[1] < ids[2] < ids[0]
+    for id in ids.reversed() { expect report_played(hilda, id).status() == 204 }
+
+    export = hilda.get("/results.csv").body
+    expect export.lines().size == 7
+    for i, line in export.lines()[1..] {
+      expect line.starts_with("{ids[i / 2]},{listed.text_at("items.{i / 2}.time.starts")},")
+    }
+  })
+}
+
+test "the results are for historians, and leave out a session that's unreported or missed" {
+  with_server(() => {
+    (asa, ann, _) = book_monday()
+    (hilda, id) = (log_in("hilda"), latest(ann, "id"))
+    wait_until(slot(0).starts)
+    expect rate(ann, id, 5).status() == 204
+    for other in [asa, ann] { expect other.get("/results.csv").status() == 403 }
+
+    if each(false, true) { expect report_both_absent(asa, id).status() == 204 }
+    expect hilda.get("/results.csv").body == export_header
+  })
+}
+
 fn set_password(caller: TestClient, id: Str, password: Str = "another long one") -> Reply {
   caller.put("/people/{id}/password", json.object().put("password", password).finish())
 }
@@ -981,13 +1082,14 @@ fn set_up_customer(name: Str) -> Customer {
     staff: [hilda, assistant],
     staff_only: [
       "/progress", "PUT /terms", "/sessions/*", "/tables/*", "/versions/*", "/people/*",
-      "/assistants/*",
+      "/assistants/*", "/results.csv",
     ],
     refused: [
       (assistant, "PUT /terms"),
       (assistant, "POST /versions/*"),
       (assistant, "/people/*"),
       (assistant, "/assistants/*"),
+      (assistant, "/results.csv"),
     ],
     leavers: [(spare, spare.new_request("POST", "/logout", ""))],
   }
