@@ -874,10 +874,78 @@ test "the results are for historians, and leave out a session that's unreported 
     (hilda, id) = (log_in("hilda"), latest(ann, "id"))
     wait_until(slot(0).starts)
     expect rate(ann, id, 5).status() == 204
-    for other in [asa, ann] { expect other.get("/results.csv").status() == 403 }
+    for path in ["/comparison", "/comparison?versions=9", "/results.csv"] {
+      for other in [asa, ann] { expect other.get(path).status() == 403 }
+    }
 
     if each(false, true) { expect report_both_absent(asa, id).status() == 204 }
     expect hilda.get("/results.csv").body == export_header
+    compared = hilda.get("/comparison")
+    expect compared.json_at("shared_positions") == "[]"
+    expect compared.json_at("versions") == "[{unplayed_row(1)},{unplayed_row(2)}]"
+  })
+}
+
+fn unplayed_row(version: Int) -> Text {
+  "\{\"version\":{version},"
+    + `"players":0,"ratings":0,"mean":null,"balanced_mean":null,"positions":[]}`
+}
+
+test "the comparison gives each version's means, in all and at each position" {
+  with_server(() => {
+    compared = run_rated_study().0.get("/comparison")
+    expect compared.json_at("shared_positions") == "[1,2]" and compared.int_at("versions.size") == 2
+    expect compared.json_at("versions.0")
+      == `{"version":1,"players":6,"ratings":4,"mean":3,"balanced_mean":3.67,"positions":[`
+        + `{"position":1,"players":4,"ratings":3,"mean":2.33},`
+        + `{"position":2,"players":2,"ratings":1,"mean":5}]}`
+    expect compared.json_at("versions.1")
+      == `{"version":2,"players":4,"ratings":4,"mean":3.5,"balanced_mean":3.5,"positions":[`
+        + `{"position":1,"players":2,"ratings":2,"mean":3},`
+        + `{"position":2,"players":2,"ratings":2,"mean":4}]}`
+  })
+}
+
+test "the comparison covers every version, retired or not, or just those that are listed" {
+  with_server(() => {
+    (hilda, _) = run_rated_study()
+    of_two = hilda.get("/comparison")
+    _ = add_version(hilda, "Hunt")
+    if each(false, true) {
+      for id in 1..=3 {
+        expect hilda.post("/versions/{id}/retire", "").status() == 204
+      }
+    }
+
+    of_three = hilda.get("/comparison")
+    expect of_three.json_at("versions.2") == unplayed_row(3)
+    expect of_three.json_at("shared_positions") == "[]"
+    for i in 0..3 {
+      expect of_three.json_at("versions.{i}.balanced_mean") == "null"
+    }
+
+    for listed in ["2,1", "1%2C2"] {
+      expect hilda.get("/comparison?versions={listed}").body == of_two.body
+    }
+
+    of_one = hilda.get("/comparison?versions=1")
+    expect of_one.json_at("shared_positions") == "[1,2]"
+    expect of_one.json_at("versions") == "[{of_two.json_at("versions.0")}]"
+    for listed in ["1,4", "1,1", "", ",", "1,", "one", "0", "-1", "1.0", "1,%202", "1&versions=2"] {
+      expect hilda.get("/comparison?versions={listed}").status() == 400
+    }
+  })
+}
+
+test "someone who is removed still counts in the comparison and the export" {
+  with_server(() => {
+    (hilda, ids) = run_rated_study()
+    paths = ["/comparison", "/results.csv"]
+    before = paths.map(path => hilda.get(path).body)
+    expect hilda.delete("/people/{ids[0]}").status() == 204
+    wait(1m)
+    expect hilda.get("/sessions").json_at("items.3.second_rating") == `{"score":5,"comment":""}`
+    expect paths.map(path => hilda.get(path).body) == before
   })
 }
 
@@ -1082,13 +1150,14 @@ fn set_up_customer(name: Str) -> Customer {
     staff: [hilda, assistant],
     staff_only: [
       "/progress", "PUT /terms", "/sessions/*", "/tables/*", "/versions/*", "/people/*",
-      "/assistants/*", "/results.csv",
+      "/assistants/*", "/comparison", "/results.csv",
     ],
     refused: [
       (assistant, "PUT /terms"),
       (assistant, "POST /versions/*"),
       (assistant, "/people/*"),
       (assistant, "/assistants/*"),
+      (assistant, "/comparison"),
       (assistant, "/results.csv"),
     ],
     leavers: [(spare, spare.new_request("POST", "/logout", ""))],

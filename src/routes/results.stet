@@ -1,12 +1,39 @@
 // What the study has found, which only a historian may see.
 import csv
+import error
 import server/http { Request, Response }
 import server/verbs { Verbs }
 import /src/access { Historian }
+import /src/comparison { Comparison }
+import /src/diary { VersionId }
 import /src/plays { Play }
-import /src/state { database }
+import /src/state { database, State }
 
-pub fn add_routes(edit router: http.Router<Text>) { router.read("GET /results.csv", export) }
+pub fn add_routes(edit router: http.Router<Text>) {
+  router.read("GET /comparison", compare)
+  router.read("GET /results.csv", export)
+}
+
+data Wanted { versions: Text? = none }
+Wanted is http.Query { null_is_none = false }
+
+fn compare(_: Historian, request: Request, wanted: Wanted) -> Comparison {
+  database.read(request, state => {
+    covered = covered_versions(state, wanted)
+    comparison.compare(plays.all(state), covered)
+  })
+}
+
+fn covered_versions(state: State, wanted: Wanted) -> List<VersionId> {
+  known = state.versions.all().keys()
+  listed = wanted.versions else return known
+  numbers = listed.split(',').list()
+  covered = known.filter(version => numbers.has("{version}"))
+
+  // A number that's malformed, unknown or repeated has added nothing.
+  error.check(covered.size == numbers.size, "List versions by number, once each, as in 1,3.")
+  covered
+}
 
 fn export(_: Historian, request: Request) -> Response {
   text = database.read(request, state => to_csv(plays.all(state)))

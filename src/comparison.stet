@@ -1,0 +1,78 @@
+// How the players rated the versions, allowing for the order in which they played them.
+import json { Json }
+import ./diary { VersionId }
+import ./plays { Play }
+
+pub data PositionRow { position: Int, players: Int, ratings: Int, mean: F64? }
+pub PositionRow is Json { writes_null = true }
+
+pub data VersionRow {
+  version: VersionId,
+  players: Int,
+  ratings: Int,
+  mean: F64?,
+  balanced_mean: F64?,
+  positions: List<PositionRow>,
+}
+
+pub VersionRow is Json { writes_null = true }
+
+pub data Comparison is Json { shared_positions: List<Int>, versions: List<VersionRow> }
+
+// `covered` is in ascending order.
+pub fn compare(played: [Play], covered: [VersionId]) -> Comparison {
+  shared_positions = positions_in(played).filter(position => covered.all(version => {
+    played.any(
+      play => play.version == version and play.position == position and play.score is not none
+    )
+  }))
+
+  versions = covered.map(version => version_row(played, version, shared_positions))
+  Comparison { shared_positions, versions }
+}
+
+fn version_row(played: [Play], version: VersionId, shared_positions: [Int]) -> VersionRow {
+  own = played.filter(play => play.version == version)
+  shared_means = shared_positions.map(position => {
+    mean_score(at(own, position)) else panic("each version has a rating at a shared position")
+  })
+
+  VersionRow {
+    version,
+    players: own.size,
+    ratings: own.count(play => play.score is not none),
+    mean: mean_score(own).map(rounded),
+    balanced_mean: average(shared_means).map(rounded),
+    positions: positions_in(own).map(position => position_row(own, position)),
+  }
+}
+
+fn position_row(own: [Play], position: Int) -> PositionRow {
+  here = at(own, position)
+  PositionRow {
+    position,
+    players: here.size,
+    ratings: here.count(play => play.score is not none),
+    mean: mean_score(here).map(rounded),
+  }
+}
+
+fn positions_in(played: [Play]) -> List<Int> {
+  var positions = played.map(play => play.position).sorted()
+  positions.dedup()
+  positions
+}
+
+fn at(played: [Play], position: Int) -> List<Play> {
+  played.filter(play => play.position == position)
+}
+
+fn mean_score(played: [Play]) -> F64? {
+  average(played.filter_map(play => play.score.map(score => F64(score))))
+}
+
+fn average(values: [F64]) -> F64? {
+  if values.is_empty() { none } else { values.sum() / F64(values.size) }
+}
+
+fn rounded(mean: F64) -> F64 { (mean * 100.0).round() / 100.0 }
