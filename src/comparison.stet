@@ -17,7 +17,20 @@ pub data VersionRow {
 
 pub VersionRow is Json { writes_null = true }
 
-pub data Comparison is Json { shared_positions: List<Int>, versions: List<VersionRow> }
+// The people who played these two versions in this order, and rated both.
+pub data PairRow is Json {
+  earlier: VersionId,
+  later: VersionId,
+  prefer_earlier: Int = 0,
+  prefer_later: Int = 0,
+  ties: Int = 0,
+}
+
+pub data Comparison is Json {
+  shared_positions: List<Int>,
+  versions: List<VersionRow>,
+  pairs: List<PairRow>,
+}
 
 // `covered` is in ascending order.
 pub fn compare(played: [Play], covered: [VersionId]) -> Comparison {
@@ -28,7 +41,7 @@ pub fn compare(played: [Play], covered: [VersionId]) -> Comparison {
   }))
 
   versions = covered.map(version => version_row(played, version, shared_positions))
-  Comparison { shared_positions, versions }
+  Comparison { shared_positions, versions, pairs: pair_rows(played, covered) }
 }
 
 fn version_row(played: [Play], version: VersionId, shared_positions: [Int]) -> VersionRow {
@@ -55,6 +68,30 @@ fn position_row(own: [Play], position: Int) -> PositionRow {
     ratings: here.count(play => play.score is not none),
     mean: mean_score(here).map(rounded),
   }
+}
+
+fn pair_rows(played: [Play], covered: [VersionId]) -> List<PairRow> {
+  var rows = Map<(VersionId, VersionId), PairRow>()
+  for _, own in played.filter(play => covered.has(play.version)).group_by(play => play.player) {
+    for earlier in own {
+      for later in own {
+        if earlier.position >= later.position { continue }
+
+        (some(earlier_score), some(later_score)) = (earlier.score, later.score) else continue
+        empty = PairRow { earlier: earlier.version, later: later.version }
+        edit row = rows.get_or_insert((earlier.version, later.version), empty)
+        if earlier_score > later_score {
+          row.prefer_earlier += 1
+        } else if earlier_score < later_score {
+          row.prefer_later += 1
+        } else {
+          row.ties += 1
+        }
+      }
+    }
+  }
+
+  rows.values().sorted_by(row => (row.earlier, row.later))
 }
 
 fn positions_in(played: [Play]) -> List<Int> {

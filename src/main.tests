@@ -881,7 +881,7 @@ test "the results are for historians, and leave out a session that's unreported 
     if each(false, true) { expect report_both_absent(asa, id).status() == 204 }
     expect hilda.get("/results.csv").body == export_header
     compared = hilda.get("/comparison")
-    expect compared.json_at("shared_positions") == "[]"
+    expect compared.json_at("shared_positions") == "[]" and compared.json_at("pairs") == "[]"
     expect compared.json_at("versions") == "[{unplayed_row(1)},{unplayed_row(2)}]"
   })
 }
@@ -891,7 +891,7 @@ fn unplayed_row(version: Int) -> Text {
     + `"players":0,"ratings":0,"mean":null,"balanced_mean":null,"positions":[]}`
 }
 
-test "the comparison gives each version's means, in all and at each position" {
+test "the comparison gives each version's means, and who preferred which of each pair" {
   with_server(() => {
     compared = run_rated_study().0.get("/comparison")
     expect compared.json_at("shared_positions") == "[1,2]" and compared.int_at("versions.size") == 2
@@ -903,6 +903,9 @@ test "the comparison gives each version's means, in all and at each position" {
       == `{"version":2,"players":4,"ratings":4,"mean":3.5,"balanced_mean":3.5,"positions":[`
         + `{"position":1,"players":2,"ratings":2,"mean":3},`
         + `{"position":2,"players":2,"ratings":2,"mean":4}]}`
+    expect compared.json_at("pairs")
+      == `[{"earlier":1,"later":2,"prefer_earlier":0,"prefer_later":1,"ties":1},`
+        + `{"earlier":2,"later":1,"prefer_earlier":0,"prefer_later":1,"ties":0}]`
   })
 }
 
@@ -929,7 +932,7 @@ test "the comparison covers every version, retired or not, or just those that ar
     }
 
     of_one = hilda.get("/comparison?versions=1")
-    expect of_one.json_at("shared_positions") == "[1,2]"
+    expect of_one.json_at("shared_positions") == "[1,2]" and of_one.json_at("pairs") == "[]"
     expect of_one.json_at("versions") == "[{of_two.json_at("versions.0")}]"
     for listed in ["1,4", "1,1", "", ",", "1,", "one", "0", "-1", "1.0", "1,%202", "1&versions=2"] {
       expect hilda.get("/comparison?versions={listed}").status() == 400
