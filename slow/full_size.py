@@ -1,5 +1,5 @@
 #!/usr/bin/env python3
-"""Fills the built server to its quotas, and times it. Usage: slow/full_size.py PROGRAM"""
+"""Fills the built server to its quotas, and times it. Usage: slow/full_size.py PROGRAM [SCENE...]"""
 import http.client
 import json
 import os
@@ -25,7 +25,7 @@ def call(token, method, path, body=None, source="127.0.0.1", statuses=range(200,
     text = reply.read()
     connection.close()
     assert reply.status in statuses, (method, path, reply.status, text)
-    return json.loads(text or "null")
+    return text.decode() if path.endswith(".csv") else json.loads(text or "null")
 
 
 def timed(label, work):
@@ -112,7 +112,46 @@ def run_with_saves():
     print(f"{time.monotonic() - began:8.3f} s  book the pair\n{slowest:8.3f} s  the slowest save")
 
 
-for scene in [run, run_with_saves]:
+def run_with_ratings():
+    """5,000 sessions are played, and each player gives the longest comment."""
+    historian = call(None, "POST", "/login", {"name": "hilda", "password": "a long password"})["token"]
+    call(historian, "PUT", "/terms", {"gap_hours": 1, "notice_hours": 0, "patience_hours": 0})
+    for number in range(VERSIONS):
+        call(historian, "POST", "/versions", {"name": f"v{number}"})
+
+    def play(pairs):
+        for pair in pairs:
+            soon = datetime.now(timezone.utc) + timedelta(seconds=3)
+            game = {"starts": soon.isoformat(), "ends": (soon + timedelta(microseconds=10)).isoformat()}
+            for player in pair:
+                call(player, "PUT", "/me/times", {"times": [game]})
+            call(historian, "POST", "/tables", {"place": "x", "time": game})
+        time.sleep(3)
+        for pair in pairs:
+            session = call(pair[0], "GET", "/me/sessions")["items"][0]["id"]
+            for score, player in zip([2, 5], pair):
+                call(player, "PUT", f"/me/sessions/{session}/rating", {"score": score, "comment": "\1" * 2_000})
+            call(historian, "POST", f"/sessions/{session}/played", {"outcome": "draw"})
+
+    # The first pair are removed, to make room for the last.
+    first_pair = [enroll(0, []), enroll(1, [])]
+    play([first_pair])
+    for player in first_pair:
+        call(historian, "DELETE", f"/people/{call(player, 'GET', '/me')['id']}")
+    with ThreadPoolExecutor(4) as pool:
+        players = list(pool.map(lambda number: enroll(number, []), range(2, 2 * TABLES)))
+    timed("play and rate", lambda: play(list(zip(players[::2], players[1::2]))))
+
+    began = time.monotonic()
+    versions = timed("/comparison", lambda: call(historian, "GET", "/comparison"))["versions"]
+    export = timed("/results.csv", lambda: call(historian, "GET", "/results.csv"))
+    assert time.monotonic() - began < 10
+    assert sum(version["ratings"] for version in versions) == len(export.splitlines()) - 1 == 2 * TABLES
+    assert all(version["mean"] == version["balanced_mean"] == 3.5 for version in versions)
+    timed("/sessions?limit=200", lambda: call(historian, "GET", "/sessions?limit=200"))
+
+
+for scene in [globals()[name] for name in sys.argv[2:]] or [run, run_with_saves, run_with_ratings]:
     with tempfile.TemporaryDirectory() as data:
         settings = {"PORT": str(PORT), "DATA": data, "HISTORIAN_NAME": "hilda", "HISTORIAN_PASSWORD": "a long password"}
         server = subprocess.Popen([sys.argv[1]], env=os.environ | settings, stdout=subprocess.PIPE)

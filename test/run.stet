@@ -77,16 +77,20 @@ fn main() {
   longest = "ab3d".repeat(1_024)
   ann = json.parse(signed_in("/login", "ann").get("/me").body).at("id").text()
   _ = call(hilda, "PUT", "/people/{ann}/password", json.object().put("password", longest).finish())
-  _ = signed_in("/login", "ann", longest)
+  player = signed_in("/login", "ann", longest)
 
   // The booking is really on the disk.
   _ = exec.stop(server, :kill, 0s)
   server = start()
   sessions = hilda.get("/sessions").body
   id = json.parse(sessions).at("items").item(0).at("id").text()
+  rating = json.object().put("score", 4).put("comment", "\u{1}".repeat(2_000))
+  _ = call(player, "PUT", "/me/sessions/{id}/rating", rating.finish())
   report = json.object().put("outcome", "draw").put("notes", "a".repeat(10_000))
   _ = call(hilda, "POST", "/sessions/{id}/played", report.finish())
   if not hilda.get("/progress").body.contains(`"played":1,`) { panic("the game wasn't counted") }
+  if not hilda.get("/comparison").body.contains(`"balanced_mean":4,`) { panic("there's no mean") }
+  if not hilda.get("/results.csv").body.contains(",draw,4\n") { panic("the score wasn't exported") }
 
   if exec.stop(server, :term, 10s) is not :exited(0) { panic("the server didn't stop cleanly") }
 }
