@@ -103,6 +103,7 @@ pub fn leave(edit state: State, now: Moment, member_id: Str) {
   own_tables = state.tables.all_by(it => it.assistant).under(member_id)
   for table_id in own_tables.after((member_id, now)).keys() {
     invariant only_canceled(old state, state)
+    invariant state.volunteers.row(member_id)?.has_left != false
     invariant if invariants.all_hold(old state) { invariants.all_hold(state) }
     invariant if invariants.all_hold(old state) { only_withdrawn(old state, state) }
 

@@ -32,8 +32,25 @@ pub data Comparison is Json {
   pairs: List<PairRow>,
 }
 
+spec fn counts_each_play(row: VersionRow, played: [Play]) -> Bool {
+  row.players == played.count(play => play.version == row.version)
+    and row.ratings == played.count(play => play.version == row.version and play.score is not none)
+    and every one in row.positions {
+      one.players
+          == played.count(play => play.version == row.version and play.position == one.position)
+        and one.ratings == played.count(
+          play => play.version == row.version
+            and play.position == one.position
+            and play.score is not none
+        )
+    }
+}
+
 // `covered` is in ascending order.
 pub fn compare(played: [Play], covered: [VersionId]) -> Comparison {
+  claim result.versions.map(row => row.version) == covered
+  claim every row in result.versions { counts_each_play(row, played) }
+
   shared_positions = positions_in(played).filter(position => covered.all(version => {
     played.any(
       play => play.version == version and play.position == position and play.score is not none
@@ -45,7 +62,20 @@ pub fn compare(played: [Play], covered: [VersionId]) -> Comparison {
 }
 
 fn version_row(played: [Play], version: VersionId, shared_positions: [Int]) -> VersionRow {
+  claim result.version == version and counts_each_play(result, played)
+
   own = played.filter(play => play.version == version)
+  prove every position: Int {
+    own.count(play => play.position == position)
+      == played.count(play => play.version == version and play.position == position)
+  }
+
+  prove every position: Int {
+    own.count(play => play.position == position and play.score is not none) == played.count(
+      play => play.version == version and play.position == position and play.score is not none
+    )
+  }
+
   shared_means = shared_positions.map(position => {
     mean_score(at(own, position)) else panic("each version has a rating at a shared position")
   })
@@ -61,6 +91,10 @@ fn version_row(played: [Play], version: VersionId, shared_positions: [Int]) -> V
 }
 
 fn position_row(own: [Play], position: Int) -> PositionRow {
+  claim result.position == position
+  claim result.players == own.count(play => play.position == position)
+  claim result.ratings == own.count(play => play.position == position and play.score is not none)
+
   here = at(own, position)
   PositionRow {
     position,

@@ -48,10 +48,56 @@ fn play_of(state: State, id: Str, side: Side) -> Play {
   }
 }
 
+// It's one player's seat in a played session, with the score that they gave it.
+spec fn is_true(play: Play, state: State) -> Bool {
+  state.sessions.row(play.session) is some(session)
+    and session.status is :played(_)
+    and play.player == (if play.side is :first { session.first } else { session.second })
+    and play.version == session.version
+    and play.score == state.ratings.row((play.player, play.session))?.score
+}
+
 // They're in order of start and then session id, with the first side first.
 pub fn all(state: State) -> List<Play> {
-  played = state.sessions.all().keys().filter(id => state.session(id).status is :played(_))
-  played
-    .sorted_by(id => (state.session(id).time.starts, id[..]))
-    .flat_map(id => [play_of(state, id, :first), play_of(state, id, :second)])
+  claim every play in result { is_true(play, state) }
+
+  // Each seat in a played session is listed just once.
+  claim every id: Text {
+    every side: Side {
+      if state.sessions.row(id)?.status is some(:played(_)) {
+        result.count(play => play.session == id and play.side == side) == 1
+      }
+    }
+  }
+
+  ids = state.sessions.all().keys()
+  prove every id: Text {
+    if state.sessions.has(id) { ids.count_of(id) == 1 }
+  }
+
+  spec by_id = ids
+  in_order = ids.sorted_by(id => (state.session(id).time.starts, id[..]))
+  prove every id: Text { in_order.count_of(id) == by_id.count_of(id) } by {
+    permutation_count_of(in_order, by_id, id)
+  }
+
+  var listed = List<Play>()
+  for done, next in in_order {
+    invariant every play in listed { is_true(play, state) }
+    invariant every id: Text {
+      every side: Side {
+        if state.sessions.row(id)?.status is some(:played(_)) {
+          listed.count(play => play.session == id and play.side == side)
+            == in_order[..done].count_of(id)
+        }
+      }
+    }
+
+    if state.session(next).status is not :played(_) { continue }
+
+    listed.push(play_of(state, next, :first))
+    listed.push(play_of(state, next, :second))
+  }
+
+  listed
 }

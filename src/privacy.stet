@@ -1,12 +1,14 @@
 // Proves that a volunteer's replies don't give away a version's name or rules, or who their
-// opponent is. Nothing calls this code.
+// opponent is, and that neither theirs nor an assistant's give away anyone else's rating. Nothing
+// calls this code.
 import error
+import server/members { Members }
 import server/store
-import ./access { volunteer_role }
+import ./access { historian_role, volunteer_role }
 import ./diary { VersionId }
 import ./ratings { Rating }
 import ./routes/pages { Page }
-import ./routes/sessions { OwnWanted, PlayerView }
+import ./routes/sessions { OwnWanted, PlayerView, Wanted }
 import ./routes/terms { TermsBody }
 import ./routes/times { TimesView }
 import ./spans { Span }
@@ -85,7 +87,7 @@ spec fn seat_in(state: State, now: Moment, id: Str, viewer: Str) -> PlayerView? 
     version: session.version,
     side: if session.first == viewer { :first } else { :second },
     for_newcomers: session.is_for_newcomers,
-    can_rate: ratings.refusal(state, now, viewer, session) is none,
+    can_rate: ratings.refusal_due(state, now, viewer, session) is none,
     rating: state.ratings.row((viewer, id)),
   }
 }
@@ -134,5 +136,31 @@ pub fn opponents_change_no_reply(
   }
 
   prove if look_alike(a, b, viewer, now) and asked is :drop_out(_) { identical(one, another) }
+  prove if look_alike(a, b, viewer, now) and asked is :rate(id, _) {
+    seat_in(a, now, id, viewer) == seat_in(b, now, id, viewer)
+  }
+
+  prove if look_alike(a, b, viewer, now) and asked is :rate(_, _) { identical(one, another) }
   proof_only(not look_alike(a, b, viewer, now) or identical(one, another))
+}
+
+// An assistant's list of sessions stays the same if the ratings are swapped for any others.
+pub fn ratings_change_no_list(
+  state: State,
+  people: Members,
+  role: Int,
+  wanted: Wanted,
+  others: store.Table<(Text, Text), Rating>,
+) -> ProofOnly<Bool> fails nothing {
+  claim if role < historian_role { result }
+
+  var other = copy state
+
+  // allow(lost-edit): It's only compared with the real study.
+  other.ratings = copy others
+  (one, another) = (
+    sessions.all_sessions(state, people, role, wanted),
+    sessions.all_sessions(other, people, role, wanted),
+  )
+  proof_only(identical(one, another))
 }

@@ -27,30 +27,78 @@ fn may_have_taught(session: Session, now: Moment) -> Bool {
   }
 }
 
-// Why this player can't rate a session of theirs now. It's none if they can.
-pub fn refusal(state: State, now: Moment, player_id: Str, session: Session) -> Refusal? {
-  if session.status is :missed | :canceled { return :not_played }
-  if not may_have_taught(session, now) { return :not_begun }
+// A later session of this player's was played, or has begun and is still to be reported.
+pub spec fn has_moved_on(state: State, now: Moment, player_id: Str, since: Moment) -> Bool {
+  any id: Text {
+    state.sessions.row(id) is some(later)
+      and (later.first == player_id or later.second == player_id)
+      and later.time.starts > since
+      and (later.status is :played(_) or (later.status is :booked and later.time.starts <= now))
+  }
+}
 
-  own = state.sessions.all_with_key(it => it.player, player_id).values()
-  if own.any(other => other.time.starts > session.time.starts and may_have_taught(other, now)) {
-    return :closed
+pub spec fn refusal_due(state: State, now: Moment, player_id: Str, session: Session) -> Refusal? {
+  if session.status is :missed | :canceled { return :not_played }
+  if session.status is :booked and now < session.time.starts { return :not_begun }
+  if has_moved_on(state, now, player_id, session.time.starts) { :closed } else { none }
+}
+
+// The start of the latest session that may have taught this player a version.
+pub fn latest_start(state: State, now: Moment, player_id: Str) -> Moment? {
+  claim every since: Moment {
+    has_moved_on(state, now, player_id, since) == (result is some(starts) and starts > since)
   }
 
-  none
+  own = state.sessions.all_with_key(it => it.player, player_id).values()
+  prove every since: Moment {
+    has_moved_on(state, now, player_id, since)
+      == own.any(session => session.time.starts > since and may_have_taught(session, now))
+  }
+
+  own.filter(session => may_have_taught(session, now)).map(session => session.time.starts).max()
+}
+
+// Why a player with that `latest_start` can't rate this session of theirs. It's none if they can.
+pub fn refusal(session: Session, now: Moment, latest: Moment?) -> Refusal? {
+  if session.status is :missed | :canceled { return :not_played }
+  if not may_have_taught(session, now) { return :not_begun }
+  if latest is some(starts) and starts > session.time.starts { :closed } else { none }
 }
 
 pub fn give(edit state: State, now: Moment, id: Str, side: Side, rating: Rating) {
+  // It's saved whole unless a refusal is due, and nothing else changes.
+  claim (old state).sessions.row(id) is some(rated)
+    and succeeds == (refusal_due(old state, now, rated.player(side), rated) is none)
+    and (fails or state.ratings.row((rated.player(side), id)) == some(rating))
+    and state.ratings.differs_only_at((old state).ratings, (rated.player(side), id))
+  claim identical(state, State { ..old state, ratings: state.ratings })
+
   session = state.session(id)
-  if refusal(state, now, session.player(side), session) is some(reason) {
+  player_id = session.player(side)
+  if refusal(session, now, latest_start(state, now, player_id)) is some(reason) {
     fail error.conflict(reason.message, code: reason.code)
   }
 
-  state.ratings.put((session.player(side), id), rating)
+  state.ratings.put((player_id, id), rating)
 }
 
+spec fn without_comment(rating: Rating?) -> Rating? { Rating { score: (try rating).score } }
+
 pub fn erase_comments(edit state: State, player_id: Str) {
-  for key in state.ratings.all().under(player_id).keys() {
-    _ = state.ratings.update(key, rating => { rating.comment = "" })
+  claim every key: (Text, Text) {
+    was = (old state).ratings.row(key)
+    state.ratings.row(key) == if key.0 == player_id { without_comment(was) } else { was }
+  }
+
+  claim identical(state, State { ..old state, ratings: state.ratings })
+
+  own = state.ratings.all().under(player_id).keys()
+  for done, own_key in own {
+    invariant every key: (Text, Text) {
+      was = (old state).ratings.row(key)
+      state.ratings.row(key) == if own[..done].has(key) { without_comment(was) } else { was }
+    }
+
+    _ = state.ratings.update(own_key, rating => { rating.comment = "" })
   }
 }

@@ -1,6 +1,6 @@
 // The rules that every change to the stored data has to pass. They read the rows' fields, and don't
 // call the helpers that booking uses, so that a slip in one of those can't hide here too.
-import ./diary { Game, Side }
+import ./diary { Diary, Game, Side }
 import ./session { Session }
 import ./state { State }
 import ./volunteer { Volunteer }
@@ -196,7 +196,7 @@ pub fn versions_are_fixed(before: State, after: State) -> Bool {
 // Whether this player has begun this session, and nothing in their diary has begun since.
 fn is_latest_game(state: State, player_id: Str, id: Str, now: Moment) -> Bool {
   session = state.sessions.get(id) else return false
-  diary = state.volunteers.get(player_id)?.diary else return false
+  diary = state.volunteers.get(player_id)?.diary else Diary()
   starts = session.time.starts
   (session.first == player_id or session.second == player_id)
     and (session.status is :played(_) or (session.status is :booked and starts <= now))

@@ -53,6 +53,7 @@ pub fn own_sessions(
   role: Int,
   wanted: OwnWanted,
 ) -> Page<PlayerView> {
+  latest = ratings.latest_start(state, now, member_id)
   own = state.sessions.all_with_key(it => it.player, member_id).reversed()
   page = own.page(wanted.from, wanted.limit, (id, session) => PlayerView {
     id,
@@ -62,7 +63,7 @@ pub fn own_sessions(
     version: session.version,
     side: access.own_side(session, member_id) else panic("a session is listed under its players"),
     for_newcomers: session.is_for_newcomers,
-    can_rate: access.plays(role) and ratings.refusal(state, now, member_id, session) is none,
+    can_rate: access.plays(role) and ratings.refusal(session, now, latest) is none,
     rating: state.ratings.get((member_id, id)),
   })
 
@@ -116,8 +117,8 @@ pub data StaffView is Json {
   for_newcomers: Bool,
   outcome: Outcome?,
   notes: Text,
-  first_rating: Rating??,
-  second_rating: Rating??,
+  first_rating: Rating?? = none,
+  second_rating: Rating?? = none,
 }
 
 pub data Wanted is http.Query { status: Stage? = none, from: Text = "", limit: PageSize = 50 }
@@ -141,15 +142,19 @@ pub fn all_sessions(state: State, people: Members, role: Int, wanted: Wanted) ->
     for_newcomers: session.is_for_newcomers,
     outcome: session.outcome(),
     notes: session.notes,
-    first_rating: rating_shown(state, role, session.first, id),
-    second_rating: rating_shown(state, role, session.second, id),
   })
 
-  Page { items: page.items, next: page.next }
+  if not access.sees_all_ratings(role) { return Page { items: page.items, next: page.next } }
+
+  Page { items: page.items.map(view => with_ratings(state, view)), next: page.next }
 }
 
-fn rating_shown(state: State, role: Int, player_id: Str, id: Str) -> Rating?? {
-  if access.sees_all_ratings(role) { some(state.ratings.get((player_id, id))) } else { none }
+fn with_ratings(state: State, view: StaffView) -> StaffView {
+  StaffView {
+    ..view,
+    first_rating: some(state.ratings.get((view.first.id, view.id))),
+    second_rating: some(state.ratings.get((view.second.id, view.id))),
+  }
 }
 
 type Notes = Text where it.size <= 10_000
