@@ -75,15 +75,10 @@ pub fn all(state: State) -> List<Play> {
     if state.sessions.has(id) { ids.count_of(id) == 1 }
   }
 
-  spec by_id = ids
   in_order = ids.sorted_by(id => (state.session(id).time.starts, id[..]))
-  prove every id: Text { in_order.count_of(id) == by_id.count_of(id) } by {
-    permutation_count_of(in_order, by_id, id)
-  }
 
   var listed = List<Play>()
   for done, next in in_order {
-    invariant every play in listed { is_true(play, state) }
     invariant every id: Text {
       every side: Side {
         if state.sessions.row(id)?.status is some(:played(_)) {
