@@ -1,6 +1,6 @@
 # Ancient Game Playtest Diary
 
-An HTTP service that books volunteers to try rival reconstructions of an ancient board game. Volunteers offer times, and assistants offer supervised tables. The service pairs people of similar experience, chooses the version and who moves first, and steers toward the orders of play that the study still lacks. One server runs one study.
+An HTTP service that books volunteers to try rival reconstructions of an ancient board game. Volunteers offer times, and assistants offer supervised tables. The service pairs people of similar experience, chooses the version and who moves first, and steers toward the orders of play that the study still lacks. Players rate each version, and the historian gets the comparison. One server runs one study.
 
 ## Running it
 
@@ -36,11 +36,12 @@ send $ann GET /me/sessions
 | Signed in | `GET /me`, `GET /terms`, `POST /logout` | |
 | | `DELETE /me` | Leaves the study. It needs `password`, unless you've just logged in |
 | Volunteer | `GET`, `PUT /me/times` | Shows or replaces your `times`, each with `starts` and `ends` |
-| | `GET /me/sessions` | Lists your sessions, latest booked first |
+| | `GET /me/sessions` | Lists your sessions, latest booked first, each with `can_rate` and your `rating` |
 | | `POST /me/sessions/:id/drop-out` | Cancels a session that hasn't begun |
+| | `PUT /me/sessions/:id/rating` | Gives or replaces your rating, with a `score` from 1 to 5 and any `comment` |
 | Assistant or historian | `GET`, `POST /tables` | Lists upcoming tables, or offers one for one session, with `place` and a `time` of up to 12 hours |
 | | `DELETE /tables/:id` | Withdraws a table that hasn't begun, and cancels its session |
-| | `GET /sessions` | Lists sessions by time. `?status=` is `booked`, `played`, `missed` or `canceled` |
+| | `GET /sessions` | Lists sessions by time. `?status=` is `booked`, `played`, `missed` or `canceled`. A historian also gets `first_rating` and `second_rating` |
 | | `POST /sessions/:id/played` | Takes `outcome` (`first_won`, `second_won`, `draw` or `unfinished`) and any `notes` |
 | | `POST /sessions/:id/missed` | Takes `absent` (a list of `first` and `second`, which may be empty) and any `notes` |
 | | `GET /versions` | Shows the versions and their rules |
@@ -49,6 +50,8 @@ send $ann GET /me/sessions
 | | `PUT /terms` | Sets `gap_hours` (at first 48), `notice_hours` (24) and `patience_hours` (120) |
 | | `GET /people`, `PUT /assistants/:id`, `DELETE /people/:id` | Lists people, makes one an assistant, or removes one |
 | | `PUT /people/:id/password` | Gives a volunteer or an assistant a new `password`, and ends all their tokens |
+| | `GET /comparison` | Compares the ratings of every version, or just those in `?versions=1,3` |
+| | `GET /results.csv` | Exports a row for each player of each played session |
 
 Lists of people, tables and sessions take `?limit=` and `?from=`, and return `items` and the `next` value for `from`. A refusal has an `error` code and a `message`. No mail is sent, so volunteers have to look at their sessions.
 
@@ -67,6 +70,33 @@ A rematch, or a version that isn't among the most lacking for both, is a comprom
 
 Tables are filled one at a time, so the balance is steered and not guaranteed. Of the tables on offer, a volunteer gets the earliest that can go to them. A booking is never moved, so **offer the nearest tables first.**
 
+## Ratings and the comparison
+
+A player can rate a session from when it begins until their next one does, since a later version would color the verdict. A later session that's canceled or reported missed doesn't count, so rating can reopen. Refusals are 409 `not_begun`, `not_played` and `rating_closed`. Only that player and historians see a rating. A session that's reported missed loses its ratings.
+
+When someone leaves or is removed, their comments are erased and their scores stay. An erased comment can remain in the store's files for up to a day, and in any backup.
+
+`GET /comparison` counts only sessions that were reported as played, including unfinished games and those of people who have left. A game's **position** is 1 for its player's first game, 2 for their second, and so on, whichever versions are covered.
+
+| Field | What it says |
+|-|-|
+| `shared_positions` | The positions at which every covered version has a rating |
+| `versions` | For each `version`, its `players`, how many of them gave `ratings`, and their `mean`. `positions` gives those three for each `position` at which it was played |
+| `balanced_mean`, in each version | The plain average of its means at the shared positions |
+| `pairs` | For each `earlier` and `later` version that somebody played in that order, not necessarily in a row, and rated both: how many `prefer_earlier` or `prefer_later`, and the `ties` |
+
+Means are rounded to two decimals at the end, and are null when there's nothing to average.
+
+**Compare versions by their balanced means.** If people enjoy a game more once they know its kind, the plain mean favors whichever version was mostly played late. The balanced mean gives each shared position the same weight. Say that a version got 2, 3 and 2 as a first game, and 5 as a second. Its mean is 3, and its balanced mean is the average of 2.33 and 5, which is 3.67. That one 5 is half of it, so look at each position's `ratings` too. A version that nobody has rated leaves no shared positions, and makes every balanced mean null, so leave it out with `?versions=`.
+
+`pairs` compares each person with themselves, so it doesn't matter that some score generously. Read a pair's two orders together. If the later version wins in both, that points to the order and not to the rules.
+
+`GET /results.csv` is sorted by start and then session id, with the first side first. It has no names or comments:
+
+    session,starts,player,version,position,previous_version,side,result,score
+
+`player` is an id, `previous_version` is that of their previous played game, and `result` is `won`, `lost`, `draw` or `unfinished`. A missing value is empty.
+
 ## What's checked
 
 The proofs know a person only by their account, and take the store's library on trust. Those about the stored data follow a study from its empty start, so they don't cover rows that were saved before a rule was added.
@@ -82,9 +112,13 @@ The proofs know a person only by their account, and take the store's library on 
 - No new table is longer than 12 hours.
 - Opponents are at most one game apart in experience.
 - A volunteer's wait starts when they first offer a time, and only the report of a played game restarts it.
+- A rating is only given or changed by its own player, for a session that has begun and wasn't missed or canceled, and before any later game of theirs has begun. After that it can only lose its comment, once they've left. Until a session is reported, only the server's clock says whether it has begun.
+- A session loses its ratings when it's reported missed, and at no other time.
 
 **Proved for every route and job, and not checked as it runs** (src/invariants.stet, src/choice.stet, src/main.stet):
 - An account is only removed by a change that first calls the code for leaving the study. That this marks a volunteer as having left, cancels their booking and withdraws an assistant's tables is only tested.
+- An account is only removed by a change that first erases its owner's comments. Erasing is proved to empty all of theirs, and to change no score and nobody else's rating (src/ratings.stet).
+- A rating is only given by a change that has first checked that its caller may play. That the check refuses staff is only tested.
 - A password is only replaced by a change that has first had a historian's permission over that person. That the permission is refused for a historian's account, that old tokens end, and that the person's part in the study stays as it was are only tested.
 - No two sessions share a table unless one was canceled, and nobody is in two booked sessions.
 - The counts behind preference 1 are true counts of what volunteers have played or are booked for, leaving out anyone who has left without playing every version that's now open. They never include a missed or canceled session.
@@ -95,13 +129,17 @@ The proofs know a person only by their account, and take the store's library on 
 **Proved of single functions:**
 - The booking job gets on (src/booking.stet). When it tries a table that can be filled, it fills that table or an earlier one in the same change, and a table that gave way stays due. So each wait is for a booking that has been made, and never for a mere offer. A table that can't be filled leaves the line, and marking tables to be tried again doesn't put back one that's already due. That a table is marked whenever it might be filled, and that its turn then comes, are only tested.
 - Each version's totals count every session of it that was played, by outcome, and no other (src/routes/progress.stet). The list of orders beside them is only tested.
-- A volunteer's replies and refusals from `/terms`, `/me/times`, `/me/sessions` and dropping out don't depend on any version's name or rules (src/privacy.stet). Each session in their list is their own, and shows only its id, status, place, time and version number, their side, and whether it's for newcomers. The other routes depend on nothing but the terms and the volunteer's own part in the study, so not on who their opponent is. These proofs trust each handler to pass the real caller and to send the result. They leave out timing, and whether the list's order or pages depend on an opponent. A volunteer's version and side are chosen partly from their opponent's history.
+- A player's rating is saved whole, unless their session was missed or canceled or hasn't begun, or their next one has. Saving it changes nothing else in the study (src/ratings.stet).
+- The list behind the comparison and the export has each player of each played session once, with that session's version and their score, and nothing from any other session (src/plays.stet). Each `players` and `ratings` in the comparison is a true count of that list (src/comparison.stet).
+- An assistant's list of sessions doesn't depend on any rating (src/privacy.stet).
+- A volunteer's replies and refusals from `/terms`, `/me/times`, `/me/sessions`, dropping out and rating don't depend on any version's name or rules (src/privacy.stet). Each session in their list is their own, and shows only its id, status, place, time and version number, their side, whether it's for newcomers, their own rating, and whether they can give one. The other routes depend on nothing but the terms and the volunteer's own part in the study, so not on who their opponent is, or on anyone else's rating. These proofs trust each handler to pass the real caller and to send the result. They leave out timing, and whether the list's order or pages depend on an opponent. A volunteer's version and side are chosen partly from their opponent's history.
 
 **Only tested:**
 - Retries, all four preferences and the starting side, by comparing drawn studies of 18 volunteers and 56 tables with a plain model (src/model.tests). Each try has to book what the model would, no table may be left free that it would fill, and nobody may be booked later than it would book them, even when the job lags or runs out of order.
 - That a table's turn comes while offers keep arriving. In drawn studies of 10 tables, with times saved before every step of the job, a table that the model would fill, or an earlier one, is filled by the time that each has had a turn. With 301 tables, the whole server books a pair within 10 seconds while someone else saves without a pause.
-- That the whole server sends a volunteer the same bytes when a version's name and rules differ, or their opponent does.
+- That the whole server sends a volunteer the same bytes when a version's name and rules differ, or their opponent does, and sends an assistant and an opponent the same bytes whether or not a player has rated.
+- Each game's position and previous version, which positions are listed and shared, the means and the pairs, by comparing drawn studies with a plain model that works in exact fractions (src/comparison.tests). The export's text, order and results, and `?versions=`, are tested on examples.
 - That a session can't be canceled once it has begun, or reported before then, and that a volunteer's list has all of their sessions.
 - Who may use each route, and what staff are shown; merging and cutting offered times; that an assistant has one table at a time, and isn't blocked by one that began without a session; the quotas; and surviving races and crashes.
 
-slow/full_size.py fills a server to its quotas, which are in NOTES.md. With 10,000 people waiting at once, a table took about 60 ms to fill. Trying 5,000 free tables again, as after a booking or a wide offer, took up to 80 s in the background, and a write was meanwhile answered within 50 ms. While one volunteer kept making all 5,000 due again, a pair waited for one pass over them, which took about two minutes, and the slowest write took 0.35 s. With 301 tables and a few people, that pair was booked within 0.1 s. Saves have no rate limit.
+slow/full_size.py fills a server to its quotas, which are in NOTES.md. With 10,000 people waiting at once, a table took about 60 ms to fill. Trying 5,000 free tables again, as after a booking or a wide offer, took up to 80 s in the background, and a write was meanwhile answered within 50 ms. While one volunteer kept making all 5,000 due again, a pair waited for one pass over them, which took about two minutes, and the slowest write took 0.35 s. With 301 tables and a few people, that pair was booked within 0.1 s. Saves have no rate limit. With 5,000 played sessions, the comparison and the export each took about 0.1 s.
