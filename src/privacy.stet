@@ -97,13 +97,19 @@ spec fn seat_in(state: State, now: Moment, id: Str, viewer: Str) -> PlayerView? 
 pub fn list_shows_only_own_seats(
   state: State,
   viewer: Str,
+  role: Int,
   now: Moment,
   wanted: OwnWanted,
 ) -> ProofOnly<Bool> fails nothing {
   claim result
 
-  page = sessions.own_sessions(state, now, viewer, volunteer_role, wanted)
-  proof_only(every item in page.items { seat_in(state, now, item.id, viewer) == some(item) })
+  page = sessions.own_sessions(state, now, viewer, role, wanted)
+  proof_only(
+    every item in page.items {
+      seat_in(state, now, item.id, viewer) is some(seat)
+        and item == PlayerView { ..seat, can_rate: seat.can_rate and role == volunteer_role }
+    }
+  )
 }
 
 // Two studies that may differ in everything but the terms and the viewer's own part.
