@@ -1,7 +1,8 @@
 # Notes
 
 ## Open questions
-- **Should a volunteer who becomes an assistant lose their comments?** The ticket erases them when someone leaves or is removed, and erasing can't be undone. So here they're kept until that person does leave or is removed.
+- **What should happen when a missed session was really played, and its players have moved on?** They were booked as if it hadn't been, so counting it can break rule 1, 2, 4 or 6, which the ticket doesn't lift. Here a booking that it would make unfair is canceled if it hasn't begun. If that session has begun or was played, the correction gets 409 `clash`, so some true reports can't be recorded.
+- **Should a rating stay if it was given while a later game was wrongly listed as missed?** Rating reopens then, so its player may have known the later version. Ratings aren't dated, and deleting one can't be undone, so here it stays. The correction closes it again.
 
 ## Rules that must always hold
 1. A session for newcomers never includes someone who has played any version.
@@ -11,7 +12,7 @@
 5. Nobody is double-booked, or booked for a time that they didn't offer, and no table has two sessions. A table stays taken unless its session is canceled, and a player's times cover their booking until it begins.
 6. Opponents have similar experience: both are newcomers, or neither is and they're at most one game apart.
 7. A pair is given the version that the study's orders of play most lack, of those that both can play. It exists, and isn't retired.
-8. A table goes to the longest-waiting volunteer who can be paired at it, and until its notice begins, it isn't left free while someone can be. A wait runs from when they first offer a time, or from the report of their last game. A missed or canceled session doesn't restart it.
+8. A table goes to the longest-waiting volunteer who can be paired at it, and until its notice begins, it isn't left free while someone can be. A wait runs from when they first offer a time, or from the report of their last game, or from when a missed session of theirs is corrected to played, whichever is latest. A missed or canceled session doesn't restart it.
 9. A volunteer sees their version's number, but never a version's name or rules, or who their opponent is.
 10. One volunteer's saving of times can't keep other people from being booked.
 11. A report of absence never clears times that were saved once the session had begun.
@@ -19,19 +20,23 @@
 13. Nobody gives or changes a rating once they may have learned a later version.
 14. Only its player and historians can see a rating, or anything worked out from it.
 15. The comparison and the export count each player of each played session once, and nothing from any other session.
+16. Only a historian can change a report, and a played session never becomes missed.
+17. However often it's corrected, a session counts once, with its latest outcome.
 
 ## Other rules
 - Experience is the games that a person has played in this study, under one account.
-- A report is final. A game that was begun and not finished counts as played, so an assistant shouldn't teach the rules until both players have arrived.
+- A game that was begun and not finished counts as played, so an assistant shouldn't teach the rules until both players have arrived.
 - Someone who leaves partway is replaced: their games stay in the totals, and the order that they began counts as lacking again. Once a version is added, that also goes for those who had played all the others before they left.
 - A booking doesn't move up when an earlier table is offered.
 - Dropping out doesn't cost a volunteer their place in the queue. The historian can remove someone who keeps doing it.
 - A volunteer's version and side are chosen partly from their opponent's history, and what they can infer from that is acceptable.
 - A session stays booked until it's reported, and its players get no other booking until then. It can be reported once it has begun, by its assistant or a historian.
+- A correction is refused for bad values first, then with 404, `not_reported` or `clash`. Its `notes` may be left out, but not null. No record is kept of what it replaced.
+- A missed session that's corrected takes its place in each player's order by when it started, so their later games move down one position. Their waits restart even if they've played since. The times that its absence cleared and the ratings that it deleted don't come back.
 - Only a table's own assistant, or a historian, can withdraw it, and not once it has begun or its session has been reported. An assistant supervises one table at a time. A table with a session blocks them until its end, even once it's reported, but one that has begun without a session blocks no other.
 - A table that starts within the notice is refused, and a seat that's given up within the notice isn't refilled.
 - A new table that's longer than 12 hours gets 400 `too_long`, which is checked after `too_soon`. Longer ones that are already stored stay.
-- A free table is tried when it's offered, at the start of its last 24 hours of booking, when someone offers its time or becomes free for it, when a booking elsewhere is made, canceled or missed, when someone leaves, and when the versions or terms change. If either of its players is free for an earlier table that's due to be tried, the earlier ones that can be filled are filled first, except in its last hour of booking.
+- A free table is tried when it's offered, at the start of its last 24 hours of booking, when someone offers its time or becomes free for it, when a booking elsewhere is made, canceled or missed, when a missed session is corrected, when someone leaves, and when the versions or terms change. If either of its players is free for an earlier table that's due to be tried, the earlier ones that can be filled are filled first, except in its last hour of booking.
 - Offered times that touch or overlap are joined. New times that leave out an upcoming booking are refused.
 - Dropping out of a session cuts its time out of that player's times, which can leave them more than an offer may have. Being reported absent clears all of them, unless they've saved times, even the same ones, at or after the session's start. Times that were stored before saves were dated count as saved before it.
 - Leaving, being removed or becoming an assistant takes effect at once, and cancels a person's upcoming booking. An assistant who leaves or is removed also loses their upcoming tables. A session that has begun waits for its report.
@@ -41,7 +46,7 @@
 - A rating is refused for bad values first, then for a caller who is staff, then for someone else's session, and then with `not_played`, `not_begun` or `rating_closed`. A `comment` may be left out, but not null.
 - Rating is optional, and affects no booking, times or place in the queue. Games that were played before there were ratings follow the same rules.
 - Reporting a session missed deletes its ratings. Leaving or being removed erases a person's comments in the same change, and their scores stay.
-- A volunteer who becomes an assistant still sees their own ratings in `/me/sessions`, and `can_rate` is false.
+- A volunteer who becomes an assistant still sees their own ratings in `/me/sessions`, and `can_rate` is false. They keep their comments until they leave or are removed.
 - `?versions=` takes numbers as `/versions` writes them, so an empty list, a space or `01` is malformed. A study with no versions has no shared positions.
 - The export's lines end in LF.
 - Staff never play, and an assistant can't go back to being a volunteer, since they can read every version's rules.
