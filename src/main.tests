@@ -952,6 +952,143 @@ test "someone who is removed still counts in the comparison and the export" {
   })
 }
 
+fn correct(caller: TestClient, id: Str, outcome: Str, notes: Text? = none) -> Reply {
+  body = json.object().put("outcome", outcome)
+  caller.post(
+    "/sessions/{id}/correction",
+    (if notes is some(text) { body.put("notes", text) } else { body }).finish(),
+  )
+}
+
+fn whole_week() -> Span { Span { starts: slot(0).starts, ends: slot(7).starts } }
+
+// Ann and Bo offer the whole week, and are booked for version 1 at 10:00 on Monday. Returns the
+// historian, the assistant, those two and the session's id.
+fn book_in_open_week() -> (TestClient, TestClient, TestClient, TestClient, Text) {
+  (hilda, asa) = open_short_study()
+  (ann, bo) = (enroll("ann", [whole_week()]), enroll("bo", [whole_week()]))
+  _ = offer_table(asa, slot(0))
+  expect history(ann) == ["booked 1"] and latest(ann, "side") == "first"
+  (hilda, asa, ann, bo, latest(ann, "id"))
+}
+
+fn report_close_game(staff: TestClient, id: Str) {
+  wait_until(slot(0).ends)
+  report = `{"outcome":"first_won","notes":"Close game"}`
+  expect staff.post("/sessions/{id}/played", report).status() == 204
+}
+
+// Version 1's totals that aren't 0, as in "played 1, draw 1".
+fn first_totals(staff: TestClient) -> Text {
+  progress = staff.get("/progress")
+  ["played", "first_won", "second_won", "draw", "unfinished"]
+    .map(field => "{field} {progress.int_at("totals.0.{field}")}")
+    .filter(total => not total.ends_with(" 0"))
+    .join(", ")
+}
+
+// All that a historian is shown of the sessions.
+fn records(hilda: TestClient) -> List<Text> {
+  wait(2s)
+  ["/sessions", "/progress", "/comparison", "/results.csv"].map(path => hilda.get(path).body)
+}
+
+test "a correction changes a game's outcome, and keeps its notes and ratings" {
+  with_server(() => {
+    (hilda, asa, ann, _, id) = book_in_open_week()
+    report_close_game(asa, id)
+    expect rate(ann, id, 4).status() == 204
+    expect correct(hilda, id, "second_won").status() == 204
+    for _ in 0..2 {
+      listed = hilda.get("/sessions")
+      expect listed.text_at("items.0.outcome") == "second_won"
+      expect listed.text_at("items.0.notes") == "Close game"
+      expect listed.int_at("items.0.first_rating.score") == 4
+      expect first_totals(hilda) == "played 1, second_won 1"
+
+      export = hilda.get("/results.csv").body
+      [_, first, second] = export.lines() else panic("there are two rows")
+      expect first.ends_with(",1,1,,first,lost,4") and second.ends_with(",1,1,,second,won,")
+      kill()
+      start([])
+    }
+  })
+}
+
+test "an earlier game can be corrected twice after a player has gone, and counts once" {
+  with_server(() => {
+    (hilda, asa, ann, bo, id) = book_in_open_week()
+    report_close_game(asa, id)
+    _ = play(asa, [ann, bo], slot(1), "unfinished")
+    expect hilda.delete("/people/{id_of(bo)}").status() == 204
+    before = hilda.get("/results.csv").body
+    for _ in 0..2 { expect correct(hilda, id, "draw", "").status() == 204 }
+
+    expect hilda.get("/sessions").text_at("items.0.notes") == ""
+    expect first_totals(hilda) == "played 1, draw 1"
+    export = hilda.get("/results.csv").body
+    expect export.lines().size == 5 and export != before
+    expect export == before.replace(",won,", ",draw,").replace(",lost,", ",draw,")
+  })
+}
+
+test "correcting a played game doesn't restart its players' waits" {
+  with_server(() => {
+    (hilda, asa, ann, bo, id) = book_in_open_week()
+    (cy, di) = (enroll("cy", [whole_week()]), enroll("di", [whole_week()]))
+    _ = offer_table(asa, slot(0, 14))
+    report_close_game(asa, id)
+    wait_until(slot(0, 14).ends)
+    expect report_played(asa, latest(cy, "id")).status() == 204
+
+    wait_until(slot(1, 9).starts)
+    expect correct(hilda, id, "draw").status() == 204
+    _ = offer_table(asa, slot(1, 18))
+    for player in [ann, bo] { expect history(player) == ["played 1", "booked 2"] }
+    for player in [cy, di] { expect history(player) == ["played 2"] }
+  })
+}
+
+test "a session that's booked, canceled or unknown can't be corrected" {
+  with_server(() => {
+    (hilda, _, ann, _, id) = book_in_open_week()
+    if each(false, true) {
+      expect ann.post("/me/sessions/{id}/drop-out", "").status() == 204
+    }
+
+    before = records(hilda)
+    expect refusal_of(correct(hilda, id, "draw")) == "409 not_reported"
+    wait_until(slot(0, 11).starts)
+    expect refusal_of(correct(hilda, id, "draw")) == "409 not_reported"
+    expect correct(hilda, "unknown", "draw").status() == 404
+    expect records(hilda) == before
+  })
+}
+
+test "a report is only changed by a historian's correction, with good values" {
+  with_server(() => {
+    (hilda, asa, ann, _, id) = book_in_open_week()
+    report_close_game(asa, id)
+    before = records(hilda)
+    for other in [asa, ann] { expect correct(other, id, "draw").status() == 403 }
+    expect correct(anonymous(), id, "draw").status() == 401
+    for body in [`{"notes":"Hm"}`, `{"outcome":"missed"}`, `{"outcome":"draw","notes":null}`] {
+      expect hilda.post("/sessions/{id}/correction", body).status() == 400
+    }
+
+    longest = "é".repeat(5_000)
+    expect correct(hilda, id, "draw", longest + "x").status() == 400
+    for staff in [asa, hilda] {
+      expect refusal_of(report_played(staff, id)) == "409 closed"
+      expect refusal_of(report_both_absent(staff, id)) == "409 closed"
+    }
+
+    expect records(hilda) == before and first_totals(hilda) == "played 1, first_won 1"
+    expect correct(hilda, id, "draw", longest).status() == 204
+    expect asa.get("/sessions").text_at("items.0.notes") == longest
+  })
+}
+
 fn set_password(caller: TestClient, id: Str, password: Str = "another long one") -> Reply {
   caller.put("/people/{id}/password", json.object().put("password", password).finish())
 }
@@ -1160,6 +1297,7 @@ fn set_up_customer(name: Str) -> Customer {
       (assistant, "POST /versions/*"),
       (assistant, "/people/*"),
       (assistant, "/assistants/*"),
+      (assistant, "POST /sessions/:id/correction"),
       (assistant, "/comparison"),
       (assistant, "/results.csv"),
     ],
@@ -1399,6 +1537,7 @@ fn take_part(
   expect rate(ann, id, 4).status() == 204
   expect ann.post("/me/sessions/{id}/drop-out", "").contains("begun")
   expect ann.post("/sessions/{id}/missed", `{"absent":[]}`).status() == 403
+  expect correct(ann, id, "draw").status() == 403
 
   // This step hides nothing, but starts both worlds' random numbers again. By now they may have
   // drifted apart, even in two runs of one world, and the next session's id would differ by chance.
@@ -1429,6 +1568,7 @@ test "a volunteer can't tell what a version is called, or what its rules are" {
     offer_three_tables(hilda)
     take_part(edit worlds, ann, hilda, [ann, bo, anonymous()])
     expect bo.post("/sessions/{latest(bo, "id")}/missed", `{"absent":[]}`).status() == 403
+    expect correct(bo, latest(bo, "id"), "draw").status() == 403
     expect rate(bo, latest(bo, "id"), 4).contains("not_begun")
     worlds.also_get(["/me/sessions?limit=1"])
   })
@@ -1472,6 +1612,7 @@ test "neither an assistant nor an opponent can tell whether a player has rated, 
       _ = outsider.post("/me/sessions/{id}/drop-out", "")
       _ = outsider.delete("/tables/{table_id}")
       _ = report_both_absent(outsider, id)
+      _ = correct(outsider, id, "draw")
     }
 
     worlds.also_get(["/sessions?status=played"])

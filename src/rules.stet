@@ -1,5 +1,6 @@
 // The rules that every change to the stored data has to pass. They read the rows' fields, and don't
 // call the helpers that booking uses, so that a slip in one of those can't hide here too.
+import ./access { historian_role }
 import ./diary { Diary, Game, Side }
 import ./session { Session }
 import ./state { State }
@@ -121,13 +122,21 @@ pub fn tables_are_short(before: State, after: State) -> Bool {
   })
 }
 
-// A session begins as booked and is closed once. Nothing else about it changes.
+// A session begins as booked and is closed once. After that, a report of play can be replaced by
+// another. Nothing else about it changes.
 pub fn sessions_close_once(before: State, after: State) -> Bool {
   after.sessions.all_changes(before.sessions, (_, was, now) => {
     new = now else return false
     earlier = was else return new.status is :booked
-    earlier.status is :booked and new == Session { ..earlier, status: new.status, notes: new.notes }
+    is_correction = earlier.status is :played(_) and new.status is :played(_)
+    (earlier.status is :booked or is_correction)
+      and new == Session { ..earlier, status: new.status, notes: new.notes }
   })
+}
+
+pub fn only_historians_correct(before: State, after: State, role: Int) -> Bool {
+  role >= historian_role
+    or after.sessions.all_old_rows(before.sessions, was => was.status is :booked | :canceled)
 }
 
 // Whether this is the diary's entry for that player's part in that session.

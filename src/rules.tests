@@ -12,8 +12,9 @@ fn broken_rule(
   make_edit: fn(edit State),
   now: Moment = Moment.epoch(),
   user_id: Str = "",
+  role: Int = 0,
 ) -> Text {
-  var after = copy before, tx = saved_state.fake_tx(user_id, now)
+  var after = copy before, tx = saved_state.fake_tx(user_id, now, role)
   make_edit(edit after)
   saved_state.run_rules(before, after, edit tx)
   if tx.broken_rule is some(rule) { "{rule.text()}" } else { "" }
@@ -224,6 +225,33 @@ test "what's settled stays so" {
   var missed = booked()
   close_as(edit missed, :missed, false)
   expect rule_against(fair_session(), missed) == "sessions close once"
+}
+
+fn closed_as(status: Status) -> State {
+  var study = booked()
+  close_as(edit study, status, status is :played(_))
+  study
+}
+
+fn rule_against_correction(before: State, new: Session, role: Int = historian_role) -> Text {
+  broken_rule(before, study => study.sessions.put("s", new), role: role)
+}
+
+test "only a historian changes a report" {
+  played = Session { ..fair_session(), status: :played(:draw) }
+  new = each(Session { ..played, status: :played(:first_won) }, Session { ..played, notes: "Hm" })
+  expect rule_against_correction(closed_as(played.status), new) == ""
+  expect rule_against_correction(closed_as(played.status), new, each(0..historian_role))
+    == "only historians correct"
+}
+
+test "not even a historian undoes a game, changes its version or revives a canceled one" {
+  (fair, rule) = (fair_session(), "sessions close once")
+  played = Session { ..fair, status: :played(:draw) }
+  undone = Session { ..fair, status: each(:booked, :missed, :canceled) }
+  expect rule_against_correction(closed_as(played.status), undone) == rule
+  expect rule_against_correction(closed_as(played.status), Session { ..played, version: 3 }) == rule
+  expect rule_against_correction(closed_as(:canceled), played) == rule
 }
 
 fn rule_against_rating(

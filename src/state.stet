@@ -150,6 +150,12 @@ pub State is saved_state.Stored {
       tx.keeps_rule("sessions close once", rules.sessions_close_once(before, after))
     proved require sessions_close_once
 
+    only_historians_correct = tx.keeps_rule(
+      "only historians correct",
+      rules.only_historians_correct(before, after, tx.role),
+    )
+    proved require only_historians_correct
+
     sessions_reach_diaries = rules.sessions_reach_diaries(before, after)
     tx.guard_rule("sessions reach diaries", sessions_reach_diaries)
 

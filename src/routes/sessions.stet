@@ -4,8 +4,9 @@ import json { Json }
 import server/http { Request, Response, SignedIn, Staff }
 import server/members { Members }
 import server/verbs { Verbs }
-import /src/access
+import /src/access { Historian }
 import /src/closing
+import /src/corrections
 import /src/diary { Side, VersionId }
 import /src/ratings { Rating }
 import /src/session { every_stage, Outcome, Stage }
@@ -22,6 +23,7 @@ pub fn add_routes(edit router: http.Router<Text>) {
   router.read("GET /sessions", list)
   router.write("POST /sessions/:id/played", report_played)
   router.write("POST /sessions/:id/missed", report_missed)
+  router.write("POST /sessions/:id/correction", correct)
 }
 
 // A player isn't told who anyone else is, or shown a version's rules.
@@ -175,6 +177,16 @@ fn report_missed(caller: Staff<Text>, request: Request, id: Str, report: Missed)
   database.write(request, caller, (state, tx) => {
     access.permit_managing(tx, error.found(state.sessions.get(id)).assistant)
     closing.record_missed(edit state, tx.now, id, report.absent, report.notes)
+    http.empty(204)
+  })
+}
+
+data Correction { outcome: Outcome, notes: Notes? = none }
+Correction is Json { null_is_none = false }
+
+fn correct(historian: Historian, request: Request, id: Str, correction: Correction) -> Response {
+  database.write(request, historian.caller, (state, _) => {
+    corrections.correct(edit state, id, correction.outcome, correction.notes)
     http.empty(204)
   })
 }
