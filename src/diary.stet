@@ -12,7 +12,7 @@ pub type Side = first | second
 pub data Game { session: Text, version: VersionId, opponent: Text, side: Side, time: Span }
 
 // There's only one booking at a time. So what a volunteer had played when they were booked is just
-// what they'll have played when they sit down, whichever sessions are missed.
+// what they'll have played when they sit down, unless a missed session is corrected.
 pub type Diary { pub readonly played: List<Game> = [], pub readonly booked: Game? = none }
   // Nobody plays a version twice, or is booked for one that they've played.
   // allow(slow-guard): A diary has one game for each of a study's few versions.
@@ -29,6 +29,10 @@ pub Diary is Equal
 pub fn Diary.new() -> Diary { Diary {} }
 
 pub fn Diary.experience(self) -> Int { @played.size }
+
+pub fn Diary.experience_at(self, time: Moment) -> Int {
+  @played.count(game => game.time.starts < time)
+}
 
 pub fn Diary.is_newcomer(self) -> Bool { @played.is_empty() }
 
@@ -51,12 +55,19 @@ pub fn Diary.book(edit self, take game: Game) {
   @booked = game
 }
 
-// Counts the booked game as played. Nothing else adds to a volunteer's experience.
+// Counts the booked game as played.
 pub fn Diary.finish(edit self) {
   claim (old @booked) is some(game) and @played == old @played + [game]
   claim @booked is none
 
   @played.push(@booked.take() else panic("a session's players are booked for it"))
+}
+
+// Counts a game that was taken for missed, in its place among the others.
+pub fn Diary.add_late(edit self, take game: Game) {
+  proved require not @has_played(game.version) and @booked?.version != game.version
+
+  @played.insert(@experience_at(game.time.starts), game)
 }
 
 // Forgets the booked game, which was missed or canceled.

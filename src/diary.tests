@@ -21,3 +21,10 @@ test "the gap runs from the end of a game" {
 }
 
 expect diary_of([game_of(3), game_of(1)]).order() == [3, 1]
+
+test "a game that's counted late takes its place by when it began" {
+  var ann = diary_of([1, 2].map(version => Game { ..game_of(version), time: morning(2 * version) }))
+  (day, order): (Int, List<Int>) = each((1, [3, 1, 2]), (3, [1, 3, 2]), (5, [1, 2, 3]))
+  ann.add_late(Game { ..game_of(3), time: morning(day) })
+  expect ann.order() == order
+}

@@ -1032,20 +1032,160 @@ test "an earlier game can be corrected twice after a player has gone, and counts
   })
 }
 
-test "correcting a played game doesn't restart its players' waits" {
+fn report_nobody_absent(staff: TestClient, id: Str) {
+  expect staff.post("/sessions/{id}/missed", `{"absent":[]}`).status() == 204
+}
+
+test "a missed session becomes played, without the times and ratings that it lost" {
   with_server(() => {
     (hilda, asa, ann, bo, id) = book_in_open_week()
-    (cy, di) = (enroll("cy", [whole_week()]), enroll("di", [whole_week()]))
-    _ = offer_table(asa, slot(0, 14))
-    report_close_game(asa, id)
-    wait_until(slot(0, 14).ends)
-    expect report_played(asa, latest(cy, "id")).status() == 204
+    wait_until(slot(0).ends)
+    expect rate(ann, id, 5).status() == 204
+    expect asa.post("/sessions/{id}/missed", `{"absent":["second"],"notes":"No Bo"}`).status()
+      == 204
+    expect correct(hilda, id, "unfinished").status() == 204
+    for _ in 0..2 {
+      for player in [ann, bo] { expect history(player) == ["played 1"] }
+      expect first_totals(hilda) == "played 1, unfinished 1"
+      expect asa.get("/sessions?status=played").text_at("items.0.notes") == "No Bo"
+      compared = hilda.get("/comparison")
+      expect compared.int_at("versions.0.players") == 2
+      expect compared.int_at("versions.0.ratings") == 0
+      expect has_times(bo, []) and own_field(ann, id, "rating") == "null"
+      kill()
+      start([])
+    }
 
-    wait_until(slot(1, 9).starts)
-    expect correct(hilda, id, "draw").status() == 204
-    _ = offer_table(asa, slot(1, 18))
-    for player in [ann, bo] { expect history(player) == ["played 1", "booked 2"] }
-    for player in [cy, di] { expect history(player) == ["played 2"] }
+    expect rate(ann, id, 3).status() == 204
+  })
+}
+
+// Cy and Di play version 2 once Ann and Bo's session is reported, and that's corrected on Tuesday.
+// A table is then offered for 18:00. Returns the assistant and those four.
+fn correct_on_tuesday(was_missed: Bool) -> (TestClient, List<TestClient>) {
+  (hilda, asa, ann, bo, id) = book_in_open_week()
+  (cy, di) = (enroll("cy", [whole_week()]), enroll("di", [whole_week()]))
+  _ = offer_table(asa, slot(0, 14))
+  wait_until(slot(0).ends)
+  if was_missed { report_nobody_absent(asa, id) } else { report_close_game(asa, id) }
+  wait_until(slot(0, 14).ends)
+  expect report_played(asa, latest(cy, "id")).status() == 204
+
+  wait_until(slot(1, 9).starts)
+  expect correct(hilda, id, "draw").status() == 204
+  _ = offer_table(asa, slot(1, 18))
+  (asa, [ann, bo, cy, di])
+}
+
+test "correcting a missed session restarts its players' waits" {
+  with_server(() => {
+    (asa, players) = correct_on_tuesday(was_missed: true)
+    for player in players[..2] { expect history(player) == ["played 1"] }
+    for player in players[2..] { expect history(player) == ["played 2", "booked 1"] }
+    _ = offer_table(asa, slot(1, 20))
+    for player in players[..2] { expect history(player) == ["played 1", "booked 2"] }
+  })
+}
+
+test "correcting a played game doesn't restart its players' waits" {
+  with_server(() => {
+    (_, players) = correct_on_tuesday(was_missed: false)
+    for player in players[..2] { expect history(player) == ["played 1", "booked 2"] }
+    for player in players[2..] { expect history(player) == ["played 2"] }
+  })
+}
+
+test "a missed session can be corrected once both its players have gone" {
+  with_server(() => {
+    (hilda, asa, ann, bo, id) = book_in_open_week()
+    wait_until(slot(0).ends)
+    report_nobody_absent(asa, id)
+    for player in [ann, bo] {
+      expect hilda.delete("/people/{id_of(player)}").status() == 204
+    }
+
+    for outcome in ["draw", "first_won"] { expect correct(hilda, id, outcome).status() == 204 }
+    expect first_totals(hilda) == "played 1, first_won 1"
+    expect hilda.get("/progress").json_at("orders.1")
+      == `{"order":[1],"active":0,"left":2,"lacking_next":[2]}`
+  })
+}
+
+test "a missed session isn't counted once a player has sat down again as a newcomer" {
+  with_server(() => {
+    (hilda, asa, ann, _, id) = book_in_open_week()
+    wait_until(slot(0).ends)
+    report_nobody_absent(asa, id)
+    if each(false, true) { expect hilda.post("/versions/1/retire", "").status() == 204 }
+    _ = offer_table(asa, slot(1))
+    wait_until(slot(1).starts)
+    if each(false, true) { expect report_played(asa, latest(ann, "id")).status() == 204 }
+    before = records(hilda)
+    expect refusal_of(correct(hilda, id, "draw", "It was played")) == "409 clash"
+    expect records(hilda) == before
+  })
+}
+
+test "of a newcomer's two missed sessions, just one can be counted" {
+  with_server(() => {
+    (hilda, asa, ann, _, monday) = book_in_open_week()
+    wait_until(slot(0).ends)
+    report_nobody_absent(asa, monday)
+    if each(false, true) { expect hilda.post("/versions/1/retire", "").status() == 204 }
+    _ = offer_table(asa, slot(1))
+    wait_until(slot(1).ends)
+    tuesday = latest(ann, "id")
+    report_nobody_absent(asa, tuesday)
+    (one, other) = each((monday, tuesday), (tuesday, monday))
+    expect correct(hilda, one, "draw").status() == 204
+    expect refusal_of(correct(hilda, other, "draw")) == "409 clash"
+  })
+}
+
+// Ann and Bo play version 1 on Monday. Their session of version 2 on Tuesday is reported missed,
+// and they're then booked for version 3 at this time. Returns the historian, Ann and the two ids.
+fn miss_second_of_three(time: Span) -> (TestClient, TestClient, Text, Text) {
+  (hilda, asa, ann, _, monday) = book_in_open_week()
+  report_close_game(asa, monday)
+  _ = offer_table(asa, slot(1))
+  wait_until(slot(1).ends)
+  tuesday = latest(ann, "id")
+  report_nobody_absent(asa, tuesday)
+  _ = add_version(hilda, "Hunt")
+  expect hilda.post("/versions/2/retire", "").status() == 204
+  _ = offer_table(asa, time)
+  expect history(ann) == ["played 1", "missed 2", "booked 3"]
+  (hilda, ann, monday, tuesday)
+}
+
+test "a missed session takes its place before a later game, and closes the earlier one's rating" {
+  with_server(() => {
+    time = slot(1, 13)  // This just leaves the gap.
+    (hilda, ann, monday, tuesday) = miss_second_of_three(time)
+    expect rate(ann, monday, 2).status() == 204
+    if each(false, true) {
+      expect correct(hilda, tuesday, "draw").status() == 204
+      expect history(ann) == ["played 1", "played 2", "booked 3"]
+      expect refusal_of(rate(ann, monday, 3)) == "409 rating_closed"
+    }
+
+    wait_until(time.ends)
+    expect report_played(hilda, latest(ann, "id")).status() == 204
+    expect correct(hilda, tuesday, "unfinished").status() == 204
+    expect refusal_of(rate(ann, tuesday, 3)) == "409 rating_closed"
+    (export, ann_id) = (hilda.get("/results.csv").body, id_of(ann))
+    expect export.lines().filter_map(line => line.cut_text("{ann_id},").1)
+      == ["1,1,,first,won,2", "2,2,1,second,unfinished,", "3,3,2,second,draw,"]
+  })
+}
+
+test "a missed session isn't counted if a later game followed it within the gap" {
+  with_server(() => {
+    time = Span { ..slot(1, 13), starts: slot(1, 13).starts - 1s }
+    (hilda, ann, _, tuesday) = miss_second_of_three(time)
+    wait_until(time.ends)
+    expect report_played(hilda, latest(ann, "id")).status() == 204
+    expect refusal_of(correct(hilda, tuesday, "draw")) == "409 clash"
   })
 }
 

@@ -122,13 +122,13 @@ pub fn tables_are_short(before: State, after: State) -> Bool {
   })
 }
 
-// A session begins as booked and is closed once. After that, a report of play can be replaced by
-// another. Nothing else about it changes.
+// A session begins as booked and is closed once. After that, its report can be replaced by one of
+// play. Nothing else about it changes.
 pub fn sessions_close_once(before: State, after: State) -> Bool {
   after.sessions.all_changes(before.sessions, (_, was, now) => {
     new = now else return false
     earlier = was else return new.status is :booked
-    is_correction = earlier.status is :played(_) and new.status is :played(_)
+    is_correction = earlier.status is :played(_) | :missed and new.status is :played(_)
     (earlier.status is :booked or is_correction)
       and new == Session { ..earlier, status: new.status, notes: new.notes }
   })
@@ -137,6 +137,48 @@ pub fn sessions_close_once(before: State, after: State) -> Bool {
 pub fn only_historians_correct(before: State, after: State, role: Int) -> Bool {
   role >= historian_role
     or after.sessions.all_old_rows(before.sessions, was => was.status is :booked | :canceled)
+}
+
+// A missed session is only counted if it leaves its players' sessions as fair as if it had been
+// reported played. That nobody repeats a version is part of what a Diary is.
+pub fn corrections_are_fair(before: State, after: State) -> Bool {
+  after.sessions.all_changes(before.sessions, (id, was, now) => {
+    (some(earlier), some(new)) = (was, now) else return true
+    earlier.status is not :missed
+      or new.status is :missed
+      or (suits_its_players(after, new)
+        and fits_in_diary(after, new.first, id, new)
+        and fits_in_diary(after, new.second, id, new))
+  })
+}
+
+fn fits_in_diary(state: State, player_id: Str, id: Str, session: Session) -> Bool {
+  diary = state.volunteers.get(player_id)?.diary else return false
+  diary.played.all(game => {
+    game.session == id
+      or session.time.starts - game.time.ends >= 1h * state.terms.gap_hours
+      or is_fair_after(state, session, game)
+  }) and not (diary.booked is some(next) and not is_fair_after(state, session, next))
+}
+
+fn is_fair_after(state: State, earlier: Session, game: Game) -> Bool {
+  game.time.starts - earlier.time.ends >= 1h * state.terms.gap_hours
+    and state.sessions.get(game.session) is some(later)
+    and suits_its_players(state, later)
+}
+
+// By the games that began before it, its players are newcomers just if it's for them, and are at
+// most one game apart.
+fn suits_its_players(state: State, session: Session) -> Bool {
+  first = games_before(state, session.first, session.time.starts)
+  second = games_before(state, session.second, session.time.starts)
+  if session.is_for_newcomers { return first == 0 and second == 0 }
+  first > 0 and second > 0 and first <= second + 1 and second <= first + 1
+}
+
+fn games_before(state: State, player_id: Str, time: Moment) -> Int {
+  player = state.volunteers.get(player_id) else return 0
+  player.diary.played.count(game => game.time.starts < time)
 }
 
 // Whether this is the diary's entry for that player's part in that session.
@@ -172,17 +214,29 @@ pub fn sessions_reach_diaries(before: State, after: State) -> Bool {
   })
 }
 
-// Experience is never lost, and grows only by a booked session that has now been played.
+// Experience is never lost, and grows only by a booked or missed session that's now listed as
+// played.
 pub fn only_play_is_experience(before: State, after: State) -> Bool {
   after.volunteers.all_changes(before.volunteers, (_, was, now) => {
     player = now else return false
     earlier = was else return player.diary.played.size == 0
     if player.diary.played == earlier.diary.played { return true }
 
-    earlier.diary.booked is some(game)
+    has_finished = earlier.diary.booked is some(game)
       and player.diary.played == earlier.diary.played + [game]
       and after.sessions.get(game.session)?.status is some(:played(_))
+    has_finished or player.diary.played.any(late => {
+      before.sessions.get(late.session)?.status is some(:missed)
+        and after.sessions.get(late.session)?.status is some(:played(_))
+        and player.diary.played == with_late_game(earlier.diary.played, late)
+    })
   })
+}
+
+// It goes after those that began before it.
+fn with_late_game(games: [Game], late: Game) -> List<Game> {
+  place = games.count(game => game.time.starts < late.time.starts)
+  games[..place] + [late] + games[place..]
 }
 
 // A volunteer's wait starts when they first offer a time, and again with each game that they play.

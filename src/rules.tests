@@ -254,6 +254,62 @@ test "not even a historian undoes a game, changes its version or revives a cance
   expect rule_against_correction(closed_as(:canceled), played) == rule
 }
 
+fn count_late(edit study: State) {
+  played = Session { ..study.session("s"), status: :played(:draw) }
+  study.sessions.put("s", played)
+  for side in Side.all {
+    var player = study.volunteer(played.player(side))
+    player.diary.add_late(played.game("s", side))
+    study.volunteers.put(played.player(side), player)
+  }
+}
+
+test "a missed session is counted only by a historian, and only along with its players' games" {
+  missed = closed_as(:missed)
+  expect broken_rule(missed, count_late, role: historian_role) == ""
+  expect broken_rule(missed, count_late, role: each(0..historian_role)) == "only historians correct"
+  expect rule_against_correction(missed, Session { ..fair_session(), status: :played(:draw) })
+    == "sessions reach diaries"
+
+  against_game_alone = broken_rule(missed, study => {
+    count_late(edit study)
+    study.sessions.put("s", missed.session("s"))
+  }, role: historian_role)
+
+  expect against_game_alone == "only play is experience"
+}
+
+test "a missed session isn't counted if that would make it or a later one unfair" {
+  var missed = closed_as(:missed)
+  (id, rule, starts) = (each("ann", "bo"), "corrections are fair", morning(3).ends + 48h)
+  (cy_games, shortfall, is_for_newcomers, expected): (List<Int>, Duration, Bool, Str) = each(
+    ([1], 0us, false, ""),
+    ([1, 2, 4], 0us, false, ""),
+    ([1], 1us, false, rule),
+    ([1], 0us, true, rule),
+    ([], 0us, false, rule),
+    ([1, 2, 4, 5], 0us, false, rule),
+  )
+
+  time = Span { starts: starts - shortfall, ends: starts + 2h }
+  later = Session { ..fair_session(), time, version: 3, first: id, second: "cy", is_for_newcomers }
+  missed.sessions.insert("later", later)
+  missed.volunteers.insert("cy", player_of(cy_games.map(version => game_of(version))))
+  _ = missed.volunteers.update(id, player => {
+    player.times = [time]
+    player.diary.book(later.game("later", :first))
+  })
+
+  if each(false, true) {
+    _ = missed.volunteers.update(id, player => player.diary.finish())
+  }
+
+  expect broken_rule(missed, count_late, role: historian_role) == expected
+
+  missed.sessions.put("s", Session { ..missed.session("s"), is_for_newcomers: true })
+  expect broken_rule(missed, count_late, role: historian_role) == rule
+}
+
 fn rule_against_rating(
   before: State,
   now: Moment,

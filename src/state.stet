@@ -156,6 +156,9 @@ pub State is saved_state.Stored {
     )
     proved require only_historians_correct
 
+    corrections_are_fair = rules.corrections_are_fair(before, after)
+    tx.guard_rule("corrections are fair", corrections_are_fair)
+
     sessions_reach_diaries = rules.sessions_reach_diaries(before, after)
     tx.guard_rule("sessions reach diaries", sessions_reach_diaries)
 

@@ -185,8 +185,8 @@ data Correction { outcome: Outcome, notes: Notes? = none }
 Correction is Json { null_is_none = false }
 
 fn correct(historian: Historian, request: Request, id: Str, correction: Correction) -> Response {
-  database.write(request, historian.caller, (state, _) => {
-    corrections.correct(edit state, id, correction.outcome, correction.notes)
+  database.write(request, historian.caller, (state, tx) => {
+    corrections.correct(edit state, tx.now, id, correction.outcome, correction.notes)
     http.empty(204)
   })
 }
