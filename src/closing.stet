@@ -128,7 +128,7 @@ fn remove_table(edit state: State, table_id: Str) {
   state.tables.remove(table_id)
 }
 
-fn cancel(edit state: State, id: Str) {
+pub fn cancel(edit state: State, id: Str) {
   session = state.session(id)
   if session.status is not :booked { return }
 

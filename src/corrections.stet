@@ -1,6 +1,7 @@
 // Puts a mistaken report right.
 import error
 import ./booking
+import ./closing
 import ./diary { Game, Side }
 import ./session { Outcome, Session }
 import ./state { State }
@@ -21,12 +22,18 @@ pub fn correct(edit state: State, now: Moment, id: Str, outcome: Outcome, notes:
 // Its players may have had other sessions since, which were booked as if they hadn't played it.
 fn count_as_played(edit state: State, now: Moment, id: Str, missed: Session) {
   if not is_well_matched(state, missed, missed)
-      or clashes_for(state, missed, missed.first)
-      or clashes_for(state, missed, missed.second) {
+      or is_too_late(state, now, missed, missed.first)
+      or is_too_late(state, now, missed, missed.second) {
     fail error.conflict(
       "With its players' other sessions, that game would break the study's rules.",
       code: "clash",
     )
+  }
+
+  for side in Side.all {
+    if clashing_booking(state, missed, missed.player(side)) is some(next) {
+      closing.cancel(edit state, next.session)
+    }
   }
 
   for side in Side.all {
@@ -39,11 +46,16 @@ fn count_as_played(edit state: State, now: Moment, id: Str, missed: Session) {
   booking.review_tables(edit state, now, _ => true)
 }
 
-fn clashes_for(state: State, missed: Session, player_id: Str) -> Bool {
-  diary = state.volunteer(player_id).diary
-  diary.played.any(
-    game => not may_precede(state, missed, game) and not may_follow(state, missed, game)
-  ) or (diary.booked is some(next) and not may_follow(state, missed, next))
+// Whether it clashes with a session of this player's that can no longer be canceled.
+fn is_too_late(state: State, now: Moment, missed: Session, player_id: Str) -> Bool {
+  played = state.volunteer(player_id).diary.played
+  played.any(game => not may_precede(state, missed, game) and not may_follow(state, missed, game))
+    or (clashing_booking(state, missed, player_id) is some(next) and next.time.starts <= now)
+}
+
+fn clashing_booking(state: State, missed: Session, player_id: Str) -> Game? {
+  next = try state.volunteer(player_id).diary.booked
+  if may_follow(state, missed, next) { none } else { next }
 }
 
 fn may_precede(state: State, missed: Session, game: Game) -> Bool {

@@ -1126,6 +1126,42 @@ test "a missed session isn't counted once a player has sat down again as a newco
   })
 }
 
+test "a correction cancels a booking among newcomers, and its seat goes to another" {
+  with_server(() => {
+    (hilda, asa, ann, bo, id) = book_in_open_week()
+    (cy, di) = (enroll("cy", [slot(1)]), enroll("di", [slot(1)]))
+    wait_until(slot(0).ends)
+    (absent, stays) = each(("first", bo), ("second", ann))
+    expect asa.post("/sessions/{id}/missed", "\{\"absent\":[\"{absent}\"]}").status() == 204
+    _ = offer_table(asa, slot(1))
+    expect history(stays) == ["missed 1", "booked 1"] and history(di).is_empty()
+
+    wait_until(slot(1).starts - 1m)
+    expect correct(hilda, id, "draw").status() == 204
+    expect history(stays) == ["played 1", "canceled 1"] and has_times(stays, [whole_week()])
+    expect history(cy) == ["canceled 1", "booked 2"] and history(di) == ["booked 2"]
+  })
+}
+
+test "corrections that arrive along with a table count the game once, and it isn't repeated" {
+  with_server(() => {
+    (hilda, asa, ann, bo, id) = book_in_open_week()
+    wait_until(slot(0).ends)
+    report_nobody_absent(asa, id)
+    outcomes = ["draw", "first_won"]
+    replies = simulate(only: [], () => tasks.map_index(3, i => {
+      if i < 2 { correct(hilda, id, outcomes[i]) } else { offer_table(asa, slot(1)) }
+    }))
+
+    expect replies.map(reply => reply.status()) == [204, 204, 201]
+    outcome = hilda.get("/sessions").text_at("items.0.outcome")
+    expect outcomes.has(outcome) and first_totals(hilda) == "played 1, {outcome} 1"
+    for player in [ann, bo] {
+      expect history(player).filter(one => one != "canceled 1") == ["played 1", "booked 2"]
+    }
+  })
+}
+
 test "of a newcomer's two missed sessions, just one can be counted" {
   with_server(() => {
     (hilda, asa, ann, _, monday) = book_in_open_week()
@@ -1179,9 +1215,19 @@ test "a missed session takes its place before a later game, and closes the earli
   })
 }
 
+fn within_gap_of_tuesday() -> Span { Span { ..slot(1, 13), starts: slot(1, 13).starts - 1s } }
+
+test "a correction cancels a booking that would follow it within the gap" {
+  with_server(() => {
+    (hilda, ann, _, tuesday) = miss_second_of_three(within_gap_of_tuesday())
+    expect correct(hilda, tuesday, "draw").status() == 204
+    expect history(ann) == ["played 1", "played 2", "canceled 3"]
+  })
+}
+
 test "a missed session isn't counted if a later game followed it within the gap" {
   with_server(() => {
-    time = Span { ..slot(1, 13), starts: slot(1, 13).starts - 1s }
+    time = within_gap_of_tuesday()
     (hilda, ann, _, tuesday) = miss_second_of_three(time)
     wait_until(time.ends)
     expect report_played(hilda, latest(ann, "id")).status() == 204
