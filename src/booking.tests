@@ -1,12 +1,16 @@
 // Whole studies, run without a server.
 import error
 import random
+import ./access { historian_role }
 import ./closing
+import ./corrections
 import ./diary { Diary, Side }
 import ./model { Choice, Model }
+import ./plays
 import ./routes/times { replace_times }
 import ./samples { morning }
-import ./state { Version }
+import ./session { every_stage, Outcome }
+import ./state { Terms, Version }
 import ./volunteer { Volunteer }
 
 const days = 90
@@ -72,10 +76,10 @@ fn Run.new(version_count: Int) -> Run {
   run
 }
 
-fn Run.change<E>(edit self, make_edit: fn(edit State, edit Tx) fails E) {
+fn Run.change<E>(edit self, make_edit: fn(edit State, edit Tx) fails E, role: Int = 0) {
   @now += 1ms
   before = copy @study
-  var tx = saved_state.fake_tx("", @now)
+  var tx = saved_state.fake_tx("", @now, role)
   make_edit(edit @study, edit tx)
   saved_state.run_rules(before, @study, edit tx)
   expect tx.broken_rule?.text() is none
@@ -204,6 +208,83 @@ test "nobody is booked later than they could be, however far behind the job is" 
 }
 
 test "the drawn study that once left a table empty" { run_drawn_study(14) }
+
+// If the model finds that the correction makes any sessions unfair, they have to be canceled. It
+// has to be refused if one of them has begun.
+fn Run.correct(edit self, id: Str, outcome: Outcome) {
+  var expected = copy @study
+  _ = expected.sessions.update(id, session => { session.status = :played(outcome) })
+  plain = Model(expected)
+  unfair = expected.sessions.all().to_list().filter(((_, session)) => {
+    session.status is :booked | :played(_) and not plain.is_fair(session)
+  })
+
+  if unfair.any(((_, session)) => session.time.starts <= @now) {
+    expect corrections.correct(edit @study, @now, id, outcome, none) fails error.Error {
+      status: 409,
+      ..,
+    }
+
+    return
+  }
+
+  for (other_id, session) in unfair {
+    expected.sessions.put(other_id, Session { ..session, status: :canceled })
+  }
+
+  @change((study, tx) => corrections.correct(edit study, tx.now, id, outcome, none), historian_role)
+  expect @study.sessions.all().to_list() == expected.sessions.all().to_list()
+}
+
+// Eight volunteers share five versions and two tables a day. Half of the sessions are reported
+// missed, and each day a recent report or two is corrected.
+fn run_with_corrections(seed: u64) {
+  var rng = random.new(seed), run = Run(5)
+  run.study.terms = Terms { gap_hours: 22 + 24 * rng.below(2), notice_hours: 0, patience_hours: 0 }
+  for number in 0..8 {
+    run.offer_times("player {number}", List.filled_by(30, morning).filter(_ => rng.below(4) > 0))
+  }
+
+  for day in 0..24 {
+    run.now = morning(day).ends
+    for number in 0..2 {
+      run.offer_table("table {day} {number}", morning(day + 1 + rng.below(2)))
+    }
+
+    for (id, session) in run.sessions_booked() {
+      if session.time.starts > run.now or rng.below(4) == 0 { continue }
+
+      is_missed = rng.below(2) == 0
+      run.change((study, tx) => if is_missed {
+        closing.record_missed(edit study, tx.now, id, [], "")
+      } else {
+        closing.record_played(edit study, tx.now, id, :draw, "")
+      })
+    }
+
+    run.settle()
+    reported = run.study.sessions
+      .all_by(it => it.schedule)
+      .under(every_stage)
+      .keys()
+      .filter(id => run.study.session(id).status is :played(_) | :missed)
+    for _ in 0..rng.below(3) {
+      run.correct(rng.choice(reported.last_items(6)) else break, Outcome.all[rng.below(4)])
+      run.settle()
+    }
+  }
+
+  played = plays.all(run.study)
+  for i, play in played {
+    earlier = played[..i].filter(one => one.player == play.player)
+    expect play.position == earlier.size + 1 and play.previous_version == earlier.last()?.version
+  }
+}
+
+test "a correction cancels or is refused for just what the model finds unfair" (seed: u64) {
+  set_time_limit(120s)
+  run_with_corrections(seed)
+}
 
 // Adds a game from before the run began.
 fn Run.add_game(edit self, first: Str, second: Str, version: VersionId) {

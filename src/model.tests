@@ -1,5 +1,6 @@
-// A slow, plain reading of "How a table is filled" in README.md. It works out what people have
-// played from the sessions, and uses none of the diaries, indexes or helpers that booking does.
+// A slow, plain reading of how a table is filled, and of which sessions are fair. It works out what
+// people have played from the sessions, and uses none of the diaries, indexes or helpers that
+// booking and corrections do.
 import ./diary { VersionId }
 import ./session { Session }
 import ./spans { Span }
@@ -112,4 +113,20 @@ pub fn Model.choice(self, time: Span, now: Moment) -> Choice? {
   }
 
   none
+}
+
+// Whether this session keeps rules 1, 2, 4 and 6 in NOTES.md, given its players' earlier games.
+pub fn Model.is_fair(self, session: Session) -> Bool {
+  pasts = @people
+    .filter(person => person.id == session.first or person.id == session.second)
+    .map(person => {
+      person.played.filter(game => game != session and game.time.starts <= session.time.starts)
+    })
+
+  (pasts[0].size - pasts[1].size).abs() <= 1 and pasts.all(past => {
+    past.is_empty() == session.is_for_newcomers and past.all(game => {
+      game.version != session.version
+        and game.time.ends + 1h * @terms.gap_hours <= session.time.starts
+    })
+  })
 }
