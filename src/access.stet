@@ -38,6 +38,11 @@ pub fn permit_play(tx: Tx) {
   }
 }
 
+// This reads the role inside the change, where the rules can see it.
+pub fn permit_correcting(tx: Tx) {
+  if tx.role < historian_role { fail error.forbidden() }
+}
+
 // Assistants teach the rules, so they aren't told what players think of them.
 pub fn sees_all_ratings(role: Int) -> Bool { role >= historian_role }
 

@@ -59,17 +59,19 @@ spec fn is_released(state: State, player_id: Str) -> Bool {
   state.volunteers.row(player_id) is some(player) and player.diary.booked is none
 }
 
-// Any session that has changed was canceled and its players released, and all experience is as it
-// was.
+// It was booked, and has been canceled and its players released.
+pub spec fn is_canceled(before: State, after: State, id: Str) -> Bool {
+  before.sessions.row(id) is some(was)
+    and was.status is :booked
+    and after.sessions.row(id) == some(Session { ..was, status: :canceled, notes: "" })
+    and is_released(after, was.first)
+    and is_released(after, was.second)
+}
+
+// Any session that has changed was canceled, and all experience is as it was.
 spec fn only_canceled(before: State, after: State) -> Bool {
   every id: Text {
-    if after.sessions.row(id) != before.sessions.row(id) {
-      before.sessions.row(id) is some(was)
-        and was.status is :booked
-        and after.sessions.row(id) == some(Session { ..was, status: :canceled, notes: "" })
-        and is_released(after, was.first)
-        and is_released(after, was.second)
-    }
+    if after.sessions.row(id) != before.sessions.row(id) { is_canceled(before, after, id) }
   }
     and every id: Text {
       after.volunteers.row(id)?.diary.played == before.volunteers.row(id)?.diary.played

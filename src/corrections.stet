@@ -1,13 +1,49 @@
 // Puts a mistaken report right.
+part proofs/corrections
+
 import error
 import ./booking
 import ./closing
-import ./diary { Game, Side }
+import ./diary { Game }
+import ./invariants
+import ./rules
 import ./session { Outcome, Session }
 import ./state { State }
 
 pub fn correct(edit state: State, now: Moment, id: Str, outcome: Outcome, notes: Text?) {
+  claim if fails { identical(state, old state) }
+  claim if succeeds {
+    (old state).sessions.row(id) is some(was)
+      and was.status is :played(_) | :missed
+      and state.sessions.row(id)
+        == some(Session { ..was, status: :played(outcome), notes: notes else was.notes })
+  }
+
+  // A report of play can always be corrected, and nothing else changes with it.
+  claim if (old state).sessions.row(id)?.status is some(:played(_)) {
+    succeeds
+      and state.sessions.differs_only_at((old state).sessions, id)
+      and identical(state, State { ..old state, sessions: state.sessions })
+  }
+
+  claim identical(state.ratings, (old state).ratings)
+
+  // All that it can do to another session is to cancel it.
+  claim every other: Text {
+    if other != id and state.sessions.row(other) != (old state).sessions.row(other) {
+      closing.is_canceled(old state, state, other)
+    }
+  }
+
+  // The proofs of these rules in src/state.stet need them to be settled here.
+  spec was_sound = invariants.all_hold(old state)
+  claim if was_sound { invariants.games_are_real(state) }
+  claim if was_sound { rules.counts_fairly(old state, state) }
+  claim if was_sound and rules.sessions_reach_diaries(old state, state) returns holds { holds }
+  claim if was_sound and rules.only_play_is_experience(old state, state) returns holds { holds }
+
   session = error.found(state.sessions.get(id))
+  spec earlier = session
   match session.status {
     :booked | :canceled =>
       fail error.conflict("That session has no report to correct.", code: "not_reported")
@@ -17,10 +53,45 @@ pub fn correct(edit state: State, now: Moment, id: Str, outcome: Outcome, notes:
 
   corrected = Session { ..session, status: :played(outcome), notes: notes else session.notes }
   state.sessions.put(id, corrected)
+
+  spec was_missed = earlier.status is :missed and was_sound
+  spec new = state.session(id)
+  prove if was_missed { is_counted(old state, state, earlier) }
+  prove if was_missed { rules.suits_its_players(state, new) }
+  prove if was_missed { keeps_fair_games(old state, state, id, earlier, new.first) }
+  prove if was_missed { keeps_fair_games(old state, state, id, earlier, new.second) }
+  prove if was_missed { rules.fits_in_diary(state, new.first, id, new) } by {
+    fits(old state, state, id, earlier, new, new.first)
+  }
+
+  prove if was_missed { rules.fits_in_diary(state, new.second, id, new) } by {
+    fits(old state, state, id, earlier, new, new.second)
+  }
+
+  prove if was_sound { is_in_diary(state, new.first, id, new) }
+  prove if was_sound { is_in_diary(state, new.second, id, new) }
 }
 
 // Its players may have had other sessions since, which were booked as if they hadn't played it.
 fn count_as_played(edit state: State, now: Moment, id: Str, missed: Session) {
+  claim if succeeds {
+    gains_game(old state, state, missed.first, missed.game(id, :first))
+      and gains_game(old state, state, missed.second, missed.game(id, :second))
+  }
+
+  claim every other: Text {
+    other == missed.first
+      or other == missed.second
+      or state.volunteers.row(other)?.diary.played
+        == (old state).volunteers.row(other)?.diary.played
+  }
+
+  claim every other: Text {
+    if state.sessions.row(other) != (old state).sessions.row(other) {
+      closing.is_canceled(old state, state, other)
+    }
+  }
+
   if not is_well_matched(state, missed, missed)
       or is_too_late(state, now, missed, missed.first)
       or is_too_late(state, now, missed, missed.second) {
@@ -30,20 +101,21 @@ fn count_as_played(edit state: State, now: Moment, id: Str, missed: Session) {
     )
   }
 
-  for side in Side.all {
-    if clashing_booking(state, missed, missed.player(side)) is some(next) {
-      closing.cancel(edit state, next.session)
-    }
-  }
+  first_clash = clashing_booking(state, missed, missed.first)
+  second_clash = clashing_booking(state, missed, missed.second)
+  if first_clash is some(next) { closing.cancel(edit state, next.session) }
+  if second_clash is some(next) { closing.cancel(edit state, next.session) }
 
-  for side in Side.all {
-    var player = state.volunteer(missed.player(side))
-    player.diary.add_late(missed.game(id, side))
-    player.waiting_since = now
-    state.volunteers.put(missed.player(side), player)
-  }
-
+  add_game(edit state, now, missed.first, missed.game(id, :first))
+  add_game(edit state, now, missed.second, missed.game(id, :second))
   booking.review_tables(edit state, now, _ => true)
+}
+
+fn add_game(edit state: State, now: Moment, player_id: Str, game: Game) {
+  var player = state.volunteer(player_id)
+  player.diary.add_late(game)
+  player.waiting_since = now
+  state.volunteers.put(player_id, player)
 }
 
 // Whether it clashes with a session of this player's that can no longer be canceled.

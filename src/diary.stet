@@ -65,7 +65,17 @@ pub fn Diary.finish(edit self) {
 
 // Counts a game that was taken for missed, in its place among the others.
 pub fn Diary.add_late(edit self, take game: Game) {
-  proved require not @has_played(game.version) and @booked?.version != game.version
+  require not @has_played(game.version) and @booked?.version != game.version
+  claim @booked == old @booked and @played.size == (old @played).size + 1
+  claim @played
+    == (old @played)[..(old self).experience_at((old game).time.starts)]
+      + [old game]
+      + (old @played)[(old self).experience_at((old game).time.starts)..]
+  claim @played.has(old game) and every own in old @played { @played.has(own) }
+  claim every own in @played { own == old game or (old @played).has(own) }
+  claim every time: Moment {
+    @experience_at(time) == (old self).experience_at(time) + Int((old game).time.starts < time)
+  }
 
   @played.insert(@experience_at(game.time.starts), game)
 }

@@ -58,11 +58,26 @@ pub spec fn games_are_real(state: State) -> Bool {
   }
 }
 
+spec fn has_game(state: State, player_id: Str, id: Str, session: Session) -> Bool {
+  state.volunteers.row(player_id) is some(player)
+    and any game in player.diary.played { is_entry(game, player_id, id, session) }
+}
+
+// A session that was played is a game of both its players, however it came to be reported so.
+pub spec fn games_are_kept(state: State) -> Bool {
+  every id: Text {
+    if state.sessions.row(id) is some(session) and session.status is :played(_) {
+      has_game(state, session.first, id, session) and has_game(state, session.second, id, session)
+    }
+  }
+}
+
 pub spec fn all_hold(state: State) -> Bool {
   seats_are_held(state)
     and tables_are_held(state)
     and bookings_are_real(state)
     and games_are_real(state)
+    and games_are_kept(state)
 }
 
 pub proof fn all_hold_at_first() { claim all_hold(State {}) }

@@ -67,12 +67,15 @@ pub fn players_are_free(before: State, after: State) -> Bool {
   })
 }
 
-// Until a booking begins, its player's times go on covering it.
+// Until a booking begins, its player's times go on covering it. One that had begun can seem to be
+// in the future if the clock is set back, so only a change to it or to their times is tested.
 pub fn booked_times_stay_offered(before: State, after: State, now: Moment) -> Bool {
-  after.volunteers.all_changes(before.volunteers, (_, _, row) => {
+  after.volunteers.all_changes(before.volunteers, (_, was, row) => {
     player = row else return true
     game = player.diary.booked else return true
-    game.time.starts <= now
+    is_as_it_was = was?.times == player.times and was?.diary.booked == game
+    is_as_it_was
+      or game.time.starts <= now
       or player.times.any(time => time.starts <= game.time.starts and game.time.ends <= time.ends)
   })
 }
@@ -142,6 +145,8 @@ pub fn only_historians_correct(before: State, after: State, role: Int) -> Bool {
 // A missed session is only counted if it leaves its players' sessions as fair as if it had been
 // reported played. That nobody repeats a version is part of what a Diary is.
 pub fn corrections_are_fair(before: State, after: State) -> Bool {
+  claim if counts_fairly(before, after) { result }
+
   after.sessions.all_changes(before.sessions, (id, was, now) => {
     (some(earlier), some(new)) = (was, now) else return true
     earlier.status is not :missed
@@ -152,7 +157,21 @@ pub fn corrections_are_fair(before: State, after: State) -> Bool {
   })
 }
 
-fn fits_in_diary(state: State, player_id: Str, id: Str, session: Session) -> Bool {
+// The same rule, in a form that a proof can pass on whole.
+pub spec fn counts_fairly(before: State, after: State) -> Bool {
+  opaque
+  every id: Text {
+    if before.sessions.row(id)?.status is some(:missed)
+        and after.sessions.row(id) is some(new)
+        and new.status is not :missed {
+      suits_its_players(after, new)
+        and fits_in_diary(after, new.first, id, new)
+        and fits_in_diary(after, new.second, id, new)
+    }
+  }
+}
+
+pub fn fits_in_diary(state: State, player_id: Str, id: Str, session: Session) -> Bool {
   diary = state.volunteers.get(player_id)?.diary else return false
   diary.played.all(game => {
     game.session == id
@@ -161,7 +180,7 @@ fn fits_in_diary(state: State, player_id: Str, id: Str, session: Session) -> Boo
   }) and not (diary.booked is some(next) and not is_fair_after(state, session, next))
 }
 
-fn is_fair_after(state: State, earlier: Session, game: Game) -> Bool {
+pub fn is_fair_after(state: State, earlier: Session, game: Game) -> Bool {
   game.time.starts - earlier.time.ends >= 1h * state.terms.gap_hours
     and state.sessions.get(game.session) is some(later)
     and suits_its_players(state, later)
@@ -169,14 +188,14 @@ fn is_fair_after(state: State, earlier: Session, game: Game) -> Bool {
 
 // By the games that began before it, its players are newcomers just if it's for them, and are at
 // most one game apart.
-fn suits_its_players(state: State, session: Session) -> Bool {
+pub fn suits_its_players(state: State, session: Session) -> Bool {
   first = games_before(state, session.first, session.time.starts)
   second = games_before(state, session.second, session.time.starts)
   if session.is_for_newcomers { return first == 0 and second == 0 }
   first > 0 and second > 0 and first <= second + 1 and second <= first + 1
 }
 
-fn games_before(state: State, player_id: Str, time: Moment) -> Int {
+pub fn games_before(state: State, player_id: Str, time: Moment) -> Int {
   player = state.volunteers.get(player_id) else return 0
   player.diary.played.count(game => game.time.starts < time)
 }
@@ -228,15 +247,18 @@ pub fn only_play_is_experience(before: State, after: State) -> Bool {
     has_finished or player.diary.played.any(late => {
       before.sessions.get(late.session)?.status is some(:missed)
         and after.sessions.get(late.session)?.status is some(:played(_))
-        and player.diary.played == with_late_game(earlier.diary.played, late)
+        and is_inserted(late, earlier.diary.played, player.diary.played)
     })
   })
 }
 
-// It goes after those that began before it.
-fn with_late_game(games: [Game], late: Game) -> List<Game> {
-  place = games.count(game => game.time.starts < late.time.starts)
-  games[..place] + [late] + games[place..]
+// Whether these are the earlier games, with the late one after those that began before it.
+pub fn is_inserted(late: Game, earlier: [Game], games: [Game]) -> Bool {
+  place = earlier.count(game => game.time.starts < late.time.starts)
+  games.size == earlier.size + 1
+    and games[..place] == earlier[..place]
+    and games[place] == late
+    and games[place + 1..] == earlier[place..]
 }
 
 // A volunteer's wait starts when they first offer a time, and again with each game that they play.

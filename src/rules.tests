@@ -146,6 +146,21 @@ test "a player's times cover their booking until it begins" {
   expect rule_against_offer(times + [morning(3)], starts - 1ms) == ""
 }
 
+test "times that were replaced once a booking began block no other edit if the clock is set back" {
+  var study = booked()
+  _ = study.volunteers.update("ann", ann => { ann.times = [morning(4)] })
+  for (times, rule) in [(morning(4), ""), (morning(5), "booked times stay offered")] {
+    against_edit = broken_rule(study, after => {
+      _ = after.volunteers.update("ann", ann => {
+        ann.times = [times]
+        ann.times_saved_at = morning(3).ends
+      })
+    })
+
+    expect against_edit == rule
+  }
+}
+
 test "a missed session leaves the times that were saved from its start on" {
   (id, starts) = (each("ann", "bo"), morning(3).starts)
   (saved_at, rule): (Moment?, Str) =

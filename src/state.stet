@@ -192,8 +192,10 @@ pub State is saved_state.Stored {
       proved require if was_sound { invariants.tables_are_held(after) }
       proved require if was_sound { invariants.bookings_are_real(after) }
       proved require if was_sound { invariants.games_are_real(after) }
+      proved require if was_sound { invariants.games_are_kept(after) }
       proved require if was_sound { booked_times_stay_offered }
       proved require if was_sound { tables_stay_taken }
+      proved require if was_sound { corrections_are_fair }
       proved require if was_sound { sessions_reach_diaries }
       proved require if was_sound { only_play_is_experience }
       proved require if was_sound { ratings_are_in_time }

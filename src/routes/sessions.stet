@@ -186,6 +186,7 @@ Correction is Json { null_is_none = false }
 
 fn correct(historian: Historian, request: Request, id: Str, correction: Correction) -> Response {
   database.write(request, historian.caller, (state, tx) => {
+    access.permit_correcting(tx)
     corrections.correct(edit state, tx.now, id, correction.outcome, correction.notes)
     http.empty(204)
   })
