@@ -180,7 +180,7 @@ pub fn fits_in_diary(state: State, player_id: Str, id: Str, session: Session) ->
   }) and not (diary.booked is some(next) and not is_fair_after(state, session, next))
 }
 
-pub fn is_fair_after(state: State, earlier: Session, game: Game) -> Bool {
+fn is_fair_after(state: State, earlier: Session, game: Game) -> Bool {
   game.time.starts - earlier.time.ends >= 1h * state.terms.gap_hours
     and state.sessions.get(game.session) is some(later)
     and suits_its_players(state, later)

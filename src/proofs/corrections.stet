@@ -48,10 +48,6 @@ proof fn fits(
   require is_counted(before, after, missed) and new.time == missed.time
   require keeps_fair_games(before, after, id, missed, player_id)
   claim rules.fits_in_diary(after, player_id, id, new)
-
-  prove every game: Game {
-    if may_follow(before, missed, game) { rules.is_fair_after(after, new, game) }
-  }
 }
 
 spec fn is_in_diary(state: State, player_id: Str, id: Str, session: Session) -> Bool {
