@@ -151,7 +151,35 @@ def run_with_ratings():
     timed("/sessions?limit=200", lambda: call(historian, "GET", "/sessions?limit=200"))
 
 
-for scene in [globals()[name] for name in sys.argv[2:]] or [run, run_with_saves, run_with_ratings]:
+def run_with_corrections():
+    """Two newcomers' missed session is corrected, with everyone waiting and every table on offer."""
+    historian = call(None, "POST", "/login", {"name": "hilda", "password": "a long password"})["token"]
+    call(historian, "PUT", "/terms", {"gap_hours": 1, "notice_hours": 0, "patience_hours": 0})
+    for number in range(VERSIONS):
+        call(historian, "POST", "/versions", {"name": f"v{number}"})
+
+    soon = datetime.now(timezone.utc) + timedelta(seconds=3)
+    game = {"starts": soon.isoformat(), "ends": (soon + timedelta(seconds=1)).isoformat()}
+    ann, _ = enroll(0, [game, hours(0, 0.5)]), enroll(1, [game, hours(0, 0.5)])
+    call(historian, "POST", "/tables", {"place": "x", "time": game})
+    time.sleep(4)
+    session = call(ann, "GET", "/me/sessions")["items"][0]["id"]
+    call(historian, "POST", f"/sessions/{session}/missed", {"absent": []})
+
+    # They're booked as newcomers again at the first table, and nobody can be at any other.
+    for hour in range(TABLES):
+        call(historian, "POST", "/tables", {"place": "x", "time": hours(hour, 0.5)})
+    near_misses = [hours(25 * i + 0.25, 0.5) for i in range(TIMES)]
+    with ThreadPoolExecutor(4) as pool:
+        list(pool.map(lambda number: enroll(number, near_misses), range(2, VOLUNTEERS)))
+
+    for was in ["missed", "played"]:
+        correction = {"outcome": "draw", "notes": "\1" * 10_000}
+        timed(f"correct a {was} session", lambda: call(historian, "POST", f"/sessions/{session}/correction", correction))
+    assert [own["status"] for own in call(ann, "GET", "/me/sessions")["items"]][-2:] == ["canceled", "played"]
+
+
+for scene in [globals()[name] for name in sys.argv[2:]] or [run, run_with_saves, run_with_ratings, run_with_corrections]:
     with tempfile.TemporaryDirectory() as data:
         settings = {"PORT": str(PORT), "DATA": data, "HISTORIAN_NAME": "hilda", "HISTORIAN_PASSWORD": "a long password"}
         server = subprocess.Popen([sys.argv[1]], env=os.environ | settings, stdout=subprocess.PIPE)

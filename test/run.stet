@@ -92,5 +92,9 @@ fn main() {
   if not hilda.get("/comparison").body.contains(`"balanced_mean":4,`) { panic("there's no mean") }
   if not hilda.get("/results.csv").body.contains(",draw,4\n") { panic("the score wasn't exported") }
 
+  correction = json.object().put("outcome", "unfinished").put("notes", "\u{1}".repeat(10_000))
+  _ = call(hilda, "POST", "/sessions/{id}/correction", correction.finish())
+  if not hilda.get("/results.csv").body.contains(",unfinished,4\n") { panic("it wasn't corrected") }
+
   if exec.stop(server, :term, 10s) is not :exited(0) { panic("the server didn't stop cleanly") }
 }
