@@ -96,6 +96,14 @@ pub proof fn nothing_is_double_booked(state: State, id: Text, other_id: Text) {
   }
 }
 
+// With `games_are_kept`, this says that a played session is in each player's diary just once.
+pub proof fn no_session_counts_twice(state: State, id: Text, i: Size, j: Size) {
+  require all_hold(state)
+  claim if state.volunteers.row(id)?.diary.played is some(games) and i < j < games.size {
+    games[i].session != games[j].session
+  }
+}
+
 // The orders that steer new bookings never count a missed or canceled session.
 pub proof fn orders_count_only_sessions_that_stand(state: State, id: Text, place: Size) {
   require all_hold(state)
