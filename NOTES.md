@@ -32,7 +32,7 @@
 - A volunteer's version and side are chosen partly from their opponent's history, and what they can infer from that is acceptable.
 - A session stays booked until it's reported, and its players get no other booking until then. It can be reported once it has begun, by its assistant or a historian.
 - A correction is refused for bad values first, then with 404, `not_reported` or `clash`. Its `notes` may be left out, but not null. No record is kept of what it replaced.
-- A missed session that's corrected takes its place in each player's order by when it started, so their later games move down one position. Their waits restart even if they've played since. The times that its absence cleared and the ratings that it deleted don't come back.
+- Correcting a missed session restarts its players' waits even if they've played since. A booking that it cancels costs nobody their times, and isn't a drop-out.
 - Only a table's own assistant, or a historian, can withdraw it, and not once it has begun or its session has been reported. An assistant supervises one table at a time. A table with a session blocks them until its end, even once it's reported, but one that has begun without a session blocks no other.
 - A table that starts within the notice is refused, and a seat that's given up within the notice isn't refilled.
 - A new table that's longer than 12 hours gets 400 `too_long`, which is checked after `too_soon`. Longer ones that are already stored stay.

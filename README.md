@@ -50,6 +50,7 @@ send $ann GET /me/sessions
 | | `PUT /terms` | Sets `gap_hours` (at first 48), `notice_hours` (24) and `patience_hours` (120) |
 | | `GET /people`, `PUT /assistants/:id`, `DELETE /people/:id` | Lists people, makes one an assistant, or removes one |
 | | `PUT /people/:id/password` | Gives a volunteer or an assistant a new `password`, and ends all their tokens |
+| | `POST /sessions/:id/correction` | Corrects a played or missed session's report, with an `outcome` and any `notes` |
 | | `GET /comparison` | Compares the ratings of every version, or just those in `?versions=1,3` |
 | | `GET /results.csv` | Exports a row for each player of each played session |
 
@@ -70,13 +71,30 @@ A rematch, or a version that isn't among the most lacking for both, is a comprom
 
 Tables are filled one at a time, so the balance is steered and not guaranteed. Of the tables on offer, a volunteer gets the earliest that can go to them. A booking is never moved, so **offer the nearest tables first.**
 
+## Correcting a report
+
+Only a historian can change a report, by `POST /sessions/:id/correction`. It takes what a report of play does. Notes that are sent replace the old ones, which otherwise stay. The lists, totals, comparison and export show it at once. A session can be corrected again, even after its players have left, and counts once, with its latest outcome. One that's booked or canceled gets 409 `not_reported`.
+
+- **If it was reported played,** just its outcome and notes change.
+- **If it was reported missed,** it becomes played, and **can never go back.** It takes its place in each player's order by when it started, and their waits restart. They can rate it under the usual rules. Times that the absence cleared and ratings that it deleted don't come back.
+
+**Correct a missed session soon,** since its players are booked meanwhile as if they hadn't played it. Counting it may then make a session unfair, by putting an experienced player among newcomers, repeating a version, cutting the gap short or leaving opponents two games apart.
+
+| The session that would be unfair | What happens |
+|-|-|
+| Hasn't begun | It's canceled, and its table and players can be booked again. Nobody is sent word, so tell its players and assistant |
+| Has begun, and isn't reported | The correction gets 409 `clash`. It can be sent again if that session is reported missed |
+| Was played, or is the corrected one itself | The correction gets 409 `clash` |
+
+A refused correction changes nothing, and a booking that's still fair stays.
+
 ## Ratings and the comparison
 
 A player can rate a session from when it begins until their next one does, since a later version would color the verdict. A later session that's canceled or reported missed doesn't count, so rating can reopen. Refusals are 409 `not_begun`, `not_played` and `rating_closed`. Only that player and historians see a rating. A session that's reported missed loses its ratings.
 
 When someone leaves or is removed, their comments are erased and their scores stay. An erased comment can remain in the store's files for up to a day, and in any backup.
 
-`GET /comparison` counts only sessions that were reported as played, including unfinished games and those of people who have left. A game's **position** is 1 for its player's first game, 2 for their second, and so on, whichever versions are covered.
+`GET /comparison` counts only sessions that were reported or corrected as played, including unfinished games and those of people who have left. A game's **position** is 1 for its player's first game, 2 for their second, and so on, whichever versions are covered.
 
 | Field | What it says |
 |-|-|
@@ -105,14 +123,16 @@ The proofs know a person only by their account, and take the store's library on 
 - A session for newcomers never includes someone who has played any version.
 - Both players are booked for the same version, and neither has played it before. It exists, and isn't retired.
 - A played session is added to both players' experience, and a missed or canceled one never is.
+- Only a historian changes a report, and only to one of play. A played session never becomes missed, and a canceled one never changes.
+- A missed session is only counted if its players' other games and bookings are then at least the gap away from it, and of other versions. It and their later sessions still keep newcomers apart, and opponents within one game.
 - A new session starts at least the gap after the scheduled end of each game that its players have played.
 - A booking is only made at a free table, for players who have no other booking, haven't left, and whose saved times cover it.
 - The table then stays taken, at the same time, unless the session is canceled. No change leaves a player's times short of a booking that hasn't begun.
 - A report that a session was missed never changes times whose save is dated at or after its start. `PUT /me/times` is proved to date each save (src/routes/times.stet). That an absent player's older times are cleared is only tested.
 - No new table is longer than 12 hours.
 - Opponents are at most one game apart in experience.
-- A volunteer's wait starts when they first offer a time, and only the report of a played game restarts it.
-- A rating is only given or changed by its own player, for a session that has begun and wasn't missed or canceled, and before any later game of theirs has begun. After that it can only lose its comment, once they've left. Until a session is reported, only the server's clock says whether it has begun.
+- A volunteer's wait starts when they first offer a time, and restarts just when they gain a game, by its report or by the correction of a missed session.
+- A rating is only given or changed by its own player, for a session that has begun and wasn't missed or canceled, and before any later game of theirs has begun, leaving out one that's listed as missed at the time. After that it can only lose its comment, once they've left. Until a session is reported, only the server's clock says whether it has begun.
 - A session loses its ratings when it's reported missed, and at no other time.
 
 **Proved for every route and job, and not checked as it runs** (src/invariants.stet, src/choice.stet, src/main.stet):
@@ -120,6 +140,7 @@ The proofs know a person only by their account, and take the store's library on 
 - An account is only removed by a change that first erases its owner's comments. Erasing is proved to empty all of theirs, and to change no score and nobody else's rating (src/ratings.stet).
 - A rating is only given by a change that has first checked that its caller may play. That the check refuses staff is only tested.
 - A password is only replaced by a change that has first had a historian's permission over that person. That the permission is refused for a historian's account, that old tokens end, and that the person's part in the study stays as it was are only tested.
+- Each played session is in both its players' experience just once, however often it's corrected.
 - No two sessions share a table unless one was canceled, and nobody is in two booked sessions.
 - The counts behind preference 1 are true counts of what volunteers have played or are booked for, leaving out anyone who has left without playing every version that's now open. They never include a missed or canceled session.
 - Each session that's saved has the longest-waiting volunteer who could be paired at its table. No other free partner or open version would have filled orders that the study lacked more. Preferences 2 to 4, ties and the starting side are only tested.
@@ -129,6 +150,7 @@ The proofs know a person only by their account, and take the store's library on 
 **Proved of single functions:**
 - The booking job gets on (src/booking.stet). When it tries a table that can be filled, it fills that table or an earlier one in the same change, and a table that gave way stays due. So each wait is for a booking that has been made, and never for a mere offer. A table that can't be filled leaves the line, and marking tables to be tried again doesn't put back one that's already due. That a table is marked whenever it might be filled, and that its turn then comes, are only tested.
 - Each version's totals count every session of it that was played, by outcome, and no other (src/routes/progress.stet). The list of orders beside them is only tested.
+- A correction saves the outcome that it's given, and replaces the notes just if it's given any (src/corrections.stet). It changes no rating, and all that it can do to another session is to cancel it. One that's refused changes nothing. A played session's is never refused, and changes nothing else.
 - A player's rating is saved whole, unless their session was missed or canceled or hasn't begun, or their next one has. Saving it changes nothing else in the study (src/ratings.stet).
 - The list behind the comparison and the export has each player of each played session once, with that session's version and their score, and nothing from any other session (src/plays.stet). Each `players` and `ratings` in the comparison is a true count of that list (src/comparison.stet).
 - An assistant's list of sessions doesn't depend on any rating (src/privacy.stet).
@@ -137,9 +159,10 @@ The proofs know a person only by their account, and take the store's library on 
 **Only tested:**
 - Retries, all four preferences and the starting side, by comparing drawn studies of 18 volunteers and 56 tables with a plain model (src/model.tests). Each try has to book what the model would, no table may be left free that it would fill, and nobody may be booked later than it would book them, even when the job lags or runs out of order.
 - That a table's turn comes while offers keep arriving. In drawn studies of 10 tables, with times saved before every step of the job, a table that the model would fill, or an earlier one, is filled by the time that each has had a turn. With 301 tables, the whole server books a pair within 10 seconds while someone else saves without a pause.
+- That correcting a missed session is refused, or cancels a booking, only where it has to, that tables are then tried again, and that later games move down a position. Drawn studies of 8 volunteers are compared with the same model. That cleared times stay cleared is tested on an example.
 - That the whole server sends a volunteer the same bytes when a version's name and rules differ, or their opponent does, and sends an assistant and an opponent the same bytes whether or not a player has rated.
 - Each game's position and previous version, which positions are listed and shared, the means and the pairs, by comparing drawn studies with a plain model that works in exact fractions (src/comparison.tests). The export's text, order and results, and `?versions=`, are tested on examples.
 - That a session can't be canceled once it has begun, or reported before then, and that a volunteer's list has all of their sessions.
 - Who may use each route, and what staff are shown; merging and cutting offered times; that an assistant has one table at a time, and isn't blocked by one that began without a session; the quotas; and surviving races and crashes.
 
-slow/full_size.py fills a server to its quotas, which are in NOTES.md. With 10,000 people waiting at once, a table took about 60 ms to fill. Trying 5,000 free tables again, as after a booking or a wide offer, took up to 80 s in the background, and a write was meanwhile answered within 50 ms. While one volunteer kept making all 5,000 due again, a pair waited for one pass over them, which took about two minutes, and the slowest write took 0.35 s. With 301 tables and a few people, that pair was booked within 0.1 s. Saves have no rate limit. With 5,000 played sessions, the comparison and the export each took about 0.1 s.
+slow/full_size.py fills a server to its quotas, which are in NOTES.md. With 10,000 people waiting at once, a table took about 60 ms to fill. Trying 5,000 free tables again, as after a booking or a wide offer, took up to 80 s in the background, and a write was meanwhile answered within 50 ms. While one volunteer kept making all 5,000 due again, a pair waited for one pass over them, which took about two minutes, and the slowest write took 0.35 s. With 301 tables and a few people, that pair was booked within 0.1 s. Saves have no rate limit. With 5,000 played sessions, the comparison and the export each took about 0.1 s. With 5,000 tables on offer, correcting a missed session took under 0.1 s.
