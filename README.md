@@ -117,44 +117,52 @@ Means are rounded to two decimals at the end, and are null when there's nothing 
 
 ## What's checked
 
-The proofs know a person only by their account, and take the store's library on trust. Those about the stored data follow a study from its empty start, so they don't cover rows that were saved before a rule was added.
+The proofs share these limits:
+- **"Played" means reported as played.** If a game is wrongly reported missed, its players can be seated among newcomers, given its version again, booked within the gap, or allowed to change an earlier rating.
+- **A person is an account.** Someone who joins twice counts as two people.
+- **Who may use each route is only tested,** unless a rule below says otherwise. That includes keeping volunteers out of the staff's lists, and everyone but historians out of the comparison and the export.
+- They take the store's library on trust, and don't cover data that was saved before a rule was added.
 
 **Proved for every route and job, and checked again at each change** (src/rules.stet):
 - A session for newcomers never includes someone who has played any version.
-- Both players are booked for the same version, and neither has played it before. It exists, and isn't retired.
-- A played session is added to both players' experience, and a missed or canceled one never is.
-- Only a historian changes a report, and only to one of play. A played session never becomes missed, and a canceled one never changes.
-- A missed session is only counted if its players' other games and bookings are then at least the gap away from it, and of other versions. It and their later sessions still keep newcomers apart, and opponents within one game.
-- A new session starts at least the gap after the scheduled end of each game that its players have played.
-- A booking is only made at a free table, for players who have no other booking, haven't left, and whose saved times cover it.
-- The table then stays taken, at the same time, unless the session is canceled. No change leaves a player's times short of a booking that hasn't begun.
-- A report that a session was missed never changes times whose save is dated at or after its start. `PUT /me/times` is proved to date each save (src/routes/times.stet). That an absent player's older times are cleared is only tested.
-- No new table is longer than 12 hours.
+- Both players are booked for the same version, and neither has played it before. The version exists, and isn't retired when the booking is made.
 - Opponents are at most one game apart in experience.
-- A volunteer's wait starts when they first offer a time, and restarts just when they gain a game, by its report or by the correction of a missed session.
-- A rating is only given or changed by its own player, for a session that has begun and wasn't missed or canceled, and before any later game of theirs has begun, leaving out one that's listed as missed at the time. After that it can only lose its comment, once they've left. Until a session is reported, only the server's clock says whether it has begun.
-- A session loses its ratings when it's reported missed, and at no other time.
+- A new session starts at least the gap after the scheduled end of each game that its players have played.
+- A booking is only made at a free table, for players who have no other booking, aren't marked as having left, and whose saved times cover it.
+- The table then stays taken, at the same time, unless the session is canceled. The players' times go on covering the booking until it begins.
+- No new table is longer than 12 hours.
+- A played session is added to both players' experience, and a missed or canceled one never is.
+- A volunteer's wait starts when they first offer a time. It restarts whenever they gain a game, by a report or a correction, and at no other time.
+- Reporting a session missed never changes times that a player saved at or after its start. That an absent player's older times are cleared is only tested.
+- Only a historian can change a report. A played session never becomes missed, and a canceled one never changes.
+- A missed session is only corrected to played if that leaves its players' games and bookings fair: no version is repeated, the gap is kept, newcomers are kept apart, and opponents are within one game.
+- Only its own player gives or changes a rating, and only from when the session begins until a later one of theirs does. A missed or canceled session can't be rated, and doesn't count as a later one. Until a session is reported, only the server's clock says whether it has begun.
+- A session loses its ratings when it's reported missed, and at no other time. The only other change to a rating is that it loses its comment once its player has left.
 
 **Proved for every route and job, and not checked as it runs** (src/invariants.stet, src/choice.stet, src/main.stet):
-- An account is only removed by a change that first calls the code for leaving the study. That this marks a volunteer as having left, cancels their booking and withdraws an assistant's tables is only tested.
-- An account is only removed by a change that first erases its owner's comments. Erasing is proved to empty all of theirs, and to change no score and nobody else's rating (src/ratings.stet).
-- A rating is only given by a change that has first checked that its caller may play. That the check refuses staff is only tested.
-- A password is only replaced by a change that has first had a historian's permission over that person. That the permission is refused for a historian's account, that old tokens end, and that the person's part in the study stays as it was are only tested.
 - Each played session is in both its players' experience just once, however often it's corrected.
 - No two sessions share a table unless one was canceled, and nobody is in two booked sessions.
-- The counts behind preference 1 are true counts of what volunteers have played or are booked for, leaving out anyone who has left without playing every version that's now open. They never include a missed or canceled session.
-- Each session that's saved has the longest-waiting volunteer who could be paired at its table. No other free partner or open version would have filled orders that the study lacked more. Preferences 2 to 4, ties and the starting side are only tested.
-- Nobody is booked while they're free for an earlier table that's due to be tried and can be filled, unless the later one is in its last hour of booking.
-- A session is only booked before its notice begins. A compromise is only booked in the last 24 hours of that time, and for someone who is out of patience.
+- Each booking includes the longest-waiting volunteer who could be paired at its table. No other free partner or open version for them would have filled orders that the study lacked more. Preferences 2 to 4, ties and the starting side are only tested.
+- What the study lacks is worked out from true counts of the games that are played or booked, and never from a missed or canceled one. The counts leave out anyone who has left without playing every version that's now open.
+- A session is only booked before its notice begins. A compromise is only booked in the 24 hours before that, and for someone who will have waited `patience_hours` by its start.
+- Nobody is booked while they're free for an earlier table that's waiting to be tried and can be filled, unless the later one is in its last hour of booking.
+- An account is never removed without erasing all its owner's comments. Erasing changes no score, and nobody else's rating.
+- An account is never removed without running the code for leaving the study. That this code marks a volunteer as having left, cancels their booking and withdraws an assistant's tables is only tested.
+- A rating is never given without checking the caller's role. That the check refuses staff is only tested.
+- Only a historian can replace a password. That they can't replace a historian's, that old tokens end, and that the person's part in the study stays as it was are only tested.
 
-**Proved of single functions:**
-- The booking job gets on (src/booking.stet). When it tries a table that can be filled, it fills that table or an earlier one in the same change, and a table that gave way stays due. So each wait is for a booking that has been made, and never for a mere offer. A table that can't be filled leaves the line, and marking tables to be tried again doesn't put back one that's already due. That a table is marked whenever it might be filled, and that its turn then comes, are only tested.
-- Each version's totals count every session of it that was played, by outcome, and no other (src/routes/progress.stet). The list of orders beside them is only tested.
-- A correction saves the outcome that it's given, and replaces the notes just if it's given any (src/corrections.stet). It changes no rating, and all that it can do to another session is to cancel it. One that's refused changes nothing. A played session's is never refused, and changes nothing else.
-- A player's rating is saved whole, unless their session was missed or canceled or hasn't begun, or their next one has. Saving it changes nothing else in the study (src/ratings.stet).
-- The list behind the comparison and the export has each player of each played session once, with that session's version and their score, and nothing from any other session (src/plays.stet). Each `players` and `ratings` in the comparison is a true count of that list (src/comparison.stet).
+**Proved of single functions.** That each route gives these the real caller and request, and sends back their answer, is only tested.
+- When the booking job tries a table that can be filled, it fills that table, or else fills an earlier one and keeps this one in line (src/booking.stet). A table that can't be filled leaves the line, and no offer of times sends a waiting table to the back. That a table joins the line whenever it might be filled, and that its turn then comes, are only tested.
+- Each version's totals count every played session of it once, under its latest outcome, and no other session (src/routes/progress.stet). The list of orders beside them is only tested.
+- A correction saves its outcome, and any notes that are sent, and otherwise keeps the old notes (src/corrections.stet). It changes no rating, and all that it can do to another session is to cancel it. One that's refused changes nothing.
+- A played session can always be corrected, and nothing else changes with it. That a missed one is refused only where it has to be is only tested.
+- A player's rating is saved whole whenever they may rate that session, and saving it changes nothing else in the study (src/ratings.stet).
+- The comparison and the export are made from a list that has each player of each played session once, with the right version and score, and nothing from any other session (src/plays.stet). The comparison's `players` and `ratings` are true counts of it (src/comparison.stet). Who won, the positions, the means and the pairs are only tested.
 - An assistant's list of sessions doesn't depend on any rating (src/privacy.stet).
-- A volunteer's replies and refusals from `/terms`, `/me/times`, `/me/sessions`, dropping out and rating don't depend on any version's name or rules (src/privacy.stet). Each session in their list is their own, and shows only its id, status, place, time and version number, their side, whether it's for newcomers, their own rating, and whether they can give one. The other routes depend on nothing but the terms and the volunteer's own part in the study, so not on who their opponent is, or on anyone else's rating. These proofs trust each handler to pass the real caller and to send the result. They leave out timing, and whether the list's order or pages depend on an opponent. A volunteer's version and side are chosen partly from their opponent's history.
+- A volunteer's list has only their own sessions (src/privacy.stet). Each shows just its id, status, place, time and version number, their side, whether it's for newcomers, their own rating, and whether they can give one. The list doesn't depend on any version's name or rules.
+- What a volunteer is told by `/terms`, `/me/times`, dropping out and rating, refusals included, depends only on the terms and their own part in the study. So it gives away no version's name or rules, no opponent, and nobody else's rating.
+
+Those last two leave out how long a reply takes, and whether the list's order or pages depend on an opponent. A volunteer can also infer a little from their version and side, which are chosen partly from their opponent's history.
 
 **Only tested:**
 - Retries, all four preferences and the starting side, by comparing drawn studies of 18 volunteers and 56 tables with a plain model (src/model.tests). Each try has to book what the model would, no table may be left free that it would fill, and nobody may be booked later than it would book them, even when the job lags or runs out of order.
