@@ -1,5 +1,30 @@
 # Reviews
 
+## 2027-01-08, at 7273549
+
+**No bug was found.** This review looked where the one below didn't, whose four questions are still open.
+
+### What was tried
+All of it was on the built server. Where time had to pass, its clock was moved from outside.
+- **Upgrades.** 8 random studies were begun on older builds (6bc5c01, bc3e8d6 and 648bfc9), and carried to this one, directly or through each in turn. The lists, times and tokens stayed the same. After ratings and corrections, the export and totals agreed with the sessions. Going back to an older build either worked or was refused, and lost nothing.
+- **A change during a request.** Half-sent requests were refused once their caller was removed, appointed or given a new password, and so was a rating once the next session began. No login that raced a new password kept a working token.
+- **Pages.** Nothing was skipped or repeated, with tied starts, or while sessions were reported, tables began or people were removed between pages. A page of 200 sessions with the longest notes and comments took 0.05 s.
+- **Long studies, on the default terms.** 500 volunteers each played all 24 versions, in 6,000 sessions, and nobody's first and second moves were more than two apart. The comparison and the export each took under 0.1 s. With 61 volunteers and 3 versions, each of the six orders got 10 people.
+- **The machine.** A write that the disk refused got 507 and changed nothing, and the server then carried on. Booking and a correction still worked with the clock set back. With its data on a real disk, and one volunteer saving without a pause, a pair was booked in 0.6 s among 5,000 tables. The log had no comment, password or token.
+- **Staff.** README.md's example, removing one of several assistants, the last historian leaving, and a `HISTORIAN_NAME` that a volunteer has, which gave them no role.
+
+Restoring from a backup wasn't tried.
+
+### For the owner to decide
+Each was seen, and could hurt someone, but an owner could have wanted it. The worst is first.
+
+1. **A historian's access can't be taken away.** Hilda leaves the project, or her password leaks, so the server is restarted with a second historian, Hugo. He gets 403 `outranked` for removing her, making her an assistant or setting her password. She can still log in, read the export and change any outcome, and no record is kept of what a correction replaced. Restarting with a new `HISTORIAN_PASSWORD` for her does nothing, and logs no warning. Only someone who can log in as her can close the account. Should whoever runs the server be able to?
+2. **Anyone who can reach the server can take every table.** One stranger joins under nine names, and offers every time. Five tables are on offer. One seats a real volunteer with the stranger, the other four seat the stranger with themselves, and four real volunteers who offer later get nothing. The historian can remove the accounts, but can't stop new ones. The owner has accepted that a person is an account, but not this. Should joining need an invitation or approval?
+3. **The historian can't tell who keeps dropping out.** Removing that person is the remedy in NOTES.md. Ann drops out of three sessions in a row, each an hour before it starts. She keeps her place, so she's booked with Bo each time. Bo loses three games, and Cy and Di, who are free, get none of the tables. The historian sees three canceled sessions of Ann and Bo, with nothing to say which of them dropped out, or whether the table was withdrawn. Nor does a missed session show who was absent. Should the staff's list say?
+4. **Retiring the wrong version can't be undone, and the way around it repeats a game.** Ann and Bo play "Race", which is then retired by mistake. The historian adds the same rules as "Race again", since the old name is taken. Ann and Bo are later booked for it, and play the same rules twice. Mending a typo in a version's rules takes the same steps. Should a version be able to come back, or be marked as replacing another?
+5. **A booked table with a mistyped end, from before the 12-hour limit, keeps its players out too.** On an older build, Ann and Bo offer a long stretch, and get a table that ends a year late. After the upgrade it's reported played. The gap runs from its scheduled end, so a table that they're both free for three days later stays empty. The owner has accepted that it blocks its assistant. Should the historian be able to shorten it?
+6. **After a drop-out, a volunteer's own times can be refused.** Ann offers 200 times, and drops out of a session in the middle of one. `GET /me/times` now gives 201, and sending those back gets 400, so she has to give one up to save any change. Should the limit allow for that?
+
 ## 2027-01-08, at 56c9fcf
 
 **No bug was found.**
