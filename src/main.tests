@@ -1374,6 +1374,42 @@ test "a password is refused just as joining would refuse it" {
   })
 }
 
+// Restarts the server with this historian's name and password.
+fn restart_as(name: Str) {
+  start(["HISTORIAN_NAME={name}", "HISTORIAN_PASSWORD={name} password"])
+}
+
+fn add_historian(name: Str) -> TestClient {
+  restart_as(name)
+  log_in(name)
+}
+
+test "a historian is removed by one who was added later, and a restart doesn't bring her back" {
+  with_server(() => {
+    (hilda, asa, ann, _, _) = book_in_open_week()
+    expect offer_table(hilda, slot(4)).status() == 201
+    hugo = add_historian("hugo")
+    (hilda_id, hugo_id) = (id_of(hilda), id_of(hugo))
+    for refused in [
+      hilda.delete("/people/{hugo_id}"),
+      hugo.delete("/people/{hugo_id}"),
+      hugo.put("/assistants/{hilda_id}", ""),
+      set_password(hugo, hilda_id),
+    ] {
+      expect refusal_of(refused) == "403 outranked"
+    }
+
+    expect booked_tables(asa) == [true, false]
+    expect hugo.delete("/people/{hilda_id}").status() == 204
+    for _ in 0..2 {
+      expect booked_tables(asa) == [true] and history(ann) == ["booked 1"]
+      expect hilda.get("/me").status() == 401
+      expect try_login("hilda", "hilda password").status() == 401
+      restart_as("hilda")
+    }
+  })
+}
+
 test "the historian sets the terms, and the gap is fixed by the first booking" {
   with_server(() => {
     (hilda, asa) = open_study()
