@@ -4,7 +4,7 @@ import random
 import tasks
 import server/access_test { Customer }
 import server/request_search
-import server/scenarios { Reply, TestClient, anonymous, as_user, kill, start, wait }
+import server/scenarios { Reply, TestClient, anonymous, as_user, kill, move_clock, start, wait }
 import server/two_worlds
 import ./spans { Span }
 
@@ -1406,6 +1406,42 @@ test "a historian is removed by one who was added later, and a restart doesn't b
       expect hilda.get("/me").status() == 401
       expect try_login("hilda", "hilda password").status() == 401
       restart_as("hilda")
+    }
+  })
+}
+
+// Neither the names nor the clock follow the order in which the historians are added.
+test "a historian loses access just by leaving, or at the hands of a later one" (seed: u64) {
+  set_time_limit(120s)
+  with_server(() => {
+    var rng = random.new(seed), historians: List<TestClient> = [log_in("hilda")]
+    for number in 0..3 {
+      _ = sign_up("player{number}")
+      move_clock(1h * (rng.below(5) - 3))
+      historians.push(add_historian("historian{rng.below(10)}{number}"))
+    }
+
+    ids = historians.map(id_of)
+    var has_access = List.filled(4, true)
+    for _ in 0..12 {
+      (by, target) = (rng.below(4), rng.below(4))
+      (caller, id) = (historians[by], ids[target])
+      (reply, is_allowed) = match rng.below(5) {
+        0 => (caller.put("/assistants/{id}", ""), false)
+        1 => (set_password(caller, id), false)
+        2 if by == target => (caller.delete("/me"), true)
+        else => (caller.delete("/people/{id}"), target < by)
+      }
+
+      expect reply.status() == match (has_access[by], has_access[target], is_allowed) {
+        (false, _, _) => 401
+        (_, false, _) => 404
+        (_, _, false) => 403
+        else => 204
+      }
+
+      if reply.status() == 204 { has_access[target] = false }
+      expect historians.map(one => one.get("/results.csv").status() == 200) == has_access
     }
   })
 }
