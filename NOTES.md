@@ -22,6 +22,7 @@
 15. The comparison and the export count each player of each played session once, and nothing from any other session.
 16. Only a historian can change a report, and a played session never becomes missed.
 17. However often it's corrected, a session counts once, with its latest outcome.
+18. A historian can only be removed by one who was added later, or by leaving.
 
 ## Other rules
 - Experience is the games that a person has played in this study, under one account.
@@ -41,6 +42,7 @@
 - Dropping out of a session cuts its time out of that player's times, which can leave them more than an offer may have. Being reported absent clears all of them, unless they've saved times, even the same ones, at or after the session's start. Times that were stored before saves were dated count as saved before it.
 - Leaving, being removed or becoming an assistant takes effect at once, and cancels a person's upcoming booking. An assistant who leaves or is removed also loses their upcoming tables. A session that has begun waits for its report.
 - A password that joining would refuse is refused in the same way when a historian sets it, before the id is looked at. A historian's id gets 403 `outranked`, and an unknown or removed one 404.
+- Historians rank in the order that they were added, whatever the clock said. Those from before that was recorded come first, in the order of the server's clock when they were added.
 - Even the last historian may leave. It then takes a restart with a new `HISTORIAN_NAME` to have one.
 - Someone who has left stays in past sessions by their id, without their name. An assistant's notes are kept as written.
 - A rating is refused for bad values first, then for a caller who is staff, then for someone else's session, and then with `not_played`, `not_begun` or `rating_closed`. A `comment` may be left out, but not null.

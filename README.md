@@ -48,7 +48,7 @@ send $ann GET /me/sessions
 | | `GET /progress` | Gives each version's totals, and for each order so far, its players and the versions it lacks next |
 | Historian | `POST /versions`, `POST /versions/:id/retire` | Adds a version with `name` and `rules`, or stops booking one |
 | | `PUT /terms` | Sets `gap_hours` (at first 48), `notice_hours` (24) and `patience_hours` (120) |
-| | `GET /people`, `PUT /assistants/:id`, `DELETE /people/:id` | Lists people, makes one an assistant, or removes one |
+| | `GET /people`, `PUT /assistants/:id`, `DELETE /people/:id` | Lists people, makes one an assistant, or removes one, who may be a historian who was added before you |
 | | `PUT /people/:id/password` | Gives a volunteer or an assistant a new `password`, and ends all their tokens |
 | | `POST /sessions/:id/correction` | Corrects a played or missed session's report, with an `outcome` and any `notes` |
 | | `GET /comparison` | Compares the ratings of every version, or just those in `?versions=1,3` |
@@ -57,6 +57,14 @@ send $ann GET /me/sessions
 Lists of people, tables and sessions take `?limit=` and `?from=`, and return `items` and the `next` value for `from`. A refusal has an `error` code and a `message`. No mail is sent, so volunteers have to look at their sessions.
 
 **If someone forgets their password, the historian should set a new one,** and not let them join again. They keep their role, games, times, booking and place in the queue. A second account can't be recognized, so its owner would be taken for a newcomer, and could be given a version that they know. Whoever sets a password could log in with it, so hand it over privately.
+
+**To take away a historian's access,** as when their password has leaked:
+1. Restart the server with a `HISTORIAN_NAME` that has never been used, and a new `HISTORIAN_PASSWORD`.
+2. Log in as that historian, and find the old one's id in `GET /people`.
+3. Send `DELETE /people/:id`. It's as if they had left: their tokens and password stop working, and their upcoming tables are withdrawn. Restarting with their name doesn't bring them back.
+4. Look in `GET /people` for assistants whom you don't know. Any appointment, password or correction that was made with the old account stays.
+
+A historian can only remove one who was added before them, so the old one can't remove the new. Removing yourself or a later historian gets 403 `outranked`, and so does appointing any historian or setting their password.
 
 ## How a table is filled
 

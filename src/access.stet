@@ -5,6 +5,7 @@ import server/saved_state { Tx }
 import server/verbs
 import ./diary { Side }
 import ./session { Session }
+import ./state { State }
 
 // A higher role includes the lower ones. Whoever signs up is a volunteer.
 pub const volunteer_role = 0
@@ -17,11 +18,41 @@ pub fn role_name(role: Int) -> Str { ["volunteer", "assistant", "historian"][rol
 
 // A historian may manage anyone's account but a historian's.
 pub fn permission_over(_: Historian, tx: Tx, id: Str) -> members.Permission {
-  if error.found(tx.members.get(id)).role >= historian_role {
-    fail error.forbidden("That person is a historian.", code: "outranked")
+  claim if succeeds {
+    tx.members.get(id) is some(member) and member.role < historian_role
   }
 
+  if is_historian(tx, id) { fail outranked() }
   members.allowed_by_app()
+}
+
+// They may also remove a historian who was added before them. It can't work both ways, or whoever
+// had a leaked password could remove the historian who was added to shut them out.
+pub fn permission_to_remove(_: Historian, state: State, tx: Tx, id: Str) -> members.Permission {
+  claim succeeds
+    == (tx.members.get(id) is some(member)
+      and (member.role < historian_role or was_added_before(state, id, tx.user_id)))
+
+  if is_historian(tx, id) and not was_added_before(state, id, tx.user_id) { fail outranked() }
+  members.allowed_by_app()
+}
+
+// This fails with 404 for an unknown id.
+fn is_historian(tx: Tx, id: Str) -> Bool { error.found(tx.members.get(id)).role >= historian_role }
+
+fn outranked() -> error.Error {
+  error.forbidden("That person is a historian.", code: "outranked")
+}
+
+// Historians are numbered as they're added, since members' ids and order follow the clock, which
+// can be set back.
+pub fn number_historian(edit state: State, id: Str) {
+  state.historians.insert(id, state.historians.size() + 1)
+}
+
+// Those whom an earlier release added have no number. They come first, in the order of their ids.
+fn was_added_before(state: State, id: Str, other_id: Str) -> Bool {
+  (state.historians.get(id) else 0, id) < (state.historians.get(other_id) else 0, other_id)
 }
 
 // Staff can read every version's rules, so they never play, or rate a game that they once played.

@@ -40,7 +40,18 @@ claim before members.remove_account(_, id, _, _) inside saved_state.Database.wri
   ratings.erase_comments(player_id: id) returned _
 }
 
+// Someone's account is removed by them, or by a historian who may remove it.
+claim before members.remove_account(_, id, permission, _) inside saved_state.Database.write {
+  members.as_self returned permission or access.permission_to_remove(id: id) returned _
+}
+
 claim never uses members.delete_account
+
+// A historian can't be given a lower role, and then be removed as anyone else can. Nor can anyone
+// be made one, who would have no number.
+claim before members.set_role(_, id, role, _, _) inside saved_state.Database.write {
+  role < access.historian_role and access.permission_over(id: id) returned _
+}
 
 // Only a historian can replace a password, since `permission_over` takes one as its caller.
 claim before members.set_password(_, id, _, _, _) inside saved_state.Database.write {
@@ -88,11 +99,12 @@ fn main() {
   http_config.validate(host)
   options = saved_state.Options { members: members.Options { max_members } }
   with saved_state.Store = database.open(options) {
-    members.add_admin_from_env(
+    members.add_admin_from_env_with(
       "HISTORIAN_NAME",
       "HISTORIAN_PASSWORD",
       database,
       access.historian_role,
+      (draft, added) => access.number_historian(edit draft.state, added.id),
     )
     cores.each(config.core_count(port), _ => {
       http.serve(

@@ -1410,6 +1410,29 @@ test "a historian is removed by one who was added later, and a restart doesn't b
   })
 }
 
+test "a historian who was added with the clock set back is still the later one" {
+  with_server(() => {
+    hilda = log_in("hilda")
+    move_clock(-3h)
+    hugo = add_historian("hugo")
+    expect refusal_of(hilda.delete("/people/{id_of(hugo)}")) == "403 outranked"
+    expect hugo.delete("/people/{id_of(hilda)}").status() == 204
+  })
+}
+
+test "of two historians who remove each other at once, the later one stays" {
+  with_server(() => {
+    historians = [log_in("hilda"), add_historian("hugo")]
+    ids = historians.map(id_of)
+    replies = simulate(only: [], () => {
+      tasks.map_index(2, i => historians[i].delete("/people/{ids[1 - i]}"))
+    })
+
+    expect replies[1].status() == 204
+    expect historians.map(one => one.get("/me").status()) == [401, 200]
+  })
+}
+
 // Neither the names nor the clock follow the order in which the historians are added.
 test "a historian loses access just by leaving, or at the hands of a later one" (seed: u64) {
   set_time_limit(120s)
@@ -1422,6 +1445,7 @@ test "a historian loses access just by leaving, or at the hands of a later one" 
     }
 
     ids = historians.map(id_of)
+    passwords = historians.map(one => "{one.get("/me").text_at("name")} password")
     var has_access = List.filled(4, true)
     for _ in 0..12 {
       (by, target) = (rng.below(4), rng.below(4))
@@ -1429,7 +1453,10 @@ test "a historian loses access just by leaving, or at the hands of a later one" 
       (reply, is_allowed) = match rng.below(5) {
         0 => (caller.put("/assistants/{id}", ""), false)
         1 => (set_password(caller, id), false)
-        2 if by == target => (caller.delete("/me"), true)
+        2 if by == target => (
+          caller.call("DELETE", "/me", json.object().put("password", passwords[by]).finish()),
+          true,
+        )
         else => (caller.delete("/people/{id}"), target < by)
       }
 

@@ -312,3 +312,10 @@ pub fn missed_sessions_lose_ratings(before: State, after: State) -> Bool {
         or not (after.ratings.has((new.first, id)) or after.ratings.has((new.second, id)))
     })
 }
+
+// A new historian gets the next number, and keeps it even once they've gone.
+pub fn historians_stay_in_order(before: State, after: State) -> Bool {
+  after.historians.all_changes(before.historians, (_, was, now) => {
+    was is none and now == before.historians.size() + 1
+  })
+}

@@ -385,3 +385,13 @@ test "a rating is deleted just when its session is missed" {
 
   expect against_both == ""
 }
+
+test "a historian's number is the next one, and never changes" {
+  var study = State {}
+  study.historians.insert("hilda", 1)
+  rule = "historians stay in order"
+  expect broken_rule(study, after => after.historians.put("hugo", 2)) == ""
+  expect broken_rule(study, after => after.historians.put("hugo", each(0, 1, 3))) == rule
+  expect broken_rule(study, after => after.historians.put("hilda", 2)) == rule
+  expect broken_rule(study, after => after.historians.remove("hilda")) == rule
+}

@@ -61,7 +61,8 @@ pub fn Terms.booking_closes(self, time: Span) -> Moment { time.starts - 1h * @no
 // A compromise is only booked from this time.
 pub fn Terms.last_call(self, time: Span) -> Moment { @booking_closes(time) - 24h }
 
-// A volunteer's key is their member id, and a rating's is that and its session's id.
+// A volunteer's or a historian's key is their member id, and a rating's is that and its session's
+// id.
 pub type State {
   pub terms: Terms = Terms {},
   pub versions: store.Table<VersionId, Version> = store.Table(),
@@ -69,6 +70,7 @@ pub type State {
   pub tables: store.Table<Text, Table, store.InMemory, TableIndexes> = store.Table(),
   pub sessions: store.Table<Text, Session, store.InMemory, SessionIndexes> = store.Table(),
   pub ratings: store.Table<(Text, Text), Rating> = store.Table(),
+  pub historians: store.Table<Text, Int> = store.Table(),  // numbered from 1, as they were added
 }
 
 pub State is store.Tables
@@ -105,7 +107,15 @@ pub State is saved_state.Stored {
 
   fn rules(before: State, after: State, edit tx: Tx) {
     // A new table won't compile until it's listed here.
-    State { terms: _, versions: _, volunteers: _, tables: _, sessions: _, ratings: _ } = after
+    State {
+      terms: _,
+      versions: _,
+      volunteers: _,
+      tables: _,
+      sessions: _,
+      ratings: _,
+      historians: _,
+    } = after
 
     newcomers_are_kept_apart =
       tx.keeps_rule("newcomers are kept apart", rules.newcomers_are_kept_apart(before, after))
@@ -183,6 +193,10 @@ pub State is saved_state.Stored {
       rules.missed_sessions_lose_ratings(before, after),
     )
     proved require missed_sessions_lose_ratings
+
+    historians_stay_in_order =
+      tx.keeps_rule("historians stay in order", rules.historians_stay_in_order(before, after))
+    proved require historians_stay_in_order
 
     if not tx.skips_proof {
       proved require choice.bookings_are_right(before, after, tx.now)

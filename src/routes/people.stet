@@ -53,7 +53,7 @@ fn appoint(historian: Historian, request: Request, id: Str) -> Response {
 
 fn remove(historian: Historian, request: Request, id: Str) -> Response {
   database.write(request, historian.caller, (state, tx) => {
-    permission = access.permission_over(historian, tx, id)
+    permission = access.permission_to_remove(historian, state, tx, id)
     closing.leave(edit state, tx.now, id)
     ratings.erase_comments(edit state, id)
     members.remove_account(edit tx, id, permission, database)
