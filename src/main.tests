@@ -1215,6 +1215,54 @@ test "a missed session takes its place before a later game, and closes the earli
   })
 }
 
+// Ann gives Monday's game a 5, and she and Bo are booked for version 2 on Tuesday. Returns the
+// historian, those two and the sessions' ids.
+fn rate_and_book_tuesday() -> (TestClient, TestClient, TestClient, Text, Text) {
+  (hilda, asa, ann, bo, monday) = book_in_open_week()
+  report_close_game(asa, monday)
+  expect rate(ann, monday, 5).status() == 204
+  _ = offer_table(asa, slot(1))
+  expect history(ann) == ["played 1", "booked 2"]
+  (hilda, ann, bo, monday, latest(ann, "id"))
+}
+
+test "a later session that's wrongly reported missed doesn't let a preference be turned round" {
+  with_server(() => {
+    (hilda, ann, bo, monday, tuesday) = rate_and_book_tuesday()
+    wait_until(slot(1).ends)
+    report_nobody_absent(hilda, tuesday)
+    for player in [ann, bo] {
+      expect own_field(player, monday, "can_rate") == "false"
+      expect refusal_of(rate(player, monday, 1)) == "409 rating_closed"
+    }
+
+    expect correct(hilda, tuesday, "draw").status() == 204
+    expect rate(ann, tuesday, 4).status() == 204
+    expect hilda.get("/comparison").json_at("pairs")
+      == `[{"earlier":1,"later":2,"prefer_earlier":1,"prefer_later":0,"ties":0}]`
+  })
+}
+
+test "rating stays open once the time of a session that the opponent dropped out of has come" {
+  with_server(() => {
+    (_, ann, bo, monday, tuesday) = rate_and_book_tuesday()
+    wait_until(slot(1, 9).starts)
+    expect bo.post("/me/sessions/{tuesday}/drop-out", "").status() == 204
+    wait_until(slot(1, 11).starts)
+    expect rate(ann, monday, 1).status() == 204
+  })
+}
+
+test "a missed session doesn't close the rating of a later one" {
+  with_server(() => {
+    (_, asa, ann, bo, monday) = book_in_open_week()
+    wait_until(slot(0).ends)
+    report_nobody_absent(asa, monday)
+    tuesday = play(asa, [ann, bo], slot(1))
+    expect history(ann) == ["missed 1", "played 1"] and rate(ann, tuesday, 4).status() == 204
+  })
+}
+
 fn within_gap_of_tuesday() -> Span { Span { ..slot(1, 13), starts: slot(1, 13).starts - 1s } }
 
 test "a correction cancels a booking that would follow it within the gap" {
