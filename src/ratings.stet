@@ -27,13 +27,13 @@ fn may_have_taught(session: Session, now: Moment) -> Bool {
   }
 }
 
-// A later session of this player's was played, or has begun and is still to be reported.
+// A later session of this player's has begun, whether or not it's reported, and however.
 pub spec fn has_moved_on(state: State, now: Moment, player_id: Str, since: Moment) -> Bool {
   any id: Text {
     state.sessions.row(id) is some(later)
       and (later.first == player_id or later.second == player_id)
       and later.time.starts > since
-      and (later.status is :played(_) or (later.status is :booked and later.time.starts <= now))
+      and (later.status is :played(_) | :missed or (later.status is :booked and later.time.starts <= now))
   }
 }
 

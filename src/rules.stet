@@ -278,18 +278,22 @@ pub fn versions_are_fixed(before: State, after: State) -> Bool {
   )
 }
 
-// Whether this player has begun this session, and nothing in their diary has begun since.
-fn is_latest_game(state: State, player_id: Str, id: Str, now: Moment) -> Bool {
-  session = state.sessions.get(id) else return false
-  diary = state.volunteers.get(player_id)?.diary else Diary()
-  starts = session.time.starts
-  (session.first == player_id or session.second == player_id)
-    and (session.status is :played(_) or (session.status is :booked and starts <= now))
-    and diary.played.all(game => game.time.starts <= starts)
-    and not (diary.booked is some(next) and starts < next.time.starts <= now)
+// Any report may be wrong, so one of either kind only shows that the session began.
+fn has_begun(session: Session, now: Moment) -> Bool {
+  session.status is not :canceled and (session.status is not :booked or session.time.starts <= now)
 }
 
-// A rating is only given or changed by its player, before they may have learned a later version.
+// Whether this player has begun this session, and no other since.
+fn is_latest_game(state: State, player_id: Str, id: Str, now: Moment) -> Bool {
+  session = state.sessions.get(id) else return false
+  own = state.sessions.all_with_key(it => it.player, player_id).values()
+  (session.first == player_id or session.second == player_id)
+    and session.status is not :missed
+    and has_begun(session, now)
+    and not own.any(other => other.time.starts > session.time.starts and has_begun(other, now))
+}
+
+// A rating is only given or changed by its player, before a later session of theirs has begun.
 // After that, it can only lose its comment, once they've left.
 pub fn ratings_are_in_time(before: State, after: State, user_id: Str, now: Moment) -> Bool {
   after.ratings.all_changes(before.ratings, ((player_id, id), was, row) => {

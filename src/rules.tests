@@ -360,11 +360,16 @@ test "once a later game has begun, a rating can only lose its comment, as its pl
   (starts, rule) = (morning(6).starts, "ratings are in time")
   var study = rated()
   close_as(edit study, :played(:draw), true)
-  _ = study.volunteers.update("ann", ann => ann.diary.book(Game { ..game_of(3), time: morning(6) }))
+  (first, second) = each(("ann", "cy"), ("cy", "ann"))
+  later = Session { ..fair_session(), time: morning(6), version: 3, first, second }
+  study.sessions.put("later", Session { ..later, status: :canceled })
+  expect rule_against_rating(study, starts) == ""
+
+  study.sessions.put("later", later)
   expect rule_against_rating(study, starts - 1us) == ""
   expect rule_against_rating(study, starts) == rule
 
-  _ = study.volunteers.update("ann", ann => ann.diary.finish())
+  study.sessions.put("later", Session { ..later, status: each(:played(:draw), :missed) })
   expect rule_against_rating(study, starts - 1us) == rule
   expect rule_against_rating(study, starts, Rating { score: 2 }) == rule
 
