@@ -2,7 +2,6 @@
 
 ## Open questions
 - **What should happen when a missed session was really played, and its players have moved on?** They were booked as if it hadn't been, so counting it can break rule 1, 2, 4 or 6, which the ticket doesn't lift. Here a booking that it would make unfair is canceled if it hasn't begun. If that session has begun or was played, the correction gets 409 `clash`, so some true reports can't be recorded.
-- **Should a rating stay if it was given while a later game was wrongly listed as missed?** Rating reopens then, so its player may have known the later version. Ratings aren't dated, and deleting one can't be undone, so here it stays. The correction closes it again.
 
 ## Rules that must always hold
 1. A session for newcomers never includes someone who has played any version.
@@ -17,7 +16,7 @@
 10. One volunteer's saving of times can't keep other people from being booked.
 11. A report of absence never clears times that were saved once the session had begun.
 12. A new password changes nothing about a person's part in the study, and only a historian can set one.
-13. Nobody gives or changes a rating once they may have learned a later version.
+13. Nobody gives or changes a rating once a later session of theirs has begun, however it's reported. A canceled session closes nothing.
 14. Only its player and historians can see a rating, or anything worked out from it.
 15. The comparison and the export count each player of each played session once, and nothing from any other session.
 16. Only a historian can change a report, and a played session never becomes missed.

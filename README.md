@@ -98,7 +98,7 @@ A refused correction changes nothing, and a booking that's still fair stays.
 
 ## Ratings and the comparison
 
-A player can rate a session from when it begins until their next one does, since a later version would color the verdict. A later session that's canceled or reported missed doesn't count, so rating can reopen. Refusals are 409 `not_begun`, `not_played` and `rating_closed`. Only that player and historians see a rating. A session that's reported missed loses its ratings.
+A player can rate a session from when it begins until their next one does, since a later version would color the verdict. That holds even if the later one is reported missed, since any report may be wrong. A canceled session closes nothing. Refusals are 409 `not_begun`, `not_played` and `rating_closed`. Only that player and historians see a rating. A session that's reported missed loses its ratings.
 
 When someone leaves or is removed, their comments are erased and their scores stay. An erased comment can remain in the store's files for up to a day, and in any backup.
 
@@ -126,7 +126,7 @@ Means are rounded to two decimals at the end, and are null when there's nothing 
 ## What's checked
 
 The proofs share these limits:
-- **"Played" means reported as played.** If a game is wrongly reported missed, its players can be seated among newcomers, given its version again, booked within the gap, or allowed to change an earlier rating.
+- **"Played" means reported as played.** If a game is wrongly reported missed, its players can be seated among newcomers, given its version again, or booked within the gap.
 - **A person is an account.** Someone who joins twice counts as two people.
 - **Who may use each route is only tested,** unless a rule below says otherwise. That includes keeping volunteers out of the staff's lists, and everyone but historians out of the comparison and the export.
 - They take the store's library on trust, and don't cover data that was saved before a rule was added.
@@ -144,7 +144,7 @@ The proofs share these limits:
 - Reporting a session missed never changes times that a player saved at or after its start. That an absent player's older times are cleared is only tested.
 - Only a historian can change a report. A played session never becomes missed, and a canceled one never changes.
 - A missed session is only corrected to played if that leaves its players' games and bookings fair: no version is repeated, the gap is kept, newcomers are kept apart, and opponents are within one game.
-- Only its own player gives or changes a rating, and only from when the session begins until a later one of theirs does. A missed or canceled session can't be rated, and doesn't count as a later one. Until a session is reported, only the server's clock says whether it has begun.
+- Only its own player gives or changes a rating, and only from when the session begins until a later one of theirs does, however that's reported. A missed or canceled session can't be rated, and a canceled one doesn't count as a later one. Until a session is reported, only the server's clock says whether it has begun.
 - A session loses its ratings when it's reported missed, and at no other time. The only other change to a rating is that it loses its comment once its player has left.
 
 **Proved for every route and job, and not checked as it runs** (src/invariants.stet, src/choice.stet, src/main.stet):

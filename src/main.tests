@@ -684,7 +684,7 @@ fn book_friday_too() -> (TestClient, TestClient, Text, Text) {
   (asa, ann, monday, latest(ann, "id"))
 }
 
-test "rating closes when the player's next session begins, and reopens if that was missed" {
+test "rating closes when the player's next session begins, however that's reported" {
   with_server(() => {
     (asa, ann, monday, friday) = book_friday_too()
     wait_until(slot(4).starts - 1m)
@@ -698,7 +698,7 @@ test "rating closes when the player's next session begins, and reopens if that w
     if each(false, true) {
       expect report_both_absent(asa, friday).status() == 204
       expect own_field(ann, monday, "rating.score") == "2"
-      expect rate(ann, monday, 3).status() == 204
+      expect refusal_of(rate(ann, monday, 3)) == "409 rating_closed"
     } else {
       expect report_played(asa, friday).status() == 204
       expect refusal_of(rate(ann, monday, 3)) == "409 rating_closed"
@@ -1178,11 +1178,13 @@ test "of a newcomer's two missed sessions, just one can be counted" {
   })
 }
 
-// Ann and Bo play version 1 on Monday. Their session of version 2 on Tuesday is reported missed,
-// and they're then booked for version 3 at this time. Returns the historian, Ann and the two ids.
+// Ann and Bo play version 1 on Monday, and she gives it a 2. Their session of version 2 on Tuesday
+// is reported missed, and they're then booked for version 3 at this time. Returns the historian,
+// Ann and the two ids.
 fn miss_second_of_three(time: Span) -> (TestClient, TestClient, Text, Text) {
   (hilda, asa, ann, _, monday) = book_in_open_week()
   report_close_game(asa, monday)
+  expect rate(ann, monday, 2).status() == 204
   _ = offer_table(asa, slot(1))
   wait_until(slot(1).ends)
   tuesday = latest(ann, "id")
@@ -1194,11 +1196,11 @@ fn miss_second_of_three(time: Span) -> (TestClient, TestClient, Text, Text) {
   (hilda, ann, monday, tuesday)
 }
 
-test "a missed session takes its place before a later game, and closes the earlier one's rating" {
+test "a missed session takes its place before a later game, and the earlier one stays closed" {
   with_server(() => {
     time = slot(1, 13)  // This just leaves the gap.
     (hilda, ann, monday, tuesday) = miss_second_of_three(time)
-    expect rate(ann, monday, 2).status() == 204
+    expect refusal_of(rate(ann, monday, 3)) == "409 rating_closed"
     if each(false, true) {
       expect correct(hilda, tuesday, "draw").status() == 204
       expect history(ann) == ["played 1", "played 2", "booked 3"]

@@ -17,13 +17,13 @@ pub table Refusal | code: error.Sentence | message: error.Sentence {
   closed          | "rating_closed"      | "Your next session has begun."
 }
 
-// Whether its players may have learned its version. A report of play settles that, even if the
-// clock is set back.
+// Whether its players may have learned its version. A report shows that it began, even if the clock
+// is set back, and one that says it was missed may be wrong.
 fn may_have_taught(session: Session, now: Moment) -> Bool {
   match session.status {
     :booked => session.time.starts <= now
-    :played(_) => true
-    :missed | :canceled => false
+    :played(_) | :missed => true
+    :canceled => false
   }
 }
 
@@ -33,7 +33,8 @@ pub spec fn has_moved_on(state: State, now: Moment, player_id: Str, since: Momen
     state.sessions.row(id) is some(later)
       and (later.first == player_id or later.second == player_id)
       and later.time.starts > since
-      and (later.status is :played(_) | :missed or (later.status is :booked and later.time.starts <= now))
+      and (later.status is :played(_) | :missed
+        or (later.status is :booked and later.time.starts <= now))
   }
 }
 
