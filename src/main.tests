@@ -1552,6 +1552,57 @@ test "a retired version isn't booked, and staff can still read it" {
   })
 }
 
+fn retired_versions(staff: TestClient) -> List<Bool> {
+  listed = staff.get("/versions")
+  List.filled_by(listed.int_at("items.size"), i => listed.json_at("items.{i}.retired") == "true")
+}
+
+test "a restored version is booked at once, for those who haven't played it" {
+  with_server(() => {
+    (hilda, asa, ann, bo, monday) = book_in_open_week()
+    report_close_game(asa, monday)
+    expect rate(ann, monday, 5).status() == 204
+    compared = hilda.get("/comparison").body
+    wait_until(slot(0, 13).starts)
+    for id in [1, 2] {
+      expect hilda.post("/versions/{id}/retire", "").status() == 204
+    }
+
+    newcomers = ["cy", "di"].map(name => enroll(name, [whole_week()]))
+    for hour in [8, 10] { _ = offer_table(asa, slot(1, hour)) }
+    expect booked_tables(asa) == [false, false]
+
+    expect hilda.post("/versions/1/restore", "").status() == 204
+    expect booked_tables(asa) == [true, false]
+    for player in newcomers { expect history(player) == ["booked 1"] }
+
+    expect hilda.post("/versions/2/restore", "").status() == 204
+    for _ in 0..2 {
+      expect booked_tables(asa) == [true, true] and retired_versions(asa) == [false, false]
+      for player in [ann, bo] { expect history(player) == ["played 1", "booked 2"] }
+      expect first_totals(hilda) == "played 1, first_won 1"
+      expect hilda.get("/comparison").body == compared
+      kill()
+      start([])
+    }
+  })
+}
+
+test "only a historian restores a version, and one that isn't retired stays as it is" {
+  with_server(() => {
+    (hilda, asa, ann, _, _) = book_in_open_week()
+    before = (records(hilda), hilda.get("/versions").body)
+    expect hilda.post("/versions/2/restore", "").status() == 204
+    expect hilda.post("/versions/3/restore", "").status() == 404
+    expect (records(hilda), hilda.get("/versions").body) == before
+
+    expect hilda.post("/versions/2/retire", "").status() == 204
+    for other in [asa, ann] { expect other.post("/versions/2/restore", "").status() == 403 }
+    expect anonymous().post("/versions/2/restore", "").status() == 401
+    expect retired_versions(asa) == [false, true]
+  })
+}
+
 test "the totals count only games played, and newcomers replace those who left" {
   with_server(() => {
     (hilda, asa) = open_study()
