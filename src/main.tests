@@ -1904,6 +1904,54 @@ test "a table is booked just when a fair pair exists, and only play is counted" 
   })
 }
 
+// In each round, some versions are retired before its table is offered, and some restored after.
+test "nobody repeats a version or waits for an open one, however they come and go" (seed: u64) {
+  set_time_limit(120s)
+  with_server(() => {
+    (hilda, asa) = open_study()
+    _ = add_version(hilda, "Hunt")
+    _ = set_terms(hilda, gap: 2, notice: 0, patience: 0)
+    players = List.filled_by(4, i => enroll("player{i}"))
+    var rng = random.new(seed), known = List.filled(4, Known {}), is_retired = List.filled(3, false)
+    for round in 0..8 {
+      time = slot(0, 10 + 3 * round)
+      for action in ["retire", "restore"] {
+        if action == "restore" {
+          _ = offer_table(asa, time)
+          wait(2s)
+        }
+
+        for i in 0..3 {
+          if rng.below(2) == 0 { continue }
+
+          expect hilda.post("/versions/{i + 1}/{action}", "").status() == 204
+          is_retired[i] = action == "retire"
+        }
+      }
+
+      expect retired_versions(asa) == is_retired
+      (pair, open) = (seated(players), [1, 2, 3].filter(version => not is_retired[version - 1]))
+      wait_until(time.ends)
+      [(a, version), (b, _)] = pair else {
+        for i in 0..4 {
+          for j in 0..i {
+            expect not open.any(v => could_meet(known[i], known[j], v, round))
+          }
+        }
+
+        continue
+      }
+
+      expect open.has(version) and could_meet(known[a], known[b], version, round)
+      expect report_played(asa, latest(players[a], "id")).status() == 204
+      for i in [a, b] {
+        known[i].versions.push(version)
+        known[i].last_round = round
+      }
+    }
+  })
+}
+
 // Takes Ann through each of her routes, and through a session that's canceled, one that's played
 // and one that's still to come.
 fn take_part(
