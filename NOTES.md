@@ -5,7 +5,7 @@
 
 ## Rules that must always hold
 1. A session for newcomers never includes someone who has played any version.
-2. Both players are booked for the same version, and neither has played it before.
+2. Both players are booked for the same version, and neither has played it before, however often it's retired and restored.
 3. A missed or canceled session counts toward neither the study's totals nor a player's experience.
 4. Nobody learns another version until the study's gap has passed since their last game.
 5. Nobody is double-booked, or booked for a time that they didn't offer, and no table has two sessions. A table stays taken unless its session is canceled, and a player's times cover their booking until it begins.
@@ -26,7 +26,7 @@
 ## Other rules
 - Experience is the games that a person has played in this study, under one account.
 - A game that was begun and not finished counts as played, so an assistant shouldn't teach the rules until both players have arrived.
-- Someone who leaves partway is replaced: their games stay in the totals, and the order that they began counts as lacking again. Once a version is added, that also goes for those who had played all the others before they left.
+- Someone who leaves partway is replaced: their games stay in the totals, and the order that they began counts as lacking again. Once a version is added or restored, that also goes for those who had played all the others before they left.
 - A booking doesn't move up when an earlier table is offered.
 - Dropping out doesn't cost a volunteer their place in the queue. The historian can remove someone who keeps doing it.
 - A volunteer's version and side are chosen partly from their opponent's history, and what they can infer from that is acceptable.

@@ -47,6 +47,7 @@ send $ann GET /me/sessions
 | | `GET /versions` | Shows the versions and their rules |
 | | `GET /progress` | Gives each version's totals, and for each order so far, its players and the versions it lacks next |
 | Historian | `POST /versions`, `POST /versions/:id/retire` | Adds a version with `name` and `rules`, or stops booking one |
+| | `POST /versions/:id/restore` | Lets a retired version be booked again at once. It keeps its number, games and ratings, and existing bookings stay |
 | | `PUT /terms` | Sets `gap_hours` (at first 48), `notice_hours` (24) and `patience_hours` (120) |
 | | `GET /people`, `PUT /assistants/:id`, `DELETE /people/:id` | Lists people, makes one an assistant, or removes one, who may be a historian who was added before you |
 | | `PUT /people/:id/password` | Gives a volunteer or an assistant a new `password`, and ends all their tokens |
@@ -57,6 +58,8 @@ send $ann GET /me/sessions
 Lists of people, tables and sessions take `?limit=` and `?from=`, and return `items` and the `next` value for `from`. A refusal has an `error` code and a `message`. No mail is sent, so volunteers have to look at their sessions.
 
 **If someone forgets their password, the historian should set a new one,** and not let them join again. They keep their role, games, times, booking and place in the queue. A second account can't be recognized, so its owner would be taken for a newcomer, and could be given a version that they know. Whoever sets a password could log in with it, so hand it over privately.
+
+**If a version was retired by mistake, restore it,** and don't add its rules again. They'd be taken for another version, and given to people who have played them.
 
 **To take away a historian's access,** as when their password has leaked:
 1. Restart the server with a `HISTORIAN_NAME` that has never been used, and a new `HISTORIAN_PASSWORD`.
@@ -133,7 +136,7 @@ The proofs share these limits:
 
 **Proved for every route and job, and checked again at each change** (src/rules.stet):
 - A session for newcomers never includes someone who has played any version.
-- Both players are booked for the same version, and neither has played it before. The version exists, and isn't retired when the booking is made.
+- Both players are booked for the same version, and neither has played it before, however often it's retired and restored. The version exists, and isn't retired when the booking is made.
 - Opponents are at most one game apart in experience.
 - A new session starts at least the gap after the scheduled end of each game that its players have played.
 - A booking is only made at a free table, for players who have no other booking, aren't marked as having left, and whose saved times cover it.

@@ -15,6 +15,7 @@ pub fn add_routes(edit router: http.Router<Text>) {
   router.read("GET /versions", list)
   router.write("POST /versions", add)
   router.write("POST /versions/:id/retire", retire)
+  router.write("POST /versions/:id/restore", restore)
 }
 
 type Name = Text where not it.is_blank() and it.char_count() <= 200, "must have 1 to 200 characters"
@@ -55,10 +56,27 @@ fn add(historian: Historian, request: Request, new: NewVersion) -> Response {
 
 // Stops new bookings for a version. Those already made go ahead.
 fn retire(historian: Historian, request: Request, id: VersionId) -> Response {
+  set_retired(historian, request, id, true)
+}
+
+// The version keeps its number, so nobody who has played it gets it again.
+fn restore(historian: Historian, request: Request, id: VersionId) -> Response {
+  set_retired(historian, request, id, false)
+}
+
+fn set_retired(
+  historian: Historian,
+  request: Request,
+  id: VersionId,
+  is_retired: Bool,
+) -> Response {
   database.write(request, historian.caller, (state, tx) => {
     version = error.found(state.versions.get(id))
-    state.versions.put(id, Version { ..version, is_retired: true })
-    booking.review_tables(edit state, tx.now, _ => true)
+    if version.is_retired != is_retired {
+      state.versions.put(id, Version { ..version, is_retired })
+      booking.review_tables(edit state, tx.now, _ => true)
+    }
+
     http.empty(204)
   })
 }
