@@ -1325,6 +1325,89 @@ test "a report is only changed by a historian's correction, with good values" {
   })
 }
 
+// Why a session in the staff's list fell through: its `canceled_by` and then its `absent`, as JSON.
+fn causes(staff: TestClient, place: Int = 0) -> Text {
+  listed = staff.get("/sessions")
+  "{listed.json_at("items.{place}.canceled_by")} {listed.json_at("items.{place}.absent")}"
+}
+
+type GivingUp = drops_out | leaves | is_removed | is_appointed
+
+fn give_up(hilda: TestClient, player: TestClient, id: Str, how: GivingUp) -> Reply {
+  match how {
+    :drops_out => player.post("/me/sessions/{id}/drop-out", "")
+    :leaves => player.delete("/me")
+    :is_removed => hilda.delete("/people/{id_of(player)}")
+    :is_appointed => hilda.put("/assistants/{id_of(player)}", "")
+  }
+}
+
+// Staff are shown these for the first session, also after a restart, and its player isn't.
+fn expect_causes(staff: [TestClient], player: TestClient, expected: Str) {
+  for _ in 0..2 {
+    for one in staff { expect causes(one) == expected }
+    own = player.get("/me/sessions")
+    expect own.int_at("items.size") > 0
+    expect not own.contains("canceled_by") and not own.contains("absent")
+    kill()
+    start([])
+  }
+}
+
+test "staff see which player gave up a session" {
+  with_server(() => {
+    (hilda, asa, ann, bo, id) = book_in_open_week()
+    for staff in [hilda, asa] { expect causes(staff) == "null null" }
+    (side, player, opponent) = each(("first", ann, bo), ("second", bo, ann))
+    expect give_up(hilda, player, id, each(GivingUp.all)).status() == 204
+    expect_causes([hilda, asa], opponent, "\"{side}\" null")
+  })
+}
+
+test "staff see that a session's table was withdrawn, or lost with its assistant" {
+  with_server(() => {
+    (hilda, asa, ann, _, _) = book_in_open_week()
+    (reply, staff): (Reply, List<TestClient>) = match each(0..3) {
+      0 => (asa.delete("/tables/{asa.get("/tables").text_at("items.0.id")}"), [hilda, asa])
+      1 => (hilda.delete("/people/{id_of(asa)}"), [hilda])
+      else => (asa.delete("/me"), [hilda])
+    }
+
+    expect reply.status() == 204
+    expect_causes(staff, ann, `"table" null`)
+  })
+}
+
+test "staff see who was absent, each once and in order" {
+  with_server(() => {
+    (hilda, asa, ann, _, id) = book_in_open_week()
+    wait_until(slot(0).ends)
+    (sent, listed) = each(
+      (`["second","first"]`, `["first","second"]`),
+      (`["first","second"]`, `["first","second"]`),
+      (`["second","second"]`, `["second"]`),
+      (`["first"]`, `["first"]`),
+      ("[]", "[]"),
+    )
+
+    expect asa.post("/sessions/{id}/missed", "\{\"absent\":{sent}}").status() == 204
+    expect_causes([hilda, asa], ann, "null {listed}")
+  })
+}
+
+test "staff see which booking a correction canceled, and nobody is then absent" {
+  with_server(() => {
+    (hilda, asa, ann, _, id) = book_in_open_week()
+    wait_until(slot(0).ends)
+    report_nobody_absent(asa, id)
+    _ = offer_table(asa, slot(1))
+    expect history(ann) == ["missed 1", "booked 1"] and causes(asa) == "null []"
+    expect correct(hilda, id, "draw").status() == 204
+    expect_causes([hilda, asa], ann, "null null")
+    for staff in [hilda, asa] { expect causes(staff, 1) == `"correction" null` }
+  })
+}
+
 fn set_password(caller: TestClient, id: Str, password: Str = "another long one") -> Reply {
   caller.put("/people/{id}/password", json.object().put("password", password).finish())
 }
