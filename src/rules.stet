@@ -133,8 +133,45 @@ pub fn sessions_close_once(before: State, after: State) -> Bool {
     earlier = was else return new.status is :booked
     is_correction = earlier.status is :played(_) | :missed and new.status is :played(_)
     (earlier.status is :booked or is_correction)
-      and new == Session { ..earlier, status: new.status, notes: new.notes }
+      and new == Session {
+        ..earlier,
+        status: new.status,
+        notes: new.notes,
+        canceled_by: new.canceled_by,
+        absent: new.absent,
+      }
   })
+}
+
+// A session that's canceled says by whom, one that's missed says who was absent, and no other says
+// either.
+pub fn causes_are_given(before: State, after: State) -> Bool {
+  after.sessions.all_changes(before.sessions, (_, _, now) => {
+    new = now else return true
+    (new.canceled_by is not none) == (new.status is :canceled)
+      and (new.absent is not none) == (new.status is :missed)
+  })
+}
+
+// The historian may remove whoever is named, so the cause has to be something that really happened.
+pub fn causes_are_true(before: State, after: State) -> Bool {
+  after.sessions.all_changes(before.sessions, (_, _, now) => {
+    new = now else return true
+    canceler = new.canceled_by else return true
+    match canceler {
+      :first => has_given_up(before, after, new.first)
+      :second => has_given_up(before, after, new.second)
+      :table => not after.tables.has(new.table)
+      :correction =>
+        not after.sessions.all_old_rows(before.sessions, was => was.status is not :missed)
+    }
+  })
+}
+
+fn has_given_up(before: State, after: State, player_id: Str) -> Bool {
+  before.volunteers.get(player_id) is some(was)
+    and after.volunteers.get(player_id) is some(player)
+    and (player.has_left or player.drop_outs > was.drop_outs)
 }
 
 pub fn only_historians_correct(before: State, after: State, role: Int) -> Bool {

@@ -3,7 +3,7 @@
 import server/saved_state
 import ./ratings { Rating }
 import ./samples { diary_of, game_of, morning }
-import ./session { Status }
+import ./session { Canceler, Status }
 import ./spans { Span }
 import ./state { Table, Version }
 
@@ -65,8 +65,16 @@ fn booked() -> State {
   study
 }
 
+// If it's canceled, that's because Ann drops out.
 fn close_as(edit study: State, status: Status, counts: Bool) {
-  study.sessions.put("s", Session { ..fair_session(), status })
+  var closed = Session { ..fair_session(), status }
+  if status is :missed { closed.absent = some([]) }
+  if status is :canceled {
+    closed.canceled_by = :first
+    _ = study.volunteers.update("ann", ann => { ann.drop_outs += 1 })
+  }
+
+  study.sessions.put("s", closed)
   for id in ["ann", "bo"] {
     _ = study.volunteers.update(id, player => if counts {
       player.diary.finish()
@@ -270,7 +278,7 @@ test "not even a historian undoes a game, changes its version or revives a cance
 }
 
 fn count_late(edit study: State) {
-  played = Session { ..study.session("s"), status: :played(:draw) }
+  played = Session { ..study.session("s"), status: :played(:draw), absent: none }
   study.sessions.put("s", played)
   for side in Side.all {
     var player = study.volunteer(played.player(side))
@@ -323,6 +331,32 @@ test "a missed session isn't counted if that would make it or a later one unfair
 
   missed.sessions.put("s", Session { ..missed.session("s"), is_for_newcomers: true })
   expect broken_rule(missed, count_late, role: historian_role) == rule
+}
+
+fn rule_against_causes(status: Status, make_edit: fn(edit Session)) -> Text {
+  broken_rule(booked(), study => {
+    close_as(edit study, status, status is :played(_))
+    _ = study.sessions.update("s", make_edit)
+  })
+}
+
+test "just a canceled session says by whom, and just a missed one who was absent" {
+  rule = "causes are given"
+  expect rule_against_causes(:canceled, closed => { closed.canceled_by = none }) == rule
+  expect rule_against_causes(:missed, closed => { closed.absent = none }) == rule
+  expect rule_against_causes(each(:played(:draw), :missed), closed => {
+    closed.canceled_by = :first
+  }) == rule
+
+  expect rule_against_causes(each(:played(:draw), :canceled), closed => {
+    closed.absent = some([])
+  }) == rule
+}
+
+test "when one player drops out, nobody and nothing else is blamed" {
+  canceler = each(Canceler.all)
+  expect rule_against_causes(:canceled, closed => { closed.canceled_by = canceler })
+    == if canceler is :first { "" } else { "causes are true" }
 }
 
 fn rule_against_rating(

@@ -9,6 +9,12 @@ pub type Status = booked | played(Outcome) | missed | canceled
 // A status without its outcome.
 pub type Stage = booked | played | missed | canceled
 
+// Who or what canceled a session. The first two are its players.
+pub type Canceler = first | second | table | correction
+
+// Each side is listed once, and in order.
+pub type Absentees = List<Side> where it.size <= 1 or it == [:first, :second]
+
 // It has its own copy of the table's details, since it's kept if the table is withdrawn.
 pub data Session {
   table: Text,
@@ -21,6 +27,10 @@ pub data Session {
   is_for_newcomers: Bool,
   status: Status = :booked,
   notes: Text = "",
+
+  // These say why it's canceled or missed. They're none if an earlier release closed it.
+  canceled_by: Canceler? = none,
+  absent: Absentees? = none,
 } where first != second
 
 pub fn Session.stage(self) -> Stage {

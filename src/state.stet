@@ -198,6 +198,12 @@ pub State is saved_state.Stored {
       tx.keeps_rule("historians stay in order", rules.historians_stay_in_order(before, after))
     proved require historians_stay_in_order
 
+    causes_are_given = tx.keeps_rule("causes are given", rules.causes_are_given(before, after))
+    proved require causes_are_given
+
+    causes_are_true = rules.causes_are_true(before, after)
+    tx.guard_rule("causes are true", causes_are_true)
+
     if not tx.skips_proof {
       proved require choice.bookings_are_right(before, after, tx.now)
 
@@ -213,6 +219,7 @@ pub State is saved_state.Stored {
       proved require if was_sound { sessions_reach_diaries }
       proved require if was_sound { only_play_is_experience }
       proved require if was_sound { ratings_are_in_time }
+      proved require if was_sound { causes_are_true }
     }
   }
 }
