@@ -22,6 +22,7 @@
 16. Only a historian can change a report, and a played session never becomes missed.
 17. However often it's corrected, a session counts once, with its latest outcome.
 18. A historian can only be removed by one who was added later, or by leaving.
+19. A player is only named as having canceled a session if they dropped out of it or left the study. Volunteers are never shown who canceled or was absent.
 
 ## Other rules
 - Experience is the games that a person has played in this study, under one account.

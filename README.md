@@ -41,7 +41,7 @@ send $ann GET /me/sessions
 | | `PUT /me/sessions/:id/rating` | Gives or replaces your rating, with a `score` from 1 to 5 and any `comment` |
 | Assistant or historian | `GET`, `POST /tables` | Lists upcoming tables, or offers one for one session, with `place` and a `time` of up to 12 hours |
 | | `DELETE /tables/:id` | Withdraws a table that hasn't begun, and cancels its session |
-| | `GET /sessions` | Lists sessions by time. `?status=` is `booked`, `played`, `missed` or `canceled`. A historian also gets `first_rating` and `second_rating` |
+| | `GET /sessions` | Lists sessions by time. `?status=` is `booked`, `played`, `missed` or `canceled`. Each has `canceled_by` and `absent`, as below. A historian also gets `first_rating` and `second_rating` |
 | | `POST /sessions/:id/played` | Takes `outcome` (`first_won`, `second_won`, `draw` or `unfinished`) and any `notes` |
 | | `POST /sessions/:id/missed` | Takes `absent` (a list of `first` and `second`, which may be empty) and any `notes` |
 | | `GET /versions` | Shows the versions and their rules |
@@ -82,6 +82,19 @@ A rematch, or a version that isn't among the most lacking for both, is a comprom
 
 Tables are filled one at a time, so the balance is steered and not guaranteed. Of the tables on offer, a volunteer gets the earliest that can go to them. A booking is never moved, so **offer the nearest tables first.**
 
+## Why a session fell through
+
+Each session in the staff's list has two fields that volunteers aren't shown. Both are null for a session that was closed before they were added.
+
+| Field | Value | What happened |
+|-|-|-|
+| `canceled_by`, which is null unless it's canceled | `first` or `second` | That player dropped out, left, was removed or became an assistant |
+| | `table` | Its table was withdrawn, or lost with its assistant |
+| | `correction` | A correction made it unfair |
+| `absent`, which is null unless it's missed | A list, which may be empty | Those sides were reported absent. Each is listed once, with `first` before `second` |
+
+Dropping out doesn't cost anyone their place in the queue, so look in `GET /sessions?status=canceled` for someone who keeps doing it, and remove them.
+
 ## Correcting a report
 
 Only a historian can change a report, by `POST /sessions/:id/correction`. It takes what a report of play does. Notes that are sent replace the old ones, which otherwise stay. The lists, totals, comparison and export show it at once. A session can be corrected again, even after its players have left, and counts once, with its latest outcome. One that's booked or canceled gets 409 `not_reported`.
@@ -93,7 +106,7 @@ Only a historian can change a report, by `POST /sessions/:id/correction`. It tak
 
 | The session that would be unfair | What happens |
 |-|-|
-| Hasn't begun | It's canceled, and its table and players can be booked again. Nobody is sent word, so tell its players and assistant |
+| Hasn't begun | It's canceled, and its table and players can be booked again. Nobody is sent word, so look for `canceled_by` `correction`, and tell its players and assistant |
 | Has begun, and isn't reported | The correction gets 409 `clash`. It can be sent again if that session is reported missed |
 | Was played, or is the corrected one itself | The correction gets 409 `clash` |
 

@@ -164,6 +164,13 @@ fn Run.draw_ending(edit self, edit rng: random.Rng, id: Str, session: Session) {
     (false, 5) => closing.leave(edit study, tx.now, session.player(side))
     (false, _) => {}
   })
+
+  closed = @study.session(id)
+  if closed.status is :canceled {
+    expect closed.canceled_by?.name == if roll == 4 { "table" } else { side.name }
+  }
+
+  if closed.status is :missed { expect closed.absent?.size == Int(roll >= 4) }
 }
 
 fn Run.work(edit self, edit rng: random.Rng, is_behind: Bool) {
@@ -213,7 +220,11 @@ test "the drawn study that once left a table empty" { run_drawn_study(14) }
 // has to be refused if one of them has begun.
 fn Run.correct(edit self, id: Str, outcome: Outcome) {
   var expected = copy @study
-  _ = expected.sessions.update(id, session => { session.status = :played(outcome) })
+  _ = expected.sessions.update(id, session => {
+    session.status = :played(outcome)
+    session.absent = none
+  })
+
   plain = Model(expected)
   unfair = expected.sessions.all().to_list().filter(((_, session)) => {
     session.status is :booked | :played(_) and not plain.is_fair(session)
@@ -229,7 +240,11 @@ fn Run.correct(edit self, id: Str, outcome: Outcome) {
   }
 
   for (other_id, session) in unfair {
-    expected.sessions.put(other_id, Session { ..session, status: :canceled })
+    expected.sessions.put(other_id, Session {
+      ..session,
+      status: :canceled,
+      canceled_by: :correction,
+    })
   }
 
   @change((study, tx) => corrections.correct(edit study, tx.now, id, outcome, none), historian_role)

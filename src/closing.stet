@@ -3,13 +3,13 @@ import error
 import ./booking
 import ./diary { Side }
 import ./invariants
-import ./session { Outcome, Session, Status }
+import ./session { Absentees, Canceler, Outcome, Session, Status }
 import ./spans
 import ./state { State, Table }
 
 pub fn record_played(edit state: State, now: Moment, id: Str, outcome: Outcome, notes: Str) {
   session = reportable(state, now, id)
-  close(edit state, id, session, :played(outcome), notes)
+  close(edit state, id, Session { ..session, status: :played(outcome), notes })
   for side in Side.all {
     _ = state.volunteers.update(session.player(side), player => { player.waiting_since = now })
   }
@@ -21,7 +21,7 @@ pub fn record_played(edit state: State, now: Moment, id: Str, outcome: Outcome, 
 // done if they've saved times since the session began.
 pub fn record_missed(edit state: State, now: Moment, id: Str, absent: [Side], notes: Str) {
   session = reportable(state, now, id)
-  close(edit state, id, session, :missed, notes)
+  close(edit state, id, Session { ..session, status: :missed, notes, absent: absentees(absent) })
   state.ratings.remove((session.first, id))
   state.ratings.remove((session.second, id))
   for side in absent {
@@ -33,12 +33,18 @@ pub fn record_missed(edit state: State, now: Moment, id: Str, absent: [Side], no
   review_after_closing(edit state, now, id)
 }
 
+fn absentees(sides: [Side]) -> Absentees {
+  claim every side: Side { result.has(side) == sides.has(side) }
+
+  Side.all.filter(side => sides.has(side))
+}
+
 // The session's time is cut out of the player's own, or they would be booked for it again.
 pub fn drop_out(edit state: State, now: Moment, id: Str, side: Side) {
   session = still_booked(state, id)
   if now >= session.time.starts { fail already_begun() }
 
-  cancel(edit state, id)
+  cancel(edit state, id, player_on(side))
   _ = state.volunteers.update(session.player(side), player => {
     player.times = spans.without(player.times, session.time)
     player.drop_outs += 1
@@ -60,10 +66,11 @@ spec fn is_released(state: State, player_id: Str) -> Bool {
 }
 
 // It was booked, and has been canceled and its players released.
-pub spec fn is_canceled(before: State, after: State, id: Str) -> Bool {
+pub spec fn is_canceled(before: State, after: State, id: Str, by: Canceler) -> Bool {
   before.sessions.row(id) is some(was)
     and was.status is :booked
-    and after.sessions.row(id) == some(Session { ..was, status: :canceled, notes: "" })
+    and after.sessions.row(id)
+      == some(Session { ..was, status: :canceled, notes: "", canceled_by: by })
     and is_released(after, was.first)
     and is_released(after, was.second)
 }
@@ -71,7 +78,9 @@ pub spec fn is_canceled(before: State, after: State, id: Str) -> Bool {
 // Any session that has changed was canceled, and all experience is as it was.
 spec fn only_canceled(before: State, after: State) -> Bool {
   every id: Text {
-    if after.sessions.row(id) != before.sessions.row(id) { is_canceled(before, after, id) }
+    if after.sessions.row(id) != before.sessions.row(id) {
+      after.sessions.row(id)?.canceled_by is some(by) and is_canceled(before, after, id, by)
+    }
   }
     and every id: Text {
       after.volunteers.row(id)?.diary.played == before.volunteers.row(id)?.diary.played
@@ -93,7 +102,7 @@ spec fn only_withdrawn(before: State, after: State) -> Bool {
 pub fn leave(edit state: State, now: Moment, member_id: Str) {
   if state.volunteers.get(member_id) is some(volunteer) {
     if volunteer.diary.booked is some(game) and now < game.time.starts {
-      cancel(edit state, game.session)
+      cancel(edit state, game.session, player_on(game.side))
     }
 
     _ = state.volunteers.update(member_id, leaver => {
@@ -126,15 +135,20 @@ fn is_reported(state: State, table: Table) -> Bool {
 }
 
 fn remove_table(edit state: State, table_id: Str) {
-  if state.table(table_id).session is some(id) { cancel(edit state, id) }
+  if state.table(table_id).session is some(id) { cancel(edit state, id, :table) }
   state.tables.remove(table_id)
 }
 
-pub fn cancel(edit state: State, id: Str) {
+table player_on(side: Side) -> Canceler {
+  :first  => :first
+  :second => :second
+}
+
+pub fn cancel(edit state: State, id: Str, by: Canceler) {
   session = state.session(id)
   if session.status is not :booked { return }
 
-  close(edit state, id, session, :canceled)
+  close(edit state, id, Session { ..session, status: :canceled, notes: "", canceled_by: by })
   _ = state.tables.update(session.table, table => { table.session = none })
 }
 
@@ -156,10 +170,10 @@ fn reportable(state: State, now: Moment, id: Str) -> Session {
   session
 }
 
-fn close(edit state: State, id: Str, session: Session, status: Status, notes: Str = "") {
-  state.sessions.put(id, Session { ..session, status, notes })
-  close_in_diary(edit state, session.first, status)
-  close_in_diary(edit state, session.second, status)
+fn close(edit state: State, id: Str, closed: Session) {
+  state.sessions.put(id, closed)
+  close_in_diary(edit state, closed.first, closed.status)
+  close_in_diary(edit state, closed.second, closed.status)
 }
 
 fn close_in_diary(edit state: State, player_id: Str, status: Status) {

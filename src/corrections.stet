@@ -15,8 +15,12 @@ pub fn correct(edit state: State, now: Moment, id: Str, outcome: Outcome, notes:
   claim if succeeds {
     (old state).sessions.row(id) is some(was)
       and was.status is :played(_) | :missed
-      and state.sessions.row(id)
-        == some(Session { ..was, status: :played(outcome), notes: notes else was.notes })
+      and state.sessions.row(id) == some(Session {
+        ..was,
+        status: :played(outcome),
+        notes: notes else was.notes,
+        absent: none,
+      })
   }
 
   // A report of play can always be corrected, and nothing else changes with it.
@@ -31,7 +35,7 @@ pub fn correct(edit state: State, now: Moment, id: Str, outcome: Outcome, notes:
   // All that it can do to another session is to cancel it.
   claim every other: Text {
     if other != id and state.sessions.row(other) != (old state).sessions.row(other) {
-      closing.is_canceled(old state, state, other)
+      closing.is_canceled(old state, state, other, :correction)
     }
   }
 
@@ -51,7 +55,13 @@ pub fn correct(edit state: State, now: Moment, id: Str, outcome: Outcome, notes:
     :played(_) => {}
   }
 
-  corrected = Session { ..session, status: :played(outcome), notes: notes else session.notes }
+  corrected = Session {
+    ..session,
+    status: :played(outcome),
+    notes: notes else session.notes,
+    absent: none,
+  }
+
   state.sessions.put(id, corrected)
 
   spec was_missed = earlier.status is :missed and was_sound
@@ -88,7 +98,7 @@ fn count_as_played(edit state: State, now: Moment, id: Str, missed: Session) {
 
   claim every other: Text {
     if state.sessions.row(other) != (old state).sessions.row(other) {
-      closing.is_canceled(old state, state, other)
+      closing.is_canceled(old state, state, other, :correction)
     }
   }
 
@@ -103,8 +113,8 @@ fn count_as_played(edit state: State, now: Moment, id: Str, missed: Session) {
 
   first_clash = clashing_booking(state, missed, missed.first)
   second_clash = clashing_booking(state, missed, missed.second)
-  if first_clash is some(next) { closing.cancel(edit state, next.session) }
-  if second_clash is some(next) { closing.cancel(edit state, next.session) }
+  if first_clash is some(next) { closing.cancel(edit state, next.session, :correction) }
+  if second_clash is some(next) { closing.cancel(edit state, next.session, :correction) }
 
   add_game(edit state, now, missed.first, missed.game(id, :first))
   add_game(edit state, now, missed.second, missed.game(id, :second))

@@ -9,7 +9,7 @@ import /src/closing
 import /src/corrections
 import /src/diary { Side, VersionId }
 import /src/ratings { Rating }
-import /src/session { every_stage, Outcome, Stage }
+import /src/session { Absentees, Canceler, every_stage, Outcome, Stage }
 import /src/spans { Span }
 import /src/state { database, State }
 import ./pages { Page, PageSize }
@@ -107,6 +107,7 @@ Person is Json { writes_null = true }
 fn person(people: Members, id: Str) -> Person { Person { id, name: people.get(id)?.name } }
 
 // The ratings are left out for an assistant. For a historian, one that wasn't given is null.
+// `canceled_by` and `absent` may be null too, and are never left out.
 pub data StaffView is Json {
   id: Text,
   status: Stage,
@@ -119,6 +120,8 @@ pub data StaffView is Json {
   for_newcomers: Bool,
   outcome: Outcome?,
   notes: Text,
+  canceled_by: Canceler??,
+  absent: Absentees??,
   first_rating: Rating?? = none,
   second_rating: Rating?? = none,
 }
@@ -144,6 +147,8 @@ pub fn all_sessions(state: State, people: Members, role: Int, wanted: Wanted) ->
     for_newcomers: session.is_for_newcomers,
     outcome: session.outcome(),
     notes: session.notes,
+    canceled_by: some(session.canceled_by),
+    absent: some(session.absent),
   })
 
   if not access.sees_all_ratings(role) { return Page { items: page.items, next: page.next } }
