@@ -1713,6 +1713,31 @@ test "the totals count only games played, and newcomers replace those who left" 
   })
 }
 
+// From 08:00 to 14:00 on each of this many days.
+fn mornings(count: Int) -> List<Span> {
+  List.filled_by(count, day => Span { starts: slot(day, 8).starts, ends: slot(day, 14).starts })
+}
+
+fn shown_times(player: TestClient) -> List<Span> {
+  json.try_decode<List<Span>>(player.get("/me/times").json_at("times")) else panic("it has times")
+}
+
+test "a volunteer can save as many times as a drop-out has left them, and no more" {
+  with_server(() => {
+    (_, asa, ann, bo, id) = book_in_open_week()
+    expect offer_times(ann, mornings(200)).status() == 200
+    expect ann.post("/me/sessions/{id}/drop-out", "").status() == 204
+    own = shown_times(ann)
+    expect own.size == 201 and offer_times(ann, own).status() == 200
+
+    refusal = offer_times(ann, own + [slot(300)])
+    expect refusal_of(refusal) == "400 bad_request" and refusal.text_at("field") == "times"
+    expect has_times(ann, own)
+    for other in [bo, asa] { expect offer_times(other, own).status() == 400 }
+    expect offer_times(ann, own[..150]).status() == 200 and offer_times(ann, own).status() == 400
+  })
+}
+
 test "nobody can fill the store by dropping out and offering again" {
   set_time_limit(120s)
   with_server(() => {
