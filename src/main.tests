@@ -1738,6 +1738,30 @@ test "a volunteer can save as many times as a drop-out has left them, and no mor
   })
 }
 
+// Each day, a drop-out splits one of Ann's times. She then saves them as they are, and with a few
+// more or less.
+test "a save is refused just if it has over 200 times, and more than are shown" (seed: u64) {
+  set_time_limit(120s)
+  with_server(() => {
+    (_, asa) = open_short_study()
+    var rng = random.new(seed)
+    (ann, _) = (enroll("ann", mornings(200 - rng.below(3))), enroll("bo"))
+    for day in 0..8 {
+      _ = offer_table(asa, slot(day))
+      expect ann.post("/me/sessions/{latest(ann, "id")}/drop-out", "").status() == 204
+      own = shown_times(ann)
+      expect offer_times(ann, own).status() == 200 and has_times(ann, own)
+
+      count = own.size + rng.below(4) - 1
+      sent = own.first_items(count)
+        + List.filled_by(max(count - own.size, 0), i => slot(300 + 2 * day + i))
+      is_allowed = count <= 200 or count <= own.size
+      expect offer_times(ann, sent).status() == if is_allowed { 200 } else { 400 }
+      expect has_times(ann, if is_allowed { sent } else { own })
+    }
+  })
+}
+
 test "nobody can fill the store by dropping out and offering again" {
   set_time_limit(120s)
   with_server(() => {
