@@ -38,8 +38,8 @@
 - A table that starts within the notice is refused, and a seat that's given up within the notice isn't refilled.
 - A new table that's longer than 12 hours gets 400 `too_long`, which is checked after `too_soon`. Longer ones that are already stored stay.
 - A free table is tried when it's offered, at the start of its last 24 hours of booking, when someone offers its time or becomes free for it, when a booking elsewhere is made, canceled or missed, when a missed session is corrected, when someone leaves, and when the versions or terms change. If either of its players is free for an earlier table that's due to be tried, the earlier ones that can be filled are filled first, except in its last hour of booking.
-- Offered times that touch or overlap are joined. New times that leave out an upcoming booking are refused.
-- Dropping out of a session cuts its time out of that player's times, which can leave them more than an offer may have. Being reported absent clears all of them, unless they've saved times, even the same ones, at or after the session's start. Times that were stored before saves were dated count as saved before it.
+- Offered times that touch or overlap are joined, but count toward the limit as they were sent. Too many are refused first, as bad values are. New times that leave out an upcoming booking are refused.
+- Dropping out of a session cuts its time out of that player's times, which can leave them more than 200. Being reported absent clears all of them, unless they've saved times, even the same ones, at or after the session's start. Times that were stored before saves were dated count as saved before it.
 - Leaving, being removed or becoming an assistant takes effect at once, and cancels a person's upcoming booking. An assistant who leaves or is removed also loses their upcoming tables. A session that has begun waits for its report.
 - A password that joining would refuse is refused in the same way when a historian sets it, before the id is looked at. A historian's id gets 403 `outranked`, and an unknown or removed one 404.
 - Historians rank in the order that they were added, whatever the clock said. Those from before that was recorded come first, in the order of the server's clock when they were added.
@@ -54,4 +54,4 @@
 - Staff never play, and an assistant can't go back to being a volunteer, since they can read every version's rules.
 - Between players who have started equally often, the first move alternates over each version's sessions.
 - The gap can't change once any session has been booked, and a version's rules never can. A retired version's bookings go ahead.
-- Quotas: 10,000 accounts, 24 versions, 5,000 upcoming tables, 200 times in an offer, and no new offers after 1,000 drop-outs. A version's name or a place has up to 200 characters, rules 50,000 bytes, notes 10,000 and a rating's comment 2,000. Each term is at most a year, and the gap at least an hour.
+- Quotas: 10,000 accounts, 24 versions, 5,000 upcoming tables, 200 times in a save or as many as that person has then, and no new offers after 1,000 drop-outs. A version's name or a place has up to 200 characters, rules 50,000 bytes, notes 10,000 and a rating's comment 2,000. Each term is at most a year, and the gap at least an hour.

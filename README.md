@@ -35,7 +35,7 @@ send $ann GET /me/sessions
 | | `GET /healthz` | Says whether the server is up |
 | Signed in | `GET /me`, `GET /terms`, `POST /logout` | |
 | | `DELETE /me` | Leaves the study. It needs `password`, unless you've just logged in |
-| Volunteer | `GET`, `PUT /me/times` | Shows or replaces your `times`, each with `starts` and `ends` |
+| Volunteer | `GET`, `PUT /me/times` | Shows or replaces your `times`, each with `starts` and `ends`. A save may have 200, or as many as you're shown, if that's more |
 | | `GET /me/sessions` | Lists your sessions, latest booked first, each with `can_rate` and your `rating` |
 | | `POST /me/sessions/:id/drop-out` | Cancels a session that hasn't begun |
 | | `PUT /me/sessions/:id/rating` | Gives or replaces your rating, with a `score` from 1 to 5 and any `comment` |

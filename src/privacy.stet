@@ -36,7 +36,10 @@ fn reply_to(edit state: State, viewer: Str, now: Moment, asked: Asked) -> Outcom
     :times => :times(times.own_times(state, viewer))
     :sessions(wanted) =>
       :sessions(sessions.own_sessions(state, now, viewer, volunteer_role, wanted))
-    :offer(offered) => :times(times.replace_times(edit state, now, viewer, offered))
+    :offer(offered) => {
+      times.check_count(state, viewer, offered)
+      :times(times.replace_times(edit state, now, viewer, offered))
+    }
     :drop_out(id) => {
       sessions.drop_out_of_own(edit state, now, viewer, id)
       :done

@@ -12,14 +12,14 @@ import /src/volunteer { Volunteer }
 // Otherwise one person could fill the store, by dropping out and offering the same time again.
 const max_drop_outs = 1_000
 
+const max_times = 200
+
 pub fn add_routes(edit router: http.Router<Text>) {
   router.read("GET /me/times", show)
   router.write("PUT /me/times", offer)
 }
 
-type OfferedTimes = List<Span> where it.size <= 200
-
-data Offer is Json { times: OfferedTimes }
+data Offer is Json { times: List<Span> }
 pub data TimesView is Json { times: List<Span> }
 
 fn show(caller: SignedIn<Text>) -> TimesView { own_times(database.state(), caller.id) }
@@ -30,9 +30,18 @@ pub fn own_times(state: State, member_id: Str) -> TimesView {
 
 fn offer(caller: SignedIn<Text>, request: Request, offered: Offer) -> Response {
   database.write(request, caller, (state, tx) => {
+    check_count(state, tx.user_id, offered.times)
     access.permit_play(tx)
     http.json_of(200, replace_times(edit state, tx.now, tx.user_id, offered.times))
   })
+}
+
+// A drop-out can split a time in two, so someone may have more than they were allowed to offer.
+pub fn check_count(state: State, member_id: Str, times: [Span]) {
+  limit = max(max_times, own_times(state, member_id).times.size)
+  if times.size > limit {
+    fail error.with_field(error.bad_request("must have at most {limit} items"), "times")
+  }
 }
 
 pub fn replace_times(edit state: State, now: Moment, member_id: Str, times: [Span]) -> TimesView {
