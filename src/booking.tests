@@ -221,8 +221,8 @@ test "the drawn study that once left a table empty" { run_drawn_study(14) }
 fn Run.correct(edit self, id: Str, outcome: Outcome) {
   var expected = copy @study
   _ = expected.sessions.update(id, session => {
-    session.status = :played(outcome)
     session.absent = none
+    session.status = :played(outcome)
   })
 
   plain = Model(expected)

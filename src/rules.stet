@@ -143,13 +143,16 @@ pub fn sessions_close_once(before: State, after: State) -> Bool {
   })
 }
 
-// A session that's canceled says by whom, one that's missed says who was absent, and no other says
-// either.
+// A session that's canceled says by whom, and one that's missed says who was absent. That no other
+// does is part of what a Session is.
 pub fn causes_are_given(before: State, after: State) -> Bool {
   after.sessions.all_changes(before.sessions, (_, _, now) => {
     new = now else return true
-    (new.canceled_by is not none) == (new.status is :canceled)
-      and (new.absent is not none) == (new.status is :missed)
+    match new.status {
+      :booked | :played(_) => true
+      :missed => new.absent is not none
+      :canceled => new.canceled_by is not none
+    }
   })
 }
 

@@ -340,17 +340,10 @@ fn rule_against_causes(status: Status, make_edit: fn(edit Session)) -> Text {
   })
 }
 
-test "just a canceled session says by whom, and just a missed one who was absent" {
+test "a canceled session says by whom, and a missed one who was absent" {
   rule = "causes are given"
   expect rule_against_causes(:canceled, closed => { closed.canceled_by = none }) == rule
   expect rule_against_causes(:missed, closed => { closed.absent = none }) == rule
-  expect rule_against_causes(each(:played(:draw), :missed), closed => {
-    closed.canceled_by = :first
-  }) == rule
-
-  expect rule_against_causes(each(:played(:draw), :canceled), closed => {
-    closed.absent = some([])
-  }) == rule
 }
 
 test "when one player drops out, nobody and nothing else is blamed" {

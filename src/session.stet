@@ -31,7 +31,10 @@ pub data Session {
   // These say why it's canceled or missed. They're none if an earlier release closed it.
   canceled_by: Canceler? = none,
   absent: Absentees? = none,
-} where first != second
+}
+  where first != second
+    and (canceled_by is none or status is :canceled)
+    and (absent is none or status is :missed)
 
 pub fn Session.stage(self) -> Stage {
   match @status {
