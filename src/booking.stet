@@ -4,7 +4,9 @@ import server/saved_state { Tx }
 import ./candidates
 import ./choice
 import ./diary { VersionId }
+import ./invariants
 import ./pairing
+import ./rules
 import ./session { Session }
 import ./spans { Span }
 import ./state { State, Table }
@@ -14,6 +16,7 @@ pub fn review_tables(edit state: State, now: Moment, is_affected: fn(Table) -> B
   claim every id: Text {
     state.tables.has(id) == (old state).tables.has(id)
       and state.tables.row(id)?.session == (old state).tables.row(id)?.session
+      and state.tables.row(id)?.time == (old state).tables.row(id)?.time
   }
 
   // However often it's marked, a table that's due isn't sent back in the line.
@@ -68,6 +71,23 @@ pub fn try_table(edit state: State, edit tx: Tx, table_id: Str) {
   claim if not choice.can_be_filled(old state, table_id, old tx.now) {
     state.tables.row(table_id) is some(table) and not table.is_due(old tx.now)
   }
+
+  // The proofs of these rules in src/state.stet need them to be settled here.
+  claim if rules.newcomers_are_kept_apart(old state, state) returns holds { holds }
+  claim if rules.table_is_free(old state, state) returns holds { holds }
+  claim if rules.places_in_queue_are_kept(old state, state, old tx.now) returns holds { holds }
+  spec was_sound = invariants.all_hold(old state)
+  claim if was_sound { invariants.all_hold(state) }
+  claim if was_sound and rules.corrections_are_fair(old state, state) returns holds { holds }
+  claim if was_sound
+      and rules.booked_times_stay_offered(old state, state, old tx.now) returns holds {
+    holds
+  }
+
+  claim if was_sound and rules.tables_stay_taken(old state, state) returns holds { holds }
+  claim if was_sound and rules.sessions_reach_diaries(old state, state) returns holds { holds }
+  claim if was_sound and rules.only_play_is_experience(old state, state) returns holds { holds }
+  claim if was_sound and rules.causes_are_true(old state, state) returns holds { holds }
 
   table = state.table(table_id)
   proposal = proposal_for(state, table, tx.now)

@@ -97,9 +97,25 @@ spec fn only_withdrawn(before: State, after: State) -> Bool {
   }
 }
 
+// Any session that has changed names this member, or else has lost its table.
+spec fn only_blames(before: State, after: State, member_id: Str) -> Bool {
+  every id: Text {
+    if after.sessions.row(id) != before.sessions.row(id) and after.sessions.row(id) is some(new) {
+      match new.canceled_by {
+        some(:first) => new.first == member_id
+        some(:second) => new.second == member_id
+        some(:table) => after.tables.row(new.table) is none
+        else => false
+      }
+    }
+  }
+}
+
 // Takes someone out of play for good, and withdraws any tables of theirs. Their games stay, and a
 // session that has begun is left for its report.
 pub fn leave(edit state: State, now: Moment, member_id: Str) {
+  claim if invariants.all_hold(old state) { invariants.all_hold(state) }
+
   if state.volunteers.get(member_id) is some(volunteer) {
     if volunteer.diary.booked is some(game) and now < game.time.starts {
       cancel(edit state, game.session, player_on(game.side))
@@ -117,6 +133,7 @@ pub fn leave(edit state: State, now: Moment, member_id: Str) {
     invariant state.volunteers.row(member_id)?.has_left != false
     invariant if invariants.all_hold(old state) { invariants.all_hold(state) }
     invariant if invariants.all_hold(old state) { only_withdrawn(old state, state) }
+    invariant if invariants.all_hold(old state) { only_blames(old state, state, member_id) }
 
     if not is_reported(state, state.table(table_id)) { remove_table(edit state, table_id) }
   }

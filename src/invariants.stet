@@ -34,6 +34,15 @@ pub spec fn tables_are_held(state: State) -> Bool {
   }
 }
 
+// And a table is only taken by its own session.
+pub spec fn tables_have_own_sessions(state: State) -> Bool {
+  every table_id: Text {
+    if state.tables.row(table_id)?.session is some(id) {
+      state.sessions.row(id) is some(session) and session.table == table_id
+    }
+  }
+}
+
 // A booking in a diary is that player's seat in a session that's still booked.
 pub spec fn bookings_are_real(state: State) -> Bool {
   every id: Text {
@@ -75,6 +84,7 @@ pub spec fn games_are_kept(state: State) -> Bool {
 pub spec fn all_hold(state: State) -> Bool {
   seats_are_held(state)
     and tables_are_held(state)
+    and tables_have_own_sessions(state)
     and bookings_are_real(state)
     and games_are_real(state)
     and games_are_kept(state)

@@ -210,6 +210,7 @@ pub State is saved_state.Stored {
       spec was_sound = invariants.all_hold(before)
       proved require if was_sound { invariants.seats_are_held(after) }
       proved require if was_sound { invariants.tables_are_held(after) }
+      proved require if was_sound { invariants.tables_have_own_sessions(after) }
       proved require if was_sound { invariants.bookings_are_real(after) }
       proved require if was_sound { invariants.games_are_real(after) }
       proved require if was_sound { invariants.games_are_kept(after) }
