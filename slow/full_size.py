@@ -11,7 +11,7 @@ from concurrent.futures import ThreadPoolExecutor
 from datetime import datetime, timedelta, timezone
 
 PORT = int(os.environ.get("PORT", 8391))
-VOLUNTEERS, TABLES, VERSIONS, TIMES = 9_998, 5_000, 24, 200
+VOLUNTEERS, TABLES, VERSIONS, TIMES, DROP_OUTS = 9_998, 5_000, 24, 200, 1_000
 FIRST_HOUR = datetime.now(timezone.utc) + timedelta(days=3)
 
 
@@ -73,7 +73,7 @@ def run():
     timed("book everyone", lambda: wait_for_booking(players[-1]))
     for path in ["/progress", "/versions", "/sessions?limit=200", "/tables?limit=200", "/people?limit=200"]:
         timed(path, lambda: call(historian, "GET", path))
-    call(historian, "DELETE", f"/people/{assistant['id']}")
+    timed("remove the assistant", lambda: call(historian, "DELETE", f"/people/{assistant['id']}"))
     time.sleep(5)
     assert not call(historian, "GET", "/sessions?status=booked")["items"]
 
@@ -179,7 +179,42 @@ def run_with_corrections():
     assert [own["status"] for own in call(ann, "GET", "/me/sessions")["items"]][-2:] == ["canceled", "played"]
 
 
-for scene in [globals()[name] for name in sys.argv[2:]] or [run, run_with_saves, run_with_ratings, run_with_corrections]:
+def run_with_drop_outs():
+    """Ann drops out as often as she may, each time from the middle of a time, with every table on offer."""
+    historian = call(None, "POST", "/login", {"name": "hilda", "password": "a long password"})["token"]
+    call(historian, "PUT", "/terms", {"gap_hours": 1, "notice_hours": 0, "patience_hours": 0})
+    call(historian, "POST", "/versions", {"name": "Race"})
+    times = [hours(25 * i, 24.5) for i in range(TIMES)]
+    ann, _ = enroll(0, times), enroll(1, times)
+
+    def next_booking():
+        for _ in range(6_000):
+            for latest in call(ann, "GET", "/me/sessions?limit=1")["items"]:
+                if latest["status"] == "booked":
+                    return latest["id"]
+            time.sleep(0.01)
+        raise TimeoutError("Ann wasn't booked")
+
+    for hour in range(DROP_OUTS - 1):
+        call(historian, "POST", "/tables", {"place": "x", "time": hours(hour + 0.1, 0.3)})
+        call(ann, "POST", f"/me/sessions/{next_booking()}/drop-out")
+    call(historian, "POST", "/versions/1/retire")
+    for hour in range(DROP_OUTS - 1, TABLES):
+        call(historian, "POST", "/tables", {"place": "x", "time": hours(hour + 0.1, 0.3)})
+
+    own = call(ann, "GET", "/me/times")
+    assert len(own["times"]) == TIMES + DROP_OUTS - 1
+    timed("send the times back", lambda: call(ann, "PUT", "/me/times", own))
+    call(ann, "PUT", "/me/times", {"times": own["times"] + [hours(TABLES, 1)]}, statuses=[400])
+    canceled = timed("/sessions?limit=200", lambda: call(historian, "GET", "/sessions?status=canceled&limit=200"))
+    assert all(session[session["canceled_by"]]["name"] == "player0" for session in canceled["items"])
+
+    timed("restore", lambda: call(historian, "POST", "/versions/1/restore"))
+    timed("book the pair", next_booking)
+
+
+SCENES = [run, run_with_saves, run_with_ratings, run_with_corrections, run_with_drop_outs]
+for scene in [globals()[name] for name in sys.argv[2:]] or SCENES:
     with tempfile.TemporaryDirectory() as data:
         settings = {"PORT": str(PORT), "DATA": data, "HISTORIAN_NAME": "hilda", "HISTORIAN_PASSWORD": "a long password"}
         server = subprocess.Popen([sys.argv[1]], env=os.environ | settings, stdout=subprocess.PIPE)
