@@ -1,7 +1,7 @@
 # Notes
 
 ## Open questions
-- **What should happen when a missed session was really played, and its players have moved on?** They were booked as if it hadn't been, so counting it can break rule 1, 2, 4 or 6, which the ticket doesn't lift. Here a booking that it would make unfair is canceled if it hasn't begun. If that session has begun or was played, the correction gets 409 `clash`, so some true reports can't be recorded.
+None.
 
 ## Rules that must always hold
 1. A session for newcomers never includes someone who has played any version.
@@ -32,17 +32,16 @@
 - Dropping out doesn't cost a volunteer their place in the queue. The historian can remove someone who keeps doing it.
 - A volunteer's version and side are chosen partly from their opponent's history, and what they can infer from that is acceptable.
 - A session stays booked until it's reported, and its players get no other booking until then. It can be reported once it has begun, by its assistant or a historian.
-- A correction is refused for bad values first, then with 404, `not_reported` or `clash`. Its `notes` may be left out, but not null. No record is kept of what it replaced.
+- A correction is refused for bad values first, then with 404, `not_reported` or `clash`. Its `notes` may be left out, but not null.
 - Correcting a missed session restarts its players' waits even if they've played since. A booking that it cancels costs nobody their times, and isn't a drop-out.
 - Only a table's own assistant, or a historian, can withdraw it, and not once it has begun or its session has been reported. An assistant supervises one table at a time. A table with a session blocks them until its end, even once it's reported, but one that has begun without a session blocks no other.
 - A table that starts within the notice is refused, and a seat that's given up within the notice isn't refilled.
-- A new table that's longer than 12 hours gets 400 `too_long`, which is checked after `too_soon`. Longer ones that are already stored stay.
+- A new table that's longer than 12 hours gets 400 `too_long`, which is checked after `too_soon`.
 - A free table is tried when it's offered, at the start of its last 24 hours of booking, when someone offers its time or becomes free for it, when a booking elsewhere is made, canceled or missed, when a missed session is corrected, when someone leaves, and when the versions or terms change. If either of its players is free for an earlier table that's due to be tried, the earlier ones that can be filled are filled first, except in its last hour of booking.
 - Offered times that touch or overlap are joined, but count toward the limit as they were sent. Too many are refused first, as bad values are. New times that leave out an upcoming booking are refused.
 - Dropping out of a session cuts its time out of that player's times, which can leave them more than 200. Being reported absent clears all of them, unless they've saved times, even the same ones, at or after the session's start. Times that were stored before saves were dated count as saved before it.
 - Leaving, being removed or becoming an assistant takes effect at once, and cancels a person's upcoming booking. An assistant who leaves or is removed also loses their upcoming tables. A session that has begun waits for its report.
 - A password that joining would refuse is refused in the same way when a historian sets it, before the id is looked at. A historian's id gets 403 `outranked`, and an unknown or removed one 404.
-- Historians rank in the order that they were added, whatever the clock said. Those from before that was recorded come first, in the order of the server's clock when they were added.
 - Even the last historian may leave. It then takes a restart with a new `HISTORIAN_NAME` to have one.
 - Someone who has left stays in past sessions by their id, without their name. An assistant's notes are kept as written.
 - A rating is refused for bad values first, then for a caller who is staff, then for someone else's session, and then with `not_played`, `not_begun` or `rating_closed`. A `comment` may be left out, but not null.

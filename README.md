@@ -139,6 +139,17 @@ Means are rounded to two decimals at the end, and are null when there's nothing 
 
 `player` is an id, `previous_version` is that of their previous played game, and `result` is `won`, `lost`, `draw` or `unfinished`. A missing value is empty.
 
+## Limits
+
+- **Anyone who can reach the server can join.** One stranger with several accounts could take every table. The historian can remove accounts, but can't stop new ones.
+- **Corrections are taken one at a time.** Two that would be fair together are both refused if each alone gets `clash`.
+- **A wrong "missed" can become impossible to correct,** as when its players have since played as newcomers. That game then stays out of the results.
+- **A correction can cancel a booking up to the moment that it begins.** Its reply doesn't say so, and a seat that's freed within the notice isn't refilled. No record is kept of the report that it replaced.
+- **A version's rules never change,** even to mend a typo. Rules that are added again are another version, which is given to people who have played the first.
+- **A table of over 12 hours that's already stored keeps its end.** If it has a session, it blocks its assistant until then, and once that's played, its players' gap runs from then.
+- **Stored ratings stay.** An earlier release let a rating be changed after a later session was reported missed, and such a rating still counts.
+- **Historians whom an earlier release added** count as added before all others. Among themselves, they go by what the server's clock said when each was added.
+
 ## What's checked
 
 The proofs share these limits:
@@ -159,6 +170,8 @@ The proofs share these limits:
 - A volunteer's wait starts when they first offer a time. It restarts whenever they gain a game, by a report or a correction, and at no other time.
 - Reporting a session missed never changes times that a player saved at or after its start. That an absent player's older times are cleared is only tested.
 - Only a historian can change a report. A played session never becomes missed, and a canceled one never changes.
+- A session that's canceled is saved with a cause, one that's missed with a list of absentees, and no other with either. A player is only named if they drop out in that change or have left, a table only if it's gone, and a correction only if a missed session is counted in that change. That the absentees are those who were reported, and that staff are shown both fields, are only tested.
+- A new historian's number is the next one, and never changes. That each gets one is only tested.
 - A missed session is only corrected to played if that leaves its players' games and bookings fair: no version is repeated, the gap is kept, newcomers are kept apart, and opponents are within one game.
 - Only its own player gives or changes a rating, and only from when the session begins until a later one of theirs does, however that's reported. A missed or canceled session can't be rated, and a canceled one doesn't count as a later one. Until a session is reported, only the server's clock says whether it has begun.
 - A session loses its ratings when it's reported missed, and at no other time. The only other change to a rating is that it loses its comment once its player has left.
@@ -173,7 +186,8 @@ The proofs share these limits:
 - An account is never removed without erasing all its owner's comments. Erasing changes no score, and nobody else's rating.
 - An account is never removed without running the code for leaving the study. That this code marks a volunteer as having left, cancels their booking and withdraws an assistant's tables is only tested.
 - A rating is never given without checking the caller's role. That the check refuses staff is only tested.
-- Only a historian can replace a password. That they can't replace a historian's, that old tokens end, and that the person's part in the study stays as it was are only tested.
+- An account is only removed with its owner's own permission or a historian's. A historian is given that for another historian just if the other was added earlier, and no route sets a historian's role or gives that role to anyone. Telling which of two was added earlier is only tested.
+- Only a historian can replace a password, and never a historian's. That old tokens end, and that the person's part in the study stays as it was, are only tested.
 
 **Proved of single functions.** That each route gives these the real caller and request, and sends back their answer, is only tested.
 - When the booking job tries a table that can be filled, it fills that table, or else fills an earlier one and keeps this one in line (src/booking.stet). A table that can't be filled leaves the line, and no offer of times sends a waiting table to the back. That a table joins the line whenever it might be filled, and that its turn then comes, are only tested.
@@ -194,7 +208,8 @@ Those last two leave out how long a reply takes, and whether the list's order or
 - That correcting a missed session is refused, or cancels a booking, only where it has to, that tables are then tried again, and that later games move down a position. Drawn studies of 8 volunteers are compared with the same model. That cleared times stay cleared is tested on an example.
 - That the whole server sends a volunteer the same bytes when a version's name and rules differ, or their opponent does, and sends an assistant and an opponent the same bytes whether or not a player has rated.
 - Each game's position and previous version, which positions are listed and shared, the means and the pairs, by comparing drawn studies with a plain model that works in exact fractions (src/comparison.tests). The export's text, order and results, and `?versions=`, are tested on examples.
+- Who can take a historian's access away, on drawn orders of four historians, with the clock moved either way. That a restored version is booked at once, on drawn studies whose versions come and go. The limit on a save of times, on drawn drop-outs and saves.
 - That a session can't be canceled once it has begun, or reported before then, and that a volunteer's list has all of their sessions.
 - Who may use each route, and what staff are shown; merging and cutting offered times; that an assistant has one table at a time, and isn't blocked by one that began without a session; the quotas; and surviving races and crashes.
 
-slow/full_size.py fills a server to its quotas, which are in NOTES.md. With 10,000 people waiting at once, a table took about 60 ms to fill. Trying 5,000 free tables again, as after a booking or a wide offer, took up to 80 s in the background, and a write was meanwhile answered within 50 ms. While one volunteer kept making all 5,000 due again, a pair waited for one pass over them, which took about two minutes, and the slowest write took 0.35 s. With 301 tables and a few people, that pair was booked within 0.1 s. Saves have no rate limit. With 5,000 played sessions, the comparison and the export each took about 0.1 s. With 5,000 tables on offer, correcting a missed session took under 0.1 s.
+slow/full_size.py fills a server to its quotas, which are in NOTES.md. With 10,000 people waiting at once, a table took about 60 ms to fill. Trying 5,000 free tables again, as after a booking or a wide offer, took up to 80 s in the background, and a write was meanwhile answered within 50 ms. While one volunteer kept making all 5,000 due again, a pair waited for one pass over them, which took about two minutes, and the slowest write took 0.35 s. With 301 tables and a few people, that pair was booked within 0.1 s. Saves have no rate limit. With 5,000 played sessions, the comparison and the export each took about 0.1 s. With 5,000 tables on offer, correcting a missed session or restoring a version took under 0.1 s, and so did saving the 1,199 times that 999 drop-outs can leave.

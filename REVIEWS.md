@@ -1,5 +1,7 @@
 # Reviews
 
+The owner has answered all ten questions below. Five were faults, and are fixed: removing a historian, telling who dropped out, restoring a version, saving over 200 times, and changing a rating late. The rest stay as they are, and README.md gives them under Limits.
+
 ## 2027-01-08, at 7273549
 
 **No bug was found.** This review looked where the one below didn't, whose four questions are still open.
