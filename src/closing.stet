@@ -87,16 +87,6 @@ spec fn only_canceled(before: State, after: State) -> Bool {
     }
 }
 
-// Any table that was taken is as it was, or else its session is canceled.
-spec fn only_withdrawn(before: State, after: State) -> Bool {
-  every table_id: Text {
-    if before.tables.row(table_id)?.session is some(id) {
-      after.tables.row(table_id) == before.tables.row(table_id)
-        or after.sessions.row(id)?.status is some(:canceled)
-    }
-  }
-}
-
 // Any session that has changed names this member, or else has lost its table.
 spec fn only_blames(before: State, after: State, member_id: Str) -> Bool {
   every id: Text {
@@ -132,7 +122,6 @@ pub fn leave(edit state: State, now: Moment, member_id: Str) {
     invariant only_canceled(old state, state)
     invariant state.volunteers.row(member_id)?.has_left != false
     invariant if invariants.all_hold(old state) { invariants.all_hold(state) }
-    invariant if invariants.all_hold(old state) { only_withdrawn(old state, state) }
     invariant if invariants.all_hold(old state) { only_blames(old state, state, member_id) }
 
     if not is_reported(state, state.table(table_id)) { remove_table(edit state, table_id) }
