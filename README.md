@@ -139,6 +139,22 @@ Means are rounded to two decimals at the end, and are null when there's nothing 
 
 `player` is an id, `previous_version` is that of their previous played game, and `result` is `won`, `lost`, `draw` or `unfinished`. A missing value is empty.
 
+## Quotas
+
+| What | At most |
+|-|-|
+| Accounts | 10,000 |
+| Versions, retired or not | 24 |
+| Upcoming tables | 5,000 |
+| A table's length | 12 hours |
+| Times in one save | 200, or as many as you have then, since a drop-out can split one in two |
+| A volunteer's drop-outs | After 1,000, they can offer no more times |
+| A version's name, or a place | 200 characters |
+| A version's rules | 50,000 bytes |
+| A report's notes | 10,000 bytes |
+| A rating's comment | 2,000 bytes |
+| Each term | 8,760 hours, which is a year. The gap is at least an hour |
+
 ## Limits
 
 - **Anyone who can reach the server can join.** One stranger with several accounts could take every table. The historian can remove accounts, but can't stop new ones.
@@ -212,4 +228,4 @@ Those last two leave out how long a reply takes, and whether the list's order or
 - That a session can't be canceled once it has begun, or reported before then, and that a volunteer's list has all of their sessions.
 - Who may use each route, and what staff are shown; merging and cutting offered times; that an assistant has one table at a time, and isn't blocked by one that began without a session; the quotas; and surviving races and crashes.
 
-slow/full_size.py fills a server to its quotas, which are in NOTES.md. With 10,000 people waiting at once, a table took about 60 ms to fill. Trying 5,000 free tables again, as after a booking or a wide offer, took up to 80 s in the background, and a write was meanwhile answered within 50 ms. While one volunteer kept making all 5,000 due again, a pair waited for one pass over them, which took about two minutes, and the slowest write took 0.35 s. With 301 tables and a few people, that pair was booked within 0.1 s. Saves have no rate limit. With 5,000 played sessions, the comparison and the export each took about 0.1 s. With 5,000 tables on offer, correcting a missed session or restoring a version took under 0.1 s, and so did saving the 1,199 times that 999 drop-outs can leave.
+slow/full_size.py fills a server to its quotas. With 10,000 people waiting at once, a table took about 60 ms to fill. Trying 5,000 free tables again, as after a booking or a wide offer, took up to 80 s in the background, and a write was meanwhile answered within 50 ms. While one volunteer kept making all 5,000 due again, a pair waited for one pass over them, which took about two minutes, and the slowest write took 0.35 s. With 301 tables and a few people, that pair was booked within 0.1 s. Saves have no rate limit. With 5,000 played sessions, the comparison and the export each took about 0.1 s. With 5,000 tables on offer, correcting a missed session or restoring a version took under 0.1 s, and so did saving the 1,199 times that 999 drop-outs can leave.
