@@ -4,57 +4,27 @@ import random
 import tasks
 import server/access_test { Customer }
 import server/request_search
-import server/scenarios { Reply, TestClient, anonymous, as_user, kill, move_clock, start, wait }
+import server/scenarios { anonymous, as_user, kill, move_clock, Reply, start, TestClient, wait }
 import server/two_worlds
 import ./spans { Span }
+import ./scenes/calendar { slot, wait_until, whole_month, whole_week }
+import ./scenes/reading {
+  booked_tables, first_totals, has_times, history, id_of, latest, own_field, records, refusal_of,
+  retired_versions, shown_times,
+}
+import ./scenes/steps {
+  add_historian, add_version, appoint, correct, enroll, log_in, offer_table, offer_times, play,
+  rate, report_played, restart_as, set_password, set_terms, sign_up, try_login,
+}
 
 with scenarios
 
-fn with_server(scene: fn()) {
+pub fn with_server(scene: fn()) {
   scenarios.run(
     main,
     settings: ["HISTORIAN_NAME=hilda", "HISTORIAN_PASSWORD=hilda password"],
     scene,
   )
-}
-
-fn sign_up(name: Str) -> TestClient {
-  as_user(name).with_login(anonymous().post("/join", "name={name}&password={name}+password", :form))
-}
-
-fn log_in(name: Str) -> TestClient {
-  as_user(name)
-    .with_login(anonymous().post("/login", "name={name}&password={name}+password", :form))
-}
-
-fn id_of(client: TestClient) -> Text { client.get("/me").text_at("id") }
-
-fn appoint(hilda: TestClient, name: Str) -> TestClient {
-  assistant = sign_up(name)
-  expect hilda.put("/assistants/{id_of(assistant)}", "").status() == 204
-  assistant
-}
-
-fn add_version(client: TestClient, name: Str) -> Reply {
-  client.post(
-    "/versions",
-    json.object().put("name", name).put("rules", "Throw four sticks.").finish(),
-  )
-}
-
-// Two hours on a day that's counted from the one on which every scene begins, just after 09:00.
-fn slot(day: Int, hour: Int = 10) -> Span {
-  first_midnight = Moment.from_seconds(1_803_859_200)  // 2027-03-01
-  starts = first_midnight + 24h * day + 1h * hour
-  Span { starts, ends: starts + 2h }
-}
-
-fn offer_times(client: TestClient, times: List<Span>) -> Reply {
-  client.put("/me/times", json.object().put("times", times).finish())
-}
-
-fn offer_table(client: TestClient, time: Span) -> Reply {
-  client.post("/tables", json.object().put("place", "Library").put("time", time).finish())
 }
 
 // Returns the historian and an assistant of a study that has two versions.
@@ -64,59 +34,11 @@ fn open_study() -> (TestClient, TestClient) {
   (hilda, appoint(hilda, "asa"))
 }
 
-fn whole_month() -> Span { Span { starts: slot(0).starts, ends: slot(30).ends } }
-
-fn enroll(name: Str, times: List<Span> = [whole_month()]) -> TestClient {
-  client = sign_up(name)
-  expect offer_times(client, times).status() == 200
-  client
-}
-
-// Gives the booking job time to run first.
-fn booked_tables(staff: TestClient) -> List<Bool> {
-  wait(2s)
-  listed = staff.get("/tables")
-  List.filled_by(listed.int_at("items.size"), i => listed.json_at("items.{i}.session") != "null")
-}
-
-// A player's sessions from first to last, each as its status and version, as in "played 2".
-fn history(player: TestClient) -> List<Text> {
-  wait(2s)
-  own = player.get("/me/sessions")
-  List
-    .filled_by(own.int_at("items.size"), i => {
-      "{own.text_at("items.{i}.status")} {own.int_at("items.{i}.version")}"
-    })
-    .reversed()
-}
-
-// A field of the player's latest session.
-fn latest(player: TestClient, field: Str) -> Text {
-  wait(2s)
-  player.get("/me/sessions").text_at("items.0.{field}")
-}
-
-fn set_terms(client: TestClient, gap: Int, notice: Int, patience: Int) -> Reply {
-  body =
-    json.object().put("gap_hours", gap).put("notice_hours", notice).put("patience_hours", patience)
-  client.put("/terms", body.finish())
-}
-
 // Opens a study with a gap of an hour, and no notice or patience.
 fn open_short_study() -> (TestClient, TestClient) {
   (hilda, asa) = open_study()
   expect set_terms(hilda, gap: 1, notice: 0, patience: 0).status() == 200
   (hilda, asa)
-}
-
-// A long wait can end a moment early.
-fn wait_until(time: Moment) {
-  while Clock.now() < time { wait(time - Clock.now()) }
-}
-
-fn report_played(staff: TestClient, id: Str, outcome: Str = "draw") -> Reply {
-  report = json.object().put("outcome", outcome).put("notes", "A slow opening.")
-  staff.post("/sessions/{id}/played", report.finish())
 }
 
 test "only the historian adds versions, and their names differ" {
@@ -444,10 +366,6 @@ fn report_both_absent(staff: TestClient, id: Str) -> Reply {
   staff.post("/sessions/{id}/missed", `{"absent":["first","second"]}`)
 }
 
-fn has_times(player: TestClient, times: List<Span>) -> Bool {
-  player.get("/me/times").json_at("times") == json.encode(times)
-}
-
 test "a late report of absence leaves the times that were saved since, even after a restart" {
   with_server(() => {
     (asa, ann, bo) = book_monday()
@@ -565,23 +483,6 @@ test "a session that has begun can be reported after its assistant and a player 
     expect report_played(hilda, latest(bo, "id")).status() == 204
     expect hilda.get("/sessions?status=played").json_at("items.0.first.name") == "null"
   })
-}
-
-fn rate(player: TestClient, id: Str, score: Int, comment: Str = "") -> Reply {
-  body = json.object().put("score", score)
-  player.put(
-    "/me/sessions/{id}/rating",
-    (if comment == "" { body } else { body.put("comment", comment) }).finish(),
-  )
-}
-
-fn refusal_of(reply: Reply) -> Text { "{reply.status()} {reply.text_at("error")}" }
-
-// A field of one of the player's sessions, as JSON.
-fn own_field(player: TestClient, id: Str, field: Str) -> Text {
-  own = player.get("/me/sessions")
-  ids = List.filled_by(own.int_at("items.size"), i => own.text_at("items.{i}.id"))
-  own.json_at("items.{ids.find(id) else panic("it's their session")}.{field}")
 }
 
 test "a player rates a session once it has begun, and a new rating replaces all of the old" {
@@ -780,16 +681,6 @@ test "no rating outlasts a report of absence that arrives at the same time" {
   })
 }
 
-// Has these two play each other, and returns the session's id once it's reported.
-fn play(staff: TestClient, pair: [TestClient], time: Span, outcome: Str = "draw") -> Text {
-  for player in pair { expect offer_times(player, [time]).status() == 200 }
-  expect offer_table(staff, time).status() == 201
-  wait_until(time.starts)
-  id = latest(pair[0], "id")
-  expect report_played(staff, id, outcome).status() == 204
-  id
-}
-
 // Ann and Bo play version 1 and then 2, Cy and Di play 2 and then 1, and Eve and Flo play only 1.
 // Returns the historian, and the players' ids in that order.
 fn run_rated_study() -> (TestClient, List<Text>) {
@@ -952,16 +843,6 @@ test "someone who is removed still counts in the comparison and the export" {
   })
 }
 
-fn correct(caller: TestClient, id: Str, outcome: Str, notes: Text? = none) -> Reply {
-  body = json.object().put("outcome", outcome)
-  caller.post(
-    "/sessions/{id}/correction",
-    (if notes is some(text) { body.put("notes", text) } else { body }).finish(),
-  )
-}
-
-fn whole_week() -> Span { Span { starts: slot(0).starts, ends: slot(7).starts } }
-
 // Ann and Bo offer the whole week, and are booked for version 1 at 10:00 on Monday. Returns the
 // historian, the assistant, those two and the session's id.
 fn book_in_open_week() -> (TestClient, TestClient, TestClient, TestClient, Text) {
@@ -976,21 +857,6 @@ fn report_close_game(staff: TestClient, id: Str) {
   wait_until(slot(0).ends)
   report = `{"outcome":"first_won","notes":"Close game"}`
   expect staff.post("/sessions/{id}/played", report).status() == 204
-}
-
-// Version 1's totals that aren't 0, as in "played 1, draw 1".
-fn first_totals(staff: TestClient) -> Text {
-  progress = staff.get("/progress")
-  ["played", "first_won", "second_won", "draw", "unfinished"]
-    .map(field => "{field} {progress.int_at("totals.0.{field}")}")
-    .filter(total => not total.ends_with(" 0"))
-    .join(", ")
-}
-
-// All that a historian is shown of the sessions.
-fn records(hilda: TestClient) -> List<Text> {
-  wait(2s)
-  ["/sessions", "/progress", "/comparison", "/results.csv"].map(path => hilda.get(path).body)
 }
 
 test "a correction changes a game's outcome, and keeps its notes and ratings" {
@@ -1408,14 +1274,6 @@ test "staff see which booking a correction canceled, and nobody is then absent" 
   })
 }
 
-fn set_password(caller: TestClient, id: Str, password: Str = "another long one") -> Reply {
-  caller.put("/people/{id}/password", json.object().put("password", password).finish())
-}
-
-fn try_login(name: Str, password: Str) -> Reply {
-  anonymous().post("/login", json.object().put("name", name).put("password", password).finish())
-}
-
 test "a new password ends the old one and its tokens, and changes nothing else" {
   with_server(() => {
     (asa, ann, bo) = book_monday()
@@ -1505,16 +1363,6 @@ test "a password is refused just as joining would refuse it" {
       }
     }
   })
-}
-
-// Restarts the server with this historian's name and password.
-fn restart_as(name: Str) {
-  start(["HISTORIAN_NAME={name}", "HISTORIAN_PASSWORD={name} password"])
-}
-
-fn add_historian(name: Str) -> TestClient {
-  restart_as(name)
-  log_in(name)
 }
 
 test "a historian is removed by one who was added later, and a restart doesn't bring her back" {
@@ -1635,11 +1483,6 @@ test "a retired version isn't booked, and staff can still read it" {
   })
 }
 
-fn retired_versions(staff: TestClient) -> List<Bool> {
-  listed = staff.get("/versions")
-  List.filled_by(listed.int_at("items.size"), i => listed.json_at("items.{i}.retired") == "true")
-}
-
 test "a restored version is booked at once, for those who haven't played it" {
   with_server(() => {
     (hilda, asa, ann, bo, monday) = book_in_open_week()
@@ -1716,10 +1559,6 @@ test "the totals count only games played, and newcomers replace those who left" 
 // From 08:00 to 14:00 on each of this many days.
 fn mornings(count: Int) -> List<Span> {
   List.filled_by(count, day => Span { starts: slot(day, 8).starts, ends: slot(day, 14).starts })
-}
-
-fn shown_times(player: TestClient) -> List<Span> {
-  json.try_decode<List<Span>>(player.get("/me/times").json_at("times")) else panic("it has times")
 }
 
 test "a volunteer can save as many times as a drop-out has left them, and no more" {

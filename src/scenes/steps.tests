@@ -1,0 +1,98 @@
+// What people do in a scene, with one helper for each step. One that returns the Reply leaves its
+// caller to check it.
+import json
+import server/scenarios { anonymous, as_user, Reply, start, TestClient }
+import /src/spans { Span }
+import ./calendar { wait_until, whole_month }
+import ./reading { id_of, latest }
+
+pub fn sign_up(name: Str) -> TestClient {
+  as_user(name).with_login(anonymous().post("/join", "name={name}&password={name}+password", :form))
+}
+
+pub fn try_login(name: Str, password: Str) -> Reply {
+  anonymous().post("/login", json.object().put("name", name).put("password", password).finish())
+}
+
+pub fn log_in(name: Str) -> TestClient {
+  as_user(name)
+    .with_login(anonymous().post("/login", "name={name}&password={name}+password", :form))
+}
+
+pub fn appoint(hilda: TestClient, name: Str) -> TestClient {
+  assistant = sign_up(name)
+  expect hilda.put("/assistants/{id_of(assistant)}", "").status() == 204
+  assistant
+}
+
+pub fn set_password(caller: TestClient, id: Str, password: Str = "another long one") -> Reply {
+  caller.put("/people/{id}/password", json.object().put("password", password).finish())
+}
+
+// Restarts the server with this historian's name and password.
+pub fn restart_as(name: Str) {
+  start(["HISTORIAN_NAME={name}", "HISTORIAN_PASSWORD={name} password"])
+}
+
+pub fn add_historian(name: Str) -> TestClient {
+  restart_as(name)
+  log_in(name)
+}
+
+pub fn add_version(client: TestClient, name: Str) -> Reply {
+  client.post(
+    "/versions",
+    json.object().put("name", name).put("rules", "Throw four sticks.").finish(),
+  )
+}
+
+pub fn set_terms(client: TestClient, gap: Int, notice: Int, patience: Int) -> Reply {
+  body =
+    json.object().put("gap_hours", gap).put("notice_hours", notice).put("patience_hours", patience)
+  client.put("/terms", body.finish())
+}
+
+pub fn offer_times(client: TestClient, times: List<Span>) -> Reply {
+  client.put("/me/times", json.object().put("times", times).finish())
+}
+
+pub fn enroll(name: Str, times: List<Span> = [whole_month()]) -> TestClient {
+  client = sign_up(name)
+  expect offer_times(client, times).status() == 200
+  client
+}
+
+pub fn offer_table(client: TestClient, time: Span) -> Reply {
+  client.post("/tables", json.object().put("place", "Library").put("time", time).finish())
+}
+
+pub fn report_played(staff: TestClient, id: Str, outcome: Str = "draw") -> Reply {
+  report = json.object().put("outcome", outcome).put("notes", "A slow opening.")
+  staff.post("/sessions/{id}/played", report.finish())
+}
+
+// Has these two play each other, and returns the session's id once it's reported.
+pub fn play(staff: TestClient, pair: [TestClient], time: Span, outcome: Str = "draw") -> Text {
+  for player in pair { expect offer_times(player, [time]).status() == 200 }
+  expect offer_table(staff, time).status() == 201
+  wait_until(time.starts)
+  id = latest(pair[0], "id")
+  expect report_played(staff, id, outcome).status() == 204
+  id
+}
+
+pub fn correct(caller: TestClient, id: Str, outcome: Str, notes: Text? = none) -> Reply {
+  body = json.object().put("outcome", outcome)
+  caller.post(
+    "/sessions/{id}/correction",
+    (if notes is some(text) { body.put("notes", text) } else { body }).finish(),
+  )
+}
+
+pub fn rate(player: TestClient, id: Str, score: Int, comment: Str = "") -> Reply {
+  body = json.object().put("score", score)
+  player.put(
+    "/me/sessions/{id}/rating",
+    (if comment == "" { body } else { body.put("comment", comment) }).finish(),
+  )
+}
