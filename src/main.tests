@@ -4,7 +4,7 @@ import random
 import tasks
 import server/access_test { Customer }
 import server/request_search
-import server/scenarios { anonymous, as_user, kill, move_clock, Reply, start, TestClient, wait }
+import server/scenarios { anonymous, as_user, move_clock, Reply, TestClient, wait }
 import server/two_worlds
 import ./spans { Span }
 import ./scenes/calendar { slot, wait_until, whole_month, whole_week }
@@ -13,8 +13,9 @@ import ./scenes/reading {
   retired_versions, shown_times,
 }
 import ./scenes/steps {
-  add_historian, add_version, appoint, correct, enroll, log_in, offer_table, offer_times, play,
-  rate, report_played, restart_as, set_password, set_terms, sign_up, try_login,
+  add_assistant, add_historian, add_version, appoint, correct, drop_out, enroll, kill_and_restart,
+  leave, log_in, offer_table, offer_times, play, rate, remove, report_missed, report_played,
+  restart_as, restore, retire, set_password, set_terms, sign_up, try_login, withdraw_table,
 }
 
 with scenarios
@@ -31,7 +32,7 @@ pub fn with_server(scene: fn()) {
 fn open_study() -> (TestClient, TestClient) {
   hilda = log_in("hilda")
   for name in ["Race", "Siege"] { expect add_version(hilda, name).status() == 201 }
-  (hilda, appoint(hilda, "asa"))
+  (hilda, add_assistant(hilda, "asa"))
 }
 
 // Opens a study with a gap of an hour, and no notice or patience.
@@ -48,8 +49,7 @@ test "only the historian adds versions, and their names differ" {
     expect add_version(hilda, " ").status() == 400
     expect add_version(hilda, "Race").int_at("id") == 1
 
-    kill()
-    start([])
+    kill_and_restart()
     expect add_version(hilda, "race ").contains("name_taken")
     for id in 2..=24 { expect add_version(hilda, "Siege {id}").int_at("id") == id }
     expect add_version(hilda, "Hunt").contains("too_many_versions")
@@ -59,12 +59,12 @@ test "only the historian adds versions, and their names differ" {
 test "only the historian appoints assistants" {
   with_server(() => {
     (hilda, asa, ann) = (log_in("hilda"), sign_up("asa"), sign_up("ann"))
-    expect asa.put("/assistants/{id_of(asa)}", "").status() == 403
-    expect hilda.put("/assistants/{id_of(asa)}", "").status() == 204
+    expect appoint(asa, id_of(asa)).status() == 403
+    expect appoint(hilda, id_of(asa)).status() == 204
     expect asa.get("/me").text_at("role") == "assistant"
-    expect asa.put("/assistants/{id_of(ann)}", "").status() == 403
-    expect hilda.put("/assistants/{id_of(hilda)}", "").status() == 403
-    expect hilda.put("/assistants/nobody", "").status() == 404
+    expect appoint(asa, id_of(ann)).status() == 403
+    expect appoint(hilda, id_of(hilda)).status() == 403
+    expect appoint(hilda, "nobody").status() == 404
 
     page = hilda.get("/people?limit=2")
     expect page.int_at("items.size") == 2
@@ -84,7 +84,7 @@ test "a volunteer's times are merged, and replace their earlier ones" {
     empty = `{"times":[{"starts":"2027-03-05T10:00:00Z","ends":"2027-03-05T12:00:00+02:00"}]}`
     expect ann.put("/me/times", empty).status() == 400
     expect offer_times(ann, List.filled_by(201, day => slot(day))).status() == 400
-    expect offer_times(appoint(log_in("hilda"), "asa"), [slot(2)]).status() == 403
+    expect offer_times(add_assistant(log_in("hilda"), "asa"), [slot(2)]).status() == 403
   })
 }
 
@@ -104,7 +104,7 @@ test "saving an empty list of times doesn't start a volunteer's wait" {
 test "an assistant offers one table at a time" {
   with_server(() => {
     hilda = log_in("hilda")
-    (asa, abe) = (appoint(hilda, "asa"), appoint(hilda, "abe"))
+    (asa, abe) = (add_assistant(hilda, "asa"), add_assistant(hilda, "abe"))
     expect offer_table(sign_up("ann"), slot(2)).status() == 403
     expect offer_table(asa, slot(0, 8)).contains("too_soon")
     expect offer_table(asa, slot(1, 9)).contains("too_soon")
@@ -162,7 +162,12 @@ test "a table blocks its assistant until its end, even once its session is repor
     _ = offer_table(asa, long_day(1))
     wait_until(slot(1, 9).starts)
     id = latest(ann, "id")
-    report = if each(false, true) { report_played(asa, id) } else { report_both_absent(asa, id) }
+    report = if each(false, true) {
+      report_played(asa, id)
+    } else {
+      report_missed(asa, id, absent: ["first", "second"])
+    }
+
     expect report.status() == 204
     expect offer_table(asa, slot(1, 19)).text_at("error") == "overlap"
     expect offer_table(asa, slot(1, 20)).status() == 201
@@ -195,7 +200,7 @@ test "a table is refused as an overlap just if its assistant is needed at anothe
           wait_until(slot(0, hour).starts)
         }
         3 => for name in ["ann{step}", "bo{step}"] { _ = enroll(name) }
-        4 => if rng.choice(ids) is some(id) { _ = asa.delete("/tables/{id}") }
+        4 => if rng.choice(ids) is some(id) { _ = withdraw_table(asa, id) }
         else => {
           starts = slot(0, hour + 1 + rng.below(8)).starts
           time = Span { starts, ends: starts + 1h * (1 + rng.below(12)) }
@@ -260,13 +265,13 @@ test "a session is reported once, after it begins, by its assistant or the histo
     expect report_played(asa, id).contains("not_begun")
 
     wait_until(slot(2).ends)
-    for other in [ann, appoint(hilda, "abe")] {
+    for other in [ann, add_assistant(hilda, "abe")] {
       expect report_played(other, id).status() == 403
-      expect other.post("/sessions/{id}/missed", `{"absent":[]}`).status() == 403
+      expect report_missed(other, id, absent: []).status() == 403
     }
 
     expect report_played(each(asa, hilda), id).status() == 204
-    expect asa.post("/sessions/{id}/missed", `{"absent":[]}`).contains("closed")
+    expect report_missed(asa, id, absent: []).contains("closed")
     listed = asa.get("/sessions?status=played")
     expect listed.text_at("items.0.outcome") == "draw"
     expect listed.text_at("items.0.notes") == "A slow opening."
@@ -335,7 +340,7 @@ test "a table is tried again when the versions that its players lacked are retir
     // Once Ann and Cy have version 3, the study has enough of it for Bo and Di to wait.
     for day in [8, 9] { _ = offer_table(asa, slot(day)) }
     expect booked_tables(asa) == [true, false]
-    for id in [1, 2] { _ = hilda.post("/versions/{id}/retire", "") }
+    for id in [1, 2] { _ = retire(hilda, id) }
     expect booked_tables(asa) == [true, true]
   })
 }
@@ -346,7 +351,7 @@ test "a missed session leaves both players newcomers, and the absent one has to 
     (ann, bo, cy) = (enroll("ann"), enroll("bo"), enroll("cy"))
     for time in [slot(2), slot(3, 14)] { _ = offer_table(asa, time) }
     wait_until(slot(2).ends)
-    expect asa.post("/sessions/{latest(ann, "id")}/missed", `{"absent":["first"]}`).status() == 204
+    expect report_missed(asa, latest(ann, "id"), absent: ["first"]).status() == 204
     expect history(ann) == ["missed 1"] and ann.get("/me/times").int_at("times.size") == 0
     expect history(bo) == ["missed 1", "booked 1"] and history(cy) == ["booked 1"]
     expect latest(bo, "for_newcomers") == "true"
@@ -362,20 +367,15 @@ fn book_monday() -> (TestClient, TestClient, TestClient) {
   (asa, ann, bo)
 }
 
-fn report_both_absent(staff: TestClient, id: Str) -> Reply {
-  staff.post("/sessions/{id}/missed", `{"absent":["first","second"]}`)
-}
-
 test "a late report of absence leaves the times that were saved since, even after a restart" {
   with_server(() => {
     (asa, ann, bo) = book_monday()
     wait_until(slot(0, 13).starts)
     expect offer_times(ann, [slot(4)]).status() == 200
 
-    kill()
-    start([])
+    kill_and_restart()
     wait_until(slot(0, 14).starts)
-    expect report_both_absent(asa, latest(ann, "id")).status() == 204
+    expect report_missed(asa, latest(ann, "id"), absent: ["first", "second"]).status() == 204
     expect has_times(ann, [slot(4)]) and has_times(bo, [])
   })
 }
@@ -393,7 +393,7 @@ test "only a save that succeeds once the session has begun outlasts a report of 
     wait_until(slot(0, 11).starts)
     backward = `{"times":[{"starts":"2027-03-05T12:00:00Z","ends":"2027-03-05T10:00:00Z"}]}`
     expect ann.put("/me/times", backward).status() == 400
-    expect report_both_absent(asa, latest(ann, "id")).status() == 204
+    expect report_missed(asa, latest(ann, "id"), absent: ["first", "second"]).status() == 204
     expect has_times(ann, []) and has_times(bo, times)
   })
 }
@@ -403,18 +403,18 @@ test "a player who drops out is replaced, and moves to another time" {
     (_, asa) = open_study()
     (ann, bo, cy) = (enroll("ann"), enroll("bo"), enroll("cy"))
     for day in [2, 3] { _ = offer_table(asa, slot(day)) }
-    path = "/me/sessions/{latest(ann, "id")}/drop-out"
+    id = latest(ann, "id")
     expect offer_times(ann, [slot(3)]).status() == 409
-    expect cy.post(path, "").status() == 404
-    expect ann.post(path, "").status() == 204
-    expect bo.post(path, "").contains("closed")
+    expect drop_out(cy, id).status() == 404
+    expect drop_out(ann, id).status() == 204
+    expect drop_out(bo, id).contains("closed")
     expect history(bo) == ["canceled 1", "booked 1"] and history(cy) == ["booked 1"]
     expect booked_tables(asa) == [true, false]
 
     _ = enroll("di")
     expect history(ann) == ["canceled 1", "booked 2"]
     wait_until(slot(2).starts)
-    expect bo.post("/me/sessions/{latest(bo, "id")}/drop-out", "").contains("begun")
+    expect drop_out(bo, latest(bo, "id")).contains("begun")
   })
 }
 
@@ -422,14 +422,14 @@ test "withdrawing a table moves its players, unless it has begun" {
   with_server(() => {
     (hilda, asa) = open_study()
     (ann, _) = (enroll("ann"), enroll("bo"))
-    paths = [2, 3].map(day => "/tables/{offer_table(asa, slot(day)).text_at("id")}")
+    ids = [2, 3].map(day => offer_table(asa, slot(day)).text_at("id"))
     expect history(ann) == ["booked 1"]
-    expect appoint(hilda, "abe").delete(paths[0]).status() == 403
-    expect asa.delete(paths[0]).status() == 204
+    expect withdraw_table(add_assistant(hilda, "abe"), ids[0]).status() == 403
+    expect withdraw_table(asa, ids[0]).status() == 204
     expect history(ann) == ["canceled 1", "booked 1"] and booked_tables(asa) == [true]
 
     wait_until(slot(3).starts)
-    expect asa.delete(paths[1]).contains("begun")
+    expect withdraw_table(asa, ids[1]).contains("begun")
   })
 }
 
@@ -440,9 +440,9 @@ test "a volunteer who leaves, is removed or joins the staff gives up their seat"
     _ = offer_table(asa, slot(2))
     expect history(ann) == ["booked 1"]
     reply = match each(0..3) {
-      0 => ann.delete("/me")
-      1 => hilda.delete("/people/{id_of(ann)}")
-      else => hilda.put("/assistants/{id_of(ann)}", "")
+      0 => leave(ann)
+      1 => remove(hilda, id_of(ann))
+      else => appoint(hilda, id_of(ann))
     }
 
     expect reply.status() == 204
@@ -456,10 +456,11 @@ test "once someone has left or been removed, no session is booked with them" {
     (ann, bo) = (enroll("ann"), sign_up("bo"))
     _ = offer_table(asa, slot(2))
     (leaver, is_removed) = (each(ann, asa), each(false, true))
-    path = if is_removed { "/people/{id_of(leaver)}" } else { "/me" }
+    id = id_of(leaver)
     wait(2s)
     simulate(only: [], () => {
-      expect (if is_removed { hilda } else { leaver }).delete(path).status() == 204
+      reply = if is_removed { remove(hilda, id) } else { leave(leaver) }
+      expect reply.status() == 204
       expect offer_times(bo, [slot(2)]).status() == 200
     })
 
@@ -472,13 +473,13 @@ test "a session that has begun can be reported after its assistant and a player 
     (hilda, asa) = open_study()
     (ann, bo, cy, _) = (enroll("ann"), enroll("bo"), enroll("cy"), enroll("di"))
     for day in [2, 3] { _ = offer_table(asa, slot(day)) }
-    expect hilda.put("/assistants/{id_of(asa)}", "").status() == 204
+    expect appoint(hilda, id_of(asa)).status() == 204
     expect booked_tables(hilda) == [true, true]
 
     wait_until(slot(2).ends)
-    expect ann.delete("/me").status() == 403
-    expect ann.call("DELETE", "/me", `{"password":"ann password"}`).status() == 204
-    expect hilda.delete("/people/{id_of(asa)}").status() == 204
+    expect leave(ann).status() == 403
+    expect leave(ann, "ann password").status() == 204
+    expect remove(hilda, id_of(asa)).status() == 204
     expect history(cy) == ["canceled 2"] and booked_tables(hilda).is_empty()
     expect report_played(hilda, latest(bo, "id")).status() == 204
     expect hilda.get("/sessions?status=played").json_at("items.0.first.name") == "null"
@@ -501,8 +502,7 @@ test "a player rates a session once it has begun, and a new rating replaces all 
     for _ in 0..2 {
       expect own_field(ann, id, "rating") == `{"score":2,"comment":""}`
       expect own_field(bo, id, "rating") == "null"
-      kill()
-      start([])
+      kill_and_restart()
     }
   })
 }
@@ -557,11 +557,11 @@ test "a missed session loses its ratings, and neither it nor a canceled one can 
     (asa, ann, bo) = book_monday()
     id = latest(ann, "id")
     if each(false, true) {
-      expect bo.post("/me/sessions/{id}/drop-out", "").status() == 204
+      expect drop_out(bo, id).status() == 204
     } else {
       wait_until(slot(0).starts)
       for player in [ann, bo] { expect rate(player, id, 5).status() == 204 }
-      expect asa.post("/sessions/{id}/missed", `{"absent":[]}`).status() == 204
+      expect report_missed(asa, id, absent: []).status() == 204
     }
 
     for player in [ann, bo] {
@@ -597,7 +597,7 @@ test "rating closes when the player's next session begins, however that's report
     expect rate(ann, friday, 5).status() == 204
 
     if each(false, true) {
-      expect report_both_absent(asa, friday).status() == 204
+      expect report_missed(asa, friday, absent: ["first", "second"]).status() == 204
       expect own_field(ann, monday, "rating.score") == "2"
       expect refusal_of(rate(ann, monday, 3)) == "409 rating_closed"
     } else {
@@ -611,7 +611,7 @@ test "rating closes when the player's next session begins, however that's report
 test "a later session that was canceled doesn't close rating" {
   with_server(() => {
     (_, ann, monday, friday) = book_friday_too()
-    expect ann.post("/me/sessions/{friday}/drop-out", "").status() == 204
+    expect drop_out(ann, friday).status() == 204
     wait_until(slot(4).starts)
     expect rate(ann, monday, 3).status() == 204
   })
@@ -620,7 +620,7 @@ test "a later session that was canceled doesn't close rating" {
 test "a player who has become an assistant can't rate" {
   with_server(() => {
     (_, ann, monday, _) = book_friday_too()
-    expect log_in("hilda").put("/assistants/{id_of(ann)}", "").status() == 204
+    expect appoint(log_in("hilda"), id_of(ann)).status() == 204
     expect own_field(ann, monday, "can_rate") == "false"
     expect refusal_of(rate(ann, monday, 3)) == "403 staff_cannot_play"
   })
@@ -635,15 +635,11 @@ test "leaving or being removed erases all of a person's comments, and nothing el
     for player in [ann, bo] { expect rate(player, friday, 5, "Lovely").status() == 204 }
 
     if each(false, true) {
-      expect hilda.put("/assistants/{id_of(ann)}", "").status() == 204
+      expect appoint(hilda, id_of(ann)).status() == 204
       expect own_field(ann, monday, "rating") == `{"score":2,"comment":"Slow"}`
     }
 
-    reply = if each(false, true) {
-      hilda.delete("/people/{id_of(ann)}")
-    } else {
-      ann.call("DELETE", "/me", `{"password":"ann password"}`)
-    }
+    reply = if each(false, true) { remove(hilda, id_of(ann)) } else { leave(ann, "ann password") }
 
     expect reply.status() == 204
     listed = hilda.get("/sessions")
@@ -660,7 +656,7 @@ test "a comment that's sent as its player is removed doesn't outlast them" {
     (hilda, ann_id, id) = (log_in("hilda"), id_of(ann), latest(ann, "id"))
     wait_until(slot(0).starts)
     replies = simulate(only: [], () => tasks.map_index(2, i => {
-      if i == 0 { rate(ann, id, 5, "Lovely") } else { hilda.delete("/people/{ann_id}") }
+      if i == 0 { rate(ann, id, 5, "Lovely") } else { remove(hilda, ann_id) }
     }))
 
     expect hilda.get("/sessions").json_at("items.0.first_rating")
@@ -674,7 +670,11 @@ test "no rating outlasts a report of absence that arrives at the same time" {
     (players, id) = ([ann, bo], latest(ann, "id"))
     wait_until(slot(0).starts)
     _ = simulate(only: [], () => tasks.map_index(3, i => {
-      if i < 2 { rate(players[i], id, 5) } else { report_both_absent(asa, id) }
+      if i < 2 {
+        rate(players[i], id, 5)
+      } else {
+        report_missed(asa, id, absent: ["first", "second"])
+      }
     }))
 
     for player in players { expect own_field(player, id, "rating") == "null" }
@@ -769,7 +769,10 @@ test "the results are for historians, and leave out a session that's unreported 
       for other in [asa, ann] { expect other.get(path).status() == 403 }
     }
 
-    if each(false, true) { expect report_both_absent(asa, id).status() == 204 }
+    if each(false, true) {
+      expect report_missed(asa, id, absent: ["first", "second"]).status() == 204
+    }
+
     expect hilda.get("/results.csv").body == export_header
     compared = hilda.get("/comparison")
     expect compared.json_at("shared_positions") == "[]" and compared.json_at("pairs") == "[]"
@@ -806,9 +809,7 @@ test "the comparison covers every version, retired or not, or just those that ar
     of_two = hilda.get("/comparison")
     _ = add_version(hilda, "Hunt")
     if each(false, true) {
-      for id in 1..=3 {
-        expect hilda.post("/versions/{id}/retire", "").status() == 204
-      }
+      for id in 1..=3 { expect retire(hilda, id).status() == 204 }
     }
 
     of_three = hilda.get("/comparison")
@@ -836,7 +837,7 @@ test "someone who is removed still counts in the comparison and the export" {
     (hilda, ids) = run_rated_study()
     paths = ["/comparison", "/results.csv"]
     before = paths.map(path => hilda.get(path).body)
-    expect hilda.delete("/people/{ids[0]}").status() == 204
+    expect remove(hilda, ids[0]).status() == 204
     wait(1m)
     expect hilda.get("/sessions").json_at("items.3.second_rating") == `{"score":5,"comment":""}`
     expect paths.map(path => hilda.get(path).body) == before
@@ -855,8 +856,7 @@ fn book_in_open_week() -> (TestClient, TestClient, TestClient, TestClient, Text)
 
 fn report_close_game(staff: TestClient, id: Str) {
   wait_until(slot(0).ends)
-  report = `{"outcome":"first_won","notes":"Close game"}`
-  expect staff.post("/sessions/{id}/played", report).status() == 204
+  expect report_played(staff, id, "first_won", "Close game").status() == 204
 }
 
 test "a correction changes a game's outcome, and keeps its notes and ratings" {
@@ -875,8 +875,7 @@ test "a correction changes a game's outcome, and keeps its notes and ratings" {
       export = hilda.get("/results.csv").body
       [_, first, second] = export.lines() else panic("there are two rows")
       expect first.ends_with(",1,1,,first,lost,4") and second.ends_with(",1,1,,second,won,")
-      kill()
-      start([])
+      kill_and_restart()
     }
   })
 }
@@ -886,7 +885,7 @@ test "an earlier game can be corrected twice after a player has gone, and counts
     (hilda, asa, ann, bo, id) = book_in_open_week()
     report_close_game(asa, id)
     _ = play(asa, [ann, bo], slot(1), "unfinished")
-    expect hilda.delete("/people/{id_of(bo)}").status() == 204
+    expect remove(hilda, id_of(bo)).status() == 204
     before = hilda.get("/results.csv").body
     for _ in 0..2 { expect correct(hilda, id, "draw", "").status() == 204 }
 
@@ -898,17 +897,12 @@ test "an earlier game can be corrected twice after a player has gone, and counts
   })
 }
 
-fn report_nobody_absent(staff: TestClient, id: Str) {
-  expect staff.post("/sessions/{id}/missed", `{"absent":[]}`).status() == 204
-}
-
 test "a missed session becomes played, without the times and ratings that it lost" {
   with_server(() => {
     (hilda, asa, ann, bo, id) = book_in_open_week()
     wait_until(slot(0).ends)
     expect rate(ann, id, 5).status() == 204
-    expect asa.post("/sessions/{id}/missed", `{"absent":["second"],"notes":"No Bo"}`).status()
-      == 204
+    expect report_missed(asa, id, absent: ["second"], notes: "No Bo").status() == 204
     expect correct(hilda, id, "unfinished").status() == 204
     for _ in 0..2 {
       for player in [ann, bo] { expect history(player) == ["played 1"] }
@@ -918,8 +912,7 @@ test "a missed session becomes played, without the times and ratings that it los
       expect compared.int_at("versions.0.players") == 2
       expect compared.int_at("versions.0.ratings") == 0
       expect has_times(bo, []) and own_field(ann, id, "rating") == "null"
-      kill()
-      start([])
+      kill_and_restart()
     }
 
     expect rate(ann, id, 3).status() == 204
@@ -933,7 +926,12 @@ fn correct_on_tuesday(was_missed: Bool) -> (TestClient, List<TestClient>) {
   (cy, di) = (enroll("cy", [whole_week()]), enroll("di", [whole_week()]))
   _ = offer_table(asa, slot(0, 14))
   wait_until(slot(0).ends)
-  if was_missed { report_nobody_absent(asa, id) } else { report_close_game(asa, id) }
+  if was_missed {
+    expect report_missed(asa, id, absent: []).status() == 204
+  } else {
+    report_close_game(asa, id)
+  }
+
   wait_until(slot(0, 14).ends)
   expect report_played(asa, latest(cy, "id")).status() == 204
 
@@ -965,10 +963,8 @@ test "a missed session can be corrected once both its players have gone" {
   with_server(() => {
     (hilda, asa, ann, bo, id) = book_in_open_week()
     wait_until(slot(0).ends)
-    report_nobody_absent(asa, id)
-    for player in [ann, bo] {
-      expect hilda.delete("/people/{id_of(player)}").status() == 204
-    }
+    expect report_missed(asa, id, absent: []).status() == 204
+    for player in [ann, bo] { expect remove(hilda, id_of(player)).status() == 204 }
 
     for outcome in ["draw", "first_won"] { expect correct(hilda, id, outcome).status() == 204 }
     expect first_totals(hilda) == "played 1, first_won 1"
@@ -981,8 +977,8 @@ test "a missed session isn't counted once a player has sat down again as a newco
   with_server(() => {
     (hilda, asa, ann, _, id) = book_in_open_week()
     wait_until(slot(0).ends)
-    report_nobody_absent(asa, id)
-    if each(false, true) { expect hilda.post("/versions/1/retire", "").status() == 204 }
+    expect report_missed(asa, id, absent: []).status() == 204
+    if each(false, true) { expect retire(hilda, 1).status() == 204 }
     _ = offer_table(asa, slot(1))
     wait_until(slot(1).starts)
     if each(false, true) { expect report_played(asa, latest(ann, "id")).status() == 204 }
@@ -997,8 +993,8 @@ test "a correction cancels a booking among newcomers, and its seat goes to anoth
     (hilda, asa, ann, bo, id) = book_in_open_week()
     (cy, di) = (enroll("cy", [slot(1)]), enroll("di", [slot(1)]))
     wait_until(slot(0).ends)
-    (absent, stays) = each(("first", bo), ("second", ann))
-    expect asa.post("/sessions/{id}/missed", "\{\"absent\":[\"{absent}\"]}").status() == 204
+    (side, stays) = each(("first", bo), ("second", ann))
+    expect report_missed(asa, id, absent: [side]).status() == 204
     _ = offer_table(asa, slot(1))
     expect history(stays) == ["missed 1", "booked 1"] and history(di).is_empty()
 
@@ -1013,7 +1009,7 @@ test "corrections that arrive along with a table count the game once, and it isn
   with_server(() => {
     (hilda, asa, ann, bo, id) = book_in_open_week()
     wait_until(slot(0).ends)
-    report_nobody_absent(asa, id)
+    expect report_missed(asa, id, absent: []).status() == 204
     outcomes = ["draw", "first_won"]
     replies = simulate(only: [], () => tasks.map_index(3, i => {
       if i < 2 { correct(hilda, id, outcomes[i]) } else { offer_table(asa, slot(1)) }
@@ -1032,12 +1028,12 @@ test "of a newcomer's two missed sessions, just one can be counted" {
   with_server(() => {
     (hilda, asa, ann, _, monday) = book_in_open_week()
     wait_until(slot(0).ends)
-    report_nobody_absent(asa, monday)
-    if each(false, true) { expect hilda.post("/versions/1/retire", "").status() == 204 }
+    expect report_missed(asa, monday, absent: []).status() == 204
+    if each(false, true) { expect retire(hilda, 1).status() == 204 }
     _ = offer_table(asa, slot(1))
     wait_until(slot(1).ends)
     tuesday = latest(ann, "id")
-    report_nobody_absent(asa, tuesday)
+    expect report_missed(asa, tuesday, absent: []).status() == 204
     (one, other) = each((monday, tuesday), (tuesday, monday))
     expect correct(hilda, one, "draw").status() == 204
     expect refusal_of(correct(hilda, other, "draw")) == "409 clash"
@@ -1054,9 +1050,9 @@ fn miss_second_of_three(time: Span) -> (TestClient, TestClient, Text, Text) {
   _ = offer_table(asa, slot(1))
   wait_until(slot(1).ends)
   tuesday = latest(ann, "id")
-  report_nobody_absent(asa, tuesday)
+  expect report_missed(asa, tuesday, absent: []).status() == 204
   _ = add_version(hilda, "Hunt")
-  expect hilda.post("/versions/2/retire", "").status() == 204
+  expect retire(hilda, 2).status() == 204
   _ = offer_table(asa, time)
   expect history(ann) == ["played 1", "missed 2", "booked 3"]
   (hilda, ann, monday, tuesday)
@@ -1098,7 +1094,7 @@ test "a later session that's wrongly reported missed doesn't let a preference be
   with_server(() => {
     (hilda, ann, bo, monday, tuesday) = rate_and_book_tuesday()
     wait_until(slot(1).ends)
-    report_nobody_absent(hilda, tuesday)
+    expect report_missed(hilda, tuesday, absent: []).status() == 204
     for player in [ann, bo] {
       expect own_field(player, monday, "can_rate") == "false"
       expect refusal_of(rate(player, monday, 1)) == "409 rating_closed"
@@ -1115,7 +1111,7 @@ test "rating stays open once the time of a session that the opponent dropped out
   with_server(() => {
     (_, ann, bo, monday, tuesday) = rate_and_book_tuesday()
     wait_until(slot(1, 9).starts)
-    expect bo.post("/me/sessions/{tuesday}/drop-out", "").status() == 204
+    expect drop_out(bo, tuesday).status() == 204
     wait_until(slot(1, 11).starts)
     expect rate(ann, monday, 1).status() == 204
   })
@@ -1125,7 +1121,7 @@ test "a missed session doesn't close the rating of a later one" {
   with_server(() => {
     (_, asa, ann, bo, monday) = book_in_open_week()
     wait_until(slot(0).ends)
-    report_nobody_absent(asa, monday)
+    expect report_missed(asa, monday, absent: []).status() == 204
     tuesday = play(asa, [ann, bo], slot(1))
     expect history(ann) == ["missed 1", "played 1"] and rate(ann, tuesday, 4).status() == 204
   })
@@ -1154,9 +1150,7 @@ test "a missed session isn't counted if a later game followed it within the gap"
 test "a session that's booked, canceled or unknown can't be corrected" {
   with_server(() => {
     (hilda, _, ann, _, id) = book_in_open_week()
-    if each(false, true) {
-      expect ann.post("/me/sessions/{id}/drop-out", "").status() == 204
-    }
+    if each(false, true) { expect drop_out(ann, id).status() == 204 }
 
     before = records(hilda)
     expect refusal_of(correct(hilda, id, "draw")) == "409 not_reported"
@@ -1182,7 +1176,7 @@ test "a report is only changed by a historian's correction, with good values" {
     expect correct(hilda, id, "draw", longest + "x").status() == 400
     for staff in [asa, hilda] {
       expect refusal_of(report_played(staff, id)) == "409 closed"
-      expect refusal_of(report_both_absent(staff, id)) == "409 closed"
+      expect refusal_of(report_missed(staff, id, absent: ["first", "second"])) == "409 closed"
     }
 
     expect records(hilda) == before and first_totals(hilda) == "played 1, first_won 1"
@@ -1201,10 +1195,10 @@ type GivingUp = drops_out | leaves | is_removed | is_appointed
 
 fn give_up(hilda: TestClient, player: TestClient, id: Str, how: GivingUp) -> Reply {
   match how {
-    :drops_out => player.post("/me/sessions/{id}/drop-out", "")
-    :leaves => player.delete("/me")
-    :is_removed => hilda.delete("/people/{id_of(player)}")
-    :is_appointed => hilda.put("/assistants/{id_of(player)}", "")
+    :drops_out => drop_out(player, id)
+    :leaves => leave(player)
+    :is_removed => remove(hilda, id_of(player))
+    :is_appointed => appoint(hilda, id_of(player))
   }
 }
 
@@ -1215,8 +1209,7 @@ fn expect_causes(staff: [TestClient], player: TestClient, expected: Str) {
     own = player.get("/me/sessions")
     expect own.int_at("items.size") > 0
     expect not own.contains("canceled_by") and not own.contains("absent")
-    kill()
-    start([])
+    kill_and_restart()
   }
 }
 
@@ -1234,9 +1227,9 @@ test "staff see that a session's table was withdrawn, or lost with its assistant
   with_server(() => {
     (hilda, asa, ann, _, _) = book_in_open_week()
     (reply, staff): (Reply, List<TestClient>) = match each(0..3) {
-      0 => (asa.delete("/tables/{asa.get("/tables").text_at("items.0.id")}"), [hilda, asa])
-      1 => (hilda.delete("/people/{id_of(asa)}"), [hilda])
-      else => (asa.delete("/me"), [hilda])
+      0 => (withdraw_table(asa, asa.get("/tables").text_at("items.0.id")), [hilda, asa])
+      1 => (remove(hilda, id_of(asa)), [hilda])
+      else => (leave(asa), [hilda])
     }
 
     expect reply.status() == 204
@@ -1248,15 +1241,15 @@ test "staff see who was absent, each once and in order" {
   with_server(() => {
     (hilda, asa, ann, _, id) = book_in_open_week()
     wait_until(slot(0).ends)
-    (sent, listed) = each(
-      (`["second","first"]`, `["first","second"]`),
-      (`["first","second"]`, `["first","second"]`),
-      (`["second","second"]`, `["second"]`),
-      (`["first"]`, `["first"]`),
-      ("[]", "[]"),
+    (sent, listed): (List<Str>, Str) = each(
+      (["second", "first"], `["first","second"]`),
+      (["first", "second"], `["first","second"]`),
+      (["second", "second"], `["second"]`),
+      (["first"], `["first"]`),
+      ([], "[]"),
     )
 
-    expect asa.post("/sessions/{id}/missed", "\{\"absent\":{sent}}").status() == 204
+    expect report_missed(asa, id, absent: sent).status() == 204
     expect_causes([hilda, asa], ann, "null {listed}")
   })
 }
@@ -1265,7 +1258,7 @@ test "staff see which booking a correction canceled, and nobody is then absent" 
   with_server(() => {
     (hilda, asa, ann, _, id) = book_in_open_week()
     wait_until(slot(0).ends)
-    report_nobody_absent(asa, id)
+    expect report_missed(asa, id, absent: []).status() == 204
     _ = offer_table(asa, slot(1))
     expect history(ann) == ["missed 1", "booked 1"] and causes(asa) == "null []"
     expect correct(hilda, id, "draw").status() == 204
@@ -1298,8 +1291,7 @@ test "a new password ends the old one and its tokens, and changes nothing else" 
       expect own_paths.map(path => again.get(path).body) == own
       expect study_paths.map(path => hilda.get(path).body) == study
 
-      kill()
-      start([])
+      kill_and_restart()
     }
   })
 }
@@ -1319,7 +1311,7 @@ test "only the historian sets a password, and only for a volunteer or an assista
     (hilda, asa) = open_study()
     (ann, bo) = (sign_up("ann"), sign_up("bo"))
     (id, removed_id) = (id_of(ann), id_of(sign_up("cy")))
-    expect hilda.delete("/people/{removed_id}").status() == 204
+    expect remove(hilda, removed_id).status() == 204
 
     short = set_password(hilda, id, "short")
     expect short.status() == 400 and short.text_at("error") == "bad_password"
@@ -1372,16 +1364,16 @@ test "a historian is removed by one who was added later, and a restart doesn't b
     hugo = add_historian("hugo")
     (hilda_id, hugo_id) = (id_of(hilda), id_of(hugo))
     for refused in [
-      hilda.delete("/people/{hugo_id}"),
-      hugo.delete("/people/{hugo_id}"),
-      hugo.put("/assistants/{hilda_id}", ""),
+      remove(hilda, hugo_id),
+      remove(hugo, hugo_id),
+      appoint(hugo, hilda_id),
       set_password(hugo, hilda_id),
     ] {
       expect refusal_of(refused) == "403 outranked"
     }
 
     expect booked_tables(asa) == [true, false]
-    expect hugo.delete("/people/{hilda_id}").status() == 204
+    expect remove(hugo, hilda_id).status() == 204
     for _ in 0..2 {
       expect booked_tables(asa) == [true] and history(ann) == ["booked 1"]
       expect hilda.get("/me").status() == 401
@@ -1396,8 +1388,8 @@ test "a historian who was added with the clock set back is still the later one" 
     hilda = log_in("hilda")
     move_clock(-3h)
     hugo = add_historian("hugo")
-    expect refusal_of(hilda.delete("/people/{id_of(hugo)}")) == "403 outranked"
-    expect hugo.delete("/people/{id_of(hilda)}").status() == 204
+    expect refusal_of(remove(hilda, id_of(hugo))) == "403 outranked"
+    expect remove(hugo, id_of(hilda)).status() == 204
   })
 }
 
@@ -1405,9 +1397,8 @@ test "of two historians who remove each other at once, the later one stays" {
   with_server(() => {
     historians = [log_in("hilda"), add_historian("hugo")]
     ids = historians.map(id_of)
-    replies = simulate(only: [], () => {
-      tasks.map_index(2, i => historians[i].delete("/people/{ids[1 - i]}"))
-    })
+    replies =
+      simulate(only: [], () => { tasks.map_index(2, i => remove(historians[i], ids[1 - i])) })
 
     expect replies[1].status() == 204
     expect historians.map(one => one.get("/me").status()) == [401, 200]
@@ -1432,13 +1423,10 @@ test "a historian loses access just by leaving, or at the hands of a later one" 
       (by, target) = (rng.below(4), rng.below(4))
       (caller, id) = (historians[by], ids[target])
       (reply, is_allowed) = match rng.below(5) {
-        0 => (caller.put("/assistants/{id}", ""), false)
+        0 => (appoint(caller, id), false)
         1 => (set_password(caller, id), false)
-        2 if by == target => (
-          caller.call("DELETE", "/me", json.object().put("password", passwords[by]).finish()),
-          true,
-        )
-        else => (caller.delete("/people/{id}"), target < by)
+        2 if by == target => (leave(caller, passwords[by]), true)
+        else => (remove(caller, id), target < by)
       }
 
       expect reply.status() == match (has_access[by], has_access[target], is_allowed) {
@@ -1473,8 +1461,8 @@ test "the historian sets the terms, and the gap is fixed by the first booking" {
 test "a retired version isn't booked, and staff can still read it" {
   with_server(() => {
     (hilda, asa) = open_study()
-    expect hilda.post("/versions/1/retire", "").status() == 204
-    expect hilda.post("/versions/3/retire", "").status() == 404
+    expect retire(hilda, 1).status() == 204
+    expect retire(hilda, 3).status() == 404
     (ann, _) = (enroll("ann"), enroll("bo"))
     _ = offer_table(asa, slot(2))
     expect history(ann) == ["booked 2"]
@@ -1490,26 +1478,23 @@ test "a restored version is booked at once, for those who haven't played it" {
     expect rate(ann, monday, 5).status() == 204
     compared = hilda.get("/comparison").body
     wait_until(slot(0, 13).starts)
-    for id in [1, 2] {
-      expect hilda.post("/versions/{id}/retire", "").status() == 204
-    }
+    for id in [1, 2] { expect retire(hilda, id).status() == 204 }
 
     newcomers = ["cy", "di"].map(name => enroll(name, [whole_week()]))
     for hour in [8, 10] { _ = offer_table(asa, slot(1, hour)) }
     expect booked_tables(asa) == [false, false]
 
-    expect hilda.post("/versions/1/restore", "").status() == 204
+    expect restore(hilda, 1).status() == 204
     expect booked_tables(asa) == [true, false]
     for player in newcomers { expect history(player) == ["booked 1"] }
 
-    expect hilda.post("/versions/2/restore", "").status() == 204
+    expect restore(hilda, 2).status() == 204
     for _ in 0..2 {
       expect booked_tables(asa) == [true, true] and retired_versions(asa) == [false, false]
       for player in [ann, bo] { expect history(player) == ["played 1", "booked 2"] }
       expect first_totals(hilda) == "played 1, first_won 1"
       expect hilda.get("/comparison").body == compared
-      kill()
-      start([])
+      kill_and_restart()
     }
   })
 }
@@ -1518,13 +1503,13 @@ test "only a historian restores a version, and one that isn't retired stays as i
   with_server(() => {
     (hilda, asa, ann, _, _) = book_in_open_week()
     before = (records(hilda), hilda.get("/versions").body)
-    expect hilda.post("/versions/2/restore", "").status() == 204
-    expect hilda.post("/versions/3/restore", "").status() == 404
+    expect restore(hilda, 2).status() == 204
+    expect restore(hilda, 3).status() == 404
     expect (records(hilda), hilda.get("/versions").body) == before
 
-    expect hilda.post("/versions/2/retire", "").status() == 204
-    for other in [asa, ann] { expect other.post("/versions/2/restore", "").status() == 403 }
-    expect anonymous().post("/versions/2/restore", "").status() == 401
+    expect retire(hilda, 2).status() == 204
+    for other in [asa, ann] { expect restore(other, 2).status() == 403 }
+    expect restore(anonymous(), 2).status() == 401
     expect retired_versions(asa) == [false, true]
   })
 }
@@ -1537,7 +1522,7 @@ test "the totals count only games played, and newcomers replace those who left" 
     wait_until(slot(4).ends)
     _ = report_played(asa, latest(players[0], "id"), "first_won")
     _ = report_played(asa, latest(players[2], "id"), "unfinished")
-    _ = asa.post("/sessions/{latest(players[4], "id")}/missed", `{"absent":[]}`)
+    _ = report_missed(asa, latest(players[4], "id"), absent: [])
     progress = hilda.get("/progress")
     expect progress.json_at("totals.0")
       == `{"version":1,"played":1,"first_won":1,"second_won":0,"draw":0,"unfinished":0}`
@@ -1545,7 +1530,7 @@ test "the totals count only games played, and newcomers replace those who left" 
       == `{"version":2,"played":1,"first_won":0,"second_won":0,"draw":0,"unfinished":1}`
     expect progress.json_at("orders.0") == `{"order":[],"active":2,"left":0,"lacking_next":[1,2]}`
 
-    for player in players[2..4] { _ = hilda.delete("/people/{id_of(player)}") }
+    for player in players[2..4] { _ = remove(hilda, id_of(player)) }
     wait(1m)
     later = hilda.get("/progress")
     expect later.json_at("totals") == progress.json_at("totals")
@@ -1565,7 +1550,7 @@ test "a volunteer can save as many times as a drop-out has left them, and no mor
   with_server(() => {
     (_, asa, ann, bo, id) = book_in_open_week()
     expect offer_times(ann, mornings(200)).status() == 200
-    expect ann.post("/me/sessions/{id}/drop-out", "").status() == 204
+    expect drop_out(ann, id).status() == 204
     own = shown_times(ann)
     expect own.size == 201 and offer_times(ann, own).status() == 200
 
@@ -1587,7 +1572,7 @@ test "a save is refused just if it has over 200 times, and more than are shown" 
     (ann, _) = (enroll("ann", mornings(200 - rng.below(3))), enroll("bo"))
     for day in 0..8 {
       _ = offer_table(asa, slot(day))
-      expect ann.post("/me/sessions/{latest(ann, "id")}/drop-out", "").status() == 204
+      expect drop_out(ann, latest(ann, "id")).status() == 204
       own = shown_times(ann)
       expect offer_times(ann, own).status() == 200 and has_times(ann, own)
 
@@ -1609,7 +1594,7 @@ test "nobody can fill the store by dropping out and offering again" {
     _ = offer_table(asa, slot(2))
     for _ in 0..1_000 {
       expect offer_times(ann, [slot(2)]).status() == 200
-      expect ann.post("/me/sessions/{latest(ann, "id")}/drop-out", "").status() == 204
+      expect drop_out(ann, latest(ann, "id")).status() == 204
     }
 
     expect offer_times(ann, [slot(2)]).contains("too_many_drop_outs")
@@ -1633,13 +1618,13 @@ fn enroll_rater(name: Str, hilda: TestClient, assistant: TestClient) -> TestClie
 // Makes one customer, and sends each route a request that works, for the next two tests to copy.
 fn set_up_customer(name: Str) -> Customer {
   (volunteer, spare, hilda) = (sign_up(name), log_in(name), log_in("hilda"))
-  assistant = appoint(hilda, "{name}_assistant")
+  assistant = add_assistant(hilda, "{name}_assistant")
   _ = offer_times(volunteer, [slot(2)])
   _ = offer_table(assistant, slot(2))
   _ = enroll("{name}_opponent", [slot(2)])
   for version in ["Race", "Siege"] { _ = add_version(hilda, "{name} {version}") }
   _ = set_password(hilda, id_of(sign_up("{name}_forgetful")))
-  _ = volunteer.post("/me/sessions/{latest(volunteer, "id")}/drop-out", "")
+  _ = drop_out(volunteer, latest(volunteer, "id"))
   _ = offer_times(volunteer, [slot(2)])
   rater = enroll_rater("{name}_rater", hilda, assistant)
   Customer {
@@ -1754,11 +1739,7 @@ test "of two reports that disagree, just one counts" {
     wait_until(slot(2).ends)
     id = latest(ann, "id")
     statuses = simulate(only: [], () => tasks.map_index(2, i => {
-      reply = if i == 0 {
-        report_played(asa, id)
-      } else {
-        hilda.post("/sessions/{id}/missed", `{"absent":[]}`)
-      }
+      reply = if i == 0 { report_played(asa, id) } else { report_missed(hilda, id, absent: []) }
 
       reply.status()
     }))
@@ -1833,8 +1814,7 @@ test "a table is booked just when a fair pair exists, and only play is counted" 
       _ = offer_table(asa, time)
       for (i, _) in seated(players) {
         if endings.any(((who, ending)) => who == i and ending is :dropped) {
-          expect players[i].post("/me/sessions/{latest(players[i], "id")}/drop-out", "").status()
-            == 204
+          expect drop_out(players[i], latest(players[i], "id")).status() == 204
           known[i].dropped_round = round
           break
         }
@@ -1857,7 +1837,7 @@ test "a table is booked just when a fair pair exists, and only play is counted" 
       expect latest(players[a], "for_newcomers") == "{known[a].versions.is_empty()}"
       id = latest(players[a], "id")
       if endings.any(((who, ending)) => (who == a or who == b) and ending is :missed) {
-        expect asa.post("/sessions/{id}/missed", `{"absent":[]}`).status() == 204
+        expect report_missed(asa, id, absent: []).status() == 204
         continue
       }
 
@@ -1895,8 +1875,9 @@ test "nobody repeats a version or waits for an open one, however they come and g
         for i in 0..3 {
           if rng.below(2) == 0 { continue }
 
-          expect hilda.post("/versions/{i + 1}/{action}", "").status() == 204
           is_retired[i] = action == "retire"
+          reply = if is_retired[i] { retire(hilda, i + 1) } else { restore(hilda, i + 1) }
+          expect reply.status() == 204
         }
       }
 
@@ -1933,22 +1914,22 @@ fn take_part(
 ) {
   _ = ann.get("/me/sessions")
   expect offer_times(ann, []).contains("booked")
-  expect ann.post("/me/sessions/{latest(ann, "id")}/drop-out", "").status() == 204
+  expect drop_out(ann, latest(ann, "id")).status() == 204
   expect history(ann) == ["canceled 1", "booked 1"]
 
   id = latest(ann, "id")
   expect rate(ann, id, 4).contains("not_begun")
   wait_until(slot(3).ends)
   expect rate(ann, id, 4).status() == 204
-  expect ann.post("/me/sessions/{id}/drop-out", "").contains("begun")
-  expect ann.post("/sessions/{id}/missed", `{"absent":[]}`).status() == 403
+  expect drop_out(ann, id).contains("begun")
+  expect report_missed(ann, id, absent: []).status() == 403
   expect correct(ann, id, "draw").status() == 403
 
   // This step hides nothing, but starts both worlds' random numbers again. By now they may have
   // drifted apart, even in two runs of one world, and the next session's id would differ by chance.
   _ = worlds.secretly(owner: staff, outsiders, () => staff.get("/me"))
   expect report_played(staff, id).status() == 204
-  expect ann.post("/me/sessions/{id}/drop-out", "").contains("closed")
+  expect drop_out(ann, id).contains("closed")
   wait(1h)
   expect history(ann) == ["canceled 1", "played 1", "booked 2"]
 }
@@ -1972,7 +1953,7 @@ test "a volunteer can't tell what a version is called, or what its rules are" {
 
     offer_three_tables(hilda)
     take_part(edit worlds, ann, hilda, [ann, bo, anonymous()])
-    expect bo.post("/sessions/{latest(bo, "id")}/missed", `{"absent":[]}`).status() == 403
+    expect report_missed(bo, latest(bo, "id"), absent: []).status() == 403
     expect correct(bo, latest(bo, "id"), "draw").status() == 403
     expect rate(bo, latest(bo, "id"), 4).contains("not_begun")
     worlds.also_get(["/me/sessions?limit=1"])
@@ -2014,9 +1995,9 @@ test "neither an assistant nor an opponent can tell whether a player has rated, 
 
     // These are refused, and have to be refused alike in both worlds.
     for outsider in [asa, bo] {
-      _ = outsider.post("/me/sessions/{id}/drop-out", "")
-      _ = outsider.delete("/tables/{table_id}")
-      _ = report_both_absent(outsider, id)
+      _ = drop_out(outsider, id)
+      _ = withdraw_table(outsider, table_id)
+      _ = report_missed(outsider, id, absent: ["first", "second"])
       _ = correct(outsider, id, "draw")
     }
 
