@@ -17,6 +17,9 @@ import ./scenes/steps {
   leave, log_in, offer_table, offer_times, play, rate, remove, report_missed, report_played,
   restart_as, restore, retire, set_password, set_terms, sign_up, try_login, withdraw_table,
 }
+import ./scenes/studies {
+  book_monday, book_rematch, finish_monday, Monday, open_short_study, open_study, Rematch, Staff,
+}
 
 with scenarios
 
@@ -26,20 +29,6 @@ pub fn with_server(scene: fn()) {
     settings: ["HISTORIAN_NAME=hilda", "HISTORIAN_PASSWORD=hilda password"],
     scene,
   )
-}
-
-// Returns the historian and an assistant of a study that has two versions.
-fn open_study() -> (TestClient, TestClient) {
-  hilda = log_in("hilda")
-  for name in ["Race", "Siege"] { expect add_version(hilda, name).status() == 201 }
-  (hilda, add_assistant(hilda, "asa"))
-}
-
-// Opens a study with a gap of an hour, and no notice or patience.
-fn open_short_study() -> (TestClient, TestClient) {
-  (hilda, asa) = open_study()
-  expect set_terms(hilda, gap: 1, notice: 0, patience: 0).status() == 200
-  (hilda, asa)
 }
 
 test "only the historian adds versions, and their names differ" {
@@ -90,7 +79,7 @@ test "a volunteer's times are merged, and replace their earlier ones" {
 
 test "saving an empty list of times doesn't start a volunteer's wait" {
   with_server(() => {
-    (_, asa) = open_study()
+    asa = open_study().asa
     cy = enroll("cy", [])
     expect asa.get("/progress").int_at("orders.0.active") == 0
 
@@ -126,7 +115,7 @@ fn long_day(day: Int) -> Span {
 
 test "a table lasts at most 12 hours" {
   with_server(() => {
-    (_, asa) = open_short_study()
+    asa = open_short_study().asa
     expect offer_table(asa, long_day(1)).status() == 201
     for day in [1, 2] {
       refusal = offer_table(asa, Span { ..long_day(day), ends: long_day(day).ends + 1s })
@@ -141,7 +130,7 @@ test "a table lasts at most 12 hours" {
 
 test "a table that has begun only blocks another if it has a session" {
   with_server(() => {
-    (_, asa) = open_short_study()
+    asa = open_short_study().asa
     is_booked = each(false, true)
     if is_booked {
       for name in ["ann", "bo"] { _ = enroll(name) }
@@ -157,7 +146,7 @@ test "a table that has begun only blocks another if it has a session" {
 
 test "a table blocks its assistant until its end, even once its session is reported" {
   with_server(() => {
-    (_, asa) = open_short_study()
+    asa = open_short_study().asa
     (ann, _) = (enroll("ann"), enroll("bo"))
     _ = offer_table(asa, long_day(1))
     wait_until(slot(1, 9).starts)
@@ -191,7 +180,7 @@ fn commitments(staff: TestClient) -> List<Span> {
 test "a table is refused as an overlap just if its assistant is needed at another" (seed: u64) {
   set_time_limit(120s)
   with_server(() => {
-    (_, asa) = open_short_study()
+    asa = open_short_study().asa
     var rng = random.new(seed), hour = 9, ids = List<Text>()
     for step in 0..40 {
       match rng.below(10) {
@@ -216,7 +205,7 @@ test "a table is refused as an overlap just if its assistant is needed at anothe
 
 test "two volunteers get the earliest table that both have offered the whole of" {
   with_server(() => {
-    (_, asa) = open_study()
+    asa = open_study().asa
     for day in [5, 4, 3, 2] { _ = offer_table(asa, slot(day)) }
     _ = enroll("ann")
     expect booked_tables(asa) == [false, false, false, false]
@@ -239,7 +228,7 @@ test "a new version fills the tables that still give enough notice" {
 
 test "newcomers are spread over the versions, and see only their own sessions" {
   with_server(() => {
-    (_, asa) = open_study()
+    asa = open_study().asa
     players = ["ann", "bo", "cy", "di", "ed"].map(name => enroll(name))
     for day in [2, 3, 4] { _ = offer_table(asa, slot(day)) }
     expect players.map(player => history(player).join(","))
@@ -258,7 +247,7 @@ test "newcomers are spread over the versions, and see only their own sessions" {
 
 test "a session is reported once, after it begins, by its assistant or the historian" {
   with_server(() => {
-    (hilda, asa) = open_study()
+    Staff { hilda, asa } = open_study()
     (ann, _) = (enroll("ann"), enroll("bo"))
     _ = offer_table(asa, slot(2))
     id = latest(ann, "id")
@@ -280,7 +269,7 @@ test "a session is reported once, after it begins, by its assistant or the histo
 
 test "after the gap, a pair with only a newcomer to meet gets a rematch at the last call" {
   with_server(() => {
-    (hilda, asa) = open_study()
+    Staff { hilda, asa } = open_study()
     _ = set_terms(hilda, gap: 48, notice: 24, patience: 0)
     (ann, bo, cy) = (enroll("ann"), enroll("bo"), enroll("cy"))
     for time in [slot(2), slot(4, 10), slot(4, 12), slot(9)] { _ = offer_table(asa, time) }
@@ -302,7 +291,7 @@ test "after the gap, a pair with only a newcomer to meet gets a rematch at the l
 
 test "a rematch waits until the study's patience has run out" {
   with_server(() => {
-    (_, asa) = open_study()
+    asa = open_study().asa
     (ann, _) = (enroll("ann"), enroll("bo"))
     for day in [2, 7, 8] { _ = offer_table(asa, slot(day)) }
     wait_until(slot(2).ends)
@@ -316,7 +305,7 @@ test "a rematch waits until the study's patience has run out" {
 
 test "a table is tried again when the historian shortens the study's patience" {
   with_server(() => {
-    (hilda, asa) = open_study()
+    Staff { hilda, asa } = open_study()
     (ann, _) = (enroll("ann"), enroll("bo"))
     for day in [2, 5] { _ = offer_table(asa, slot(day)) }
     wait_until(slot(2).ends)
@@ -330,7 +319,7 @@ test "a table is tried again when the historian shortens the study's patience" {
 
 test "a table is tried again when the versions that its players lacked are retired" {
   with_server(() => {
-    (hilda, asa) = open_study()
+    Staff { hilda, asa } = open_study()
     _ = add_version(hilda, "Hunt")
     players = ["ann", "bo", "cy", "di"].map(name => enroll(name))
     for day in [2, 3] { _ = offer_table(asa, slot(day)) }
@@ -347,7 +336,7 @@ test "a table is tried again when the versions that its players lacked are retir
 
 test "a missed session leaves both players newcomers, and the absent one has to offer again" {
   with_server(() => {
-    (_, asa) = open_study()
+    asa = open_study().asa
     (ann, bo, cy) = (enroll("ann"), enroll("bo"), enroll("cy"))
     for time in [slot(2), slot(3, 14)] { _ = offer_table(asa, time) }
     wait_until(slot(2).ends)
@@ -358,18 +347,9 @@ test "a missed session leaves both players newcomers, and the absent one has to 
   })
 }
 
-// Books Ann and Bo for 10:00 on the first Monday. Returns them after the assistant.
-fn book_monday() -> (TestClient, TestClient, TestClient) {
-  (_, asa) = open_short_study()
-  (ann, bo) = (enroll("ann", [slot(0)]), enroll("bo", [slot(0)]))
-  _ = offer_table(asa, slot(0))
-  expect history(ann) == ["booked 1"]
-  (asa, ann, bo)
-}
-
 test "a late report of absence leaves the times that were saved since, even after a restart" {
   with_server(() => {
-    (asa, ann, bo) = book_monday()
+    Monday { asa, ann, bo, .. } = book_monday(offered: slot(0))
     wait_until(slot(0, 13).starts)
     expect offer_times(ann, [slot(4)]).status() == 200
 
@@ -382,7 +362,7 @@ test "a late report of absence leaves the times that were saved since, even afte
 
 test "only a save that succeeds once the session has begun outlasts a report of absence" {
   with_server(() => {
-    (asa, ann, bo) = book_monday()
+    Monday { asa, ann, bo, .. } = book_monday(offered: slot(0))
     times: List<Span> = [slot(0), slot(4)]
     wait_until(slot(0).starts - 1m)
     expect offer_times(ann, times).status() == 200
@@ -400,7 +380,7 @@ test "only a save that succeeds once the session has begun outlasts a report of 
 
 test "a player who drops out is replaced, and moves to another time" {
   with_server(() => {
-    (_, asa) = open_study()
+    asa = open_study().asa
     (ann, bo, cy) = (enroll("ann"), enroll("bo"), enroll("cy"))
     for day in [2, 3] { _ = offer_table(asa, slot(day)) }
     id = latest(ann, "id")
@@ -420,7 +400,7 @@ test "a player who drops out is replaced, and moves to another time" {
 
 test "withdrawing a table moves its players, unless it has begun" {
   with_server(() => {
-    (hilda, asa) = open_study()
+    Staff { hilda, asa } = open_study()
     (ann, _) = (enroll("ann"), enroll("bo"))
     ids = [2, 3].map(day => offer_table(asa, slot(day)).text_at("id"))
     expect history(ann) == ["booked 1"]
@@ -435,7 +415,7 @@ test "withdrawing a table moves its players, unless it has begun" {
 
 test "a volunteer who leaves, is removed or joins the staff gives up their seat" {
   with_server(() => {
-    (hilda, asa) = open_study()
+    Staff { hilda, asa } = open_study()
     (ann, bo, cy) = (enroll("ann"), enroll("bo"), enroll("cy"))
     _ = offer_table(asa, slot(2))
     expect history(ann) == ["booked 1"]
@@ -452,7 +432,7 @@ test "a volunteer who leaves, is removed or joins the staff gives up their seat"
 
 test "once someone has left or been removed, no session is booked with them" {
   with_server(() => {
-    (hilda, asa) = open_study()
+    Staff { hilda, asa } = open_study()
     (ann, bo) = (enroll("ann"), sign_up("bo"))
     _ = offer_table(asa, slot(2))
     (leaver, is_removed) = (each(ann, asa), each(false, true))
@@ -470,7 +450,7 @@ test "once someone has left or been removed, no session is booked with them" {
 
 test "a session that has begun can be reported after its assistant and a player have left" {
   with_server(() => {
-    (hilda, asa) = open_study()
+    Staff { hilda, asa } = open_study()
     (ann, bo, cy, _) = (enroll("ann"), enroll("bo"), enroll("cy"), enroll("di"))
     for day in [2, 3] { _ = offer_table(asa, slot(day)) }
     expect appoint(hilda, id_of(asa)).status() == 204
@@ -488,8 +468,7 @@ test "a session that has begun can be reported after its assistant and a player 
 
 test "a player rates a session once it has begun, and a new rating replaces all of the old" {
   with_server(() => {
-    (_, ann, bo) = book_monday()
-    id = latest(ann, "id")
+    Monday { ann, bo, id, .. } = book_monday(offered: slot(0))
     wait_until(slot(0).starts - 1m)
     expect own_field(ann, id, "can_rate") == "false"
     expect refusal_of(rate(ann, id, 4)) == "409 not_begun"
@@ -509,13 +488,13 @@ test "a player rates a session once it has begun, and a new rating replaces all 
 
 test "the historian sees each side's rating, and an assistant's list has neither field" {
   with_server(() => {
-    (asa, ann, bo) = book_monday()
-    (id, before) = (latest(ann, "id"), asa.get("/sessions").body)
+    Monday { hilda, asa, ann, bo, id } = book_monday(offered: slot(0))
+    before = asa.get("/sessions").body
     wait_until(slot(0).starts)
     (player, side, other_side) = each((ann, "first", "second"), (bo, "second", "first"))
     expect rate(player, id, 2).status() == 204
 
-    listed = log_in("hilda").get("/sessions")
+    listed = hilda.get("/sessions")
     expect listed.text_at("items.0.{side}.id") == id_of(player)
     expect listed.json_at("items.0.{side}_rating") == `{"score":2,"comment":""}`
     expect listed.json_at("items.0.{other_side}_rating") == "null"
@@ -525,8 +504,7 @@ test "the historian sees each side's rating, and an assistant's list has neither
 
 test "a rating with bad values, or from anyone but a player, changes nothing" {
   with_server(() => {
-    (asa, ann, _) = book_monday()
-    id = latest(ann, "id")
+    Monday { hilda, asa, ann, id, .. } = book_monday(offered: slot(0))
     wait_until(slot(0).starts)
     expect rate(ann, id, 3, "é".repeat(1_000)).status() == 204
     before = ann.get("/me/sessions").body
@@ -543,7 +521,7 @@ test "a rating with bad values, or from anyone but a player, changes nothing" {
 
     expect rate(ann, id, 4, "é".repeat(1_000) + "x").status() == 400
     expect rate(enroll("cy"), id, 4).status() == 404 and rate(ann, "unknown", 4).status() == 404
-    for staff in [asa, log_in("hilda")] {
+    for staff in [asa, hilda] {
       expect refusal_of(rate(staff, id, 4)) == "403 staff_cannot_play"
     }
 
@@ -554,8 +532,7 @@ test "a rating with bad values, or from anyone but a player, changes nothing" {
 
 test "a missed session loses its ratings, and neither it nor a canceled one can be rated" {
   with_server(() => {
-    (asa, ann, bo) = book_monday()
-    id = latest(ann, "id")
+    Monday { asa, ann, bo, id, .. } = book_monday(offered: slot(0))
     if each(false, true) {
       expect drop_out(bo, id).status() == 204
     } else {
@@ -572,22 +549,9 @@ test "a missed session loses its ratings, and neither it nor a canceled one can 
   })
 }
 
-// Ann has played on Monday, and is booked for Friday. Returns the assistant, Ann and those two ids.
-fn book_friday_too() -> (TestClient, TestClient, Text, Text) {
-  (asa, ann, bo) = book_monday()
-  monday = latest(ann, "id")
-  wait_until(slot(0).ends)
-  expect report_played(asa, monday).status() == 204
-  for player in [ann, bo] { _ = offer_times(player, [slot(4)]) }
-  _ = offer_table(asa, slot(4))
-  wait_until(slot(3, 11).starts)
-  expect history(ann) == ["played 1", "booked 2"]
-  (asa, ann, monday, latest(ann, "id"))
-}
-
 test "rating closes when the player's next session begins, however that's reported" {
   with_server(() => {
-    (asa, ann, monday, friday) = book_friday_too()
+    Rematch { asa, ann, monday, later: friday, .. } = book_rematch(slot(4))
     wait_until(slot(4).starts - 1m)
     expect rate(ann, monday, 2).status() == 204
 
@@ -610,7 +574,7 @@ test "rating closes when the player's next session begins, however that's report
 
 test "a later session that was canceled doesn't close rating" {
   with_server(() => {
-    (_, ann, monday, friday) = book_friday_too()
+    Rematch { ann, monday, later: friday, .. } = book_rematch(slot(4))
     expect drop_out(ann, friday).status() == 204
     wait_until(slot(4).starts)
     expect rate(ann, monday, 3).status() == 204
@@ -619,8 +583,8 @@ test "a later session that was canceled doesn't close rating" {
 
 test "a player who has become an assistant can't rate" {
   with_server(() => {
-    (_, ann, monday, _) = book_friday_too()
-    expect appoint(log_in("hilda"), id_of(ann)).status() == 204
+    Rematch { hilda, ann, monday, .. } = book_rematch(slot(4))
+    expect appoint(hilda, id_of(ann)).status() == 204
     expect own_field(ann, monday, "can_rate") == "false"
     expect refusal_of(rate(ann, monday, 3)) == "403 staff_cannot_play"
   })
@@ -628,8 +592,7 @@ test "a player who has become an assistant can't rate" {
 
 test "leaving or being removed erases all of a person's comments, and nothing else" {
   with_server(() => {
-    (_, ann, monday, friday) = book_friday_too()
-    (hilda, bo) = (log_in("hilda"), log_in("bo"))
+    Rematch { hilda, ann, bo, monday, later: friday, .. } = book_rematch(slot(4))
     for player in [ann, bo] { expect rate(player, monday, 2, "Slow").status() == 204 }
     wait_until(slot(4).starts)
     for player in [ann, bo] { expect rate(player, friday, 5, "Lovely").status() == 204 }
@@ -652,8 +615,8 @@ test "leaving or being removed erases all of a person's comments, and nothing el
 
 test "a comment that's sent as its player is removed doesn't outlast them" {
   with_server(() => {
-    (_, ann, _) = book_monday()
-    (hilda, ann_id, id) = (log_in("hilda"), id_of(ann), latest(ann, "id"))
+    Monday { hilda, ann, id, .. } = book_monday(offered: slot(0))
+    ann_id = id_of(ann)
     wait_until(slot(0).starts)
     replies = simulate(only: [], () => tasks.map_index(2, i => {
       if i == 0 { rate(ann, id, 5, "Lovely") } else { remove(hilda, ann_id) }
@@ -666,8 +629,8 @@ test "a comment that's sent as its player is removed doesn't outlast them" {
 
 test "no rating outlasts a report of absence that arrives at the same time" {
   with_server(() => {
-    (asa, ann, bo) = book_monday()
-    (players, id) = ([ann, bo], latest(ann, "id"))
+    Monday { asa, ann, bo, id, .. } = book_monday(offered: slot(0))
+    players = [ann, bo]
     wait_until(slot(0).starts)
     _ = simulate(only: [], () => tasks.map_index(3, i => {
       if i < 2 {
@@ -681,10 +644,12 @@ test "no rating outlasts a report of absence that arrives at the same time" {
   })
 }
 
+data RatedStudy { hilda: TestClient, player_ids: List<Text> }
+
 // Ann and Bo play version 1 and then 2, Cy and Di play 2 and then 1, and Eve and Flo play only 1.
-// Returns the historian, and the players' ids in that order.
-fn run_rated_study() -> (TestClient, List<Text>) {
-  (hilda, asa) = open_short_study()
+// Their ids are in that order.
+fn run_rated_study() -> RatedStudy {
+  Staff { hilda, asa } = open_short_study()
   players = ["ann", "bo", "cy", "di", "eve", "flo"].map(name => sign_up(name))
   games: List<(Int, Str, List<Int>)> = [
     (0, "first_won", [2, 3]),
@@ -701,14 +666,14 @@ fn run_rated_study() -> (TestClient, List<Text>) {
     }
   }
 
-  (hilda, List.filled_by(6, i => id_of(players[i])))
+  RatedStudy { hilda, player_ids: players.map(id_of) }
 }
 
 const export_header = "session,starts,player,version,position,previous_version,side,result,score\n"
 
 test "the export has a row for each player of each played session" {
   with_server(() => {
-    (hilda, ids) = run_rated_study()
+    RatedStudy { hilda, player_ids } = run_rated_study()
     rows = [
       (0, "1,1,,first,won,2"),
       (1, "1,1,,second,lost,3"),
@@ -727,7 +692,7 @@ test "the export has a row for each player of each played session" {
     for i, (player, rest) in rows {
       (id, starts) =
         (listed.text_at("items.{i / 2}.id"), listed.text_at("items.{i / 2}.time.starts"))
-      expected.add("{id},{starts},{ids[player]},{rest}\n")
+      expected.add("{id},{starts},{player_ids[player]},{rest}\n")
     }
 
     export = hilda.get("/results.csv")
@@ -737,7 +702,7 @@ test "the export has a row for each player of each played session" {
 
 test "the export goes by start and then by id, and writes a start as the other routes do" {
   with_server(() => {
-    (hilda, asa) = open_short_study()
+    Staff { hilda, asa } = open_short_study()
     for number in 0..6 { _ = enroll("player{number}") }
     later = Span { ..slot(2), starts: slot(2).starts + each(0us, 500ms, 1us) }
     for (staff, time) in [(asa, later), (hilda, later), (asa, slot(1))] {
@@ -761,8 +726,7 @@ test "the export goes by start and then by id, and writes a start as the other r
 
 test "the results are for historians, and leave out a session that's unreported or missed" {
   with_server(() => {
-    (asa, ann, _) = book_monday()
-    (hilda, id) = (log_in("hilda"), latest(ann, "id"))
+    Monday { hilda, asa, ann, id, .. } = book_monday(offered: slot(0))
     wait_until(slot(0).starts)
     expect rate(ann, id, 5).status() == 204
     for path in ["/comparison", "/comparison?versions=9", "/results.csv"] {
@@ -787,7 +751,7 @@ fn unplayed_row(version: Int) -> Text {
 
 test "the comparison gives each version's means, and who preferred which of each pair" {
   with_server(() => {
-    compared = run_rated_study().0.get("/comparison")
+    compared = run_rated_study().hilda.get("/comparison")
     expect compared.json_at("shared_positions") == "[1,2]" and compared.int_at("versions.size") == 2
     expect compared.json_at("versions.0")
       == `{"version":1,"players":6,"ratings":4,"mean":3,"balanced_mean":3.67,"positions":[`
@@ -805,7 +769,7 @@ test "the comparison gives each version's means, and who preferred which of each
 
 test "the comparison covers every version, retired or not, or just those that are listed" {
   with_server(() => {
-    (hilda, _) = run_rated_study()
+    hilda = run_rated_study().hilda
     of_two = hilda.get("/comparison")
     _ = add_version(hilda, "Hunt")
     if each(false, true) {
@@ -834,35 +798,20 @@ test "the comparison covers every version, retired or not, or just those that ar
 
 test "someone who is removed still counts in the comparison and the export" {
   with_server(() => {
-    (hilda, ids) = run_rated_study()
+    RatedStudy { hilda, player_ids } = run_rated_study()
     paths = ["/comparison", "/results.csv"]
     before = paths.map(path => hilda.get(path).body)
-    expect remove(hilda, ids[0]).status() == 204
+    expect remove(hilda, player_ids[0]).status() == 204
     wait(1m)
     expect hilda.get("/sessions").json_at("items.3.second_rating") == `{"score":5,"comment":""}`
     expect paths.map(path => hilda.get(path).body) == before
   })
 }
 
-// Ann and Bo offer the whole week, and are booked for version 1 at 10:00 on Monday. Returns the
-// historian, the assistant, those two and the session's id.
-fn book_in_open_week() -> (TestClient, TestClient, TestClient, TestClient, Text) {
-  (hilda, asa) = open_short_study()
-  (ann, bo) = (enroll("ann", [whole_week()]), enroll("bo", [whole_week()]))
-  _ = offer_table(asa, slot(0))
-  expect history(ann) == ["booked 1"] and latest(ann, "side") == "first"
-  (hilda, asa, ann, bo, latest(ann, "id"))
-}
-
-fn report_close_game(staff: TestClient, id: Str) {
-  wait_until(slot(0).ends)
-  expect report_played(staff, id, "first_won", "Close game").status() == 204
-}
-
 test "a correction changes a game's outcome, and keeps its notes and ratings" {
   with_server(() => {
-    (hilda, asa, ann, _, id) = book_in_open_week()
-    report_close_game(asa, id)
+    Monday { hilda, asa, ann, id, .. } = book_monday()
+    finish_monday(asa, id)
     expect rate(ann, id, 4).status() == 204
     expect correct(hilda, id, "second_won").status() == 204
     for _ in 0..2 {
@@ -882,8 +831,8 @@ test "a correction changes a game's outcome, and keeps its notes and ratings" {
 
 test "an earlier game can be corrected twice after a player has gone, and counts once" {
   with_server(() => {
-    (hilda, asa, ann, bo, id) = book_in_open_week()
-    report_close_game(asa, id)
+    Monday { hilda, asa, ann, bo, id } = book_monday()
+    finish_monday(asa, id)
     _ = play(asa, [ann, bo], slot(1), "unfinished")
     expect remove(hilda, id_of(bo)).status() == 204
     before = hilda.get("/results.csv").body
@@ -899,7 +848,7 @@ test "an earlier game can be corrected twice after a player has gone, and counts
 
 test "a missed session becomes played, without the times and ratings that it lost" {
   with_server(() => {
-    (hilda, asa, ann, bo, id) = book_in_open_week()
+    Monday { hilda, asa, ann, bo, id } = book_monday()
     wait_until(slot(0).ends)
     expect rate(ann, id, 5).status() == 204
     expect report_missed(asa, id, absent: ["second"], notes: "No Bo").status() == 204
@@ -919,17 +868,19 @@ test "a missed session becomes played, without the times and ratings that it los
   })
 }
 
+data FourPlayers { asa: TestClient, players: List<TestClient> }
+
 // Cy and Di play version 2 once Ann and Bo's session is reported, and that's corrected on Tuesday.
-// A table is then offered for 18:00. Returns the assistant and those four.
-fn correct_on_tuesday(was_missed: Bool) -> (TestClient, List<TestClient>) {
-  (hilda, asa, ann, bo, id) = book_in_open_week()
+// A table is then offered for 18:00. The players are Ann, Bo, Cy and Di, in that order.
+fn correct_on_tuesday(was_missed: Bool) -> FourPlayers {
+  Monday { hilda, asa, ann, bo, id } = book_monday()
   (cy, di) = (enroll("cy", [whole_week()]), enroll("di", [whole_week()]))
   _ = offer_table(asa, slot(0, 14))
   wait_until(slot(0).ends)
   if was_missed {
     expect report_missed(asa, id, absent: []).status() == 204
   } else {
-    report_close_game(asa, id)
+    finish_monday(asa, id)
   }
 
   wait_until(slot(0, 14).ends)
@@ -938,12 +889,12 @@ fn correct_on_tuesday(was_missed: Bool) -> (TestClient, List<TestClient>) {
   wait_until(slot(1, 9).starts)
   expect correct(hilda, id, "draw").status() == 204
   _ = offer_table(asa, slot(1, 18))
-  (asa, [ann, bo, cy, di])
+  FourPlayers { asa, players: [ann, bo, cy, di] }
 }
 
 test "correcting a missed session restarts its players' waits" {
   with_server(() => {
-    (asa, players) = correct_on_tuesday(was_missed: true)
+    FourPlayers { asa, players } = correct_on_tuesday(was_missed: true)
     for player in players[..2] { expect history(player) == ["played 1"] }
     for player in players[2..] { expect history(player) == ["played 2", "booked 1"] }
     _ = offer_table(asa, slot(1, 20))
@@ -953,7 +904,7 @@ test "correcting a missed session restarts its players' waits" {
 
 test "correcting a played game doesn't restart its players' waits" {
   with_server(() => {
-    (_, players) = correct_on_tuesday(was_missed: false)
+    players = correct_on_tuesday(was_missed: false).players
     for player in players[..2] { expect history(player) == ["played 1", "booked 2"] }
     for player in players[2..] { expect history(player) == ["played 2"] }
   })
@@ -961,7 +912,7 @@ test "correcting a played game doesn't restart its players' waits" {
 
 test "a missed session can be corrected once both its players have gone" {
   with_server(() => {
-    (hilda, asa, ann, bo, id) = book_in_open_week()
+    Monday { hilda, asa, ann, bo, id } = book_monday()
     wait_until(slot(0).ends)
     expect report_missed(asa, id, absent: []).status() == 204
     for player in [ann, bo] { expect remove(hilda, id_of(player)).status() == 204 }
@@ -975,7 +926,7 @@ test "a missed session can be corrected once both its players have gone" {
 
 test "a missed session isn't counted once a player has sat down again as a newcomer" {
   with_server(() => {
-    (hilda, asa, ann, _, id) = book_in_open_week()
+    Monday { hilda, asa, ann, id, .. } = book_monday()
     wait_until(slot(0).ends)
     expect report_missed(asa, id, absent: []).status() == 204
     if each(false, true) { expect retire(hilda, 1).status() == 204 }
@@ -990,7 +941,7 @@ test "a missed session isn't counted once a player has sat down again as a newco
 
 test "a correction cancels a booking among newcomers, and its seat goes to another" {
   with_server(() => {
-    (hilda, asa, ann, bo, id) = book_in_open_week()
+    Monday { hilda, asa, ann, bo, id } = book_monday()
     (cy, di) = (enroll("cy", [slot(1)]), enroll("di", [slot(1)]))
     wait_until(slot(0).ends)
     (side, stays) = each(("first", bo), ("second", ann))
@@ -1007,7 +958,7 @@ test "a correction cancels a booking among newcomers, and its seat goes to anoth
 
 test "corrections that arrive along with a table count the game once, and it isn't repeated" {
   with_server(() => {
-    (hilda, asa, ann, bo, id) = book_in_open_week()
+    Monday { hilda, asa, ann, bo, id } = book_monday()
     wait_until(slot(0).ends)
     expect report_missed(asa, id, absent: []).status() == 204
     outcomes = ["draw", "first_won"]
@@ -1026,7 +977,7 @@ test "corrections that arrive along with a table count the game once, and it isn
 
 test "of a newcomer's two missed sessions, just one can be counted" {
   with_server(() => {
-    (hilda, asa, ann, _, monday) = book_in_open_week()
+    Monday { hilda, asa, ann, id: monday, .. } = book_monday()
     wait_until(slot(0).ends)
     expect report_missed(asa, monday, absent: []).status() == 204
     if each(false, true) { expect retire(hilda, 1).status() == 204 }
@@ -1040,28 +991,25 @@ test "of a newcomer's two missed sessions, just one can be counted" {
   })
 }
 
-// Ann and Bo play version 1 on Monday, and she gives it a 2. Their session of version 2 on Tuesday
-// is reported missed, and they're then booked for version 3 at this time. Returns the historian,
-// Ann and the two ids.
-fn miss_second_of_three(time: Span) -> (TestClient, TestClient, Text, Text) {
-  (hilda, asa, ann, _, monday) = book_in_open_week()
-  report_close_game(asa, monday)
+// Ann and Bo play version 1 on Monday, and she gives it a 2. Their rematch on Tuesday is reported
+// missed, and they're then booked for version 3 at this time.
+fn miss_second_of_three(time: Span) -> Rematch {
+  rematch = book_rematch(slot(1))
+  Rematch { hilda, asa, ann, monday, later: tuesday, .. } = rematch
   expect rate(ann, monday, 2).status() == 204
-  _ = offer_table(asa, slot(1))
   wait_until(slot(1).ends)
-  tuesday = latest(ann, "id")
   expect report_missed(asa, tuesday, absent: []).status() == 204
   _ = add_version(hilda, "Hunt")
   expect retire(hilda, 2).status() == 204
   _ = offer_table(asa, time)
   expect history(ann) == ["played 1", "missed 2", "booked 3"]
-  (hilda, ann, monday, tuesday)
+  rematch
 }
 
 test "a missed session takes its place before a later game, and the earlier one stays closed" {
   with_server(() => {
     time = slot(1, 13)  // This just leaves the gap.
-    (hilda, ann, monday, tuesday) = miss_second_of_three(time)
+    Rematch { hilda, ann, monday, later: tuesday, .. } = miss_second_of_three(time)
     expect refusal_of(rate(ann, monday, 3)) == "409 rating_closed"
     if each(false, true) {
       expect correct(hilda, tuesday, "draw").status() == 204
@@ -1079,20 +1027,10 @@ test "a missed session takes its place before a later game, and the earlier one 
   })
 }
 
-// Ann gives Monday's game a 5, and she and Bo are booked for version 2 on Tuesday. Returns the
-// historian, those two and the sessions' ids.
-fn rate_and_book_tuesday() -> (TestClient, TestClient, TestClient, Text, Text) {
-  (hilda, asa, ann, bo, monday) = book_in_open_week()
-  report_close_game(asa, monday)
-  expect rate(ann, monday, 5).status() == 204
-  _ = offer_table(asa, slot(1))
-  expect history(ann) == ["played 1", "booked 2"]
-  (hilda, ann, bo, monday, latest(ann, "id"))
-}
-
 test "a later session that's wrongly reported missed doesn't let a preference be turned round" {
   with_server(() => {
-    (hilda, ann, bo, monday, tuesday) = rate_and_book_tuesday()
+    Rematch { hilda, ann, bo, monday, later: tuesday, .. } = book_rematch(slot(1))
+    expect rate(ann, monday, 5).status() == 204
     wait_until(slot(1).ends)
     expect report_missed(hilda, tuesday, absent: []).status() == 204
     for player in [ann, bo] {
@@ -1109,7 +1047,8 @@ test "a later session that's wrongly reported missed doesn't let a preference be
 
 test "rating stays open once the time of a session that the opponent dropped out of has come" {
   with_server(() => {
-    (_, ann, bo, monday, tuesday) = rate_and_book_tuesday()
+    Rematch { ann, bo, monday, later: tuesday, .. } = book_rematch(slot(1))
+    expect rate(ann, monday, 5).status() == 204
     wait_until(slot(1, 9).starts)
     expect drop_out(bo, tuesday).status() == 204
     wait_until(slot(1, 11).starts)
@@ -1119,7 +1058,7 @@ test "rating stays open once the time of a session that the opponent dropped out
 
 test "a missed session doesn't close the rating of a later one" {
   with_server(() => {
-    (_, asa, ann, bo, monday) = book_in_open_week()
+    Monday { asa, ann, bo, id: monday, .. } = book_monday()
     wait_until(slot(0).ends)
     expect report_missed(asa, monday, absent: []).status() == 204
     tuesday = play(asa, [ann, bo], slot(1))
@@ -1131,7 +1070,7 @@ fn within_gap_of_tuesday() -> Span { Span { ..slot(1, 13), starts: slot(1, 13).s
 
 test "a correction cancels a booking that would follow it within the gap" {
   with_server(() => {
-    (hilda, ann, _, tuesday) = miss_second_of_three(within_gap_of_tuesday())
+    Rematch { hilda, ann, later: tuesday, .. } = miss_second_of_three(within_gap_of_tuesday())
     expect correct(hilda, tuesday, "draw").status() == 204
     expect history(ann) == ["played 1", "played 2", "canceled 3"]
   })
@@ -1140,7 +1079,7 @@ test "a correction cancels a booking that would follow it within the gap" {
 test "a missed session isn't counted if a later game followed it within the gap" {
   with_server(() => {
     time = within_gap_of_tuesday()
-    (hilda, ann, _, tuesday) = miss_second_of_three(time)
+    Rematch { hilda, ann, later: tuesday, .. } = miss_second_of_three(time)
     wait_until(time.ends)
     expect report_played(hilda, latest(ann, "id")).status() == 204
     expect refusal_of(correct(hilda, tuesday, "draw")) == "409 clash"
@@ -1149,7 +1088,7 @@ test "a missed session isn't counted if a later game followed it within the gap"
 
 test "a session that's booked, canceled or unknown can't be corrected" {
   with_server(() => {
-    (hilda, _, ann, _, id) = book_in_open_week()
+    Monday { hilda, ann, id, .. } = book_monday()
     if each(false, true) { expect drop_out(ann, id).status() == 204 }
 
     before = records(hilda)
@@ -1163,8 +1102,8 @@ test "a session that's booked, canceled or unknown can't be corrected" {
 
 test "a report is only changed by a historian's correction, with good values" {
   with_server(() => {
-    (hilda, asa, ann, _, id) = book_in_open_week()
-    report_close_game(asa, id)
+    Monday { hilda, asa, ann, id, .. } = book_monday()
+    finish_monday(asa, id)
     before = records(hilda)
     for other in [asa, ann] { expect correct(other, id, "draw").status() == 403 }
     expect correct(anonymous(), id, "draw").status() == 401
@@ -1215,7 +1154,7 @@ fn expect_causes(staff: [TestClient], player: TestClient, expected: Str) {
 
 test "staff see which player gave up a session" {
   with_server(() => {
-    (hilda, asa, ann, bo, id) = book_in_open_week()
+    Monday { hilda, asa, ann, bo, id } = book_monday()
     for staff in [hilda, asa] { expect causes(staff) == "null null" }
     (side, player, opponent) = each(("first", ann, bo), ("second", bo, ann))
     expect give_up(hilda, player, id, each(GivingUp.all)).status() == 204
@@ -1225,7 +1164,7 @@ test "staff see which player gave up a session" {
 
 test "staff see that a session's table was withdrawn, or lost with its assistant" {
   with_server(() => {
-    (hilda, asa, ann, _, _) = book_in_open_week()
+    Monday { hilda, asa, ann, .. } = book_monday()
     (reply, staff): (Reply, List<TestClient>) = match each(0..3) {
       0 => (withdraw_table(asa, asa.get("/tables").text_at("items.0.id")), [hilda, asa])
       1 => (remove(hilda, id_of(asa)), [hilda])
@@ -1239,7 +1178,7 @@ test "staff see that a session's table was withdrawn, or lost with its assistant
 
 test "staff see who was absent, each once and in order" {
   with_server(() => {
-    (hilda, asa, ann, _, id) = book_in_open_week()
+    Monday { hilda, asa, ann, id, .. } = book_monday()
     wait_until(slot(0).ends)
     (sent, listed): (List<Str>, Str) = each(
       (["second", "first"], `["first","second"]`),
@@ -1256,7 +1195,7 @@ test "staff see who was absent, each once and in order" {
 
 test "staff see which booking a correction canceled, and nobody is then absent" {
   with_server(() => {
-    (hilda, asa, ann, _, id) = book_in_open_week()
+    Monday { hilda, asa, ann, id, .. } = book_monday()
     wait_until(slot(0).ends)
     expect report_missed(asa, id, absent: []).status() == 204
     _ = offer_table(asa, slot(1))
@@ -1269,8 +1208,7 @@ test "staff see which booking a correction canceled, and nobody is then absent" 
 
 test "a new password ends the old one and its tokens, and changes nothing else" {
   with_server(() => {
-    (asa, ann, bo) = book_monday()
-    hilda = log_in("hilda")
+    Monday { hilda, asa, ann, bo, .. } = book_monday(offered: slot(0))
     for player in [ann, bo] { _ = offer_times(player, [whole_month()]) }
     _ = offer_table(asa, slot(1))
     wait_until(slot(0).ends)
@@ -1298,7 +1236,7 @@ test "a new password ends the old one and its tokens, and changes nothing else" 
 
 test "a new password keeps a volunteer's place in the queue" {
   with_server(() => {
-    (hilda, asa) = open_study()
+    Staff { hilda, asa } = open_study()
     (ann, bo, cy) = (enroll("ann"), enroll("bo"), enroll("cy"))
     expect set_password(hilda, id_of(ann)).status() == 204
     _ = offer_table(asa, slot(2))
@@ -1308,7 +1246,7 @@ test "a new password keeps a volunteer's place in the queue" {
 
 test "only the historian sets a password, and only for a volunteer or an assistant" {
   with_server(() => {
-    (hilda, asa) = open_study()
+    Staff { hilda, asa } = open_study()
     (ann, bo) = (sign_up("ann"), sign_up("bo"))
     (id, removed_id) = (id_of(ann), id_of(sign_up("cy")))
     expect remove(hilda, removed_id).status() == 204
@@ -1359,7 +1297,7 @@ test "a password is refused just as joining would refuse it" {
 
 test "a historian is removed by one who was added later, and a restart doesn't bring her back" {
   with_server(() => {
-    (hilda, asa, ann, _, _) = book_in_open_week()
+    Monday { hilda, asa, ann, .. } = book_monday()
     expect offer_table(hilda, slot(4)).status() == 201
     hugo = add_historian("hugo")
     (hilda_id, hugo_id) = (id_of(hilda), id_of(hugo))
@@ -1444,7 +1382,7 @@ test "a historian loses access just by leaving, or at the hands of a later one" 
 
 test "the historian sets the terms, and the gap is fixed by the first booking" {
   with_server(() => {
-    (hilda, asa) = open_study()
+    Staff { hilda, asa } = open_study()
     (ann, _) = (enroll("ann"), enroll("bo"))
     expect ann.get("/terms").body == `{"gap_hours":48,"notice_hours":24,"patience_hours":120}`
     expect set_terms(hilda, gap: 0, notice: 0, patience: 0).status() == 400
@@ -1460,7 +1398,7 @@ test "the historian sets the terms, and the gap is fixed by the first booking" {
 
 test "a retired version isn't booked, and staff can still read it" {
   with_server(() => {
-    (hilda, asa) = open_study()
+    Staff { hilda, asa } = open_study()
     expect retire(hilda, 1).status() == 204
     expect retire(hilda, 3).status() == 404
     (ann, _) = (enroll("ann"), enroll("bo"))
@@ -1473,8 +1411,8 @@ test "a retired version isn't booked, and staff can still read it" {
 
 test "a restored version is booked at once, for those who haven't played it" {
   with_server(() => {
-    (hilda, asa, ann, bo, monday) = book_in_open_week()
-    report_close_game(asa, monday)
+    Monday { hilda, asa, ann, bo, id: monday } = book_monday()
+    finish_monday(asa, monday)
     expect rate(ann, monday, 5).status() == 204
     compared = hilda.get("/comparison").body
     wait_until(slot(0, 13).starts)
@@ -1501,7 +1439,7 @@ test "a restored version is booked at once, for those who haven't played it" {
 
 test "only a historian restores a version, and one that isn't retired stays as it is" {
   with_server(() => {
-    (hilda, asa, ann, _, _) = book_in_open_week()
+    Monday { hilda, asa, ann, .. } = book_monday()
     before = (records(hilda), hilda.get("/versions").body)
     expect restore(hilda, 2).status() == 204
     expect restore(hilda, 3).status() == 404
@@ -1516,7 +1454,7 @@ test "only a historian restores a version, and one that isn't retired stays as i
 
 test "the totals count only games played, and newcomers replace those who left" {
   with_server(() => {
-    (hilda, asa) = open_study()
+    Staff { hilda, asa } = open_study()
     players = ["ann", "bo", "cy", "di", "ed", "flo"].map(name => enroll(name))
     for day in [2, 3, 4] { _ = offer_table(asa, slot(day)) }
     wait_until(slot(4).ends)
@@ -1548,7 +1486,7 @@ fn mornings(count: Int) -> List<Span> {
 
 test "a volunteer can save as many times as a drop-out has left them, and no more" {
   with_server(() => {
-    (_, asa, ann, bo, id) = book_in_open_week()
+    Monday { asa, ann, bo, id, .. } = book_monday()
     expect offer_times(ann, mornings(200)).status() == 200
     expect drop_out(ann, id).status() == 204
     own = shown_times(ann)
@@ -1567,7 +1505,7 @@ test "a volunteer can save as many times as a drop-out has left them, and no mor
 test "a save is refused just if it has over 200 times, and more than are shown" (seed: u64) {
   set_time_limit(120s)
   with_server(() => {
-    (_, asa) = open_short_study()
+    asa = open_short_study().asa
     var rng = random.new(seed)
     (ann, _) = (enroll("ann", mornings(200 - rng.below(3))), enroll("bo"))
     for day in 0..8 {
@@ -1589,7 +1527,7 @@ test "a save is refused just if it has over 200 times, and more than are shown" 
 test "nobody can fill the store by dropping out and offering again" {
   set_time_limit(120s)
   with_server(() => {
-    (_, asa) = open_study()
+    asa = open_study().asa
     (ann, _) = (sign_up("ann"), enroll("bo"))
     _ = offer_table(asa, slot(2))
     for _ in 0..1_000 {
@@ -1659,7 +1597,7 @@ test "no sequence of requests breaks a rule" (seed: request_search.Seed) {
 
 test "when two tables and three volunteers arrive at once, one pair is booked" {
   with_server(() => {
-    (_, asa) = open_study()
+    asa = open_study().asa
     players = ["ann", "bo", "cy"].map(name => sign_up(name))
     _ = simulate(only: [], () => tasks.map_index(5, i => {
       if i < 3 { offer_times(players[i], [whole_month()]) } else { offer_table(asa, slot(i)) }
@@ -1672,7 +1610,7 @@ test "when two tables and three volunteers arrive at once, one pair is booked" {
 
 test "volunteers who offer one straight after another get the earliest tables" {
   with_server(() => {
-    (_, asa) = open_study()
+    asa = open_study().asa
     players = List.filled_by(6, i => sign_up("player{i}"))
     for day in 2..30 { _ = offer_table(asa, slot(day)) }
     wait(2s)
@@ -1697,7 +1635,7 @@ fn first_hourly(count: Int) -> List<Span> {
 test "a pair is booked while someone else saves times without a pause" {
   set_time_limit(5m)
   with_server(() => {
-    (hilda, asa) = open_short_study()
+    Staff { hilda, asa } = open_short_study()
     (cy, _) = (enroll("cy", [slot(0)]), enroll("di", [slot(0)]))
     _ = offer_table(asa, slot(0))
     wait_until(slot(0).ends)
@@ -1733,7 +1671,7 @@ test "a pair is booked while someone else saves times without a pause" {
 
 test "of two reports that disagree, just one counts" {
   with_server(() => {
-    (hilda, asa) = open_study()
+    Staff { hilda, asa } = open_study()
     (ann, _) = (enroll("ann"), enroll("bo"))
     _ = offer_table(asa, slot(2))
     wait_until(slot(2).ends)
@@ -1752,7 +1690,7 @@ test "of two reports that disagree, just one counts" {
 test "whatever fails, a table that's offered again is saved once and booked once" {
   set_time_limit(120s)
   with_server(() => {
-    (_, asa) = open_study()
+    asa = open_study().asa
     (ann, bo) = (enroll("ann"), enroll("bo"))
     retrying = asa.with_header("idempotency-key", "table")
     first_try = simulate(() => {
@@ -1803,7 +1741,7 @@ fn seated(players: [TestClient]) -> List<(Int, Int)> {
 test "a table is booked just when a fair pair exists, and only play is counted" (rounds: Rounds) {
   set_time_limit(120s)
   with_server(() => {
-    (hilda, asa) = open_study()
+    Staff { hilda, asa } = open_study()
     _ = add_version(hilda, "Hunt")
     _ = set_terms(hilda, gap: 2, notice: 0, patience: 0)
     players = List.filled_by(5, i => enroll("player{i}"))
@@ -1859,7 +1797,7 @@ test "a table is booked just when a fair pair exists, and only play is counted" 
 test "nobody repeats a version or waits for an open one, however they come and go" (seed: u64) {
   set_time_limit(120s)
   with_server(() => {
-    (hilda, asa) = open_study()
+    Staff { hilda, asa } = open_study()
     _ = add_version(hilda, "Hunt")
     _ = set_terms(hilda, gap: 2, notice: 0, patience: 0)
     players = List.filled_by(4, i => enroll("player{i}"))
@@ -1963,7 +1901,7 @@ test "a volunteer can't tell what a version is called, or what its rules are" {
 test "a volunteer can't tell who their opponent is" {
   set_time_limit(120s)
   two_worlds.run(with_server, worlds => {
-    (hilda, _) = open_study()
+    hilda = open_study().hilda
     (ann, bo, cyril) = (enroll("ann"), sign_up("bo"), sign_up("cyril"))
     _ = worlds.secretly_either(
       owner: hilda,
@@ -1981,8 +1919,8 @@ test "a volunteer can't tell who their opponent is" {
 test "neither an assistant nor an opponent can tell whether a player has rated, or how" {
   set_time_limit(120s)
   two_worlds.run(with_server, worlds => {
-    (asa, ann, bo) = book_monday()
-    (id, table_id) = (latest(ann, "id"), asa.get("/tables").text_at("items.0.id"))
+    Monday { asa, ann, bo, id, .. } = book_monday(offered: slot(0))
+    table_id = asa.get("/tables").text_at("items.0.id")
     wait_until(slot(0).ends)
     _ = worlds.secretly(
       owner: ann,
