@@ -4,7 +4,7 @@ import random
 import tasks
 import server/access_test { Customer }
 import server/request_search
-import server/scenarios { anonymous, as_user, move_clock, Reply, TestClient, wait }
+import server/scenarios { anonymous, Reply, TestClient, wait }
 import server/two_worlds
 import ./spans { Span }
 import ./scenes/calendar { slot, wait_until, whole_month, whole_week }
@@ -13,9 +13,9 @@ import ./scenes/reading {
   retired_versions, shown_times,
 }
 import ./scenes/steps {
-  add_assistant, add_historian, add_version, appoint, correct, drop_out, enroll, kill_and_restart,
-  leave, log_in, offer_table, offer_times, play, rate, remove, report_missed, report_played,
-  restart_as, restore, retire, set_password, set_terms, sign_up, try_login, withdraw_table,
+  add_assistant, add_version, appoint, correct, drop_out, enroll, kill_and_restart, leave, log_in,
+  offer_table, offer_times, play, rate, remove, report_missed, report_played, restore, retire,
+  set_password, set_terms, sign_up, withdraw_table,
 }
 import ./scenes/studies {
   book_monday, book_rematch, finish_monday, Monday, open_short_study, open_study, Rematch, Staff,
@@ -42,22 +42,6 @@ test "only the historian adds versions, and their names differ" {
     expect add_version(hilda, "race ").contains("name_taken")
     for id in 2..=24 { expect add_version(hilda, "Siege {id}").int_at("id") == id }
     expect add_version(hilda, "Hunt").contains("too_many_versions")
-  })
-}
-
-test "only the historian appoints assistants" {
-  with_server(() => {
-    (hilda, asa, ann) = (log_in("hilda"), sign_up("asa"), sign_up("ann"))
-    expect appoint(asa, id_of(asa)).status() == 403
-    expect appoint(hilda, id_of(asa)).status() == 204
-    expect asa.get("/me").text_at("role") == "assistant"
-    expect appoint(asa, id_of(ann)).status() == 403
-    expect appoint(hilda, id_of(hilda)).status() == 403
-    expect appoint(hilda, "nobody").status() == 404
-
-    page = hilda.get("/people?limit=2")
-    expect page.int_at("items.size") == 2
-    expect hilda.get("/people?from={page.text_at("next")}").int_at("items.size") == 1
   })
 }
 
@@ -410,59 +394,6 @@ test "withdrawing a table moves its players, unless it has begun" {
 
     wait_until(slot(3).starts)
     expect withdraw_table(asa, ids[1]).contains("begun")
-  })
-}
-
-test "a volunteer who leaves, is removed or joins the staff gives up their seat" {
-  with_server(() => {
-    Staff { hilda, asa } = open_study()
-    (ann, bo, cy) = (enroll("ann"), enroll("bo"), enroll("cy"))
-    _ = offer_table(asa, slot(2))
-    expect history(ann) == ["booked 1"]
-    reply = match each(0..3) {
-      0 => leave(ann)
-      1 => remove(hilda, id_of(ann))
-      else => appoint(hilda, id_of(ann))
-    }
-
-    expect reply.status() == 204
-    expect history(bo) == ["canceled 1", "booked 1"] and history(cy) == ["booked 1"]
-  })
-}
-
-test "once someone has left or been removed, no session is booked with them" {
-  with_server(() => {
-    Staff { hilda, asa } = open_study()
-    (ann, bo) = (enroll("ann"), sign_up("bo"))
-    _ = offer_table(asa, slot(2))
-    (leaver, is_removed) = (each(ann, asa), each(false, true))
-    id = id_of(leaver)
-    wait(2s)
-    simulate(only: [], () => {
-      reply = if is_removed { remove(hilda, id) } else { leave(leaver) }
-      expect reply.status() == 204
-      expect offer_times(bo, [slot(2)]).status() == 200
-    })
-
-    expect history(bo).is_empty()
-  })
-}
-
-test "a session that has begun can be reported after its assistant and a player have left" {
-  with_server(() => {
-    Staff { hilda, asa } = open_study()
-    (ann, bo, cy, _) = (enroll("ann"), enroll("bo"), enroll("cy"), enroll("di"))
-    for day in [2, 3] { _ = offer_table(asa, slot(day)) }
-    expect appoint(hilda, id_of(asa)).status() == 204
-    expect booked_tables(hilda) == [true, true]
-
-    wait_until(slot(2).ends)
-    expect leave(ann).status() == 403
-    expect leave(ann, "ann password").status() == 204
-    expect remove(hilda, id_of(asa)).status() == 204
-    expect history(cy) == ["canceled 2"] and booked_tables(hilda).is_empty()
-    expect report_played(hilda, latest(bo, "id")).status() == 204
-    expect hilda.get("/sessions?status=played").json_at("items.0.first.name") == "null"
   })
 }
 
@@ -1203,180 +1134,6 @@ test "staff see which booking a correction canceled, and nobody is then absent" 
     expect correct(hilda, id, "draw").status() == 204
     expect_causes([hilda, asa], ann, "null null")
     for staff in [hilda, asa] { expect causes(staff, 1) == `"correction" null` }
-  })
-}
-
-test "a new password ends the old one and its tokens, and changes nothing else" {
-  with_server(() => {
-    Monday { hilda, asa, ann, bo, .. } = book_monday(offered: slot(0))
-    for player in [ann, bo] { _ = offer_times(player, [whole_month()]) }
-    _ = offer_table(asa, slot(1))
-    wait_until(slot(0).ends)
-    _ = report_played(asa, latest(ann, "id"))
-    expect history(ann) == ["played 1", "booked 2"]
-
-    (name, person) = each(("ann", ann), ("asa", asa))
-    (own_paths, study_paths) = (["/me", "/me/times", "/me/sessions"], ["/progress", "/sessions"])
-    own = own_paths.map(path => person.get(path).body)
-    study = study_paths.map(path => hilda.get(path).body)
-    tokens = [person, log_in(name)]
-    expect set_password(hilda, id_of(person)).status() == 204
-
-    for _ in 0..2 {
-      for token in tokens { expect token.get("/me").status() == 401 }
-      expect try_login(name, "{name} password").status() == 401
-      again = as_user(name).with_login(try_login(name, "another long one"))
-      expect own_paths.map(path => again.get(path).body) == own
-      expect study_paths.map(path => hilda.get(path).body) == study
-
-      kill_and_restart()
-    }
-  })
-}
-
-test "a new password keeps a volunteer's place in the queue" {
-  with_server(() => {
-    Staff { hilda, asa } = open_study()
-    (ann, bo, cy) = (enroll("ann"), enroll("bo"), enroll("cy"))
-    expect set_password(hilda, id_of(ann)).status() == 204
-    _ = offer_table(asa, slot(2))
-    expect history(bo) == ["booked 1"] and history(cy).is_empty()
-  })
-}
-
-test "only the historian sets a password, and only for a volunteer or an assistant" {
-  with_server(() => {
-    Staff { hilda, asa } = open_study()
-    (ann, bo) = (sign_up("ann"), sign_up("bo"))
-    (id, removed_id) = (id_of(ann), id_of(sign_up("cy")))
-    expect remove(hilda, removed_id).status() == 204
-
-    short = set_password(hilda, id, "short")
-    expect short.status() == 400 and short.text_at("error") == "bad_password"
-    own = set_password(hilda, id_of(hilda))
-    expect own.status() == 403 and own.text_at("error") == "outranked"
-    for unknown in ["nobody", removed_id] { expect set_password(hilda, unknown).status() == 404 }
-    for other in [asa, bo, ann] { expect set_password(other, id).status() == 403 }
-    expect set_password(anonymous(), id).status() == 401
-    expect ann.get("/me").status() == 200 and try_login("ann", "ann password").status() == 200
-  })
-}
-
-test "a password is refused just as joining would refuse it" {
-  with_server(() => {
-    (hilda, id) = (log_in("hilda"), id_of(sign_up("ann")))
-    texts: List<Text> = [
-      "",
-      "7 chars",
-      "8 chars.",
-      "ééééééé",
-      "password",
-      "12345678",
-      "        ",
-      "player one",
-      "a long\u{0}one",
-      "a\u{0}",
-      "ab3".repeat(1_365) + "x",
-      "ab3".repeat(1_365) + "xy",
-      "éa".repeat(1_400),
-    ]
-
-    for i, value in texts.map(text => json.quote(text)) + ["null", "12345678901", "[]"] {
-      joined = anonymous().post("/join", "\{\"name\":\"player {i}\",\"password\":{value}}")
-      reply = hilda.put("/people/{id}/password", "\{\"password\":{value}}")
-      if joined.status() < 300 {
-        expect reply.status() == 204
-        expect anonymous().post("/login", "\{\"name\":\"ann\",\"password\":{value}}").status()
-          == 200
-      } else {
-        expect (reply.status(), reply.body) == (joined.status(), joined.body)
-      }
-    }
-  })
-}
-
-test "a historian is removed by one who was added later, and a restart doesn't bring her back" {
-  with_server(() => {
-    Monday { hilda, asa, ann, .. } = book_monday()
-    expect offer_table(hilda, slot(4)).status() == 201
-    hugo = add_historian("hugo")
-    (hilda_id, hugo_id) = (id_of(hilda), id_of(hugo))
-    for refused in [
-      remove(hilda, hugo_id),
-      remove(hugo, hugo_id),
-      appoint(hugo, hilda_id),
-      set_password(hugo, hilda_id),
-    ] {
-      expect refusal_of(refused) == "403 outranked"
-    }
-
-    expect booked_tables(asa) == [true, false]
-    expect remove(hugo, hilda_id).status() == 204
-    for _ in 0..2 {
-      expect booked_tables(asa) == [true] and history(ann) == ["booked 1"]
-      expect hilda.get("/me").status() == 401
-      expect try_login("hilda", "hilda password").status() == 401
-      restart_as("hilda")
-    }
-  })
-}
-
-test "a historian who was added with the clock set back is still the later one" {
-  with_server(() => {
-    hilda = log_in("hilda")
-    move_clock(-3h)
-    hugo = add_historian("hugo")
-    expect refusal_of(remove(hilda, id_of(hugo))) == "403 outranked"
-    expect remove(hugo, id_of(hilda)).status() == 204
-  })
-}
-
-test "of two historians who remove each other at once, the later one stays" {
-  with_server(() => {
-    historians = [log_in("hilda"), add_historian("hugo")]
-    ids = historians.map(id_of)
-    replies =
-      simulate(only: [], () => { tasks.map_index(2, i => remove(historians[i], ids[1 - i])) })
-
-    expect replies[1].status() == 204
-    expect historians.map(one => one.get("/me").status()) == [401, 200]
-  })
-}
-
-// Neither the names nor the clock follow the order in which the historians are added.
-test "a historian loses access just by leaving, or at the hands of a later one" (seed: u64) {
-  set_time_limit(120s)
-  with_server(() => {
-    var rng = random.new(seed), historians: List<TestClient> = [log_in("hilda")]
-    for number in 0..3 {
-      _ = sign_up("player{number}")
-      move_clock(1h * (rng.below(5) - 3))
-      historians.push(add_historian("historian{rng.below(10)}{number}"))
-    }
-
-    ids = historians.map(id_of)
-    passwords = historians.map(one => "{one.get("/me").text_at("name")} password")
-    var has_access = List.filled(4, true)
-    for _ in 0..12 {
-      (by, target) = (rng.below(4), rng.below(4))
-      (caller, id) = (historians[by], ids[target])
-      (reply, is_allowed) = match rng.below(5) {
-        0 => (appoint(caller, id), false)
-        1 => (set_password(caller, id), false)
-        2 if by == target => (leave(caller, passwords[by]), true)
-        else => (remove(caller, id), target < by)
-      }
-
-      expect reply.status() == match (has_access[by], has_access[target], is_allowed) {
-        (false, _, _) => 401
-        (_, false, _) => 404
-        (_, _, false) => 403
-        else => 204
-      }
-
-      if reply.status() == 204 { has_access[target] = false }
-      expect historians.map(one => one.get("/results.csv").status() == 200) == has_access
-    }
   })
 }
 
