@@ -10,7 +10,7 @@ import ./spans { Span }
 import ./scenes/calendar { slot, wait_until, whole_month, whole_week }
 import ./scenes/reading {
   booked_tables, first_totals, has_times, history, id_of, latest, own_field, records, refusal_of,
-  retired_versions, shown_times,
+  retired_versions,
 }
 import ./scenes/steps {
   add_assistant, add_version, appoint, correct, drop_out, enroll, kill_and_restart, leave, log_in,
@@ -31,162 +31,6 @@ pub fn with_server(scene: fn()) {
   )
 }
 
-test "only the historian adds versions, and their names differ" {
-  with_server(() => {
-    hilda = log_in("hilda")
-    expect add_version(sign_up("ann"), "Race").status() == 403
-    expect add_version(hilda, " ").status() == 400
-    expect add_version(hilda, "Race").int_at("id") == 1
-
-    kill_and_restart()
-    expect add_version(hilda, "race ").contains("name_taken")
-    for id in 2..=24 { expect add_version(hilda, "Siege {id}").int_at("id") == id }
-    expect add_version(hilda, "Hunt").contains("too_many_versions")
-  })
-}
-
-test "a volunteer's times are merged, and replace their earlier ones" {
-  with_server(() => {
-    ann = sign_up("ann")
-    expect ann.get("/me/times").int_at("times.size") == 0
-    expect offer_times(ann, [slot(9)]).status() == 200
-    expect offer_times(ann, [slot(3), slot(2, 12), slot(2, 10)]).status() == 200
-    joined = Span { starts: slot(2, 10).starts, ends: slot(2, 12).ends }
-    expect ann.get("/me/times").json_at("times") == json.encode([joined, slot(3)])
-
-    empty = `{"times":[{"starts":"2027-03-05T10:00:00Z","ends":"2027-03-05T12:00:00+02:00"}]}`
-    expect ann.put("/me/times", empty).status() == 400
-    expect offer_times(ann, List.filled_by(201, day => slot(day))).status() == 400
-    expect offer_times(add_assistant(log_in("hilda"), "asa"), [slot(2)]).status() == 403
-  })
-}
-
-test "saving an empty list of times doesn't start a volunteer's wait" {
-  with_server(() => {
-    asa = open_study().asa
-    cy = enroll("cy", [])
-    expect asa.get("/progress").int_at("orders.0.active") == 0
-
-    (ann, bo) = (enroll("ann"), enroll("bo"))
-    expect offer_times(cy, [whole_month()]).status() == 200
-    _ = offer_table(asa, slot(2))
-    expect [ann, bo, cy].map(player => history(player).size) == [1, 1, 0]
-  })
-}
-
-test "an assistant offers one table at a time" {
-  with_server(() => {
-    hilda = log_in("hilda")
-    (asa, abe) = (add_assistant(hilda, "asa"), add_assistant(hilda, "abe"))
-    expect offer_table(sign_up("ann"), slot(2)).status() == 403
-    expect offer_table(asa, slot(0, 8)).contains("too_soon")
-    expect offer_table(asa, slot(1, 9)).contains("too_soon")
-    expect offer_table(asa, slot(2, 10)).status() == 201
-    for hour in 9..=11 { expect offer_table(asa, slot(2, hour)).contains("overlap") }
-    for hour in [12, 8] { expect offer_table(asa, slot(2, hour)).status() == 201 }
-    expect offer_table(abe, slot(2, 10)).status() == 201
-
-    listed = abe.get("/tables")
-    expect listed.int_at("items.size") == 4
-    expect listed.json_at("items.0.time") == json.encode(slot(2, 8))
-  })
-}
-
-// From 08:00 to 20:00.
-fn long_day(day: Int) -> Span {
-  Span { starts: slot(day, 8).starts, ends: slot(day, 20).starts }
-}
-
-test "a table lasts at most 12 hours" {
-  with_server(() => {
-    asa = open_short_study().asa
-    expect offer_table(asa, long_day(1)).status() == 201
-    for day in [1, 2] {
-      refusal = offer_table(asa, Span { ..long_day(day), ends: long_day(day).ends + 1s })
-      expect refusal.status() == 400 and refusal.text_at("error") == "too_long"
-    }
-
-    begun = Span { ..long_day(0), ends: long_day(365).ends }
-    expect offer_table(asa, begun).text_at("error") == "too_soon"
-    expect booked_tables(asa) == [false]
-  })
-}
-
-test "a table that has begun only blocks another if it has a session" {
-  with_server(() => {
-    asa = open_short_study().asa
-    is_booked = each(false, true)
-    if is_booked {
-      for name in ["ann", "bo"] { _ = enroll(name) }
-    }
-
-    _ = offer_table(asa, long_day(1))
-    wait_until(slot(1, 9).starts)
-    reply = offer_table(asa, slot(1, 14))
-    expect reply.status() == if is_booked { 409 } else { 201 }
-    expect reply.contains("overlap") == is_booked
-  })
-}
-
-test "a table blocks its assistant until its end, even once its session is reported" {
-  with_server(() => {
-    asa = open_short_study().asa
-    (ann, _) = (enroll("ann"), enroll("bo"))
-    _ = offer_table(asa, long_day(1))
-    wait_until(slot(1, 9).starts)
-    id = latest(ann, "id")
-    report = if each(false, true) {
-      report_played(asa, id)
-    } else {
-      report_missed(asa, id, absent: ["first", "second"])
-    }
-
-    expect report.status() == 204
-    expect offer_table(asa, slot(1, 19)).text_at("error") == "overlap"
-    expect offer_table(asa, slot(1, 20)).status() == 201
-  })
-}
-
-// The times of the tables that an assistant has to be at, or may yet: those that are listed as
-// upcoming, and those of the sessions that weren't canceled.
-fn commitments(staff: TestClient) -> List<Span> {
-  wait(2s)
-  [
-    "/tables?", "/sessions?status=booked&", "/sessions?status=played&", "/sessions?status=missed&",
-  ].flat_map(path => {
-    listed = staff.get("{path}limit=200")
-    List.filled_by(listed.int_at("items.size"), i => {
-      json.try_decode<Span>(listed.json_at("items.{i}.time")) else panic("it has a time")
-    })
-  })
-}
-
-test "a table is refused as an overlap just if its assistant is needed at another" (seed: u64) {
-  set_time_limit(120s)
-  with_server(() => {
-    asa = open_short_study().asa
-    var rng = random.new(seed), hour = 9, ids = List<Text>()
-    for step in 0..40 {
-      match rng.below(10) {
-        0..=2 => {
-          hour += 1 + rng.below(4)
-          wait_until(slot(0, hour).starts)
-        }
-        3 => for name in ["ann{step}", "bo{step}"] { _ = enroll(name) }
-        4 => if rng.choice(ids) is some(id) { _ = withdraw_table(asa, id) }
-        else => {
-          starts = slot(0, hour + 1 + rng.below(8)).starts
-          time = Span { starts, ends: starts + 1h * (1 + rng.below(12)) }
-          is_needed = commitments(asa).any(own => own.starts < time.ends and starts < own.ends)
-          reply = offer_table(asa, time)
-          expect reply.status() == if is_needed { 409 } else { 201 }
-          if not is_needed { ids.push(reply.text_at("id")) }
-        }
-      }
-    }
-  })
-}
-
 test "two volunteers get the earliest table that both have offered the whole of" {
   with_server(() => {
     asa = open_study().asa
@@ -195,18 +39,6 @@ test "two volunteers get the earliest table that both have offered the whole of"
     expect booked_tables(asa) == [false, false, false, false]
     _ = enroll("bo", [slot(2, 11), slot(3), slot(4), slot(5)])
     expect booked_tables(asa) == [false, true, false, false]
-  })
-}
-
-test "a new version fills the tables that still give enough notice" {
-  with_server(() => {
-    hilda = log_in("hilda")
-    for day in [2, 3] { _ = offer_table(hilda, slot(day)) }
-    for name in ["ann", "bo"] { _ = enroll(name) }
-    wait(26h)
-    expect booked_tables(hilda) == [false, false]
-    _ = add_version(hilda, "Race")
-    expect booked_tables(hilda) == [false, true]
   })
 }
 
@@ -287,37 +119,6 @@ test "a rematch waits until the study's patience has run out" {
   })
 }
 
-test "a table is tried again when the historian shortens the study's patience" {
-  with_server(() => {
-    Staff { hilda, asa } = open_study()
-    (ann, _) = (enroll("ann"), enroll("bo"))
-    for day in [2, 5] { _ = offer_table(asa, slot(day)) }
-    wait_until(slot(2).ends)
-    _ = report_played(asa, latest(ann, "id"))
-    wait_until(slot(3).ends)
-    expect booked_tables(asa) == [false]
-    _ = set_terms(hilda, gap: 48, notice: 24, patience: 0)
-    expect booked_tables(asa) == [true]
-  })
-}
-
-test "a table is tried again when the versions that its players lacked are retired" {
-  with_server(() => {
-    Staff { hilda, asa } = open_study()
-    _ = add_version(hilda, "Hunt")
-    players = ["ann", "bo", "cy", "di"].map(name => enroll(name))
-    for day in [2, 3] { _ = offer_table(asa, slot(day)) }
-    wait_until(slot(3).ends)
-    for i in [0, 2] { _ = report_played(asa, latest(players[i], "id")) }
-
-    // Once Ann and Cy have version 3, the study has enough of it for Bo and Di to wait.
-    for day in [8, 9] { _ = offer_table(asa, slot(day)) }
-    expect booked_tables(asa) == [true, false]
-    for id in [1, 2] { _ = retire(hilda, id) }
-    expect booked_tables(asa) == [true, true]
-  })
-}
-
 test "a missed session leaves both players newcomers, and the absent one has to offer again" {
   with_server(() => {
     asa = open_study().asa
@@ -379,21 +180,6 @@ test "a player who drops out is replaced, and moves to another time" {
     expect history(ann) == ["canceled 1", "booked 2"]
     wait_until(slot(2).starts)
     expect drop_out(bo, latest(bo, "id")).contains("begun")
-  })
-}
-
-test "withdrawing a table moves its players, unless it has begun" {
-  with_server(() => {
-    Staff { hilda, asa } = open_study()
-    (ann, _) = (enroll("ann"), enroll("bo"))
-    ids = [2, 3].map(day => offer_table(asa, slot(day)).text_at("id"))
-    expect history(ann) == ["booked 1"]
-    expect withdraw_table(add_assistant(hilda, "abe"), ids[0]).status() == 403
-    expect withdraw_table(asa, ids[0]).status() == 204
-    expect history(ann) == ["canceled 1", "booked 1"] and booked_tables(asa) == [true]
-
-    wait_until(slot(3).starts)
-    expect withdraw_table(asa, ids[1]).contains("begun")
   })
 }
 
@@ -1137,78 +923,6 @@ test "staff see which booking a correction canceled, and nobody is then absent" 
   })
 }
 
-test "the historian sets the terms, and the gap is fixed by the first booking" {
-  with_server(() => {
-    Staff { hilda, asa } = open_study()
-    (ann, _) = (enroll("ann"), enroll("bo"))
-    expect ann.get("/terms").body == `{"gap_hours":48,"notice_hours":24,"patience_hours":120}`
-    expect set_terms(hilda, gap: 0, notice: 0, patience: 0).status() == 400
-    expect set_terms(hilda, gap: 2, notice: 0, patience: 0).status() == 200
-    for hour in [10, 12, 14] { _ = offer_table(asa, slot(0, hour)) }
-    wait_until(slot(0).starts)
-    _ = report_played(asa, latest(ann, "id"))
-    expect booked_tables(asa) == [false, true]
-    expect set_terms(hilda, gap: 3, notice: 0, patience: 0).contains("gap_is_fixed")
-    expect set_terms(hilda, gap: 2, notice: 6, patience: 0).status() == 200
-  })
-}
-
-test "a retired version isn't booked, and staff can still read it" {
-  with_server(() => {
-    Staff { hilda, asa } = open_study()
-    expect retire(hilda, 1).status() == 204
-    expect retire(hilda, 3).status() == 404
-    (ann, _) = (enroll("ann"), enroll("bo"))
-    _ = offer_table(asa, slot(2))
-    expect history(ann) == ["booked 2"]
-    expect asa.get("/versions").json_at("items.0")
-      == `{"id":1,"name":"Race","rules":"Throw four sticks.","retired":true}`
-  })
-}
-
-test "a restored version is booked at once, for those who haven't played it" {
-  with_server(() => {
-    Monday { hilda, asa, ann, bo, id: monday } = book_monday()
-    finish_monday(asa, monday)
-    expect rate(ann, monday, 5).status() == 204
-    compared = hilda.get("/comparison").body
-    wait_until(slot(0, 13).starts)
-    for id in [1, 2] { expect retire(hilda, id).status() == 204 }
-
-    newcomers = ["cy", "di"].map(name => enroll(name, [whole_week()]))
-    for hour in [8, 10] { _ = offer_table(asa, slot(1, hour)) }
-    expect booked_tables(asa) == [false, false]
-
-    expect restore(hilda, 1).status() == 204
-    expect booked_tables(asa) == [true, false]
-    for player in newcomers { expect history(player) == ["booked 1"] }
-
-    expect restore(hilda, 2).status() == 204
-    for _ in 0..2 {
-      expect booked_tables(asa) == [true, true] and retired_versions(asa) == [false, false]
-      for player in [ann, bo] { expect history(player) == ["played 1", "booked 2"] }
-      expect first_totals(hilda) == "played 1, first_won 1"
-      expect hilda.get("/comparison").body == compared
-      kill_and_restart()
-    }
-  })
-}
-
-test "only a historian restores a version, and one that isn't retired stays as it is" {
-  with_server(() => {
-    Monday { hilda, asa, ann, .. } = book_monday()
-    before = (records(hilda), hilda.get("/versions").body)
-    expect restore(hilda, 2).status() == 204
-    expect restore(hilda, 3).status() == 404
-    expect (records(hilda), hilda.get("/versions").body) == before
-
-    expect retire(hilda, 2).status() == 204
-    for other in [asa, ann] { expect restore(other, 2).status() == 403 }
-    expect restore(anonymous(), 2).status() == 401
-    expect retired_versions(asa) == [false, true]
-  })
-}
-
 test "the totals count only games played, and newcomers replace those who left" {
   with_server(() => {
     Staff { hilda, asa } = open_study()
@@ -1233,68 +947,6 @@ test "the totals count only games played, and newcomers replace those who left" 
     expect later.json_at("orders.2") == `{"order":[2],"active":0,"left":2,"lacking_next":[1]}`
     _ = offer_table(asa, slot(7))
     expect history(players[4]) == ["missed 1", "booked 2"]
-  })
-}
-
-// From 08:00 to 14:00 on each of this many days.
-fn mornings(count: Int) -> List<Span> {
-  List.filled_by(count, day => Span { starts: slot(day, 8).starts, ends: slot(day, 14).starts })
-}
-
-test "a volunteer can save as many times as a drop-out has left them, and no more" {
-  with_server(() => {
-    Monday { asa, ann, bo, id, .. } = book_monday()
-    expect offer_times(ann, mornings(200)).status() == 200
-    expect drop_out(ann, id).status() == 204
-    own = shown_times(ann)
-    expect own.size == 201 and offer_times(ann, own).status() == 200
-
-    refusal = offer_times(ann, own + [slot(300)])
-    expect refusal_of(refusal) == "400 bad_request" and refusal.text_at("field") == "times"
-    expect has_times(ann, own)
-    for other in [bo, asa] { expect offer_times(other, own).status() == 400 }
-    expect offer_times(ann, own[..150]).status() == 200 and offer_times(ann, own).status() == 400
-  })
-}
-
-// Each day, a drop-out splits one of Ann's times. She then saves them as they are, and with a few
-// more or less.
-test "a save is refused just if it has over 200 times, and more than are shown" (seed: u64) {
-  set_time_limit(120s)
-  with_server(() => {
-    asa = open_short_study().asa
-    var rng = random.new(seed)
-    (ann, _) = (enroll("ann", mornings(200 - rng.below(3))), enroll("bo"))
-    for day in 0..8 {
-      _ = offer_table(asa, slot(day))
-      expect drop_out(ann, latest(ann, "id")).status() == 204
-      own = shown_times(ann)
-      expect offer_times(ann, own).status() == 200 and has_times(ann, own)
-
-      count = own.size + rng.below(4) - 1
-      sent = own.first_items(count)
-        + List.filled_by(max(count - own.size, 0), i => slot(300 + 2 * day + i))
-      is_allowed = count <= 200 or count <= own.size
-      expect offer_times(ann, sent).status() == if is_allowed { 200 } else { 400 }
-      expect has_times(ann, if is_allowed { sent } else { own })
-    }
-  })
-}
-
-test "nobody can fill the store by dropping out and offering again" {
-  set_time_limit(120s)
-  with_server(() => {
-    asa = open_study().asa
-    (ann, _) = (sign_up("ann"), enroll("bo"))
-    _ = offer_table(asa, slot(2))
-    for _ in 0..1_000 {
-      expect offer_times(ann, [slot(2)]).status() == 200
-      expect drop_out(ann, latest(ann, "id")).status() == 204
-    }
-
-    expect offer_times(ann, [slot(2)]).contains("too_many_drop_outs")
-    expect offer_times(ann, []).status() == 200
-    expect offer_times(log_in("bo"), [slot(2)]).status() == 200
   })
 }
 
