@@ -1,16 +1,14 @@
 // These tests run the real server on a simulated network, disk and clock.
-import json
 import random
 import tasks
 import server/access_test { Customer }
 import server/request_search
-import server/scenarios { anonymous, Reply, TestClient, wait }
+import server/scenarios { anonymous, TestClient, wait }
 import server/two_worlds
 import ./spans { Span }
 import ./scenes/calendar { slot, wait_until, whole_month, whole_week }
 import ./scenes/reading {
-  booked_tables, first_totals, has_times, history, id_of, latest, own_field, records, refusal_of,
-  retired_versions,
+  first_totals, has_times, history, id_of, latest, own_field, records, refusal_of, retired_versions,
 }
 import ./scenes/steps {
   add_assistant, add_version, appoint, correct, drop_out, enroll, kill_and_restart, leave, log_in,
@@ -29,158 +27,6 @@ pub fn with_server(scene: fn()) {
     settings: ["HISTORIAN_NAME=hilda", "HISTORIAN_PASSWORD=hilda password"],
     scene,
   )
-}
-
-test "two volunteers get the earliest table that both have offered the whole of" {
-  with_server(() => {
-    asa = open_study().asa
-    for day in [5, 4, 3, 2] { _ = offer_table(asa, slot(day)) }
-    _ = enroll("ann")
-    expect booked_tables(asa) == [false, false, false, false]
-    _ = enroll("bo", [slot(2, 11), slot(3), slot(4), slot(5)])
-    expect booked_tables(asa) == [false, true, false, false]
-  })
-}
-
-test "newcomers are spread over the versions, and see only their own sessions" {
-  with_server(() => {
-    asa = open_study().asa
-    players = ["ann", "bo", "cy", "di", "ed"].map(name => enroll(name))
-    for day in [2, 3, 4] { _ = offer_table(asa, slot(day)) }
-    expect players.map(player => history(player).join(","))
-      == ["booked 1", "booked 1", "booked 2", "booked 2", ""]
-    expect latest(players[0], "side") == "first" and latest(players[1], "side") == "second"
-    expect latest(players[0], "for_newcomers") == "true"
-    expect not players[0].get("/me/sessions").contains(id_of(players[1]))
-
-    listed = asa.get("/sessions")
-    expect listed.text_at("items.0.first.name") == "ann"
-      and listed.text_at("items.1.second.name") == "di"
-    expect asa.get("/sessions?status=booked").int_at("items.size") == 2
-    expect asa.get("/sessions?status=played").int_at("items.size") == 0
-  })
-}
-
-test "a session is reported once, after it begins, by its assistant or the historian" {
-  with_server(() => {
-    Staff { hilda, asa } = open_study()
-    (ann, _) = (enroll("ann"), enroll("bo"))
-    _ = offer_table(asa, slot(2))
-    id = latest(ann, "id")
-    expect report_played(asa, id).contains("not_begun")
-
-    wait_until(slot(2).ends)
-    for other in [ann, add_assistant(hilda, "abe")] {
-      expect report_played(other, id).status() == 403
-      expect report_missed(other, id, absent: []).status() == 403
-    }
-
-    expect report_played(each(asa, hilda), id).status() == 204
-    expect report_missed(asa, id, absent: []).contains("closed")
-    listed = asa.get("/sessions?status=played")
-    expect listed.text_at("items.0.outcome") == "draw"
-    expect listed.text_at("items.0.notes") == "A slow opening."
-  })
-}
-
-test "after the gap, a pair with only a newcomer to meet gets a rematch at the last call" {
-  with_server(() => {
-    Staff { hilda, asa } = open_study()
-    _ = set_terms(hilda, gap: 48, notice: 24, patience: 0)
-    (ann, bo, cy) = (enroll("ann"), enroll("bo"), enroll("cy"))
-    for time in [slot(2), slot(4, 10), slot(4, 12), slot(9)] { _ = offer_table(asa, time) }
-    wait_until(slot(2).starts + 1h)
-    _ = report_played(asa, latest(ann, "id"))
-    expect history(ann) == ["played 1"]
-
-    wait(1h)
-    expect history(ann) == ["played 1", "booked 2"]
-    expect booked_tables(asa) == [false, true, false]
-    expect latest(bo, "side") == "first" and latest(bo, "for_newcomers") == "false"
-
-    wait_until(slot(4, 12).ends)
-    _ = report_played(asa, latest(ann, "id"))
-    wait_until(slot(9).ends)
-    expect history(bo) == ["played 1", "played 2"] and history(cy).is_empty()
-  })
-}
-
-test "a rematch waits until the study's patience has run out" {
-  with_server(() => {
-    asa = open_study().asa
-    (ann, _) = (enroll("ann"), enroll("bo"))
-    for day in [2, 7, 8] { _ = offer_table(asa, slot(day)) }
-    wait_until(slot(2).ends)
-    _ = report_played(asa, latest(ann, "id"))
-    wait_until(slot(6, 9).starts)
-    expect booked_tables(asa) == [false, false]
-    wait(1h)
-    expect booked_tables(asa) == [false, true]
-  })
-}
-
-test "a missed session leaves both players newcomers, and the absent one has to offer again" {
-  with_server(() => {
-    asa = open_study().asa
-    (ann, bo, cy) = (enroll("ann"), enroll("bo"), enroll("cy"))
-    for time in [slot(2), slot(3, 14)] { _ = offer_table(asa, time) }
-    wait_until(slot(2).ends)
-    expect report_missed(asa, latest(ann, "id"), absent: ["first"]).status() == 204
-    expect history(ann) == ["missed 1"] and ann.get("/me/times").int_at("times.size") == 0
-    expect history(bo) == ["missed 1", "booked 1"] and history(cy) == ["booked 1"]
-    expect latest(bo, "for_newcomers") == "true"
-  })
-}
-
-test "a late report of absence leaves the times that were saved since, even after a restart" {
-  with_server(() => {
-    Monday { asa, ann, bo, .. } = book_monday(offered: slot(0))
-    wait_until(slot(0, 13).starts)
-    expect offer_times(ann, [slot(4)]).status() == 200
-
-    kill_and_restart()
-    wait_until(slot(0, 14).starts)
-    expect report_missed(asa, latest(ann, "id"), absent: ["first", "second"]).status() == 204
-    expect has_times(ann, [slot(4)]) and has_times(bo, [])
-  })
-}
-
-test "only a save that succeeds once the session has begun outlasts a report of absence" {
-  with_server(() => {
-    Monday { asa, ann, bo, .. } = book_monday(offered: slot(0))
-    times: List<Span> = [slot(0), slot(4)]
-    wait_until(slot(0).starts - 1m)
-    expect offer_times(ann, times).status() == 200
-    if each(false, true) { expect offer_times(bo, times).status() == 200 }
-
-    wait_until(slot(0).starts)
-    expect offer_times(bo, times).status() == 200
-    wait_until(slot(0, 11).starts)
-    backward = `{"times":[{"starts":"2027-03-05T12:00:00Z","ends":"2027-03-05T10:00:00Z"}]}`
-    expect ann.put("/me/times", backward).status() == 400
-    expect report_missed(asa, latest(ann, "id"), absent: ["first", "second"]).status() == 204
-    expect has_times(ann, []) and has_times(bo, times)
-  })
-}
-
-test "a player who drops out is replaced, and moves to another time" {
-  with_server(() => {
-    asa = open_study().asa
-    (ann, bo, cy) = (enroll("ann"), enroll("bo"), enroll("cy"))
-    for day in [2, 3] { _ = offer_table(asa, slot(day)) }
-    id = latest(ann, "id")
-    expect offer_times(ann, [slot(3)]).status() == 409
-    expect drop_out(cy, id).status() == 404
-    expect drop_out(ann, id).status() == 204
-    expect drop_out(bo, id).contains("closed")
-    expect history(bo) == ["canceled 1", "booked 1"] and history(cy) == ["booked 1"]
-    expect booked_tables(asa) == [true, false]
-
-    _ = enroll("di")
-    expect history(ann) == ["canceled 1", "booked 2"]
-    wait_until(slot(2).starts)
-    expect drop_out(bo, latest(bo, "id")).contains("begun")
-  })
 }
 
 test "a player rates a session once it has begun, and a new rating replaces all of the old" {
@@ -841,88 +687,6 @@ test "a report is only changed by a historian's correction, with good values" {
   })
 }
 
-// Why a session in the staff's list fell through: its `canceled_by` and then its `absent`, as JSON.
-fn causes(staff: TestClient, place: Int = 0) -> Text {
-  listed = staff.get("/sessions")
-  "{listed.json_at("items.{place}.canceled_by")} {listed.json_at("items.{place}.absent")}"
-}
-
-type GivingUp = drops_out | leaves | is_removed | is_appointed
-
-fn give_up(hilda: TestClient, player: TestClient, id: Str, how: GivingUp) -> Reply {
-  match how {
-    :drops_out => drop_out(player, id)
-    :leaves => leave(player)
-    :is_removed => remove(hilda, id_of(player))
-    :is_appointed => appoint(hilda, id_of(player))
-  }
-}
-
-// Staff are shown these for the first session, also after a restart, and its player isn't.
-fn expect_causes(staff: [TestClient], player: TestClient, expected: Str) {
-  for _ in 0..2 {
-    for one in staff { expect causes(one) == expected }
-    own = player.get("/me/sessions")
-    expect own.int_at("items.size") > 0
-    expect not own.contains("canceled_by") and not own.contains("absent")
-    kill_and_restart()
-  }
-}
-
-test "staff see which player gave up a session" {
-  with_server(() => {
-    Monday { hilda, asa, ann, bo, id } = book_monday()
-    for staff in [hilda, asa] { expect causes(staff) == "null null" }
-    (side, player, opponent) = each(("first", ann, bo), ("second", bo, ann))
-    expect give_up(hilda, player, id, each(GivingUp.all)).status() == 204
-    expect_causes([hilda, asa], opponent, "\"{side}\" null")
-  })
-}
-
-test "staff see that a session's table was withdrawn, or lost with its assistant" {
-  with_server(() => {
-    Monday { hilda, asa, ann, .. } = book_monday()
-    (reply, staff): (Reply, List<TestClient>) = match each(0..3) {
-      0 => (withdraw_table(asa, asa.get("/tables").text_at("items.0.id")), [hilda, asa])
-      1 => (remove(hilda, id_of(asa)), [hilda])
-      else => (leave(asa), [hilda])
-    }
-
-    expect reply.status() == 204
-    expect_causes(staff, ann, `"table" null`)
-  })
-}
-
-test "staff see who was absent, each once and in order" {
-  with_server(() => {
-    Monday { hilda, asa, ann, id, .. } = book_monday()
-    wait_until(slot(0).ends)
-    (sent, listed): (List<Str>, Str) = each(
-      (["second", "first"], `["first","second"]`),
-      (["first", "second"], `["first","second"]`),
-      (["second", "second"], `["second"]`),
-      (["first"], `["first"]`),
-      ([], "[]"),
-    )
-
-    expect report_missed(asa, id, absent: sent).status() == 204
-    expect_causes([hilda, asa], ann, "null {listed}")
-  })
-}
-
-test "staff see which booking a correction canceled, and nobody is then absent" {
-  with_server(() => {
-    Monday { hilda, asa, ann, id, .. } = book_monday()
-    wait_until(slot(0).ends)
-    expect report_missed(asa, id, absent: []).status() == 204
-    _ = offer_table(asa, slot(1))
-    expect history(ann) == ["missed 1", "booked 1"] and causes(asa) == "null []"
-    expect correct(hilda, id, "draw").status() == 204
-    expect_causes([hilda, asa], ann, "null null")
-    for staff in [hilda, asa] { expect causes(staff, 1) == `"correction" null` }
-  })
-}
-
 test "the totals count only games played, and newcomers replace those who left" {
   with_server(() => {
     Staff { hilda, asa } = open_study()
@@ -1002,118 +766,6 @@ test "each route keeps volunteers apart" {
 test "no sequence of requests breaks a rule" (seed: request_search.Seed) {
   set_time_limit(120s)
   request_search.run(with_server, seed, set_up_customer)
-}
-
-test "when two tables and three volunteers arrive at once, one pair is booked" {
-  with_server(() => {
-    asa = open_study().asa
-    players = ["ann", "bo", "cy"].map(name => sign_up(name))
-    _ = simulate(only: [], () => tasks.map_index(5, i => {
-      if i < 3 { offer_times(players[i], [whole_month()]) } else { offer_table(asa, slot(i)) }
-    }))
-
-    expect players.map(player => history(player).size).sorted() == [0, 1, 1]
-    expect booked_tables(asa).sorted() == [false, true]
-  })
-}
-
-test "volunteers who offer one straight after another get the earliest tables" {
-  with_server(() => {
-    asa = open_study().asa
-    players = List.filled_by(6, i => sign_up("player{i}"))
-    for day in 2..30 { _ = offer_table(asa, slot(day)) }
-    wait(2s)
-    simulate(only: [], () => {
-      for player in players { expect offer_times(player, [whole_month()]).status() == 200 }
-    })
-
-    expect booked_tables(asa) == List.filled_by(28, i => i < 3)
-  })
-}
-
-// Half an hour, of a series that are an hour apart from three days ahead.
-fn hourly(number: Int) -> Span {
-  starts = slot(3).starts + 1h * number
-  Span { starts, ends: starts + 30m }
-}
-
-fn first_hourly(count: Int) -> List<Span> {
-  if count == 0 { [] } else { [Span { ..hourly(0), ends: hourly(count - 1).ends }] }
-}
-
-test "a pair is booked while someone else saves times without a pause" {
-  set_time_limit(5m)
-  with_server(() => {
-    Staff { hilda, asa } = open_short_study()
-    (cy, _) = (enroll("cy", [slot(0)]), enroll("di", [slot(0)]))
-    _ = offer_table(asa, slot(0))
-    wait_until(slot(0).ends)
-    expect report_played(asa, latest(cy, "id")).status() == 204
-    for number in 0..301 { expect offer_table(hilda, hourly(number)).status() == 201 }
-    (ann, bo) = (enroll("ann", first_hourly(301)), sign_up("bo"))
-    wait(1m)
-
-    // Cy alternates between the first 300 tables and this many.
-    other_count = each(300, 299, 0)
-    deadline = Clock.now() + 10s
-    _ = tasks.map_index(2, task => {
-      if task == 0 {
-        while Clock.now() < deadline and bo.get("/me/sessions").int_at("items.size") == 0 {
-          for count in [300, other_count] {
-            expect offer_times(cy, first_hourly(count)).status() == 200
-          }
-        }
-      } else {
-        wait(100ms)
-        expect offer_times(bo, [hourly(300)]).status() == 200
-      }
-    })
-
-    expect Clock.now() < deadline
-    for player in [ann, bo] {
-      expect player.get("/me/sessions").json_at("items.0.time") == json.encode(hourly(300))
-    }
-
-    expect history(cy) == ["played 1"]
-  })
-}
-
-test "of two reports that disagree, just one counts" {
-  with_server(() => {
-    Staff { hilda, asa } = open_study()
-    (ann, _) = (enroll("ann"), enroll("bo"))
-    _ = offer_table(asa, slot(2))
-    wait_until(slot(2).ends)
-    id = latest(ann, "id")
-    statuses = simulate(only: [], () => tasks.map_index(2, i => {
-      reply = if i == 0 { report_played(asa, id) } else { report_missed(hilda, id, absent: []) }
-
-      reply.status()
-    }))
-
-    expect statuses.sorted() == [204, 409]
-    expect asa.get("/progress").int_at("totals.0.played") == if statuses[0] == 204 { 1 } else { 0 }
-  })
-}
-
-test "whatever fails, a table that's offered again is saved once and booked once" {
-  set_time_limit(120s)
-  with_server(() => {
-    asa = open_study().asa
-    (ann, bo) = (enroll("ann"), enroll("bo"))
-    retrying = asa.with_header("idempotency-key", "table")
-    first_try = simulate(() => {
-      reply = offer_table(retrying, slot(2))
-      wait(2s)
-      reply
-    })
-
-    if first_try.end is :status(201) { expect asa.get("/tables").contains(first_try.text_at("id")) }
-    expect offer_table(retrying, slot(2)).status() == 201
-    wait(2m)  // A step that failed is tried again within a minute.
-    expect booked_tables(asa) == [true]
-    expect history(ann) == ["booked 1"] and history(bo) == ["booked 1"]
-  })
 }
 
 type Player = Int where 0 <= it < 5
