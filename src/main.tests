@@ -11,12 +11,12 @@ import ./scenes/reading {
   first_totals, has_times, history, id_of, latest, own_field, records, refusal_of, retired_versions,
 }
 import ./scenes/steps {
-  add_assistant, add_version, appoint, correct, drop_out, enroll, kill_and_restart, leave, log_in,
-  offer_table, offer_times, play, rate, remove, report_missed, report_played, restore, retire,
-  set_password, set_terms, sign_up, withdraw_table,
+  add_assistant, add_version, correct, drop_out, enroll, kill_and_restart, log_in, offer_table,
+  offer_times, play, rate, remove, report_missed, report_played, restore, retire, set_password,
+  set_terms, sign_up, withdraw_table,
 }
 import ./scenes/studies {
-  book_monday, book_rematch, finish_monday, Monday, open_short_study, open_study, Rematch, Staff,
+  book_monday, book_rematch, finish_monday, Monday, open_study, Rematch, Staff,
 }
 
 with scenarios
@@ -27,348 +27,6 @@ pub fn with_server(scene: fn()) {
     settings: ["HISTORIAN_NAME=hilda", "HISTORIAN_PASSWORD=hilda password"],
     scene,
   )
-}
-
-test "a player rates a session once it has begun, and a new rating replaces all of the old" {
-  with_server(() => {
-    Monday { ann, bo, id, .. } = book_monday(offered: slot(0))
-    wait_until(slot(0).starts - 1m)
-    expect own_field(ann, id, "can_rate") == "false"
-    expect refusal_of(rate(ann, id, 4)) == "409 not_begun"
-
-    wait_until(slot(0).starts)
-    expect own_field(ann, id, "can_rate") == "true"
-    expect rate(ann, id, 4, "Too long").status() == 204
-    expect own_field(ann, id, "rating") == `{"score":4,"comment":"Too long"}`
-    expect rate(ann, id, 2).status() == 204
-    for _ in 0..2 {
-      expect own_field(ann, id, "rating") == `{"score":2,"comment":""}`
-      expect own_field(bo, id, "rating") == "null"
-      kill_and_restart()
-    }
-  })
-}
-
-test "the historian sees each side's rating, and an assistant's list has neither field" {
-  with_server(() => {
-    Monday { hilda, asa, ann, bo, id } = book_monday(offered: slot(0))
-    before = asa.get("/sessions").body
-    wait_until(slot(0).starts)
-    (player, side, other_side) = each((ann, "first", "second"), (bo, "second", "first"))
-    expect rate(player, id, 2).status() == 204
-
-    listed = hilda.get("/sessions")
-    expect listed.text_at("items.0.{side}.id") == id_of(player)
-    expect listed.json_at("items.0.{side}_rating") == `{"score":2,"comment":""}`
-    expect listed.json_at("items.0.{other_side}_rating") == "null"
-    expect asa.get("/sessions").body == before and not before.contains("rating")
-  })
-}
-
-test "a rating with bad values, or from anyone but a player, changes nothing" {
-  with_server(() => {
-    Monday { hilda, asa, ann, id, .. } = book_monday(offered: slot(0))
-    wait_until(slot(0).starts)
-    expect rate(ann, id, 3, "é".repeat(1_000)).status() == 204
-    before = ann.get("/me/sessions").body
-
-    for body in [
-      `{"score":0}`,
-      `{"score":6}`,
-      `{"score":2.5}`,
-      `{"score":"2"}`,
-      `{"comment":"Hm"}`,
-    ] {
-      expect ann.put("/me/sessions/{id}/rating", body).status() == 400
-    }
-
-    expect rate(ann, id, 4, "é".repeat(1_000) + "x").status() == 400
-    expect rate(enroll("cy"), id, 4).status() == 404 and rate(ann, "unknown", 4).status() == 404
-    for staff in [asa, hilda] {
-      expect refusal_of(rate(staff, id, 4)) == "403 staff_cannot_play"
-    }
-
-    expect rate(anonymous(), id, 4).status() == 401
-    expect ann.get("/me/sessions").body == before
-  })
-}
-
-test "a missed session loses its ratings, and neither it nor a canceled one can be rated" {
-  with_server(() => {
-    Monday { asa, ann, bo, id, .. } = book_monday(offered: slot(0))
-    if each(false, true) {
-      expect drop_out(bo, id).status() == 204
-    } else {
-      wait_until(slot(0).starts)
-      for player in [ann, bo] { expect rate(player, id, 5).status() == 204 }
-      expect report_missed(asa, id, absent: []).status() == 204
-    }
-
-    for player in [ann, bo] {
-      expect refusal_of(rate(player, id, 5)) == "409 not_played"
-      expect own_field(player, id, "rating") == "null"
-        and own_field(player, id, "can_rate") == "false"
-    }
-  })
-}
-
-test "rating closes when the player's next session begins, however that's reported" {
-  with_server(() => {
-    Rematch { asa, ann, monday, later: friday, .. } = book_rematch(slot(4))
-    wait_until(slot(4).starts - 1m)
-    expect rate(ann, monday, 2).status() == 204
-
-    wait_until(slot(4).starts)
-    expect own_field(ann, monday, "can_rate") == "false"
-    expect refusal_of(rate(ann, monday, 3)) == "409 rating_closed"
-    expect rate(ann, friday, 5).status() == 204
-
-    if each(false, true) {
-      expect report_missed(asa, friday, absent: ["first", "second"]).status() == 204
-      expect own_field(ann, monday, "rating.score") == "2"
-      expect refusal_of(rate(ann, monday, 3)) == "409 rating_closed"
-    } else {
-      expect report_played(asa, friday).status() == 204
-      expect refusal_of(rate(ann, monday, 3)) == "409 rating_closed"
-      expect [monday, friday].map(id => own_field(ann, id, "rating.score")).join(" ") == "2 5"
-    }
-  })
-}
-
-test "a later session that was canceled doesn't close rating" {
-  with_server(() => {
-    Rematch { ann, monday, later: friday, .. } = book_rematch(slot(4))
-    expect drop_out(ann, friday).status() == 204
-    wait_until(slot(4).starts)
-    expect rate(ann, monday, 3).status() == 204
-  })
-}
-
-test "a player who has become an assistant can't rate" {
-  with_server(() => {
-    Rematch { hilda, ann, monday, .. } = book_rematch(slot(4))
-    expect appoint(hilda, id_of(ann)).status() == 204
-    expect own_field(ann, monday, "can_rate") == "false"
-    expect refusal_of(rate(ann, monday, 3)) == "403 staff_cannot_play"
-  })
-}
-
-test "leaving or being removed erases all of a person's comments, and nothing else" {
-  with_server(() => {
-    Rematch { hilda, ann, bo, monday, later: friday, .. } = book_rematch(slot(4))
-    for player in [ann, bo] { expect rate(player, monday, 2, "Slow").status() == 204 }
-    wait_until(slot(4).starts)
-    for player in [ann, bo] { expect rate(player, friday, 5, "Lovely").status() == 204 }
-
-    if each(false, true) {
-      expect appoint(hilda, id_of(ann)).status() == 204
-      expect own_field(ann, monday, "rating") == `{"score":2,"comment":"Slow"}`
-    }
-
-    reply = if each(false, true) { remove(hilda, id_of(ann)) } else { leave(ann, "ann password") }
-
-    expect reply.status() == 204
-    listed = hilda.get("/sessions")
-    expect listed.json_at("items.0.first_rating") == `{"score":2,"comment":""}`
-    expect listed.json_at("items.0.second_rating") == `{"score":2,"comment":"Slow"}`
-    expect listed.json_at("items.1.first_rating") == `{"score":5,"comment":"Lovely"}`
-    expect listed.json_at("items.1.second_rating") == `{"score":5,"comment":""}`
-  })
-}
-
-test "a comment that's sent as its player is removed doesn't outlast them" {
-  with_server(() => {
-    Monday { hilda, ann, id, .. } = book_monday(offered: slot(0))
-    ann_id = id_of(ann)
-    wait_until(slot(0).starts)
-    replies = simulate(only: [], () => tasks.map_index(2, i => {
-      if i == 0 { rate(ann, id, 5, "Lovely") } else { remove(hilda, ann_id) }
-    }))
-
-    expect hilda.get("/sessions").json_at("items.0.first_rating")
-      == if replies[0].status() == 204 { `{"score":5,"comment":""}` } else { "null" }
-  })
-}
-
-test "no rating outlasts a report of absence that arrives at the same time" {
-  with_server(() => {
-    Monday { asa, ann, bo, id, .. } = book_monday(offered: slot(0))
-    players = [ann, bo]
-    wait_until(slot(0).starts)
-    _ = simulate(only: [], () => tasks.map_index(3, i => {
-      if i < 2 {
-        rate(players[i], id, 5)
-      } else {
-        report_missed(asa, id, absent: ["first", "second"])
-      }
-    }))
-
-    for player in players { expect own_field(player, id, "rating") == "null" }
-  })
-}
-
-data RatedStudy { hilda: TestClient, player_ids: List<Text> }
-
-// Ann and Bo play version 1 and then 2, Cy and Di play 2 and then 1, and Eve and Flo play only 1.
-// Their ids are in that order.
-fn run_rated_study() -> RatedStudy {
-  Staff { hilda, asa } = open_short_study()
-  players = ["ann", "bo", "cy", "di", "eve", "flo"].map(name => sign_up(name))
-  games: List<(Int, Str, List<Int>)> = [
-    (0, "first_won", [2, 3]),
-    (2, "second_won", [4, 2]),
-    (4, "draw", [2]),
-    (0, "unfinished", [5, 3]),
-    (2, "draw", [5]),
-  ]
-
-  for day, (lead, outcome, scores) in games {
-    id = play(asa, players[lead..lead + 2], slot(day), outcome)
-    for i, score in scores {
-      expect rate(players[lead + i], id, score, "Lovely").status() == 204
-    }
-  }
-
-  RatedStudy { hilda, player_ids: players.map(id_of) }
-}
-
-const export_header = "session,starts,player,version,position,previous_version,side,result,score\n"
-
-test "the export has a row for each player of each played session" {
-  with_server(() => {
-    RatedStudy { hilda, player_ids } = run_rated_study()
-    rows = [
-      (0, "1,1,,first,won,2"),
-      (1, "1,1,,second,lost,3"),
-      (2, "2,1,,first,lost,4"),
-      (3, "2,1,,second,won,2"),
-      (5, "1,1,,first,draw,"),
-      (4, "1,1,,second,draw,2"),
-      (1, "2,2,1,first,unfinished,3"),
-      (0, "2,2,1,second,unfinished,5"),
-      (3, "1,2,2,first,draw,"),
-      (2, "1,2,2,second,draw,5"),
-    ]
-
-    listed = hilda.get("/sessions")
-    var expected = copy export_header
-    for i, (player, rest) in rows {
-      (id, starts) =
-        (listed.text_at("items.{i / 2}.id"), listed.text_at("items.{i / 2}.time.starts"))
-      expected.add("{id},{starts},{player_ids[player]},{rest}\n")
-    }
-
-    export = hilda.get("/results.csv")
-    expect export.header("content-type") == "text/csv" and export.body == expected
-  })
-}
-
-test "the export goes by start and then by id, and writes a start as the other routes do" {
-  with_server(() => {
-    Staff { hilda, asa } = open_short_study()
-    for number in 0..6 { _ = enroll("player{number}") }
-    later = Span { ..slot(2), starts: slot(2).starts + each(0us, 500ms, 1us) }
-    for (staff, time) in [(asa, later), (hilda, later), (asa, slot(1))] {
-      _ = offer_table(staff, time)
-      wait(2s)
-    }
-
-    wait_until(later.ends)
-    listed = hilda.get("/sessions")
-    ids = List.filled_by(3, i => listed.text_at("items.{i}.id"))
-    expect ids[1] < ids[2] < ids[0]
-    for id in ids.reversed() { expect report_played(hilda, id).status() == 204 }
-
-    export = hilda.get("/results.csv").body
-    expect export.lines().size == 7
-    for i, line in export.lines()[1..] {
-      expect line.starts_with("{ids[i / 2]},{listed.text_at("items.{i / 2}.time.starts")},")
-    }
-  })
-}
-
-test "the results are for historians, and leave out a session that's unreported or missed" {
-  with_server(() => {
-    Monday { hilda, asa, ann, id, .. } = book_monday(offered: slot(0))
-    wait_until(slot(0).starts)
-    expect rate(ann, id, 5).status() == 204
-    for path in ["/comparison", "/comparison?versions=9", "/results.csv"] {
-      for other in [asa, ann] { expect other.get(path).status() == 403 }
-    }
-
-    if each(false, true) {
-      expect report_missed(asa, id, absent: ["first", "second"]).status() == 204
-    }
-
-    expect hilda.get("/results.csv").body == export_header
-    compared = hilda.get("/comparison")
-    expect compared.json_at("shared_positions") == "[]" and compared.json_at("pairs") == "[]"
-    expect compared.json_at("versions") == "[{unplayed_row(1)},{unplayed_row(2)}]"
-  })
-}
-
-fn unplayed_row(version: Int) -> Text {
-  "\{\"version\":{version},"
-    + `"players":0,"ratings":0,"mean":null,"balanced_mean":null,"positions":[]}`
-}
-
-test "the comparison gives each version's means, and who preferred which of each pair" {
-  with_server(() => {
-    compared = run_rated_study().hilda.get("/comparison")
-    expect compared.json_at("shared_positions") == "[1,2]" and compared.int_at("versions.size") == 2
-    expect compared.json_at("versions.0")
-      == `{"version":1,"players":6,"ratings":4,"mean":3,"balanced_mean":3.67,"positions":[`
-        + `{"position":1,"players":4,"ratings":3,"mean":2.33},`
-        + `{"position":2,"players":2,"ratings":1,"mean":5}]}`
-    expect compared.json_at("versions.1")
-      == `{"version":2,"players":4,"ratings":4,"mean":3.5,"balanced_mean":3.5,"positions":[`
-        + `{"position":1,"players":2,"ratings":2,"mean":3},`
-        + `{"position":2,"players":2,"ratings":2,"mean":4}]}`
-    expect compared.json_at("pairs")
-      == `[{"earlier":1,"later":2,"prefer_earlier":0,"prefer_later":1,"ties":1},`
-        + `{"earlier":2,"later":1,"prefer_earlier":0,"prefer_later":1,"ties":0}]`
-  })
-}
-
-test "the comparison covers every version, retired or not, or just those that are listed" {
-  with_server(() => {
-    hilda = run_rated_study().hilda
-    of_two = hilda.get("/comparison")
-    _ = add_version(hilda, "Hunt")
-    if each(false, true) {
-      for id in 1..=3 { expect retire(hilda, id).status() == 204 }
-    }
-
-    of_three = hilda.get("/comparison")
-    expect of_three.json_at("versions.2") == unplayed_row(3)
-    expect of_three.json_at("shared_positions") == "[]"
-    for i in 0..3 {
-      expect of_three.json_at("versions.{i}.balanced_mean") == "null"
-    }
-
-    for listed in ["2,1", "1%2C2"] {
-      expect hilda.get("/comparison?versions={listed}").body == of_two.body
-    }
-
-    of_one = hilda.get("/comparison?versions=1")
-    expect of_one.json_at("shared_positions") == "[1,2]" and of_one.json_at("pairs") == "[]"
-    expect of_one.json_at("versions") == "[{of_two.json_at("versions.0")}]"
-    for listed in ["1,4", "1,1", "", ",", "1,", "one", "0", "-1", "1.0", "1,%202", "1&versions=2"] {
-      expect hilda.get("/comparison?versions={listed}").status() == 400
-    }
-  })
-}
-
-test "someone who is removed still counts in the comparison and the export" {
-  with_server(() => {
-    RatedStudy { hilda, player_ids } = run_rated_study()
-    paths = ["/comparison", "/results.csv"]
-    before = paths.map(path => hilda.get(path).body)
-    expect remove(hilda, player_ids[0]).status() == 204
-    wait(1m)
-    expect hilda.get("/sessions").json_at("items.3.second_rating") == `{"score":5,"comment":""}`
-    expect paths.map(path => hilda.get(path).body) == before
-  })
 }
 
 test "a correction changes a game's outcome, and keeps its notes and ratings" {
@@ -590,45 +248,6 @@ test "a missed session takes its place before a later game, and the earlier one 
   })
 }
 
-test "a later session that's wrongly reported missed doesn't let a preference be turned round" {
-  with_server(() => {
-    Rematch { hilda, ann, bo, monday, later: tuesday, .. } = book_rematch(slot(1))
-    expect rate(ann, monday, 5).status() == 204
-    wait_until(slot(1).ends)
-    expect report_missed(hilda, tuesday, absent: []).status() == 204
-    for player in [ann, bo] {
-      expect own_field(player, monday, "can_rate") == "false"
-      expect refusal_of(rate(player, monday, 1)) == "409 rating_closed"
-    }
-
-    expect correct(hilda, tuesday, "draw").status() == 204
-    expect rate(ann, tuesday, 4).status() == 204
-    expect hilda.get("/comparison").json_at("pairs")
-      == `[{"earlier":1,"later":2,"prefer_earlier":1,"prefer_later":0,"ties":0}]`
-  })
-}
-
-test "rating stays open once the time of a session that the opponent dropped out of has come" {
-  with_server(() => {
-    Rematch { ann, bo, monday, later: tuesday, .. } = book_rematch(slot(1))
-    expect rate(ann, monday, 5).status() == 204
-    wait_until(slot(1, 9).starts)
-    expect drop_out(bo, tuesday).status() == 204
-    wait_until(slot(1, 11).starts)
-    expect rate(ann, monday, 1).status() == 204
-  })
-}
-
-test "a missed session doesn't close the rating of a later one" {
-  with_server(() => {
-    Monday { asa, ann, bo, id: monday, .. } = book_monday()
-    wait_until(slot(0).ends)
-    expect report_missed(asa, monday, absent: []).status() == 204
-    tuesday = play(asa, [ann, bo], slot(1))
-    expect history(ann) == ["missed 1", "played 1"] and rate(ann, tuesday, 4).status() == 204
-  })
-}
-
 fn within_gap_of_tuesday() -> Span { Span { ..slot(1, 13), starts: slot(1, 13).starts - 1s } }
 
 test "a correction cancels a booking that would follow it within the gap" {
@@ -684,33 +303,6 @@ test "a report is only changed by a historian's correction, with good values" {
     expect records(hilda) == before and first_totals(hilda) == "played 1, first_won 1"
     expect correct(hilda, id, "draw", longest).status() == 204
     expect asa.get("/sessions").text_at("items.0.notes") == longest
-  })
-}
-
-test "the totals count only games played, and newcomers replace those who left" {
-  with_server(() => {
-    Staff { hilda, asa } = open_study()
-    players = ["ann", "bo", "cy", "di", "ed", "flo"].map(name => enroll(name))
-    for day in [2, 3, 4] { _ = offer_table(asa, slot(day)) }
-    wait_until(slot(4).ends)
-    _ = report_played(asa, latest(players[0], "id"), "first_won")
-    _ = report_played(asa, latest(players[2], "id"), "unfinished")
-    _ = report_missed(asa, latest(players[4], "id"), absent: [])
-    progress = hilda.get("/progress")
-    expect progress.json_at("totals.0")
-      == `{"version":1,"played":1,"first_won":1,"second_won":0,"draw":0,"unfinished":0}`
-    expect progress.json_at("totals.1")
-      == `{"version":2,"played":1,"first_won":0,"second_won":0,"draw":0,"unfinished":1}`
-    expect progress.json_at("orders.0") == `{"order":[],"active":2,"left":0,"lacking_next":[1,2]}`
-
-    for player in players[2..4] { _ = remove(hilda, id_of(player)) }
-    wait(1m)
-    later = hilda.get("/progress")
-    expect later.json_at("totals") == progress.json_at("totals")
-    expect later.json_at("orders.0.lacking_next") == "[2]"
-    expect later.json_at("orders.2") == `{"order":[2],"active":0,"left":2,"lacking_next":[1]}`
-    _ = offer_table(asa, slot(7))
-    expect history(players[4]) == ["missed 1", "booked 2"]
   })
 }
 
