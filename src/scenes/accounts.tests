@@ -12,6 +12,14 @@ import ./studies { book_monday, Monday, open_study, Staff }
 
 with scenarios
 
+test "logging out ends just that token" {
+  with_server(() => {
+    (first, second) = (sign_up("ann"), log_in("ann"))
+    expect second.post("/logout", "").status() == 204
+    expect second.get("/me").status() == 401 and first.get("/me").status() == 200
+  })
+}
+
 test "only the historian appoints assistants" {
   with_server(() => {
     (hilda, asa, ann) = (log_in("hilda"), sign_up("asa"), sign_up("ann"))

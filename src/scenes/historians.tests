@@ -9,7 +9,7 @@ import ./steps {
   add_historian, appoint, leave, log_in, offer_table, remove, restart_as, set_password, sign_up,
   try_login,
 }
-import ./studies { book_monday, Monday }
+import ./studies { book_monday, Monday, open_small_study }
 
 with scenarios
 
@@ -36,6 +36,20 @@ test "a historian is removed by one who was added later, and a restart doesn't b
       expect try_login("hilda", "hilda password").status() == 401
       restart_as("hilda")
     }
+  })
+}
+
+test "the only historian may leave, and it takes a new name to have another" {
+  with_server(() => {
+    hilda = open_small_study().hilda
+    for day in [3, 1, 2] { expect offer_table(hilda, slot(day)).status() == 201 }
+    expect leave(hilda).status() == 204
+    restart_as("hilda")
+    expect try_login("hilda", "hilda password").status() == 401
+
+    hugo = add_historian("hugo")
+    expect hugo.get("/versions").text_at("items.0.name") == "Race"
+    expect hugo.get("/tables").int_at("items.size") == 0
   })
 }
 

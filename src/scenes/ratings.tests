@@ -6,9 +6,9 @@ import ./calendar { slot, wait_until }
 import ./reading { history, id_of, own_field, refusal_of }
 import ./steps {
   appoint, correct, drop_out, enroll, kill_and_restart, leave, play, rate, remove, report_missed,
-  report_played,
+  report_played, sign_up,
 }
-import ./studies { book_monday, book_rematch, Monday, Rematch }
+import ./studies { book_monday, book_monday_in, book_rematch, Monday, open_small_study, Rematch }
 
 with scenarios
 
@@ -73,6 +73,17 @@ test "a rating with bad values, or from anyone but a player, changes nothing" {
 
     expect rate(anonymous(), id, 4).status() == 401
     expect ann.get("/me/sessions").body == before
+  })
+}
+
+test "a rating is refused for its values first, then for its caller, and then for its time" {
+  with_server(() => {
+    Monday { hilda, ann, id, .. } = book_monday_in(open_small_study())
+    expect rate(hilda, id, 6).status() == 400
+    expect refusal_of(rate(hilda, id, 3)) == "403 staff_cannot_play"
+    expect rate(sign_up("cy"), id, 3).status() == 404
+    expect ann.put("/me/sessions/{id}/rating", `{"score":3,"comment":null}`).status() == 400
+    expect refusal_of(rate(ann, id, 3)) == "409 not_begun"
   })
 }
 

@@ -3,13 +3,13 @@ import tasks
 import server/scenarios { Reply, TestClient }
 import /src/main { with_server }
 import /src/spans { Span }
-import ./calendar { slot, wait_until }
+import ./calendar { slot, wait_until, whole_week }
 import ./reading { has_times, history, id_of, latest }
 import ./steps {
   add_assistant, appoint, correct, drop_out, enroll, kill_and_restart, leave, offer_table,
   offer_times, remove, report_missed, report_played, withdraw_table,
 }
-import ./studies { book_monday, Monday, open_study, Staff }
+import ./studies { book_monday, book_monday_in, Monday, open_small_study, open_study, Staff }
 
 with scenarios
 
@@ -50,6 +50,19 @@ test "of two reports that disagree, just one counts" {
 
     expect statuses.sorted() == [204, 409]
     expect asa.get("/progress").int_at("totals.0.played") == if statuses[0] == 204 { 1 } else { 0 }
+  })
+}
+
+test "a report of absence has to have a list of at most two sides" {
+  with_server(() => {
+    Monday { hilda, ann, bo, id, .. } = book_monday_in(open_small_study())
+    wait_until(slot(0).starts)
+    expect hilda.post("/sessions/{id}/missed", `{}`).status() == 400
+    expect report_missed(hilda, id, absent: ["first", "second", "first"]).status() == 400
+    expect report_missed(hilda, id, absent: ["table"]).status() == 400
+    for player in [ann, bo] {
+      expect history(player) == ["booked 1"] and has_times(player, [whole_week()])
+    }
   })
 }
 

@@ -5,12 +5,22 @@ import /src/spans { Span }
 import ./calendar { slot, wait_until }
 import ./reading { history, id_of, latest }
 import ./steps {
-  add_version, enroll, offer_table, play, rate, remove, report_missed, report_played, retire,
-  sign_up,
+  add_version, enroll, log_in, offer_table, play, rate, remove, report_missed, report_played,
+  retire, sign_up,
 }
 import ./studies { book_monday, Monday, open_short_study, open_study, Staff }
 
 with scenarios
+
+test "a study with no versions has nothing to compare, and no totals" {
+  with_server(() => {
+    hilda = log_in("hilda")
+    expect hilda.get("/comparison").body == `{"shared_positions":[],"versions":[],"pairs":[]}`
+    expect hilda.get("/comparison?versions=1").status() == 400
+    expect hilda.get("/progress").body
+      == `{"totals":[],"orders":[{"order":[],"active":0,"left":0,"lacking_next":[]}]}`
+  })
+}
 
 test "the totals count only games played, and newcomers replace those who left" {
   with_server(() => {

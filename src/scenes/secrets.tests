@@ -55,8 +55,8 @@ test "a volunteer can't tell what a version is called, or what its rules are" {
     _ = worlds.secretly_either(
       owner: hilda,
       outsiders: [ann, bo, anonymous()],
-      () => hilda.post("/versions", `{"name":"Siege","rules":"Surround the king."}`),
-      () => hilda.post("/versions", `{"name":"Hunt","rules":"Five hounds chase one hare."}`),
+      () => add_version(hilda, "Siege", "Surround the king."),
+      () => add_version(hilda, "Hunt", "Five hounds chase one hare."),
     )
 
     offer_three_tables(hilda)

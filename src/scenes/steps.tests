@@ -53,11 +53,8 @@ pub fn add_historian(name: Str) -> TestClient {
   log_in(name)
 }
 
-pub fn add_version(client: TestClient, name: Str) -> Reply {
-  client.post(
-    "/versions",
-    json.object().put("name", name).put("rules", "Throw four sticks.").finish(),
-  )
+pub fn add_version(client: TestClient, name: Str, rules: Str = "Throw four sticks.") -> Reply {
+  client.post("/versions", json.object().put("name", name).put("rules", rules).finish())
 }
 
 pub fn retire(caller: TestClient, version: Int) -> Reply {

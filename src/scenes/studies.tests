@@ -22,13 +22,25 @@ pub fn open_short_study() -> Staff {
   staff
 }
 
+// A study on those terms with just one version, in which Hilda is her own assistant.
+pub fn open_small_study() -> Staff {
+  hilda = log_in("hilda")
+  expect add_version(hilda, "Race").status() == 201
+  expect set_terms(hilda, gap: 1, notice: 0, patience: 0).status() == 200
+  Staff { hilda, asa: hilda }
+}
+
 // Ann and Bo's session, with its id.
 pub data Monday { hilda: TestClient, asa: TestClient, ann: TestClient, bo: TestClient, id: Text }
 
-// In a short study, Ann and Bo offer this time, and are booked for version 1 at Asa's table, at
-// 10:00 on Monday. Ann moves first.
 pub fn book_monday(offered: Span = whole_week()) -> Monday {
-  Staff { hilda, asa } = open_short_study()
+  book_monday_in(open_short_study(), offered)
+}
+
+// Ann and Bo offer this time, and are booked for version 1 at the assistant's table, at 10:00 on
+// Monday. Ann moves first.
+pub fn book_monday_in(study: Staff, offered: Span = whole_week()) -> Monday {
+  Staff { hilda, asa } = study
   (ann, bo) = (enroll("ann", [offered]), enroll("bo", [offered]))
   _ = offer_table(asa, slot(0))
   expect history(ann) == ["booked 1"] and latest(ann, "side") == "first"

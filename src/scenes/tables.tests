@@ -1,7 +1,7 @@
 // Offering and withdrawing tables.
 import json
 import random
-import server/scenarios { TestClient, wait }
+import server/scenarios { Reply, TestClient, wait }
 import /src/main { with_server }
 import /src/spans { Span }
 import ./calendar { slot, wait_until }
@@ -9,7 +9,7 @@ import ./reading { booked_tables, history, latest }
 import ./steps {
   add_assistant, enroll, log_in, offer_table, report_missed, report_played, sign_up, withdraw_table,
 }
-import ./studies { open_short_study, open_study, Staff }
+import ./studies { open_short_study, open_small_study, open_study, Staff }
 
 with scenarios
 
@@ -28,6 +28,24 @@ test "an assistant offers one table at a time" {
     listed = abe.get("/tables")
     expect listed.int_at("items.size") == 4
     expect listed.json_at("items.0.time") == json.encode(slot(2, 8))
+  })
+}
+
+fn times_in(page: Reply) -> List<Span> {
+  List.filled_by(page.int_at("items.size"), i => {
+    json.try_decode<Span>(page.json_at("items.{i}.time")) else panic("it has a time")
+  })
+}
+
+test "tables are listed by their start, a page at a time" {
+  with_server(() => {
+    hilda = open_small_study().hilda
+    for day in [3, 1, 2] { expect offer_table(hilda, slot(day)).status() == 201 }
+    first = hilda.get("/tables?limit=2")
+    expect times_in(first) == [slot(1), slot(2)]
+    last = hilda.get("/tables?limit=2&from={first.text_at("next")}")
+    expect times_in(last) == [slot(3)] and last.json_at("next") == "null"
+    for limit in [0, 201] { expect hilda.get("/tables?limit={limit}").status() == 400 }
   })
 }
 
@@ -92,12 +110,7 @@ fn commitments(staff: TestClient) -> List<Span> {
   wait(2s)
   [
     "/tables?", "/sessions?status=booked&", "/sessions?status=played&", "/sessions?status=missed&",
-  ].flat_map(path => {
-    listed = staff.get("{path}limit=200")
-    List.filled_by(listed.int_at("items.size"), i => {
-      json.try_decode<Span>(listed.json_at("items.{i}.time")) else panic("it has a time")
-    })
-  })
+  ].flat_map(path => times_in(staff.get("{path}limit=200")))
 }
 
 test "a table is refused as an overlap just if its assistant is needed at another" (seed: u64) {

@@ -3,7 +3,7 @@ import server/scenarios
 import /src/main { with_server }
 import ./calendar { slot, wait_until }
 import ./reading { booked_tables, latest }
-import ./steps { enroll, offer_table, report_played, set_terms }
+import ./steps { enroll, log_in, offer_table, report_played, set_terms }
 import ./studies { open_study, Staff }
 
 with scenarios
@@ -21,6 +21,26 @@ test "the historian sets the terms, and the gap is fixed by the first booking" {
     expect booked_tables(asa) == [false, true]
     expect set_terms(hilda, gap: 3, notice: 0, patience: 0).contains("gap_is_fixed")
     expect set_terms(hilda, gap: 2, notice: 6, patience: 0).status() == 200
+  })
+}
+
+test "each term has to be sent, and is at most a year" {
+  with_server(() => {
+    hilda = log_in("hilda")
+    expect set_terms(hilda, gap: 8_760, notice: 8_760, patience: 8_760).status() == 200
+    for refused in [
+      set_terms(hilda, gap: 8_761, notice: 8_760, patience: 8_760),
+      set_terms(hilda, gap: 8_760, notice: 8_761, patience: 8_760),
+      set_terms(hilda, gap: 8_760, notice: 8_760, patience: 8_761),
+      hilda.put("/terms", `{"notice_hours":1,"patience_hours":1}`),
+      hilda.put("/terms", `{"gap_hours":1,"patience_hours":1}`),
+      hilda.put("/terms", `{"gap_hours":1,"notice_hours":1}`),
+    ] {
+      expect refused.status() == 400
+    }
+
+    expect hilda.get("/terms").body
+      == `{"gap_hours":8760,"notice_hours":8760,"patience_hours":8760}`
   })
 }
 

@@ -2,12 +2,16 @@
 import server/scenarios { anonymous, wait }
 import /src/main { with_server }
 import ./calendar { slot, wait_until, whole_week }
-import ./reading { booked_tables, first_totals, history, latest, records, retired_versions }
+import ./reading {
+  booked_tables, first_totals, history, latest, records, refusal_of, retired_versions,
+}
 import ./steps {
   add_version, enroll, kill_and_restart, log_in, offer_table, rate, report_played, restore, retire,
   sign_up,
 }
-import ./studies { book_monday, finish_monday, Monday, open_study, Staff }
+import ./studies {
+  book_monday, book_monday_in, finish_monday, Monday, open_small_study, open_study, Staff,
+}
 
 with scenarios
 
@@ -22,6 +26,16 @@ test "only the historian adds versions, and their names differ" {
     expect add_version(hilda, "race ").contains("name_taken")
     for id in 2..=24 { expect add_version(hilda, "Siege {id}").int_at("id") == id }
     expect add_version(hilda, "Hunt").contains("too_many_versions")
+  })
+}
+
+test "a version's name and rules are limited, and its rules may be left out" {
+  with_server(() => {
+    hilda = log_in("hilda")
+    expect add_version(hilda, "é".repeat(201)).status() == 400
+    expect add_version(hilda, "Race", "x".repeat(50_001)).status() == 400
+    added = hilda.post("/versions", `{"name":"Race"}`)
+    expect added.status() == 201 and added.int_at("id") == 1 and added.text_at("rules") == ""
   })
 }
 
@@ -47,6 +61,19 @@ test "a retired version isn't booked, and staff can still read it" {
     expect history(ann) == ["booked 2"]
     expect asa.get("/versions").json_at("items.0")
       == `{"id":1,"name":"Race","rules":"Throw four sticks.","retired":true}`
+  })
+}
+
+test "a retired version keeps its bookings and its name" {
+  with_server(() => {
+    Monday { hilda, ann, id, .. } = book_monday_in(open_small_study())
+    for _ in 0..2 { expect retire(hilda, 1).status() == 204 }
+    expect history(ann) == ["booked 1"]
+    expect refusal_of(add_version(hilda, "race")) == "409 name_taken"
+
+    wait_until(slot(0).starts)
+    expect report_played(hilda, id).status() == 204
+    expect first_totals(hilda) == "played 1, draw 1"
   })
 }
 
