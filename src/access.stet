@@ -16,8 +16,8 @@ pub type Historian = verbs.HasRole<Text, historian_role>
 
 pub fn role_name(role: Int) -> Str { ["volunteer", "assistant", "historian"][role] }
 
-// A historian may manage anyone's account but a historian's.
-pub fn permission_over(_: Historian, tx: Tx, id: Str) -> members.Permission {
+// A historian may set the role or the password of anyone but a historian.
+pub fn permission_to_edit(_: Historian, tx: Tx, id: Str) -> members.Permission {
   claim if succeeds {
     tx.members.get(id) is some(member) and member.role < historian_role
   }
@@ -26,8 +26,9 @@ pub fn permission_over(_: Historian, tx: Tx, id: Str) -> members.Permission {
   members.allowed_by_app()
 }
 
-// They may also remove a historian who was added before them. It can't work both ways, or whoever
-// had a leaked password could remove the historian who was added to shut them out.
+// A historian may remove a volunteer, an assistant or a historian who was added before them. It
+// can't work both ways, or whoever had a leaked password could remove the historian who was added
+// to shut them out.
 pub fn permission_to_remove(_: Historian, state: State, tx: Tx, id: Str) -> members.Permission {
   claim succeeds
     == (tx.members.get(id) is some(member)

@@ -10,7 +10,7 @@ import ./spans { Span }
 import ./state { State }
 
 // Whether all that pairing is told of this candidate is true.
-spec fn is_true(one: Candidate, state: State, time: Span, now: Moment) -> Bool {
+spec fn is_true_candidate(one: Candidate, state: State, time: Span, now: Moment) -> Bool {
   person = state.volunteers.row(one.id) else return false
   choice.is_free(state, person, time)
     and one.diary == person.diary
@@ -36,7 +36,7 @@ spec fn could_play(state: State, id: Str, time: Span) -> Bool {
 fn candidate_for(state: State, tally: Tally, id: Str, time: Span, now: Moment) -> Candidate? {
   proved require tally.is_of(state)
   claim (result is not none) == could_play(state, id, time)
-  claim if result is some(one) { one.id == id and is_true(one, state, time, now) }
+  claim if result is some(one) { one.id == id and is_true_candidate(one, state, time, now) }
 
   try state.volunteers.read(id, player => {
     if not player.is_free(time, state.terms.gap()) { return none }
@@ -61,7 +61,7 @@ fn candidate_for(state: State, tally: Tally, id: Str, time: Span, now: Moment) -
 
 // Whether these are all of those who could play, in any order.
 spec fn has_everyone(queue: [Candidate], state: State, time: Span, now: Moment) -> Bool {
-  every one in queue { is_true(one, state, time, now) } and every id: Text {
+  every one in queue { is_true_candidate(one, state, time, now) } and every id: Text {
     if could_play(state, id, time) {
       any one in queue { one.id == id }
     }
@@ -93,7 +93,7 @@ pub fn queue_for(state: State, time: Span, now: Moment) -> List<Candidate> {
 
   var queue = List<Candidate>()
   for done, id in waiting {
-    invariant every one in queue { is_true(one, state, time, now) }
+    invariant every one in queue { is_true_candidate(one, state, time, now) }
     invariant every i in 0..done {
       if could_play(state, waiting[i], time) {
         any one in queue { one.id == waiting[i] }
@@ -181,7 +181,7 @@ pub fn first_with_a_pair(state: State, times: [Span], now: Moment) -> Size? {
 
     var queue = List<Candidate>()
     for done, (id, can_play) in people {
-      invariant every one in queue { is_true(one, state, time, now) }
+      invariant every one in queue { is_true_candidate(one, state, time, now) }
       invariant every i in 0..done {
         if people[i].1[place] and could_play(state, people[i].0, time) {
           any one in queue { one.id == people[i].0 }

@@ -123,6 +123,8 @@ fn count_as_played(edit state: State, now: Moment, id: Str, missed: Session) {
 
 fn add_game(edit state: State, now: Moment, player_id: Str, game: Game) {
   var player = state.volunteer(player_id)
+
+  // allow(slow-guard): It checks one diary, which has at most a game for each of 24 versions.
   player.diary.add_late(game)
   player.waiting_since = now
   state.volunteers.put(player_id, player)

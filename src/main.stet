@@ -50,12 +50,12 @@ claim never uses members.delete_account
 // A historian can't be given a lower role, and then be removed as anyone else can. Nor can anyone
 // be made one, who would have no number.
 claim before members.set_role(_, id, role, _, _) inside saved_state.Database.write {
-  role < access.historian_role and access.permission_over(id: id) returned _
+  role < access.historian_role and access.permission_to_edit(id: id) returned _
 }
 
-// Only a historian can replace a password, since `permission_over` takes one as its caller.
+// Only a historian can replace a password, since `permission_to_edit` takes one as its caller.
 claim before members.set_password(_, id, _, _, _) inside saved_state.Database.write {
-  access.permission_over(id: id) returned _
+  access.permission_to_edit(id: id) returned _
 }
 
 claim never uses members.new_password

@@ -49,7 +49,7 @@ fn play_of(state: State, id: Str, side: Side) -> Play {
 }
 
 // It's one player's seat in a played session, with the score that they gave it.
-spec fn is_true(play: Play, state: State) -> Bool {
+spec fn is_played_seat(play: Play, state: State) -> Bool {
   state.sessions.row(play.session) is some(session)
     and session.status is :played(_)
     and play.player == (if play.side is :first { session.first } else { session.second })
@@ -59,7 +59,7 @@ spec fn is_true(play: Play, state: State) -> Bool {
 
 // They're in order of start and then session id, with the first side first.
 pub fn all(state: State) -> List<Play> {
-  claim every play in result { is_true(play, state) }
+  claim every play in result { is_played_seat(play, state) }
 
   // Each seat in a played session is listed just once.
   claim every id: Text {

@@ -7,8 +7,8 @@ import server/store
 import ./access { historian_role, volunteer_role }
 import ./diary { VersionId }
 import ./ratings { Rating }
-import ./routes/pages { Page }
-import ./routes/sessions { OwnWanted, PlayerView, Wanted }
+import ./routes/pages { Page, PageQuery }
+import ./routes/sessions { PlayerView, SessionQuery }
 import ./routes/terms { TermsBody }
 import ./routes/times { TimesView }
 import ./spans { Span }
@@ -18,24 +18,23 @@ import ./state { State, Version }
 pub type Asked =
   | terms
   | times
-  | sessions(OwnWanted)
+  | sessions(PageQuery)
   | offer(List<Span>)
   | drop_out(id: Text)
   | rate(id: Text, rating: Rating)
 
-type Outcome =
+type Answer =
   | terms(TermsBody)
   | times(TimesView)
   | sessions(Page<PlayerView>)
   | done
   | refused(error.Error)
 
-fn reply_to(edit state: State, viewer: Str, now: Moment, asked: Asked) -> Outcome {
+fn run_route(edit state: State, viewer: Str, now: Moment, asked: Asked) -> Answer {
   match asked {
     :terms => :terms(terms.view(state))
     :times => :times(times.own_times(state, viewer))
-    :sessions(wanted) =>
-      :sessions(sessions.own_sessions(state, now, viewer, volunteer_role, wanted))
+    :sessions(query) => :sessions(sessions.own_sessions(state, now, viewer, volunteer_role, query))
     :offer(offered) => {
       times.check_count(state, viewer, offered)
       :times(times.replace_times(edit state, now, viewer, offered))
@@ -51,11 +50,11 @@ fn reply_to(edit state: State, viewer: Str, now: Moment, asked: Asked) -> Outcom
   }
 }
 
-fn outcome_of(state: State, viewer: Str, now: Moment, asked: Asked) -> Outcome {
+fn answer_to(state: State, viewer: Str, now: Moment, asked: Asked) -> Answer {
   var draft = copy state
 
   // allow(lost-edit): Only the reply is wanted.
-  reply_to(edit draft, viewer, now, asked) catch refusal { :refused(refusal) }
+  run_route(edit draft, viewer, now, asked) catch refusal { :refused(refusal) }
 }
 
 // No reply or refusal changes if the versions are swapped for any others.
@@ -72,7 +71,7 @@ pub fn versions_change_no_reply(
 
   // allow(lost-edit): It's only compared with the real study.
   other.versions = copy versions
-  (one, another) = (outcome_of(state, viewer, now, asked), outcome_of(other, viewer, now, asked))
+  (one, another) = (answer_to(state, viewer, now, asked), answer_to(other, viewer, now, asked))
   proof_only(identical(one, another))
 }
 
@@ -102,11 +101,11 @@ pub fn list_shows_only_own_seats(
   viewer: Str,
   role: Int,
   now: Moment,
-  wanted: OwnWanted,
+  query: PageQuery,
 ) -> ProofOnly<Bool> fails nothing {
   claim result
 
-  page = sessions.own_sessions(state, now, viewer, role, wanted)
+  page = sessions.own_sessions(state, now, viewer, role, query)
   proof_only(
     every item in page.items {
       seat_in(state, now, item.id, viewer) is some(seat)
@@ -136,7 +135,7 @@ pub fn opponents_change_no_reply(
   claim result
 
   if asked is :sessions(_) { return proof_only(true) }
-  (one, another) = (outcome_of(a, viewer, now, asked), outcome_of(b, viewer, now, asked))
+  (one, another) = (answer_to(a, viewer, now, asked), answer_to(b, viewer, now, asked))
   prove if look_alike(a, b, viewer, now) and asked is :terms { identical(one, another) }
   prove if look_alike(a, b, viewer, now) and asked is :times { identical(one, another) }
   prove if look_alike(a, b, viewer, now) and asked is :offer(_) { identical(one, another) }
@@ -158,7 +157,7 @@ pub fn ratings_change_no_list(
   state: State,
   people: Members,
   role: Int,
-  wanted: Wanted,
+  query: SessionQuery,
   others: store.Table<(Text, Text), Rating>,
 ) -> ProofOnly<Bool> fails nothing {
   claim if role < historian_role { result }
@@ -168,8 +167,8 @@ pub fn ratings_change_no_list(
   // allow(lost-edit): It's only compared with the real study.
   other.ratings = copy others
   (one, another) = (
-    sessions.all_sessions(state, people, role, wanted),
-    sessions.all_sessions(other, people, role, wanted),
+    sessions.all_sessions(state, people, role, query),
+    sessions.all_sessions(other, people, role, query),
   )
   proof_only(identical(one, another))
 }

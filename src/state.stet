@@ -49,7 +49,8 @@ pub type GapHours = Int where 1 <= it <= hours_in_year
 pub type Hours = Int where 0 <= it <= hours_in_year
 
 // The gap is between a player's games, and the notice between a booking and its session. Patience
-// is how long a player waits for a better pairing before a compromise will do.
+// is how long a player must have waited for a compromise to be booked. That wait is counted to the
+// table's start, and not to the time of booking.
 pub data Terms { gap_hours: GapHours = 48, notice_hours: Hours = 24, patience_hours: Hours = 120 }
 
 pub fn Terms.gap(self) -> Duration { 1h * @gap_hours }

@@ -9,7 +9,7 @@ proof fn bookable_is_true(
   time: Span,
   now: Moment,
 ) {
-  require is_true(a, state, time, now) and is_true(b, state, time, now)
+  require is_true_candidate(a, state, time, now) and is_true_candidate(b, state, time, now)
   claim pairing.is_bookable(a, b, version) == choice.can_book(state, a.id, b.id, version, time, now)
   claim if choice.can_meet(state, a.id, b.id, version, time) {
     pairing.surplus_of(a, b, version) == choice.surplus_of(state, a.id, b.id, version)

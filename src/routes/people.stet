@@ -10,7 +10,7 @@ import /src/access { Historian }
 import /src/closing
 import /src/ratings
 import /src/state { database, State }
-import ./pages { Page, PageSize }
+import ./pages { Page, PageQuery }
 
 pub fn add_routes(edit router: http.Router<Text>) {
   router.read("GET /me", show_self)
@@ -35,16 +35,14 @@ fn show_self(caller: SignedIn<Text>) -> PersonView {
   view(error.found(database.members().get(caller.id)))
 }
 
-data Wanted is http.Query { from: Text = "", limit: PageSize = 50 }
-
-fn list(_: Historian, wanted: Wanted) -> Page<PersonView> {
-  page = database.members().list(wanted.from, wanted.limit)
+fn list(_: Historian, query: PageQuery) -> Page<PersonView> {
+  page = database.members().list(query.from, query.limit)
   Page { items: page.items.map(view), next: page.next }
 }
 
 fn appoint(historian: Historian, request: Request, id: Str) -> Response {
   database.write(request, historian.caller, (state, tx) => {
-    permission = access.permission_over(historian, tx, id)
+    permission = access.permission_to_edit(historian, tx, id)
     if access.may_play(tx, id) { closing.leave(edit state, tx.now, id) }
     members.set_role(edit tx, id, access.assistant_role, permission, database)
     http.empty(204)
@@ -73,7 +71,7 @@ fn set_password(
   _ = account.password_in(request)  // so that a missing one is refused as it is on joining
   hash = members.hash_password(new.read().password, database)
   database.write(request, historian.caller, (_, tx) => {
-    permission = access.permission_over(historian, tx, id)
+    permission = access.permission_to_edit(historian, tx, id)
     members.set_password(edit tx, id, hash, permission, database)
     http.empty(204)
   })

@@ -34,7 +34,7 @@ fn count_games(state: State, version: VersionId, outcome: Outcome) -> Int {
   state.sessions.count_by(it => it.outcome, (version, outcome.name))
 }
 
-spec fn is_true(totals: Totals, state: State) -> Bool {
+spec fn counts_each_game(totals: Totals, state: State) -> Bool {
   totals.first_won == games(state, totals.version, :first_won)
     and totals.second_won == games(state, totals.version, :second_won)
     and totals.draw == games(state, totals.version, :draw)
@@ -43,7 +43,7 @@ spec fn is_true(totals: Totals, state: State) -> Bool {
 }
 
 fn totals_of(state: State, version: VersionId) -> Totals {
-  claim result.version == version and is_true(result, state)
+  claim result.version == version and counts_each_game(result, state)
 
   first_won = count_games(state, version, :first_won)
   second_won = count_games(state, version, :second_won)
@@ -85,7 +85,7 @@ data Progress is Json { totals: List<Totals>, orders: List<Cohort> }
 fn progress(state: State) -> Progress {
   // Each version has its totals, which count every session that was played and no other.
   claim result.totals.map(totals => totals.version) == state.versions.entries().map(row => row.0)
-  claim every totals in result.totals { is_true(totals, state) }
+  claim every totals in result.totals { counts_each_game(totals, state) }
 
   Progress {
     totals: state.versions.all().keys().map(version => totals_of(state, version)),

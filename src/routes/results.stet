@@ -14,19 +14,19 @@ pub fn add_routes(edit router: http.Router<Text>) {
   router.read("GET /results.csv", export)
 }
 
-data Wanted { versions: Text? = none }
-Wanted is http.Query { null_is_none = false }
+data ComparisonQuery { versions: Text? = none }
+ComparisonQuery is http.Query { null_is_none = false }
 
-fn compare(_: Historian, request: Request, wanted: Wanted) -> Comparison {
+fn compare(_: Historian, request: Request, query: ComparisonQuery) -> Comparison {
   database.read(request, state => {
-    covered = covered_versions(state, wanted)
+    covered = covered_versions(state, query)
     comparison.compare(plays.all(state), covered)
   })
 }
 
-fn covered_versions(state: State, wanted: Wanted) -> List<VersionId> {
+fn covered_versions(state: State, query: ComparisonQuery) -> List<VersionId> {
   known = state.versions.all().keys()
-  listed = wanted.versions else return known
+  listed = query.versions else return known
   numbers = listed.split(',').list()
   covered = known.filter(version => numbers.has("{version}"))
 

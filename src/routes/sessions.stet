@@ -12,7 +12,7 @@ import /src/ratings { Rating }
 import /src/session { Absentees, Canceler, every_stage, Outcome, Stage }
 import /src/spans { Span }
 import /src/state { database, State }
-import ./pages { Page, PageSize }
+import ./pages { Page, PageQuery, PageSize }
 
 pub fn add_routes(edit router: http.Router<Text>) {
   router.read("GET /me/sessions", list_own)
@@ -41,11 +41,9 @@ pub data PlayerView {
 
 pub PlayerView is Json { writes_null = true }
 
-pub data OwnWanted is http.Query { from: Text = "", limit: PageSize = 50 }
-
-fn list_own(caller: SignedIn<Text>, request: Request, wanted: OwnWanted) -> Page<PlayerView> {
+fn list_own(caller: SignedIn<Text>, request: Request, query: PageQuery) -> Page<PlayerView> {
   now = Clock.now()
-  database.read(request, state => own_sessions(state, now, caller.id, caller.role, wanted))
+  database.read(request, state => own_sessions(state, now, caller.id, caller.role, query))
 }
 
 pub fn own_sessions(
@@ -53,11 +51,11 @@ pub fn own_sessions(
   now: Moment,
   member_id: Str,
   role: Int,
-  wanted: OwnWanted,
+  query: PageQuery,
 ) -> Page<PlayerView> {
   latest = ratings.latest_start(state, now, member_id)
   own = state.sessions.all_with_key(it => it.player, member_id).reversed()
-  page = own.page(wanted.from, wanted.limit, (id, session) => PlayerView {
+  page = own.page(query.from, query.limit, (id, session) => PlayerView {
     id,
     status: session.stage(),
     place: session.place,
@@ -126,16 +124,21 @@ pub data StaffView is Json {
   second_rating: Rating?? = none,
 }
 
-pub data Wanted is http.Query { status: Stage? = none, from: Text = "", limit: PageSize = 50 }
+pub data SessionQuery is http.Query { status: Stage? = none, from: Text = "", limit: PageSize = 50 }
 
-fn list(caller: Staff<Text>, request: Request, wanted: Wanted) -> Page<StaffView> {
+fn list(caller: Staff<Text>, request: Request, query: SessionQuery) -> Page<StaffView> {
   people = database.members()
-  database.read(request, state => all_sessions(state, people, caller.role, wanted))
+  database.read(request, state => all_sessions(state, people, caller.role, query))
 }
 
-pub fn all_sessions(state: State, people: Members, role: Int, wanted: Wanted) -> Page<StaffView> {
-  listed = state.sessions.all_by(it => it.schedule).under(wanted.status?.name else every_stage)
-  page = listed.page(wanted.from, wanted.limit, (id, session) => StaffView {
+pub fn all_sessions(
+  state: State,
+  people: Members,
+  role: Int,
+  query: SessionQuery,
+) -> Page<StaffView> {
+  listed = state.sessions.all_by(it => it.schedule).under(query.status?.name else every_stage)
+  page = listed.page(query.from, query.limit, (id, session) => StaffView {
     id,
     status: session.stage(),
     place: session.place,

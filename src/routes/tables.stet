@@ -7,7 +7,7 @@ import /src/access
 import /src/closing
 import /src/spans { Span }
 import /src/state { database, Table }
-import ./pages { Page, PageSize }
+import ./pages { Page, PageQuery }
 
 const max_upcoming_tables = 5_000
 const max_length = 12h
@@ -35,13 +35,11 @@ fn view(id: Str, table: Table) -> TableView {
   }
 }
 
-data Wanted is http.Query { from: Text = "", limit: PageSize = 50 }
-
-fn list(_: Staff<Text>, request: Request, wanted: Wanted) -> Page<TableView> {
+fn list(_: Staff<Text>, request: Request, query: PageQuery) -> Page<TableView> {
   now = Clock.now()
   database.read(request, state => {
     upcoming = state.tables.all_by(it => it.starts).after(now)
-    page = upcoming.page(wanted.from, wanted.limit, (id, table) => view(id, table))
+    page = upcoming.page(query.from, query.limit, (id, table) => view(id, table))
     Page { items: page.items, next: page.next }
   })
 }
