@@ -1,5 +1,6 @@
 // Fills free tables. A change that may make a booking possible only marks tables for review, and a
 // background job then tries each in a change of its own, so no request waits for the whole study.
+// The tables that are due form a line, in order of their `next_try`.
 import server/saved_state { Tx }
 import ./candidates
 import ./choice
@@ -36,8 +37,7 @@ pub fn review_tables(edit state: State, now: Moment, is_affected: fn(Table) -> B
     state.tables.row(id) is some(table) and not table.is_due(now)
   }
 
-  // They're all due at once. The job goes by these times, so they're staggered, earliest table
-  // first.
+  // They join the line together, earliest table first.
   for place, id in affected {
     invariant every other: Text {
       if (old state).tables.row(other) is some(was) and was.is_due(now) {
@@ -45,8 +45,20 @@ pub fn review_tables(edit state: State, now: Moment, is_affected: fn(Table) -> B
       }
     }
 
-    _ = state.tables.update(id, row => { row.next_try = now - 1us * (affected.size - place) })
+    _ = state.tables.update(id, row => { row.next_try = place_in_line(now, affected.size - place) })
   }
+}
+
+pub fn review_all_tables(edit state: State, now: Moment) {
+  review_tables(edit state, now, _ => true)
+}
+
+// A `next_try` that's due at once, this many places ahead of a table that's offered now.
+fn place_in_line(now: Moment, places_ahead: Int) -> Moment { now - 1us * places_ahead }
+
+// The job only saves a step that changes its table's `next_try`, so this always differs from that.
+fn back_of_line(table: Table, now: Moment) -> Moment {
+  if table.next_try == some(now) { place_in_line(now, 1) } else { now }
 }
 
 // Each booking that's made or given up changes which orders the study lacks. That can make a pair
@@ -96,14 +108,17 @@ pub fn try_table(edit state: State, edit tx: Tx, table_id: Str) {
       and earliest_to_fill(state, table.time, tx.now) is some(earlier_id) {
     settle(edit state, edit tx, earlier_id, proposal_for(state, state.table(earlier_id), tx.now))
 
-    // It goes to the back of the line, so that any other earlier tables are filled in their own
-    // turns, which needs no search. The job only saves a step that changes this time.
-    turn: Moment = if table.next_try == some(tx.now) { tx.now - 1us } else { tx.now }
-    _ = state.tables.update(table_id, row => { row.next_try = turn })
+    // Any other earlier tables are then filled in their own turns, which needs no search.
+    _ = state.tables.update(table_id, row => { row.next_try = back_of_line(table, tx.now) })
   } else {
     settle(edit state, edit tx, table_id, proposal)
   }
 }
+
+// The table that `earliest_to_fill` wants is usually one of the first few, and to look at them all
+// is slow if many people are free. Each search reads everyone again, so the next is much wider.
+const first_search_size = 16
+const search_growth = 16
 
 // The earliest table before this time that's due to be tried, and can be filled.
 fn earliest_to_fill(state: State, time: Span, now: Moment) -> Text? {
@@ -133,7 +148,7 @@ fn earliest_to_fill(state: State, time: Span, now: Moment) -> Text? {
       state.tables.row(due[i]) is some(table)
         and table.time == times[i]
         and table.time.starts < time.starts
-        and is_open(state, table, now)
+        and takes_bookings(state, table, now)
     }
 
     invariant every one in due {
@@ -145,7 +160,7 @@ fn earliest_to_fill(state: State, time: Span, now: Moment) -> Text? {
     }
 
     table = state.table(id)
-    if table.is_due(now) and is_open(state, table, now) {
+    if table.is_due(now) and takes_bookings(state, table, now) {
       due.push(id)
       times.push(table.time)
     }
@@ -159,23 +174,31 @@ fn earliest_to_fill(state: State, time: Span, now: Moment) -> Text? {
     }
   }
 
-  // It's usually one of the first few, and to look at them all is slow if many people are free.
-  var count = min(16, times.size)
+  var count = min(first_search_size, times.size)
   loop {
     invariant 0 <= count <= times.size
 
     if candidates.first_with_a_pair(state, times[..count], now) is some(place) { return due[place] }
     if count == times.size { return none }
-    count = min(16 * count, times.size)
+    count = min(search_growth * count, times.size)
   }
 }
 
-fn is_open(state: State, table: Table, now: Moment) -> Bool {
+fn takes_bookings(state: State, table: Table, now: Moment) -> Bool {
   table.session is none and now < state.terms.booking_closes(table.time)
 }
 
+data Seating { first: Text, second: Text, version: VersionId }
+
+// Who should be booked at a table, or why nobody can be.
+type Proposal =
+  | seated(Seating)
+  | closed           // It's taken, or its notice has begun.
+  | too_few_players  // Fewer than two people could play at it.
+  | no_pair          // Some could, but no two of them can be paired yet.
+
 fn proposal_for(state: State, table: Table, now: Moment) -> Proposal {
-  if is_open(state, table, now) { propose(state, table.time, now) } else { :no_pair }
+  if takes_bookings(state, table, now) { choose_seating(state, table.time, now) } else { :closed }
 }
 
 // Books the table, or else says when to try it again.
@@ -192,10 +215,8 @@ inline fn settle(edit state: State, edit tx: Tx, table_id: Str, proposal: Propos
   }
 }
 
-data Seating { first: Text, second: Text, version: VersionId }
-type Proposal = seated(Seating) | no_pair | too_few_players
-
-fn propose(state: State, time: Span, now: Moment) -> Proposal {
+// Chooses the players, the version and the sides, from those who are free at this time.
+fn choose_seating(state: State, time: Span, now: Moment) -> Proposal {
   claim if result is :seated(Seating { first, second, version }) {
     choice.is_best_pair(state, first, second, version, time, now)
   } else {
@@ -222,8 +243,7 @@ fn propose(state: State, time: Span, now: Moment) -> Proposal {
 }
 
 // Whether either player is free for an earlier table that's due to be tried, as when a change has
-// arrived since the job passed it. A table in its last hour of booking waits for no other, so that
-// a busy job can't keep it empty.
+// arrived since the job passed it. In this time's last hour of booking, that no longer counts.
 fn is_free_earlier(state: State, seating: Seating, time: Span, now: Moment) -> Bool {
   proved require state.volunteers.has(seating.first) and state.volunteers.has(seating.second)
   claim if not result {
@@ -231,7 +251,7 @@ fn is_free_earlier(state: State, seating: Seating, time: Span, now: Moment) -> B
       and not choice.has_earlier_chance(state, seating.second, time, now)
   }
 
-  if now >= state.terms.booking_closes(time) - 1h { return false }
+  if now >= state.terms.last_hour(time) { return false }
 
   (first, second) = (state.volunteer(seating.first), state.volunteer(seating.second))
   gap = state.terms.gap()

@@ -127,7 +127,7 @@ pub fn leave(edit state: State, now: Moment, member_id: Str) {
     if not is_reported(state, state.table(table_id)) { remove_table(edit state, table_id) }
   }
 
-  booking.review_tables(edit state, now, _ => true)
+  booking.review_all_tables(edit state, now)
 }
 
 // The players may have learned the version by now, and only the assistant's report can say.

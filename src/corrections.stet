@@ -118,7 +118,7 @@ fn count_as_played(edit state: State, now: Moment, id: Str, missed: Session) {
 
   add_game(edit state, now, missed.first, missed.game(id, :first))
   add_game(edit state, now, missed.second, missed.game(id, :second))
-  booking.review_tables(edit state, now, _ => true)
+  booking.review_all_tables(edit state, now)
 }
 
 fn add_game(edit state: State, now: Moment, player_id: Str, game: Game) {

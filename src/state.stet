@@ -20,7 +20,10 @@ pub data Table {
   place: Text,
   time: Span,
   session: Text? = none,
-  next_try: Moment? = none,      // when the booking job should next try to fill it
+
+  // When the booking job should next try to fill it. The job takes due tables in this order, so
+  // once the time has come it's also a place in line, which src/booking.stet sets by microseconds.
+  next_try: Moment? = none,
   lacked_players: Bool = false,  // At its last try, fewer than two people could have played at it.
 }
 
@@ -61,6 +64,9 @@ pub fn Terms.booking_closes(self, time: Span) -> Moment { time.starts - 1h * @no
 
 // A compromise is only booked from this time.
 pub fn Terms.last_call(self, time: Span) -> Moment { @booking_closes(time) - 24h }
+
+// From this time a table waits for no earlier one, so that a busy job can't keep it empty.
+pub fn Terms.last_hour(self, time: Span) -> Moment { @booking_closes(time) - 1h }
 
 // A volunteer's or a historian's key is their member id, and a rating's is that and its session's
 // id.

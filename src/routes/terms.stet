@@ -34,7 +34,7 @@ fn set(historian: Historian, request: Request, new: TermsBody) -> Response {
       patience_hours: new.patience_hours,
     }
 
-    booking.review_tables(edit state, tx.now, _ => true)
+    booking.review_all_tables(edit state, tx.now)
     http.json_of(200, new)
   })
 }

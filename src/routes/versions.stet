@@ -49,7 +49,7 @@ fn add(historian: Historian, request: Request, new: NewVersion) -> Response {
     id = state.versions.size() + 1
     version = Version { name: new.name, rules: new.rules }
     state.versions.insert(id, version)
-    booking.review_tables(edit state, tx.now, _ => true)
+    booking.review_all_tables(edit state, tx.now)
     Created(view(id, version)).respond()
   })
 }
@@ -74,7 +74,7 @@ fn set_retired(
     version = error.found(state.versions.get(id))
     if version.is_retired != is_retired {
       state.versions.put(id, Version { ..version, is_retired })
-      booking.review_tables(edit state, tx.now, _ => true)
+      booking.review_all_tables(edit state, tx.now)
     }
 
     http.empty(204)
