@@ -22,6 +22,7 @@ pub fn record_played(edit state: State, now: Moment, id: Str, outcome: Outcome, 
 pub fn record_missed(edit state: State, now: Moment, id: Str, absent: [Side], notes: Str) {
   session = reportable(state, now, id)
   close(edit state, id, Session { ..session, status: :missed, notes, absent: absentees(absent) })
+
   state.ratings.remove((session.first, id))
   state.ratings.remove((session.second, id))
   for side in absent {

@@ -19,7 +19,8 @@ import ./routes/accounts
 import ./routes/people
 import ./routes/times
 import ./routes/tables
-import ./routes/sessions
+import ./routes/own_sessions
+import ./routes/staff_sessions
 import ./routes/terms
 import ./routes/progress
 import ./routes/results
@@ -74,7 +75,8 @@ fn add_routes(edit router: http.Router<Text>) {
   router.background(
     () => jobs.when_due(database, state => state.tables.times(it => it.next_try), booking.try_table)
   )
-  sessions.add_routes(edit router)
+  own_sessions.add_routes(edit router)
+  staff_sessions.add_routes(edit router)
   terms.add_routes(edit router)
   progress.add_routes(edit router)
   results.add_routes(edit router)

@@ -7,8 +7,9 @@ import server/store
 import ./access { historian_role, volunteer_role }
 import ./diary { VersionId }
 import ./ratings { Rating }
+import ./routes/own_sessions { PlayerView }
 import ./routes/pages { Page, PageQuery }
-import ./routes/sessions { PlayerView, SessionQuery }
+import ./routes/staff_sessions { SessionQuery }
 import ./routes/terms { TermsBody }
 import ./routes/times { TimesView }
 import ./spans { Span }
@@ -34,17 +35,17 @@ fn run_route(edit state: State, viewer: Str, now: Moment, asked: Asked) -> Answe
   match asked {
     :terms => :terms(terms.view(state))
     :times => :times(times.own_times(state, viewer))
-    :sessions(query) => :sessions(sessions.own_sessions(state, now, viewer, volunteer_role, query))
+    :sessions(query) => :sessions(own_sessions.page_for(state, now, viewer, volunteer_role, query))
     :offer(offered) => {
       times.check_count(state, viewer, offered)
       :times(times.replace_times(edit state, now, viewer, offered))
     }
     :drop_out(id) => {
-      sessions.drop_out_of_own(edit state, now, viewer, id)
+      own_sessions.drop_out_of_own(edit state, now, viewer, id)
       :done
     }
     :rate(id, rating) => {
-      sessions.rate_own(edit state, now, viewer, id, rating)
+      own_sessions.rate_own(edit state, now, viewer, id, rating)
       :done
     }
   }
@@ -105,7 +106,7 @@ pub fn list_shows_only_own_seats(
 ) -> ProofOnly<Bool> fails nothing {
   claim result
 
-  page = sessions.own_sessions(state, now, viewer, role, query)
+  page = own_sessions.page_for(state, now, viewer, role, query)
   proof_only(
     every item in page.items {
       seat_in(state, now, item.id, viewer) is some(seat)
@@ -167,8 +168,8 @@ pub fn ratings_change_no_list(
   // allow(lost-edit): It's only compared with the real study.
   other.ratings = copy others
   (one, another) = (
-    sessions.all_sessions(state, people, role, query),
-    sessions.all_sessions(other, people, role, query),
+    staff_sessions.page_for(state, people, role, query),
+    staff_sessions.page_for(other, people, role, query),
   )
   proof_only(identical(one, another))
 }
