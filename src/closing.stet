@@ -1,4 +1,6 @@
 // The ways in which a booked session ends.
+part proofs/closing
+
 import error
 import ./booking
 import ./diary { Side }
@@ -22,7 +24,6 @@ pub fn record_played(edit state: State, now: Moment, id: Str, outcome: Outcome, 
 pub fn record_missed(edit state: State, now: Moment, id: Str, absent: [Side], notes: Str) {
   session = reportable(state, now, id)
   close(edit state, id, Session { ..session, status: :missed, notes, absent: absentees(absent) })
-
   state.ratings.remove((session.first, id))
   state.ratings.remove((session.second, id))
   for side in absent {
@@ -62,73 +63,38 @@ pub fn withdraw_table(edit state: State, now: Moment, table_id: Str) {
   if table.session is some(id) { review_after_closing(edit state, now, id) }
 }
 
-spec fn is_released(state: State, player_id: Str) -> Bool {
-  state.volunteers.row(player_id) is some(player) and player.diary.booked is none
-}
-
-// It was booked, and has been canceled and its players released.
-pub spec fn is_canceled(before: State, after: State, id: Str, by: Canceler) -> Bool {
-  before.sessions.row(id) is some(was)
-    and was.status is :booked
-    and after.sessions.row(id)
-      == some(Session { ..was, status: :canceled, notes: "", canceled_by: by })
-    and is_released(after, was.first)
-    and is_released(after, was.second)
-}
-
-// Any session that has changed was canceled, and all experience is as it was.
-spec fn only_canceled(before: State, after: State) -> Bool {
-  every id: Text {
-    if after.sessions.row(id) != before.sessions.row(id) {
-      after.sessions.row(id)?.canceled_by is some(by) and is_canceled(before, after, id, by)
-    }
-  }
-    and every id: Text {
-      after.volunteers.row(id)?.diary.played == before.volunteers.row(id)?.diary.played
-    }
-}
-
-// Any session that has changed names this member, or else has lost its table.
-spec fn only_blames(before: State, after: State, member_id: Str) -> Bool {
-  every id: Text {
-    if after.sessions.row(id) != before.sessions.row(id) and after.sessions.row(id) is some(new) {
-      match new.canceled_by {
-        some(:first) => new.first == member_id
-        some(:second) => new.second == member_id
-        some(:table) => after.tables.row(new.table) is none
-        else => false
-      }
-    }
-  }
-}
-
-// Takes someone out of play for good, and withdraws any tables of theirs. Their games stay, and a
-// session that has begun is left for its report.
+// Takes someone out of the study for good, whatever their role. Their games stay, and a session
+// that has begun is left for its report.
 pub fn leave(edit state: State, now: Moment, member_id: Str) {
-  claim if invariants.all_hold(old state) { invariants.all_hold(state) }
+  claim stays_sound_so_far(old state, state, member_id)
 
-  if state.volunteers.get(member_id) is some(volunteer) {
-    if volunteer.diary.booked is some(game) and now < game.time.starts {
-      cancel(edit state, game.session, player_on(game.side))
-    }
+  stop_playing(edit state, now, member_id)
+  withdraw_upcoming_tables(edit state, now, member_id)
+  booking.review_all_tables(edit state, now)
+}
 
-    _ = state.volunteers.update(member_id, leaver => {
-      leaver.has_left = true
-      leaver.times = []
-    })
+fn stop_playing(edit state: State, now: Moment, member_id: Str) {
+  claim stays_sound_so_far(old state, state, member_id)
+
+  volunteer = state.volunteers.get(member_id) else return
+  if volunteer.diary.booked is some(game) and now < game.time.starts {
+    cancel(edit state, game.session, player_on(game.side))
   }
 
+  _ = state.volunteers.update(member_id, leaver => {
+    leaver.has_left = true
+    leaver.times = []
+  })
+}
+
+fn withdraw_upcoming_tables(edit state: State, now: Moment, member_id: Str) {
   own_tables = state.tables.all_by(it => it.assistant).under(member_id)
   for table_id in own_tables.after((member_id, now)).keys() {
-    invariant only_canceled(old state, state)
-    invariant state.volunteers.row(member_id)?.has_left != false
-    invariant if invariants.all_hold(old state) { invariants.all_hold(state) }
-    invariant if invariants.all_hold(old state) { only_blames(old state, state, member_id) }
+    invariant only_cancels_so_far(old state, state, member_id)
+    invariant stays_sound_so_far(old state, state, member_id)
 
     if not is_reported(state, state.table(table_id)) { remove_table(edit state, table_id) }
   }
-
-  booking.review_all_tables(edit state, now)
 }
 
 // The players may have learned the version by now, and only the assistant's report can say.
@@ -199,4 +165,19 @@ fn review_after_closing(edit state: State, now: Moment, id: Str) {
       or first.offers(table.time)
       or second.offers(table.time)
   })
+}
+
+// For claims about `cancel`: the session was booked, and is now canceled, with its players
+// released.
+pub spec fn is_canceled(before: State, after: State, id: Str, by: Canceler) -> Bool {
+  before.sessions.row(id) is some(was)
+    and was.status is :booked
+    and after.sessions.row(id)
+      == some(Session { ..was, status: :canceled, notes: "", canceled_by: by })
+    and is_released(after, was.first)
+    and is_released(after, was.second)
+}
+
+spec fn is_released(state: State, player_id: Str) -> Bool {
+  state.volunteers.row(player_id) is some(player) and player.diary.booked is none
 }

@@ -22,7 +22,7 @@ pub fn add_routes(edit router: http.Router<Text>) {
     group.write("DELETE /me", leave)
   })
 
-  members.on_removed(edit router, database, clean_up)
+  members.on_removed(edit router, database, finish_old_removal)
 }
 
 data PersonView is Json { id: Text, name: Text, role: Text }
@@ -49,16 +49,6 @@ fn appoint(historian: Historian, request: Request, id: Str) -> Response {
   })
 }
 
-fn remove(historian: Historian, request: Request, id: Str) -> Response {
-  database.write(request, historian.caller, (state, tx) => {
-    permission = access.permission_to_remove(historian, state, tx, id)
-    closing.leave(edit state, tx.now, id)
-    ratings.erase_comments(edit state, id)
-    members.remove_account(edit tx, id, permission, database)
-    http.empty(204)
-  })
-}
-
 data NewPassword is Json { password: Text }
 
 // This also logs that person out everywhere.
@@ -77,20 +67,34 @@ fn set_password(
   })
 }
 
+fn remove(historian: Historian, request: Request, id: Str) -> Response {
+  database.write(request, historian.caller, (state, tx) => {
+    permission = access.permission_to_remove(historian, state, tx, id)
+    close_account(edit state, edit tx, id, permission)
+    http.empty(204)
+  })
+}
+
 // Ten minutes after logging in, a member has to send their password to do this.
 fn leave(caller: SignedIn<Text>, request: Request) -> Response {
   password = account.password_if_sent(request)
   members.confirm_caller(request, caller, password, database, grace: 10m)
   database.write(request, caller, (state, tx) => {
     id = copy tx.user_id
-    closing.leave(edit state, tx.now, id)
-    ratings.erase_comments(edit state, id)
-    members.remove_account(edit tx, id, members.as_self(), database)
+    close_account(edit state, edit tx, id, members.as_self())
     http.empty(204)
   })
 }
 
-// This only has work to do for an account that an earlier release removed.
-fn clean_up(edit state: State, edit tx: Tx, member_id: Str) {
+fn close_account(edit state: State, edit tx: Tx, id: Str, permission: members.Permission) {
+  closing.leave(edit state, tx.now, id)
+  ratings.erase_comments(edit state, id)
+  members.remove_account(edit tx, id, permission, database)
+}
+
+// The library calls this once an account is gone. An earlier release removed the account first and
+// left this step for later, so its data may still be waiting for it. That release had no ratings,
+// so there are no comments to erase.
+fn finish_old_removal(edit state: State, edit tx: Tx, member_id: Str) {
   closing.leave(edit state, tx.now, member_id)
 }
