@@ -42,9 +42,11 @@ pub fn correct(edit state: State, now: Moment, id: Str, outcome: Outcome, notes:
   // The proofs of these rules in src/state.stet need them to be settled here.
   spec was_sound = invariants.all_hold(old state)
   claim if was_sound { invariants.games_are_real(state) }
+  claim if was_sound { invariants.games_are_kept(state) }
   claim if was_sound { rules.counts_fairly(old state, state) }
   claim if was_sound and rules.sessions_reach_diaries(old state, state) returns holds { holds }
   claim if was_sound and rules.only_play_is_experience(old state, state) returns holds { holds }
+  claim if was_sound and rules.causes_are_true(old state, state) returns holds { holds }
 
   session = error.found(state.sessions.get(id))
   spec earlier = session

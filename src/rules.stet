@@ -1,5 +1,6 @@
 // The rules that every change to the stored data has to pass. They read the rows' fields, and don't
 // call the helpers that booking uses, so that a slip in one of those can't hide here too.
+// They're in the same order as in `State.rules`, and each is followed by its own helpers.
 import ./access { historian_role }
 import ./diary { Diary, Game, Side }
 import ./session { Session }
@@ -67,19 +68,6 @@ pub fn players_are_free(before: State, after: State) -> Bool {
   })
 }
 
-// Until a booking begins, its player's times go on covering it. One that had begun can seem to be
-// in the future if the clock is set back, so only a change to it or to their times is tested.
-pub fn booked_times_stay_offered(before: State, after: State, now: Moment) -> Bool {
-  after.volunteers.all_changes(before.volunteers, (_, was, row) => {
-    player = row else return true
-    game = player.diary.booked else return true
-    is_as_it_was = was?.times == player.times and was?.diary.booked == game
-    is_as_it_was
-      or game.time.starts <= now
-      or player.times.any(time => time.starts <= game.time.starts and game.time.ends <= time.ends)
-  })
-}
-
 // Reporting a session as missed doesn't touch times that were saved once it had begun.
 pub fn newer_times_are_kept(before: State, after: State) -> Bool {
   after.sessions.all_changes(before.sessions, (_, _, now) => {
@@ -104,16 +92,6 @@ pub fn table_is_free(before: State, after: State) -> Bool {
       and free.time == new.time
       and after.tables.get(new.table) is some(taken)
       and taken.session == some(id)
-  })
-}
-
-// Only a canceled session gives its table back. Until then the table isn't moved or removed.
-pub fn tables_stay_taken(before: State, after: State) -> Bool {
-  after.tables.all_changes(before.tables, (_, was, now) => {
-    earlier = was else return true
-    id = earlier.session else return true
-    after.sessions.get(id)?.status is some(:canceled)
-      or (now is some(table) and table.session == earlier.session and table.time == earlier.time)
   })
 }
 
@@ -143,6 +121,62 @@ pub fn sessions_close_once(before: State, after: State) -> Bool {
   })
 }
 
+pub fn only_historians_correct(before: State, after: State, role: Int) -> Bool {
+  role >= historian_role
+    or after.sessions.all_old_rows(before.sessions, was => was.status is :booked | :canceled)
+}
+
+// A volunteer's wait starts when they first offer a time, and again with each game that they play.
+pub fn places_in_queue_are_kept(before: State, after: State, now: Moment) -> Bool {
+  after.volunteers.all_changes(before.volunteers, (_, was, row) => {
+    player = row else return true
+    earlier = was else return player.waiting_since == now and player.times.size > 0
+    has_played = player.diary.played.size != earlier.diary.played.size
+    player.waiting_since == if has_played { now } else { earlier.waiting_since }
+  })
+}
+
+pub fn versions_are_fixed(before: State, after: State) -> Bool {
+  after.versions.all_changes(
+    before.versions,
+    (_, was, now) => was is none or was?.rules == now?.rules,
+  )
+}
+
+// Any report may be wrong, so one of either kind only shows that the session began.
+fn has_begun(session: Session, now: Moment) -> Bool {
+  session.status is not :canceled and (session.status is not :booked or session.time.starts <= now)
+}
+
+// Whether this player has begun this session, and no other since.
+fn is_latest_game(state: State, player_id: Str, id: Str, now: Moment) -> Bool {
+  session = state.sessions.get(id) else return false
+  own = state.sessions.all_with_key(it => it.player, player_id).values()
+  (session.first == player_id or session.second == player_id)
+    and session.status is not :missed
+    and has_begun(session, now)
+    and not own.any(other => other.time.starts > session.time.starts and has_begun(other, now))
+}
+
+// A session loses its ratings when it's reported missed, and at no other time.
+pub fn missed_sessions_lose_ratings(before: State, after: State) -> Bool {
+  after.ratings.all_changes(before.ratings, ((_, id), _, now) => {
+    now is not none or after.sessions.get(id)?.status is some(:missed)
+  })
+    and after.sessions.all_changes(before.sessions, (id, _, now) => {
+      new = now else return true
+      new.status is not :missed
+        or not (after.ratings.has((new.first, id)) or after.ratings.has((new.second, id)))
+    })
+}
+
+// A new historian gets the next number, and keeps it even once they've gone.
+pub fn historians_stay_in_order(before: State, after: State) -> Bool {
+  after.historians.all_changes(before.historians, (_, was, now) => {
+    was is none and now == before.historians.size() + 1
+  })
+}
+
 // A session that's canceled says by whom, and one that's missed says who was absent. That no other
 // does is part of what a Session is.
 pub fn causes_are_given(before: State, after: State) -> Bool {
@@ -156,30 +190,27 @@ pub fn causes_are_given(before: State, after: State) -> Bool {
   })
 }
 
-// The historian may remove whoever is named, so the cause has to be something that really happened.
-pub fn causes_are_true(before: State, after: State) -> Bool {
-  after.sessions.all_changes(before.sessions, (_, _, now) => {
-    new = now else return true
-    canceler = new.canceled_by else return true
-    match canceler {
-      :first => has_given_up(before, after, new.first)
-      :second => has_given_up(before, after, new.second)
-      :table => not after.tables.has(new.table)
-      :correction =>
-        not after.sessions.all_old_rows(before.sessions, was => was.status is not :missed)
-    }
+// Until a booking begins, its player's times go on covering it. One that had begun can seem to be
+// in the future if the clock is set back, so only a change to it or to their times is tested.
+pub fn booked_times_stay_offered(before: State, after: State, now: Moment) -> Bool {
+  after.volunteers.all_changes(before.volunteers, (_, was, row) => {
+    player = row else return true
+    game = player.diary.booked else return true
+    is_as_it_was = was?.times == player.times and was?.diary.booked == game
+    is_as_it_was
+      or game.time.starts <= now
+      or player.times.any(time => time.starts <= game.time.starts and game.time.ends <= time.ends)
   })
 }
 
-fn has_given_up(before: State, after: State, player_id: Str) -> Bool {
-  before.volunteers.get(player_id) is some(was)
-    and after.volunteers.get(player_id) is some(player)
-    and (player.has_left or player.drop_outs > was.drop_outs)
-}
-
-pub fn only_historians_correct(before: State, after: State, role: Int) -> Bool {
-  role >= historian_role
-    or after.sessions.all_old_rows(before.sessions, was => was.status is :booked | :canceled)
+// Only a canceled session gives its table back. Until then the table isn't moved or removed.
+pub fn tables_stay_taken(before: State, after: State) -> Bool {
+  after.tables.all_changes(before.tables, (_, was, now) => {
+    earlier = was else return true
+    id = earlier.session else return true
+    after.sessions.get(id)?.status is some(:canceled)
+      or (now is some(table) and table.session == earlier.session and table.time == earlier.time)
+  })
 }
 
 // A missed session is only counted if it leaves its players' sessions as fair as if it had been
@@ -301,38 +332,6 @@ pub fn is_inserted(late: Game, earlier: [Game], games: [Game]) -> Bool {
     and games[place + 1..] == earlier[place..]
 }
 
-// A volunteer's wait starts when they first offer a time, and again with each game that they play.
-pub fn places_in_queue_are_kept(before: State, after: State, now: Moment) -> Bool {
-  after.volunteers.all_changes(before.volunteers, (_, was, row) => {
-    player = row else return true
-    earlier = was else return player.waiting_since == now and player.times.size > 0
-    has_played = player.diary.played.size != earlier.diary.played.size
-    player.waiting_since == if has_played { now } else { earlier.waiting_since }
-  })
-}
-
-pub fn versions_are_fixed(before: State, after: State) -> Bool {
-  after.versions.all_changes(
-    before.versions,
-    (_, was, now) => was is none or was?.rules == now?.rules,
-  )
-}
-
-// Any report may be wrong, so one of either kind only shows that the session began.
-fn has_begun(session: Session, now: Moment) -> Bool {
-  session.status is not :canceled and (session.status is not :booked or session.time.starts <= now)
-}
-
-// Whether this player has begun this session, and no other since.
-fn is_latest_game(state: State, player_id: Str, id: Str, now: Moment) -> Bool {
-  session = state.sessions.get(id) else return false
-  own = state.sessions.all_with_key(it => it.player, player_id).values()
-  (session.first == player_id or session.second == player_id)
-    and session.status is not :missed
-    and has_begun(session, now)
-    and not own.any(other => other.time.starts > session.time.starts and has_begun(other, now))
-}
-
 // A rating is only given or changed by its player, before a later session of theirs has begun.
 // After that, it can only lose its comment, once they've left.
 pub fn ratings_are_in_time(before: State, after: State, user_id: Str, now: Moment) -> Bool {
@@ -345,21 +344,23 @@ pub fn ratings_are_in_time(before: State, after: State, user_id: Str, now: Momen
   })
 }
 
-// A session loses its ratings when it's reported missed, and at no other time.
-pub fn missed_sessions_lose_ratings(before: State, after: State) -> Bool {
-  after.ratings.all_changes(before.ratings, ((_, id), _, now) => {
-    now is not none or after.sessions.get(id)?.status is some(:missed)
+// The historian may remove whoever is named, so the cause has to be something that really happened.
+pub fn causes_are_true(before: State, after: State) -> Bool {
+  after.sessions.all_changes(before.sessions, (_, _, now) => {
+    new = now else return true
+    canceler = new.canceled_by else return true
+    match canceler {
+      :first => has_given_up(before, after, new.first)
+      :second => has_given_up(before, after, new.second)
+      :table => not after.tables.has(new.table)
+      :correction =>
+        not after.sessions.all_old_rows(before.sessions, was => was.status is not :missed)
+    }
   })
-    and after.sessions.all_changes(before.sessions, (id, _, now) => {
-      new = now else return true
-      new.status is not :missed
-        or not (after.ratings.has((new.first, id)) or after.ratings.has((new.second, id)))
-    })
 }
 
-// A new historian gets the next number, and keeps it even once they've gone.
-pub fn historians_stay_in_order(before: State, after: State) -> Bool {
-  after.historians.all_changes(before.historians, (_, was, now) => {
-    was is none and now == before.historians.size() + 1
-  })
+fn has_given_up(before: State, after: State, player_id: Str) -> Bool {
+  before.volunteers.get(player_id) is some(was)
+    and after.volunteers.get(player_id) is some(player)
+    and (player.has_left or player.drop_outs > was.drop_outs)
 }

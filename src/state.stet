@@ -112,6 +112,8 @@ pub fn State.open_versions(self) -> List<VersionId> {
 pub State is saved_state.Stored {
   keeps_members = true
 
+  // Every rule of src/rules.stet is checked at each change, and is proved for every route and job.
+  // AGENTS.md says how to add one.
   fn rules(before: State, after: State, edit tx: Tx) {
     // A new table won't compile until it's listed here.
     State {
@@ -124,6 +126,7 @@ pub State is saved_state.Stored {
       historians: _,
     } = after
 
+    // 1. These rules are proved from any stored rows at all, which is what `keeps_rule` asks for.
     newcomers_are_kept_apart =
       tx.keeps_rule("newcomers are kept apart", rules.newcomers_are_kept_apart(before, after))
     proved require newcomers_are_kept_apart
@@ -147,18 +150,12 @@ pub State is saved_state.Stored {
     players_are_free = tx.keeps_rule("players are free", rules.players_are_free(before, after))
     proved require players_are_free
 
-    booked_times_stay_offered = rules.booked_times_stay_offered(before, after, tx.now)
-    tx.guard_rule("booked times stay offered", booked_times_stay_offered)
-
     newer_times_are_kept =
       tx.keeps_rule("newer times are kept", rules.newer_times_are_kept(before, after))
     proved require newer_times_are_kept
 
     table_is_free = tx.keeps_rule("table is free", rules.table_is_free(before, after))
     proved require table_is_free
-
-    tables_stay_taken = rules.tables_stay_taken(before, after)
-    tx.guard_rule("tables stay taken", tables_stay_taken)
 
     tables_are_short = tx.keeps_rule("tables are short", rules.tables_are_short(before, after))
     proved require tables_are_short
@@ -173,15 +170,6 @@ pub State is saved_state.Stored {
     )
     proved require only_historians_correct
 
-    corrections_are_fair = rules.corrections_are_fair(before, after)
-    tx.guard_rule("corrections are fair", corrections_are_fair)
-
-    sessions_reach_diaries = rules.sessions_reach_diaries(before, after)
-    tx.guard_rule("sessions reach diaries", sessions_reach_diaries)
-
-    only_play_is_experience = rules.only_play_is_experience(before, after)
-    tx.guard_rule("only play is experience", only_play_is_experience)
-
     places_in_queue_are_kept = tx.keeps_rule(
       "places in queue are kept",
       rules.places_in_queue_are_kept(before, after, tx.now),
@@ -191,9 +179,6 @@ pub State is saved_state.Stored {
     versions_are_fixed =
       tx.keeps_rule("versions are fixed", rules.versions_are_fixed(before, after))
     proved require versions_are_fixed
-
-    ratings_are_in_time = rules.ratings_are_in_time(before, after, tx.user_id, tx.now)
-    tx.guard_rule("ratings are in time", ratings_are_in_time)
 
     missed_sessions_lose_ratings = tx.keeps_rule(
       "missed sessions lose ratings",
@@ -208,26 +193,47 @@ pub State is saved_state.Stored {
     causes_are_given = tx.keeps_rule("causes are given", rules.causes_are_given(before, after))
     proved require causes_are_given
 
+    // 2. These are proved and never run, since they'd read every row. Only a test that breaks a
+    //    rule
+    // on purpose skips its proof.
+    proved require tx.skips_proof or choice.bookings_are_right(before, after, tx.now)
+
+    spec was_sound = not tx.skips_proof and invariants.all_hold(before)
+    proved require if was_sound { invariants.seats_are_held(after) }
+    proved require if was_sound { invariants.tables_are_held(after) }
+    proved require if was_sound { invariants.tables_have_own_sessions(after) }
+    proved require if was_sound { invariants.bookings_are_real(after) }
+    proved require if was_sound { invariants.games_are_real(after) }
+    proved require if was_sound { invariants.games_are_kept(after) }
+
+    // 3. These rules can only be proved from rows that keep the invariants. `keeps_rule` can't
+    // suppose that, so each is checked by `guard_rule`, and proved on a line of its own.
+    booked_times_stay_offered = rules.booked_times_stay_offered(before, after, tx.now)
+    tx.guard_rule("booked times stay offered", booked_times_stay_offered)
+    proved require if was_sound { booked_times_stay_offered }
+
+    tables_stay_taken = rules.tables_stay_taken(before, after)
+    tx.guard_rule("tables stay taken", tables_stay_taken)
+    proved require if was_sound { tables_stay_taken }
+
+    corrections_are_fair = rules.corrections_are_fair(before, after)
+    tx.guard_rule("corrections are fair", corrections_are_fair)
+    proved require if was_sound { corrections_are_fair }
+
+    sessions_reach_diaries = rules.sessions_reach_diaries(before, after)
+    tx.guard_rule("sessions reach diaries", sessions_reach_diaries)
+    proved require if was_sound { sessions_reach_diaries }
+
+    only_play_is_experience = rules.only_play_is_experience(before, after)
+    tx.guard_rule("only play is experience", only_play_is_experience)
+    proved require if was_sound { only_play_is_experience }
+
+    ratings_are_in_time = rules.ratings_are_in_time(before, after, tx.user_id, tx.now)
+    tx.guard_rule("ratings are in time", ratings_are_in_time)
+    proved require if was_sound { ratings_are_in_time }
+
     causes_are_true = rules.causes_are_true(before, after)
     tx.guard_rule("causes are true", causes_are_true)
-
-    if not tx.skips_proof {
-      proved require choice.bookings_are_right(before, after, tx.now)
-
-      spec was_sound = invariants.all_hold(before)
-      proved require if was_sound { invariants.seats_are_held(after) }
-      proved require if was_sound { invariants.tables_are_held(after) }
-      proved require if was_sound { invariants.tables_have_own_sessions(after) }
-      proved require if was_sound { invariants.bookings_are_real(after) }
-      proved require if was_sound { invariants.games_are_real(after) }
-      proved require if was_sound { invariants.games_are_kept(after) }
-      proved require if was_sound { booked_times_stay_offered }
-      proved require if was_sound { tables_stay_taken }
-      proved require if was_sound { corrections_are_fair }
-      proved require if was_sound { sessions_reach_diaries }
-      proved require if was_sound { only_play_is_experience }
-      proved require if was_sound { ratings_are_in_time }
-      proved require if was_sound { causes_are_true }
-    }
+    proved require if was_sound { causes_are_true }
   }
 }
