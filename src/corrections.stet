@@ -10,7 +10,9 @@ import ./rules
 import ./session { Outcome, Session }
 import ./state { State }
 
+// Replaces a session's report with one of play.
 pub fn correct(edit state: State, now: Moment, id: Str, outcome: Outcome, notes: Text?) {
+  // A refusal changes nothing. Otherwise the outcome is saved, with any notes that were sent.
   claim if fails { identical(state, old state) }
   claim if succeeds {
     (old state).sessions.row(id) is some(was)
@@ -39,17 +41,10 @@ pub fn correct(edit state: State, now: Moment, id: Str, outcome: Outcome, notes:
     }
   }
 
-  // The proofs of these rules in src/state.stet need them to be settled here.
-  spec was_sound = invariants.all_hold(old state)
-  claim if was_sound { invariants.games_are_real(state) }
-  claim if was_sound { invariants.games_are_kept(state) }
-  claim if was_sound { rules.counts_fairly(old state, state) }
-  claim if was_sound and rules.sessions_reach_diaries(old state, state) returns holds { holds }
-  claim if was_sound and rules.only_play_is_experience(old state, state) returns holds { holds }
-  claim if was_sound and rules.causes_are_true(old state, state) returns holds { holds }
+  // This one only helps the prover.
+  claim keeps_store_rules(old state, state)
 
   session = error.found(state.sessions.get(id))
-  spec earlier = session
   match session.status {
     :booked | :canceled =>
       fail error.conflict("That session has no report to correct.", code: "not_reported")
@@ -65,27 +60,12 @@ pub fn correct(edit state: State, now: Moment, id: Str, outcome: Outcome, notes:
   }
 
   state.sessions.put(id, corrected)
-
-  spec was_missed = earlier.status is :missed and was_sound
-  spec new = state.session(id)
-  prove if was_missed { is_counted(old state, state, earlier) }
-  prove if was_missed { rules.suits_its_players(state, new) }
-  prove if was_missed { keeps_fair_games(old state, state, id, earlier, new.first) }
-  prove if was_missed { keeps_fair_games(old state, state, id, earlier, new.second) }
-  prove if was_missed { rules.fits_in_diary(state, new.first, id, new) } by {
-    fits(old state, state, id, earlier, new, new.first)
-  }
-
-  prove if was_missed { rules.fits_in_diary(state, new.second, id, new) } by {
-    fits(old state, state, id, earlier, new, new.second)
-  }
-
-  prove if was_sound { is_in_diary(state, new.first, id, new) }
-  prove if was_sound { is_in_diary(state, new.second, id, new) }
+  proof correction_fits_diaries(old state, state, id)
 }
 
 // Its players may have had other sessions since, which were booked as if they hadn't played it.
 fn count_as_played(edit state: State, now: Moment, id: Str, missed: Session) {
+  // These help to prove `correct`: just its players gain a game, and sessions are only canceled.
   claim if succeeds {
     gains_game(old state, state, missed.first, missed.game(id, :first))
       and gains_game(old state, state, missed.second, missed.game(id, :second))

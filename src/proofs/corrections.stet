@@ -1,5 +1,45 @@
-// What src/corrections.stet works out before it counts a game is true of the study afterward.
+// What src/corrections.stet works out before it counts a game is true of the study afterward. All
+// of this only helps the prover.
 part of corrections
+
+// `State.rules` requires all of these anyway. Their proofs need the steps below, which aren't known
+// outside `correct`.
+spec fn keeps_store_rules(before: State, after: State) -> Bool {
+  if not invariants.all_hold(before) { return true }
+
+  invariants.games_are_real(after)
+    and invariants.games_are_kept(after)
+    and rules.counts_fairly(before, after)
+    and (if rules.sessions_reach_diaries(before, after) returns holds { holds })
+    and (if rules.only_play_is_experience(before, after) returns holds { holds })
+    and (if rules.causes_are_true(before, after) returns holds { holds })
+}
+
+// Each `require` is a step, which `correct` has to prove.
+proof fn correction_fits_diaries(before: State, after: State, id: Str) {
+  require before.sessions.has(id) and after.sessions.has(id)
+
+  spec was = before.session(id)
+  spec new = after.session(id)
+  spec was_sound = invariants.all_hold(before)
+  spec was_missed = was.status is :missed and was_sound
+
+  require new.time == was.time
+  require if was_missed { is_counted(before, after, was) }
+  require if was_missed { rules.suits_its_players(after, new) }
+  require if was_missed { keeps_fair_games(before, after, id, was, new.first) }
+  require if was_missed { keeps_fair_games(before, after, id, was, new.second) }
+  require if was_sound { is_in_diary(after, new.first, id, new) }
+  require if was_sound { is_in_diary(after, new.second, id, new) }
+
+  claim if was_missed { rules.fits_in_diary(after, new.first, id, new) }
+  claim if was_missed { rules.fits_in_diary(after, new.second, id, new) }
+
+  if was_missed {
+    fits(before, after, id, was, new, new.first)
+    fits(before, after, id, was, new, new.second)
+  }
+}
 
 // Each session has the same players and time, and `experience_with` foresaw everyone's experience.
 spec fn is_counted(before: State, after: State, missed: Session) -> Bool {
