@@ -1,6 +1,8 @@
 // Fills free tables. A change that may make a booking possible only marks tables for review, and a
 // background job then tries each in a change of its own, so no request waits for the whole study.
 // The tables that are due form a line, in order of their `next_try`.
+part proofs/booking
+
 import server/saved_state { Tx }
 import ./candidates
 import ./choice
@@ -68,6 +70,7 @@ pub fn depends_on_balance(table: Table) -> Bool { not table.lacked_players }
 // The job's step, for a table whose `next_try` has come. It only gives way to an earlier table that
 // can be filled, and fills that one in this change, before anyone can save other times.
 pub fn try_table(edit state: State, edit tx: Tx, table_id: Str) {
+  // Whoever it books is who src/choice.stet says should be.
   claim choice.bookings_are_right(old state, state, old tx.now)
 
   // The job gets on. A table that can be filled is filled, unless this step fills an earlier one
@@ -84,22 +87,8 @@ pub fn try_table(edit state: State, edit tx: Tx, table_id: Str) {
     state.tables.row(table_id) is some(table) and not table.is_due(old tx.now)
   }
 
-  // The proofs of these rules in src/state.stet need them to be settled here.
-  claim if rules.newcomers_are_kept_apart(old state, state) returns holds { holds }
-  claim if rules.table_is_free(old state, state) returns holds { holds }
-  claim if rules.places_in_queue_are_kept(old state, state, old tx.now) returns holds { holds }
-  spec was_sound = invariants.all_hold(old state)
-  claim if was_sound { invariants.all_hold(state) }
-  claim if was_sound and rules.corrections_are_fair(old state, state) returns holds { holds }
-  claim if was_sound
-      and rules.booked_times_stay_offered(old state, state, old tx.now) returns holds {
-    holds
-  }
-
-  claim if was_sound and rules.tables_stay_taken(old state, state) returns holds { holds }
-  claim if was_sound and rules.sessions_reach_diaries(old state, state) returns holds { holds }
-  claim if was_sound and rules.only_play_is_experience(old state, state) returns holds { holds }
-  claim if was_sound and rules.causes_are_true(old state, state) returns holds { holds }
+  // This one only helps the prover.
+  claim keeps_store_rules(old state, state, old tx.now)
 
   table = state.table(table_id)
   proposal = proposal_for(state, table, tx.now)
