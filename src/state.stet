@@ -193,9 +193,8 @@ pub State is saved_state.Stored {
     causes_are_given = tx.keeps_rule("causes are given", rules.causes_are_given(before, after))
     proved require causes_are_given
 
-    // 2. These are proved and never run, since they'd read every row. Only a test that breaks a
-    //    rule
-    // on purpose skips its proof.
+    // 2. These are proved and never run, since they'd read every row.
+    // Only a test that breaks a rule on purpose skips its proof.
     proved require tx.skips_proof or choice.bookings_are_right(before, after, tx.now)
 
     spec was_sound = not tx.skips_proof and invariants.all_hold(before)
