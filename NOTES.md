@@ -45,9 +45,7 @@ None.
 - The gap can't change once any session has been booked.
 - A retired version's bookings go ahead, and its name stays taken.
 
-### Reports
-- A session stays booked until it's reported, and its players get no other booking until then. It can be reported once it has begun, by its assistant or a historian.
-- A game that was begun and not finished counts as played, so an assistant shouldn't teach the rules until both players have arrived.
+### Corrections
 - A correction is refused for bad values first, then with 404, `not_reported` or `clash`. Its `notes` may be left out, but not null. Counting a missed session restarts its players' waits even if they've played since, and a booking that it cancels costs nobody their times, and isn't a drop-out.
 
 ### Ratings and results

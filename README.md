@@ -1,31 +1,71 @@
 # Ancient Game Playtest Diary
 
-An HTTP service that books volunteers to try rival reconstructions of an ancient board game. Volunteers offer times, and assistants offer supervised tables. The service pairs people of similar experience, chooses the version and who moves first, and steers toward the orders of play that the study still lacks. Players rate each version, and the historian gets the comparison. One server runs one study.
+This HTTP service helps a historian to compare rival reconstructions of an ancient board game fairly. Each reconstruction is called a **version**. What people think of one depends on which they learned before it, so the service decides who plays which version, in what order and against whom.
 
-## Running it
+One server runs one study, in which people have three roles:
+- A **historian** adds the versions, sets the study's terms, appoints assistants and reads the results.
+- An **assistant** offers supervised **tables**, each a place and a time, and reports what happened at them. A historian can do that too.
+- A **volunteer** offers the times when they're free, plays, and rates what they played. Everyone who joins starts as one.
+
+A **session** is the booking of two volunteers at a table. The service pairs people of similar experience, chooses their version and who moves first, and leaves a gap before anyone learns another version. It steers new bookings toward the orders of play that the study still lacks.
+
+## Running a study
+
+Build the server, and start it with the first historian's name and password:
 
     stet build
     HISTORIAN_NAME=hilda HISTORIAN_PASSWORD='a long password' tmp/main
 
 It listens on `HOST` and `PORT` (127.0.0.1:8080), and keeps its data in the folder `DATA` (data/). Starting it with a new `HISTORIAN_NAME` adds another historian.
 
-This books a first session. **Add every version and set the terms before the first table,** since booking starts at once.
+The steps below take a new study through one session. Paste each one whole into another terminal. They need curl and GNU date.
+
+**1. Set up the study.** Add every version and set the terms before the first table, since booking starts at once. The terms are the gap between a player's games, the notice that players get of a session, and the patience after which they may be given a less useful game. This study gives no notice, so that you needn't wait a day.
 
 ```sh
 api=127.0.0.1:8080
-token() { curl -s $api/$1 --json '{"name":"'$2'","password":"a long password"}' | sed 's/.*"token":"\([^"]*\)".*/\1/'; }
-send() { curl -s -w '\n' -H "Authorization: Bearer $1" -X $2 $api$3 ${4:+--json} ${4:+"$4"}; }
-time='{"starts":"2030-05-04T10:00:00Z","ends":"2030-05-04T12:00:00Z"}'
+field() { sed 's/.*"'$1'":"\([^"]*\)".*/\1/'; }
+token() { curl -s $api/$1 --json '{"name":"'$2'","password":"a long password"}' | field token; }
+send() { curl -s -w '\n' -H "Authorization: Bearer $1" -X $2 "$api$3" ${4:+--json} ${4:+"$4"}; }
 
-hilda=$(token login hilda); ann=$(token join ann); bo=$(token join bo)
+hilda=$(token login hilda); asa=$(token join asa); ann=$(token join ann); bo=$(token join bo)
 send $hilda POST /versions '{"name":"Race","rules":"Throw four sticks."}'
 send $hilda POST /versions '{"name":"Siege","rules":"Surround the king."}'
+send $hilda PUT /terms '{"gap_hours":48,"notice_hours":0,"patience_hours":120}'
+send $hilda PUT /assistants/$(send $asa GET /me | field id)
+```
+
+**2. Offer times and a table.** Ann and Bo are free when Asa's table is, so the service books them. No mail is sent, so volunteers have to look at their sessions. Ann sees that she'll play version 1, but not its name, its rules or her opponent.
+
+```sh
+after() { date -u -d "$1" +%FT%TZ; }
+time='{"starts":"'$(after '10 seconds')'","ends":"'$(after '2 hours')'"}'
 send $ann PUT /me/times '{"times":['$time']}'
 send $bo PUT /me/times '{"times":['$time']}'
-send $hilda POST /tables '{"place":"Library","time":'$time'}'
+send $asa POST /tables '{"place":"Library","time":'$time'}'
 sleep 2
 send $ann GET /me/sessions
 ```
+
+**3. Report the session, and rate it.** Once it has begun, Asa reports how it went, and each player may give the version a score from 1 to 5.
+
+```sh
+sleep 10
+session=$(send $ann GET /me/sessions | field id)
+send $asa POST /sessions/$session/played '{"outcome":"first_won","notes":"A close game."}'
+send $ann PUT /me/sessions/$session/rating '{"score":4,"comment":"Quick to learn."}'
+send $bo PUT /me/sessions/$session/rating '{"score":3}'
+```
+
+**4. Read the results.** Race now has a `balanced_mean` of 3.5, which is the figure to compare versions by. Nobody has rated Siege yet, so this leaves it out of the comparison. The progress shows that the next newcomers should play it.
+
+```sh
+send $hilda GET '/comparison?versions=1'
+send $hilda GET /progress
+send $hilda GET /results.csv
+```
+
+In a real study, the assistants keep offering tables, and the volunteers come back for the other versions. [Ratings and the comparison](#ratings-and-the-comparison) explains the figures.
 
 ## Routes
 
@@ -33,7 +73,8 @@ send $ann GET /me/sessions
 |-|-|-|
 | Anyone | `POST /join`, `POST /login` | Takes `name` and `password`, and returns a bearer `token` |
 | | `GET /healthz` | Says whether the server is up |
-| Signed in | `GET /me`, `GET /terms`, `POST /logout` | |
+| Signed in | `GET /me`, `GET /terms` | Shows your id, name and role, or the study's terms |
+| | `POST /logout` | Ends the token that's sent with it |
 | | `DELETE /me` | Leaves the study. It needs `password`, unless you've just logged in |
 | Volunteer | `GET`, `PUT /me/times` | Shows or replaces your `times`, each with `starts` and `ends`. A save may have 200, or as many as you're shown, if that's more |
 | | `GET /me/sessions` | Lists your sessions, latest booked first, each with `can_rate` and your `rating` |
@@ -48,26 +89,32 @@ send $ann GET /me/sessions
 | | `GET /progress` | Gives each version's totals, and for each order so far, its players and the versions it lacks next |
 | Historian | `POST /versions`, `POST /versions/:id/retire` | Adds a version with `name` and `rules`, or stops booking one |
 | | `POST /versions/:id/restore` | Lets a retired version be booked again at once. It keeps its number, games and ratings, and existing bookings stay |
-| | `PUT /terms` | Sets `gap_hours` (at first 48), `notice_hours` (24) and `patience_hours` (120) |
+| | `PUT /terms` | Sets all three of `gap_hours` (at first 48), `notice_hours` (24) and `patience_hours` (120) |
 | | `GET /people`, `PUT /assistants/:id`, `DELETE /people/:id` | Lists people, makes one an assistant, or removes one, who may be a historian who was added before you |
 | | `PUT /people/:id/password` | Gives a volunteer or an assistant a new `password`, and ends all their tokens |
 | | `POST /sessions/:id/correction` | Corrects a played or missed session's report, with an `outcome` and any `notes` |
 | | `GET /comparison` | Compares the ratings of every version, or just those in `?versions=1,3` |
 | | `GET /results.csv` | Exports a row for each player of each played session |
 
-Lists of people, tables and sessions take `?limit=` and `?from=`, and return `items` and the `next` value for `from`. A refusal has an `error` code and a `message`. No mail is sent, so volunteers have to look at their sessions.
+Lists of people, tables and sessions take `?limit=` and `?from=`, and return `items` and the `next` value for `from`. A refusal has an `error` code and a `message`.
 
-**If someone forgets their password, the historian should set a new one,** and not let them join again. They keep their role, games, times, booking and place in the queue. A second account can't be recognized, so its owner would be taken for a newcomer, and could be given a version that they know. Whoever sets a password could log in with it, so hand it over privately.
+## Quotas
 
-**If a version was retired by mistake, restore it,** and don't add its rules again. They'd be taken for another version, and given to people who have played them.
+A request that would go over one of these is refused.
 
-**To take away a historian's access,** as when their password has leaked:
-1. Restart the server with a `HISTORIAN_NAME` that has never been used, and a new `HISTORIAN_PASSWORD`.
-2. Log in as that historian, and find the old one's id in `GET /people`.
-3. Send `DELETE /people/:id`. It's as if they had left: their tokens and password stop working, and their upcoming tables are withdrawn. Restarting with their name doesn't bring them back.
-4. Look in `GET /people` for assistants whom you don't know. Any appointment, password or correction that was made with the old account stays.
-
-A historian can only remove one who was added before them, so the old one can't remove the new. Removing yourself or a later historian gets 403 `outranked`, and so does appointing any historian or setting their password.
+| What | At most |
+|-|-|
+| Accounts | 10,000 |
+| Versions, retired or not | 24 |
+| Upcoming tables | 5,000 |
+| A table's length | 12 hours |
+| Times in one save | 200, or as many as you have then, since a drop-out can split one in two |
+| A volunteer's drop-outs | After 1,000, they can offer no more times |
+| A version's name, or a place | 200 characters |
+| A version's rules | 50,000 bytes |
+| A report's notes | 10,000 bytes |
+| A rating's comment | 2,000 bytes |
+| Each term | 8,760 hours, which is a year. The gap is at least an hour |
 
 ## How a table is filled
 
@@ -81,6 +128,13 @@ A table goes to the longest-waiting volunteer who can be paired at it, until `no
 A rematch, or a version that isn't among the most lacking for both, is a compromise. It's only booked in the last 24 hours of a table's booking, for someone who will have waited `patience_hours` by its start. Whoever has had less of their share of first moves starts.
 
 Tables are filled one at a time, so the balance is steered and not guaranteed. Of the tables on offer, a volunteer gets the earliest that can go to them. A booking is never moved, so **offer the nearest tables first.**
+
+## Reporting a session
+
+Once a session has begun, its assistant or a historian reports it as played or missed. Until then it stays booked, and its players get no other booking.
+
+- **A played session** counts in the totals, and in both players' experience. So does a game that was begun and not finished, so an assistant shouldn't teach the rules until both players have arrived.
+- **A missed session** counts in neither. A player who is reported absent has to offer their times again, unless they've saved them since the session began.
 
 ## Why a session fell through
 
@@ -139,21 +193,19 @@ Means are rounded to two decimals at the end, and are null when there's nothing 
 
 `player` is an id, `previous_version` is that of their previous played game, and `result` is `won`, `lost`, `draw` or `unfinished`. A missing value is empty.
 
-## Quotas
+## Passwords, versions and access
 
-| What | At most |
-|-|-|
-| Accounts | 10,000 |
-| Versions, retired or not | 24 |
-| Upcoming tables | 5,000 |
-| A table's length | 12 hours |
-| Times in one save | 200, or as many as you have then, since a drop-out can split one in two |
-| A volunteer's drop-outs | After 1,000, they can offer no more times |
-| A version's name, or a place | 200 characters |
-| A version's rules | 50,000 bytes |
-| A report's notes | 10,000 bytes |
-| A rating's comment | 2,000 bytes |
-| Each term | 8,760 hours, which is a year. The gap is at least an hour |
+**If someone forgets their password, the historian should set a new one,** and not let them join again. They keep their role, games, times, booking and place in the queue. A second account can't be recognized, so its owner would be taken for a newcomer, and could be given a version that they know. Whoever sets a password could log in with it, so hand it over privately.
+
+**If a version was retired by mistake, restore it,** and don't add its rules again. They'd be taken for another version, and given to people who have played them.
+
+**To take away a historian's access,** as when their password has leaked:
+1. Restart the server with a `HISTORIAN_NAME` that has never been used, and a new `HISTORIAN_PASSWORD`.
+2. Log in as that historian, and find the old one's id in `GET /people`.
+3. Send `DELETE /people/:id`. It's as if they had left: their tokens and password stop working, and their upcoming tables are withdrawn. Restarting with their name doesn't bring them back.
+4. Look in `GET /people` for assistants whom you don't know. Any appointment, password or correction that was made with the old account stays.
+
+A historian can only remove one who was added before them, so the old one can't remove the new. Removing yourself or a later historian gets 403 `outranked`, and so does appointing any historian or setting their password.
 
 ## Limits
 
