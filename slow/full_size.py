@@ -15,8 +15,9 @@ VOLUNTEERS, TABLES, VERSIONS, TIMES, DROP_OUTS = 9_998, 5_000, 24, 200, 1_000
 FIRST_HOUR = datetime.now(timezone.utc) + timedelta(days=3)
 
 
-def call(token, method, path, body=None, source="127.0.0.1", statuses=range(200, 300)):
-    connection = http.client.HTTPConnection("127.0.0.1", PORT, 60, (source, 0))
+def call(token, method, path, body=None, source=None, statuses=range(200, 300)):
+    # A port that's bound can't be used again for a minute, so binding every call would run out.
+    connection = http.client.HTTPConnection("127.0.0.1", PORT, 60, source and (source, 0))
     headers = {"content-type": "application/json"}
     if token:
         headers["authorization"] = f"Bearer {token}"
