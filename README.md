@@ -220,64 +220,54 @@ A historian can only remove one who was added before them, so the old one can't 
 
 ## What's checked
 
+**Proved** means that the compiler has shown it for every route and background job. The rules in src/rules.stet are also checked at each change. **Proved of one function** covers just the function that does the work. That its route gives it the real caller and request, and sends back its answer, is only tested.
+
 The proofs share these limits:
 - **"Played" means reported as played.** If a game is wrongly reported missed, its players can be seated among newcomers, given its version again, or booked within the gap.
 - **A person is an account.** Someone who joins twice counts as two people.
-- **Who may use each route is only tested,** unless a rule below says otherwise. That includes keeping volunteers out of the staff's lists, and everyone but historians out of the comparison and the export.
 - They take the store's library on trust, and don't cover data that was saved before a rule was added.
 
-**Proved for every route and job, and checked again at each change** (src/rules.stet):
-- A session for newcomers never includes someone who has played any version.
-- Both players are booked for the same version, and neither has played it before, however often it's retired and restored. The version exists, and isn't retired when the booking is made.
-- Opponents are at most one game apart in experience.
-- A new session starts at least the gap after the scheduled end of each game that its players have played.
-- A booking is only made at a free table, for players who have no other booking, aren't marked as having left, and whose saved times cover it.
-- The table then stays taken, at the same time, unless the session is canceled. The players' times go on covering the booking until it begins.
-- No new table is longer than 12 hours.
-- A played session is added to both players' experience, and a missed or canceled one never is.
-- A volunteer's wait starts when they first offer a time. It restarts whenever they gain a game, by a report or a correction, and at no other time.
-- Reporting a session missed never changes times that a player saved at or after its start. That an absent player's older times are cleared is only tested.
-- Only a historian can change a report. A played session never becomes missed, and a canceled one never changes.
-- A session that's canceled is saved with a cause, one that's missed with a list of absentees, and no other with either. A player is only named if they drop out in that change or have left, a table only if it's gone, and a correction only if a missed session is counted in that change. That the absentees are those who were reported, and that staff are shown both fields, are only tested.
-- A new historian's number is the next one, and never changes. That each gets one is only tested.
-- A missed session is only corrected to played if that leaves its players' games and bookings fair: no version is repeated, the gap is kept, newcomers are kept apart, and opponents are within one game.
-- Only its own player gives or changes a rating, and only from when the session begins until a later one of theirs does, however that's reported. A missed or canceled session can't be rated, and a canceled one doesn't count as a later one. Until a session is reported, only the server's clock says whether it has begun.
-- A session loses its ratings when it's reported missed, and at no other time. The only other change to a rating is that it loses its comment once its player has left.
+### Fair sessions
+**Proved:** A session for newcomers never includes someone who has played, and opponents are at most one game apart. Both are booked for the same version, which isn't retired then, and which neither has played. Both have rested for the gap since the scheduled end of their last game, have no other booking, and aren't marked as having left. Their times cover the session until it begins. A session keeps its table to itself unless it's canceled, and no new table is longer than 12 hours.
 
-**Proved for every route and job, and not checked as it runs** (src/invariants.stet, src/choice.stet, src/main.stet):
-- Each played session is in both its players' experience just once, however often it's corrected.
-- No two sessions share a table unless one was canceled, and nobody is in two booked sessions.
-- Each booking includes the longest-waiting volunteer who could be paired at its table. No other free partner or open version for them would have filled orders that the study lacked more. Preferences 2 to 4, ties and the starting side are only tested.
-- What the study lacks is worked out from true counts of the games that are played or booked, and never from a missed or canceled one. The counts leave out anyone who has left without playing every version that's now open.
-- A session is only booked before its notice begins. A compromise is only booked in the 24 hours before that, and for someone who will have waited `patience_hours` by its start.
-- Nobody is booked while they're free for an earlier table that's waiting to be tried and can be filled, unless the later one is in its last hour of booking.
-- An account is never removed without erasing all its owner's comments. Erasing changes no score, and nobody else's rating.
-- An account is never removed without running the code for leaving the study. That this code marks a volunteer as having left, cancels their booking and withdraws an assistant's tables is only tested.
-- A rating is never given without checking the caller's role. That the check refuses staff is only tested.
-- An account is only removed with its owner's own permission or a historian's. A historian is given that for another historian just if the other was added earlier, and no route sets a historian's role or gives that role to anyone. Telling which of two was added earlier is only tested.
-- Only a historian can replace a password, and never a historian's. That old tokens end, and that the person's part in the study stays as it was, are only tested.
+**Only tested:** Offered times are joined and cut correctly, and an assistant has one table at a time.
 
-**Proved of single functions.** That each route gives these the real caller and request, and sends back their answer, is only tested.
-- When the booking job tries a table that can be filled, it fills that table, or else fills an earlier one and keeps this one in line (src/booking.stet). A table that can't be filled leaves the line, and no offer of times sends a waiting table to the back. That a table joins the line whenever it might be filled, and that its turn then comes, are only tested.
-- Each version's totals count every played session of it once, under its latest outcome, and no other session (src/routes/progress.stet). The list of orders beside them is only tested.
-- A correction saves its outcome, and any notes that are sent, and otherwise keeps the old notes (src/corrections.stet). It changes no rating, and all that it can do to another session is to cancel it. One that's refused changes nothing.
-- A played session can always be corrected, and nothing else changes with it. That a missed one is refused only where it has to be is only tested.
-- A player's rating is saved whole whenever they may rate that session, and saving it changes nothing else in the study (src/ratings.stet).
-- The comparison and the export are made from a list that has each player of each played session once, with the right version and score, and nothing from any other session (src/plays.stet). The comparison's `players` and `ratings` are true counts of it (src/comparison.stet). Who won, the positions, the means and the pairs are only tested.
-- An assistant's list of sessions doesn't depend on any rating (src/privacy.stet).
-- A volunteer's list has only their own sessions (src/privacy.stet). Each shows just its id, status, place, time and version number, their side, whether it's for newcomers, their own rating, and whether they can give one. The list doesn't depend on any version's name or rules.
-- What a volunteer is told by `/terms`, `/me/times`, dropping out and rating, refusals included, depends only on the terms and their own part in the study. So it gives away no version's name or rules, no opponent, and nobody else's rating.
+### Who gets a table
+**Proved:** Each booking includes the longest-waiting volunteer who could be paired there, and no other free partner or open version for them would have filled orders that the study lacked more. That's judged by true counts of played and booked games, leaving out anyone who left without playing every open version. A wait starts with the first offer of a time, and restarts just when a game is gained. Every booking respects the notice, and a compromise waits for the last 24 hours and for the study's patience. Until a table's last hour of booking, nobody is booked at it while they're free for an earlier one that's waiting to be tried and can be filled.
 
-Those last two leave out how long a reply takes, and whether the list's order or pages depend on an opponent. A volunteer can also infer a little from their version and side, which are chosen partly from their opponent's history.
+**Proved of one function:** When the booking job tries a table that can be filled, it fills it, or else fills an earlier one and keeps this one in line. Any other table leaves the line, and no offer of times sends a waiting table to the back.
 
-**Only tested:**
-- Retries, all four preferences and the starting side, by comparing drawn studies of 18 volunteers and 56 tables with a plain model (src/model.tests). Each try has to book what the model would, no table may be left free that it would fill, and nobody may be booked later than it would book them, even when the job lags or runs out of order.
-- That a table's turn comes while offers keep arriving. In drawn studies of 10 tables, with times saved before every step of the job, a table that the model would fill, or an earlier one, is filled by the time that each has had a turn. With 301 tables, the whole server books a pair within 10 seconds while someone else saves without a pause.
-- That correcting a missed session is refused, or cancels a booking, only where it has to, that tables are then tried again, and that later games move down a position. Drawn studies of 8 volunteers are compared with the same model. That cleared times stay cleared is tested on an example.
-- That the whole server sends a volunteer the same bytes when a version's name and rules differ, or their opponent does, and sends an assistant and an opponent the same bytes whether or not a player has rated.
-- Each game's position and previous version, which positions are listed and shared, the means and the pairs, by comparing drawn studies with a plain model that works in exact fractions (src/comparison.tests). The export's text, order and results, and `?versions=`, are tested on examples.
-- Who can take a historian's access away, on drawn orders of four historians, with the clock moved either way. That a restored version is booked at once, on drawn studies whose versions come and go. The limit on a save of times, on drawn drop-outs and saves.
-- That a session can't be canceled once it has begun, or reported before then, and that a volunteer's list has all of their sessions.
-- Who may use each route, and what staff are shown; merging and cutting offered times; that an assistant has one table at a time, and isn't blocked by one that began without a session; the quotas; and surviving races and crashes.
+**Only tested:** Preferences 2 to 4, ties and the starting side match a plain model, on drawn studies (src/model.tests). A table joins the line whenever it might be filled, as when a version is restored, and its turn comes even while someone saves times without a pause.
+
+### Reports and cancellations
+**Proved:** A played session is in each player's experience just once, and a missed or canceled one never is. A report of absence never changes times that were saved since the session began. Each missed session is saved with a list of absentees, and each canceled one with a cause. A player is only named as the cause if they dropped out or have left, a table only if it's gone, and a correction only if a missed session was counted.
+
+**Only tested:** A session can't be reported before it begins, or canceled after. The absentees are those who were reported, and their older times are cleared.
+
+### Corrections
+**Proved:** Only a historian can change a report. A played session never becomes missed, and a canceled one never changes. A missed one is only counted if no version is then repeated, the gap is kept, newcomers are kept apart and opponents are within one game.
+
+**Proved of one function:** A correction saves its outcome and any notes, changes no rating, and can do nothing to another session but cancel it. One that's refused changes nothing. A played session can always be corrected, and nothing else changes with it.
+
+**Only tested:** Correcting a missed session is refused, or cancels a booking, only where it has to. Tables are then tried again, later games move down a position, and cleared times stay cleared.
+
+### Ratings and results
+**Proved:** Only its player gives or changes a rating, from when the session begins until a later one of theirs does, and never for a missed or canceled session. A rating is deleted just when its session is reported missed. Its only other change is to lose its comment once its player has left.
+
+**Proved of one function:** A rating is saved whole whenever it's allowed, and nothing else changes. Each version's totals count each of its played sessions once, under the latest outcome. The comparison and the export are made from a list that has just each player of each played session, once, with the right version and score. The comparison's `players` and `ratings` are true counts of that list.
+
+**Only tested:** The positions, means and pairs match a plain model that works in exact fractions (src/comparison.tests). The export's text, order and results, `?versions=` and the orders in `/progress` are right on examples.
+
+### What people are shown
+**Proved of one function:** A volunteer's list has only their own sessions, and shows nothing of a version but its number, and nothing of an opponent. Their replies from `/terms`, `/me/times`, dropping out and rating depend only on the terms and their own part in the study. An assistant's list doesn't depend on any rating. These proofs, in src/privacy.stet, leave out how long a reply takes, and whether a list's order or pages depend on an opponent. A volunteer can also infer a little from their version and side, which are chosen partly from their opponent's history.
+
+**Only tested:** The whole server sends a volunteer the same bytes whatever a version's name and rules or their opponent, and sends assistants and opponents the same bytes whether or not a player has rated. A volunteer's list has all their sessions, and staff are shown the right fields.
+
+### Accounts and access
+**Proved:** An account is only removed with its owner's permission or a historian's, and never without erasing its comments and running the code for leaving the study. Erasing changes no score, and nobody else's rating. A historian can only remove another who is on record as added earlier. Only a historian can replace a password, and never a historian's. No route changes a historian's role, or gives that role to anyone. No rating is given without checking the caller's role.
+
+**Only tested:** Each route refuses those who may not use it, which keeps volunteers out of the staff's lists, assistants out of the results, and staff from rating. The record of which historian was added earlier is right. Leaving marks a volunteer as having left, cancels their booking and withdraws an assistant's tables. A new password ends the old tokens, and changes nothing else. The other quotas hold, and the data survives races and crashes.
+
+## Speed
 
 slow/full_size.py fills a server to its quotas. With 10,000 people waiting at once, a table took about 60 ms to fill. Trying 5,000 free tables again, as after a booking or a wide offer, took up to 80 s in the background, and a write was meanwhile answered within 50 ms. While one volunteer kept making all 5,000 due again, a pair waited for one pass over them, which took about two minutes, and the slowest write took 0.35 s. With 301 tables and a few people, that pair was booked within 0.1 s. Saves have no rate limit. With 5,000 played sessions, the comparison and the export each took about 0.1 s. With 5,000 tables on offer, correcting a missed session or restoring a version took under 0.1 s, and so did saving the 1,199 times that 999 drop-outs can leave.
