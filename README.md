@@ -270,4 +270,15 @@ The proofs share these limits:
 
 ## Speed
 
-slow/full_size.py fills a server to its quotas. With 10,000 people waiting at once, a table took about 60 ms to fill. Trying 5,000 free tables again, as after a booking or a wide offer, took up to 80 s in the background, and a write was meanwhile answered within 50 ms. While one volunteer kept making all 5,000 due again, a pair waited for one pass over them, which took about two minutes, and the slowest write took 0.35 s. With 301 tables and a few people, that pair was booked within 0.1 s. Saves have no rate limit. With 5,000 played sessions, the comparison and the export each took about 0.1 s. With 5,000 tables on offer, correcting a missed session or restoring a version took under 0.1 s, and so did saving the 1,199 times that 999 drop-outs can leave.
+`slow/full_size.py tmp/main` fills a server to its quotas, and times it. These figures are from one machine.
+
+| When the study has | This | Took |
+|-|-|-|
+| 10,000 people waiting | Filling a table | About 60 ms |
+| 5,000 free tables | Trying them all again in the background, as after a booking or a wide offer | Up to 80 s |
+| | A write during that | Up to 50 ms |
+| | Correcting a missed session, or restoring a version | Under 0.1 s |
+| | Saving the 1,199 times that 999 drop-outs can leave | Under 0.1 s |
+| 5,000 played sessions | The comparison, or the export | About 0.1 s |
+
+Saves have no rate limit, so one volunteer can keep making every table due to be tried again. A pair then waits for one pass over the tables. With 301 tables and a few people, that took under 0.1 s. At the quotas it took about two minutes, and the slowest write took 0.35 s.
